@@ -1,0 +1,41 @@
+// What the input files have in common: they are CSV with a header, and a mistake names its line.
+import csv
+
+pub data Mistake { line: Int, message: Text }
+
+// Column names are trimmed, and a column with no name is kept, as "".
+pub fn open(text: Str) -> csv.Reader {
+  {
+    var reader = csv.named_reader(text, ',')
+    reader.rename_columns(name => name.trim())
+    reader
+  } catch e {
+    fail from_csv(e)
+  }
+}
+
+// Moves to the next row that has anything in it. Spreadsheets often end with rows of empty cells.
+pub fn next_row(edit reader: csv.Reader) -> Bool {
+  loop {
+    has_row = reader.next() catch e { fail from_csv(e) }
+    if not has_row { return false }
+    if reader.row.any(cell => not cell.is_blank()) { return true }
+  }
+}
+
+fn from_csv(error: csv.ParseError) -> Mistake {
+  Mistake { line: error.line, message: "{error.kind.message()}" }
+}
+
+// Finds a column in the header, in any mix of capitals.
+pub fn find_column(header: [Text], name: Str) -> Size? {
+  if header.count(each => each.equals_no_case_ascii(name)) > 1 {
+    fail Mistake { line: 1, message: "two columns are called {name}" }
+  }
+
+  header.find_where(each => each.equals_no_case_ascii(name))
+}
+
+pub fn required_column(header: [Text], name: Str) -> Size {
+  find_column(header, name) else fail Mistake { line: 1, message: "there is no {name} column" }
+}

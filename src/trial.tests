@@ -1,0 +1,57 @@
+const header = "variety,block,year,yield\n"
+
+fn refusal(text: Str) -> Text {
+  _ = parse(text) catch e { return "{e.line}: {e.message}" }
+  "accepted"
+}
+
+test "an empty cell and NA are missing, and a zero is a measurement" {
+  trial = parse("{header}a,n,1,\na,n,1,NA\na,n,1, \na,n,1,0\na,n,1, -1.5e2 \n")
+  expect trial.plots.map(plot => plot.measurement(0)) == [none, none, none, 0.0, -150.0]
+}
+
+test "columns come in any order, as a spreadsheet writes them" {
+  trial = parse(
+    "\u{feff}Year,\"2,3-dione\",Plot, Variety ,oil,BLOCK\r\n"
+      + "2025,1,7,\"Ann, 2\",2,north\r\n\r\n2026,3,7,Bo ,4,north\r\n2025,5,8,Bo,6,south\r\n,,,,,\r\n"
+  )
+
+  expect trial.traits == ["2,3-dione", "oil"]
+  expect trial.varieties == ["Ann, 2", "Bo"]
+  expect trial.blocks == ["north", "south"]
+  expect trial.years == ["2025", "2026"]
+  expect trial.plots.map(plot => (plot.variety, plot.block, plot.year))
+    == [(0, 0, 0), (1, 0, 1), (1, 1, 0)]
+  expect trial.plots.map(plot => plot.measurement(1)) == [2.0, 4.0, 6.0]
+}
+
+test "a cell that isn't a number is refused, and not guessed at" {
+  cell = each("nd", "<0.1", "NaN", "inf", "1e301", "1e999", "1 2", "-")
+  expect refusal("{header}a,n,1,2\n\na,n,1,{cell}\n")
+    == "4: yield is \"{cell}\", but should be a number, NA or empty"
+}
+
+test "a bad header is refused" {
+  expect refusal("") == "1: there is no variety column"
+  expect refusal("variety,year,yield\n") == "1: there is no block column"
+  expect refusal("variety,block,year\na,n,1\n") == "1: there is no column for a trait"
+  expect refusal("variety,block,year,,oil\n") == "1: column 4 has no name"
+  expect refusal("variety,block,year,Year,oil\n") == "1: two columns are called year"
+  expect refusal("variety,block,year,oil, oil\n") == "1: two columns have the same name"
+  expect refusal(header) == "1: there are no plots below the header"
+}
+
+test "a bad row is refused" {
+  expect refusal("{header}a, ,1,2\n") == "2: the block is missing"
+  expect refusal("{header}a,n,1,2\na,n,1\n")
+    == "3: a row has a different number of cells than the header"
+  expect refusal("plot,{header}7,a,n,1,2\n7,a,n,2,2\n7,a,s,1,2\n7,b,n,1,3\n")
+    == "5: plot 7 of this block and year is already on line 2"
+}
+
+test "damaged input is read or refused, and never panics" (position: u8, new_byte: u8?) {
+  var input = copy "plot,{header}1,\"a\",n,1,2.5\n2,b,s,2,NA\n".bytes
+  index = Int(position) % input.size
+  if new_byte is some(byte) { input[index] = byte } else { input.truncate(index) }
+  _ = refusal(input.utf8_lossy())
+}
