@@ -1,0 +1,34 @@
+// A vector with one trait in each lane. No operation here mixes lanes, so a trait's fit can't
+// depend on the traits that are fitted beside it.
+
+pub const width = 8
+
+pub type Lanes = [F64; width]
+
+pub const zeros: Lanes = [0.0; width]
+
+pub inline fn plus(a: Lanes, b: Lanes) -> Lanes {
+  var sum = zeros
+  for k in 0..width { sum[k] = a[k] + b[k] }
+  sum
+}
+
+pub inline fn times(a: Lanes, b: Lanes) -> Lanes {
+  var product = zeros
+  for k in 0..width { product[k] = a[k] * b[k] }
+  product
+}
+
+// Returns start + a * b.
+pub inline fn plus_product(start: Lanes, a: Lanes, b: Lanes) -> Lanes {
+  var sum = zeros
+  for k in 0..width { sum[k] = start[k] + a[k] * b[k] }
+  sum
+}
+
+// Returns start - a * b.
+pub inline fn minus_product(start: Lanes, a: Lanes, b: Lanes) -> Lanes {
+  var rest = zeros
+  for k in 0..width { rest[k] = start[k] - a[k] * b[k] }
+  rest
+}
