@@ -1,0 +1,56 @@
+// Where each variety grew. This is the same for every trait, so it's worked out once.
+//
+// A level is a block or a year, numbered with the blocks first. A visit is a variety and a level in
+// which it has at least one plot. Rounds of the fit loop over visits, and never over plots.
+import ./trial { Trial }
+
+// A plot's variety, its two levels and its two visits.
+pub data Place { variety: Size, block: Size, year: Size, block_visit: Size, year_visit: Size }
+
+pub type Layout {
+  pub readonly variety_count: Size,
+  pub readonly block_count: Size,
+  pub readonly level_count: Size,
+  pub readonly places: List<Place>,
+  // Variety v's visits are first_visits[v]..first_visits[v + 1], in increasing order of level.
+  pub readonly first_visits: List<Size>,
+  pub readonly visit_levels: List<Size>,
+}
+
+pub fn Layout.new(field_book: Trial) -> Layout {
+  block_count = field_book.blocks.size
+  var visited = List.filled(field_book.varieties.size, List<Size>())
+  for plot in field_book.plots {
+    visited[plot.variety].extend([plot.block, block_count + plot.year])
+  }
+
+  var first_visits: List<Size> = [0], visit_levels = List<Size>()
+  for edit levels in visited {
+    levels.sort()
+    levels.dedup()
+    visit_levels.extend(levels)
+    first_visits.push(visit_levels.size)
+  }
+
+  places = field_book.plots.map(plot => {
+    year = block_count + plot.year
+    first = first_visits[plot.variety]
+    levels = visited[plot.variety]
+    Place {
+      variety: plot.variety,
+      block: plot.block,
+      year,
+      block_visit: first + levels.partition_point(level => level < plot.block),
+      year_visit: first + levels.partition_point(level => level < year),
+    }
+  })
+
+  Layout {
+    variety_count: visited.size,
+    block_count,
+    level_count: block_count + field_book.years.size,
+    places,
+    first_visits,
+    visit_levels,
+  }
+}
