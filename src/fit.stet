@@ -1,0 +1,214 @@
+// Fits traits eight at a time, one in each lane, and round after round until each has settled.
+import parallel
+import ./equations { Evidence, Field, solve_field, weigh_varieties }
+import ./lanes { Lanes, minus_product, plus, plus_product, width, zeros }
+import ./layout { Layout }
+import ./results { Estimates, FieldEffect, Fit, Merit, Obstacle, PlotCount }
+import ./search { Search }
+import ./tally { Batch, Counts, Sums }
+import ./trial { Trial }
+
+// Rounding leaves less than this, for each plot, of a pivot that should be zero.
+const pivot_noise = 1e-11
+
+// A trait doesn't vary if what its blocks and years leave is below 1e-11 of its largest value.
+const squares_noise = 1e-22
+
+// At this ratio, no merit is pulled in at all.
+const unbounded_ratio = 1e30
+
+// Returns a fit for each of `columns`, in their order.
+pub fn fit_traits(field_book: Trial, columns: [Size], max_rounds: Int) -> List<Fit> {
+  plan = Layout(field_book)
+  parallel
+    .map(columns.chunks(width).list(), some_columns => {
+      var fitter = Fitter(plan, Batch(field_book, some_columns))
+      fitter.settle(max_rounds)
+      List.filled_by(some_columns.size, k => fitter.fit(k))
+    })
+    .flatten()
+}
+
+type Lane = searching(Search) | stopped(Obstacle)
+
+type Fitter {
+  plan: read Layout,
+  scale: Lanes,
+  counts: Counts,
+  // The block and year effects that a fit without varieties finds. They're taken off before the
+  // rounds begin, so that large ones don't cost any precision.
+  rough_effects: List<Lanes>,
+  sums: Sums,
+  // Which levels are redundant is decided once, since it doesn't depend on the ratio.
+  floors: List<Lanes>,
+  field_rank: List<Int>,
+  lanes: List<Lane>,
+  // What the latest round found.
+  field: Field,
+  evidence: List<Evidence>,
+}
+
+fn Fitter.new(plan: Layout, take batch: Batch) -> Fitter {
+  counts = batch.counts(plan)
+  noise = List.filled(plan.level_count, lanes.times(counts.total, [pivot_noise; width]))
+  var inverse = copy counts.levels
+  inverse.invert(noise)
+  rough_effects = inverse.times(batch.sums(plan).levels)
+  batch.subtract(plan, rough_effects)
+  sums = batch.sums(plan)
+
+  // What rounding left of the blocks and years mustn't pass for variation.
+  var field_squares = sums.squares
+  for level, effect in inverse.times(sums.levels) {
+    field_squares = minus_product(field_squares, effect, sums.levels[level])
+  }
+
+  var floors = List.filled(plan.level_count, zeros)
+  for level, edit floor in floors {
+    for k in 0..width {
+      floor[k] = if inverse.kept(level, k) { 0.0 } else { F64.infinity() }
+    }
+  }
+
+  field_rank = List.filled_by(width, k => inverse.rank(k))
+  field = solve_field(plan, counts, sums, [unbounded_ratio; width], noise)
+  starts = List.filled_by(width, k => {
+    varieties = counts.varieties.count(plots => plots[k] > 0.0)
+    start(Analysis {
+      plots: whole(counts.total[k]),
+      varieties,
+      field_rank: field_rank[k],
+      full_rank: varieties + field.inverse.rank(k),
+      field_squares: field_squares[k],
+      full_squares: max(field.residual_squares[k], 0.0),
+    })
+  })
+
+  Fitter {
+    plan,
+    scale: batch.scale,
+    counts,
+    rough_effects,
+    sums,
+    floors,
+    field_rank,
+    lanes: starts,
+    field,
+    evidence: List.filled(plan.variety_count, Evidence { pull: zeros, information: zeros }),
+  }
+}
+
+// An analysis of variance: the ranks and the residual sums of squares of two least-squares fits,
+// one with only the blocks and years, and a full one with the varieties too.
+type Analysis {
+  plots: Int,
+  varieties: Int,
+  field_rank: Int,
+  full_rank: Int,
+  field_squares: F64,
+  full_squares: F64,
+}
+
+// Decides whether a trait can be fitted, and if so guesses its ratio from the F statistic.
+fn start(analysis: Analysis) -> Lane {
+  Analysis { plots, varieties, field_rank, full_rank, field_squares, full_squares } = analysis
+  if plots == 0 { return :stopped(:never_measured) }
+  if full_rank <= field_rank { return :stopped(:no_comparison) }
+  if plots <= full_rank { return :stopped(:no_repeats) }
+  if field_squares <= squares_noise * F64(plots) { return :stopped(:no_variation) }
+
+  between = (field_squares - full_squares) / F64(full_rank - field_rank)
+  within = full_squares / F64(plots - full_rank)
+  :searching(Search((between / within - 1.0) * F64(varieties) / F64(plots)))
+}
+
+// A lane that has settled keeps its ratio, so the rounds that others need just repeat its last.
+fn Fitter.settle(edit self, max_rounds: Int) {
+  for _ in 0..max_rounds {
+    if not @lanes.any(lane => lane is :searching(each) and not each.is_settled) { return }
+    var ratio = zeros
+    for k, lane in @lanes {
+      if lane is :searching(each) { ratio[k] = each.ratio }
+    }
+
+    @field = solve_field(@plan, @counts, @sums, ratio, @floors)
+    weigh_varieties(@plan, @counts, @sums, ratio, @field, edit @evidence)
+    (seen, predicted) = spreads(@evidence)
+    for k in 0..width {
+      if @lanes[k] is :stopped(_) { continue }
+      excess = @noise_variance(k) * predicted[k] / seen[k] - 1.0
+      if edit @lanes[k] is :searching(each) { each.advance(excess) }
+    }
+  }
+}
+
+// How far apart the varieties are, and how far they'd be expected to be, per unit of noise.
+simd fn spreads(evidence: [Evidence]) -> (Lanes, Lanes) {
+  var seen = zeros, predicted = zeros
+  for each in evidence {
+    seen = plus_product(seen, each.pull, each.pull)
+    predicted = plus(predicted, each.information)
+  }
+
+  (seen, predicted)
+}
+
+fn Fitter.noise_variance(self, k: Size) -> F64 {
+  @field.residual_squares[k] / (@counts.total[k] - F64(@field_rank[k]))
+}
+
+fn Fitter.fit(self, k: Size) -> Fit {
+  Fit {
+    plots: whole(@counts.total[k]),
+    outcome: match @lanes[k] {
+      :searching(each) if each.is_settled => :settled(@estimates(k, each.ratio))
+      :searching(_) => :unsettled(:out_of_rounds)
+      :stopped(obstacle) => :unsettled(obstacle)
+    },
+  }
+}
+
+fn Fitter.estimates(self, k: Size, ratio: F64) -> Estimates {
+  (block_average, blocks) = @field_effects(k, 0, @plan.block_count)
+  (year_average, years) = @field_effects(k, @plan.block_count, @plan.level_count)
+  Estimates {
+    average: block_average + year_average,
+    repeatability: ratio / (1.0 + ratio),
+    spread: (ratio * @noise_variance(k)).sqrt() * @scale[k],
+    merits: List.filled_by(@plan.variety_count, variety => @merit(k, variety, ratio)),
+    blocks,
+    years,
+  }
+}
+
+fn Fitter.merit(self, k: Size, variety: Size, ratio: F64) -> Merit? {
+  Merit {
+    plots: try PlotCount.of(whole(@counts.varieties[variety][k])),
+    effect: ratio * @evidence[variety].pull[k] * @scale[k],
+    reliability: ratio * @evidence[variety].information[k],
+  }
+}
+
+// Returns the average effect of the levels first..end over the plots, and how each differs from it.
+fn Fitter.field_effects(self, k: Size, first: Size, end: Size) -> (F64, List<FieldEffect>) {
+  plots = List.filled_by(@plan.level_count, level => @counts.levels.row(level)[level][k])
+  effects = List.filled_by(plots.size, level => @rough_effects[level][k] + @field.effects[level][k])
+  var average = 0.0
+  for level in first..end { average += effects[level] * plots[level] / @counts.total[k] }
+
+  // Adding to every block and taking from every year changes nothing, so one level is always
+  // redundant. If more are, as when each block has one year, any split would be arbitrary.
+  is_separable = @field_rank[k] == plots.count(count => count > 0.0) - 1
+  var found = List<FieldEffect>()
+  for level in first..end {
+    effect = (effects[level] - average) * @scale[k]
+    found.push(FieldEffect {
+      plots: whole(plots[level]),
+      effect: if is_separable and plots[level] > 0.0 { effect } else { none },
+    })
+  }
+
+  (average * @scale[k], found)
+}
+
+fn whole(count: F64) -> Size { count.to_int(0, 1 << 53) else panic("it's a count of plots") }

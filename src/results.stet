@@ -1,0 +1,32 @@
+// What fitting one trait yields. A trait that didn't settle has no estimates at all, and nor does a
+// variety that wasn't measured, so there's no number that could be used by mistake.
+
+pub data Fit { plots: Size, outcome: Outcome }
+
+pub type Outcome = settled(Estimates) | unsettled(Obstacle)
+
+pub table Obstacle | explanation: Str {
+  never_measured   | "never measured"
+  no_comparison    | "varieties can't be told apart from their blocks and years"
+  no_repeats       | "too few repeat plots to tell merit from noise"
+  no_variation     | "nothing varies apart from blocks and years"
+  out_of_rounds    | "still moving after the last round"
+}
+
+// Effects are in the trait's own units, and are differences from `average`.
+pub data Estimates {
+  average: F64,          // what an average variety would measure, over the trial's measured plots
+  repeatability: F64,    // merit's share of the variance between plots of one block and year
+  spread: F64,           // the standard deviation of true merits
+  merits: List<Merit?>,  // by variety
+  blocks: List<FieldEffect>,
+  years: List<FieldEffect>,
+}
+
+pub type PlotCount = Size where it >= 1
+
+// Reliability is the share of the variance of true merit that the estimate accounts for.
+pub data Merit { plots: PlotCount, effect: F64, reliability: F64 }
+
+// There's no effect if there are no plots, or if blocks and years can't be told apart.
+pub data FieldEffect { plots: Size, effect: F64? }
