@@ -53,10 +53,11 @@ pub simd fn solve_field(
     }
   }
 
-  system.invert(floors)
-  effects = system.times(totals)
+  var inverse = copy system
+  inverse.invert(floors)
+  effects = system.solve(inverse, totals)
   for level, effect in effects { squares = minus_product(squares, effect, totals[level]) }
-  Field { effects, inverse: system, residual_squares: squares }
+  Field { effects, inverse, residual_squares: squares }
 }
 
 // Compares each variety's plots with the field around them.

@@ -1,3 +1,5 @@
+import ./made_up { MadeUpPlot, as_csv, scatter }
+import ./plain { Measured, plain_fit }
 import ./trial
 
 fn fit_first(text: Str, max_rounds: Int = 50) -> Fit {
@@ -70,4 +72,124 @@ test "the units don't matter, however large or small" {
   estimates = settled(fit_first(balanced.replace("\n", "{exponent}\n")))
   expect estimates.repeatability.is_near(15.0 / 17.0, 1e-9)
   expect (merit_of(estimates, 2).effect / estimates.average).is_near(3.75 / 16.0, 1e-9)
+}
+
+fn fit_all(field_book: Trial) -> List<Fit> {
+  fit_traits(field_book, List.filled_by(field_book.traits.size, column => column), 50)
+}
+
+fn position(names: [Text], name: Str) -> Size { names.find(name) else panic("no such name") }
+
+// Compares every trait with the plain version, and every number of plots with a count of its own.
+fn expect_plain_answers(made: [MadeUpPlot]) {
+  field_book = trial.parse(as_csv(made))
+  for column, fit in fit_all(field_book) {
+    plots = made.filter_map(plot => Measured {
+      variety: position(field_book.varieties, "v{plot.variety}"),
+      block: position(field_book.blocks, "b{plot.block}"),
+      year: position(field_book.years, "y{plot.year}"),
+      value: try plot.values[column],
+    })
+
+    expect fit.plots == plots.size
+    expected = plain_fit(plots) else {
+      expect fit.outcome is :unsettled(obstacle) and obstacle != :out_of_rounds
+      continue
+    }
+
+    found = settled(fit)
+    values = plots.map(plot => plot.value).sorted_by(value => value)
+    range = values[values.size - 1] - values[0]
+    tolerance = 1e-6 * range
+    expect found.repeatability.is_near(expected.repeatability, 1e-6)
+    expect found.average.is_near(expected.average, tolerance)
+    expect found.spread.powi(2).is_near(expected.spread.powi(2), tolerance * range)
+    for variety, merit in found.merits {
+      expect (merit?.plots else 0) == plots.count(plot => plot.variety == variety)
+      if merit is some(known) {
+        expect known.effect.is_near(expected.merits[variety], tolerance)
+        expect known.reliability.is_near(expected.reliabilities[variety], 1e-6)
+      }
+    }
+
+    for at, block in found.blocks { expect block.plots == plots.count(plot => plot.block == at) }
+    for at, year in found.years { expect year.plots == plots.count(plot => plot.year == at) }
+    for at, plot in plots {
+      if (found.blocks[plot.block].effect, found.years[plot.year].effect)
+          is (some(block), some(year)) {
+        expect (found.average + block + year).is_near(expected.fields[at], tolerance)
+      }
+    }
+  }
+}
+
+type Plots = Int where 1 <= it <= 30
+type Varieties = Int where 1 <= it <= 8
+
+// Nine traits fill one batch and start another.
+test "each trait's fit matches the plain version" (seed: u32, plots: Plots, varieties: Varieties) {
+  expect_plain_answers(scatter(seed, plots, varieties, 9))
+}
+
+test "a larger trial matches the plain version" {
+  expect_plain_answers(scatter(each(1, 2), 90, 25, 9))
+}
+
+test "a trait whose likelihood has two peaks matches the plain version" {
+  expect_plain_answers(scatter(242, 17, 6, 6))
+  expect_plain_answers(scatter(2096, 9, 5, 225))
+}
+
+test "rounding doesn't keep a trait with very little noise from settling" {
+  expect_plain_answers(scatter(14, 17, 2, 277))
+}
+
+test "a trait's fit is exactly the same in any lane, beside any traits" (seed: u32, plots: Plots) {
+  field_book = trial.parse(as_csv(scatter(seed, plots, 5, 11)))
+  for column, fit in fit_all(field_book) { expect fit_traits(field_book, [column], 50) == [fit] }
+}
+
+fn expect_same_merits(a: Fit, b: Fit) {
+  :settled(before) = a.outcome else {
+    expect a == b
+    return
+  }
+
+  after = settled(b)
+  expect after.repeatability.is_near(before.repeatability, 1e-6)
+  for variety, merit in before.merits {
+    if merit is some(known) {
+      expect merit_of(after, variety).effect.is_near(known.effect, 1e-4)
+    }
+  }
+}
+
+test "good soil or a lucky year changes no variety's merit" (
+  seed: u32,
+  plots: Plots,
+  soil: [i16; 4],
+  weather: [i16; 3],
+) {
+  var made = scatter(seed, plots, 5, 8)
+  before = fit_all(trial.parse(as_csv(made)))
+  for edit plot in made {
+    luck = F64(soil[plot.block]) + F64(weather[plot.year])
+    for edit value in plot.values { value = value.map(number => number + luck) }
+  }
+
+  for column, after in fit_all(trial.parse(as_csv(made))) {
+    expect_same_merits(before[column], after)
+  }
+}
+
+test "plots with nothing measured change nothing" (seed: u32, plots: Plots, empty: Plots) {
+  made = scatter(seed, plots, 5, 8)
+  unmeasured = scatter(Int(seed) + 1, empty, 7, 0)
+    .map(plot => MadeUpPlot { ..plot, values: List.filled(8, none) })
+
+  before = fit_all(trial.parse(as_csv(made)))
+  for column, after in fit_all(trial.parse(as_csv(made + unmeasured))) {
+    expect after.plots == before[column].plots
+    expect_same_merits(before[column], after)
+  }
 }

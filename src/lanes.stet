@@ -13,6 +13,12 @@ pub inline fn plus(a: Lanes, b: Lanes) -> Lanes {
   sum
 }
 
+pub inline fn minus(a: Lanes, b: Lanes) -> Lanes {
+  var rest = zeros
+  for k in 0..width { rest[k] = a[k] - b[k] }
+  rest
+}
+
 pub inline fn times(a: Lanes, b: Lanes) -> Lanes {
   var product = zeros
   for k in 0..width { product[k] = a[k] * b[k] }

@@ -1,5 +1,5 @@
 // Symmetric matrices of the same size side by side, one in each lane.
-import ./lanes { Lanes, minus_product, plus_product, times, width, zeros }
+import ./lanes { Lanes, minus, minus_product, plus, plus_product, times, width, zeros }
 
 // Only the lower triangle is stored, row by row.
 pub type Matrix { pub readonly size: Size, cells: List<Lanes> }
@@ -67,6 +67,15 @@ pub simd fn Matrix.invert(edit self, floors: [Lanes]) {
 
   // Sweeping leaves the inverse negated.
   for edit cell in @cells { cell = times(cell, [-1.0; width]) }
+}
+
+// Multiplying by the inverse loses digits if the matrix is nearly singular, as it is for a trait
+// with very little noise. Solving again for what that missed wins them back.
+pub fn Matrix.solve(self, inverse: Matrix, wanted: [Lanes]) -> List<Lanes> {
+  var solution = inverse.times(wanted), missed = @times(solution)
+  for i, edit cell in missed { cell = minus(wanted[i], cell) }
+  for i, correction in inverse.times(missed) { solution[i] = plus(solution[i], correction) }
+  solution
 }
 
 // Whether `invert` kept this row in this lane.

@@ -12,7 +12,7 @@ const max_ratio = 1e4
 // A search that falls below this tries zero next.
 const small_ratio = 1e-3
 
-const tolerance = 1e-10
+const tolerance = 1e-11
 
 type Round { ratio: F64, excess: F64 }
 
@@ -22,7 +22,8 @@ pub type Search {
   pub readonly rounds: Int = 0,
   too_low: F64? = none,
   too_high: F64? = none,
-  previous: Round? = none,
+  best: Round? = none,  // the earlier round with the least excess
+  is_secant_step: Bool = false,
 }
 
 // The search goes downhill from the guess. It must not start at zero: two check varieties that
@@ -35,14 +36,17 @@ pub fn Search.advance(edit self, excess: F64) {
   @rounds += 1
   if excess > 0.0 { @too_high = @ratio }
   if excess < 0.0 { @too_low = @ratio }
-  if excess.abs() <= tolerance or @is_cornered() {
+
+  // The larger the ratio, the more rounding there is, and the less a change in it matters.
+  if excess.abs() <= tolerance * (1.0 + @ratio) or @is_cornered() {
     @is_settled = true
     return
   }
 
-  next = @next_ratio(excess)
-  @previous = Round { ratio: @ratio, excess }
-  @ratio = next
+  this_round = Round { ratio: @ratio, excess }
+  best = @best else this_round
+  @step(excess, best)
+  @best = if excess.abs() < best.excess.abs() { this_round } else { best }
 }
 
 // Whether the answer is at an end of the range, or between two ratios that are all but equal.
@@ -52,26 +56,22 @@ fn Search.is_cornered(self) -> Bool {
   high - low <= tolerance * high
 }
 
-fn Search.next_ratio(self, excess: F64) -> F64 {
-  // Until the answer is bracketed, a step is at most a factor of four.
-  low = @too_low else if @ratio > small_ratio { @ratio / 4.0 } else { 0.0 }
-  high = @too_high else min(@ratio * 4.0, max_ratio)
-  proposal = if @previous is some(last) {
-    @ratio - excess * (@ratio - last.ratio) / (excess - last.excess)
-  } else if excess > 0.0 {
-    @ratio * 0.9
-  } else {
-    @ratio * 1.1
+// Until the answer is bracketed, every step is a factor of four. A small trial's likelihood can
+// have two peaks, and fixed steps decide between them in a way that the plain version can repeat.
+fn Search.step(edit self, excess: F64, best: Round) {
+  low = @too_low else {
+    @ratio = if @ratio > small_ratio { @ratio / 4.0 } else { 0.0 }
+    return
   }
 
-  if low < proposal < high and not @is_creeping(excess) { return proposal }
-  if @too_low is none { return low }
-  if @too_high is none { return high }
-  (low + high) / 2.0
-}
+  high = @too_high else {
+    @ratio = min(@ratio * 4.0, max_ratio)
+    return
+  }
 
-// On a strong curve the secant method takes many small steps, and a blunt one does better. The
-// first step is only a probe, so it isn't judged.
-fn Search.is_creeping(self, excess: F64) -> Bool {
-  @rounds > 2 and @previous is some(last) and excess.abs() > last.excess.abs() / 4.0
+  // On a strong curve the secant method takes many small steps, and halving does better.
+  is_creeping = @is_secant_step and excess.abs() > best.excess.abs() / 2.0
+  secant = @ratio - excess * (@ratio - best.ratio) / (excess - best.excess)
+  @is_secant_step = low < secant < high and not is_creeping
+  @ratio = if @is_secant_step { secant } else { (low + high) / 2.0 }
 }

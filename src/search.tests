@@ -16,7 +16,9 @@ test "a curve's root is found from any guess" {
   power = each(0.2, 1.0, 3.0)
   search = run(guess, ratio => ((0.01 + ratio) / (0.01 + root)).pow(power) - 1.0)
   expect search.is_settled
-  expect search.ratio.is_near(root, 1e-8 * (0.01 + root))
+
+  // A large ratio needs fewer digits, since its repeatability is nearly 1 whatever they are.
+  expect search.ratio.is_near(root, max(1e-8, 1e-10 * root) * (0.01 + root))
 }
 
 test "with no root, it settles at an end of the range" {

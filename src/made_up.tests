@@ -1,0 +1,44 @@
+// Made-up trials for tests.
+import random
+
+pub data MadeUpPlot { variety: Size, block: Size, year: Size, values: List<F64?> }
+
+// Plots are scattered at random, so a small trial is often unbalanced or disconnected. The traits
+// differ in how much of them is inherited, and in how often they're missing.
+pub fn scatter(seed: Int, plots: Size, varieties: Size, traits: Size) -> List<MadeUpPlot> {
+  var rng = random.new(seed)
+  (blocks, years) = (rng.between(1, 4), rng.between(1, 3))
+  var made = List.filled_by(plots, _ => MadeUpPlot {
+    variety: rng.below(varieties),
+    block: rng.below(blocks),
+    year: rng.below(years),
+    values: [],
+  })
+
+  for _ in 0..traits {
+    spread = [0.0, 0.5, 1.0, 3.0, 200.0][rng.below(5)]
+    missing = [0.0, 0.1, 0.5][rng.below(3)]
+    merits = List.filled_by(varieties, _ => spread * rng.normal())
+    fields = List.filled_by(blocks + years, _ => 2.0 * rng.normal())
+    for edit plot in made {
+      value = merits[plot.variety] + fields[plot.block] + fields[blocks + plot.year] + rng.normal()
+      plot.values.push(if rng.chance(missing) { none } else { value.round_to(1) })
+    }
+  }
+
+  made
+}
+
+// Varieties, blocks, years and traits are called v0, b0, y0 and t0, and so on.
+pub fn as_csv(plots: [MadeUpPlot]) -> Text {
+  var text = "variety,block,year"
+  for column in 0..plots[0].values.size { text.add(",t{column}") }
+  for plot in plots {
+    text.add("\nv{plot.variety},b{plot.block},y{plot.year}")
+    for value in plot.values {
+      text.add(if value is some(number) { ",{number}" } else { "," })
+    }
+  }
+
+  text
+}
