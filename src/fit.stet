@@ -175,6 +175,7 @@ fn Fitter.estimates(self, k: Size, ratio: F64) -> Estimates {
     average: block_average + year_average,
     repeatability: ratio / (1.0 + ratio),
     spread: (ratio * @noise_variance(k)).sqrt() * @scale[k],
+    plot_spread: ((1.0 + ratio) * @noise_variance(k)).sqrt() * @scale[k],
     merits: List.filled_by(@plan.variety_count, variety => @merit(k, variety, ratio)),
     blocks,
     years,

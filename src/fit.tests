@@ -23,6 +23,7 @@ test "a balanced trial gives the textbook analysis of variance" {
   expect estimates.average.is_near(16.0, 1e-9)
   expect estimates.repeatability.is_near(15.0 / 17.0, 1e-9)
   expect estimates.spread.is_near(15.0.sqrt(), 1e-9)
+  expect estimates.plot_spread.is_near(17.0.sqrt(), 1e-9)
   expect merit_of(estimates, 2).effect.is_near(4.0 * 15.0 / 16.0, 1e-9)
   expect estimates.blocks[1].effect is some(south) and south.is_near(2.0, 1e-9)
 }
@@ -74,9 +75,7 @@ test "the units don't matter, however large or small" {
   expect (merit_of(estimates, 2).effect / estimates.average).is_near(3.75 / 16.0, 1e-9)
 }
 
-fn fit_all(field_book: Trial) -> List<Fit> {
-  fit_traits(field_book, List.filled_by(field_book.traits.size, column => column), 50)
-}
+fn fit_all(field_book: Trial) -> List<Fit> { fit_traits(field_book, field_book.all_columns(), 50) }
 
 fn position(names: [Text], name: Str) -> Size { names.find(name) else panic("no such name") }
 

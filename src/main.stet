@@ -2,17 +2,29 @@
 import cli
 import io
 import system
+import ./fit { fit_traits }
 import ./report
 import ./sheet
+import ./tables { Format }
 import ./trial { Trial }
 
 // Separates inherited merit from field and weather effects, and shortlists hop varieties.
-data Options { command: Command }
+data Options {
+  csv: Bool,            // print CSV for a spreadsheet
+  rounds: Rounds = 50,  // give up on a trait that hasn't settled after this many rounds
+  command: Command,
+}
 
 type Command =
-  | traits(trial: cli.File)  // list the traits
+  | traits(trial: cli.File)  // show how repeatable each trait is
+
+type Rounds = Int where it >= 1
 
 Options is cli.Cli { command as "COMMAND" }
+
+fn Options.format(self) -> Format {
+  if @csv { :csv } else { :aligned }
+}
 
 data Failure { exit_code: u8, message: Text }
 
@@ -29,9 +41,14 @@ fn read_trial(file: cli.File) -> Trial {
   trial.parse(text) catch e { fail mistake_in(file, e) }
 }
 
+fn traits(field_book: Trial, options: Options) -> Text {
+  fits = fit_traits(field_book, field_book.all_columns(), options.rounds)
+  report.traits(field_book.traits, fits, options.format())
+}
+
 fn run(options: Options) {
   output = match options.command {
-    :traits(file) => report.traits(read_trial(file))
+    :traits(file) => traits(read_trial(file), options)
   }
 
   io.with_stdout(add => add(output)) catch e {

@@ -1,10 +1,16 @@
 // These tests run the real main on a simulated machine.
 import server/scenarios { CommandResult, run_command, start_command, write_file }
 
+// Yield is the balanced example of fit.tests. Dee's was never weighed, and mildew was scored once.
 const small_trial = """
-  variety,block,year,yield,oil
-  Ann,north,2025,10,1.5
-  Ann,south,2026,12,
+  variety,block,year,yield,oil,mildew
+  Ann,north,2025,11,2.0,1
+  Bo,north,2025,13,1.1,4
+  Cy,north,2025,18,1.4,2
+  Dee,north,2025,,2.6,NA
+  Ann,south,2025,13,2.3,
+  Bo,south,2025,19,,
+  Cy,south,2025,22,1.5,
 
   """
 
@@ -12,10 +18,22 @@ fn with_tool(scene: fn()) {
   scenarios.run(main, autostart: false, files: [("trial.csv", small_trial)], scene)
 }
 
-test "traits counts the plots on which each trait was measured" with scenarios {
+fn printed(text: Str) -> CommandResult { CommandResult { stdout: "{text}\n" } }
+
+test "traits shows how repeatable each trait is, or why it didn't settle" with scenarios {
   with_tool(() => {
-    expect run_command("traits trial.csv")
-      == CommandResult { stdout: "trait  plots\nyield      2\noil        1\n" }
+    expect run_command("traits trial.csv") == printed("""
+      trait   plots  average  repeatability  fit
+      yield       6    16.00           0.88  settled
+      oil         6    1.841           0.98  settled
+      mildew      3        -              -  not settled: too few repeat plots to tell merit from noise
+      """)
+    expect run_command("traits trial.csv --csv --rounds 1") == printed("""
+      trait,plots,average,repeatability,fit
+      yield,6,16.00,0.88,settled
+      oil,6,,,not settled: still moving after the last round
+      mildew,3,,,not settled: too few repeat plots to tell merit from noise
+      """)
   })
 }
 

@@ -1,13 +1,25 @@
 // Turns results into the tables that the breeder reads.
-import unicode
-import ./trial { Trial }
+import ./results { Fit }
+import ./tables { Format, Notation, render }
 
-pub fn traits(field_book: Trial) -> Text {
-  var rows: List<List<Text>> = [["trait", "plots"]]
-  for column, name in field_book.traits {
-    plots = field_book.plots.count(plot => plot.measurement(column) is not none)
-    rows.push([name, "{plots}"])
+fn status(fit: Fit) -> Text {
+  match fit.outcome {
+    :settled(_) => "settled"
+    :unsettled(obstacle) => "not settled: {obstacle.explanation}"
+  }
+}
+
+pub fn traits(names: [Text], fits: [Fit], format: Format) -> Text {
+  var rows: List<List<Text>> = [["trait", "plots", "average", "repeatability", "fit"]]
+  for at, fit in fits {
+    (average, repeatability) = match fit.outcome {
+      :settled(found) =>
+        (Notation(found.plot_spread).show(found.average), found.repeatability.to_fixed(2))
+      :unsettled(_) => (format.blank(), format.blank())
+    }
+
+    rows.push([names[at], "{fit.plots}", average, repeatability, status(fit)])
   }
 
-  unicode.format_table(rows, [:left, :right])
+  render(rows, [:left, :right, :right, :right], format)
 }

@@ -18,6 +18,7 @@ pub data Estimates {
   average: F64,          // what an average variety would measure, over the trial's measured plots
   repeatability: F64,    // merit's share of the variance between plots of one block and year
   spread: F64,           // the standard deviation of true merits
+  plot_spread: F64,      // the standard deviation between plots of one block and year
   merits: List<Merit?>,  // by variety
   blocks: List<FieldEffect>,
   years: List<FieldEffect>,

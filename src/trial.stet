@@ -27,6 +27,8 @@ pub type Trial {
   pub readonly plots: List<Plot>,
 }
 
+pub fn Trial.all_columns(self) -> List<Size> { List.filled_by(@traits.size, column => column) }
+
 type Columns { variety: Size, block: Size, year: Size, plot: Size?, traits: List<Size> }
 
 fn Columns.new(header: [Text]) -> Columns {
