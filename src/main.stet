@@ -16,11 +16,17 @@ data Options {
 }
 
 type Command =
-  | traits(trial: cli.File)  // show how repeatable each trait is
+  | traits(trial: cli.File)                // show how repeatable each trait is
+  | estimates(trial: cli.File, Selection)  // show the effects of varieties, blocks and years
+
+data Selection {
+  traits: List<Text>,  // show only this trait; may be repeated
+}
 
 type Rounds = Int where it >= 1
 
 Options is cli.Cli { command as "COMMAND" }
+Selection is cli.Cli { traits as "--trait NAME" }
 
 fn Options.format(self) -> Format {
   if @csv { :csv } else { :aligned }
@@ -46,12 +52,34 @@ fn traits(field_book: Trial, options: Options) -> Text {
   report.traits(field_book.traits, fits, options.format())
 }
 
-fn run(options: Options) {
-  output = match options.command {
-    :traits(file) => traits(read_trial(file), options)
+fn warn(message: Str) { io.print_error("hops: {system.unquoted_line(message)}") }
+
+fn estimates(field_book: Trial, selection: Selection, options: Options) -> List<Text> {
+  named: List<Size> = selection.traits.map(name => {
+    field_book.traits.find(name)
+      else fail Failure { exit_code: 2, message: "the trial has no trait called {name}" }
+  })
+
+  columns = if named.is_empty() { field_book.all_columns() } else { named }
+  fits = fit_traits(field_book, columns, options.rounds)
+  for at, fit in fits {
+    if fit.outcome is :unsettled(obstacle) {
+      warn(report.left_out(field_book.traits[columns[at]], obstacle.explanation))
+    }
   }
 
-  io.with_stdout(add => add(output)) catch e {
+  report.estimates(field_book, columns, fits, options.format())
+}
+
+fn run(options: Options) {
+  pieces: List<Text> = match options.command {
+    :traits(file) => [traits(read_trial(file), options)]
+    :estimates(file, selection) => estimates(read_trial(file), selection, options)
+  }
+
+  io.with_stdout(add => {
+    for piece in pieces { add(piece) }
+  }) catch e {
     fail Failure { exit_code: 3, message: "the output is incomplete: {e}" }
   }
 }

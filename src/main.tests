@@ -1,4 +1,5 @@
 // These tests run the real main on a simulated machine.
+import csv
 import server/scenarios { CommandResult, run_command, start_command, write_file }
 
 // Yield is the balanced example of fit.tests. Dee's was never weighed, and mildew was scored once.
@@ -34,6 +35,35 @@ test "traits shows how repeatable each trait is, or why it didn't settle" with s
       oil,6,,,not settled: still moving after the last round
       mildew,3,,,not settled: too few repeat plots to tell merit from noise
       """)
+  })
+}
+
+// Each reliability is 15/16 of 2/3, or 62.5%.
+test "estimates shows each effect with its plots, and nothing for what wasn't measured"
+    with scenarios {
+  with_tool(() => {
+    expect run_command("estimates trial.csv --trait yield") == printed("""
+      trait  kind     name   plots  effect  expected  reliability
+      yield  variety  Ann        2   -3.75     12.25          62%
+      yield  variety  Bo         2    0.00     16.00          62%
+      yield  variety  Cy         2    3.75     19.75          62%
+      yield  variety  Dee        0       -         -            -
+      yield  block    north      3   -2.00     14.00            -
+      yield  block    south      3    2.00     18.00            -
+      yield  year     2025       6    0.00     16.00            -
+      """)
+  })
+}
+
+test "estimates as CSV is one table, without the traits that didn't settle" with scenarios {
+  with_tool(() => {
+    all = run_command("estimates trial.csv --csv")
+    expect all.stderr == "hops: mildew is left out: too few repeat plots to tell merit from noise\n"
+    rows = csv.rows(all.stdout, ',')
+    expect rows.map(row => row[0]).join(" ") == "trait" + " yield".repeat(7) + " oil".repeat(7)
+    expect rows[4] == ["yield", "variety", "Dee", "0", "", "", ""]
+    expect run_command("estimates trial.csv --trait taste")
+      == CommandResult { exit_code: 2, stderr: "hops: the trial has no trait called taste\n" }
   })
 }
 

@@ -1,6 +1,8 @@
 // Turns results into the tables that the breeder reads.
-import ./results { Fit }
+import parallel
+import ./results { Estimates, FieldEffect, Fit, as_percent }
 import ./tables { Format, Notation, render }
+import ./trial { Trial }
 
 fn status(fit: Fit) -> Text {
   match fit.outcome {
@@ -22,4 +24,73 @@ pub fn traits(names: [Text], fits: [Fit], format: Format) -> Text {
   }
 
   render(rows, [:left, :right, :right, :right], format)
+}
+
+pub fn left_out(name: Str, reason: Str) -> Text { "{name} is left out: {reason}" }
+
+// Returns a piece for each trait that settled. As CSV, the pieces join into one table.
+pub fn estimates(field_book: Trial, columns: [Size], fits: [Fit], format: Format) -> List<Text> {
+  header: List<Text> = ["trait", "kind", "name", "plots", "effect", "expected", "reliability"]
+  var pieces = parallel.filled_by(fits.size, at => {
+    :settled(found) = fits[at].outcome else return ""
+    var rows = estimate_rows(field_book, field_book.traits[columns[at]], found, format)
+    if format is :aligned { rows.insert(0, header) }
+    render(rows, [:left, :left, :left, :right, :right, :right, :right], format)
+  })
+
+  pieces.retain(piece => not piece.is_empty())
+  match format {
+    :aligned => for at in 1..pieces.size { pieces[at - 1].push('\n') }
+    :csv => pieces.insert(0, render([header], [], format))
+  }
+
+  pieces
+}
+
+fn estimate_rows(
+  field_book: Trial,
+  name: Str,
+  found: Estimates,
+  format: Format,
+) -> List<List<Text>> {
+  var rows = List<List<Text>>()
+  for variety, merit in found.merits {
+    plots = merit?.plots else 0
+    (difference, expected) = effect_cells(found, merit?.effect, format)
+    reliability = merit.map(known => "{as_percent(known.reliability)}%") else format.blank()
+    rows.push([
+      name,
+      "variety",
+      field_book.varieties[variety],
+      "{plots}",
+      difference,
+      expected,
+      reliability,
+    ])
+  }
+
+  rows.append(field_rows(name, "block", field_book.blocks, found.blocks, found, format))
+  rows.append(field_rows(name, "year", field_book.years, found.years, found, format))
+  rows
+}
+
+fn field_rows(
+  name: Str,
+  kind: Str,
+  levels: [Text],
+  effects: [FieldEffect],
+  found: Estimates,
+  format: Format,
+) -> List<List<Text>> {
+  List.filled_by(levels.size, at => {
+    (difference, expected) = effect_cells(found, effects[at].effect, format)
+    [name, kind, levels[at], "{effects[at].plots}", difference, expected, format.blank()]
+  })
+}
+
+// An effect as a difference from the average, and added to it.
+fn effect_cells(found: Estimates, effect: F64?, format: Format) -> (Text, Text) {
+  difference = effect else return (format.blank(), format.blank())
+  notation = Notation(found.plot_spread)
+  (notation.show(difference), notation.show(found.average + difference))
 }

@@ -29,5 +29,11 @@ pub type PlotCount = Size where it >= 1
 // Reliability is the share of the variance of true merit that the estimate accounts for.
 pub data Merit { plots: PlotCount, effect: F64, reliability: F64 }
 
+pub type Percent = Int where 0 <= it <= 100
+
+pub fn as_percent(reliability: F64) -> Percent {
+  (100.0 * reliability).round().to_int(0, 100) else panic("a reliability is from 0 to 1")
+}
+
 // There's no effect if there are no plots, or if blocks and years can't be told apart.
 pub data FieldEffect { plots: Size, effect: F64? }
