@@ -1,0 +1,43 @@
+// The breeder's goals: which traits matter, in which direction, and how much.
+import ./sheet { Mistake }
+
+pub table Want | sign: F64 {
+  more         | 1.0
+  less         | -1.0
+}
+
+// `column` is the trait's position in the trial. A weight is finite, and above zero.
+pub data Goal { column: Size, want: Want, weight: F64 }
+
+pub fn parse(text: Str, traits: [Text]) -> List<Goal> {
+  var reader = sheet.open(text), goals = List<Goal>()
+  trait_at = sheet.required_column(reader.names, "trait")
+  want_at = sheet.required_column(reader.names, "want")
+  weight_at = sheet.required_column(reader.names, "weight")
+  while sheet.next_row(edit reader) {
+    line = reader.line
+    name = reader.row[trait_at].trim()
+    column = traits.find(name)
+      else fail Mistake { line, message: "the trial has no trait called {name}" }
+    if goals.any(goal => goal.column == column) {
+      fail Mistake { line, message: "{name} already has a goal" }
+    }
+
+    want = Want.from_name(reader.row[want_at].trim().lower_ascii())
+      else fail Mistake { line, message: "want should be more or less" }
+    weight = parse_weight(reader.row[weight_at].trim())
+      else fail Mistake { line, message: "the weight should be a number above zero" }
+    goals.push(Goal { column, want, weight })
+  }
+
+  if goals.is_empty() {
+    fail Mistake { line: 1, message: "there are no goals below the header" }
+  }
+
+  goals
+}
+
+fn parse_weight(cell: Str) -> F64? {
+  weight = try cell.to_float()
+  if weight > 0.0 { weight } else { none }
+}
