@@ -1,0 +1,76 @@
+// Ranks varieties against the breeder's goals.
+import ./goals { Goal }
+import ./results { Estimates, Fit, Percent, as_percent }
+import ./trial { Trial }
+
+pub data FittedGoal { goal: Goal, fit: Fit }
+
+// A goal that has a say. The ranking sees nothing else of the goals or the fits.
+pub data Criterion { goal: Goal, estimates: Estimates }
+
+// A trait that settled with no differences between varieties has nothing to rank them by.
+pub fn FittedGoal.criterion(self) -> Criterion? {
+  :settled(estimates) = @fit.outcome else return none
+  if estimates.spread > 0.0 { Criterion { goal: @goal, estimates } } else { none }
+}
+
+pub fn criteria_of(fitted: [FittedGoal]) -> List<Criterion> {
+  fitted.filter_map(each => each.criterion())
+}
+
+// The weighted average of a variety's merits, each in standard deviations of true merit. It's
+// rounded before it's compared, so that rounding errors can't break ties or lift one above zero.
+pub type Score = Decimal(3)
+
+// `plots` counts the variety's plots on which any criterion's trait was measured.
+pub data Standing { variety: Size, plots: Size, score: Score, reliability: Percent }
+
+// Returns the varieties from best to worst, without those that no criterion was measured on.
+pub fn rank(field_book: Trial, criteria: [Criterion]) -> List<Standing> {
+  var plot_counts = List.filled(field_book.varieties.size, 0)
+  for plot in field_book.plots {
+    if criteria.any(each => plot.measurement(each.goal.column) is not none) {
+      plot_counts[plot.variety] += 1
+    }
+  }
+
+  shares = shares_of(criteria)
+  var standings = List<Standing>()
+  for variety, plots in plot_counts {
+    if plots > 0 { standings.push(standing(variety, plots, criteria, shares)) }
+  }
+
+  standings.sort_by(
+    each => (-each.score.units, -each.reliability, field_book.varieties[each.variety][..])
+  )
+  standings
+}
+
+// The weights, scaled to add up to 1. Dividing by the largest first keeps the sum finite.
+fn shares_of(criteria: [Criterion]) -> List<F64> {
+  weights = criteria.map(each => each.goal.weight)
+  largest = weights.max_by(weight => weight) else return []
+  total = weights.sum(weight => weight / largest)
+  weights.map(weight => weight / largest / total)
+}
+
+// With no plots for a trait, the best guess is that the variety is average in it. That adds nothing
+// to the score, and lowers its reliability, which takes the traits to be independent.
+fn standing(variety: Size, plots: Size, criteria: [Criterion], shares: [F64]) -> Standing {
+  var score = 0.0, known_variance = 0.0, variance = 0.0
+  for at, criterion in criteria {
+    share = shares[at]
+    variance += share * share
+    merit = criterion.estimates.merits[variety] else continue
+    score += share * criterion.goal.want.sign * (merit.effect / criterion.estimates.spread)
+    known_variance += share * share * merit.reliability
+  }
+
+  thousandths = (1000.0 * score).round().to_int() else panic("a merit is a few standard deviations")
+  Standing {
+    variety,
+    plots,
+    score: Score.units(thousandths),
+    reliability: as_percent(known_variance / variance),
+  }
+}
