@@ -67,6 +67,66 @@ test "estimates as CSV is one table, without the traits that didn't settle" with
   })
 }
 
+test "shortlist ranks by the goals that settled, and shares out the plots" with scenarios {
+  with_tool(() => {
+    write_file("goals.csv", "trait,want,weight\nyield,more,2\noil,more,1\nmildew,less,9\n")
+    result = run_command("shortlist trial.csv goals.csv --plots 7 --min-reliability 50")
+    expect result.exit_code == 0
+    expect result.stderr
+      == "hops: mildew is left out: too few repeat plots to tell merit from noise\n"
+    expect result.stdout == """
+      goal         weight  plots  repeatability  counts
+      more yield        2      6           0.88  yes
+      more oil          1      6           0.98  yes
+      less mildew       9      3              -  no
+
+      rank  variety   score  plots  reliability  grow  verdict                      yield  plots    oil  plots
+         1  Cy        0.438      2          65%     2  promising                    19.75      2  1.422      2
+         2  Dee       0.399      1          15%     4  promising, needs more plots      -      0  2.648      1
+         3  Bo       -0.327      2          65%     -  not above average            16.00      2  1.181      1
+         4  Ann      -0.511      2          65%     -  not above average            12.25      2  2.114      2
+
+      The shortlist has 2 varieties, on 6 of 7 plots.
+
+      """
+  })
+}
+
+test "a variety with no measurement for any goal isn't ranked" with scenarios {
+  with_tool(() => {
+    write_file("goals.csv", "trait,want,weight\nyield,less,1\n")
+    result = run_command("shortlist trial.csv goals.csv --plots 100 --each 3 --extra 1 --csv")
+    expect csv.rows(result.stdout, ',').map(row => row.join("|")) == [
+      "rank|variety|score|plots|reliability|grow|verdict|yield|yield plots",
+      "1|Ann|0.968|2|62%|4|promising, needs more plots|12.25|2",
+      "2|Bo|0.000|2|62%||not above average|16.00|2",
+      "3|Cy|-0.968|2|62%||not above average|19.75|2",
+      "|Dee||0|||not measured||0",
+    ]
+  })
+}
+
+test "there's no shortlist if no goal counts" with scenarios {
+  with_tool(() => {
+    write_file("noise.csv", "variety,block,year,oil\na,n,1,1\nb,n,1,3\na,s,1,13\nb,s,1,11\n")
+    write_file("goals.csv", "trait,want,weight\noil,more,1\n")
+    expect run_command("shortlist noise.csv goals.csv --plots 9") == CommandResult {
+      exit_code: 1,
+      stderr: "hops: oil is left out: varieties don't differ in it by more than noise\n"
+        + "hops: no goal is left to rank the varieties by\n",
+    }
+  })
+}
+
+test "a number of plots that makes no sense is refused" with scenarios {
+  options = each("", "--plots -1", "--plots 4 --each 0", "--plots 4 --min-reliability 101")
+  with_tool(() => {
+    write_file("goals.csv", "trait,want,weight\noil,more,1\n")
+    result = run_command("shortlist trial.csv goals.csv {options}")
+    expect result.exit_code == 2 and result.stdout == ""
+  })
+}
+
 test "a mistake in a file exits with 1, and a file that can't be read with 2" with scenarios {
   with_tool(() => {
     write_file("bad.csv", "variety,block,year,oil\nAnn,,2025,1\n")

@@ -1,6 +1,9 @@
 // Turns results into the tables that the breeder reads.
 import parallel
+import unicode { Align }
+import ./ranking { Criterion, FittedGoal, Standing }
 import ./results { Estimates, FieldEffect, Fit, as_percent }
+import ./shortlist { Budget, judge }
 import ./tables { Format, Notation, render }
 import ./trial { Trial }
 
@@ -93,4 +96,88 @@ fn effect_cells(found: Estimates, effect: F64?, format: Format) -> (Text, Text) 
   difference = effect else return (format.blank(), format.blank())
   notation = Notation(found.plot_spread)
   (notation.show(difference), notation.show(found.average + difference))
+}
+
+// Why a goal has no say in the ranking, if it has none.
+pub fn reason_to_ignore(fitted: FittedGoal) -> Text? {
+  if fitted.criterion() is not none { return none }
+  match fitted.fit.outcome {
+    :settled(_) => "varieties don't differ in it by more than noise"
+    :unsettled(obstacle) => obstacle.explanation
+  }
+}
+
+pub fn goals(names: [Text], fitted: [FittedGoal]) -> Text {
+  var rows: List<List<Text>> = [["goal", "weight", "plots", "repeatability", "counts"]]
+  for each in fitted {
+    rows.push([
+      "{each.goal.want.name} {names[each.goal.column]}",
+      "{each.goal.weight}",
+      "{each.fit.plots}",
+      if each.fit.outcome is :settled(found) { found.repeatability.to_fixed(2) } else { "-" },
+      if each.criterion() is none { "no" } else { "yes" },
+    ])
+  }
+
+  render(rows, [:left, :right, :right, :right], :aligned)
+}
+
+// Lists every variety. Those that couldn't be ranked come last.
+pub fn varieties(
+  field_book: Trial,
+  criteria: [Criterion],
+  standings: [Standing],
+  allotted: [Size],
+  budget: Budget,
+  format: Format,
+) -> Text {
+  var header: List<Text> = ["rank", "variety", "score", "plots", "reliability", "grow", "verdict"]
+  var alignments: List<Align> = [:right, :left, :right, :right, :right, :right, :left]
+  for criterion in criteria {
+    name = field_book.traits[criterion.goal.column]
+    header.push(name)
+    header.push(if format is :csv { "{name} plots" } else { "plots" })
+    alignments.extend([:right, :right])
+  }
+
+  var rows: List<List<Text>> = [header], is_ranked = List.filled(field_book.varieties.size, false)
+  for at, standing in standings {
+    is_ranked[standing.variety] = true
+    cells: List<Text> = [
+      "{at + 1}",
+      field_book.varieties[standing.variety],
+      "{standing.score}",
+      "{standing.plots}",
+      "{standing.reliability}%",
+      if at < allotted.size { "{allotted[at]}" } else { format.blank() },
+      judge(standing, budget.min_reliability).words,
+    ]
+    rows.push(cells + trait_cells(standing.variety, criteria, format))
+  }
+
+  blank = format.blank()
+  for variety, name in field_book.varieties {
+    if is_ranked[variety] { continue }
+    cells: List<Text> = [blank, name, blank, "0", blank, blank, "not measured"]
+    rows.push(cells + trait_cells(variety, criteria, format))
+  }
+
+  render(rows, alignments, format)
+}
+
+// What the variety is expected to measure in each criterion's trait, and on how many plots.
+fn trait_cells(variety: Size, criteria: [Criterion], format: Format) -> List<Text> {
+  var cells = List<Text>()
+  for criterion in criteria {
+    merit = criterion.estimates.merits[variety]
+    cells.push(effect_cells(criterion.estimates, merit?.effect, format).1)
+    cells.push("{merit?.plots else 0}")
+  }
+
+  cells
+}
+
+pub fn summary(allotted: [Size], budget: Budget) -> Text {
+  kept = allotted.size.with_noun("variety", "varieties")
+  "The shortlist has {kept}, on {allotted.sum()} of {budget.available.with_noun("plot", "plots")}.\n"
 }

@@ -24,7 +24,7 @@ pub data Estimates {
   years: List<FieldEffect>,
 }
 
-pub type PlotCount = Size where it >= 1
+pub type PlotCount = Int where 1 <= it <= 1 << 56
 
 // Reliability is the share of the variance of true merit that the estimate accounts for.
 pub data Merit { plots: PlotCount, effect: F64, reliability: F64 }

@@ -9,7 +9,11 @@ pub data Budget {
   min_reliability: Percent,
 }
 
-pub type Verdict = proven | needs_more_plots | not_promising
+pub table Verdict  | words: Str {
+  proven           | "promising"
+  needs_more_plots | "promising, needs more plots"
+  not_promising    | "not above average"
+}
 
 pub fn judge(standing: Standing, min_reliability: Percent) -> Verdict {
   if standing.score <= 0 { return :not_promising }
