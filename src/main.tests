@@ -1,6 +1,7 @@
 // These tests run the real main on a simulated machine.
 import csv
 import server/scenarios { CommandResult, run_command, start_command, write_file }
+import ./made_up { MadeUpPlot, as_csv, scatter }
 
 // Yield is the balanced example of fit.tests. Dee's was never weighed, and mildew was scored once.
 const small_trial = """
@@ -143,5 +144,56 @@ test "a reader that goes away ends the tool with 141" with scenarios {
     process = start_command("traits trial.csv")
     process.close_output()
     expect process.wait_for_exit(1m) == 141
+  })
+}
+
+type Available = Int where 0 <= it <= 20
+
+fn shortlist_of(made: [MadeUpPlot], wanted: Str, available: Int) -> Text {
+  write_file("made.csv", as_csv(made))
+  write_file("goals.csv", "trait,want,weight\n{wanted}")
+  run_command("shortlist made.csv goals.csv --csv --plots {available}").stdout
+}
+
+// The extra trait is measured once on each variety, so it can't settle.
+test "adding a trait that doesn't settle leaves the shortlist as it was" (seed: u32)
+    with scenarios {
+  made = scatter(seed, 40, 8, 2)
+  var extended = copy made, seen = Set<Size>()
+  for at, edit plot in extended {
+    plot.values.push(if seen.has(plot.variety) { none } else { F64(at * at) })
+    seen.add(plot.variety)
+  }
+
+  with_tool(() => {
+    expect shortlist_of(extended, "t2,more,50\nt0,more,1\nt1,less,2", 9)
+      == shortlist_of(made, "t0,more,1\nt1,less,2", 9)
+  })
+}
+
+test "the printed shortlist fits the plots, and shows the true numbers of plots" (
+  seed: u32,
+  available: Available,
+) with scenarios {
+  made = scatter(seed, 40, 8, 2)
+  with_tool(() => {
+    var reader = csv.named_reader(shortlist_of(made, "t0,more,1\nt1,less,2", available), ',')
+    counted = [0, 1].filter(column => reader.names.has("t{column}"))
+    var grown = 0
+    while reader.next() {
+      own = made.filter(plot => reader.get("variety") == "v{plot.variety}")
+      any_measured = own.count(plot => counted.any(column => plot.values[column] is not none))
+      expect reader.get("plots") == "{any_measured}"
+      for column in counted {
+        measured = own.count(plot => plot.values[column] is not none)
+        expect reader.get("t{column} plots") == "{measured}"
+        expect (reader.get("t{column}") == "") == (measured == 0)
+      }
+
+      grow = reader.get("grow") else panic("there's a column for it")
+      if grow != "" { grown += grow.to_int() else panic("it's a number") }
+    }
+
+    expect grown <= available
   })
 }

@@ -18,6 +18,17 @@ pub fn criteria_of(fitted: [FittedGoal]) -> List<Criterion> {
   fitted.filter_map(each => each.criterion())
 }
 
+// Striking out the goals whose traits didn't settle leaves the very same criteria.
+pub proof fn unsettled_traits_have_no_say(all: [FittedGoal]) {
+  require all.size <= 1 << 48
+  claim identical(
+    criteria_of(all),
+    criteria_of(all.filter(each => each.fit.outcome is :settled(_))),
+  )
+
+  if not all.is_empty() { unsettled_traits_have_no_say(all[..all.size - 1]) }
+}
+
 // The weighted average of a variety's merits, each in standard deviations of true merit. It's
 // rounded before it's compared, so that rounding errors can't break ties or lift one above zero.
 pub type Score = Decimal(3)
