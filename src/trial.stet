@@ -1,4 +1,7 @@
 // The breeder's field book: a row for each plot, and a column for each trait.
+import csv
+import parallel
+import csv/split
 import ./sheet { Mistake }
 
 // This leaves room to add and subtract measurements without overflowing a float.
@@ -62,6 +65,13 @@ fn parse_measurement(cell: Str) -> F64? {
 type Row { line: Int, variety: Text, block: Text, year: Text, plot: Text, measurements: List<F64> }
 
 fn parse_row(cells: [Text], line: Int, header: [Text], columns: Columns) -> Row {
+  if cells.size != header.size {
+    fail Mistake {
+      line,
+      message: "the header has {header.size} cells, but this row has {cells.size}",
+    }
+  }
+
   for at in [columns.variety, columns.block, columns.year] {
     if cells[at].is_blank() {
       fail Mistake { line, message: "the {header[at]} is missing" }
@@ -105,11 +115,45 @@ fn number_of(edit numbers: Map<Text, Size>, name: Str) -> Size {
   numbers.get_or_insert(name, next)
 }
 
-pub fn parse(text: Str) -> Trial {
-  var reader = sheet.open(text), rows = List<Row>()
-  columns = Columns.new(reader.names)
-  while sheet.next_row(edit reader) {
-    rows.push(parse_row(reader.row, reader.line, reader.names, columns))
+// Whole rows of the file, which one core reads.
+type Piece { text: Str, lines_before: Int }
+
+fn split_into_pieces(text: Str, piece_bytes: Size) -> List<Piece> {
+  var pieces = List<Piece>(), from = 0, lines_before = 0
+  for to in split.split_offsets(text.bytes, piece_bytes) + [text.size] {
+    piece = text.slice(from, to) else panic("pieces end where lines do")
+    pieces.push(Piece { text: piece, lines_before })
+    lines_before += piece.bytes.count(byte => byte == '\n')
+    from = to
+  }
+
+  pieces
+}
+
+// Returns the piece's rows, apart from the header. Blank lines may come before that, so it isn't
+// always in the first piece.
+fn parse_piece(piece: Piece, header: csv.Reader, columns: Columns) -> List<Row> {
+  var reader = csv.reader(piece.text, ','), rows = List<Row>()
+  loop {
+    has_row = sheet.next_row(edit reader) catch mistake {
+      fail Mistake { ..mistake, line: piece.lines_before + mistake.line }
+    }
+
+    if not has_row { return rows }
+    line = piece.lines_before + reader.line
+    if line > header.line {
+      rows.push(parse_row(reader.row, line, header.names, columns))
+    }
+  }
+}
+
+pub fn parse(text: Str, piece_bytes: Size = 1 << 18) -> Trial {
+  header = sheet.open(text)
+  columns = Columns.new(header.names)
+  pieces = split_into_pieces(text, piece_bytes)
+  var rows = List<Row>()
+  for more in take parallel.map(pieces, piece => parse_piece(piece, header, columns)) {
+    rows.append(more)
   }
 
   if rows.is_empty() {
@@ -130,7 +174,7 @@ pub fn parse(text: Str) -> Trial {
   }
 
   Trial {
-    traits: columns.traits.map(at => reader.names[at]),
+    traits: columns.traits.map(at => header.names[at]),
     varieties: varieties.keys(),
     blocks: blocks.keys(),
     years: years.keys(),

@@ -1,7 +1,7 @@
 const header = "variety,block,year,yield\n"
 
-fn refusal(text: Str) -> Text {
-  _ = parse(text) catch e { return "{e.line}: {e.message}" }
+fn refusal(text: Str, piece_bytes: Size = 1000) -> Text {
+  _ = parse(text, piece_bytes) catch e { return "{e.line}: {e.message}" }
   "accepted"
 }
 
@@ -43,8 +43,7 @@ test "a bad header is refused" {
 
 test "a bad row is refused" {
   expect refusal("{header}a, ,1,2\n") == "2: the block is missing"
-  expect refusal("{header}a,n,1,2\na,n,1\n")
-    == "3: a row has a different number of cells than the header"
+  expect refusal("{header}a,n,1,2\na,n,1\n") == "3: the header has 4 cells, but this row has 3"
   expect refusal("plot,{header}7,a,n,1,2\n7,a,n,2,2\n7,a,s,1,2\n7,b,n,1,3\n")
     == "5: plot 7 of this block and year is already on line 2"
 }
@@ -54,4 +53,14 @@ test "damaged input is read or refused, and never panics" (position: u8, new_byt
   index = Int(position) % input.size
   if new_byte is some(byte) { input[index] = byte } else { input.truncate(index) }
   _ = refusal(input.utf8_lossy())
+}
+
+test "rows and line numbers are the same wherever the file is split" {
+  piece_bytes = each(1..70)
+  text = "\n\r\n{header}\"é\nx\",n,1,2\n\nb,s,1,3\r\n,,,\nc,s,2,4\n"
+  trial = parse(text, piece_bytes)
+  expect trial.varieties == ["é\nx", "b", "c"]
+  expect trial.plots.map(plot => plot.measurement(0)) == [2.0, 3.0, 4.0]
+  expect refusal("{text}d,,1,2\ne,n,,2\n", piece_bytes) == "10: the block is missing"
+  expect refusal("{text}d,n\"\",1,2\n", piece_bytes).starts_with("10: ")
 }
