@@ -20,13 +20,15 @@ const unbounded_ratio = 1e30
 // Returns a fit for each of `columns`, in their order.
 pub fn fit_traits(field_book: Trial, columns: [Size], max_rounds: Int) -> List<Fit> {
   plan = Layout(field_book)
-  parallel
-    .map(columns.chunks(width).list(), some_columns => {
-      var fitter = Fitter(plan, Batch(field_book, some_columns))
-      fitter.settle(max_rounds)
-      List.filled_by(some_columns.size, k => fitter.fit(k))
-    })
-    .flatten()
+  batches = parallel.map(columns.chunks(width).list(), some_columns => {
+    var fitter = Fitter(plan, Batch(field_book, some_columns))
+    fitter.settle(max_rounds)
+    List.filled_by(some_columns.size, k => fitter.fit(k))
+  })
+
+  var fits = List<Fit>()
+  for batch in take batches { fits.append(batch) }
+  fits
 }
 
 type Lane = searching(Search) | stopped(Obstacle)

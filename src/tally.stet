@@ -3,31 +3,29 @@
 import ./lanes { Lanes, minus_product, plus, plus_product, width, zeros }
 import ./layout { Layout }
 import ./matrix { Matrix }
-import ./trial { Trial }
+import ./trial { Sample, Trial }
 
-// A missing measurement has a weight of 0, which keeps it out of every count and sum.
-type Sample { weight: Lanes, value: Lanes }
+// Each plot's row is far from the last, so its measurements are asked for this many plots early.
+const prefetch_distance = 16
 
 // Up to eight traits' measurements, with a sample for each plot. Each trait is divided by its
 // `scale`, so that squares neither overflow nor vanish, whatever the units.
 pub type Batch { pub readonly scale: Lanes, samples: List<Sample> }
 
 pub simd fn Batch.new(field_book: Trial, columns: [Size]) -> Batch {
-  require columns.size <= width
+  require 1 <= columns.size <= width
 
-  var samples = List.filled(field_book.plots.size, Sample { weight: zeros, value: zeros })
+  var samples = List<Sample>(), scale = [F64.smallest_normal(); width]
+  samples.reserve(field_book.plots.size)
   for at, plot in field_book.plots {
-    for k, column in columns {
-      if plot.measurement(column) is some(value) {
-        samples[at].weight[k] = 1.0
-        samples[at].value[k] = value
-      }
+    if field_book.plots.get(at + prefetch_distance) is some(later) {
+      later.prefetch(columns[0])
+      later.prefetch(columns[columns.size - 1])
     }
-  }
 
-  var scale = [F64.smallest_normal(); width]
-  for sample in samples {
+    sample = plot.sample(columns)
     for k in 0..width { scale[k] = max(scale[k], sample.value[k].abs()) }
+    samples.push(sample)
   }
 
   for edit sample in samples {

@@ -2,13 +2,14 @@
 import csv
 import parallel
 import csv/split
+import ./lanes { Lanes, width, zeros }
 import ./sheet { Mistake }
 
 // This leaves room to add and subtract measurements without overflowing a float.
 const max_measurement = 1e300
 
 // A missing measurement is stored as NaN. The list is private so that other modules can only see
-// that as none.
+// that as none, or as a weight of 0.
 pub type Plot {
   pub readonly variety: Size,
   pub readonly block: Size,
@@ -20,6 +21,28 @@ pub fn Plot.measurement(self, column: Size) -> F64? {
   value = @measurements[column]
   if value.is_nan() { none } else { value }
 }
+
+// A missing measurement has a weight of 0, which keeps it out of every count and sum.
+pub data Sample { weight: Lanes, value: Lanes }
+
+// Puts a column in each lane, with no branch on what's missing. Any other lanes are missing too.
+pub inline fn Plot.sample(self, columns: [Size]) -> Sample {
+  require columns.size <= width
+
+  var raw = [F64.nan(); width], weight = zeros, value = zeros
+  for k in 0..width {
+    if k < columns.size { raw[k] = @measurements[columns[k]] }
+  }
+
+  for k in 0..width {
+    weight[k] = if raw[k].is_nan() { 0.0 } else { 1.0 }
+    value[k] = if raw[k].is_nan() { 0.0 } else { raw[k] }
+  }
+
+  Sample { weight, value }
+}
+
+pub inline fn Plot.prefetch(self, column: Size) { @measurements.prefetch(column) }
 
 // Varieties, blocks and years are numbered in the order in which they first appear.
 pub type Trial {
