@@ -34,35 +34,55 @@ pub simd fn Matrix.times(self, vector: [Lanes]) -> List<Lanes> {
   product
 }
 
+// How many pivots are swept in one pass over the matrix.
+const panel = 4
+
+inline fn minus_products(start: Lanes, a: [Lanes; panel], b: [Lanes; panel]) -> Lanes {
+  var rest = start
+  for t in 0..panel { rest = minus_product(rest, a[t], b[t]) }
+  rest
+}
+
 // Replaces each lane's matrix, which must be positive semidefinite, with a generalized inverse.
 // A row whose pivot isn't above its floor counts as a combination of the rows before it, and its
 // row and column become zero. The rows that were kept have a positive diagonal.
 //
-// This is the sweep operator, which is Gauss-Jordan elimination that keeps the symmetry.
+// This is the sweep operator, which is Gauss-Jordan elimination that keeps the symmetry. Sweeping a
+// pivot clears its row and column, and then subtracts an outer product from the whole matrix. A
+// large matrix doesn't fit in the cache, so several of those products are subtracted in one pass.
 pub simd fn Matrix.invert(edit self, floors: [Lanes]) {
   require floors.size == @size
 
-  var column = List.filled(@size, zeros)
-  for pivot in 0..@size {
-    for i in 0..@size { column[i] = @row(max(i, pivot))[min(i, pivot)] }
-    diagonal = column[pivot]
-    floor = floors[pivot]
-    var inverse = zeros
-    for k in 0..width {
-      inverse[k] = if diagonal[k] > floor[k] { 1.0 / diagonal[k] } else { 0.0 }
+  // Until the pass, cell (i, j) still has to lose each factors[i][t] * columns[j][t].
+  var columns = List.filled(@size, [zeros; panel]), factors = List.filled(@size, [zeros; panel])
+  for first in 0..@size by panel {
+    columns.fill([zeros; panel])
+    factors.fill([zeros; panel])
+    for t in 0..min(panel, @size - first) {
+      pivot = first + t
+      for i in 0..@size {
+        edit cell = @row(max(i, pivot))[min(i, pivot)]
+        columns[i][t] = minus_products(cell, factors[i], columns[pivot])
+        cell = zeros
+      }
+
+      (diagonal, floor) = (columns[pivot][t], floors[pivot])
+      var inverse = zeros
+      for k in 0..width {
+        inverse[k] = if diagonal[k] > floor[k] { 1.0 / diagonal[k] } else { 0.0 }
+      }
+
+      columns[pivot] = [zeros; panel]
+      factors[pivot] = [zeros; panel]
+      columns[pivot][t] = [-1.0; width]
+      for i in 0..@size { factors[i][t] = times(columns[i][t], inverse) }
     }
 
     for i in 0..@size {
-      factor = times(column[i], inverse)
+      factor = copy factors[i]
       edit row = @row(i)
-      for j in 0..row.size { row[j] = minus_product(row[j], factor, column[j]) }
+      for j in 0..row.size { row[j] = minus_products(row[j], factor, columns[j]) }
     }
-
-    for i in 0..@size {
-      @row(max(i, pivot))[min(i, pivot)] = times(column[i], inverse)
-    }
-
-    @row(pivot)[pivot] = times(inverse, [-1.0; width])
   }
 
   // Sweeping leaves the inverse negated.

@@ -1,6 +1,6 @@
 import random
 
-type Order = Int where 1 <= it <= 6
+type Order = Int where 1 <= it <= 9
 
 fn floors(size: Size) -> List<Lanes> { List.filled(size, [1e-9; width]) }
 
