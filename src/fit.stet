@@ -43,7 +43,7 @@ type Fitter {
   sums: Sums,
   // Which levels are redundant is decided once, since it doesn't depend on the ratio.
   floors: List<Lanes>,
-  field_rank: List<Int>,
+  analyses: List<Analysis>,
   lanes: List<Lane>,
   // What the latest round found.
   field: Field,
@@ -72,18 +72,17 @@ fn Fitter.new(plan: Layout, take batch: Batch) -> Fitter {
     }
   }
 
-  field_rank = List.filled_by(width, k => inverse.rank(k))
   field = solve_field(plan, counts, sums, [unbounded_ratio; width], noise)
-  starts = List.filled_by(width, k => {
+  analyses = List.filled_by(width, k => {
     varieties = counts.varieties.count(plots => plots[k] > 0.0)
-    start(Analysis {
+    Analysis {
       plots: whole(counts.total[k]),
       varieties,
-      field_rank: field_rank[k],
+      field_rank: inverse.rank(k),
       full_rank: varieties + field.inverse.rank(k),
       field_squares: field_squares[k],
       full_squares: max(field.residual_squares[k], 0.0),
-    })
+    }
   })
 
   Fitter {
@@ -93,8 +92,8 @@ fn Fitter.new(plan: Layout, take batch: Batch) -> Fitter {
     rough_effects,
     sums,
     floors,
-    field_rank,
-    lanes: starts,
+    lanes: analyses.map(analysis => start(analysis)),
+    analyses,
     field,
     evidence: List.filled(plan.variety_count, Evidence { pull: zeros, information: zeros }),
   }
@@ -156,7 +155,7 @@ simd fn spreads(evidence: [Evidence]) -> (Lanes, Lanes) {
 }
 
 fn Fitter.noise_variance(self, k: Size) -> F64 {
-  @field.residual_squares[k] / (@counts.total[k] - F64(@field_rank[k]))
+  @field.residual_squares[k] / (@counts.total[k] - F64(@analyses[k].field_rank))
 }
 
 fn Fitter.fit(self, k: Size) -> Fit {
@@ -176,6 +175,7 @@ fn Fitter.estimates(self, k: Size, ratio: F64) -> Estimates {
   Estimates {
     average: block_average + year_average,
     repeatability: ratio / (1.0 + ratio),
+    repeats: @analyses[k].plots - @analyses[k].full_rank,
     spread: (ratio * @noise_variance(k)).sqrt() * @scale[k],
     plot_spread: ((1.0 + ratio) * @noise_variance(k)).sqrt() * @scale[k],
     merits: List.filled_by(@plan.variety_count, variety => @merit(k, variety, ratio)),
@@ -201,7 +201,7 @@ fn Fitter.field_effects(self, k: Size, first: Size, end: Size) -> (F64, List<Fie
 
   // Adding to every block and taking from every year changes nothing, so one level is always
   // redundant. If more are, as when each block has one year, any split would be arbitrary.
-  is_separable = @field_rank[k] == plots.count(count => count > 0.0) - 1
+  is_separable = @analyses[k].field_rank == plots.count(count => count > 0.0) - 1
   var found = List<FieldEffect>()
   for level in first..end {
     effect = (effects[level] - average) * @scale[k]

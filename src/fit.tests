@@ -22,6 +22,7 @@ test "a balanced trial gives the textbook analysis of variance" {
   estimates = settled(fit_first(balanced))
   expect estimates.average.is_near(16.0, 1e-9)
   expect estimates.repeatability.is_near(15.0 / 17.0, 1e-9)
+  expect estimates.repeats == 2
   expect estimates.spread.is_near(15.0.sqrt(), 1e-9)
   expect estimates.plot_spread.is_near(17.0.sqrt(), 1e-9)
   expect merit_of(estimates, 2).effect.is_near(4.0 * 15.0 / 16.0, 1e-9)

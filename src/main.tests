@@ -25,16 +25,16 @@ fn printed(text: Str) -> CommandResult { CommandResult { stdout: "{text}\n" } }
 test "traits shows how repeatable each trait is, or why it didn't settle" with scenarios {
   with_tool(() => {
     expect run_command("traits trial.csv") == printed("""
-      trait   plots  average  repeatability  fit
-      yield       6    16.00           0.88  settled
-      oil         6    1.841           0.98  settled
-      mildew      3        -              -  not settled: too few repeat plots to tell merit from noise
+      trait   plots  average  repeats  repeatability  fit
+      yield       6    16.00        2           0.88  settled
+      oil         6    1.841        1           0.98  settled
+      mildew      3        -        -              -  not settled: too few repeat plots to tell merit from noise
       """)
     expect run_command("traits trial.csv --csv --rounds 1") == printed("""
-      trait,plots,average,repeatability,fit
-      yield,6,16.00,0.88,settled
-      oil,6,,,not settled: still moving after the last round
-      mildew,3,,,not settled: too few repeat plots to tell merit from noise
+      trait,plots,average,repeats,repeatability,fit
+      yield,6,16.00,2,0.88,settled
+      oil,6,,,,not settled: still moving after the last round
+      mildew,3,,,,not settled: too few repeat plots to tell merit from noise
       """)
   })
 }
@@ -76,10 +76,10 @@ test "shortlist ranks by the goals that settled, and shares out the plots" with 
     expect result.stderr
       == "hops: mildew is left out: too few repeat plots to tell merit from noise\n"
     expect result.stdout == """
-      goal         weight  plots  repeatability  counts
-      more yield        2      6           0.88  yes
-      more oil          1      6           0.98  yes
-      less mildew       9      3              -  no
+      goal         weight  plots  repeats  repeatability  counts
+      more yield        2      6        2           0.88  yes
+      more oil          1      6        1           0.98  yes
+      less mildew       9      3        -              -  no
 
       rank  variety   score  plots  reliability  grow  verdict                      yield  plots    oil  plots
          1  Cy        0.438      2          65%     2  promising                    19.75      2  1.422      2

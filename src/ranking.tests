@@ -17,6 +17,7 @@ fn fitted_goal(column: Size, want: Want, weight: F64, spread: F64, effects: [F64
   estimates = Estimates {
     average: 100.0,
     repeatability: 0.5,
+    repeats: 1,
     spread,
     plot_spread: 2.0 * spread,
     merits: effects.map(effect => effect.map(known => Merit {

@@ -14,19 +14,25 @@ fn status(fit: Fit) -> Text {
   }
 }
 
+// A repeatability comes with its repeats, since with only a few it's little more than a guess.
+fn repeatability_cells(fit: Fit, format: Format) -> (Text, Text) {
+  :settled(found) = fit.outcome else return (format.blank(), format.blank())
+  ("{found.repeats}", found.repeatability.to_fixed(2))
+}
+
 pub fn traits(names: [Text], fits: [Fit], format: Format) -> Text {
-  var rows: List<List<Text>> = [["trait", "plots", "average", "repeatability", "fit"]]
+  var rows: List<List<Text>> = [["trait", "plots", "average", "repeats", "repeatability", "fit"]]
   for at, fit in fits {
-    (average, repeatability) = match fit.outcome {
-      :settled(found) =>
-        (Notation(found.plot_spread).show(found.average), found.repeatability.to_fixed(2))
-      :unsettled(_) => (format.blank(), format.blank())
+    average = match fit.outcome {
+      :settled(found) => Notation(found.plot_spread).show(found.average)
+      :unsettled(_) => format.blank()
     }
 
-    rows.push([names[at], "{fit.plots}", average, repeatability, status(fit)])
+    (repeats, repeatability) = repeatability_cells(fit, format)
+    rows.push([names[at], "{fit.plots}", average, repeats, repeatability, status(fit)])
   }
 
-  render(rows, [:left, :right, :right, :right], format)
+  render(rows, [:left, :right, :right, :right, :right], format)
 }
 
 pub fn left_out(name: Str, reason: Str) -> Text { "{name} is left out: {reason}" }
@@ -108,18 +114,20 @@ pub fn reason_to_ignore(fitted: FittedGoal) -> Text? {
 }
 
 pub fn goals(names: [Text], fitted: [FittedGoal]) -> Text {
-  var rows: List<List<Text>> = [["goal", "weight", "plots", "repeatability", "counts"]]
+  var rows: List<List<Text>> = [["goal", "weight", "plots", "repeats", "repeatability", "counts"]]
   for each in fitted {
+    (repeats, repeatability) = repeatability_cells(each.fit, :aligned)
     rows.push([
       "{each.goal.want.name} {names[each.goal.column]}",
       "{each.goal.weight}",
       "{each.fit.plots}",
-      if each.fit.outcome is :settled(found) { found.repeatability.to_fixed(2) } else { "-" },
+      repeats,
+      repeatability,
       if each.criterion() is none { "no" } else { "yes" },
     ])
   }
 
-  render(rows, [:left, :right, :right, :right], :aligned)
+  render(rows, [:left, :right, :right, :right, :right], :aligned)
 }
 
 // Lists every variety. Those that couldn't be ranked come last.

@@ -17,6 +17,7 @@ pub table Obstacle | explanation: Str {
 pub data Estimates {
   average: F64,          // what an average variety would measure, over the trial's measured plots
   repeatability: F64,    // merit's share of the variance between plots of one block and year
+  repeats: Int,          // the plots that are left to measure noise by: its degrees of freedom
   spread: F64,           // the standard deviation of true merits
   plot_spread: F64,      // the standard deviation between plots of one block and year
   merits: List<Merit?>,  // by variety
