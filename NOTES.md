@@ -19,3 +19,23 @@
 5. Each trait's fit matches the plain version: its effects to a millionth of the range of its
    measurements, and its repeatability and reliabilities to a millionth.
 6. Good soil or a lucky year doesn't make a variety look better.
+
+## Other rules
+- In a score, a goal that wasn't measured on a variety counts as average, and lowers the score's
+  reliability. A variety with no measurement for any goal is listed last, and never shortlisted.
+- A score's `plots` counts the variety's plots on which any goal that's used was measured.
+- A score's reliability treats the goals' traits as independent. It includes doubt about the
+  average itself, so with n varieties it can't exceed 1 - 1/n.
+- Scores are compared to three places, and reliabilities in whole percents. A tie goes to the more
+  reliable variety, and then by name.
+- A trait doesn't settle if it was never measured, if no two varieties can be compared apart from
+  their blocks and years, if it has no repeats, if only blocks and years vary, or if the rounds run
+  out. It then has no estimates.
+- A goal whose trait settled with no differences between varieties is left out too.
+- A trait with no noise settles at a repeatability of 0.9999.
+- If blocks and years can't be told apart, as when each block has one year, their effects aren't
+  shown. Merits don't depend on the split.
+- Text such as `nd` or `<0.1` is refused, since only the breeder knows whether it means zero or
+  missing. So is a number beyond ±1e300.
+- A `plot` label may appear once in each block and year. Without labels, like rows are separate plots.
+- Names are trimmed and their capitals matter, except in the headings that the program looks for.

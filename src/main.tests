@@ -76,7 +76,7 @@ test "shortlist ranks by the goals that settled, and shares out the plots" with 
     expect result.stderr
       == "hops: mildew is left out: too few repeat plots to tell merit from noise\n"
     expect result.stdout == """
-      goal         weight  plots  repeats  repeatability  counts
+      goal         weight  plots  repeats  repeatability  used
       more yield        2      6        2           0.88  yes
       more oil          1      6        1           0.98  yes
       less mildew       9      3        -              -  no

@@ -114,7 +114,7 @@ pub fn reason_to_ignore(fitted: FittedGoal) -> Text? {
 }
 
 pub fn goals(names: [Text], fitted: [FittedGoal]) -> Text {
-  var rows: List<List<Text>> = [["goal", "weight", "plots", "repeats", "repeatability", "counts"]]
+  var rows: List<List<Text>> = [["goal", "weight", "plots", "repeats", "repeatability", "used"]]
   for each in fitted {
     (repeats, repeatability) = repeatability_cells(each.fit, :aligned)
     rows.push([
