@@ -1,5 +1,5 @@
+import ./made_up { parse }
 import ./tally { Batch }
-import ./trial
 
 // Ann leads Bo by 0.4 in both blocks, and the south is 0.2 better than the north.
 const text = """
@@ -11,9 +11,9 @@ const text = """
   """
 
 test "each lane pulls merits in by its own ratio" {
-  field_book = trial.parse(text)
+  field_book = parse(text)
   plan = Layout(field_book)
-  batch = Batch(field_book, [0, 1])
+  batch = Batch(field_book, 0)
   (counts, sums) = (batch.counts(plan), batch.sums(plan))
   ratio = [0.5, 4.5, 0.0, 0.0, 0.0, 0.0, 0.0, 0.0]
   field = solve_field(plan, counts, sums, ratio, List.filled(3, [1e-9; width]))

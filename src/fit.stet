@@ -17,13 +17,13 @@ const squares_noise = 1e-22
 // At this ratio, no merit is pulled in at all.
 const unbounded_ratio = 1e30
 
-// Returns a fit for each of `columns`, in their order.
-pub fn fit_traits(field_book: Trial, columns: [Size], max_rounds: Int) -> List<Fit> {
+// Returns a fit for each trait, in order.
+pub fn fit_traits(field_book: Trial, max_rounds: Int) -> List<Fit> {
   plan = Layout(field_book)
-  batches = parallel.map(columns.chunks(width).list(), some_columns => {
-    var fitter = Fitter(plan, Batch(field_book, some_columns))
+  batches = parallel.filled_by(field_book.group_count(), group => {
+    var fitter = Fitter(plan, Batch(field_book, group))
     fitter.settle(max_rounds)
-    List.filled_by(some_columns.size, k => fitter.fit(k))
+    List.filled_by(field_book.traits_in(group).size, k => fitter.fit(k))
   })
 
   var fits = List<Fit>()

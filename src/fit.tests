@@ -1,9 +1,8 @@
-import ./made_up { MadeUpPlot, as_csv, scatter }
+import ./made_up { MadeUpPlot, as_csv, parse, parse_only, scatter }
 import ./plain { Measured, plain_fit }
-import ./trial
 
 fn fit_first(text: Str, max_rounds: Int = 50) -> Fit {
-  fit_traits(trial.parse("variety,block,year,yield\n{text}"), [0], max_rounds)[0]
+  fit_traits(parse("variety,block,year,yield\n{text}"), max_rounds)[0]
 }
 
 fn settled(fit: Fit) -> Estimates {
@@ -76,13 +75,13 @@ test "the units don't matter, however large or small" {
   expect (merit_of(estimates, 2).effect / estimates.average).is_near(3.75 / 16.0, 1e-9)
 }
 
-fn fit_all(field_book: Trial) -> List<Fit> { fit_traits(field_book, field_book.all_columns(), 50) }
+fn fit_all(field_book: Trial) -> List<Fit> { fit_traits(field_book, 50) }
 
 fn position(names: [Text], name: Str) -> Size { names.find(name) else panic("no such name") }
 
 // Compares every trait with the plain version, and every number of plots with a count of its own.
 fn expect_plain_answers(made: [MadeUpPlot]) {
-  field_book = trial.parse(as_csv(made))
+  field_book = parse(as_csv(made))
   for column, fit in fit_all(field_book) {
     plots = made.filter_map(plot => Measured {
       variety: position(field_book.varieties, "v{plot.variety}"),
@@ -145,8 +144,8 @@ test "rounding doesn't keep a trait with very little noise from settling" {
 }
 
 test "a trait's fit is exactly the same in any lane, beside any traits" (seed: u32, plots: Plots) {
-  field_book = trial.parse(as_csv(scatter(seed, plots, 5, 11)))
-  for column, fit in fit_all(field_book) { expect fit_traits(field_book, [column], 50) == [fit] }
+  text = as_csv(scatter(seed, plots, 5, 11))
+  for column, fit in fit_all(parse(text)) { expect fit_all(parse_only(text, [column])) == [fit] }
 }
 
 fn expect_same_merits(a: Fit, b: Fit) {
@@ -171,15 +170,13 @@ test "good soil or a lucky year changes no variety's merit" (
   weather: [i16; 3],
 ) {
   var made = scatter(seed, plots, 5, 8)
-  before = fit_all(trial.parse(as_csv(made)))
+  before = fit_all(parse(as_csv(made)))
   for edit plot in made {
     luck = F64(soil[plot.block]) + F64(weather[plot.year])
     for edit value in plot.values { value = value.map(number => number + luck) }
   }
 
-  for column, after in fit_all(trial.parse(as_csv(made))) {
-    expect_same_merits(before[column], after)
-  }
+  for column, after in fit_all(parse(as_csv(made))) { expect_same_merits(before[column], after) }
 }
 
 test "plots with nothing measured change nothing" (seed: u32, plots: Plots, empty: Plots) {
@@ -187,8 +184,8 @@ test "plots with nothing measured change nothing" (seed: u32, plots: Plots, empt
   unmeasured = scatter(Int(seed) + 1, empty, 7, 0)
     .map(plot => MadeUpPlot { ..plot, values: List.filled(8, none) })
 
-  before = fit_all(trial.parse(as_csv(made)))
-  for column, after in fit_all(trial.parse(as_csv(made + unmeasured))) {
+  before = fit_all(parse(as_csv(made)))
+  for column, after in fit_all(parse(as_csv(made + unmeasured))) {
     expect after.plots == before[column].plots
     expect_same_merits(before[column], after)
   }

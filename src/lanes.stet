@@ -38,3 +38,15 @@ pub inline fn minus_product(start: Lanes, a: Lanes, b: Lanes) -> Lanes {
   for k in 0..width { rest[k] = start[k] - a[k] * b[k] }
   rest
 }
+
+// Some of the lanes, with bit k for lane k.
+pub type LaneSet = u8
+
+pub inline fn lane_set(has: fn(Int) -> Bool) -> LaneSet {
+  var set: u32 = 0
+  for k in 0..width {
+    set |= if has(k) { u32(1) << k } else { 0 }
+  }
+
+  u8.wrap(set)
+}

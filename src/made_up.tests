@@ -1,5 +1,7 @@
 // Made-up trials for tests.
 import random
+import ./lanes { width }
+import ./trial { Header, Trial }
 
 pub data MadeUpPlot { variety: Size, block: Size, year: Size, values: List<F64?> }
 
@@ -41,4 +43,23 @@ pub fn as_csv(plots: [MadeUpPlot]) -> Text {
   }
 
   text
+}
+
+pub fn parse(text: Str, piece_bytes: Size = 1000) -> Trial {
+  header = Header.parse(text)
+  trial.parse_kept(text, header, header.all_traits(), piece_bytes)
+}
+
+pub fn parse_only(text: Str, kept: [Size]) -> Trial {
+  trial.parse_kept(text, Header.parse(text), kept)
+}
+
+// One trait's measurements, by plot.
+pub fn values_of(field_book: Trial, column: Size) -> List<F64?> {
+  var values = List<F64?>.filled(field_book.plots.size, none)
+  field_book.measurements.each_sample(column / width, (plot, _, sample) => {
+    if sample.weight[column % width] == 1.0 { values[plot] = sample.value[column % width] }
+  })
+
+  values
 }

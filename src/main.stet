@@ -3,14 +3,14 @@ import cli
 import io
 import system
 import ./fit { fit_traits }
-import ./goals
+import ./goals { Goal }
 import ./ranking { FittedGoal }
 import ./report
 import ./results { Percent, PlotCount }
 import ./sheet
 import ./shortlist { Budget }
 import ./tables { Format }
-import ./trial { Trial }
+import ./trial { Header, Trial }
 
 // Separates inherited merit from field and weather effects, and shortlists hop varieties.
 data Options {
@@ -56,53 +56,81 @@ fn mistake_in(file: cli.File, mistake: sheet.Mistake) -> Failure {
   Failure { exit_code: 1, message: "{file.text()}, line {mistake.line}: {mistake.message}" }
 }
 
-fn read_trial(file: cli.File) -> Trial {
+// The trial's file, of which only the header has been looked at.
+type TrialFile { file: read cli.File, text: Text, header: Header }
+
+fn TrialFile.open(file: cli.File) -> TrialFile {
   text = read_text(file)
-  trial.parse(text) catch e { fail mistake_in(file, e) }
+  header = Header.parse(text) catch e { fail mistake_in(file, e) }
+  TrialFile { file, text, header }
 }
 
-fn traits(field_book: Trial, options: Options) -> Text {
-  fits = fit_traits(field_book, field_book.all_columns(), options.rounds)
-  report.traits(field_book.traits, fits, options.format())
+fn TrialFile.read(take self, kept: [Size]) -> Trial {
+  trial.parse_kept(@text, @header, kept) catch e { fail mistake_in(@file, e) }
+}
+
+// Reads just the traits that `choose` picks from the header's. A mistake in the trial is reported
+// ahead of one in that choice.
+fn read_trial(file: cli.File, choose: fn(Header) -> List<Size> fails Failure) -> Trial {
+  opened = TrialFile.open(file)
+  kept = choose(opened.header) catch failure {
+    _ = opened.read([])
+    fail failure
+  }
+
+  opened.read(kept)
+}
+
+fn traits(file: cli.File, options: Options) -> Text {
+  field_book = read_trial(file, header => header.all_traits())
+  report.traits(field_book.traits, fit_traits(field_book, options.rounds), options.format())
 }
 
 fn warn(message: Str) { io.print_error("hops: {system.unquoted_line(message)}") }
 
-fn estimates(field_book: Trial, selection: Selection, options: Options) -> List<Text> {
-  named: List<Size> = selection.traits.map(name => {
-    field_book.traits.find(name)
+fn Selection.columns(self, header: Header) -> List<Size> {
+  if @traits.is_empty() { return header.all_traits() }
+  names = header.trait_names()
+  @traits.map(name => {
+    names.find(name)
       else fail Failure { exit_code: 2, message: "the trial has no trait called {name}" }
   })
+}
 
-  columns = if named.is_empty() { field_book.all_columns() } else { named }
-  fits = fit_traits(field_book, columns, options.rounds)
+fn estimates(file: cli.File, selection: Selection, options: Options) -> List<Text> {
+  field_book = read_trial(file, header => selection.columns(header))
+  fits = fit_traits(field_book, options.rounds)
   for at, fit in fits {
     if fit.outcome is :unsettled(obstacle) {
-      warn(report.left_out(field_book.traits[columns[at]], obstacle.explanation))
+      warn(report.left_out(field_book.traits[at], obstacle.explanation))
     }
   }
 
-  report.estimates(field_book, columns, fits, options.format())
+  report.estimates(field_book, fits, options.format())
 }
 
-fn fit_goals(field_book: Trial, file: cli.File, max_rounds: Int) -> List<FittedGoal> {
+fn read_goals(file: cli.File, header: Header) -> List<Goal> {
   text = read_text(file)
-  wanted = goals.parse(text, field_book.traits) catch e { fail mistake_in(file, e) }
-  var fitted = List<FittedGoal>()
-  for at, fit in take fit_traits(field_book, wanted.map(goal => goal.column), max_rounds) {
-    fitted.push(FittedGoal { goal: wanted[at], fit })
-  }
-
-  fitted
+  goals.parse(text, header.trait_names()) catch e { fail mistake_in(file, e) }
 }
 
 fn choose(
-  field_book: Trial,
+  trial_file: cli.File,
   goals_file: cli.File,
   season: NextSeason,
   options: Options,
 ) -> List<Text> {
-  fitted = fit_goals(field_book, goals_file, options.rounds)
+  var wanted = List<Goal>(), fitted = List<FittedGoal>()
+  field_book = read_trial(trial_file, header => {
+    wanted = read_goals(goals_file, header)
+    wanted.map(goal => goal.column)
+  })
+
+  // The trial was read with a column for each goal, and no others.
+  for column, fit in take fit_traits(field_book, options.rounds) {
+    fitted.push(FittedGoal { goal: Goal { ..wanted[column], column }, fit })
+  }
+
   for each in fitted {
     if report.reason_to_ignore(each) is some(reason) {
       warn(report.left_out(field_book.traits[each.goal.column], reason))
@@ -130,9 +158,9 @@ fn choose(
 
 fn run(options: Options) {
   pieces: List<Text> = match options.command {
-    :traits(file) => [traits(read_trial(file), options)]
-    :estimates(file, selection) => estimates(read_trial(file), selection, options)
-    :shortlist(file, goals_file, season) => choose(read_trial(file), goals_file, season, options)
+    :traits(file) => [traits(file, options)]
+    :estimates(file, selection) => estimates(file, selection, options)
+    :shortlist(file, goals_file, season) => choose(file, goals_file, season, options)
   }
 
   io.with_stdout(add => {

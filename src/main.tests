@@ -139,6 +139,14 @@ test "a mistake in a file exits with 1, and a file that can't be read with 2" wi
   })
 }
 
+test "a mistake in the trial is reported ahead of one in the goals or the options" with scenarios {
+  command = each("shortlist bad.csv nowhere.csv --plots 1", "estimates bad.csv --trait taste")
+  with_tool(() => {
+    write_file("bad.csv", "variety,block,year,oil\nAnn,,2025,1\n")
+    expect run_command(command).stderr == "hops: bad.csv, line 2: the block is missing\n"
+  })
+}
+
 test "a reader that goes away ends the tool with 141" with scenarios {
   with_tool(() => {
     process = start_command("traits trial.csv")

@@ -1,5 +1,6 @@
 // Ranks varieties against the breeder's goals.
 import ./goals { Goal }
+import ./lanes { lane_set, width }
 import ./results { Estimates, Fit, Percent, as_percent }
 import ./trial { Trial }
 
@@ -38,13 +39,7 @@ pub data Standing { variety: Size, plots: Size, score: Score, reliability: Perce
 
 // Returns the varieties from best to worst, without those that no criterion was measured on.
 pub fn rank(field_book: Trial, criteria: [Criterion]) -> List<Standing> {
-  var plot_counts = List.filled(field_book.varieties.size, 0)
-  for plot in field_book.plots {
-    if criteria.any(each => plot.measurement(each.goal.column) is not none) {
-      plot_counts[plot.variety] += 1
-    }
-  }
-
+  plot_counts = measured_plots(field_book, criteria)
   shares = shares_of(criteria)
   var standings = List<Standing>()
   for variety, plots in plot_counts {
@@ -55,6 +50,21 @@ pub fn rank(field_book: Trial, criteria: [Criterion]) -> List<Standing> {
     each => (-each.score.units, -each.reliability, field_book.varieties[each.variety][..])
   )
   standings
+}
+
+// Counts each variety's plots on which any criterion's trait was measured.
+simd fn measured_plots(field_book: Trial, criteria: [Criterion]) -> List<Int> {
+  var is_measured = List.filled(field_book.plots.size, false)
+  for group in 0..field_book.group_count() {
+    used = lane_set(k => criteria.any(each => each.goal.column == group * width + k))
+    field_book.measurements.each_sample(group, (plot, measured, _) => {
+      is_measured[plot] |= measured & used != 0
+    })
+  }
+
+  var counts = List.filled(field_book.varieties.size, 0)
+  for at, plot in field_book.plots { counts[plot.variety] += Int(is_measured[at]) }
+  counts
 }
 
 // The weights, scaled to add up to 1. Dividing by the largest first keeps the sum finite.

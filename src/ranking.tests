@@ -1,6 +1,6 @@
 import ./goals { Want }
+import ./made_up { parse }
 import ./results { Merit, Obstacle }
-import ./trial
 
 // Only which cells are filled matters here, since the tests supply the merits.
 const text = """
@@ -36,7 +36,7 @@ fn fitted_goal(column: Size, want: Want, weight: F64, spread: F64, effects: [F64
 }
 
 fn ranked(fitted: [FittedGoal]) -> List<Text> {
-  field_book = trial.parse(text)
+  field_book = parse(text)
   rank(field_book, criteria_of(fitted)).map(each => {
     "{field_book.varieties[each.variety]} {each.score} {each.reliability}% {each.plots}"
   })

@@ -38,11 +38,11 @@ pub fn traits(names: [Text], fits: [Fit], format: Format) -> Text {
 pub fn left_out(name: Str, reason: Str) -> Text { "{name} is left out: {reason}" }
 
 // Returns a piece for each trait that settled. As CSV, the pieces join into one table.
-pub fn estimates(field_book: Trial, columns: [Size], fits: [Fit], format: Format) -> List<Text> {
+pub fn estimates(field_book: Trial, fits: [Fit], format: Format) -> List<Text> {
   header: List<Text> = ["trait", "kind", "name", "plots", "effect", "expected", "reliability"]
   var pieces = parallel.filled_by(fits.size, at => {
     :settled(found) = fits[at].outcome else return ""
-    var rows = estimate_rows(field_book, field_book.traits[columns[at]], found, format)
+    var rows = estimate_rows(field_book, field_book.traits[at], found, format)
     if format is :aligned { rows.insert(0, header) }
     render(rows, [:left, :left, :left, :right, :right, :right, :right], format)
   })

@@ -3,30 +3,20 @@
 import ./lanes { Lanes, minus_product, plus, plus_product, width, zeros }
 import ./layout { Layout }
 import ./matrix { Matrix }
-import ./trial { Sample, Trial }
-
-// Each plot's row is far from the last, so its measurements are asked for this many plots early.
-const prefetch_distance = 16
+import ./measurements { Sample }
+import ./trial { Trial }
 
 // Up to eight traits' measurements, with a sample for each plot. Each trait is divided by its
 // `scale`, so that squares neither overflow nor vanish, whatever the units.
 pub type Batch { pub readonly scale: Lanes, samples: List<Sample> }
 
-pub simd fn Batch.new(field_book: Trial, columns: [Size]) -> Batch {
-  require 1 <= columns.size <= width
-
-  var samples = List<Sample>(), scale = [F64.smallest_normal(); width]
-  samples.reserve(field_book.plots.size)
-  for at, plot in field_book.plots {
-    if field_book.plots.get(at + prefetch_distance) is some(later) {
-      later.prefetch(columns[0])
-      later.prefetch(columns[columns.size - 1])
-    }
-
-    sample = plot.sample(columns)
+pub simd fn Batch.new(field_book: Trial, group: Size) -> Batch {
+  var samples = List.filled(field_book.plots.size, Sample { weight: zeros, value: zeros })
+  var scale = [F64.smallest_normal(); width]
+  field_book.measurements.each_sample(group, (plot, _, sample) => {
     for k in 0..width { scale[k] = max(scale[k], sample.value[k].abs()) }
-    samples.push(sample)
-  }
+    samples[plot] = sample
+  })
 
   for edit sample in samples {
     for k in 0..width { sample.value[k] /= scale[k] }

@@ -1,4 +1,4 @@
-import ./trial
+import ./made_up { parse, parse_only }
 
 const text = """
   variety,block,year,yield,oil
@@ -11,14 +11,14 @@ const text = """
 fn lane(rows: [Lanes], k: Size) -> List<F64> { rows.map(row => row[k]) }
 
 test "a variety visits each of its blocks and years once" {
-  plan = Layout(trial.parse(text))
+  plan = Layout(parse(text))
   expect plan.first_visits == [0, 4, 6]
   expect plan.visit_levels == [0, 1, 2, 3, 1, 2]
 }
 
 test "each lane counts only the plots on which its trait was measured" {
-  field_book = trial.parse(text)
-  counts = Batch(field_book, [1, 0]).counts(Layout(field_book))
+  field_book = parse_only(text, [1, 0])
+  counts = Batch(field_book, 0).counts(Layout(field_book))
   expect counts.total == [3.0, 3.0, 0.0, 0.0, 0.0, 0.0, 0.0, 0.0]
   expect lane(counts.varieties, 0) == [2.0, 1.0]
   expect lane(counts.visits, 0) == [0.0, 2.0, 1.0, 1.0, 1.0, 1.0]
@@ -27,9 +27,9 @@ test "each lane counts only the plots on which its trait was measured" {
 }
 
 test "taking off the field's effects leaves a missing measurement out of the sums" {
-  field_book = trial.parse(text)
+  field_book = parse(text)
   plan = Layout(field_book)
-  var batch = Batch(field_book, [0])
+  var batch = Batch(field_book, 0)
   expect batch.scale[0] == 8.0
   expect lane(batch.sums(plan).varieties, 0) == [1.5, -0.25]
 

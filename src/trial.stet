@@ -2,68 +2,50 @@
 import csv
 import parallel
 import csv/split
-import ./lanes { Lanes, width, zeros }
+import ./lanes { width }
+import ./measurements { Measurements, Writer }
 import ./sheet { Mistake }
 
 // This leaves room to add and subtract measurements without overflowing a float.
 const max_measurement = 1e300
 
-// A missing measurement is stored as NaN. The list is private so that other modules can only see
-// that as none, or as a weight of 0.
-pub type Plot {
-  pub readonly variety: Size,
-  pub readonly block: Size,
-  pub readonly year: Size,
-  measurements: List<F64>,
-}
+pub data Plot { variety: Size, block: Size, year: Size }
 
-pub fn Plot.measurement(self, column: Size) -> F64? {
-  value = @measurements[column]
-  if value.is_nan() { none } else { value }
-}
-
-// A missing measurement has a weight of 0, which keeps it out of every count and sum.
-pub data Sample { weight: Lanes, value: Lanes }
-
-// Puts a column in each lane, with no branch on what's missing. Any other lanes are missing too.
-pub inline fn Plot.sample(self, columns: [Size]) -> Sample {
-  require columns.size <= width
-
-  var raw = [F64.nan(); width], weight = zeros, value = zeros
-  for k in 0..width {
-    if k < columns.size { raw[k] = @measurements[columns[k]] }
-  }
-
-  for k in 0..width {
-    weight[k] = if raw[k].is_nan() { 0.0 } else { 1.0 }
-    value[k] = if raw[k].is_nan() { 0.0 } else { raw[k] }
-  }
-
-  Sample { weight, value }
-}
-
-pub inline fn Plot.prefetch(self, column: Size) { @measurements.prefetch(column) }
-
-// Varieties, blocks and years are numbered in the order in which they first appear.
+// Varieties, blocks and years are numbered in the order in which they first appear. The traits are
+// the ones that were asked for, in that order.
 pub type Trial {
   pub readonly traits: List<Text>,
   pub readonly varieties: List<Text>,
   pub readonly blocks: List<Text>,
   pub readonly years: List<Text>,
   pub readonly plots: List<Plot>,
+  pub readonly measurements: Measurements,
 }
 
-pub fn Trial.all_columns(self) -> List<Size> { List.filled_by(@traits.size, column => column) }
+pub fn Trial.group_count(self) -> Size { @traits.size.ceil_div(width) }
 
-type Columns { variety: Size, block: Size, year: Size, plot: Size?, traits: List<Size> }
+pub fn Trial.traits_in(self, group: Size) -> [Text] { @traits.chunk_up_to(group, width) }
 
-fn Columns.new(header: [Text]) -> Columns {
-  variety = sheet.required_column(header, "variety")
-  block = sheet.required_column(header, "block")
-  year = sheet.required_column(header, "year")
-  plot = sheet.find_column(header, "plot")
+// Which cell of a row is which.
+pub type Header {
+  pub readonly names: List<Text>,
+  pub readonly line: Int,
+  pub readonly variety: Size,
+  pub readonly block: Size,
+  pub readonly year: Size,
+  pub readonly plot: Size?,
+  pub readonly traits: List<Size>,
+}
+
+pub fn Header.parse(text: Str) -> Header {
+  reader = sheet.open(text)
+  names = reader.names
+  variety = sheet.required_column(names, "variety")
+  block = sheet.required_column(names, "block")
+  year = sheet.required_column(names, "year")
+  plot = sheet.find_column(names, "plot")
   var traits = List<Size>()
-  for at, name in header {
+  for at, name in names {
     if name.is_empty() {
       fail Mistake { line: 1, message: "column {at + 1} has no name" }
     }
@@ -75,8 +57,12 @@ fn Columns.new(header: [Text]) -> Columns {
     fail Mistake { line: 1, message: "there is no column for a trait" }
   }
 
-  Columns { variety, block, year, plot, traits }
+  Header { names, line: reader.line, variety, block, year, plot, traits }
 }
+
+pub fn Header.trait_names(self) -> List<Text> { @traits.map(at => @names[at]) }
+
+pub fn Header.all_traits(self) -> List<Size> { List.filled_by(@traits.size, column => column) }
 
 // Returns NaN if the cell says that nothing was measured, and none if it can't be understood.
 fn parse_measurement(cell: Str) -> F64? {
@@ -85,45 +71,78 @@ fn parse_measurement(cell: Str) -> F64? {
   if value.abs() <= max_measurement { value } else { none }
 }
 
-type Row { line: Int, variety: Text, block: Text, year: Text, plot: Text, measurements: List<F64> }
+pub data Labels { line: Int, variety: Text, block: Text, year: Text, plot: Text }
 
-fn parse_row(cells: [Text], line: Int, header: [Text], columns: Columns) -> Row {
-  if cells.size != header.size {
+// Some consecutive rows of the file.
+pub data Rows { labels: List<Labels>, measurements: Measurements }
+
+// Checks every cell of a row, and writes the measurements of the `kept` traits.
+fn Header.read_row(self, cells: [Text], line: Int, kept: [Size], edit writer: Writer) -> Labels {
+  if cells.size != @names.size {
     fail Mistake {
       line,
-      message: "the header has {header.size} cells, but this row has {cells.size}",
+      message: "the header has {@names.size} cells, but this row has {cells.size}",
     }
   }
 
-  for at in [columns.variety, columns.block, columns.year] {
+  for at in [@variety, @block, @year] {
     if cells[at].is_blank() {
-      fail Mistake { line, message: "the {header[at]} is missing" }
+      fail Mistake { line, message: "the {@names[at]} is missing" }
     }
   }
 
-  measurements = columns.traits.map(at => {
+  values = @traits.map(at => {
     parse_measurement(cells[at].trim()) else fail Mistake {
       line,
-      message: "{header[at]} is \"{cells[at]}\", but should be a number, NA or empty",
+      message: "{@names[at]} is \"{cells[at]}\", but should be a number, NA or empty",
     }
   })
 
-  Row {
+  for column, at in kept {
+    writer.set(column, if values[at].is_nan() { none } else { values[at] })
+  }
+
+  writer.end_row()
+  Labels {
     line,
-    variety: cells[columns.variety].trim(),
-    block: cells[columns.block].trim(),
-    year: cells[columns.year].trim(),
-    plot: if columns.plot is some(at) { cells[at].trim() } else { "" },
-    measurements,
+    variety: cells[@variety].trim(),
+    block: cells[@block].trim(),
+    year: cells[@year].trim(),
+    plot: if @plot is some(at) { cells[at].trim() } else { "" },
   }
 }
 
-// A row that was pasted twice would count as a second plot that agrees perfectly with the first.
-fn refuse_repeated_plots(rows: [Row]) {
-  var first_lines = Map<(Text, Text, Text), Int>()
-  for row in rows {
+// Puts a trial together from its rows, in order.
+pub type Builder {
+  varieties: Map<Text, Size> = Map(),
+  blocks: Map<Text, Size> = Map(),
+  years: Map<Text, Size> = Map(),
+  first_lines: Map<(Text, Size, Size), Int> = Map(),  // by plot label, block and year
+  plots: List<Plot> = [],
+  measurements: Measurements = Measurements.new(),
+}
+
+pub fn Builder.new() -> Builder { Builder {} }
+
+fn number_of(edit numbers: Map<Text, Size>, name: Str) -> Size {
+  next = numbers.size
+  numbers.get_or_insert(name, next)
+}
+
+pub fn Builder.add(edit self, take rows: Rows) {
+  for row in rows.labels {
+    plot = Plot {
+      variety: number_of(edit @varieties, row.variety),
+      block: number_of(edit @blocks, row.block),
+      year: number_of(edit @years, row.year),
+    }
+
+    @plots.push(plot)
     if row.plot.is_empty() { continue }
-    first_line = first_lines.get_or_insert((row.plot, row.block, row.year), row.line)
+
+    // A row that was pasted twice would count as a second plot that agrees perfectly with the
+    // first.
+    first_line = @first_lines.get_or_insert((row.plot, plot.block, plot.year), row.line)
     if first_line != row.line {
       fail Mistake {
         line: row.line,
@@ -131,11 +150,23 @@ fn refuse_repeated_plots(rows: [Row]) {
       }
     }
   }
+
+  @measurements.append(take rows.measurements)
 }
 
-fn number_of(edit numbers: Map<Text, Size>, name: Str) -> Size {
-  next = numbers.size
-  numbers.get_or_insert(name, next)
+pub fn Builder.finish(take self, header: Header, kept: [Size]) -> Trial {
+  if @plots.is_empty() {
+    fail Mistake { line: 1, message: "there are no plots below the header" }
+  }
+
+  Trial {
+    traits: kept.map(column => header.names[header.traits[column]]),
+    varieties: @varieties.keys(),
+    blocks: @blocks.keys(),
+    years: @years.keys(),
+    plots: take @plots,
+    measurements: take @measurements,
+  }
 }
 
 // Whole rows of the file, which one core reads.
@@ -155,52 +186,28 @@ fn split_into_pieces(text: Str, piece_bytes: Size) -> List<Piece> {
 
 // Returns the piece's rows, apart from the header. Blank lines may come before that, so it isn't
 // always in the first piece.
-fn parse_piece(piece: Piece, header: csv.Reader, columns: Columns) -> List<Row> {
-  var reader = csv.reader(piece.text, ','), rows = List<Row>()
+fn parse_piece(piece: Piece, header: Header, kept: [Size]) -> Rows {
+  var reader = csv.reader(piece.text, ','), labels = List<Labels>(), writer = Writer(kept.size)
   loop {
     has_row = sheet.next_row(edit reader) catch mistake {
       fail Mistake { ..mistake, line: piece.lines_before + mistake.line }
     }
 
-    if not has_row { return rows }
+    if not has_row { return Rows { labels, measurements: writer.finish() } }
     line = piece.lines_before + reader.line
     if line > header.line {
-      rows.push(parse_row(reader.row, line, header.names, columns))
+      labels.push(header.read_row(reader.row, line, kept, edit writer))
     }
   }
 }
 
-pub fn parse(text: Str, piece_bytes: Size = 1 << 18) -> Trial {
-  header = sheet.open(text)
-  columns = Columns.new(header.names)
+// Checks the whole text, and keeps the traits at the positions `kept` among the header's.
+pub fn parse_kept(text: Str, header: Header, kept: [Size], piece_bytes: Size = 1 << 18) -> Trial {
   pieces = split_into_pieces(text, piece_bytes)
-  var rows = List<Row>()
-  for more in take parallel.map(pieces, piece => parse_piece(piece, header, columns)) {
-    rows.append(more)
+  var builder = Builder()
+  for rows in take parallel.map(pieces, piece => parse_piece(piece, header, kept)) {
+    builder.add(rows)
   }
 
-  if rows.is_empty() {
-    fail Mistake { line: 1, message: "there are no plots below the header" }
-  }
-
-  refuse_repeated_plots(rows)
-
-  var varieties = Map<Text, Size>(), blocks = Map<Text, Size>(), years = Map<Text, Size>()
-  var plots = List<Plot>()
-  for row in take rows {
-    plots.push(Plot {
-      variety: number_of(edit varieties, row.variety),
-      block: number_of(edit blocks, row.block),
-      year: number_of(edit years, row.year),
-      measurements: take row.measurements,
-    })
-  }
-
-  Trial {
-    traits: columns.traits.map(at => header.names[at]),
-    varieties: varieties.keys(),
-    blocks: blocks.keys(),
-    years: years.keys(),
-    plots,
-  }
+  builder.finish(header, kept)
 }

@@ -1,3 +1,5 @@
+import ./made_up { parse, parse_only, values_of }
+
 const header = "variety,block,year,yield\n"
 
 fn refusal(text: Str, piece_bytes: Size = 1000) -> Text {
@@ -7,7 +9,7 @@ fn refusal(text: Str, piece_bytes: Size = 1000) -> Text {
 
 test "an empty cell and NA are missing, and a zero is a measurement" {
   trial = parse("{header}a,n,1,\na,n,1,NA\na,n,1, \na,n,1,0\na,n,1, -1.5e2 \n")
-  expect trial.plots.map(plot => plot.measurement(0)) == [none, none, none, 0.0, -150.0]
+  expect values_of(trial, 0) == [none, none, none, 0.0, -150.0]
 }
 
 test "columns come in any order, as a spreadsheet writes them" {
@@ -22,7 +24,7 @@ test "columns come in any order, as a spreadsheet writes them" {
   expect trial.years == ["2025", "2026"]
   expect trial.plots.map(plot => (plot.variety, plot.block, plot.year))
     == [(0, 0, 0), (1, 0, 1), (1, 1, 0)]
-  expect trial.plots.map(plot => plot.measurement(1)) == [2.0, 4.0, 6.0]
+  expect values_of(trial, 1) == [2.0, 4.0, 6.0]
 }
 
 test "a cell that isn't a number is refused, and not guessed at" {
@@ -60,7 +62,15 @@ test "rows and line numbers are the same wherever the file is split" {
   text = "\n\r\n{header}\"é\nx\",n,1,2\n\nb,s,1,3\r\n,,,\nc,s,2,4\n"
   trial = parse(text, piece_bytes)
   expect trial.varieties == ["é\nx", "b", "c"]
-  expect trial.plots.map(plot => plot.measurement(0)) == [2.0, 3.0, 4.0]
+  expect values_of(trial, 0) == [2.0, 3.0, 4.0]
   expect refusal("{text}d,,1,2\ne,n,,2\n", piece_bytes) == "10: the block is missing"
   expect refusal("{text}d,n\"\",1,2\n", piece_bytes).starts_with("10: ")
+}
+
+test "only the traits that are asked for are kept, but every cell is checked" {
+  text = "variety,block,year,a,b,c\nAnn,n,1,1,2,3\n"
+  trial = parse_only(text, [2, 0, 2])
+  expect trial.traits == ["c", "a", "c"]
+  expect [0, 1, 2].map(column => values_of(trial, column)) == [[3.0], [1.0], [3.0]]
+  expect parse_only("{text}Bo,n,1,1,x,3\n", [0]) fails Mistake { line: 3, .. }
 }

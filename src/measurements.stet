@@ -1,0 +1,168 @@
+// The trial's measurements, stored the way that the fit reads them: eight traits side by side, for
+// one plot after another. Those eight are a group, and a plot with none of them takes no room.
+import masks
+import ./lanes { LaneSet, Lanes, lane_set, width, zeros }
+
+// Most measurements are short decimals, which a code holds exactly. From its low bits up, it has a
+// power of ten, whether to divide or multiply by that, a minus sign and the digits.
+pub type Code = u32
+pub type Codes = [Code; width]
+
+const power_bits: u32 = 31
+const divide_bit: u32 = 32
+const minus_bit: u32 = 64
+const digits_shift = 7
+
+// A float holds these digits and powers exactly, so one division or product rounds correctly.
+pub const max_digits = (1 << 25) - 1
+pub const max_power = 22
+
+// Two powers are spare. In a listed code, the digits are a position in a list of floats.
+pub const missing: Code = 31
+const listed: Code = 30
+
+// The caller keeps `digits` and `exponent` within the limits above.
+pub inline fn decimal(is_negative: Bool, digits: u32, exponent: i32) -> Code {
+  power = if exponent < 0 { u32.wrap(0 -% exponent) | divide_bit } else { u32.wrap(exponent) }
+  (digits <<% digits_shift) | power | (if is_negative { minus_bit } else { 0 })
+}
+
+// A missing measurement has a weight of 0, which keeps it out of every count and sum.
+pub data Sample { weight: Lanes, value: Lanes }
+
+// As many plots as `Strip.plots` has bits.
+const shelf_plots = 64
+
+// One group's part of a shelf: which plots have any measurement, and where their codes start.
+type Strip { plots: u64, start: Size }
+
+// Some consecutive plots. `floats` has a list for each group up to the last that needs one.
+type Shelf { plot_count: Size, strips: List<Strip>, codes: List<Codes>, floats: List<List<F64>> }
+
+// Takes measurements a plot at a time, and shelves them by group.
+pub type Writer {
+  group_count: Size,
+  rows: List<Code>,  // for the plots that aren't shelved yet, and the one that's being written
+  row_count: Size = 0,
+  floats: List<List<F64>> = [],
+  shelves: List<Shelf> = [],
+}
+
+pub fn Writer.new(trait_count: Size) -> Writer {
+  group_count = trait_count.ceil_div(width)
+  Writer { group_count, rows: List.filled(group_count * width, missing) }
+}
+
+// The codes of the plot that's being written, by trait. The caller sets every trait's.
+pub fn Writer.row(self) -> edit [Code] { @rows.chunk(@row_count, @group_count * width) }
+
+pub fn Writer.set(edit self, column: Size, value: F64?) {
+  number = value else {
+    @row()[column] = missing
+    return
+  }
+
+  group = column / width
+  @floats.grow_to(group + 1, [])
+  @row()[column] = u32(@floats[group].size << digits_shift) | listed
+  @floats[group].push(number)
+}
+
+pub fn Writer.end_row(edit self) {
+  @row_count += 1
+  if @row_count == shelf_plots { @shelve() }
+  @rows.grow_to((@row_count + 1) * @group_count * width, missing)
+}
+
+simd fn Writer.shelve(edit self) {
+  var strips = List.filled(@group_count, Strip { plots: 0, start: 0 }), total = 0
+  stride = @group_count * width
+  for row in 0..@row_count {
+    cells = @rows.chunk(row, stride)
+    for group, edit strip in strips {
+      codes = cells.chunk(group, width)
+      strip.plots |= u64(lane_set(k => codes[k] != missing) != 0) << row
+    }
+  }
+
+  for edit strip in strips {
+    strip.start = total
+    total += strip.plots.count_ones()
+  }
+
+  var codes = List<Codes>()
+  codes.reserve_exact(total)
+  for group, strip in strips {
+    var rest = strip.plots
+    while rest != 0 {
+      cells = @rows.chunk(masks.first_set_bit(rest) * @group_count + group, width)
+      var row = [missing; width]
+      for k in 0..width { row[k] = cells[k] }
+      codes.push(row)
+      rest = masks.clear_first_set_bit(rest)
+    }
+  }
+
+  @shelves.push(Shelf { plot_count: @row_count, strips, codes, floats: @floats.take() })
+  @row_count = 0
+}
+
+pub fn Writer.finish(take self) -> Measurements {
+  if @row_count > 0 { @shelve() }
+  Measurements { shelves: take @shelves }
+}
+
+pub type Measurements { shelves: List<Shelf> }
+
+pub fn Measurements.new() -> Measurements { Measurements { shelves: [] } }
+
+pub fn Measurements.append(edit self, take later: Measurements) {
+  @shelves.append(take later.shelves)
+}
+
+// Visits, in order, each plot on which any of the group's traits was measured.
+pub inline fn Measurements.each_sample(self, group: Size, visit: fn(Size, LaneSet, Sample)) {
+  var first_plot = 0
+  for shelf in @shelves {
+    strip = shelf.strips[group]
+    var rest = strip.plots
+    for codes in shelf.codes[strip.start..strip.start + rest.count_ones()] {
+      var sample = decode(codes)
+      if group < shelf.floats.size {
+        sample.value = with_listed(sample.value, codes, shelf.floats[group])
+      }
+
+      visit(first_plot + masks.first_set_bit(rest), lane_set(k => codes[k] != missing), sample)
+      rest = masks.clear_first_set_bit(rest)
+    }
+
+    first_plot += shelf.plot_count
+  }
+}
+
+inline fn decode(codes: Codes) -> Sample {
+  var wide = [u64(0); width], digits = zeros, weight = zeros, value = zeros
+  for k in 0..width { wide[k] = u64(codes[k]) }
+  for k in 0..width { digits[k] = F64(i32.wrap(codes[k] >> digits_shift)) }
+  for k in 0..width {
+    code = wide[k]
+    var power = if code & 1 != 0 { 1e1 } else { 1.0 }
+    power = if code & 2 != 0 { power * 1e2 } else { power }
+    power = if code & 4 != 0 { power * 1e4 } else { power }
+    power = if code & 8 != 0 { power * 1e8 } else { power }
+    power = if code & 16 != 0 { power * 1e16 } else { power }
+    size = if code & divide_bit != 0 { digits[k] / power } else { digits[k] * power }
+    value[k] = if code & minus_bit != 0 { -size } else { size }
+    weight[k] = if code == missing { 0.0 } else { 1.0 }
+  }
+
+  Sample { weight, value }
+}
+
+fn with_listed(take values: Lanes, codes: Codes, floats: [F64]) -> Lanes {
+  for k, code in codes {
+    if code & power_bits == listed { values[k] = floats[Int(code >> digits_shift)] }
+  }
+
+  values
+}
