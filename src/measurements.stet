@@ -21,9 +21,10 @@ pub const max_power = 22
 pub const missing: Code = 31
 const listed: Code = 30
 
-// The caller keeps `digits` and `exponent` within the limits above.
-pub inline fn decimal(is_negative: Bool, digits: u32, exponent: i32) -> Code {
-  power = if exponent < 0 { u32.wrap(0 -% exponent) | divide_bit } else { u32.wrap(exponent) }
+// Returns a code in 64 bits, which is how vectors of them are made. The caller keeps `digits` and
+// `exponent` within the limits above.
+pub inline fn decimal(is_negative: Bool, digits: u64, exponent: Int) -> u64 {
+  power = if exponent < 0 { u64.wrap(0 -% exponent) | divide_bit } else { u64.wrap(exponent) }
   (digits <<% digits_shift) | power | (if is_negative { minus_bit } else { 0 })
 }
 

@@ -18,7 +18,7 @@ type Exponent = Int where -max_power <= it <= max_power
 
 test "a code is the very float that its text is" (is_negative: Bool, digits: Digits, e: Exponent) {
   sign = if is_negative { "-" } else { "" }
-  found = decode([decimal(is_negative, u32(digits), i32(e)); width])
+  found = decode([u32(decimal(is_negative, u64(digits), e)); width])
   expect found.weight[0] == 1.0
   expect found.value[0].bits() == "{sign}{digits}e{e}".to_float()?.bits()
 }
@@ -35,7 +35,8 @@ test "every measurement comes back on its own plot, across shelves and writers" 
       for column in 0..11 {
         value = cell[plot * 11 + column]
         if value is some(number) and plot % 2 == 0 {
-          writer.row()[column] = decimal(false, u32(number.to_int() else panic("it's whole")), 0)
+          writer.row()[column] =
+            u32(decimal(false, u64(number.to_int() else panic("it's whole")), 0))
         } else {
           writer.set(column, value)
         }

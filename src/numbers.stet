@@ -1,0 +1,191 @@
+// Checks and converts runs of cells that are written in the usual way, many at a time. A usual cell
+// is empty, NA, or a number such as -12.5 or 1.25e-05, with no spaces or quotes.
+import hint
+import masks { bitmask_x64 }
+import ./lanes { width }
+import ./measurements { Code, decimal, max_digits, max_power, missing }
+
+// Text is read this many bytes at a time, so it needs that many spare bytes on either side.
+pub const window = 64
+
+// Checks the `count` cells that follow the comma at ends[first], and stores where their own commas
+// are after it. Returns false unless they're all usual, and there are that many before `limit`.
+pub simd fn find_cells(
+  text: [u8],
+  limit: Size,
+  edit ends: [u32],
+  first: Size,
+  count: Size,
+) -> Bool {
+  require limit + window <= text.size <= u32.max_value(), first + count + window < ends.size
+
+  // Each window starts with a cell, so nothing carries over from the last.
+  var at = Int(ends[first]) + 1, found = first
+  while found < first + count {
+    if at >= limit { return false }
+    bytes = text[at..at + window]
+    commas = bitmask_x64(k => bytes[k] == ',')
+    if commas == 0 { return false }
+
+    note_positions(commas, u32.wrap(at), edit ends[found + 1..found + 1 + window])
+    found += commas.count_ones()
+    var size = window - commas.leading_zeros()
+    if found >= first + count {
+      hint.cold_path()
+      size = Int(ends[first + count]) + 1 - at
+    }
+
+    if flaws(bytes, commas).trailing_zeros() < size { return false }
+    at += size
+  }
+
+  at <= limit
+}
+
+// Most windows have a dozen cells or fewer, and noting that many regardless saves a wrong guess.
+inline fn note_positions(bits: u64, start: u32, edit positions: [u32]) {
+  require positions.size == window
+
+  var rest = bits
+  for k in 0..12 {
+    positions[k] = start +% u32.wrap(rest.trailing_zeros())
+    rest &= rest -% 1
+  }
+
+  var k = 12
+  while rest != 0 {
+    positions[k] = start +% u32.wrap(rest.trailing_zeros())
+    rest &= rest -% 1
+    k += 1
+  }
+}
+
+// Marks a byte, or the comma, of each cell that isn't usual. A usual one has under 64 digits and an
+// exponent of two at most, so it's never too large.
+inline fn flaws(bytes: [u8], commas: u64) -> u64 {
+  require bytes.size == window
+
+  digits = bitmask_x64(k => bytes[k] -% '0' < 10)
+  points = bitmask_x64(k => bytes[k] == '.')
+  minuses = bitmask_x64(k => bytes[k] == '-')
+  pluses = bitmask_x64(k => bytes[k] == '+')
+  es = bitmask_x64(k => bytes[k] | 0x20 == 'e')
+  ns = bitmask_x64(k => bytes[k] == 'N')
+  letter_as = bitmask_x64(k => bytes[k] == 'A')
+
+  starts = (commas <<% 1) | 1
+  after_digit = digits <<% 1
+  after_e = es <<% 1
+  signs = (minuses & starts) | ((minuses | pluses) & after_e)
+  allowed = commas | digits | ((points | es) & after_digit) | signs | (ns & starts) | letter_as
+
+  // Adding a bit at the start of a run of digits carries it to the byte after the run.
+  unfinished = ((points | signs) <<% 1) & ~digits
+  second_points = (digits +% (points <<% 1)) & points
+  exponents = (after_e & ~signs) | ((after_e & signs) <<% 1)
+  bad_exponents =
+    (exponents & ~digits) | (((exponents <<% 1) & ~commas) & ~(digits & (commas >> 1)))
+  bad_nas = ((ns <<% 1) ^ letter_as) | ((letter_as <<% 1) & ~commas)
+  ~allowed | unfinished | second_points | bad_exponents | bad_nas
+}
+
+// What `convert` gives a cell that has no code, or is rare enough to leave to `to_float`.
+pub const unconverted: Code = u32.max_value()
+
+// The last sixteen bytes of each of some usual cells, gathered so that vectors can load them.
+pub type Tails { last: List<u64>, before: List<u64>, sizes: List<u32> }
+
+pub fn Tails.new(count: Size) -> Tails {
+  room = count.round_up(width)
+  Tails { last: List.filled(room, 0), before: List.filled(room, 0), sizes: List.filled(room, 0) }
+}
+
+// Gathers the cells that lie between `ends`, into the places from `first` on.
+pub inline fn Tails.gather(edit self, text: [u8], ends: [u32], first: Size) {
+  count = ends.size - 1
+  edit last = @last[first..first + count]
+  edit before = @before[first..first + count]
+  for i in 0..count {
+    tail = text[Int(ends[i + 1]) - 16..Int(ends[i + 1])]
+    (before[i], last[i]) = (tail.load_le64(0), tail.load_le64(8))
+  }
+
+  edit sizes = @sizes[first..first + count]
+  for i in 0..count { sizes[i] = ends[i + 1] -% ends[i] -% 1 }
+}
+
+// Makes these places empty cells.
+pub inline fn Tails.clear(edit self, from: Size, to: Size) { @sizes[from..to].fill(0) }
+
+// Converts as many places as there are codes. Returns whether any is left `unconverted`.
+pub simd fn Tails.convert(self, edit codes: [Code]) -> Bool {
+  var highest = [u32(0); width]
+  for group in 0..codes.size / width {
+    (last, before) = (@last.chunk(group, width), @before.chunk(group, width))
+    sizes = @sizes.chunk(group, width)
+    var found = [u64(0); width]
+    for k in 0..width { found[k] = code_of(before[k], last[k], u64(sizes[k])) }
+    edit out = codes.chunk(group, width)
+    for k in 0..width { out[k] = u32.wrap(found[k]) }
+    for k in 0..width { highest[k] = max(highest[k], u32.wrap(found[k])) }
+  }
+
+  highest.has(unconverted)
+}
+
+const ones: u64 = 0x0101_0101_0101_0101
+
+// Works on the cell's text as two words, each with its first byte lowest.
+inline fn code_of(before: u64, last: u64, size: u64) -> u64 {
+  // Take off an exponent such as e-05.
+  has_exponent = (size > 4) & ((last >> 32) & 0xdf == 'E')
+  written = (((last >> 48) & 15) *% 10) +% ((last >> 56) & 15)
+  signed = if (last >> 40) & 0xff == '-' { 0 -% written } else { written }
+  shifted_low = if has_exponent { (last <<% 32) | (before >> 32) } else { last }
+  shifted_high = if has_exponent { before <<% 32 } else { before }
+  bits = (if has_exponent { size -% 4 } else { size }) <<% 3
+
+  // Clear what comes before the cell.
+  inside = u64.max_value() <<% Int((0 -% bits) & 63)
+  low = if bits < 64 { shifted_low & inside } else { shifted_low }
+  high = if bits > 64 { shifted_high & inside } else { 0 }
+
+  // Only a digit has bit 4 set. Among the rest, a point has bit 1 and a minus has bit 0.
+  (low_others, high_others) = (~(low >> 4) & ones, ~(high >> 4) & ones)
+  (low_point, high_point) = (low_others & (low >> 1), high_others & (high >> 1))
+  is_negative = ((low_others & low) | (high_others & high)) != 0
+  places = if high_point != 0 {
+    8 +% (u64.wrap(high_point.leading_zeros()) >> 3)
+  } else {
+    (u64.wrap(low_point.leading_zeros()) >> 3) & 7
+  }
+
+  spaced = low & digit_bits(low_others)
+  ahead = if low_point != 0 { low_point -% 1 } else { 0 }
+  digits = eight_digits((spaced & ~ahead) | ((spaced & ahead) <<% 8))
+  exponent = (if has_exponent { signed } else { 0 }) -% places
+
+  // Bit 6 marks a letter, which is the e of some other kind of exponent.
+  leftovers = (high & digit_bits(high_others)) | ((low | high) & (ones <<% 6))
+  fits = (leftovers == 0) & (digits <= max_digits) & (exponent +% max_power <= 2 * max_power)
+  code = if fits & (size <= 16) {
+    decimal(is_negative, digits, Int.wrap(exponent))
+  } else {
+    unconverted
+  }
+
+  if (size == 0) | (last >> 56 == 'A') { missing } else { code }
+}
+
+// The low four bits of each byte that isn't marked in `others`.
+inline fn digit_bits(others: u64) -> u64 {
+  marks = others ^ ones
+  (marks <<% 4) -% marks
+}
+
+// Joins neighbors into numbers of two digits, then four, then eight.
+inline fn eight_digits(digits: u64) -> u64 {
+  twos = ((digits *% (10 * 0x100 + 1)) >> 8) & 0x00ff_00ff_00ff_00ff
+  fours = ((twos *% (100 * 0x1_0000 + 1)) >> 16) & 0x0000_ffff_0000_ffff
+  (fours *% (10_000 * 0x1_0000_0000 + 1)) >> 32
+}
