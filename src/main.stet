@@ -1,4 +1,4 @@
-// The command line. This is the only module that reads files or prints.
+// The command line. Only this module prints, and only it and source.stet read files.
 import cli
 import io
 import system
@@ -9,6 +9,7 @@ import ./report
 import ./results { Percent, PlotCount }
 import ./sheet
 import ./shortlist { Budget }
+import ./source { Source }
 import ./tables { Format }
 import ./trial { Header, Trial }
 
@@ -48,37 +49,30 @@ fn Options.format(self) -> Format {
 
 data Failure { exit_code: u8, message: Text }
 
-fn read_text(file: cli.File) -> Text {
-  io.read_text(file.path()) catch e { fail Failure { exit_code: 2, message: "{e}" } }
-}
+fn unreadable(reason: io.Error) -> Failure { Failure { exit_code: 2, message: "{reason}" } }
 
 fn mistake_in(file: cli.File, mistake: sheet.Mistake) -> Failure {
   Failure { exit_code: 1, message: "{file.text()}, line {mistake.line}: {mistake.message}" }
 }
 
-// The trial's file, of which only the header has been looked at.
-type TrialFile { file: read cli.File, text: Text, header: Header }
-
-fn TrialFile.open(file: cli.File) -> TrialFile {
-  text = read_text(file)
-  header = Header.parse(text) catch e { fail mistake_in(file, e) }
-  TrialFile { file, text, header }
-}
-
-fn TrialFile.read(take self, kept: [Size]) -> Trial {
-  trial.parse_kept(@text, @header, kept) catch e { fail mistake_in(@file, e) }
-}
-
 // Reads just the traits that `choose` picks from the header's. A mistake in the trial is reported
 // ahead of one in that choice.
 fn read_trial(file: cli.File, choose: fn(Header) -> List<Size> fails Failure) -> Trial {
-  opened = TrialFile.open(file)
-  kept = choose(opened.header) catch failure {
-    _ = opened.read([])
-    fail failure
-  }
+  {
+    source = Source.open(file.path())
+    kept = choose(source.header) catch failure {
+      _ = source.read([])
+      fail failure
+    }
 
-  opened.read(kept)
+    source.read(kept)
+  } catch e {
+    fail match e {
+      sheet.Mistake(mistake) => mistake_in(file, mistake)
+      io.Error(reason) => unreadable(reason)
+      Failure(failure) => failure
+    }
+  }
 }
 
 fn traits(file: cli.File, options: Options) -> Text {
@@ -110,7 +104,7 @@ fn estimates(file: cli.File, selection: Selection, options: Options) -> List<Tex
 }
 
 fn read_goals(file: cli.File, header: Header) -> List<Goal> {
-  text = read_text(file)
+  text = io.read_text(file.path()) catch e { fail unreadable(e) }
   goals.parse(text, header.trait_names()) catch e { fail mistake_in(file, e) }
 }
 

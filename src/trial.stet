@@ -77,7 +77,13 @@ pub data Labels { line: Int, variety: Text, block: Text, year: Text, plot: Text 
 pub data Rows { labels: List<Labels>, measurements: Measurements }
 
 // Checks every cell of a row, and writes the measurements of the `kept` traits.
-fn Header.read_row(self, cells: [Text], line: Int, kept: [Size], edit writer: Writer) -> Labels {
+pub fn Header.read_row(
+  self,
+  cells: [Text],
+  line: Int,
+  kept: [Size],
+  edit writer: Writer,
+) -> Labels {
   if cells.size != @names.size {
     fail Mistake {
       line,

@@ -1,0 +1,172 @@
+// The quick reader's work on each line. It takes a line to be a row, and gives up at anything wrong
+// or at a cell that spans lines. The plain reader in trial.stet then has the last word.
+import csv
+import ./lanes { width }
+import ./measurements { Writer, missing }
+import ./numbers { Tails, find_cells, unconverted, window }
+import ./sheet
+import ./trial { Header, Labels, Rows }
+
+// Neighboring cells that are kept as neighboring columns.
+type Run { cell: Size, column: Size, count: Size }
+
+fn runs_of(cells: [Size]) -> List<Run> {
+  var runs = List<Run>()
+  for column, cell in cells {
+    if edit runs.last() is some(run) and run.cell + run.count == cell {
+      run.count += 1
+    } else {
+      runs.push(Run { cell, column, count: 1 })
+    }
+  }
+
+  runs
+}
+
+pub type Scanner {
+  header: read Header,
+  kept: [Size],
+  runs: List<Run>,
+  label_cells: List<Size>,  // in increasing order
+  // Cell i of the current line is between the commas at ends[i] and ends[i + 1].
+  ends: List<u32>,
+  tails: Tails,
+  labels: List<Labels> = [],
+  writer: Writer,
+}
+
+pub fn Scanner.new(header: Header, kept: [Size]) -> Scanner {
+  var label_cells: List<Size> = [header.variety, header.block, header.year]
+  if header.plot is some(at) { label_cells.push(at) }
+  Scanner {
+    header,
+    kept,
+    runs: runs_of(kept.map(column => header.traits[column])),
+    label_cells: label_cells.sorted(),
+    ends: List.filled(header.names.size + window + 1, 0),
+    tails: Tails(kept.size),
+    writer: Writer(kept.size),
+  }
+}
+
+// Takes the line text[from..to], whose ending has been overwritten by a comma at `to`. `line` is
+// any number that no other line has. Returns false if it gives up.
+pub fn Scanner.add(edit self, text: [u8], from: Size, to: Size, line: Int) -> Bool {
+  require window <= from <= to, to + window < text.size
+
+  around = text[from - window..=to + window]
+  (around.size <= u32.max_value() and @add_usual(around, line))
+    or @add_unusual(text[from..to], line)
+}
+
+pub fn Scanner.finish(take self) -> Rows {
+  Rows { labels: take @labels, measurements: @writer.finish() }
+}
+
+// `text` is a line and its closing comma, with a window to spare on either side.
+fn Scanner.add_usual(edit self, text: [u8], line: Int) -> Bool {
+  // Rows often end in hundreds of empty cells, which need no more than counting.
+  empty = trailing_commas(text[window..text.size - window]) - 1
+  filled = @header.names.size - empty
+  limit = text.size - window - empty
+  if filled <= @label_cells[@label_cells.size - 1] { return false }
+
+  var cell = 0
+  @ends[0] = window - 1
+  for label in @label_cells {
+    if label > cell and not find_cells(text, limit, edit @ends, cell, label - cell) { return false }
+    start = Int(@ends[label]) + 1
+    size = label_size(text[start..limit]) else return false
+    @ends[label + 1] = u32(start + size)
+    cell = label + 1
+  }
+
+  if not find_cells(text, limit, edit @ends, cell, filled - cell) { return false }
+  if @ends[filled] != limit - 1 { return false }
+
+  labels = @labels_in(text, line) else return false
+  @labels.push(labels)
+  @convert(text, filled)
+  @writer.end_row()
+  true
+}
+
+fn trailing_commas(text: [u8]) -> Size {
+  var end = text.size
+  while end >= 8 and text.load_le64(end - 8) == 0x2c2c_2c2c_2c2c_2c2c { end -= 8 }
+  while end > 0 and text[end - 1] == ',' { end -= 1 }
+  text.size - end
+}
+
+const label_stops = ascii_set(",\"\r")
+
+// The size of the cell at the start of `text`, if it has no quotes, or just a pair around it.
+fn label_size(text: [u8]) -> Size? {
+  size = if text.starts_with("\"") {
+    2 + try text[1..].find('"')
+  } else {
+    text.find_in_or_end(label_stops)
+  }
+
+  if text.get(size) == ',' { size } else { none }
+}
+
+fn Scanner.cell(self, text: [u8], at: Size) -> [u8] { text[Int(@ends[at]) + 1..Int(@ends[at + 1])] }
+
+fn Scanner.label(self, text: [u8], at: Size) -> Text? {
+  cell = @cell(text, at)
+  inside = if cell.starts_with("\"") { cell[1..cell.size - 1] } else { cell }
+  (try inside.utf8()).trim()
+}
+
+fn Scanner.labels_in(self, text: [u8], line: Int) -> Labels? {
+  labels = Labels {
+    line,
+    variety: try @label(text, @header.variety),
+    block: try @label(text, @header.block),
+    year: try @label(text, @header.year),
+    plot: if @header.plot is some(at) { try @label(text, at) } else { "" },
+  }
+
+  is_complete = not (labels.variety.is_blank() or labels.block.is_blank() or labels.year.is_blank())
+  if is_complete { labels } else { none }
+}
+
+// Writes the kept measurements of a line whose cells from `filled` on are empty.
+simd fn Scanner.convert(edit self, text: [u8], filled: Size) {
+  var used = 0
+  for run in @runs {
+    if run.cell >= filled { continue }
+    count = min(run.count, filled - run.cell)
+    if used < run.column { @tails.clear(used, run.column) }
+    @tails.gather(text, @ends[run.cell..=run.cell + count], run.column)
+    used = run.column + count
+  }
+
+  converted = used.round_up(width)
+  @tails.clear(used, converted)
+  @writer.row()[converted..].fill(missing)
+  if not @tails.convert(edit @writer.row()[..converted]) { return }
+  for column in 0..used {
+    if @writer.row()[column] != unconverted { continue }
+    cell = @cell(text, @header.traits[@kept[column]])
+    @writer.set(column, cell.to_float() else panic("a usual cell is a number"))
+  }
+}
+
+fn Scanner.add_unusual(edit self, bytes: [u8], line: Int) -> Bool {
+  text = bytes.utf8() else return false
+
+  // By itself, the line would lose a byte-order mark at its start, or take a CR as part of its end.
+  if text.starts_with("\u{feff}") or text.ends_with("\r") { return false }
+  var reader = csv.reader(text, ',')
+  {
+    if sheet.next_row(edit reader) {
+      @labels.push(@header.read_row(reader.row, line, @kept, edit @writer))
+    }
+  } catch _ {
+    return false
+  }
+
+  true
+}
