@@ -14,7 +14,7 @@ const minus_bit: u32 = 64
 const digits_shift = 7
 
 // A float holds these digits and powers exactly, so one division or product rounds correctly.
-pub const max_digits = (1 << 25) - 1
+pub const max_digits: u64 = (1 << 25) - 1
 pub const max_power = 22
 
 // Two powers are spare. In a listed code, the digits are a position in a list of floats.
@@ -25,7 +25,8 @@ const listed: Code = 30
 // `exponent` within the limits above.
 pub inline fn decimal(is_negative: Bool, digits: u64, exponent: Int) -> u64 {
   power = if exponent < 0 { u64.wrap(0 -% exponent) | divide_bit } else { u64.wrap(exponent) }
-  (digits <<% digits_shift) | power | (if is_negative { minus_bit } else { 0 })
+  size = (digits <<% digits_shift) | power
+  if is_negative { size | minus_bit } else { size }
 }
 
 // A missing measurement has a weight of 0, which keeps it out of every count and sum.

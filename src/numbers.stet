@@ -119,15 +119,15 @@ pub inline fn Tails.clear(edit self, from: Size, to: Size) { @sizes[from..to].fi
 
 // Converts as many places as there are codes. Returns whether any is left `unconverted`.
 pub simd fn Tails.convert(self, edit codes: [Code]) -> Bool {
-  var highest = [u32(0); width]
-  for group in 0..codes.size / width {
-    (last, before) = (@last.chunk(group, width), @before.chunk(group, width))
-    sizes = @sizes.chunk(group, width)
-    var found = [u64(0); width]
-    for k in 0..width { found[k] = code_of(before[k], last[k], u64(sizes[k])) }
-    edit out = codes.chunk(group, width)
-    for k in 0..width { out[k] = u32.wrap(found[k]) }
-    for k in 0..width { highest[k] = max(highest[k], u32.wrap(found[k])) }
+  (last, before, sizes) = (@last[..codes.size], @before[..codes.size], @sizes[..codes.size])
+  var highest = [u64(0); width], at = 0
+  while at + width <= codes.size {
+    var size = [u64(0); width], found = [u64(0); width]
+    for k in 0..width { size[k] = u64(sizes[at + k]) }
+    for k in 0..width { found[k] = code_of(before[at + k], last[at + k], size[k]) }
+    for k in 0..width { codes[at + k] = u32.wrap(found[k]) }
+    for k in 0..width { highest[k] = max(highest[k], found[k]) }
+    at += width
   }
 
   highest.has(unconverted)
@@ -138,7 +138,7 @@ const ones: u64 = 0x0101_0101_0101_0101
 // Works on the cell's text as two words, each with its first byte lowest.
 inline fn code_of(before: u64, last: u64, size: u64) -> u64 {
   // Take off an exponent such as e-05.
-  has_exponent = (size > 4) & ((last >> 32) & 0xdf == 'E')
+  has_exponent = (if size > 4 { (last >> 32) & 0xdf } else { 0 }) == 'E'
   written = (((last >> 48) & 15) *% 10) +% ((last >> 56) & 15)
   signed = if (last >> 40) & 0xff == '-' { 0 -% written } else { written }
   shifted_low = if has_exponent { (last <<% 32) | (before >> 32) } else { last }
@@ -154,27 +154,24 @@ inline fn code_of(before: u64, last: u64, size: u64) -> u64 {
   (low_others, high_others) = (~(low >> 4) & ones, ~(high >> 4) & ones)
   (low_point, high_point) = (low_others & (low >> 1), high_others & (high >> 1))
   is_negative = ((low_others & low) | (high_others & high)) != 0
-  places = if high_point != 0 {
-    8 +% (u64.wrap(high_point.leading_zeros()) >> 3)
-  } else {
-    (u64.wrap(low_point.leading_zeros()) >> 3) & 7
-  }
+
+  // Multiplying by the point's bit brings the number of bytes after it to the top.
+  after_point = ((low_point | high_point) *% 0x0706_0504_0302_0100) >> 56
+  places = if high_point != 0 { after_point +% 8 } else { after_point }
+  exponent = (if has_exponent { signed } else { 0 }) -% places
 
   spaced = low & digit_bits(low_others)
   ahead = if low_point != 0 { low_point -% 1 } else { 0 }
   digits = eight_digits((spaced & ~ahead) | ((spaced & ahead) <<% 8))
-  exponent = (if has_exponent { signed } else { 0 }) -% places
 
   // Bit 6 marks a letter, which is the e of some other kind of exponent.
   leftovers = (high & digit_bits(high_others)) | ((low | high) & (ones <<% 6))
-  fits = (leftovers == 0) & (digits <= max_digits) & (exponent +% max_power <= 2 * max_power)
-  code = if fits & (size <= 16) {
-    decimal(is_negative, digits, Int.wrap(exponent))
-  } else {
-    unconverted
-  }
-
-  if (size == 0) | (last >> 56 == 'A') { missing } else { code }
+  var code = decimal(is_negative, digits, Int.wrap(exponent))
+  code = if leftovers | (digits & ~max_digits) != 0 { unconverted } else { code }
+  code = if exponent +% max_power > 2 * max_power { unconverted } else { code }
+  code = if size > 16 { unconverted } else { code }
+  code = if last >> 56 == 'A' { missing } else { code }
+  if size == 0 { missing } else { code }
 }
 
 // The low four bits of each byte that isn't marked in `others`.

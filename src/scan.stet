@@ -133,7 +133,7 @@ fn Scanner.labels_in(self, text: [u8], line: Int) -> Labels? {
 }
 
 // Writes the kept measurements of a line whose cells from `filled` on are empty.
-simd fn Scanner.convert(edit self, text: [u8], filled: Size) {
+fn Scanner.convert(edit self, text: [u8], filled: Size) {
   var used = 0
   for run in @runs {
     if run.cell >= filled { continue }
