@@ -50,3 +50,23 @@ pub inline fn lane_set(has: fn(Int) -> Bool) -> LaneSet {
 
   u8.wrap(set)
 }
+
+pub inline fn has_lane(set: LaneSet, k: Int) -> Bool { (set >> k) & 1 != 0 }
+
+const all_weights = List.filled_by(256, set => {
+  var weights = zeros
+  for k in 0..width { weights[k] = F64((set >> k) & 1) }
+  weights
+})
+
+// Has 1 in the set's lanes, and 0 in the rest.
+pub inline fn weights_of(set: LaneSet) -> Lanes { all_weights[set] }
+
+// Like `plus_product`, but with one rounding in place of two, which is also faster.
+pub inline fn fused(start: Lanes, a: Lanes, b: Lanes) -> Lanes {
+  var sum = zeros
+  for k in 0..width { sum[k] = a[k].mul_add(b[k], start[k]) }
+  sum
+}
+
+pub inline fn add_to(edit total: Lanes, more: Lanes) { total = plus(total, more) }

@@ -54,3 +54,7 @@ pub fn Layout.new(field_book: Trial) -> Layout {
     visit_levels,
   }
 }
+
+pub fn Layout.levels_of(self, variety: Size) -> [Size] {
+  @visit_levels[@first_visits[variety]..@first_visits[variety + 1]]
+}

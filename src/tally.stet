@@ -1,6 +1,6 @@
 // The passes over the plots, which reduce a batch of traits to counts and sums. These are all that
 // the rounds of the fit need.
-import ./lanes { Lanes, minus_product, plus, plus_product, width, zeros }
+import ./lanes { Lanes, add_to, minus_product, plus, plus_product, width, zeros }
 import ./layout { Layout }
 import ./matrix { Matrix }
 import ./measurements { Sample }
@@ -74,5 +74,3 @@ pub simd fn Batch.subtract(edit self, plan: Layout, effects: [Lanes]) {
     sample.value = minus_product(sample.value, sample.weight, field)
   }
 }
-
-inline fn add_to(edit total: Lanes, more: Lanes) { total = plus(total, more) }

@@ -1,0 +1,99 @@
+import ./equations { solve_field }
+import ./lanes { has_lane }
+import ./layout { Layout }
+import ./made_up { as_csv, parse, scatter, values_of }
+import ./tally { Batch }
+import ./trial { Trial }
+
+fn pools_of(field_book: Trial) -> (Design, Pools) {
+  plan = Design(Layout(field_book)) else panic("it's a small trial")
+  var pools = Pools(plan)
+
+  // What another group left behind mustn't matter.
+  pools.fill(plan, field_book.measurements, field_book.group_count() - 1)
+  pools.fill(plan, field_book.measurements, 0)
+  (plan, pools)
+}
+
+// Adds a * a' to a square of the levels.
+fn add_square(edit square: [F64], entries: [F64]) {
+  for i, a in entries {
+    for j, b in entries { square[i * entries.size + j] += a * b }
+  }
+}
+
+fn expect_square(plan: Design, square: [F64], cell_at: fn(Size) -> F64) {
+  side = plan.level_count + 1
+  for row in 0..side {
+    var found = List.filled(row + 1, 0.0)
+    found[row] = cell_at(row)
+    for cell in plan.first_cells[row]..plan.first_cells[row + 1] {
+      found[plan.cell_columns[cell]] = cell_at(cell)
+    }
+
+    for column, value in found { expect value.is_near(square[row * side + column], 1e-6) }
+  }
+}
+
+type Plots = Int where 1 <= it <= 40
+
+test "the field and the pools are the sums that they stand for" (
+  seed: u32,
+  plots: Plots,
+  lane: u8,
+) {
+  field_book = parse(as_csv(scatter(seed, plots, 12, 9)))
+  (plan, pools) = pools_of(field_book)
+  (k, side) = (Int(lane) % width, plan.level_count + 1)
+  values = values_of(field_book, k)
+  var field = List.filled(side * side, 0.0), pooled = List.filled(pooled_plots, field)
+  var varieties = 0.0
+  for member in 0..plan.member_count() {
+    var entries = List.filled(side, 0.0), count = 0
+    for at, plot in field_book.plots {
+      if plot.variety != plan.members[member].variety { continue }
+      var own = List.filled(side, 0.0)
+      own[side - 1] = (values[at] else continue) - pools.origin[k]
+      (own[plot.block], own[plan.block_count + plot.year]) = (1.0, 1.0)
+      add_square(edit field, own)
+      for level, entry in own { entries[level] += entry }
+      count += 1
+    }
+
+    if count > 0 { varieties += 1.0 }
+    if member < plan.first_pooled {
+      (first, end) = plan.visits_of(member)
+      expect pools.own_plots[member][k] == F64(count)
+      for visit in first..end {
+        expect pools.own_entries[visit][k].is_near(entries[plan.visit_levels[visit]], 1e-9)
+      }
+    } else if count > 0 {
+      add_square(edit pooled[count - 1], entries)
+    }
+  }
+
+  expect pools.varieties[k] == varieties
+  expect_square(plan, field, cell => pools.field[cell][k])
+  for n, square in pooled { expect_square(plan, square, cell => pools.pools[cell][n][k]) }
+}
+
+test "a lane is only called linked if elimination finds no other redundancy" (
+  seed: u32,
+  plots: Plots,
+) {
+  field_book = parse(as_csv(scatter(seed, plots, 12, 8)))
+  (plan, pools) = pools_of(field_book)
+  (layout, batch) = (Layout(field_book), Batch(field_book, 0))
+  floors = List.filled(plan.level_count, [1e-9; width])
+  field = solve_field(layout, batch.counts(layout), batch.sums(layout), [1e30; width], floors)
+  for k in 0..width {
+    if not has_lane(pools.linked_lanes(plan), k) or pools.plots[k] == 0.0 { continue }
+    expect field.inverse.rank(k) == pools.field[..plan.level_count].count(each => each[k] > 0.0) - 2
+  }
+}
+
+test "a check that grows everywhere links its lane" {
+  (plan, pools) =
+    pools_of(parse("variety,block,year,a,b\nc,n,1,1,1\nc,s,1,1,\nc,s,2,1,1\nx,n,2,1,"))
+  expect pools.linked_lanes(plan) & 3 == 1
+}
