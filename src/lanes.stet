@@ -70,3 +70,20 @@ pub inline fn fused(start: Lanes, a: Lanes, b: Lanes) -> Lanes {
 }
 
 pub inline fn add_to(edit total: Lanes, more: Lanes) { total = plus(total, more) }
+
+pub inline fn over(a: Lanes, b: Lanes) -> Lanes {
+  var quotient = zeros
+  for k in 0..width { quotient[k] = a[k] / b[k] }
+  quotient
+}
+
+// Takes the set's lanes from `inside`, and the rest from `outside`.
+pub inline fn choose(set: LaneSet, inside: Lanes, outside: Lanes) -> Lanes {
+  weights = weights_of(set)
+  var chosen = zeros
+  for k in 0..width {
+    chosen[k] = if weights[k] > 0.0 { inside[k] } else { outside[k] }
+  }
+
+  chosen
+}

@@ -17,6 +17,45 @@ pub fn scatter(seed: Int, plots: Size, varieties: Size, traits: Size) -> List<Ma
     values: [],
   })
 
+  measure(edit rng, edit made, varieties, blocks, years, traits)
+  made
+}
+
+// A breeding program over four years. Two checks grow everywhere, each year's seedlings grow in one
+// block for up to three years, and a fifth of them go on to three more blocks.
+pub fn breed(seed: Int, blocks: Size, seedlings: Size, traits: Size) -> List<MadeUpPlot> {
+  var rng = random.new(seed), made = List<MadeUpPlot>()
+  (years, checks) = (4, 2)
+  for at in 0..checks * blocks * years {
+    made.push(MadeUpPlot {
+      variety: at % checks,
+      block: at / checks % blocks,
+      year: at / checks / blocks,
+      values: [],
+    })
+  }
+
+  for seedling in 0..years * seedlings {
+    (variety, first) = (checks + seedling, seedling / seedlings)
+    (block, end) = (rng.below(blocks), min(first + rng.between(1, 3), years))
+    for year in first..end { made.push(MadeUpPlot { variety, block, year, values: [] }) }
+    for _ in 0..(if end < years and rng.chance(0.2) { 3 } else { 0 }) {
+      made.push(MadeUpPlot { variety, block: rng.below(blocks), year: end, values: [] })
+    }
+  }
+
+  measure(edit rng, edit made, checks + years * seedlings, blocks, years, traits)
+  made
+}
+
+fn measure(
+  edit rng: random.Rng,
+  edit made: [MadeUpPlot],
+  varieties: Size,
+  blocks: Size,
+  years: Size,
+  traits: Size,
+) {
   for _ in 0..traits {
     spread = [0.0, 0.5, 1.0, 3.0, 200.0][rng.below(5)]
     missing = [0.0, 0.1, 0.5][rng.below(3)]
@@ -27,8 +66,6 @@ pub fn scatter(seed: Int, plots: Size, varieties: Size, traits: Size) -> List<Ma
       plot.values.push(if rng.chance(missing) { none } else { value.round_to(1) })
     }
   }
-
-  made
 }
 
 // Varieties, blocks, years and traits are called v0, b0, y0 and t0, and so on.
