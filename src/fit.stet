@@ -1,37 +1,28 @@
-// Fits traits eight at a time, one in each lane, and round after round until each has settled.
-import parallel
+// Fits traits eight at a time, one in each lane, and round after round until each has settled. This
+// fit takes any trial. quick_fit.stet is faster for most that have many blocks.
+import ./analysis { Analysis, Lane, field_effects, start, unbounded_ratio, whole }
 import ./equations { Evidence, Field, solve_field, weigh_varieties }
 import ./lanes { Lanes, minus_product, plus, plus_product, width, zeros }
 import ./layout { Layout }
-import ./results { Estimates, FieldEffect, Fit, Merit, Obstacle, PlotCount }
-import ./search { Search }
+import ./results { Detail, Estimates, Fit, Merit, PlotCount }
 import ./tally { Batch, Counts, Sums }
 import ./trial { Trial }
 
 // Rounding leaves less than this, for each plot, of a pivot that should be zero.
 const pivot_noise = 1e-11
 
-// A trait doesn't vary if what its blocks and years leave is below 1e-11 of its largest value.
-const squares_noise = 1e-22
-
-// At this ratio, no merit is pulled in at all.
-const unbounded_ratio = 1e30
-
-// Returns a fit for each trait, in order.
-pub fn fit_traits(field_book: Trial, max_rounds: Int) -> List<Fit> {
-  plan = Layout(field_book)
-  batches = parallel.filled_by(field_book.group_count(), group => {
-    var fitter = Fitter(plan, Batch(field_book, group))
-    fitter.settle(max_rounds)
-    List.filled_by(field_book.traits_in(group).size, k => fitter.fit(k))
-  })
-
-  var fits = List<Fit>()
-  for batch in take batches { fits.append(batch) }
-  fits
+// Returns a fit for each of the group's traits.
+pub fn fit_group(
+  field_book: Trial,
+  plan: Layout,
+  group: Size,
+  max_rounds: Int,
+  detail: Detail,
+) -> List<Fit> {
+  var fitter = Fitter(plan, Batch(field_book, group))
+  fitter.settle(max_rounds)
+  List.filled_by(field_book.traits_in(group).size, k => fitter.fit(k, detail))
 }
-
-type Lane = searching(Search) | stopped(Obstacle)
 
 type Fitter {
   plan: read Layout,
@@ -99,30 +90,6 @@ fn Fitter.new(plan: Layout, take batch: Batch) -> Fitter {
   }
 }
 
-// An analysis of variance: the ranks and the residual sums of squares of two least-squares fits,
-// one with only the blocks and years, and a full one with the varieties too.
-type Analysis {
-  plots: Int,
-  varieties: Int,
-  field_rank: Int,
-  full_rank: Int,
-  field_squares: F64,
-  full_squares: F64,
-}
-
-// Decides whether a trait can be fitted, and if so guesses its ratio from the F statistic.
-fn start(analysis: Analysis) -> Lane {
-  Analysis { plots, varieties, field_rank, full_rank, field_squares, full_squares } = analysis
-  if plots == 0 { return :stopped(:never_measured) }
-  if full_rank <= field_rank { return :stopped(:no_comparison) }
-  if plots <= full_rank { return :stopped(:no_repeats) }
-  if field_squares <= squares_noise * F64(plots) { return :stopped(:no_variation) }
-
-  between = (field_squares - full_squares) / F64(full_rank - field_rank)
-  within = full_squares / F64(plots - full_rank)
-  :searching(Search((between / within - 1.0) * F64(varieties) / F64(plots)))
-}
-
 // A lane that has settled keeps its ratio, so the rounds that others need just repeat its last.
 fn Fitter.settle(edit self, max_rounds: Int) {
   for _ in 0..max_rounds {
@@ -158,27 +125,35 @@ fn Fitter.noise_variance(self, k: Size) -> F64 {
   @field.residual_squares[k] / (@counts.total[k] - F64(@analyses[k].field_rank))
 }
 
-fn Fitter.fit(self, k: Size) -> Fit {
+fn Fitter.fit(self, k: Size, detail: Detail) -> Fit {
   Fit {
     plots: whole(@counts.total[k]),
     outcome: match @lanes[k] {
-      :searching(each) if each.is_settled => :settled(@estimates(k, each.ratio))
+      :searching(each) if each.is_settled => :settled(@estimates(k, each.ratio, detail))
       :searching(_) => :unsettled(:out_of_rounds)
       :stopped(obstacle) => :unsettled(obstacle)
     },
   }
 }
 
-fn Fitter.estimates(self, k: Size, ratio: F64) -> Estimates {
-  (block_average, blocks) = @field_effects(k, 0, @plan.block_count)
-  (year_average, years) = @field_effects(k, @plan.block_count, @plan.level_count)
+fn Fitter.estimates(self, k: Size, ratio: F64, detail: Detail) -> Estimates {
+  plots = List.filled_by(@plan.level_count, level => @counts.levels.row(level)[level][k])
+  effects = List.filled_by(plots.size, level => @rough_effects[level][k] + @field.effects[level][k])
+
+  // Adding to every block and taking from every year changes nothing, so one level is always
+  // redundant. If more are, as when each block has one year, any split would be arbitrary.
+  is_separable = @analyses[k].field_rank == plots.count(count => count > 0.0) - 1
+  (split, scale) = (@plan.block_count, @scale[k])
+  (block_average, blocks) = field_effects(plots[..split], effects[..split], scale, is_separable)
+  (year_average, years) = field_effects(plots[split..], effects[split..], scale, is_separable)
+  merit_count = if detail is :merits { @plan.variety_count } else { 0 }
   Estimates {
     average: block_average + year_average,
     repeatability: ratio / (1.0 + ratio),
     repeats: @analyses[k].plots - @analyses[k].full_rank,
     spread: (ratio * @noise_variance(k)).sqrt() * @scale[k],
     plot_spread: ((1.0 + ratio) * @noise_variance(k)).sqrt() * @scale[k],
-    merits: List.filled_by(@plan.variety_count, variety => @merit(k, variety, ratio)),
+    merits: List.filled_by(merit_count, variety => @merit(k, variety, ratio)),
     blocks,
     years,
   }
@@ -191,27 +166,3 @@ fn Fitter.merit(self, k: Size, variety: Size, ratio: F64) -> Merit? {
     reliability: ratio * @evidence[variety].information[k],
   }
 }
-
-// Returns the average effect of the levels first..end over the plots, and how each differs from it.
-fn Fitter.field_effects(self, k: Size, first: Size, end: Size) -> (F64, List<FieldEffect>) {
-  plots = List.filled_by(@plan.level_count, level => @counts.levels.row(level)[level][k])
-  effects = List.filled_by(plots.size, level => @rough_effects[level][k] + @field.effects[level][k])
-  var average = 0.0
-  for level in first..end { average += effects[level] * plots[level] / @counts.total[k] }
-
-  // Adding to every block and taking from every year changes nothing, so one level is always
-  // redundant. If more are, as when each block has one year, any split would be arbitrary.
-  is_separable = @analyses[k].field_rank == plots.count(count => count > 0.0) - 1
-  var found = List<FieldEffect>()
-  for level in first..end {
-    effect = (effects[level] - average) * @scale[k]
-    found.push(FieldEffect {
-      plots: whole(plots[level]),
-      effect: if is_separable and plots[level] > 0.0 { effect } else { none },
-    })
-  }
-
-  (average * @scale[k], found)
-}
-
-fn whole(count: F64) -> Size { count.to_int(0, 1 << 53) else panic("it's a count of plots") }

@@ -1,8 +1,10 @@
-import ./made_up { MadeUpPlot, as_csv, parse, parse_only, scatter }
+import ./fitting { fit_traits }
+import ./made_up { MadeUpPlot, as_csv, breed, parse, parse_only, quick_fits, scatter }
 import ./plain { Measured, plain_fit }
+import ./results { FieldEffect }
 
 fn fit_first(text: Str, max_rounds: Int = 50) -> Fit {
-  fit_traits(parse("variety,block,year,yield\n{text}"), max_rounds)[0]
+  fit_traits(parse("variety,block,year,yield\n{text}"), max_rounds, :merits)[0]
 }
 
 fn settled(fit: Fit) -> Estimates {
@@ -75,14 +77,21 @@ test "the units don't matter, however large or small" {
   expect (merit_of(estimates, 2).effect / estimates.average).is_near(3.75 / 16.0, 1e-9)
 }
 
-fn fit_all(field_book: Trial) -> List<Fit> { fit_traits(field_book, 50) }
+fn fit_all(field_book: Trial) -> List<Fit> { fit_traits(field_book, 50, :merits) }
 
 fn position(names: [Text], name: Str) -> Size { names.find(name) else panic("no such name") }
 
 // Compares every trait with the plain version, and every number of plots with a count of its own.
+// A trial this small doesn't get the quick fit, so that's asked for too.
 fn expect_plain_answers(made: [MadeUpPlot]) {
   field_book = parse(as_csv(made))
-  for column, fit in fit_all(field_book) {
+  var fits = List<(Size, Fit)>()
+  for column, fit in fit_all(field_book) { fits.push((column, fit)) }
+  for column, quick in quick_fits(field_book, :merits) {
+    if quick is some(fit) { fits.push((column, fit)) }
+  }
+
+  for (column, fit) in fits {
     plots = made.filter_map(plot => Measured {
       variety: position(field_book.varieties, "v{plot.variety}"),
       block: position(field_book.blocks, "b{plot.block}"),
@@ -132,6 +141,10 @@ test "each trait's fit matches the plain version" (seed: u32, plots: Plots, vari
 
 test "a larger trial matches the plain version" {
   expect_plain_answers(scatter(each(1, 2), 90, 25, 9))
+}
+
+test "a breeding program matches the plain version" {
+  expect_plain_answers(breed(each(1, 2), 5, 8, 4))
 }
 
 test "a trait whose likelihood has two peaks matches the plain version" {

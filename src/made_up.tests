@@ -1,6 +1,10 @@
 // Made-up trials for tests.
 import random
+import ./design { Design }
 import ./lanes { width }
+import ./layout { Layout }
+import ./quick_fit { QuickFitter }
+import ./results { Detail, Fit }
 import ./trial { Header, Trial }
 
 pub data MadeUpPlot { variety: Size, block: Size, year: Size, values: List<F64?> }
@@ -99,4 +103,16 @@ pub fn values_of(field_book: Trial, column: Size) -> List<F64?> {
   })
 
   values
+}
+
+// Each trait's quick fit, or none if that gives up on it.
+pub fn quick_fits(field_book: Trial, detail: Detail) -> List<Fit?> {
+  plan = Design(Layout(field_book)) else panic("it's a small trial")
+  var fitter = QuickFitter(plan, detail), fits = List<Fit?>()
+  for group in 0..field_book.group_count() {
+    fits.append(fitter.fit(field_book.measurements, group))
+  }
+
+  fits.truncate(field_book.traits.size)
+  fits
 }

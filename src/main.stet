@@ -2,7 +2,7 @@
 import cli
 import io
 import system
-import ./fit { fit_traits }
+import ./fitting { fit_traits }
 import ./goals { Goal }
 import ./ranking { FittedGoal }
 import ./report
@@ -77,7 +77,11 @@ fn read_trial(file: cli.File, choose: fn(Header) -> List<Size> fails Failure) ->
 
 fn traits(file: cli.File, options: Options) -> Text {
   field_book = read_trial(file, header => header.all_traits())
-  report.traits(field_book.traits, fit_traits(field_book, options.rounds), options.format())
+  report.traits(
+    field_book.traits,
+    fit_traits(field_book, options.rounds, :summary),
+    options.format(),
+  )
 }
 
 fn warn(message: Str) { io.print_error("hops: {system.unquoted_line(message)}") }
@@ -93,7 +97,7 @@ fn Selection.columns(self, header: Header) -> List<Size> {
 
 fn estimates(file: cli.File, selection: Selection, options: Options) -> List<Text> {
   field_book = read_trial(file, header => selection.columns(header))
-  fits = fit_traits(field_book, options.rounds)
+  fits = fit_traits(field_book, options.rounds, :merits)
   for at, fit in fits {
     if fit.outcome is :unsettled(obstacle) {
       warn(report.left_out(field_book.traits[at], obstacle.explanation))
@@ -121,7 +125,7 @@ fn choose(
   })
 
   // The trial was read with a column for each goal, and no others.
-  for column, fit in take fit_traits(field_book, options.rounds) {
+  for column, fit in take fit_traits(field_book, options.rounds, :merits) {
     fitted.push(FittedGoal { goal: Goal { ..wanted[column], column }, fit })
   }
 

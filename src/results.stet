@@ -13,6 +13,9 @@ pub table Obstacle | explanation: Str {
   out_of_rounds    | "still moving after the last round"
 }
 
+// A summary has no merits, which take the most time and memory to find.
+pub type Detail = summary | merits
+
 // Effects are in the trait's own units, and are differences from `average`.
 pub data Estimates {
   average: F64,          // what an average variety would measure, over the trial's measured plots
@@ -20,7 +23,7 @@ pub data Estimates {
   repeats: Int,          // the plots that are left to measure noise by: its degrees of freedom
   spread: F64,           // the standard deviation of true merits
   plot_spread: F64,      // the standard deviation between plots of one block and year
-  merits: List<Merit?>,  // by variety
+  merits: List<Merit?>,  // by variety, or empty in a summary
   blocks: List<FieldEffect>,
   years: List<FieldEffect>,
 }

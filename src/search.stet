@@ -7,12 +7,12 @@
 // straight line in the ratio, and otherwise nearly so, which suits the secant method.
 
 // A trait with no noise at all stops here, at a repeatability of 0.9999.
-const max_ratio = 1e4
+pub const max_ratio = 1e4
 
 // A search that falls below this tries zero next.
 const small_ratio = 1e-3
 
-const tolerance = 1e-11
+pub const tolerance = 1e-11
 
 type Round { ratio: F64, excess: F64 }
 
@@ -23,7 +23,7 @@ pub type Search {
   too_low: F64? = none,
   too_high: F64? = none,
   best: Round? = none,  // the earlier round with the least excess
-  is_secant_step: Bool = false,
+  pub readonly is_secant_step: Bool = false,
 }
 
 // The search goes downhill from the guess. It must not start at zero: two check varieties that

@@ -53,13 +53,16 @@ pub fn Solver.new(plan: Design) -> Solver {
   }
 }
 
-// Forgets the last group's effects, from which `solve` would otherwise start.
+// Forgets the last group's ratio, and its effects, from which `solve` would otherwise start.
 pub fn Solver.restart(edit self) {
+  @ratio = [F64.nan(); width]
   @effects.fill(zeros)
   @effects[@effects.size - 1] = [-1.0; width]
 }
 
 pub simd fn Solver.set_ratio(edit self, plan: Design, pools: Pools, ratio: Lanes) {
+  if ratio == @ratio { return }
+
   // The sums over varieties of plots * luck, and of its square.
   var information = zeros, squares = zeros
   var shares = [zeros; pooled_plots], weights = [zeros; pooled_plots]

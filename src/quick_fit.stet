@@ -1,0 +1,329 @@
+// The fit for trials with many blocks and years, where an inverse in every round costs too much.
+//
+// It searches as fit.stet does, but with the solver's rough doubt, which brings the ratio to about
+// four digits. It inverts there, corrects the rough doubt by what that shows, and closes in on the
+// ratio. If that moves it far enough to matter, it inverts again. It gives up on any trait that it
+// can't be sure of, and leaves that to fit.stet.
+import ./analysis { Analysis, field_effects, start, unbounded_ratio, whole }
+import ./design { Design }
+import ./lanes { LaneSet, Lanes, has_lane, lane_set, width, zeros }
+import ./measurements { Measurements }
+import ./pools { Pools }
+import ./results { Detail, Estimates, Fit, Merit, PlotCount }
+import ./search { Search, max_ratio, tolerance }
+import ./solver { Guide, Solver }
+
+// A search that takes more rounds than this isn't left to the rough doubt. To close in takes a few
+// more, so callers that allow fewer than `min_rounds` in all need fit.stet's own count.
+const max_rough_rounds = 14
+pub const min_rounds = 30
+
+const max_inversions = 5
+const max_closing_rounds = 8
+
+// For `Solver.solve`. These leave the excess good to about five digits, and to eleven.
+const rough_tolerance = 1e-8
+const close_tolerance = 1e-22
+
+// Once the answer is bracketed, a secant from an excess this small is as good as the rough doubt.
+const rough_excess = 2e-3
+
+// Beyond this, the inverse may not be good to a millionth.
+const max_inflation = 4.0
+
+// Sums of squares lose a digit for each factor of ten that they exceed the noise by.
+const min_noise_share = 1e-5
+
+// A round of a search. `doubt_share` is how much the excess would change if the doubt were doubled.
+type Round { ratio: F64, excess: F64, doubt_share: F64 }
+
+// One lane's trait.
+type Trait {
+  analysis: Analysis,
+  first_search: Search,
+  rounds: List<Round> = [],  // of the search
+  ratio: F64 = 0.0,
+  slope: F64 = 0.0,  // of the excess, near `ratio`
+  // The latest inverse's ratio, the rough doubt there, and the true doubt over that.
+  inverted_at: F64 = 0.0,
+  rough_doubt: F64 = 0.0,
+  correction: F64 = 1.0,
+}
+
+// Fits one group of traits after another, in the same memory.
+pub type QuickFitter {
+  plan: read Design,
+  detail: Detail,
+  pools: Pools,
+  solver: Solver,
+  traits: List<Trait?> = [],  // by lane, and none for one that it has given up on
+}
+
+pub fn QuickFitter.new(plan: Design, detail: Detail) -> QuickFitter {
+  QuickFitter { plan, detail, pools: Pools(plan), solver: Solver(plan) }
+}
+
+// Returns each lane's fit, or none where it gives up.
+pub fn QuickFitter.fit(edit self, measurements: Measurements, group: Size) -> List<Fit?> {
+  @pools.fill(@plan, measurements, group)
+  @analyze()
+  @search(@open_lanes(), :diagonal)
+  @close_in(@open_lanes())
+
+  // The likelihood can have two peaks, and then a wrong sign could have led to the other.
+  doubtful = lane_set(k => @traits[k] is some(each) and each.may_have_strayed())
+  if doubtful != 0 {
+    @search(doubtful, :inverse)
+    @close_in(doubtful & @open_lanes())
+  }
+
+  @fits()
+}
+
+fn QuickFitter.open_lanes(self) -> LaneSet { lane_set(k => @traits[k] is not none) }
+
+fn QuickFitter.give_up(edit self, lanes: LaneSet) {
+  for k, edit each in @traits {
+    if has_lane(lanes, k) { each = none }
+  }
+}
+
+fn QuickFitter.each_trait(edit self, lanes: LaneSet, visit: fn(Size, edit Trait)) {
+  for k in 0..width {
+    if has_lane(lanes, k) and edit @traits[k] is some(each) { visit(k, edit each) }
+  }
+}
+
+fn QuickFitter.set_ratio(edit self, ratio_of: fn(Size, Trait) -> F64) {
+  var ratio = zeros
+  for k, lane in @traits {
+    if lane is some(each) { ratio[k] = ratio_of(k, each) }
+  }
+
+  @solver.set_ratio(@plan, @pools, ratio)
+}
+
+fn QuickFitter.analyze(edit self) {
+  var usable = @pools.linked_lanes(@plan) & lane_set(k => @pools.plots[k] > 0.0)
+  var squares = [zeros; 2]
+  @solver.restart()
+  for at, ratio in [0.0, unbounded_ratio] {
+    @solver.set_ratio(@plan, @pools, [ratio; width])
+    usable &= ~@solver.solve(@plan, @pools, usable, :diagonal, rough_tolerance)
+    squares[at] = @solver.residual_squares
+  }
+
+  @traits = List.filled_by(width, k => {
+    if has_lane(usable, k) { @new_trait(k, squares[0][k], squares[1][k]) } else { none }
+  })
+}
+
+fn QuickFitter.new_trait(self, k: Size, field_squares: F64, full_squares: F64) -> Trait? {
+  total = @pools.field[@plan.level_count][k]
+  if not (1e-200 < total < 1e200 and full_squares > min_noise_share * total) { return none }
+
+  // No measurement is larger than this.
+  largest = @pools.origin[k].abs() + total.sqrt()
+  levels = @pools.field[..@plan.level_count].count(plots => plots[k] > 0.0)
+  varieties = whole(@pools.varieties[k])
+  analysis = Analysis {
+    plots: whole(@pools.plots[k]),
+    varieties,
+    field_rank: levels - 1,
+    full_rank: varieties + levels - 2,
+    field_squares: field_squares / largest / largest,
+    full_squares: full_squares / largest / largest,
+  }
+
+  :searching(first_search) = start(analysis) else return none
+  Trait { analysis, first_search }
+}
+
+// Inverts at each trait's `inverted_at`. One whose ratio is final gets the very inverse that it
+// had.
+fn QuickFitter.invert(edit self, lanes: LaneSet) {
+  @each_trait(lanes, (_, edit each) => { each.inverted_at = each.ratio })
+  @set_ratio((_, each) => each.inverted_at)
+  doubt = @solver.invert(@plan, @pools)
+  (rough_doubt, inflation) = (copy @solver.rough_doubt, @solver.inflation(@plan))
+  @each_trait(lanes, (k, edit each) => {
+    (each.rough_doubt, each.correction) = (rough_doubt[k], doubt[k] / rough_doubt[k])
+  })
+
+  @give_up(lanes & ~lane_set(k => 0.0 < inflation[k] <= max_inflation and rough_doubt[k] > 0.0))
+}
+
+// Solves the `lanes` at their ratios, and returns a round for each that it doesn't give up on.
+fn QuickFitter.play_round(edit self, lanes: LaneSet, guide: Guide) -> List<Round?> {
+  @set_ratio((_, each) => each.ratio)
+  limit = if guide is :inverse { close_tolerance } else { rough_tolerance }
+  @give_up(@solver.solve(@plan, @pools, lanes & @open_lanes(), guide, limit))
+  seen = @solver.seen(@plan, @pools)
+  List.filled_by(width, k => {
+    each = try @traits[k]
+    if not has_lane(lanes, k) { return none }
+    doubt = each.correction * @solver.rough_doubt[k]
+    unit = @noise_variance(k, each) / seen[k]
+    Round {
+      ratio: each.ratio,
+      excess: unit * (@solver.information[k] - doubt) - 1.0,
+      doubt_share: unit * doubt,
+    }
+  })
+}
+
+fn QuickFitter.noise_variance(self, k: Size, each: Trait) -> F64 {
+  @solver.residual_squares[k] / F64(each.analysis.plots - each.analysis.field_rank)
+}
+
+// Takes fit.stet's steps until the ratio is near. With the inverse as its guide, it inverts in
+// every round, and so is as sure of each step as fit.stet is.
+fn QuickFitter.search(edit self, lanes: LaneSet, guide: Guide) {
+  var open = lanes, searches = @traits.map(each => each?.first_search)
+  @each_trait(lanes, (_, edit each) => {
+    each.rounds.clear()
+    each.ratio = each.first_search.ratio
+  })
+
+  for _ in 0..max_rough_rounds {
+    if open == 0 { return }
+    if guide is :inverse { @invert(open) }
+    rounds = @play_round(open, guide)
+    @each_trait(open, (k, edit each) => {
+      round = rounds[k] else panic("an open lane has a round")
+      edit search = searches[k] else panic("an open lane has a search")
+      search.advance(round.excess)
+      each.note(round)
+      each.ratio = search.ratio
+      if search.is_settled or (search.is_secant_step and round.excess.abs() < rough_excess) {
+        open &= ~(u8(1) << k)
+      }
+    })
+
+    open &= @open_lanes()
+  }
+
+  @give_up(open)
+}
+
+// Takes the slope from the nearest earlier round. With none, it's that of a balanced trial.
+fn Trait.note(edit self, round: Round) {
+  @slope = match @rounds.min_by(earlier => (earlier.ratio - round.ratio).abs()) {
+    some(nearest) => (round.excess - nearest.excess) / (round.ratio - nearest.ratio)
+    none => 1.0 / (round.ratio + F64(@analysis.varieties) / F64(@analysis.plots))
+  }
+
+  @rounds.push(round)
+}
+
+// Whether a round's excess was within the rough doubt's error of zero, away from where it ended.
+fn Trait.may_have_strayed(self) -> Bool {
+  @rounds.any(round => {
+    error = round.doubt_share * (2.0 * (@correction - 1.0).abs() + 0.01)
+    round.excess.abs() < error and (@slope * (round.ratio - @ratio)).abs() > 3.0 * error
+  })
+}
+
+// Inverts and takes secant steps, until the inverse is from a ratio near enough to the answer.
+fn QuickFitter.close_in(edit self, lanes: LaneSet) {
+  var open = lanes
+  for _ in 0..max_inversions {
+    if open == 0 { return }
+    @invert(open)
+    @take_secants(open)
+    open &= lane_set(k => @traits[k] is some(each) and not @is_near_enough(k, each))
+  }
+
+  @give_up(open)
+}
+
+fn QuickFitter.take_secants(edit self, lanes: LaneSet) {
+  var open = lanes & @open_lanes(), latest = List<Round?>.filled(width, none)
+  for _ in 0..max_closing_rounds {
+    if open == 0 { return }
+    rounds = @play_round(open, :inverse)
+    var lost: LaneSet = 0
+    @each_trait(open, (k, edit each) => {
+      round = rounds[k] else panic("an open lane has a round")
+      is_at_zero = round.ratio == 0.0 and round.excess > 0.0
+      if is_at_zero or round.excess.abs() <= tolerance * (1.0 + round.ratio) {
+        open &= ~(u8(1) << k)
+        return
+      }
+
+      if latest[k] is some(before) {
+        each.slope = (round.excess - before.excess) / (round.ratio - before.ratio)
+      }
+
+      each.ratio = max(round.ratio - round.excess / each.slope, 0.0)
+      if not (each.slope > 0.0 and each.ratio < max_ratio) { lost |= u8(1) << k }
+    })
+
+    @give_up(lost)
+    open &= @open_lanes()
+    latest = rounds
+  }
+
+  @give_up(open)
+}
+
+// The doubt has drifted since the inverse. The rough doubt follows that, but for an error of about
+// its own. Each variety's part of the doubt doesn't follow at all.
+fn QuickFitter.is_near_enough(self, k: Size, each: Trait) -> Bool {
+  rough_doubt = @solver.rough_doubt[k]
+  drift = (rough_doubt / each.rough_doubt - 1.0).abs()
+  if @detail is :merits { return drift <= 1e-7 }
+  error = drift * ((each.correction - 1.0).abs() + 0.01) * rough_doubt / @solver.information[k]
+  error <= 1e-7 * each.slope.abs() * (1.0 + each.ratio).powi(2)
+}
+
+fn QuickFitter.fits(edit self) -> List<Fit?> {
+  @set_ratio((_, each) => each.ratio)
+  var merits = if @detail is :merits { @merits() } else { List.filled(width, List<Merit?>()) }
+  List.filled_by(width, k => {
+    if @pools.plots[k] == 0.0 {
+      return Fit { plots: 0, outcome: :unsettled(:never_measured) }
+    }
+
+    each = try @traits[k]
+    Fit { plots: each.analysis.plots, outcome: :settled(@estimates(k, each, merits[k].take())) }
+  })
+}
+
+simd fn QuickFitter.merits(self) -> List<List<Merit?>> {
+  var merits = @traits.map(each => {
+    List<Merit?>.filled(if each is none { 0 } else { @plan.member_count() }, none)
+  })
+
+  @solver.each_evidence(@plan, @pools, (member, evidence) => {
+    variety = @plan.members[member].variety
+    effect = lanes.times(@solver.ratio, evidence.pull)
+    reliability = lanes.times(@solver.ratio, evidence.information)
+    for k, edit own in merits {
+      if own.is_empty() { continue }
+      plots = PlotCount.of(whole(evidence.plots[k])) else continue
+      own[variety] = Merit { plots, effect: effect[k], reliability: reliability[k] }
+    }
+  })
+
+  merits
+}
+
+fn QuickFitter.estimates(self, k: Size, each: Trait, take merits: List<Merit?>) -> Estimates {
+  plots = @pools.field[..@plan.level_count].map(count => count[k])
+  effects = @solver.effects[..@plan.level_count].map(effect => effect[k])
+  split = @plan.block_count
+  (block_average, blocks) = field_effects(plots[..split], effects[..split], 1.0, true)
+  (year_average, years) = field_effects(plots[split..], effects[split..], 1.0, true)
+  noise = @noise_variance(k, each)
+  Estimates {
+    average: @pools.origin[k] + (block_average + year_average),
+    repeatability: each.ratio / (1.0 + each.ratio),
+    repeats: each.analysis.plots - each.analysis.full_rank,
+    spread: (each.ratio * noise).sqrt(),
+    plot_spread: ((1.0 + each.ratio) * noise).sqrt(),
+    merits,
+    blocks,
+    years,
+  }
+}

@@ -1,0 +1,99 @@
+import ./fit { fit_group }
+import ./fitting { fit_traits }
+import ./layout { Layout }
+import ./made_up { MadeUpPlot, as_csv, breed, parse, parse_only, quick_fits, scatter }
+
+fn expect_near(found: Fit, expected: Fit, detail: Detail) {
+  (:settled(a), :settled(b)) = (found.outcome, expected.outcome) else {
+    expect found == expected
+    return
+  }
+
+  (share, amount) = (1e-6, 1e-6 * b.plot_spread)
+  expect (found.plots, a.repeats) == (expected.plots, b.repeats)
+  expect a.repeatability.is_near(b.repeatability, share)
+  expect a.average.is_near(b.average, amount)
+  if detail is :summary { return }
+
+  expect (a.spread / b.plot_spread).powi(2).is_near(b.repeatability, share)
+  for at, merit in b.merits {
+    expect a.merits[at]?.plots == merit?.plots
+    if (a.merits[at], merit) is (some(x), some(y)) {
+      expect x.effect.is_near(y.effect, amount) and x.reliability.is_near(y.reliability, share)
+    }
+  }
+
+  levels = a.blocks + a.years
+  for at, level in b.blocks + b.years {
+    expect (levels[at].plots, levels[at].effect is none) == (level.plots, level.effect is none)
+    if (levels[at].effect, level.effect) is (some(x), some(y)) { expect x.is_near(y, amount) }
+  }
+}
+
+// Compares with the fit that inverts in every round. Returns how many traits got a quick fit.
+fn compared(made: [MadeUpPlot], detail: Detail) -> Int {
+  field_book = parse(as_csv(made))
+  expected = fit_group(field_book, Layout(field_book), 0, min_rounds, detail)
+  quick = quick_fits(field_book, detail)
+  for k, each in quick {
+    if each is some(found) { expect_near(found, expected[k], detail) }
+  }
+
+  quick.count(each => each is not none)
+}
+
+type Blocks = Int where 1 <= it <= 20
+type Seedlings = Int where 1 <= it <= 40
+
+test "the quick fit matches the other on a breeding program" (
+  seed: u32,
+  blocks: Blocks,
+  seedlings: Seedlings,
+  detail: Detail,
+) {
+  _ = compared(breed(seed, blocks, seedlings, 8), detail)
+}
+
+test "it matches on scattered plots" (seed: u32, plots: u8, varieties: Seedlings, detail: Detail) {
+  _ = compared(scatter(seed, 1 + Int(plots), varieties, 8), detail)
+}
+
+// Two of these traits have almost no noise, which is beyond the inverse's precision.
+test "it takes ordinary traits itself, in units of any size" {
+  var made = breed(1, 24, 60, 8)
+  unit = each(1.0, 1e-60, 1e60)
+  for edit plot in made {
+    for edit value in plot.values { value = value.map(number => unit * (number + 1000.0)) }
+  }
+
+  expect compared(made, each(Detail.all)) == 6
+}
+
+test "it gives up on numbers whose squares don't fit, and on a trait that doesn't vary" {
+  var made = breed(1, 4, 10, 8)
+  (unit, offset) = each((1e-200, 0.0), (1e200, 0.0), (0.0, 0.3), (1e-4, 1e12))
+  for edit plot in made {
+    for edit value in plot.values { value = value.map(number => unit * number + offset) }
+  }
+
+  expect compared(made, :merits) == 0
+}
+
+test "a trait's quick fit is exactly the same in any lane, beside any traits" (
+  seed: u32,
+  detail: Detail,
+) {
+  text = as_csv(breed(seed, 5, 10, 11))
+  for column, fit in quick_fits(parse(text), detail) {
+    expect quick_fits(parse_only(text, [column]), detail) == [fit]
+  }
+}
+
+test "with many blocks, each trait gets the quick fit or else the other, and few rounds still count" {
+  field_book = parse(as_csv(breed(1, 60, 40, 8)))
+  (layout, quick) = (Layout(field_book), quick_fits(field_book, :merits))
+  slow = fit_group(field_book, layout, 0, 50, :merits)
+  expect quick.has(none) and quick.any(each => each is not none)
+  expect fit_traits(field_book, 50, :merits) == List.filled_by(8, k => quick[k] else slow[k])
+  expect fit_traits(field_book, 2, :merits) == fit_group(field_book, layout, 0, 2, :merits)
+}
