@@ -8,8 +8,8 @@ import ./layout { Layout }
 // Varieties with no more plots than this are pooled (see pools.stet).
 pub const pooled_plots = 3
 
-// A variety, and where its plots and visits start in the design's lists.
-pub data Member { variety: u32, first_plot: u32, first_visit: u32 }
+// A variety, by where its plots, visits and pairs of visits start in the design's lists.
+pub data Member { first_plot: u32, first_visit: u32, first_pair: u32 }
 
 // A plot: its position among the members' plots, its member, and its block and year's cell.
 pub data Spot { slot: u32, member: u32, cell: u32 }
@@ -22,6 +22,7 @@ pub type Design {
   pub readonly level_count: Size,  // not counting the measurement's
   // From most plots to fewest, and then one more that marks where the lists end.
   pub readonly members: List<Member>,
+  pub readonly member_of: List<u32>,  // by variety
   pub readonly first_pooled: Size,
   pub readonly spots: List<Spot>,  // in the trial's order
   pub readonly slots: List<Slot>,
@@ -41,7 +42,7 @@ pub fn Design.member_count(self) -> Size { @members.size - 1 }
 // Returns none if the trial is too large for 32-bit positions.
 pub fn Design.new(plan: Layout) -> Design? {
   side = plan.level_count + 1
-  if side > u16.max_value() or 3 * plan.places.size > u32.max_value() { return none }
+  if side > u16.max_value() or 10 * plan.places.size > u32.max_value() { return none }
 
   var plot_counts = List.filled(plan.variety_count, 0)
   for place in plan.places { plot_counts[place.variety] += 1 }
@@ -54,26 +55,19 @@ pub fn Design.new(plan: Layout) -> Design? {
   })
 
   var members = List<Member>(), member_of = List.filled(order.size, u32(0))
-  var visit_levels = List<u32>(), slot_count = 0
+  var visit_levels = List<u32>(), next = Member { first_plot: 0, first_visit: 0, first_pair: 0 }
   for variety in order {
     member_of[variety] = u32(members.size)
-    members.push(Member {
-      variety: u32(variety),
-      first_plot: u32(slot_count),
-      first_visit: u32(visit_levels.size),
-    })
-
-    slot_count += plot_counts[variety]
+    members.push(next)
     for level in plan.levels_of(variety) { visit_levels.push(u32(level)) }
     visit_levels.push(u32(plan.level_count))
+    visits = u32(visit_levels.size) - next.first_visit
+    next.first_plot += u32(plot_counts[variety])
+    next.first_visit += visits
+    if plot_counts[variety] <= pooled_plots { next.first_pair += visits * (visits + 1) / 2 }
   }
 
-  members.push(Member {
-    variety: 0,
-    first_plot: u32(slot_count),
-    first_visit: u32(visit_levels.size),
-  })
-
+  members.push(next)
   first_pooled = order.partition_point(variety => plot_counts[variety] > pooled_plots)
   var cells = Cells(side)
   for place in plan.places { cells.use(place.year, place.block) }
@@ -87,7 +81,8 @@ pub fn Design.new(plan: Layout) -> Design? {
     (row, column) => pair_cells.push(cells.at(row, column)),
   )
 
-  var slots = List.filled(slot_count, Slot { block: 0, year: 0, block_visit: 0, year_visit: 0 })
+  var slots =
+    List.filled(plan.places.size, Slot { block: 0, year: 0, block_visit: 0, year_visit: 0 })
   var visit_plots = List.filled(visit_levels.size, u8(0)), placed = List.filled(order.size, 0)
   spots = plan.places.map(place => {
     member = member_of[place.variety]
@@ -114,6 +109,7 @@ pub fn Design.new(plan: Layout) -> Design? {
     block_count: plan.block_count,
     level_count: plan.level_count,
     members,
+    member_of,
     first_pooled,
     spots,
     slots,

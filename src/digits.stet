@@ -3,8 +3,13 @@ import ./lanes { Lanes, width }
 
 // Each lane's text is the first `size` bytes of its two words, lowest byte first. The size is 0 for
 // a number that's left to `Notation.show`: one of over eight digits, or too near a tie to be sure
-// of.
-pub data Texts { first: [u64; width], second: [u64; width], size: [u64; width] }
+// of. `minus` is 1 if the text has one.
+pub data Texts {
+  first: [u64; width],
+  second: [u64; width],
+  size: [u64; width],
+  minus: [u64; width],
+}
 
 // How to turn eight digits into sixteen characters, with zeros in front and a point among them.
 pub type Pattern {
@@ -38,12 +43,18 @@ pub fn Pattern.new(places: Int) -> Pattern {
 // Adding this to a smaller float rounds it to a whole number, which is then its low bits.
 const rounder = 4_503_599_627_370_496.0
 
+// These are for numbers from 0 to 2^32.
+pub inline fn nearest(value: F64) -> u64 { (value + rounder).bits() & 0xffff_ffff }
+
+pub inline fn is_near_tie(value: F64) -> Bool {
+  (value - (value + rounder - rounder)).abs() > 0.499_999
+}
+
 pub inline fn Pattern.write(self, values: Lanes) -> Texts {
-  var texts = Texts { first: [0; width], second: [0; width], size: [0; width] }
+  var texts = Texts { first: [0; width], second: [0; width], size: [0; width], minus: [0; width] }
   for k in 0..width {
     scaled = values[k].abs() * @scale
-    shifted = scaled + rounder
-    units = shifted.bits() & 0x7ff_ffff
+    units = nearest(scaled)
     digits = eight_digits(units)
     moved = digits & ~@after_point
     front = @front | (moved <<% 56)
@@ -56,9 +67,9 @@ pub inline fn Pattern.write(self, values: Lanes) -> Texts {
     start = if size > 8 { (front >> dropped) | (back <<% kept) } else { back >> dropped }
     texts.first[k] = start ^ (minus *% ('0' ^ '-'))
     texts.second[k] = back >> dropped
-
-    error = if scaled < 99_999_999.0 { (scaled - (shifted - rounder)).abs() } else { 1.0 }
-    texts.size[k] = if error < 0.499_999 { size } else { 0 }
+    texts.minus[k] = minus
+    short_size = if scaled < 99_999_999.0 { size } else { 0 }
+    texts.size[k] = if is_near_tie(scaled) { 0 } else { short_size }
   }
 
   texts

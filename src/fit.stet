@@ -4,7 +4,7 @@ import ./analysis { Analysis, Lane, field_effects, start, unbounded_ratio, whole
 import ./equations { Evidence, Field, solve_field, weigh_varieties }
 import ./lanes { Lanes, minus_product, plus, plus_product, width, zeros }
 import ./layout { Layout }
-import ./results { Detail, Estimates, Fit, Merit, PlotCount }
+import ./results { Detail, Estimates, Fit, Merit, Merits, PlotCount }
 import ./tally { Batch, Counts, Sums }
 import ./trial { Trial }
 
@@ -153,7 +153,7 @@ fn Fitter.estimates(self, k: Size, ratio: F64, detail: Detail) -> Estimates {
     repeats: @analyses[k].plots - @analyses[k].full_rank,
     spread: (ratio * @noise_variance(k)).sqrt() * @scale[k],
     plot_spread: ((1.0 + ratio) * @noise_variance(k)).sqrt() * @scale[k],
-    merits: List.filled_by(merit_count, variety => @merit(k, variety, ratio)),
+    merits: Merits.of(List.filled_by(merit_count, variety => @merit(k, variety, ratio))),
     blocks,
     years,
   }

@@ -13,7 +13,7 @@ fn settled(fit: Fit) -> Estimates {
 }
 
 fn merit_of(estimates: Estimates, variety: Size) -> Merit {
-  estimates.merits[variety] else panic("the variety should have a merit")
+  estimates.merits.get(variety) else panic("the variety should have a merit")
 }
 
 // The mean squares are 32 for varieties and 2 for noise, so merit's variance is (32 - 2) / 2.
@@ -112,7 +112,7 @@ fn expect_plain_answers(made: [MadeUpPlot]) {
     expect found.repeatability.is_near(expected.repeatability, 1e-6)
     expect found.average.is_near(expected.average, tolerance)
     expect found.spread.powi(2).is_near(expected.spread.powi(2), tolerance * range)
-    for variety, merit in found.merits {
+    for variety, merit in found.merits.list() {
       expect (merit?.plots else 0) == plots.count(plot => plot.variety == variety)
       if merit is some(known) {
         expect known.effect.is_near(expected.merits[variety], tolerance)
@@ -169,7 +169,7 @@ fn expect_same_merits(a: Fit, b: Fit) {
 
   after = settled(b)
   expect after.repeatability.is_near(before.repeatability, 1e-6)
-  for variety, merit in before.merits {
+  for variety, merit in before.merits.list() {
     if merit is some(known) {
       expect merit_of(after, variety).effect.is_near(known.effect, 1e-4)
     }

@@ -2,7 +2,8 @@
 import cli
 import io
 import system
-import ./fitting { fit_traits }
+import ./estimates_csv { Page, Sheet }
+import ./fitting { fit_traits, stream_groups }
 import ./goals { Goal }
 import ./ranking { FittedGoal }
 import ./report
@@ -95,16 +96,55 @@ fn Selection.columns(self, header: Header) -> List<Size> {
   })
 }
 
-fn estimates(file: cli.File, selection: Selection, options: Options) -> List<Text> {
-  field_book = read_trial(file, header => selection.columns(header))
-  fits = fit_traits(field_book, options.rounds, :merits)
-  for at, fit in fits {
-    if fit.outcome is :unsettled(obstacle) {
-      warn(report.left_out(field_book.traits[at], obstacle.explanation))
-    }
+fn print(text: [u8]) {
+  io.with_stdout(add => add(text)) catch e {
+    fail Failure { exit_code: 3, message: "the output is incomplete: {e}" }
   }
+}
 
-  report.estimates(field_book, fits, options.format())
+// What there is to say about one group of traits.
+type Printout { warnings: List<Text> = [], page: Page = Page() }
+
+// Aligned tables have a blank line between them. Each comes with one in front, and the first's is
+// cut.
+type Spacing { has_table: Bool = false }
+
+fn Spacing.cut(edit self) -> Size { Int(not replace(edit @has_table, true)) }
+
+locked port Tables = Spacing { cut }
+
+// The output is far larger than the trial, so each group is printed as soon as its turn comes.
+fn estimates(file: cli.File, selection: Selection, options: Options) {
+  field_book = read_trial(file, header => selection.columns(header))
+  csv_sheet = Sheet(field_book)
+  with Tables = Spacing {} {
+    stream_groups(
+      field_book,
+      options.rounds,
+      Printout {},
+      (edit printout, group, fits) => {
+        printout.warnings.clear()
+        printout.page.clear()
+        if options.csv and group == 0 { printout.page.add(report.estimates_csv_header()) }
+        for k, name in field_book.traits_in(group) {
+          match fits[k].outcome {
+            :unsettled(obstacle) =>
+              printout.warnings.push(report.left_out(name, obstacle.explanation))
+            :settled(found) if options.csv => csv_sheet.add_trait(name, found, edit printout.page)
+            :settled(found) =>
+              printout.page.add("\n{report.aligned_estimates(field_book, name, found)}")
+          }
+        }
+      },
+      printout => {
+        for warning in printout.warnings { warn(warning) }
+        text = printout.page.text()
+        if not text.is_empty() {
+          print(text[if options.csv { 0 } else { Tables.cut() }..])
+        }
+      },
+    )
+  }
 }
 
 fn read_goals(file: cli.File, header: Header) -> List<Goal> {
@@ -155,16 +195,12 @@ fn choose(
 }
 
 fn run(options: Options) {
-  pieces: List<Text> = match options.command {
-    :traits(file) => [traits(file, options)]
+  match options.command {
+    :traits(file) => print(traits(file, options))
     :estimates(file, selection) => estimates(file, selection, options)
-    :shortlist(file, goals_file, season) => choose(file, goals_file, season, options)
-  }
-
-  io.with_stdout(add => {
-    for piece in pieces { add(piece) }
-  }) catch e {
-    fail Failure { exit_code: 3, message: "the output is incomplete: {e}" }
+    :shortlist(file, goals_file, season) => {
+      for piece in choose(file, goals_file, season, options) { print(piece) }
+    }
   }
 }
 

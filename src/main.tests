@@ -68,6 +68,24 @@ test "estimates as CSV is one table, without the traits that didn't settle" with
   })
 }
 
+test "estimates come in the order of the traits, however the cores take their turns"
+    with scenarios {
+  with_tool(() => {
+    write_file("made.csv", as_csv(scatter(5, 12, 5, 27)))
+    for format in ["", " --csv"] {
+      alone =
+        List.filled_by(27, column => run_command("estimates made.csv --trait t{column}{format}"))
+      all = run_command("estimates made.csv{format}")
+      expect all.stderr == alone.map(each => each.stderr).join("") and not all.stderr.is_empty()
+      if format == "" {
+        expect all.stdout == alone.map(each => each.stdout).filter(text => text != "").join("\n")
+      } else {
+        expect all.stdout.lines()[1..] == alone.flat_map(each => copy each.stdout.lines()[1..])
+      }
+    }
+  })
+}
+
 test "shortlist ranks by the goals that settled, and shares out the plots" with scenarios {
   with_tool(() => {
     write_file("goals.csv", "trait,want,weight\nyield,more,2\noil,more,1\nmildew,less,9\n")
@@ -148,8 +166,9 @@ test "a mistake in the trial is reported ahead of one in the goals or the option
 }
 
 test "a reader that goes away ends the tool with 141" with scenarios {
+  command = each("traits trial.csv", "estimates trial.csv --csv{" --trait oil".repeat(20)}")
   with_tool(() => {
-    process = start_command("traits trial.csv")
+    process = start_command(command)
     process.close_output()
     expect process.wait_for_exit(1m) == 141
   })

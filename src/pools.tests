@@ -51,7 +51,7 @@ test "the field and the pools are the sums that they stand for" (
   for member in 0..plan.member_count() {
     var entries = List.filled(side, 0.0), count = 0
     for at, plot in field_book.plots {
-      if plot.variety != plan.members[member].variety { continue }
+      if plan.member_of[plot.variety] != member { continue }
       var own = List.filled(side, 0.0)
       own[side - 1] = (values[at] else continue) - pools.origin[k]
       (own[plot.block], own[plan.block_count + plot.year]) = (1.0, 1.0)

@@ -9,9 +9,10 @@ import ./design { Design }
 import ./lanes { LaneSet, Lanes, has_lane, lane_set, width, zeros }
 import ./measurements { Measurements }
 import ./pools { Pools }
-import ./results { Detail, Estimates, Fit, Merit, PlotCount }
+import ./results { Detail, Estimates, Fit, Merits }
 import ./search { Search, max_ratio, tolerance }
 import ./solver { Guide, Solver }
+import ./digits
 
 // A search that takes more rounds than this isn't left to the rough doubt. To close in takes a few
 // more, so callers that allow fewer than `min_rounds` in all need fit.stet's own count.
@@ -279,37 +280,45 @@ fn QuickFitter.is_near_enough(self, k: Size, each: Trait) -> Bool {
 
 fn QuickFitter.fits(edit self) -> List<Fit?> {
   @set_ratio((_, each) => each.ratio)
-  var merits = if @detail is :merits { @merits() } else { List.filled(width, List<Merit?>()) }
+  var merits = if @detail is :merits { @merits() } else { List.filled(width, Merits.of([])) }
   List.filled_by(width, k => {
     if @pools.plots[k] == 0.0 {
       return Fit { plots: 0, outcome: :unsettled(:never_measured) }
     }
 
     each = try @traits[k]
-    Fit { plots: each.analysis.plots, outcome: :settled(@estimates(k, each, merits[k].take())) }
-  })
-}
-
-simd fn QuickFitter.merits(self) -> List<List<Merit?>> {
-  var merits = @traits.map(each => {
-    List<Merit?>.filled(if each is none { 0 } else { @plan.member_count() }, none)
-  })
-
-  @solver.each_evidence(@plan, @pools, (member, evidence) => {
-    variety = @plan.members[member].variety
-    effect = lanes.times(@solver.ratio, evidence.pull)
-    reliability = lanes.times(@solver.ratio, evidence.information)
-    for k, edit own in merits {
-      if own.is_empty() { continue }
-      plots = PlotCount.of(whole(evidence.plots[k])) else continue
-      own[variety] = Merit { plots, effect: effect[k], reliability: reliability[k] }
+    Fit {
+      plots: each.analysis.plots,
+      outcome: :settled(@estimates(k, each, replace(edit merits[k], Merits.of([])))),
     }
   })
-
-  merits
 }
 
-fn QuickFitter.estimates(self, k: Size, each: Trait, take merits: List<Merit?>) -> Estimates {
+simd fn QuickFitter.merits(self) -> List<Merits> {
+  count = @plan.member_count()
+  var plots = List.filled_by(width, _ => List<Size>.filled(count, 0))
+  var effects = List.filled_by(width, _ => List.filled(count, 0.0)), reliabilities = copy effects
+  for variety, member in @plan.member_of {
+    evidence = @solver.evidence(@plan, @pools, member)
+    var counts = [u64(0); width], ratio = zeros
+    for k in 0..width {
+      counts[k] = digits.nearest(evidence.plots[k])
+      ratio[k] = if evidence.plots[k] > 0.0 { @solver.ratio[k] } else { F64.nan() }
+    }
+
+    (effect, reliability) =
+      (lanes.times(ratio, evidence.pull), lanes.times(ratio, evidence.information))
+    for k in 0..width {
+      plots[k][variety] = Size(counts[k])
+      effects[k][variety] = effect[k]
+      reliabilities[k][variety] = reliability[k]
+    }
+  }
+
+  List.filled_by(width, k => Merits(plots[k].take(), effects[k].take(), reliabilities[k].take()))
+}
+
+fn QuickFitter.estimates(self, k: Size, each: Trait, take merits: Merits) -> Estimates {
   plots = @pools.field[..@plan.level_count].map(count => count[k])
   effects = @solver.effects[..@plan.level_count].map(effect => effect[k])
   split = @plan.block_count

@@ -16,9 +16,9 @@ fn expect_near(found: Fit, expected: Fit, detail: Detail) {
   if detail is :summary { return }
 
   expect (a.spread / b.plot_spread).powi(2).is_near(b.repeatability, share)
-  for at, merit in b.merits {
-    expect a.merits[at]?.plots == merit?.plots
-    if (a.merits[at], merit) is (some(x), some(y)) {
+  for at, merit in b.merits.list() {
+    expect a.merits.get(at)?.plots == merit?.plots
+    if (a.merits.get(at), merit) is (some(x), some(y)) {
       expect x.effect.is_near(y.effect, amount) and x.reliability.is_near(y.reliability, share)
     }
   }

@@ -82,7 +82,7 @@ fn standing(variety: Size, plots: Size, criteria: [Criterion], shares: [F64]) ->
   for at, criterion in criteria {
     share = shares[at]
     variance += share * share
-    merit = criterion.estimates.merits[variety] else continue
+    merit = criterion.estimates.merits.get(variety) else continue
     score += share * criterion.goal.want.sign * (merit.effect / criterion.estimates.spread)
     known_variance += share * share * merit.reliability
   }

@@ -1,6 +1,6 @@
 import ./goals { Want }
 import ./made_up { parse }
-import ./results { Merit, Obstacle }
+import ./results { Merit, Merits, Obstacle }
 
 // Only which cells are filled matters here, since the tests supply the merits.
 const text = """
@@ -20,11 +20,11 @@ fn fitted_goal(column: Size, want: Want, weight: F64, spread: F64, effects: [F64
     repeats: 1,
     spread,
     plot_spread: 2.0 * spread,
-    merits: effects.map(effect => effect.map(known => Merit {
+    merits: Merits.of(effects.map(effect => effect.map(known => Merit {
       plots: 1,
       effect: known,
       reliability: 0.8,
-    })),
+    }))),
     blocks: [],
     years: [],
   }

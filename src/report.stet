@@ -1,5 +1,4 @@
 // Turns results into the tables that the breeder reads.
-import parallel
 import unicode { Align }
 import ./ranking { Criterion, FittedGoal, Standing }
 import ./results { Estimates, FieldEffect, Fit, as_percent }
@@ -37,33 +36,27 @@ pub fn traits(names: [Text], fits: [Fit], format: Format) -> Text {
 
 pub fn left_out(name: Str, reason: Str) -> Text { "{name} is left out: {reason}" }
 
-// Returns a piece for each trait that settled. As CSV, the pieces join into one table.
-pub fn estimates(field_book: Trial, fits: [Fit], format: Format) -> List<Text> {
-  header: List<Text> = ["trait", "kind", "name", "plots", "effect", "expected", "reliability"]
-  var pieces = parallel.filled_by(fits.size, at => {
-    :settled(found) = fits[at].outcome else return ""
-    var rows = estimate_rows(field_book, field_book.traits[at], found, format)
-    if format is :aligned { rows.insert(0, header) }
-    render(rows, [:left, :left, :left, :right, :right, :right, :right], format)
-  })
+const estimate_headings: List<Text> = [
+  "trait", "kind", "name", "plots", "effect", "expected", "reliability",
+]
 
-  pieces.retain(piece => not piece.is_empty())
-  match format {
-    :aligned => for at in 1..pieces.size { pieces[at - 1].push('\n') }
-    :csv => pieces.insert(0, render([header], [], format))
-  }
+// As CSV, all of the traits' estimates are one table, whose rows estimates_csv.stet writes.
+pub fn estimates_csv_header() -> Text { render([estimate_headings], [], :csv) }
 
-  pieces
+pub fn aligned_estimates(field_book: Trial, name: Str, found: Estimates) -> Text {
+  var rows = estimate_rows(field_book, name, found, :aligned)
+  rows.insert(0, estimate_headings)
+  render(rows, [:left, :left, :left, :right, :right, :right, :right], :aligned)
 }
 
-fn estimate_rows(
+pub fn estimate_rows(
   field_book: Trial,
   name: Str,
   found: Estimates,
   format: Format,
 ) -> List<List<Text>> {
   var rows = List<List<Text>>()
-  for variety, merit in found.merits {
+  for variety, merit in found.merits.list() {
     plots = merit?.plots else 0
     (difference, expected) = effect_cells(found, merit?.effect, format)
     reliability = merit.map(known => "{as_percent(known.reliability)}%") else format.blank()
@@ -177,7 +170,7 @@ pub fn varieties(
 fn trait_cells(variety: Size, criteria: [Criterion], format: Format) -> List<Text> {
   var cells = List<Text>()
   for criterion in criteria {
-    merit = criterion.estimates.merits[variety]
+    merit = criterion.estimates.merits.get(variety)
     cells.push(effect_cells(criterion.estimates, merit?.effect, format).1)
     cells.push("{merit?.plots else 0}")
   }

@@ -18,12 +18,12 @@ pub type Detail = summary | merits
 
 // Effects are in the trait's own units, and are differences from `average`.
 pub data Estimates {
-  average: F64,          // what an average variety would measure, over the trial's measured plots
-  repeatability: F64,    // merit's share of the variance between plots of one block and year
-  repeats: Int,          // the plots that are left to measure noise by: its degrees of freedom
-  spread: F64,           // the standard deviation of true merits
-  plot_spread: F64,      // the standard deviation between plots of one block and year
-  merits: List<Merit?>,  // by variety, or empty in a summary
+  average: F64,        // what an average variety would measure, over the trial's measured plots
+  repeatability: F64,  // merit's share of the variance between plots of one block and year
+  repeats: Int,        // the plots that are left to measure noise by: its degrees of freedom
+  spread: F64,         // the standard deviation of true merits
+  plot_spread: F64,    // the standard deviation between plots of one block and year
+  merits: Merits,      // by variety, or empty in a summary
   blocks: List<FieldEffect>,
   years: List<FieldEffect>,
 }
@@ -32,6 +32,41 @@ pub type PlotCount = Int where 1 <= it <= 1 << 56
 
 // Reliability is the share of the variance of true merit that the estimate accounts for.
 pub data Merit { plots: PlotCount, effect: F64, reliability: F64 }
+
+// A `Merit?` for each variety, in lists that vectors can load. One that wasn't measured has no
+// plots, and NaN for the rest.
+pub type Merits { plots: List<Size>, effects: List<F64>, reliabilities: List<F64> }
+
+pub fn Merits.new(
+  take plots: List<Size>,
+  take effects: List<F64>,
+  take reliabilities: List<F64>,
+) -> Merits {
+  require effects.size == plots.size, reliabilities.size == plots.size
+
+  Merits { plots, effects, reliabilities }
+}
+
+Merits is Equal {
+  fn equals(self, other: Merits) -> Bool { @list() == other.list() }
+}
+
+pub fn Merits.of(merits: [Merit?]) -> Merits {
+  Merits {
+    plots: merits.map(merit => merit?.plots else 0),
+    effects: merits.map(merit => merit?.effect else F64.nan()),
+    reliabilities: merits.map(merit => merit?.reliability else F64.nan()),
+  }
+}
+
+pub fn Merits.get(self, variety: Size) -> Merit? {
+  plots = try PlotCount.of(@plots[variety])
+  Merit { plots, effect: @effects[variety], reliability: @reliabilities[variety] }
+}
+
+pub fn Merits.list(self) -> List<Merit?> { List.filled_by(@plots.size, variety => @get(variety)) }
+
+pub fn Merits.columns(self) -> ([Size], [F64], [F64]) { (@plots, @effects, @reliabilities) }
 
 pub type Percent = Int where 0 <= it <= 100
 

@@ -363,33 +363,29 @@ pub simd fn Solver.inflation(self, plan: Design) -> Lanes {
 // A variety's merit is the ratio times `pull`, and its reliability the ratio times `information`.
 pub data Evidence { plots: Lanes, pull: Lanes, information: Lanes }
 
-// Compares each member's plots with the field around them, going by the latest inverse.
-pub inline fn Solver.each_evidence(self, plan: Design, pools: Pools, visit: fn(Size, Evidence)) {
-  var entries = [zeros; max_entries], pair = 0
-  for member in 0..plan.member_count() {
-    (first, end) = plan.visits_of(member)
-    levels = plan.visit_levels[first..end]
-    var plots = zeros, behind = zeros, doubt = zeros
-    if member < plan.first_pooled {
-      (plots, doubt) = (pools.own_plots[member], @own_doubts[member])
-      behind = along(pools.own_entries[first..end], levels, @effects)
-    } else {
-      plots = pools.entries_of(plan, member, edit entries)
-      behind = along(entries, levels, @effects)
-      for i in 0..levels.size - 1 {
-        doubt =
-          fused(doubt, entries[i], along(entries, plan.pair_cells[pair..=pair + i], @cell_doubts))
-        pair += i + 1
-      }
-
-      pair += levels.size
+// Compares a member's plots with the field around them, going by the latest inverse.
+pub inline fn Solver.evidence(self, plan: Design, pools: Pools, member: Size) -> Evidence {
+  (first, end) = plan.visits_of(member)
+  levels = plan.visit_levels[first..end]
+  var plots = zeros, behind = zeros, doubt = zeros
+  if member < plan.first_pooled {
+    (plots, doubt) = (pools.own_plots[member], @own_doubts[member])
+    behind = along(pools.own_entries[first..end], levels, @effects)
+  } else {
+    var entries = [zeros; max_entries], pair = Int(plan.members[member].first_pair)
+    plots = pools.entries_of(plan, member, edit entries)
+    behind = along(entries, levels, @effects)
+    for i in 0..levels.size - 1 {
+      doubt =
+        fused(doubt, entries[i], along(entries, plan.pair_cells[pair..=pair + i], @cell_doubts))
+      pair += i + 1
     }
+  }
 
-    fraction = luck(plots, @ratio)
-    visit(member, Evidence {
-      plots,
-      pull: minus(zeros, times(fraction, behind)),
-      information: times(fraction, minus(plots, times(fraction, doubt))),
-    })
+  fraction = luck(plots, @ratio)
+  Evidence {
+    plots,
+    pull: minus(zeros, times(fraction, behind)),
+    information: times(fraction, minus(plots, times(fraction, doubt))),
   }
 }

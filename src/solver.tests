@@ -35,11 +35,11 @@ test "a round finds what the equations do when they're inverted in full" {
     expect ((solver.information[k] - doubt[k]) / predicted).is_near(1.0, 1e-7)
 
     expect (solver.rough_doubt[k] / doubt[k]).is_near(1.0, 0.25)
-    solver.each_evidence(plan, pools, (member, found) => {
-      variety = plan.members[member].variety
+    for variety, member in plan.member_of {
+      found = solver.evidence(plan, pools, member)
       expect found.plots[k] == counts.varieties[variety][k]
       expect (found.pull[k] / scale).is_near(expected[variety].pull[k], 1e-8)
       expect found.information[k].is_near(expected[variety].information[k], 1e-7 * found.plots[k])
-    })
+    }
   }
 }

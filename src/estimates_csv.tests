@@ -1,0 +1,91 @@
+import csv
+import random
+import sim
+import ./made_up { parse }
+import ./report { estimate_rows }
+import ./results { Merit, Merits }
+
+fn trial_of(names: [Text]) -> Trial {
+  var writer = csv.Writer.for_programs(',')
+  writer.write_row(["variety", "block", "year", "oil"])
+  for at, name in names { writer.write_row([name, name, "{at % 2}", "1"]) }
+  parse(writer.take_text())
+}
+
+fn expect_plain_rows(name: Str, field_book: Trial, seed: Int, average: F64, spread: F64) {
+  var rng = random.new(seed)
+  merits = field_book.varieties.map(_ => {
+    if rng.chance(0.2) { return none }
+    Merit {
+      plots: if rng.chance(0.02) { 10_000 } else { rng.between(1, 120) },
+      effect: spread * if rng.chance(0.02) { 0.125 } else { rng.normal() },
+      reliability: if rng.chance(0.05) { [-1e-17, 0.625, 1.0][rng.below(3)] } else { rng.float() },
+    }
+  })
+
+  found = Estimates {
+    average,
+    repeatability: 0.5,
+    repeats: 1,
+    spread,
+    plot_spread: spread,
+    merits: Merits.of(merits),
+    blocks: merits.map(merit => FieldEffect { plots: rng.below(3), effect: merit?.effect }),
+    years: field_book.years.map(_ => FieldEffect { plots: 1, effect: -spread }),
+  }
+
+  var page = Page()
+  page.add("left over from another group")
+  page.clear()
+  Sheet(field_book).add_trait(name, found, edit page)
+  expect page.text().utf8() == render(estimate_rows(field_book, name, found, :csv), [], :csv)
+}
+
+test "rows are as the CSV writer has them, in units of any size" (
+  seed: u32,
+  power: i8,
+  offset: i8,
+) {
+  spread = 2.0.powi(Int(power) / 2)
+  field_book = trial_of(List.filled_by(150, at => "v{"0".repeat(at % 70)}{at}"))
+  expect_plain_rows(
+    "t".repeat(1 + Int(seed) % 70),
+    field_book,
+    seed,
+    spread * F64(offset).powi(3),
+    spread,
+  )
+}
+
+fn any_name() -> Text {
+  pieces = [
+    "a",
+    "1",
+    "-",
+    "+",
+    "=",
+    "@",
+    ",",
+    ";",
+    "\"",
+    "'",
+    " ",
+    "\t",
+    "\n",
+    "é",
+    "(",
+    "/",
+    ".",
+    "ID",
+    "\u{feff}",
+  ]
+  name = List.filled_by(1 + Sim.below(4), _ => Text(sim.one_of(pieces))).join("")
+  if name.is_blank() { "x" } else { name.trim() }
+}
+
+test "and with names of any kind" (seed: u32) {
+  names = List.filled_by(40, at => if Sim.below(4) == 0 { any_name() } else { "v{at}" })
+  name = any_name()
+  trace((name, names))
+  expect_plain_rows(name, trial_of(names), seed, -1.0, sim.one_of([3.0, 1e-9]))
+}
