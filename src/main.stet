@@ -152,12 +152,7 @@ fn read_goals(file: cli.File, header: Header) -> List<Goal> {
   goals.parse(text, header.trait_names()) catch e { fail mistake_in(file, e) }
 }
 
-fn choose(
-  trial_file: cli.File,
-  goals_file: cli.File,
-  season: NextSeason,
-  options: Options,
-) -> List<Text> {
+fn choose(trial_file: cli.File, goals_file: cli.File, season: NextSeason, options: Options) {
   var wanted = List<Goal>(), fitted = List<FittedGoal>()
   field_book = read_trial(trial_file, header => {
     wanted = read_goals(goals_file, header)
@@ -190,17 +185,16 @@ fn choose(
   standings = ranking.rank(field_book, criteria)
   allotted = shortlist.allot(standings, budget)
   listing = report.varieties(field_book, criteria, standings, allotted, budget, options.format())
-  if options.csv { return [listing] }
-  [report.goals(field_book.traits, fitted), "\n", listing, "\n", report.summary(allotted, budget)]
+  if not options.csv { print("{report.goals(field_book.traits, fitted)}\n") }
+  for piece in listing { print(piece) }
+  if not options.csv { print("\n{report.summary(allotted, budget)}") }
 }
 
 fn run(options: Options) {
   match options.command {
     :traits(file) => print(traits(file, options))
     :estimates(file, selection) => estimates(file, selection, options)
-    :shortlist(file, goals_file, season) => {
-      for piece in choose(file, goals_file, season, options) { print(piece) }
-    }
+    :shortlist(file, goals_file, season) => choose(file, goals_file, season, options)
   }
 }
 

@@ -1,5 +1,6 @@
 // Turns results into the tables that the breeder reads.
-import unicode { Align }
+import parallel
+import ./columns { Column, render_columns }
 import ./ranking { Criterion, FittedGoal, Standing }
 import ./results { Estimates, FieldEffect, Fit, as_percent }
 import ./shortlist { Budget, judge }
@@ -123,7 +124,7 @@ pub fn goals(names: [Text], fitted: [FittedGoal]) -> Text {
   render(rows, [:left, :right, :right, :right, :right], :aligned)
 }
 
-// Lists every variety. Those that couldn't be ranked come last.
+// Lists every variety, in pieces of `piece_rows`. Those that couldn't be ranked come last.
 pub fn varieties(
   field_book: Trial,
   criteria: [Criterion],
@@ -131,51 +132,86 @@ pub fn varieties(
   allotted: [Size],
   budget: Budget,
   format: Format,
-) -> Text {
-  var header: List<Text> = ["rank", "variety", "score", "plots", "reliability", "grow", "verdict"]
-  var alignments: List<Align> = [:right, :left, :right, :right, :right, :right, :left]
-  for criterion in criteria {
-    name = field_book.traits[criterion.goal.column]
-    header.push(name)
-    header.push(if format is :csv { "{name} plots" } else { "plots" })
-    alignments.extend([:right, :right])
+  piece_rows: Size = 512,
+) -> List<Text> {
+  var order = standings.map(standing => standing.variety)
+  var is_ranked = List.filled(field_book.varieties.size, false)
+  for variety in order { is_ranked[variety] = true }
+  for variety, has_rank in is_ranked {
+    if not has_rank { order.push(variety) }
   }
 
-  var rows: List<List<Text>> = [header], is_ranked = List.filled(field_book.varieties.size, false)
-  for at, standing in standings {
-    is_ranked[standing.variety] = true
-    cells: List<Text> = [
-      "{at + 1}",
-      field_book.varieties[standing.variety],
-      "{standing.score}",
-      "{standing.plots}",
-      "{standing.reliability}%",
-      if at < allotted.size { "{allotted[at]}" } else { format.blank() },
-      judge(standing, budget.min_reliability).words,
-    ]
-    rows.push(cells + trait_cells(standing.variety, criteria, format))
-  }
+  parts = parallel.filled_by(1 + criteria.size, part => {
+    if part > 0 {
+      return trait_columns(field_book, criteria[part - 1], order, format)
+    }
 
-  blank = format.blank()
-  for variety, name in field_book.varieties {
-    if is_ranked[variety] { continue }
-    cells: List<Text> = [blank, name, blank, "0", blank, blank, "not measured"]
-    rows.push(cells + trait_cells(variety, criteria, format))
-  }
+    standing_columns(field_book, standings, order[standings.size..], allotted, budget, format)
+  })
 
-  render(rows, alignments, format)
+  var columns = List<Column>()
+  for part in take parts { columns.append(part) }
+  render_columns(columns, format, piece_rows)
 }
 
-// What the variety is expected to measure in each criterion's trait, and on how many plots.
-fn trait_cells(variety: Size, criteria: [Criterion], format: Format) -> List<Text> {
-  var cells = List<Text>()
-  for criterion in criteria {
-    merit = criterion.estimates.merits.get(variety)
-    cells.push(effect_cells(criterion.estimates, merit?.effect, format).1)
-    cells.push("{merit?.plots else 0}")
+fn standing_columns(
+  field_book: Trial,
+  standings: [Standing],
+  unranked: [Size],
+  allotted: [Size],
+  budget: Budget,
+  format: Format,
+) -> List<Column> {
+  var columns = ["rank", "variety", "score", "plots", "reliability", "grow", "verdict"].map(
+    heading => {
+      Column(heading, if heading is "variety" | "verdict" { :left } else { :right }, format)
+    }
+  )
+
+  blank = format.blank()
+  for at, standing in standings {
+    columns[0].add_count(at + 1)
+    columns[1].add(field_book.varieties[standing.variety])
+    columns[2].add("{standing.score}")
+    columns[3].add_count(standing.plots)
+    columns[4].add("{standing.reliability}%")
+    if at < allotted.size { columns[5].add_count(allotted[at]) } else { columns[5].add(blank) }
+    columns[6].add(judge(standing, budget.min_reliability).words)
   }
 
-  cells
+  for variety in unranked {
+    cells: [Str; 7] = [
+      blank,
+      field_book.varieties[variety],
+      blank,
+      "0",
+      blank,
+      blank,
+      "not measured",
+    ]
+    for at, cell in cells { columns[at].add(cell) }
+  }
+
+  columns
+}
+
+// What each variety is expected to measure in the criterion's trait, and on how many plots.
+fn trait_columns(
+  field_book: Trial,
+  criterion: Criterion,
+  order: [Size],
+  format: Format,
+) -> List<Column> {
+  (name, found) = (field_book.traits[criterion.goal.column], criterion.estimates)
+  var expected = Column(name, :right, format)
+  var plots = Column(if format is :csv { "{name} plots" } else { "plots" }, :right, format)
+  (counts, effects, _) = found.merits.columns()
+  expected.add_numbers(
+    order.map(variety => found.average + effects[variety]),
+    Notation(found.plot_spread),
+  )
+  for variety in order { plots.add_count(counts[variety]) }
+  [expected, plots]
 }
 
 pub fn summary(allotted: [Size], budget: Budget) -> Text {
