@@ -48,11 +48,9 @@ pub fn Design.new(plan: Layout) -> Design? {
   for place in plan.places { plot_counts[place.variety] += 1 }
 
   // Members of the same shape come together, so that loops over their visits are predictable.
+  // They keep their order, so that a pass over the plots or the varieties reads memory in order.
   var order = List<Size>.filled_by(plan.variety_count, variety => variety)
-  order.sort_by_int(variety => {
-    levels = plan.levels_of(variety)
-    (min(plot_counts[variety], 1 << 24) * side + levels.size) * -side + levels[0]
-  })
+  order.sort_by_int(variety => -(plot_counts[variety] * side + plan.levels_of(variety).size))
 
   var members = List<Member>(), member_of = List.filled(order.size, u32(0))
   var visit_levels = List<u32>(), next = Member { first_plot: 0, first_visit: 0, first_pair: 0 }

@@ -125,7 +125,11 @@ pub fn Measurements.append(edit self, take later: Measurements) {
 // Visits, in order, each plot on which any of the group's traits was measured.
 pub inline fn Measurements.each_sample(self, group: Size, visit: fn(Size, LaneSet, Sample)) {
   var first_plot = 0
-  for shelf in @shelves {
+  for at, shelf in @shelves {
+    // Each strip is far from the last, so it's asked for early, and where it starts earlier still.
+    if @shelves.get(at + 4) is some(later) { later.strips.prefetch(group) }
+    if @shelves.get(at + 2) is some(later) { later.prefetch(group) }
+
     strip = shelf.strips[group]
     var rest = strip.plots
     for codes in shelf.codes[strip.start..strip.start + rest.count_ones()] {
@@ -140,6 +144,11 @@ pub inline fn Measurements.each_sample(self, group: Size, visit: fn(Size, LaneSe
 
     first_plot += shelf.plot_count
   }
+}
+
+inline fn Shelf.prefetch(self, group: Size) {
+  strip = @strips[group]
+  for at in 0..strip.plots.count_ones() by 2 { @codes.prefetch(strip.start + at) }
 }
 
 inline fn decode(codes: Codes) -> Sample {

@@ -10,8 +10,8 @@ import ./lanes { LaneSet, Lanes, has_lane, lane_set, width, zeros }
 import ./measurements { Measurements }
 import ./pools { Pools }
 import ./results { Detail, Estimates, Fit, Merits }
-import ./search { Search, max_ratio, tolerance }
-import ./solver { Guide, Solver }
+import ./search { Search, max_ratio }
+import ./solver { Solver }
 import ./digits
 
 // A search that takes more rounds than this isn't left to the rough doubt. To close in takes a few
@@ -22,9 +22,17 @@ pub const min_rounds = 30
 const max_inversions = 5
 const max_closing_rounds = 8
 
-// For `Solver.solve`. These leave the excess good to about five digits, and to eleven.
-const rough_tolerance = 1e-8
-const close_tolerance = 1e-22
+// For `Solver.solve`. This leaves the excess about as good as the rough doubt does.
+const rough_tolerance = 1e-7
+
+// How far the last rounds go. Merits are printed by the million, so they get more digits than the
+// rule asks for, or now and then one would be rounded the other way.
+data Precision { solve: F64, excess: F64 }
+
+table precision_of(detail: Detail) -> Precision {
+  :summary => Precision { solve: 1e-16, excess: 2e-8 }
+  :merits  => Precision { solve: 1e-22, excess: 1e-11 }
+}
 
 // Once the answer is bracketed, a secant from an excess this small is as good as the rough doubt.
 const rough_excess = 2e-3
@@ -34,6 +42,9 @@ const max_inflation = 4.0
 
 // Sums of squares lose a digit for each factor of ten that they exceed the noise by.
 const min_noise_share = 1e-5
+
+// What a search goes by.
+type Doubt = rough | exact
 
 // A round of a search. `doubt_share` is how much the excess would change if the doubt were doubled.
 type Round { ratio: F64, excess: F64, doubt_share: F64 }
@@ -55,26 +66,33 @@ type Trait {
 pub type QuickFitter {
   plan: read Design,
   detail: Detail,
+  precision: Precision,
   pools: Pools,
   solver: Solver,
   traits: List<Trait?> = [],  // by lane, and none for one that it has given up on
 }
 
 pub fn QuickFitter.new(plan: Design, detail: Detail) -> QuickFitter {
-  QuickFitter { plan, detail, pools: Pools(plan), solver: Solver(plan) }
+  QuickFitter {
+    plan,
+    detail,
+    precision: precision_of(detail),
+    pools: Pools(plan),
+    solver: Solver(plan),
+  }
 }
 
 // Returns each lane's fit, or none where it gives up.
 pub fn QuickFitter.fit(edit self, measurements: Measurements, group: Size) -> List<Fit?> {
   @pools.fill(@plan, measurements, group)
   @analyze()
-  @search(@open_lanes(), :diagonal)
+  @search(@open_lanes(), :rough)
   @close_in(@open_lanes())
 
   // The likelihood can have two peaks, and then a wrong sign could have led to the other.
   doubtful = lane_set(k => @traits[k] is some(each) and each.may_have_strayed())
   if doubtful != 0 {
-    @search(doubtful, :inverse)
+    @search(doubtful, :exact)
     @close_in(doubtful & @open_lanes())
   }
 
@@ -110,7 +128,7 @@ fn QuickFitter.analyze(edit self) {
   @solver.restart()
   for at, ratio in [0.0, unbounded_ratio] {
     @solver.set_ratio(@plan, @pools, [ratio; width])
-    usable &= ~@solver.solve(@plan, @pools, usable, :diagonal, rough_tolerance)
+    usable &= ~@solver.solve(@plan, @pools, usable, rough_tolerance)
     squares[at] = @solver.residual_squares
   }
 
@@ -155,10 +173,9 @@ fn QuickFitter.invert(edit self, lanes: LaneSet) {
 }
 
 // Solves the `lanes` at their ratios, and returns a round for each that it doesn't give up on.
-fn QuickFitter.play_round(edit self, lanes: LaneSet, guide: Guide) -> List<Round?> {
+fn QuickFitter.play_round(edit self, lanes: LaneSet, limit: F64) -> List<Round?> {
   @set_ratio((_, each) => each.ratio)
-  limit = if guide is :inverse { close_tolerance } else { rough_tolerance }
-  @give_up(@solver.solve(@plan, @pools, lanes & @open_lanes(), guide, limit))
+  @give_up(@solver.solve(@plan, @pools, lanes & @open_lanes(), limit))
   seen = @solver.seen(@plan, @pools)
   List.filled_by(width, k => {
     each = try @traits[k]
@@ -177,9 +194,9 @@ fn QuickFitter.noise_variance(self, k: Size, each: Trait) -> F64 {
   @solver.residual_squares[k] / F64(each.analysis.plots - each.analysis.field_rank)
 }
 
-// Takes fit.stet's steps until the ratio is near. With the inverse as its guide, it inverts in
+// Takes fit.stet's steps until the ratio is near. For the exact doubt it inverts in
 // every round, and so is as sure of each step as fit.stet is.
-fn QuickFitter.search(edit self, lanes: LaneSet, guide: Guide) {
+fn QuickFitter.search(edit self, lanes: LaneSet, doubt: Doubt) {
   var open = lanes, searches = @traits.map(each => each?.first_search)
   @each_trait(lanes, (_, edit each) => {
     each.rounds.clear()
@@ -188,8 +205,8 @@ fn QuickFitter.search(edit self, lanes: LaneSet, guide: Guide) {
 
   for _ in 0..max_rough_rounds {
     if open == 0 { return }
-    if guide is :inverse { @invert(open) }
-    rounds = @play_round(open, guide)
+    if doubt is :exact { @invert(open) }
+    rounds = @play_round(open, if doubt is :exact { @precision.solve } else { rough_tolerance })
     @each_trait(open, (k, edit each) => {
       round = rounds[k] else panic("an open lane has a round")
       edit search = searches[k] else panic("an open lane has a search")
@@ -240,9 +257,10 @@ fn QuickFitter.close_in(edit self, lanes: LaneSet) {
 
 fn QuickFitter.take_secants(edit self, lanes: LaneSet) {
   var open = lanes & @open_lanes(), latest = List<Round?>.filled(width, none)
+  tolerance = @precision.excess
   for _ in 0..max_closing_rounds {
     if open == 0 { return }
-    rounds = @play_round(open, :inverse)
+    rounds = @play_round(open, @precision.solve)
     var lost: LaneSet = 0
     @each_trait(open, (k, edit each) => {
       round = rounds[k] else panic("an open lane has a round")

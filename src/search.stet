@@ -12,7 +12,7 @@ pub const max_ratio = 1e4
 // A search that falls below this tries zero next.
 const small_ratio = 1e-3
 
-pub const tolerance = 1e-11
+const tolerance = 1e-11
 
 type Round { ratio: F64, excess: F64 }
 

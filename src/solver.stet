@@ -172,23 +172,6 @@ simd fn Solver.multiply(self, plan: Design, pools: Pools, vector: [Lanes], edit 
   }
 }
 
-// What steers the conjugate gradients. The inverse may be from a ratio near the current one.
-pub type Guide = diagonal | inverse
-
-inline fn Solver.steer(self, guide: Guide, missed: [Lanes], edit step: [Lanes]) {
-  match guide {
-    :diagonal => for level, edit each in step { each = over_pivot(missed[level], @diagonal[level]) }
-    :inverse => {
-      // Whatever the trait's units, this brings it within single precision's range.
-      var unit = @residual_squares
-      for k in 0..width { unit[k] = unit[k].sqrt() }
-      scale = over(ones, unit)
-      @inverse.times(missed.map(each => times(each, scale)), edit step)
-      for edit each in step { each = times(each, unit) }
-    }
-  }
-}
-
 // Improves the effects of the `wanted` lanes, until doing more would take less than `tolerance` of
 // their residual squares. Returns the lanes that didn't get there.
 pub simd fn Solver.solve(
@@ -196,7 +179,6 @@ pub simd fn Solver.solve(
   plan: Design,
   pools: Pools,
   wanted: LaneSet,
-  guide: Guide,
   tolerance: F64,
 ) -> LaneSet {
   levels = plan.level_count
@@ -204,9 +186,8 @@ pub simd fn Solver.solve(
   var step = List.filled(levels, zeros), direction = copy missed
   @multiply(plan, pools, @effects, edit missed)
   var squares = dot(@effects, missed), last_gap = ones, open = wanted
-  @residual_squares = choose(wanted, squares, @residual_squares)
   for _ in 0..max_steps {
-    @steer(guide, missed, edit step)
+    for level, edit each in step { each = over_pivot(missed[level], @diagonal[level]) }
     gap = dot(step, missed)
     open &= ~lane_set(k => gap[k].abs() <= tolerance * squares[k])
     if open == 0 { break }

@@ -21,7 +21,7 @@ test "a round finds what the equations do when they're inverted in full" {
   solver.restart()
   solver.set_ratio(plan, pools, ratio)
   doubt = solver.invert(plan, pools)
-  expect solver.solve(plan, pools, 255, each(Guide.all), 1e-20) == 0
+  expect solver.solve(plan, pools, 255, 1e-22) == 0
 
   for k in 0..width {
     scale = batch.scale[k]
