@@ -71,7 +71,7 @@ pub fn Sheet.add_trait(self, name: Str, found: Estimates, edit page: Page) {
   cell = Cell(name)
   Rows(cell, found, @varieties, found.merits.columns()).add_to(edit page)
   for (names, levels) in [(@blocks, found.blocks[..]), (@years, found.years[..])] {
-    plots: List<Size> = levels.map(level => level.plots)
+    plots = levels.map(level => u32(level.plots))
     effects = levels.map(level => level.effect else F64.nan())
     reliabilities = List.filled(levels.size, F64.nan())
     Rows(cell, found, names, (plots, effects, reliabilities)).add_to(edit page)
@@ -85,7 +85,7 @@ type Rows {
   average: F64,
   notation: Notation,
   names: read Names,
-  plots: [Size],
+  plots: [u32],
   effects: [F64],
   reliabilities: [F64],
 }
@@ -94,7 +94,7 @@ fn Rows.new(
   trait_cell: Cell,
   found: Estimates,
   names: Names,
-  columns: ([Size], [F64], [F64]),
+  columns: ([u32], [F64], [F64]),
 ) -> Rows {
   spare = [u8(0); block]
   Rows {

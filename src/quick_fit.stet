@@ -6,9 +6,9 @@
 // can't be sure of, and leaves that to fit.stet.
 import ./analysis { Analysis, field_effects, start, unbounded_ratio, whole }
 import ./design { Design }
-import ./lanes { LaneSet, Lanes, has_lane, lane_set, width, zeros }
+import ./lanes { LaneSet, Lanes, has_lane, lane_set, plus, width, zeros }
 import ./measurements { Measurements }
-import ./pools { Pools }
+import ./pools { Pools, max_entries }
 import ./results { Detail, Estimates, Fit, Merits }
 import ./search { Search, max_ratio }
 import ./solver { Solver }
@@ -25,14 +25,19 @@ const max_closing_rounds = 8
 // For `Solver.solve`. This leaves the excess about as good as the rough doubt does.
 const rough_tolerance = 1e-7
 
-// How far the last rounds go. Merits are printed by the million, so they get more digits than the
-// rule asks for, or now and then one would be rounded the other way.
+// How far the last rounds go: a tolerance for `Solver.solve`, and one for the excess. Merits are
+// printed by the million, so they get more digits than the rule asks for, or many a last digit
+// would be rounded the other way.
 data Precision { solve: F64, excess: F64 }
 
 table precision_of(detail: Detail) -> Precision {
   :summary => Precision { solve: 1e-16, excess: 2e-8 }
-  :merits  => Precision { solve: 1e-22, excess: 1e-11 }
+  :merits  => Precision { solve: 1e-21, excess: 1e-11 }
 }
+
+// The most that a repeatability or a reliability may be off because the inverse is from another
+// ratio, going by estimates that are usually ten times too high. The rule allows a millionth.
+const max_error = 1e-7
 
 // Once the answer is bracketed, a secant from an excess this small is as good as the rough doubt.
 const rough_excess = 2e-3
@@ -96,7 +101,16 @@ pub fn QuickFitter.fit(edit self, measurements: Measurements, group: Size) -> Li
     @close_in(doubtful & @open_lanes())
   }
 
-  @fits()
+  var merits = if @detail is :merits { @sure_merits() } else { List.filled(width, Merits.of([])) }
+  List.filled_by(width, k => {
+    if @pools.plots[k] == 0.0 {
+      return Fit { plots: 0, outcome: :unsettled(:never_measured) }
+    }
+
+    each = try @traits[k]
+    found = @estimates(k, each, replace(edit merits[k], Merits.of([])))
+    Fit { plots: each.analysis.plots, outcome: :settled(found) }
+  })
 }
 
 fn QuickFitter.open_lanes(self) -> LaneSet { lane_set(k => @traits[k] is not none) }
@@ -286,54 +300,55 @@ fn QuickFitter.take_secants(edit self, lanes: LaneSet) {
   @give_up(open)
 }
 
-// The doubt has drifted since the inverse. The rough doubt follows that, but for an error of about
-// its own. Each variety's part of the doubt doesn't follow at all.
+// The doubt has drifted since the inverse. The rough doubt follows that, with about its own error.
 fn QuickFitter.is_near_enough(self, k: Size, each: Trait) -> Bool {
   rough_doubt = @solver.rough_doubt[k]
-  drift = (rough_doubt / each.rough_doubt - 1.0).abs()
-  if @detail is :merits { return drift <= 1e-7 }
-  error = drift * ((each.correction - 1.0).abs() + 0.01) * rough_doubt / @solver.information[k]
-  error <= 1e-7 * each.slope.abs() * (1.0 + each.ratio).powi(2)
+  drift = (rough_doubt - each.rough_doubt).abs() / @solver.information[k]
+  error = drift * ((each.correction - 1.0).abs() + 0.01)
+  error <= max_error * each.slope.abs() * (1.0 + each.ratio).powi(2)
 }
 
-fn QuickFitter.fits(edit self) -> List<Fit?> {
+// A ratio that's good enough may still need a nearer inverse, for the sake of one reliability.
+fn QuickFitter.sure_merits(edit self) -> List<Merits> {
+  var (merits, unsure) = @merits()
+  if unsure != 0 {
+    @close_in(unsure)
+    (merits, unsure) = @merits()
+    @give_up(unsure)
+  }
+
+  merits
+}
+
+// Also returns the lanes in which a reliability may be too far off.
+simd fn QuickFitter.merits(edit self) -> (List<Merits>, LaneSet) {
   @set_ratio((_, each) => each.ratio)
-  var merits = if @detail is :merits { @merits() } else { List.filled(width, Merits.of([])) }
-  List.filled_by(width, k => {
-    if @pools.plots[k] == 0.0 {
-      return Fit { plots: 0, outcome: :unsettled(:never_measured) }
-    }
-
-    each = try @traits[k]
-    Fit {
-      plots: each.analysis.plots,
-      outcome: :settled(@estimates(k, each, replace(edit merits[k], Merits.of([])))),
-    }
-  })
-}
-
-simd fn QuickFitter.merits(self) -> List<Merits> {
   count = @plan.member_count()
-  var plots = List.filled_by(width, _ => List<Size>.filled(count, 0))
-  var effects = List.filled_by(width, _ => List.filled(count, 0.0)), reliabilities = copy effects
-  for variety, member in @plan.member_of {
-    evidence = @solver.evidence(@plan, @pools, member)
-    var counts = [u64(0); width], ratio = zeros
-    for k in 0..width {
-      counts[k] = digits.nearest(evidence.plots[k])
-      ratio[k] = if evidence.plots[k] > 0.0 { @solver.ratio[k] } else { F64.nan() }
+  var merits = List.filled_by(width, _ => Merits.with_room(count)), worst = zeros
+  var scratch = [zeros; max_entries], plots = [[u64(0); width]; width]
+  var effects = [zeros; width], reliabilities = [zeros; width]
+
+  // Eight varieties at a time are turned from a lane for each trait to a list for each.
+  for members in @plan.member_of.chunks(width) {
+    for i, member in members {
+      verdict = @solver.judge(@plan, @pools, member, edit scratch)
+      var blank = zeros
+      for k in 0..width {
+        worst[k] = if verdict.error[k] > worst[k] { verdict.error[k] } else { worst[k] }
+        blank[k] = if verdict.plots[k] > 0.0 { 0.0 } else { F64.nan() }
+        plots[i][k] = digits.nearest(verdict.plots[k])
+      }
+
+      (effects[i], reliabilities[i]) =
+        (plus(verdict.merit, blank), plus(verdict.reliability, blank))
     }
 
-    (effect, reliability) =
-      (lanes.times(ratio, evidence.pull), lanes.times(ratio, evidence.information))
-    for k in 0..width {
-      plots[k][variety] = Size(counts[k])
-      effects[k][variety] = effect[k]
-      reliabilities[k][variety] = reliability[k]
+    for k, edit own in merits {
+      own.extend(members.size, i => (plots[i][k], effects[i][k], reliabilities[i][k]))
     }
   }
 
-  List.filled_by(width, k => Merits(plots[k].take(), effects[k].take(), reliabilities[k].take()))
+  (merits, @open_lanes() & ~lane_set(k => worst[k] <= max_error))
 }
 
 fn QuickFitter.estimates(self, k: Size, each: Trait, take merits: Merits) -> Estimates {

@@ -35,16 +35,33 @@ pub data Merit { plots: PlotCount, effect: F64, reliability: F64 }
 
 // A `Merit?` for each variety, in lists that vectors can load. One that wasn't measured has no
 // plots, and NaN for the rest.
-pub type Merits { plots: List<Size>, effects: List<F64>, reliabilities: List<F64> }
+pub type Merits { plots: List<u32>, effects: List<F64>, reliabilities: List<F64> }
 
-pub fn Merits.new(
-  take plots: List<Size>,
-  take effects: List<F64>,
-  take reliabilities: List<F64>,
-) -> Merits {
-  require effects.size == plots.size, reliabilities.size == plots.size
+pub fn Merits.with_room(varieties: Size) -> Merits {
+  var merits = Merits.of([])
+  merits.plots.reserve_exact(varieties)
+  merits.effects.reserve_exact(varieties)
+  merits.reliabilities.reserve_exact(varieties)
+  merits
+}
 
-  Merits { plots, effects, reliabilities }
+// Adds up to eight varieties, whose plots, effect and reliability `variety` gives.
+pub inline fn Merits.extend(edit self, count: Size, variety: fn(Size) -> (u64, F64, F64)) {
+  var plots = [u32(0); 8], effects = [0.0; 8], reliabilities = [0.0; 8]
+  for i in 0..8 {
+    (a, b, c) = variety(i)
+    (plots[i], effects[i], reliabilities[i]) = (u32.wrap(a), b, c)
+  }
+
+  if count == 8 {
+    @plots.extend(plots)
+    @effects.extend(effects)
+    @reliabilities.extend(reliabilities)
+  } else {
+    @plots.extend(plots[..count])
+    @effects.extend(effects[..count])
+    @reliabilities.extend(reliabilities[..count])
+  }
 }
 
 Merits is Equal {
@@ -53,7 +70,7 @@ Merits is Equal {
 
 pub fn Merits.of(merits: [Merit?]) -> Merits {
   Merits {
-    plots: merits.map(merit => merit?.plots else 0),
+    plots: merits.map(merit => u32(merit?.plots else 0)),
     effects: merits.map(merit => merit?.effect else F64.nan()),
     reliabilities: merits.map(merit => merit?.reliability else F64.nan()),
   }
@@ -66,7 +83,7 @@ pub fn Merits.get(self, variety: Size) -> Merit? {
 
 pub fn Merits.list(self) -> List<Merit?> { List.filled_by(@plots.size, variety => @get(variety)) }
 
-pub fn Merits.columns(self) -> ([Size], [F64], [F64]) { (@plots, @effects, @reliabilities) }
+pub fn Merits.columns(self) -> ([u32], [F64], [F64]) { (@plots, @effects, @reliabilities) }
 
 pub type Percent = Int where 0 <= it <= 100
 

@@ -20,6 +20,10 @@ const max_steps = 100
 // The fraction of a variety's lead over the field that's put down to luck.
 inline fn luck(plots: Lanes, ratio: Lanes) -> Lanes { over(ones, fused(ones, plots, ratio)) }
 
+// What the system's diagonal says of the doubt about a sum of plots' block and year effects: each
+// level's doubt times the square of its plots, and `average` times the square of them all.
+data Sketch { levels: List<Lanes>, average: Lanes }
+
 // REML compares the spread of the varieties that was seen with the one that's predicted, which is
 // `information` less the doubt about the blocks and years. That doubt takes an inverse to find, but
 // the system's diagonal gives a `rough_doubt`, usually to a percent or so.
@@ -34,7 +38,10 @@ pub type Solver {
   spread: List<Lanes>,
   own_lucks: List<Lanes>,
   diagonal: List<Lanes>,  // of the whole system, with the members that aren't pooled
+  sketch: Sketch,
   inverse: Inverse,
+  inverted_at: Lanes = zeros,
+  inverted_sketch: Sketch,
   // What the inverse says of each cell, and of each member that isn't pooled.
   cell_doubts: List<Lanes>,
   own_doubts: List<Lanes>,
@@ -47,6 +54,8 @@ pub fn Solver.new(plan: Design) -> Solver {
     spread: List.filled(plan.cell_columns.size, zeros),
     own_lucks: List.filled(plan.first_pooled, zeros),
     diagonal: List.filled(plan.level_count + 1, zeros),
+    sketch: Sketch { levels: List.filled(plan.level_count, zeros), average: zeros },
+    inverted_sketch: Sketch { levels: List.filled(plan.level_count, zeros), average: zeros },
     inverse: Inverse(plan.level_count),
     cell_doubts: List.filled(plan.cell_columns.size, zeros),
     own_doubts: List.filled(plan.first_pooled, zeros),
@@ -104,22 +113,24 @@ pub simd fn Solver.set_ratio(edit self, plan: Design, pools: Pools, ratio: Lanes
   }
 
   // The doubt about the average is known, so it replaces what the blocks and the years make of it.
-  var doubt = over(squares, information)
+  @sketch.average = over(ones, information)
   for (first, end) in [(0, plan.block_count), (plan.block_count, plan.level_count)] {
     var total = zeros
     for level in first..end {
-      add_to(edit doubt, over_pivot(spread_diagonal[level], @diagonal[level]))
+      @sketch.levels[level] = reciprocal(@diagonal[level])
       add_to(edit total, @diagonal[level])
     }
 
-    doubt = minus(doubt, over_pivot(squares, total))
+    @sketch.average = minus(@sketch.average, reciprocal(total))
   }
 
-  (@ratio, @information, @rough_doubt) = (ratio, information, doubt)
+  @rough_doubt = fused(dot(@sketch.levels, spread_diagonal), @sketch.average, squares)
+  (@ratio, @information) = (ratio, information)
 }
 
-inline fn over_pivot(value: Lanes, pivot: Lanes) -> Lanes {
-  var quotient = over(value, pivot)
+// A pivot of zero has nothing to find, and so no doubt.
+inline fn reciprocal(pivot: Lanes) -> Lanes {
+  var quotient = over(ones, pivot)
   for k in 0..width {
     quotient[k] = if pivot[k] > 0.0 { quotient[k] } else { 0.0 }
   }
@@ -187,7 +198,7 @@ pub simd fn Solver.solve(
   @multiply(plan, pools, @effects, edit missed)
   var squares = dot(@effects, missed), last_gap = ones, open = wanted
   for _ in 0..max_steps {
-    for level, edit each in step { each = over_pivot(missed[level], @diagonal[level]) }
+    for level, edit each in step { each = times(missed[level], @sketch.levels[level]) }
     gap = dot(step, missed)
     open &= ~lane_set(k => gap[k].abs() <= tolerance * squares[k])
     if open == 0 { break }
@@ -241,6 +252,7 @@ inline fn spread_out(plan: Design, entries: [Lanes], levels: [u32]) -> List<Lane
 pub fn Solver.invert(edit self, plan: Design, pools: Pools) -> Lanes {
   @write_out(plan, pools)
   @inverse.invert()
+  (@inverted_at, @inverted_sketch) = (@ratio, @sketch)
   @weigh_doubts(plan, pools)
 }
 
@@ -341,32 +353,64 @@ pub simd fn Solver.inflation(self, plan: Design) -> Lanes {
   over(dot(@diagonal[..plan.level_count], @cell_doubts), levels)
 }
 
-// A variety's merit is the ratio times `pull`, and its reliability the ratio times `information`.
-pub data Evidence { plots: Lanes, pull: Lanes, information: Lanes }
+// `error` is about how far the reliability may be off, because the inverse is from another ratio.
+pub data Verdict { plots: Lanes, merit: Lanes, reliability: Lanes, error: Lanes }
 
-// Compares a member's plots with the field around them, going by the latest inverse.
-pub inline fn Solver.evidence(self, plan: Design, pools: Pools, member: Size) -> Evidence {
+// Compares a member's plots with the field around them. The doubt about that field comes from the
+// latest inverse, and is moved by as much as the sketch has moved since.
+pub inline fn Solver.judge(
+  self,
+  plan: Design,
+  pools: Pools,
+  member: Size,
+  edit scratch: [Lanes; max_entries],
+) -> Verdict {
   (first, end) = plan.visits_of(member)
   levels = plan.visit_levels[first..end]
-  var plots = zeros, behind = zeros, doubt = zeros
   if member < plan.first_pooled {
-    (plots, doubt) = (pools.own_plots[member], @own_doubts[member])
-    behind = along(pools.own_entries[first..end], levels, @effects)
-  } else {
-    var entries = [zeros; max_entries], pair = Int(plan.members[member].first_pair)
-    plots = pools.entries_of(plan, member, edit entries)
-    behind = along(entries, levels, @effects)
-    for i in 0..levels.size - 1 {
-      doubt =
-        fused(doubt, entries[i], along(entries, plan.pair_cells[pair..=pair + i], @cell_doubts))
-      pair += i + 1
-    }
+    return @verdict(
+      pools.own_plots[member],
+      pools.own_entries[first..end],
+      levels,
+      @own_doubts[member],
+    )
+  }
+
+  plots = pools.entries_of(plan, member, edit scratch)
+  var doubt = zeros, pair = Int(plan.members[member].first_pair)
+  for i in 0..levels.size - 1 {
+    doubt = fused(doubt, scratch[i], along(scratch, plan.pair_cells[pair..=pair + i], @cell_doubts))
+    pair += i + 1
+  }
+
+  @verdict(plots, scratch, levels, doubt)
+}
+
+inline fn Solver.verdict(
+  self,
+  plots: Lanes,
+  entries: [Lanes],
+  levels: [u32],
+  doubt: Lanes,
+) -> Verdict {
+  var lead = entries[levels.size - 1]
+  var now = times(times(plots, plots), @sketch.average)
+  var then = times(times(plots, plots), @inverted_sketch.average)
+  for i, level in levels[..levels.size - 1] {
+    square = times(entries[i], entries[i])
+    lead = minus(lead, times(entries[i], @effects[level]))
+    now = fused(now, square, @sketch.levels[level])
+    then = fused(then, square, @inverted_sketch.levels[level])
   }
 
   fraction = luck(plots, @ratio)
-  Evidence {
+  (share, unsketched) = (times(@ratio, fraction), minus(doubt, then))
+  var error = times(times(fraction, fraction), times(unsketched, minus(@ratio, @inverted_at)))
+  for k in 0..width { error[k] = error[k].abs() }
+  Verdict {
     plots,
-    pull: minus(zeros, times(fraction, behind)),
-    information: times(fraction, minus(plots, times(fraction, doubt))),
+    merit: times(share, lead),
+    reliability: times(share, minus(plots, times(fraction, plus(unsketched, now)))),
+    error,
   }
 }

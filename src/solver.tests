@@ -36,10 +36,14 @@ test "a round finds what the equations do when they're inverted in full" {
 
     expect (solver.rough_doubt[k] / doubt[k]).is_near(1.0, 0.25)
     for variety, member in plan.member_of {
-      found = solver.evidence(plan, pools, member)
+      var scratch = [zeros; max_entries]
+      found = solver.judge(plan, pools, member, edit scratch)
       expect found.plots[k] == counts.varieties[variety][k]
-      expect (found.pull[k] / scale).is_near(expected[variety].pull[k], 1e-8)
-      expect found.information[k].is_near(expected[variety].information[k], 1e-7 * found.plots[k])
+      expect (found.merit[k] / scale).is_near(ratio[k] * expected[variety].pull[k], 1e-8 * ratio[k])
+      expect found.reliability[k].is_near(
+        ratio[k] * expected[variety].information[k],
+        1e-7 * ratio[k] * found.plots[k],
+      )
     }
   }
 }
