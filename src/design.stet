@@ -3,129 +3,147 @@
 // Levels and visits are as in layout.stet, but one more level, the last, stands for the measurement
 // itself, and each variety's last visit is to that. A variety's entry for a visit is its number of
 // plots there, or for that last visit the sum of its measurements.
+import arrays
 import ./layout { Layout }
 
-// Varieties with no more plots than this are pooled (see pools.stet).
-pub const pooled_plots = 3
+// A seedling grew in one block, with one plot in each of this many years or fewer.
+pub const seedling_years = 3
 
-// A variety, by where its plots, visits and pairs of visits start in the design's lists.
-pub data Member { first_plot: u32, first_visit: u32, first_pair: u32 }
+// Its levels, the cell of each year with the block, and the cells of years 1 and 0, 2 and 0, and 2
+// and 1. One with fewer years repeats its last, in slots that are never measured.
+pub data Seedling {
+  block: u16,
+  years: [u16; seedling_years],
+  cells: [u32; seedling_years],
+  year_cells: [u32; 3],
+}
 
-// A plot: its position among the members' plots, its member, and its block and year's cell.
+// Any other variety is a veteran. This says where its slots and visits start in the design's lists.
+pub data Veteran { first_slot: u32, first_visit: u32 }
+
+// A veteran's plot.
+pub data Slot { block: u16, year: u16, block_visit: u32, year_visit: u32 }
+
+// A plot's slot, its member, and the cell of its block and year.
 pub data Spot { slot: u32, member: u32, cell: u32 }
 
-// A plot, at its position among the members' plots.
-pub data Slot { block: u32, year: u32, block_visit: u32, year_visit: u32 }
-
+// The members are the veterans, from most plots to fewest, and then the seedlings. Each member's
+// plots have consecutive slots.
 pub type Design {
   pub readonly block_count: Size,
-  pub readonly level_count: Size,  // not counting the measurement's
-  // From most plots to fewest, and then one more that marks where the lists end.
-  pub readonly members: List<Member>,
+  pub readonly level_count: Size,     // not counting the measurement's
   pub readonly member_of: List<u32>,  // by variety
-  pub readonly first_pooled: Size,
-  pub readonly spots: List<Spot>,  // in the trial's order
+  pub readonly spots: List<Spot>,     // by plot
+  veterans: List<Veteran>,            // and one more that marks where the lists end
   pub readonly slots: List<Slot>,
-  pub readonly visit_levels: List<u32>,
-  // Which of a pooled member's plots are in each of its visits, with a bit for each.
-  pub readonly visit_plots: List<u8>,
+  pub readonly visit_levels: List<u16>,
+  pub readonly seedlings: List<Seedling>,
   // The cells of a sparse symmetric matrix of the levels. Cell i is on the diagonal of row i, and
   // the row's cells left of that are first_cells[i]..first_cells[i + 1].
   pub readonly first_cells: List<Size>,
-  pub readonly cell_columns: List<u32>,
-  // For each pooled member in turn, the cell of each two of its visits i and j, where j <= i.
-  pub readonly pair_cells: List<u32>,
+  pub readonly cell_columns: List<u16>,
 }
 
-pub fn Design.member_count(self) -> Size { @members.size - 1 }
+pub inline fn Design.veteran_count(self) -> Size { @veterans.size - 1 }
 
-// Returns none if the trial is too large for 32-bit positions.
+pub fn Design.slot_count(self) -> Size { @slots.size + seedling_years * @seedlings.size }
+
+// Returns none if the trial is too large for positions of 16 and 32 bits.
 pub fn Design.new(plan: Layout) -> Design? {
   side = plan.level_count + 1
-  if side > u16.max_value() or 10 * plan.places.size > u32.max_value() { return none }
+  if side > u16.max_value() or seedling_years * plan.places.size > u32.max_value() { return none }
 
   var plot_counts = List.filled(plan.variety_count, 0)
   for place in plan.places { plot_counts[place.variety] += 1 }
 
-  // Members of the same shape come together, so that loops over their visits are predictable.
-  // They keep their order, so that a pass over the plots or the varieties reads memory in order.
-  var order = List<Size>.filled_by(plan.variety_count, variety => variety)
-  order.sort_by_int(variety => -(plot_counts[variety] * side + plan.levels_of(variety).size))
-
-  var members = List<Member>(), member_of = List.filled(order.size, u32(0))
-  var visit_levels = List<u32>(), next = Member { first_plot: 0, first_visit: 0, first_pair: 0 }
-  for variety in order {
-    member_of[variety] = u32(members.size)
-    members.push(next)
-    for level in plan.levels_of(variety) { visit_levels.push(u32(level)) }
-    visit_levels.push(u32(plan.level_count))
-    visits = u32(visit_levels.size) - next.first_visit
-    next.first_plot += u32(plot_counts[variety])
-    next.first_visit += visits
-    if plot_counts[variety] <= pooled_plots { next.first_pair += visits * (visits + 1) / 2 }
+  // Veterans of the same shape come together, so that loops over their visits are predictable.
+  // Seedlings keep their order, so that a pass over the plots or the varieties reads memory in
+  // order.
+  var veteran_order = List<Size>(), seedling_order = List<Size>()
+  for variety, plots in plot_counts {
+    levels = plan.levels_of(variety)
+    is_seedling =
+      plots <= seedling_years and levels.size == plots + 1 and levels[1] >= plan.block_count
+    if is_seedling { seedling_order.push(variety) } else { veteran_order.push(variety) }
   }
 
-  members.push(next)
-  first_pooled = order.partition_point(variety => plot_counts[variety] > pooled_plots)
+  veteran_order.sort_by_int(
+    variety => -(plot_counts[variety] * side + plan.levels_of(variety).size)
+  )
+  var member_of = List.filled(plan.variety_count, u32(0))
+  for member, variety in veteran_order + seedling_order { member_of[variety] = u32(member) }
+
+  var veterans: List<Veteran> = [Veteran { first_slot: 0, first_visit: 0 }]
+  var visit_levels = List<u16>(), veteran_slots = 0
+  for variety in veteran_order {
+    for level in plan.levels_of(variety) { visit_levels.push(u16(level)) }
+    visit_levels.push(u16(plan.level_count))
+    veteran_slots += plot_counts[variety]
+    veterans.push(Veteran { first_slot: u32(veteran_slots), first_visit: u32(visit_levels.size) })
+  }
+
   var cells = Cells(side)
   for place in plan.places { cells.use(place.year, place.block) }
   for level in 0..plan.level_count { cells.use(plan.level_count, level) }
-  each_pair(members[first_pooled..], visit_levels, (row, column) => cells.use(row, column))
+  for variety in seedling_order {
+    for (later, earlier) in year_pairs(years_of(plan, variety)) { cells.use(later, earlier) }
+  }
+
   (first_cells, cell_columns) = cells.number()
-  var pair_cells = List<u32>()
-  each_pair(
-    members[first_pooled..],
-    visit_levels,
-    (row, column) => pair_cells.push(cells.at(row, column)),
-  )
+  seedlings = seedling_order.map(variety => {
+    (block, years) = (plan.levels_of(variety)[0], years_of(plan, variety))
+    Seedling {
+      block: u16(block),
+      years: arrays.map(years, year => u16(year)),
+      cells: arrays.map(years, year => cells.at(year, block)),
+      year_cells: arrays.map(year_pairs(years), ((later, earlier)) => cells.at(later, earlier)),
+    }
+  })
 
-  var slots =
-    List.filled(plan.places.size, Slot { block: 0, year: 0, block_visit: 0, year_visit: 0 })
-  var visit_plots = List.filled(visit_levels.size, u8(0)), placed = List.filled(order.size, 0)
+  var slots = List.filled(veteran_slots, Slot { block: 0, year: 0, block_visit: 0, year_visit: 0 })
+  var next_slots = veterans.map(veteran => veteran.first_slot)
   spots = plan.places.map(place => {
-    member = member_of[place.variety]
-    (number, own) = (placed[member], members[member])
-    placed[member] += 1
-    shift = Int(own.first_visit) - plan.first_visits[place.variety]
-    (block_visit, year_visit) = (place.block_visit + shift, place.year_visit + shift)
-    if member >= first_pooled {
-      for visit in [block_visit, year_visit] { visit_plots[visit] |= u8(1) << number }
+    (member, first_visit) = (member_of[place.variety], plan.first_visits[place.variety])
+    cell = cells.at(place.year, place.block)
+    if member >= veteran_order.size {
+      first_slot = veteran_slots + seedling_years * (Int(member) - veteran_order.size)
+      return Spot { slot: u32(first_slot + place.year_visit - first_visit - 1), member, cell }
     }
 
-    slot = own.first_plot + u32(number)
+    slot = next_slots[member]
+    next_slots[member] += 1
+    shift = Int(veterans[member].first_visit) - first_visit
     slots[slot] = Slot {
-      block: u32(place.block),
-      year: u32(place.year),
-      block_visit: u32(block_visit),
-      year_visit: u32(year_visit),
+      block: u16(place.block),
+      year: u16(place.year),
+      block_visit: u32(place.block_visit + shift),
+      year_visit: u32(place.year_visit + shift),
     }
 
-    Spot { slot, member, cell: cells.at(place.year, place.block) }
+    Spot { slot, member, cell }
   })
 
   Design {
     block_count: plan.block_count,
     level_count: plan.level_count,
-    members,
     member_of,
-    first_pooled,
     spots,
+    veterans,
     slots,
     visit_levels,
-    visit_plots,
+    seedlings,
     first_cells,
     cell_columns,
-    pair_cells,
   }
 }
 
-inline fn each_pair(members: [Member], visit_levels: [u32], visit: fn(Int, Int)) {
-  for at in 1..members.size {
-    levels = visit_levels[members[at - 1].first_visit..members[at].first_visit]
-    for i, row in levels {
-      for column in levels[..=i] { visit(row, column) }
-    }
-  }
+fn years_of(plan: Layout, seedling: Size) -> [Size; seedling_years] {
+  levels = plan.levels_of(seedling)
+  [levels[1], levels[min(2, levels.size - 1)], levels[levels.size - 1]]
+}
+
+pub inline fn year_pairs<T: Plain>(years: [T; seedling_years]) -> [(T, T); 3] {
+  [(years[1], years[0]), (years[2], years[0]), (years[2], years[1])]
 }
 
 // Numbers the cells of a lower triangle that are used.
@@ -138,8 +156,8 @@ fn Cells.use(edit self, row: Int, column: Int) { @numbers[row * @side + column] 
 fn Cells.at(self, row: Int, column: Int) -> u32 { @numbers[row * @side + column] }
 
 // Returns a design's `first_cells` and `cell_columns`.
-fn Cells.number(edit self) -> (List<Size>, List<u32>) {
-  var first_cells = List<Size>(), columns = List.filled_by(@side, row => u32(row))
+fn Cells.number(edit self) -> (List<Size>, List<u16>) {
+  var first_cells = List<Size>(), columns = List.filled_by(@side, row => u16(row))
   for row in 0..@side {
     first_cells.push(columns.size)
     edit numbers = @numbers.chunk(row, @side)
@@ -147,7 +165,7 @@ fn Cells.number(edit self) -> (List<Size>, List<u32>) {
     for column in 0..row {
       if numbers[column] == 0 { continue }
       numbers[column] = u32(columns.size)
-      columns.push(u32(column))
+      columns.push(u16(column))
     }
   }
 
@@ -155,10 +173,23 @@ fn Cells.number(edit self) -> (List<Size>, List<u32>) {
   (first_cells, columns)
 }
 
-pub inline fn Design.visits_of(self, member: Size) -> (Size, Size) {
-  (@members[member].first_visit, @members[member + 1].first_visit)
+pub inline fn Design.visits_of(self, veteran: Size) -> (Size, Size) {
+  (@veterans[veteran].first_visit, @veterans[veteran + 1].first_visit)
 }
 
-pub inline fn Design.slots_of(self, member: Size) -> (Size, Size) {
-  (@members[member].first_plot, @members[member + 1].first_plot)
+pub inline fn Design.slots_of(self, veteran: Size) -> (Size, Size) {
+  (@veterans[veteran].first_slot, @veterans[veteran + 1].first_slot)
+}
+
+// Visits the member's slots, each with its block and year.
+pub inline fn Design.each_slot(self, member: Size, visit: fn(Size, u16, u16)) {
+  if member < @veteran_count() {
+    (first, end) = @slots_of(member)
+    for at in first..end { visit(at, @slots[at].block, @slots[at].year) }
+  } else {
+    number = member - @veteran_count()
+    for i, year in @seedlings[number].years {
+      visit(@slots.size + seedling_years * number + i, @seedlings[number].block, year)
+    }
+  }
 }

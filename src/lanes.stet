@@ -87,3 +87,13 @@ pub inline fn choose(set: LaneSet, inside: Lanes, outside: Lanes) -> Lanes {
 
   chosen
 }
+
+// For counts: 1 where there's any.
+pub inline fn at_most_one(counts: Lanes) -> Lanes {
+  var ones = zeros
+  for k in 0..width {
+    ones[k] = if counts[k] > 0.0 { 1.0 } else { 0.0 }
+  }
+
+  ones
+}

@@ -6,18 +6,15 @@
 //
 // A variety's share depends only on the ratio and on its number of measured plots. Most varieties
 // are seedlings with one, two or three, so their a * a' are added up once, in a pool for each of
-// those numbers. A round then only has to visit the pools and the few other varieties.
-import ./design { Design, pooled_plots }
+// those numbers. A round then only has to visit the pools and the few veterans.
+import ./design { Design, seedling_years }
 import ./lanes {
   LaneSet, Lanes, add_to, fused, lane_set, minus, plus, times, weights_of, width, zeros,
 }
 import ./measurements { Measurements }
 
-// Item n - 1 is for the varieties with n measured plots.
-pub type Pooled = [Lanes; pooled_plots]
-
-// A pooled variety is in at most this many blocks and years, and then there's its sum.
-pub const max_entries = 2 * pooled_plots + 1
+// Item n - 1 is for the seedlings with n measured plots.
+pub type Pooled = [Lanes; seedling_years]
 
 // It's made once and filled again for each group, which saves the system from clearing memory.
 pub type Pools {
@@ -27,29 +24,28 @@ pub type Pools {
   pub readonly varieties: Lanes = zeros,
   pub readonly field: List<Lanes>,   // by cell
   pub readonly pools: List<Pooled>,  // by cell
-  pub readonly pool_sizes: Pooled = [zeros; pooled_plots],
-  // The plots and the entries of the members that aren't pooled.
-  pub readonly own_plots: List<Lanes>,
-  pub readonly own_entries: List<Lanes>,
-  measured: List<LaneSet>,  // by slot, with a few to spare
+  pub readonly pool_sizes: Pooled = [zeros; seedling_years],
+  pub readonly veteran_plots: List<Lanes>,
+  pub readonly veteran_entries: List<Lanes>,
+  measured: List<LaneSet>,  // by slot
   sums: List<Lanes>,        // by member
 }
 
 pub fn Pools.new(plan: Design) -> Pools {
   Pools {
     field: List.filled(plan.cell_columns.size, zeros),
-    pools: List.filled(plan.cell_columns.size, [zeros; pooled_plots]),
-    own_plots: List.filled(plan.first_pooled, zeros),
-    own_entries: List.filled(plan.members[plan.first_pooled].first_visit, zeros),
-    measured: List.filled(plan.slots.size + pooled_plots, 0),
-    sums: List.filled(plan.member_count(), zeros),
+    pools: List.filled(plan.cell_columns.size, [zeros; seedling_years]),
+    veteran_plots: List.filled(plan.veteran_count(), zeros),
+    veteran_entries: List.filled(plan.visit_levels.size, zeros),
+    measured: List.filled(plan.slot_count(), 0),
+    sums: List.filled(plan.member_of.size, zeros),
   }
 }
 
 pub fn Pools.fill(edit self, plan: Design, measurements: Measurements, group: Size) {
   @add_plots(plan, measurements, group)
-  @count_own(plan)
-  @pool(plan)
+  @count_veterans(plan)
+  @pool_seedlings(plan)
 }
 
 simd fn Pools.add_plots(edit self, plan: Design, measurements: Measurements, group: Size) {
@@ -58,7 +54,7 @@ simd fn Pools.add_plots(edit self, plan: Design, measurements: Measurements, gro
   @sums.fill(zeros)
 
   // Until the pools are filled, the first holds the sum of each block and year.
-  @pools.fill([zeros; pooled_plots])
+  @pools.fill([zeros; seedling_years])
   var origin = zeros, plots = zeros, squares = zeros
   measurements.each_sample(group, (plot, measured, sample) => {
     spot = plan.spots[plot]
@@ -80,6 +76,7 @@ simd fn Pools.add_plots(edit self, plan: Design, measurements: Measurements, gro
   first_sum = plan.first_cells[plan.level_count]
   for year in plan.block_count..plan.level_count {
     for cell in plan.first_cells[year]..plan.first_cells[year + 1] {
+      if plan.cell_columns[cell] >= plan.block_count { break }
       (count, sum) = (copy @field[cell], replace(edit @pools[cell][0], zeros))
       for level in [year, plan.cell_columns[cell]] {
         add_to(edit @field[level], count)
@@ -89,71 +86,90 @@ simd fn Pools.add_plots(edit self, plan: Design, measurements: Measurements, gro
   }
 }
 
-simd fn Pools.count_own(edit self, plan: Design) {
-  @own_entries.fill(zeros)
+simd fn Pools.count_veterans(edit self, plan: Design) {
+  @veteran_entries.fill(zeros)
   var varieties = zeros
-  for member in 0..plan.first_pooled {
-    (first, end) = plan.slots_of(member)
+  for veteran in 0..plan.veteran_count() {
+    (first, end) = plan.slots_of(veteran)
+    measured = @measured[first..end]
     var plots = zeros
     for at, slot in plan.slots[first..end] {
-      weight = weights_of(@measured[first + at])
+      weight = weights_of(measured[at])
       plots = plus(plots, weight)
-      add_to(edit @own_entries[slot.block_visit], weight)
-      add_to(edit @own_entries[slot.year_visit], weight)
+      add_to(edit @veteran_entries[slot.block_visit], weight)
+      add_to(edit @veteran_entries[slot.year_visit], weight)
     }
 
-    @own_plots[member] = plots
-    @own_entries[plan.visits_of(member).1 - 1] = @sums[member]
-    for k in 0..width { varieties[k] += min(plots[k], 1.0) }
+    @veteran_plots[veteran] = plots
+    @veteran_entries[plan.visits_of(veteran).1 - 1] = @sums[veteran]
+    add_to(edit varieties, lanes.at_most_one(plots))
   }
 
   @varieties = varieties
 }
 
-// Works out a pooled member's entries, and returns its number of measured plots.
-pub inline fn Pools.entries_of(
-  self,
-  plan: Design,
-  member: Size,
-  edit entries: [Lanes; max_entries],
-) -> Lanes {
-  (first_slot, end_slot) = plan.slots_of(member)
-  (first, end) = plan.visits_of(member)
-  measured = @measured[first_slot..first_slot + pooled_plots]
-  (a, b, c) = (weights_of(measured[0]), weights_of(measured[1]), weights_of(measured[2]))
-  subsets = [zeros, a, b, plus(a, b), c, plus(a, c), plus(b, c), plus(plus(a, b), c)]
-  for i, plots in plan.visit_plots[first..end - 1] { entries[i] = subsets[plots] }
-  entries[end - first - 1] = @sums[member]
-  subsets[(1 << (end_slot - first_slot)) - 1]
+// A seedling's entries: its plots in each year and in all, and the sum of its measurements.
+pub data Harvests { years: [Lanes; seedling_years], plots: Lanes, sum: Lanes }
+
+pub inline fn Pools.harvests(self, plan: Design, seedling: Size) -> Harvests {
+  first = plan.slots.size + seedling_years * seedling
+  measured = @measured[first..first + seedling_years]
+  years = [weights_of(measured[0]), weights_of(measured[1]), weights_of(measured[2])]
+  Harvests {
+    years,
+    plots: plus(plus(years[0], years[1]), years[2]),
+    sum: @sums[plan.veteran_count() + seedling],
+  }
 }
 
-simd fn Pools.pool(edit self, plan: Design) {
-  var entries = [zeros; max_entries], sizes = [zeros; pooled_plots], pair = 0
-  for member in plan.first_pooled..plan.member_count() {
-    plots = @entries_of(plan, member, edit entries)
-    var belongs = [zeros; pooled_plots]
-    for n in 0..pooled_plots {
+inline fn add_pooled(edit pooled: Pooled, parts: Pooled, factor: Lanes) {
+  for n in 0..seedling_years { pooled[n] = fused(pooled[n], parts[n], factor) }
+}
+
+simd fn Pools.pool_seedlings(edit self, plan: Design) {
+  var sizes = [zeros; seedling_years], squares = [zeros; seedling_years]
+  first_sum = plan.first_cells[plan.level_count]
+  for number, seedling in plan.seedlings {
+    Harvests { years, plots, sum } = @harvests(plan, number)
+    var belongs = [zeros; seedling_years], sums = [zeros; seedling_years]
+    for n in 0..seedling_years {
       for k in 0..width {
         belongs[n][k] = if plots[k] == F64(n + 1) { 1.0 } else { 0.0 }
       }
 
+      sums[n] = times(belongs[n], sum)
       sizes[n] = plus(sizes[n], belongs[n])
+      squares[n] = fused(squares[n], sums[n], sum)
     }
 
-    (first, end) = plan.visits_of(member)
-    for i in 0..end - first {
-      for j, cell in plan.pair_cells[pair..=pair + i] {
-        product = times(entries[i], entries[j])
-        edit pooled = @pools[cell]
-        for n in 0..pooled_plots { pooled[n] = fused(pooled[n], belongs[n], product) }
+    add_pooled(edit @pools[first_sum + seedling.block], sums, plots)
+    for i in 0..seedling_years {
+      if i > 0 and seedling.years[i] == seedling.years[i - 1] { break }
+      add_pooled(edit @pools[seedling.cells[i]], belongs, years[i])
+      add_pooled(edit @pools[first_sum + seedling.years[i]], sums, years[i])
+      for j in 0..i {
+        add_pooled(edit @pools[seedling.year_cells[i + j - 1]], belongs, times(years[i], years[j]))
       }
-
-      pair += i + 1
     }
   }
 
-  @pool_sizes = sizes
-  for size in sizes { @varieties = plus(@varieties, size) }
+  // So far each block and year's cell has a count of plots, from which the diagonal follows too.
+  for year in plan.block_count..plan.level_count {
+    for cell in plan.first_cells[year]..plan.first_cells[year + 1] {
+      block = plan.cell_columns[cell]
+      if block >= plan.block_count { break }
+      for n in 0..seedling_years {
+        count = @pools[cell][n]
+        entry = times(count, [F64(n + 1); width])
+        @pools[cell][n] = entry
+        add_to(edit @pools[year][n], count)
+        add_to(edit @pools[block][n], entry)
+      }
+    }
+  }
+
+  (@pools[plan.level_count], @pool_sizes) = (squares, sizes)
+  for size in sizes { add_to(edit @varieties, size) }
 }
 
 // Returns lanes in which every block and year that was measured can be told apart from the rest,
@@ -169,18 +185,17 @@ pub fn Pools.linked_lanes(self, plan: Design) -> LaneSet {
   loop {
     var has_spread = false, unchecked = 0
     for member, edit own in members {
-      (first, end) = plan.slots_of(member)
-      for at, slot in plan.slots[first..end] {
-        (measured, block, year) = (@measured[first + at], levels[slot.block], levels[slot.year])
-        zero = measured & ((own & (block | year)) | (block & year) | ~seeded)
-        if zero & ~(own & block & year) == 0 { continue }
-        (seeded, own, has_spread) = (seeded | zero, own | zero, true)
-        levels[slot.block] |= zero
-        levels[slot.year] |= zero
-      }
+      plan.each_slot(member, (slot, block, year) => {
+        (in_block, in_year) = (levels[block], levels[year])
+        zero = @measured[slot] & ((own & (in_block | in_year)) | (in_block & in_year) | ~seeded)
+        has_spread |= zero & ~(own & in_block & in_year) != 0
+        (seeded, own) = (seeded | zero, own | zero)
+        levels[block] |= zero
+        levels[year] |= zero
+        unchecked += 1
+      })
 
       // A check variety often links everything by itself.
-      unchecked += end - first
       if unchecked < plan.level_count { continue }
       if levels == present { return u8.max_value() }
       unchecked = 0

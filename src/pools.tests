@@ -1,7 +1,7 @@
 import ./equations { solve_field }
 import ./lanes { has_lane }
 import ./layout { Layout }
-import ./made_up { as_csv, parse, scatter, values_of }
+import ./made_up { as_csv, breed, parse, scatter, values_of }
 import ./tally { Batch }
 import ./trial { Trial }
 
@@ -42,13 +42,17 @@ test "the field and the pools are the sums that they stand for" (
   plots: Plots,
   lane: u8,
 ) {
-  field_book = parse(as_csv(scatter(seed, plots, 12, 9)))
+  field_book = parse(
+    as_csv(
+      if each(true, false) { scatter(seed, plots, 12, 9) } else { breed(seed, 2, 1 + plots / 8, 9) }
+    )
+  )
   (plan, pools) = pools_of(field_book)
   (k, side) = (Int(lane) % width, plan.level_count + 1)
   values = values_of(field_book, k)
-  var field = List.filled(side * side, 0.0), pooled = List.filled(pooled_plots, field)
+  var field = List.filled(side * side, 0.0), pooled = List.filled(seedling_years, field)
   var varieties = 0.0
-  for member in 0..plan.member_count() {
+  for member in 0..plan.member_of.size {
     var entries = List.filled(side, 0.0), count = 0
     for at, plot in field_book.plots {
       if plan.member_of[plot.variety] != member { continue }
@@ -61,11 +65,11 @@ test "the field and the pools are the sums that they stand for" (
     }
 
     if count > 0 { varieties += 1.0 }
-    if member < plan.first_pooled {
+    if member < plan.veteran_count() {
       (first, end) = plan.visits_of(member)
-      expect pools.own_plots[member][k] == F64(count)
+      expect pools.veteran_plots[member][k] == F64(count)
       for visit in first..end {
-        expect pools.own_entries[visit][k].is_near(entries[plan.visit_levels[visit]], 1e-9)
+        expect pools.veteran_entries[visit][k].is_near(entries[plan.visit_levels[visit]], 1e-9)
       }
     } else if count > 0 {
       add_square(edit pooled[count - 1], entries)

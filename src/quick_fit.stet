@@ -8,10 +8,10 @@ import ./analysis { Analysis, field_effects, start, unbounded_ratio, whole }
 import ./design { Design }
 import ./lanes { LaneSet, Lanes, has_lane, lane_set, plus, width, zeros }
 import ./measurements { Measurements }
-import ./pools { Pools, max_entries }
+import ./pools { Pools }
 import ./results { Detail, Estimates, Fit, Merits }
 import ./search { Search, max_ratio }
-import ./solver { Solver }
+import ./solver { Judge, Solver }
 import ./digits
 
 // A search that takes more rounds than this isn't left to the rough doubt. To close in takes a few
@@ -310,46 +310,53 @@ fn QuickFitter.is_near_enough(self, k: Size, each: Trait) -> Bool {
 
 // A ratio that's good enough may still need a nearer inverse, for the sake of one reliability.
 fn QuickFitter.sure_merits(edit self) -> List<Merits> {
-  var (merits, unsure) = @merits()
-  if unsure != 0 {
+  for is_last_try in [false, true] {
+    @set_ratio((_, each) => each.ratio)
+    judge = Judge(@plan, @pools, @solver)
+    unsure = @open_lanes() & ~lane_set(k => judge.error[k] <= max_error)
+    if unsure == 0 or is_last_try {
+      merits = merits_of(judge, @plan.member_of)
+      @give_up(unsure)
+      return merits
+    }
+
     @close_in(unsure)
-    (merits, unsure) = @merits()
-    @give_up(unsure)
+  }
+
+  panic("the last try returns")
+}
+
+simd fn merits_of(judge: Judge, members: [u32]) -> List<Merits> {
+  var merits = List.filled_by(width, _ => Merits.with_room(members.size))
+
+  // Some varieties at a time are turned from a lane for each trait to a list for each.
+  var plots = [[u32(0); run]; width], effects = [[0.0; run]; width], reliabilities = copy effects
+  for some_members in members.chunks(run) {
+    for i in 0..min(some_members.size, run) {
+      verdict = judge.verdict(some_members[i])
+      var counts = [u64(0); width], blank = zeros
+      for k in 0..width {
+        counts[k] = digits.nearest(verdict.plots[k])
+        blank[k] = if verdict.plots[k] > 0.0 { 0.0 } else { F64.nan() }
+      }
+
+      (effect, reliability) = (plus(verdict.merit, blank), plus(verdict.reliability, blank))
+      for k in 0..width {
+        (plots[k][i], effects[k][i], reliabilities[k][i]) =
+          (u32.wrap(counts[k]), effect[k], reliability[k])
+      }
+    }
+
+    count = some_members.size
+    for k, edit own in merits {
+      own.extend(plots[k][..count], effects[k][..count], reliabilities[k][..count])
+    }
   }
 
   merits
 }
 
-// Also returns the lanes in which a reliability may be too far off.
-simd fn QuickFitter.merits(edit self) -> (List<Merits>, LaneSet) {
-  @set_ratio((_, each) => each.ratio)
-  count = @plan.member_count()
-  var merits = List.filled_by(width, _ => Merits.with_room(count)), worst = zeros
-  var scratch = [zeros; max_entries], plots = [[u64(0); width]; width]
-  var effects = [zeros; width], reliabilities = [zeros; width]
-
-  // Eight varieties at a time are turned from a lane for each trait to a list for each.
-  for members in @plan.member_of.chunks(width) {
-    for i, member in members {
-      verdict = @solver.judge(@plan, @pools, member, edit scratch)
-      var blank = zeros
-      for k in 0..width {
-        worst[k] = if verdict.error[k] > worst[k] { verdict.error[k] } else { worst[k] }
-        blank[k] = if verdict.plots[k] > 0.0 { 0.0 } else { F64.nan() }
-        plots[i][k] = digits.nearest(verdict.plots[k])
-      }
-
-      (effects[i], reliabilities[i]) =
-        (plus(verdict.merit, blank), plus(verdict.reliability, blank))
-    }
-
-    for k, edit own in merits {
-      own.extend(members.size, i => (plots[i][k], effects[i][k], reliabilities[i][k]))
-    }
-  }
-
-  (merits, @open_lanes() & ~lane_set(k => worst[k] <= max_error))
-}
+const run = 120
 
 fn QuickFitter.estimates(self, k: Size, each: Trait, take merits: Merits) -> Estimates {
   plots = @pools.field[..@plan.level_count].map(count => count[k])

@@ -45,23 +45,12 @@ pub fn Merits.with_room(varieties: Size) -> Merits {
   merits
 }
 
-// Adds up to eight varieties, whose plots, effect and reliability `variety` gives.
-pub inline fn Merits.extend(edit self, count: Size, variety: fn(Size) -> (u64, F64, F64)) {
-  var plots = [u32(0); 8], effects = [0.0; 8], reliabilities = [0.0; 8]
-  for i in 0..8 {
-    (a, b, c) = variety(i)
-    (plots[i], effects[i], reliabilities[i]) = (u32.wrap(a), b, c)
-  }
+pub fn Merits.extend(edit self, plots: [u32], effects: [F64], reliabilities: [F64]) {
+  require effects.size == plots.size, reliabilities.size == plots.size
 
-  if count == 8 {
-    @plots.extend(plots)
-    @effects.extend(effects)
-    @reliabilities.extend(reliabilities)
-  } else {
-    @plots.extend(plots[..count])
-    @effects.extend(effects[..count])
-    @reliabilities.extend(reliabilities[..count])
-  }
+  @plots.extend(plots)
+  @effects.extend(effects)
+  @reliabilities.extend(reliabilities)
 }
 
 Merits is Equal {

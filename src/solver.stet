@@ -3,12 +3,13 @@
 //
 // A vector has an item for each level, and a last for the measurement. The block and year effects
 // have -1 there. The system times them is then zero at each level, once they're right.
-import ./design { Design, pooled_plots }
+import ./design { Design, seedling_years }
 import ./inverse { Inverse, column_offset, row_offset }
 import ./lanes {
-  LaneSet, Lanes, add_to, choose, fused, lane_set, minus, over, plus, times, width, zeros,
+  LaneSet, Lanes, add_to, at_most_one, choose, fused, lane_set, minus, over, plus, times, width,
+  zeros,
 }
-import ./pools { Pooled, Pools, max_entries }
+import ./pools { Pooled, Pools }
 
 const ones: Lanes = [1.0; width]
 
@@ -36,15 +37,15 @@ pub type Solver {
   // By cell: the field less the pools' shares, and the pools weighted by their luck squared.
   system: List<Lanes>,
   spread: List<Lanes>,
-  own_lucks: List<Lanes>,
-  diagonal: List<Lanes>,  // of the whole system, with the members that aren't pooled
+  veteran_lucks: List<Lanes>,
+  diagonal: List<Lanes>,  // of the whole system, with the veterans
   sketch: Sketch,
   inverse: Inverse,
   inverted_at: Lanes = zeros,
   inverted_sketch: Sketch,
-  // What the inverse says of each cell, and of each member that isn't pooled.
+  // What the inverse says of each cell, and of each veteran.
   cell_doubts: List<Lanes>,
-  own_doubts: List<Lanes>,
+  veteran_doubts: List<Lanes>,
 }
 
 pub fn Solver.new(plan: Design) -> Solver {
@@ -52,13 +53,13 @@ pub fn Solver.new(plan: Design) -> Solver {
     effects: List.filled(plan.level_count + 1, zeros),
     system: List.filled(plan.cell_columns.size, zeros),
     spread: List.filled(plan.cell_columns.size, zeros),
-    own_lucks: List.filled(plan.first_pooled, zeros),
+    veteran_lucks: List.filled(plan.veteran_count(), zeros),
     diagonal: List.filled(plan.level_count + 1, zeros),
     sketch: Sketch { levels: List.filled(plan.level_count, zeros), average: zeros },
     inverted_sketch: Sketch { levels: List.filled(plan.level_count, zeros), average: zeros },
     inverse: Inverse(plan.level_count),
     cell_doubts: List.filled(plan.cell_columns.size, zeros),
-    own_doubts: List.filled(plan.first_pooled, zeros),
+    veteran_doubts: List.filled(plan.veteran_count(), zeros),
   }
 }
 
@@ -74,8 +75,8 @@ pub simd fn Solver.set_ratio(edit self, plan: Design, pools: Pools, ratio: Lanes
 
   // The sums over varieties of plots * luck, and of its square.
   var information = zeros, squares = zeros
-  var shares = [zeros; pooled_plots], weights = [zeros; pooled_plots]
-  for n in 0..pooled_plots {
+  var shares = [zeros; seedling_years], weights = [zeros; seedling_years]
+  for n in 0..seedling_years {
     fraction = luck([F64(n + 1); width], ratio)
     kept = times(fraction, [F64(n + 1); width])
     (shares[n], weights[n]) = (minus(zeros, times(ratio, fraction)), times(fraction, fraction))
@@ -90,14 +91,14 @@ pub simd fn Solver.set_ratio(edit self, plan: Design, pools: Pools, ratio: Lanes
 
   @diagonal.copy_from(@system[..@diagonal.size])
   var spread_diagonal = copy @spread[..@diagonal.size]
-  for member, plots in pools.own_plots {
+  for veteran, plots in pools.veteran_plots {
     fraction = luck(plots, ratio)
     (share, weight) = (minus(zeros, times(ratio, fraction)), times(fraction, fraction))
-    @own_lucks[member] = fraction
+    @veteran_lucks[veteran] = fraction
     information = fused(information, plots, fraction)
     squares = fused(squares, weight, times(plots, plots))
-    (first, end) = plan.visits_of(member)
-    entries = pools.own_entries[first..end - 1]
+    (first, end) = plan.visits_of(veteran)
+    entries = pools.veteran_entries[first..end - 1]
     for i, level in plan.visit_levels[first..end - 1] {
       square = times(entries[i], entries[i])
       @diagonal[level] = fused(@diagonal[level], share, square)
@@ -140,7 +141,7 @@ inline fn reciprocal(pivot: Lanes) -> Lanes {
 
 inline fn weighted(start: Lanes, weights: Pooled, pooled: Pooled) -> Lanes {
   var sum = start
-  for n in 0..pooled_plots { sum = fused(sum, weights[n], pooled[n]) }
+  for n in 0..seedling_years { sum = fused(sum, weights[n], pooled[n]) }
   sum
 }
 
@@ -151,7 +152,7 @@ inline fn dot(a: [Lanes], b: [Lanes]) -> Lanes {
 }
 
 // The sum of each entry times the vector's item at its level.
-inline fn along(entries: [Lanes], levels: [u32], vector: [Lanes]) -> Lanes {
+inline fn along(entries: [Lanes], levels: [u16], vector: [Lanes]) -> Lanes {
   var sum = zeros
   for i, level in levels { sum = fused(sum, entries[i], vector[level]) }
   sum
@@ -175,9 +176,9 @@ simd fn Solver.multiply(self, plan: Design, pools: Pools, vector: [Lanes], edit 
   multiply_cells(plan, @system, vector, edit product)
   if @ratio == zeros { return }
   negated = minus(zeros, @ratio)
-  for member, fraction in @own_lucks {
-    (first, end) = plan.visits_of(member)
-    (levels, entries) = (plan.visit_levels[first..end], pools.own_entries[first..end])
+  for veteran, fraction in @veteran_lucks {
+    (first, end) = plan.visits_of(veteran)
+    (levels, entries) = (plan.visit_levels[first..end], pools.veteran_entries[first..end])
     factor = times(times(negated, fraction), along(entries, levels, vector))
     for i, level in levels { product[level] = fused(product[level], factor, entries[i]) }
   }
@@ -229,20 +230,22 @@ pub simd fn Solver.seen(self, plan: Design, pools: Pools) -> Lanes {
   var product = List.filled(@effects.size, zeros)
   multiply_cells(plan, @spread, @effects, edit product)
   var seen = dot(@effects, product)
-  for member, fraction in @own_lucks {
-    (first, end) = plan.visits_of(member)
-    pull =
-      times(fraction, along(pools.own_entries[first..end], plan.visit_levels[first..end], @effects))
+  for veteran, fraction in @veteran_lucks {
+    (first, end) = plan.visits_of(veteran)
+    pull = times(
+      fraction,
+      along(pools.veteran_entries[first..end], plan.visit_levels[first..end], @effects),
+    )
     seen = fused(seen, pull, pull)
   }
 
   seen
 }
 
-// A member that's in this many levels is handled as a whole vector, and not a cell at a time.
+// A veteran that's in this many levels is handled as a whole vector, and not a cell at a time.
 inline fn is_wide(plan: Design, visits: Size) -> Bool { 3 * visits > plan.level_count }
 
-inline fn spread_out(plan: Design, entries: [Lanes], levels: [u32]) -> List<Lanes> {
+inline fn spread_out(plan: Design, entries: [Lanes], levels: [u16]) -> List<Lanes> {
   var vector = List.filled(plan.level_count, zeros)
   for i, level in levels { vector[level] = entries[i] }
   vector
@@ -279,9 +282,9 @@ simd fn Solver.write_out(edit self, plan: Design, pools: Pools) {
     }
   }
 
-  for member, fraction in @own_lucks {
-    (first, end) = plan.visits_of(member)
-    (levels, entries) = (plan.visit_levels[first..end - 1], pools.own_entries[first..end - 1])
+  for veteran, fraction in @veteran_lucks {
+    (first, end) = plan.visits_of(veteran)
+    (levels, entries) = (plan.visit_levels[first..end - 1], pools.veteran_entries[first..end - 1])
     share = minus(zeros, times(@ratio, fraction))
     if is_wide(plan, levels.size) {
       vector = spread_out(plan, entries, levels)
@@ -311,9 +314,9 @@ simd fn Solver.weigh_doubts(edit self, plan: Design, pools: Pools) -> Lanes {
   }
 
   var total = dot(@cell_doubts, @spread)
-  for member, fraction in @own_lucks {
-    (first, end) = plan.visits_of(member)
-    (levels, entries) = (plan.visit_levels[first..end - 1], pools.own_entries[first..end - 1])
+  for veteran, fraction in @veteran_lucks {
+    (first, end) = plan.visits_of(veteran)
+    (levels, entries) = (plan.visit_levels[first..end - 1], pools.veteran_entries[first..end - 1])
     var doubt = zeros
     if is_wide(plan, levels.size) {
       vector = spread_out(plan, entries, levels)
@@ -333,7 +336,7 @@ simd fn Solver.weigh_doubts(edit self, plan: Design, pools: Pools) -> Lanes {
       }
     }
 
-    @own_doubts[member] = doubt
+    @veteran_doubts[veteran] = doubt
     total = fused(total, times(fraction, fraction), doubt)
   }
 
@@ -353,64 +356,105 @@ pub simd fn Solver.inflation(self, plan: Design) -> Lanes {
   over(dot(@diagonal[..plan.level_count], @cell_doubts), levels)
 }
 
-// `error` is about how far the reliability may be off, because the inverse is from another ratio.
-pub data Verdict { plots: Lanes, merit: Lanes, reliability: Lanes, error: Lanes }
-
-// Compares a member's plots with the field around them. The doubt about that field comes from the
-// latest inverse, and is moved by as much as the sketch has moved since.
-pub inline fn Solver.judge(
-  self,
-  plan: Design,
-  pools: Pools,
-  member: Size,
-  edit scratch: [Lanes; max_entries],
-) -> Verdict {
-  (first, end) = plan.visits_of(member)
-  levels = plan.visit_levels[first..end]
-  if member < plan.first_pooled {
-    return @verdict(
-      pools.own_plots[member],
-      pools.own_entries[first..end],
-      levels,
-      @own_doubts[member],
-    )
-  }
-
-  plots = pools.entries_of(plan, member, edit scratch)
-  var doubt = zeros, pair = Int(plan.members[member].first_pair)
-  for i in 0..levels.size - 1 {
-    doubt = fused(doubt, scratch[i], along(scratch, plan.pair_cells[pair..=pair + i], @cell_doubts))
-    pair += i + 1
-  }
-
-  @verdict(plots, scratch, levels, doubt)
+// What the latest inverse says, moved by as much as the sketch has moved since, from which to judge
+// each member. A reliability may be off by about its `error`, because of that.
+pub type Judge {
+  plan: read Design,
+  pools: read Pools,
+  solver: read Solver,
+  cell_doubts: List<Lanes>,
+  veteran_doubts: List<Lanes>,
+  pub readonly error: Lanes,
 }
 
-inline fn Solver.verdict(
-  self,
-  plots: Lanes,
-  entries: [Lanes],
-  levels: [u32],
-  doubt: Lanes,
-) -> Verdict {
-  var lead = entries[levels.size - 1]
-  var now = times(times(plots, plots), @sketch.average)
-  var then = times(times(plots, plots), @inverted_sketch.average)
-  for i, level in levels[..levels.size - 1] {
-    square = times(entries[i], entries[i])
-    lead = minus(lead, times(entries[i], @effects[level]))
-    now = fused(now, square, @sketch.levels[level])
-    then = fused(then, square, @inverted_sketch.levels[level])
+pub simd fn Judge.new(plan: Design, pools: Pools, solver: Solver) -> Judge {
+  (now, then) = (solver.sketch, solver.inverted_sketch)
+  moves = List.filled_by(plan.level_count, level => minus(now.levels[level], then.levels[level]))
+  average_move = minus(now.average, then.average)
+
+  // The error is in what the sketch leaves out. For a seedling that's much as it is for one plot.
+  var cell_doubts = copy solver.cell_doubts, worst = zeros
+  for year in plan.block_count..plan.level_count {
+    year_rest = minus(minus(cell_doubts[year], then.levels[year]), then.average)
+    for cell in plan.first_cells[year]..plan.first_cells[year + 1] {
+      block = plan.cell_columns[cell]
+      if block >= plan.block_count { break }
+      rest = plus(plus(year_rest, cell_doubts[cell]), minus(cell_doubts[block], then.levels[block]))
+      worst = larger_size(worst, times(rest, at_most_one(pools.field[cell])))
+    }
   }
 
-  fraction = luck(plots, @ratio)
-  (share, unsketched) = (times(@ratio, fraction), minus(doubt, then))
-  var error = times(times(fraction, fraction), times(unsketched, minus(@ratio, @inverted_at)))
-  for k in 0..width { error[k] = error[k].abs() }
+  most_plots = [F64(seedling_years); width]
+  kept = times(most_plots, luck(most_plots, solver.ratio))
+  worst = times(worst, times(kept, kept))
+
+  // A seedling's plots are all in its block, so the move of the average can go there.
+  for level, move in moves { add_to(edit cell_doubts[level], move) }
+  for block in 0..plan.block_count { add_to(edit cell_doubts[block], average_move) }
+
+  var veteran_doubts = copy solver.veteran_doubts
+  for veteran, edit doubt in veteran_doubts {
+    (first, end) = plan.visits_of(veteran)
+    entries = pools.veteran_entries[first..end - 1]
+    all = times(pools.veteran_plots[veteran], pools.veteran_plots[veteran])
+    var sketched = times(all, then.average), move = times(all, average_move)
+    for i, level in plan.visit_levels[first..end - 1] {
+      square = times(entries[i], entries[i])
+      sketched = fused(sketched, square, then.levels[level])
+      move = fused(move, square, moves[level])
+    }
+
+    fraction = solver.veteran_lucks[veteran]
+    worst = larger_size(worst, times(times(fraction, fraction), minus(doubt, sketched)))
+    add_to(edit doubt, move)
+  }
+
+  error = larger_size(zeros, times(worst, minus(solver.ratio, solver.inverted_at)))
+  Judge { plan, pools, solver, cell_doubts, veteran_doubts, error }
+}
+
+inline fn larger_size(size: Lanes, other: Lanes) -> Lanes {
+  var larger = zeros
+  for k in 0..width {
+    larger[k] = if other[k].abs() > size[k] { other[k].abs() } else { size[k] }
+  }
+
+  larger
+}
+
+pub data Verdict { plots: Lanes, merit: Lanes, reliability: Lanes }
+
+// Compares a member's plots with the field around them.
+pub inline fn Judge.verdict(self, member: Size) -> Verdict {
+  (plan, effects) = (@plan, @solver.effects)
+  var plots = zeros, behind = zeros, doubt = zeros
+  if member < plan.veteran_count() {
+    (first, end) = plan.visits_of(member)
+    (plots, doubt) = (@pools.veteran_plots[member], @veteran_doubts[member])
+    behind = along(@pools.veteran_entries[first..end], plan.visit_levels[first..end], effects)
+  } else {
+    number = member - plan.veteran_count()
+    (seedling, harvests) = (plan.seedlings[number], @pools.harvests(plan, number))
+    plots = harvests.plots
+    behind = minus(times(plots, effects[seedling.block]), harvests.sum)
+    doubt = times(times(plots, plots), @cell_doubts[seedling.block])
+    for i in 0..seedling_years {
+      year = seedling.years[i]
+      behind = fused(behind, harvests.years[i], effects[year])
+      var own = fused(@cell_doubts[year], plots, @cell_doubts[seedling.cells[i]])
+      for j in 0..i {
+        own = fused(own, harvests.years[j], @cell_doubts[seedling.year_cells[i + j - 1]])
+      }
+
+      doubt = fused(doubt, harvests.years[i], own)
+    }
+  }
+
+  fraction = luck(plots, @solver.ratio)
+  share = times(@solver.ratio, fraction)
   Verdict {
     plots,
-    merit: times(share, lead),
-    reliability: times(share, minus(plots, times(fraction, plus(unsketched, now)))),
-    error,
+    merit: minus(zeros, times(share, behind)),
+    reliability: times(share, minus(plots, times(fraction, doubt))),
   }
 }

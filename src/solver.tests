@@ -23,6 +23,7 @@ test "a round finds what the equations do when they're inverted in full" {
   doubt = solver.invert(plan, pools)
   expect solver.solve(plan, pools, 255, 1e-22) == 0
 
+  judge = Judge(plan, pools, solver)
   for k in 0..width {
     scale = batch.scale[k]
     predicted = expected.sum(each => each.information[k])
@@ -36,8 +37,7 @@ test "a round finds what the equations do when they're inverted in full" {
 
     expect (solver.rough_doubt[k] / doubt[k]).is_near(1.0, 0.25)
     for variety, member in plan.member_of {
-      var scratch = [zeros; max_entries]
-      found = solver.judge(plan, pools, member, edit scratch)
+      found = judge.verdict(member)
       expect found.plots[k] == counts.varieties[variety][k]
       expect (found.merit[k] / scale).is_near(ratio[k] * expected[variety].pull[k], 1e-8 * ratio[k])
       expect found.reliability[k].is_near(
