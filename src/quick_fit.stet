@@ -22,8 +22,12 @@ pub const min_rounds = 30
 const max_inversions = 5
 const max_closing_rounds = 8
 
-// For `Solver.solve`. This leaves the excess about as good as the rough doubt does.
-const rough_tolerance = 1e-7
+// Tolerances for `Solver.solve`: in a search's first two rounds, which bracket most answers, in its
+// later ones, and in the first round after an inverse. They leave the excess good to about four,
+// five and eight digits.
+const early_tolerance = 1e-7
+const late_tolerance = 1e-9
+const closing_tolerance = 1e-14
 
 // How far the last rounds go: a tolerance for `Solver.solve`, and one for the excess. Merits are
 // printed by the million, so they get more digits than the rule asks for, or many a last digit
@@ -31,7 +35,7 @@ const rough_tolerance = 1e-7
 data Precision { solve: F64, excess: F64 }
 
 table precision_of(detail: Detail) -> Precision {
-  :summary => Precision { solve: 1e-16, excess: 2e-8 }
+  :summary => Precision { solve: 1e-15, excess: 2e-8 }
   :merits  => Precision { solve: 1e-21, excess: 1e-11 }
 }
 
@@ -142,7 +146,7 @@ fn QuickFitter.analyze(edit self) {
   @solver.restart()
   for at, ratio in [0.0, unbounded_ratio] {
     @solver.set_ratio(@plan, @pools, [ratio; width])
-    usable &= ~@solver.solve(@plan, @pools, usable, rough_tolerance)
+    usable &= ~@solver.solve(@plan, @pools, usable, early_tolerance)
     squares[at] = @solver.residual_squares
   }
 
@@ -217,9 +221,10 @@ fn QuickFitter.search(edit self, lanes: LaneSet, doubt: Doubt) {
     each.ratio = each.first_search.ratio
   })
 
-  for _ in 0..max_rough_rounds {
+  for number in 0..max_rough_rounds {
     if open == 0 { return }
     if doubt is :exact { @invert(open) }
+    rough_tolerance = if number < 2 { early_tolerance } else { late_tolerance }
     rounds = @play_round(open, if doubt is :exact { @precision.solve } else { rough_tolerance })
     @each_trait(open, (k, edit each) => {
       round = rounds[k] else panic("an open lane has a round")
@@ -272,19 +277,21 @@ fn QuickFitter.close_in(edit self, lanes: LaneSet) {
 fn QuickFitter.take_secants(edit self, lanes: LaneSet) {
   var open = lanes & @open_lanes(), latest = List<Round?>.filled(width, none)
   tolerance = @precision.excess
-  for _ in 0..max_closing_rounds {
+  for number in 0..max_closing_rounds {
     if open == 0 { return }
-    rounds = @play_round(open, @precision.solve)
+    rounds = @play_round(open, if number == 0 { closing_tolerance } else { @precision.solve })
     var lost: LaneSet = 0
     @each_trait(open, (k, edit each) => {
       round = rounds[k] else panic("an open lane has a round")
       is_at_zero = round.ratio == 0.0 and round.excess > 0.0
       if is_at_zero or round.excess.abs() <= tolerance * (1.0 + round.ratio) {
-        open &= ~(u8(1) << k)
+        // The first round wasn't solved far enough to be the last.
+        if number > 0 { open &= ~(u8(1) << k) }
         return
       }
 
-      if latest[k] is some(before) {
+      // Rounds that are closer together than this say less about the slope than the search did.
+      if latest[k] is some(before) and (round.excess - before.excess).abs() > 1e-6 {
         each.slope = (round.excess - before.excess) / (round.ratio - before.ratio)
       }
 

@@ -125,6 +125,9 @@ pub simd fn Solver.set_ratio(edit self, plan: Design, pools: Pools, ratio: Lanes
     @sketch.average = minus(@sketch.average, reciprocal(total))
   }
 
+  // If no merit is pulled in, the varieties leave no average to find.
+  has_average = lane_set(k => information[k] > pivot_noise * pools.plots[k])
+  @sketch.average = choose(has_average, @sketch.average, zeros)
   @rough_doubt = fused(dot(@sketch.levels, spread_diagonal), @sketch.average, squares)
   (@ratio, @information) = (ratio, information)
 }
@@ -199,7 +202,11 @@ pub simd fn Solver.solve(
   @multiply(plan, pools, @effects, edit missed)
   var squares = dot(@effects, missed), last_gap = ones, open = wanted
   for _ in 0..max_steps {
+    // The sketch stands in for the inverse, and says which way to go.
+    var total = zeros
+    for each in missed[..plan.block_count] { add_to(edit total, each) }
     for level, edit each in step { each = times(missed[level], @sketch.levels[level]) }
+    for edit each in step[..plan.block_count] { each = fused(each, total, @sketch.average) }
     gap = dot(step, missed)
     open &= ~lane_set(k => gap[k].abs() <= tolerance * squares[k])
     if open == 0 { break }
