@@ -2,15 +2,13 @@
 // come out exactly as `tables.render` would write it. That puts every cell of a row in quotes if
 // any starts with a minus, or is a name that a spreadsheet could misread. So each piece of a row is
 // kept in two styles, bare and quoted, which are numbered 0 and 1.
+import arrays
 import parallel
 import ./digits { Pattern, Texts }
 import ./lanes { lane_set, plus, width, zeros }
 import ./results { Estimates, FieldEffect, as_percent }
 import ./tables { Notation, render }
 import ./trial { Trial }
-
-// Text is copied in blocks of this size, and the next piece overwrites whatever was too much.
-const block = 32
 
 // Bytes on their way out. The list is never cleared, and only its first `size` bytes count.
 pub type Page { bytes: List<u8> = [], size: Size = 0 }
@@ -36,24 +34,36 @@ fn Cell.new(name: Str) -> Cell {
   Cell { bare, quoted: render([[name, "-1"]], [], :csv).trim_suffix(",\"-1\"\n") }
 }
 
-// The names of one kind of row. Piece 2 * row + style of `bytes` is a name and what follows it, up
-// to the digits of the next cell.
-type Names { kind: Str, least_styles: List<u8>, bytes: List<u8>, ends: List<Size>, longest: Size }
+const unfit: u8 = 128
+
+// A piece is text that's copied whole, after which the next piece overwrites whatever was too much.
+// Its last byte is its size, or `unfit` if it's too long.
+fn piece<n>(text: Str) -> [u8; n] {
+  var bytes = [unfit; n]
+  if text.size >= n { return bytes }
+  bytes[..text.size].copy_from(text.bytes)
+  bytes[n - 1] = u8(text.size)
+  bytes
+}
+
+// What's inside a cell's quotes, which must also be all of the bare cell.
+fn Cell.inside(self) -> [u8; 32] {
+  inside = @quoted.slice(1, @quoted.size - 1) else panic("it's in quotes")
+  if @bare is some(bare) and bare != inside { [unfit; 32] } else { piece<32>(inside) }
+}
+
+// The names of one kind of row. `cells` has those whose pieces are unfit, by row.
+type Names { kind: Str, pieces: List<[u8; 32]>, least_styles: List<u8>, cells: Map<Size, Cell> }
 
 fn Names.new(kind: Str, names: [Text]) -> Names {
-  cells = parallel.map(names, name => Cell(name))
-  var bytes = List<u8>(), ends: List<Size> = [0], longest = 0
-  for cell in cells {
-    for (name, next) in [(cell.bare else "", ","), (cell.quoted, ",\"")] {
-      bytes.extend(name)
-      bytes.extend(next)
-      ends.push(bytes.size)
-      longest = max(longest, name.size + next.size)
-    }
+  var found = Names { kind, pieces: [], least_styles: [], cells: Map() }
+  for row, cell in take parallel.map(names, name => Cell(name)) {
+    found.pieces.push(cell.inside())
+    found.least_styles.push(u8(cell.bare is none))
+    if found.pieces[row][31] == unfit { found.cells[row] = cell }
   }
 
-  bytes.grow_by(block, 0)
-  Names { kind, least_styles: cells.map(cell => u8(cell.bare is none)), bytes, ends, longest }
+  found
 }
 
 // What's the same for every trait.
@@ -80,7 +90,7 @@ pub fn Sheet.add_trait(self, name: Str, found: Estimates, edit page: Page) {
 
 // One trait's rows of one kind. An effect or a reliability that's NaN is left blank.
 type Rows {
-  starts: [List<u8>; 2],  // the first two cells in each style, with a block to spare
+  starts: [Text; 2],  // in each style, up to the inside of the name
   least_style: u8,
   average: F64,
   notation: Notation,
@@ -96,12 +106,8 @@ fn Rows.new(
   names: Names,
   columns: ([u32], [F64], [F64]),
 ) -> Rows {
-  spare = [u8(0); block]
   Rows {
-    starts: [
-      concat(["{trait_cell.bare else ""},{names.kind},", spare]),
-      concat(["{trait_cell.quoted},\"{names.kind}\",", spare]),
-    ],
+    starts: ["{trait_cell.bare else ""},{names.kind},", "{trait_cell.quoted},\"{names.kind}\",\""],
     least_style: u8(trait_cell.bare is none),
     average: found.average,
     notation: Notation(found.plot_spread),
@@ -114,11 +120,11 @@ fn Rows.new(
 
 fn Rows.add_to(self, edit page: Page) {
   var row = 0
-  if @notation is :places(places) {
-    pattern = Pattern(places)
+  if @notation is :places(places) and @starts[1].size < 64 {
+    (pattern, starts) = (Pattern(places), [piece<64>(@starts[0]), piece<64>(@starts[1])])
     while row + width <= @plots.size {
-      page.bytes.grow_to(page.size + 16 * @room(), 0)
-      (end, size) = @write_eights(row, pattern, edit page.bytes, page.size)
+      page.bytes.grow_to(page.size + 16 * width * row_room, 0)
+      (end, size) = @write_eights(row, starts, pattern, edit page.bytes, page.size)
       page.size = size
       if end == row {
         for at in row..row + width { @add_row(at, edit page) }
@@ -139,44 +145,54 @@ fn Rows.add_row(self, row: Size, edit page: Page) {
   percent = if reliability.is_nan() { "" } else { "{as_percent(reliability)}%" }
   has_minus = difference.starts_with("-") or expected.starts_with("-")
   style = Int(@least_style | @names.least_styles[row] | u8(has_minus))
-  (comma, end) = if style == 0 { (",", "\n") } else { ("\",\"", "\"\n") }
-  page.add(@starts[style][..@starts[style].size - block])
-  page.add(@names.bytes[@names.ends[2 * row + style]..@names.ends[2 * row + style + 1]])
-  page.add("{@plots[row]}{comma}{difference}{comma}{expected}{comma}{percent}{end}")
+  page.add(@starts[style])
+  name = @names.pieces[row]
+  if name[31] != unfit {
+    page.add(name[..name[31]])
+  } else {
+    cell = @names.cells.get(row) else panic("an unfit name has its cell")
+    page.add(
+      if style == 0 {
+        (cell.bare else "").bytes
+      } else {
+        cell.quoted.bytes[1..cell.quoted.size - 1]
+      }
+    )
+  }
+
+  (comma, end) = (commas[style], line_ends[style])
+  page.add("{comma}{@plots[row]}{comma}{difference}{comma}{expected}{comma}{percent}{end}")
 }
 
-// Up to seven bytes, lowest first, with their number in the top byte.
-fn word(text: Str) -> u64 { text.bytes.load_le64_padded() | (u64(text.size) << 56) }
-
 // Each of these is in both styles. The last ending is for a row with no reliability.
-const commas = [word(","), word("\",\"")]
-const plots_words = List.filled_by(10_000, plots => [word("{plots},"), word("{plots}\",\"")])
+const commas: [Text; 2] = [",", "\",\""]
+const line_ends: [Text; 2] = ["\n", "\"\n"]
+const comma_pieces = arrays.map(commas, comma => piece<4>(comma))
+
+const plots_pieces = List.filled_by(1024, plots => {
+  arrays.map(commas, comma => piece<16>("{comma}{plots}{comma}"))
+})
 
 const endings = List.filled_by(102, n => {
   percent = if n <= 100 { "{n}%" } else { "" }
-  [word("{percent}\n"), word("{percent}\"\n")]
+  arrays.map([0, 1], style => piece<16>("{commas[style]}{percent}{line_ends[style]}"))
 })
 
-// The most that's stored after a row's name.
-const numbers_room = 80
-
-// The most that's stored for eight rows.
-fn Rows.room(self) -> Size {
-  width * (@starts[1].size + @names.longest + block + numbers_room)
-}
+// The most that's stored for a row.
+const row_room = 64 + 32 + 16 + 16 + 4 + 16 + 16
 
 // Writes eight rows at a time at `out[size..]`, while there's room for them and they're all usual.
 // Returns the next row, and the new size.
 simd fn Rows.write_eights(
   self,
   first_row: Size,
+  starts: [[u8; 64]; 2],
   pattern: Pattern,
   edit out: [u8],
   size: Size,
 ) -> (Size, Size) {
   var row = first_row, done = size
-  room = @room()
-  while row + width <= @plots.size and done + room <= out.size {
+  while row + width <= @plots.size and done + width * row_room <= out.size {
     (effects, reliabilities) = (@effects[row..row + width], @reliabilities[row..row + width])
     var effect = zeros, hundreds = zeros, percents = [u64(0); width], styles = [u64(0); width]
     for k in 0..width { effect[k] = effects[k] }
@@ -196,41 +212,35 @@ simd fn Rows.write_eights(
       styles[k] = differences.minus[k] | expected.minus[k] | u64(@least_style)
     }
 
-    var at = done
-    (plots, least_styles) = (@plots[row..row + width], @names.least_styles[row..row + width])
-    ends = @names.ends[2 * row..=2 * (row + width)]
+    (plots, names) = (@plots[row..row + width], @names.pieces[row..row + width])
+    least_styles = @names.least_styles[row..row + width]
+    edit eight = out[done..done + width * row_room]
+    var at = 0
     for k in 0..width {
-      if plots[k] >= plots_words.size { return (row, done) }
+      if plots[k] >= plots_pieces.size or names[k][31] == unfit { return (row, done) }
       style = Int((styles[k] | u64(least_styles[k])) & 1)
-      (from, to) = (ends[2 * k + style], ends[2 * k + style + 1])
-      at = put_blocks(edit out, at, @starts[style], @starts[style].size - block)
-      at = put_blocks(edit out, at, @names.bytes[from..], to - from)
-      edit rest = out[at..at + numbers_room]
-      var used = put_word(edit rest, 0, plots_words[plots[k]][style])
-      used = put_text(edit rest, used, differences, k)
-      used = put_word(edit rest, used, commas[style])
-      used = put_text(edit rest, used, expected, k)
-      used = put_word(edit rest, used, commas[style])
-      at += put_word(edit rest, used, endings[percents[k]][style])
+      edit line = eight[at..at + row_room]
+      var used = put(edit line, 0, starts[style])
+      used = put(edit line, used, names[k])
+      used = put(edit line, used, plots_pieces[plots[k]][style])
+      used = put_text(edit line, used, differences, k)
+      used = put(edit line, used, comma_pieces[style])
+      used = put_text(edit line, used, expected, k)
+      at += put(edit line, used, endings[percents[k]][style])
     }
 
-    (row, done) = (row + width, at)
+    (row, done) = (row + width, done + at)
   }
 
   (row, done)
 }
 
-// Each of these stores a piece at `at`, and returns where it ends.
+// Each of these stores a piece at `at`, and returns where it ends. Every size is below its mask,
+// which only shows the compiler that the row has room.
 
-inline fn put_blocks(edit out: [u8], at: Size, text: [u8], size: Size) -> Size {
-  out[at..at + block].copy_from(text[..block])
-  if size > block { out[at..at + size].copy_from(text[..size]) }
-  at + size
-}
-
-inline fn put_word(edit out: [u8], at: Size, bytes: u64) -> Size {
-  out.store_le64(at, bytes)
-  at + Int((bytes >> 56) & 7)
+inline fn put<n>(edit out: [u8], at: Size, text: [u8; n]) -> Size {
+  out[at..at + n].copy_from(text)
+  at + (Int(text[n - 1]) & (n - 1))
 }
 
 inline fn put_text(edit out: [u8], at: Size, texts: Texts, k: Size) -> Size {

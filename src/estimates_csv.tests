@@ -17,7 +17,7 @@ fn expect_plain_rows(name: Str, field_book: Trial, seed: Int, average: F64, spre
   merits = field_book.varieties.map(_ => {
     if rng.chance(0.2) { return none }
     Merit {
-      plots: if rng.chance(0.02) { 10_000 } else { rng.between(1, 120) },
+      plots: if rng.chance(0.02) { 1024 } else { rng.between(1, 120) },
       effect: spread * if rng.chance(0.02) { 0.125 } else { rng.normal() },
       reliability: if rng.chance(0.05) { [-1e-17, 0.625, 1.0][rng.below(3)] } else { rng.float() },
     }
@@ -47,7 +47,7 @@ test "rows are as the CSV writer has them, in units of any size" (
   offset: i8,
 ) {
   spread = 2.0.powi(Int(power) / 2)
-  field_book = trial_of(List.filled_by(150, at => "v{"0".repeat(at % 70)}{at}"))
+  field_book = trial_of(List.filled_by(150, at => "v{"0".repeat(at / 4)}{at}"))
   expect_plain_rows(
     "t".repeat(1 + Int(seed) % 70),
     field_book,
