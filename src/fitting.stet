@@ -12,7 +12,7 @@ import ./trial { Trial }
 const min_quick_levels = 64
 
 // What's the same for every group.
-pub type Job {
+type Job {
   field_book: read Trial,
   max_rounds: Int,
   detail: Detail,
@@ -20,7 +20,7 @@ pub type Job {
   design: Design?,  // if the quick fit is to be tried
 }
 
-pub fn Job.new(field_book: Trial, max_rounds: Int, detail: Detail) -> Job {
+fn Job.new(field_book: Trial, max_rounds: Int, detail: Detail) -> Job {
   layout = Layout(field_book)
   is_quick = layout.level_count >= min_quick_levels and max_rounds >= quick_fit.min_rounds
   design = if is_quick { Design(layout) } else { none }
@@ -28,14 +28,14 @@ pub fn Job.new(field_book: Trial, max_rounds: Int, detail: Detail) -> Job {
 }
 
 // One core's part of a job.
-pub type Worker { job: read Job, quick: QuickFitter? }
+type Worker { job: read Job, quick: QuickFitter? }
 
-pub fn Worker.new(job: Job) -> Worker {
+fn Worker.new(job: Job) -> Worker {
   Worker { job, quick: if job.design is some(plan) { QuickFitter(plan, job.detail) } else { none } }
 }
 
 // Returns a fit for each of the group's traits. Which fit a trait gets depends on that trait alone.
-pub fn Worker.fit(edit self, group: Size) -> List<Fit> {
+fn Worker.fit(edit self, group: Size) -> List<Fit> {
   field_book = @job.field_book
   var found = List<Fit?>()
   if edit @quick is some(quick) { found = quick.fit(field_book.measurements, group) }
@@ -52,82 +52,51 @@ pub fn Worker.fit(edit self, group: Size) -> List<Fit> {
   fits
 }
 
-// Hands out the groups in order, and lets their results take turns in that order.
-type Queue { next: Size = 0, turn: Size = 0 }
+// Hands out the groups in order.
+type Counter { next: Size = 0 }
 
-const turn_moved = tasks.Notify.new()
-
-fn Queue.draw(edit self) -> Size {
+fn Counter.draw(edit self) -> Size {
   @next += 1
   @next - 1
 }
 
-fn Queue.is_turn(self, group: Size) -> Bool { @turn == group }
+locked port Groups = Counter { draw }
 
-fn Queue.end_turn(edit self) {
-  @turn += 1
-  turn_moved.wake_all()
-}
+// Fits the groups on all cores, and passes each one's number and fits to `use` on the same core.
+// Returns what that does, in order.
+pub fn map_groups<R: Copy + Owned, E: Copy>(
+  field_book: Trial,
+  max_rounds: Int,
+  detail: Detail,
+  use: concurrent fn(Size, take List<Fit>) -> R fails E,
+) -> List<R> fails E {
+  job = Job(field_book, max_rounds, detail)
+  group_count = field_book.group_count()
+  shares = with Groups = Counter {} {
+    cores.map(List.filled(min(cores.count(), group_count), 0), _ => {
+      var worker = Worker(job), done = List<(Size, R)>()
+      loop {
+        // A core is only canceled if another has failed.
+        group = Groups.draw()
+        if group >= group_count or tasks.is_canceled() { return done }
+        done.push((group, use(group, worker.fit(group))))
+      }
+    })
+  }
 
-locked port Groups = Queue { draw, is_turn, end_turn }
-
-// Calls `work` for each group, with the worker and the state of the core that drew it. Returns
-// those states.
-inline fn Job.share<S: Copy + Owned, E: Copy>(
-  self,
-  first_state: S,
-  work: concurrent fn(edit Worker, edit S, Size) fails E,
-) -> List<S> fails E {
-  group_count = @field_book.group_count()
-  cores.map(List.filled(min(cores.count(), group_count), 0), _ => {
-    var worker = Worker(self), state = copy first_state
-    while not tasks.is_canceled() {
-      group = Groups.draw()
-      if group >= group_count { break }
-      work(edit worker, edit state, group)
-    }
-
-    state
-  })
+  var all = List<(Size, R)>(), results = List<R>()
+  for share in take shares { all.append(share) }
+  all.sort_by(each => each.0)
+  for (_, result) in take all { results.push(result) }
+  results
 }
 
 // Returns a fit for each trait, in order.
 pub fn fit_traits(field_book: Trial, max_rounds: Int, detail: Detail) -> List<Fit> {
-  job = Job(field_book, max_rounds, detail)
-  shares = with Groups = Queue {} {
-    job.share(
-      List<(Size, List<Fit>)>(),
-      (edit worker, edit done, group) => done.push((group, worker.fit(group))),
-    )
+  var fits = List<Fit>()
+  for more in take map_groups(field_book, max_rounds, detail, (_, take each) => each) {
+    fits.append(more)
   }
 
-  var groups = List.filled(field_book.group_count(), List<Fit>()), fits = List<Fit>()
-  for share in take shares {
-    for (group, some_fits) in take share { groups[group] = some_fits }
-  }
-
-  for some_fits in take groups { fits.append(some_fits) }
   fits
-}
-
-// Fits each group with its merits, and has `prepare` turn it into a core's state. `deliver` then
-// gets that state, for one group at a time and in order, while the other cores go on.
-pub fn stream_groups<S: Copy + Owned, E: Copy>(
-  field_book: Trial,
-  max_rounds: Int,
-  first_state: S,
-  prepare: concurrent fn(edit S, Size, [Fit]),
-  deliver: concurrent fn(S) fails E,
-) fails E {
-  job = Job(field_book, max_rounds, :merits)
-  with Groups = Queue {} {
-    _ = job.share(first_state, (edit worker, edit state, group) => {
-      prepare(edit state, group, worker.fit(group))
-
-      // The wait only ends early if another core has failed.
-      if not turn_moved.wait_until(test: () => Groups.is_turn(group)) { return }
-      deliver(state)
-      Groups.end_turn()
-    })
-  }
 }

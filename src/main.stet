@@ -2,12 +2,13 @@
 import cli
 import io
 import system
-import ./estimates_csv { Page, Sheet }
-import ./fitting { fit_traits, stream_groups }
+import ./estimates_csv { Sheet }
+import ./fitting { fit_traits, map_groups }
 import ./goals { Goal }
+import ./outbox { Outbox, Printout, Tray }
 import ./ranking { FittedGoal }
 import ./report
-import ./results { Percent, PlotCount }
+import ./results { Fit, Percent, PlotCount }
 import ./sheet
 import ./shortlist { Budget }
 import ./source { Source }
@@ -102,48 +103,49 @@ fn print(text: [u8]) {
   }
 }
 
-// What there is to say about one group of traits.
-type Printout { warnings: List<Text> = [], page: Page = Page() }
-
-// Aligned tables have a blank line between them. Each comes with one in front, and the first's is
-// cut.
-type Spacing { has_table: Bool = false }
-
-fn Spacing.cut(edit self) -> Size { Int(not replace(edit @has_table, true)) }
-
-locked port Tables = Spacing { cut }
-
 // The output is far larger than the trial, so each group is printed as soon as its turn comes.
 fn estimates(file: cli.File, selection: Selection, options: Options) {
   field_book = read_trial(file, header => selection.columns(header))
-  csv_sheet = Sheet(field_book)
-  with Tables = Spacing {} {
-    stream_groups(
+  csv_sheet = if options.csv { Sheet(field_book) } else { none }
+  with Outbox = Tray() {
+    _ = map_groups(
       field_book,
       options.rounds,
-      Printout {},
-      (edit printout, group, fits) => {
-        printout.warnings.clear()
-        printout.page.clear()
-        if options.csv and group == 0 { printout.page.add(report.estimates_csv_header()) }
-        for k, name in field_book.traits_in(group) {
-          match fits[k].outcome {
-            :unsettled(obstacle) =>
-              printout.warnings.push(report.left_out(name, obstacle.explanation))
-            :settled(found) if options.csv => csv_sheet.add_trait(name, found, edit printout.page)
-            :settled(found) =>
-              printout.page.add("\n{report.aligned_estimates(field_book, name, found)}")
-          }
-        }
-      },
-      printout => {
-        for warning in printout.warnings { warn(warning) }
-        text = printout.page.text()
-        if not text.is_empty() {
-          print(text[if options.csv { 0 } else { Tables.cut() }..])
-        }
-      },
+      :merits,
+      (group, take fits) => outbox.send(
+        group,
+        (edit printout) => describe(field_book, group, fits, csv_sheet, edit printout),
+        (printout, follows_text) => {
+          for warning in printout.warnings { warn(warning) }
+          text = printout.page.text()
+          if follows_text and not options.csv and not text.is_empty() { print("\n") }
+          print(text)
+        },
+      ),
     )
+  }
+}
+
+// As CSV, the groups' pages join into one table. Aligned tables have a blank line between them.
+fn describe(
+  field_book: Trial,
+  group: Size,
+  fits: [Fit],
+  csv_sheet: Sheet?,
+  edit printout: Printout,
+) {
+  edit page = printout.page
+  if csv_sheet is not none and group == 0 { page.add(report.estimates_csv_header()) }
+  for k, name in field_book.traits_in(group) {
+    match fits[k].outcome {
+      :unsettled(obstacle) => printout.warnings.push(report.left_out(name, obstacle.explanation))
+      :settled(found) => if csv_sheet is some(rows) {
+        rows.add_trait(name, found, edit page)
+      } else {
+        if not page.text().is_empty() { page.add("\n") }
+        page.add(report.aligned_estimates(field_book, name, found))
+      }
+    }
   }
 }
 
