@@ -38,8 +38,18 @@ const shelf_plots = 64
 // One group's part of a shelf: which plots have any measurement, and where their codes start.
 type Strip { plots: u64, start: Size }
 
-// Some consecutive plots. `floats` has a list for each group up to the last that needs one.
-type Shelf { plot_count: Size, strips: List<Strip>, codes: List<Codes>, floats: List<List<F64>> }
+// The low three bytes of some codes, which is all that a number of five digits has.
+type Packed { low: [u16; width], middle: [u8; width] }
+
+// Some consecutive plots. `tops` has the codes' fourth bytes, unless they're all zero. `floats` has
+// a list for each group up to the last that needs one.
+type Shelf {
+  plot_count: Size,
+  strips: List<Strip>,
+  codes: List<Packed>,
+  tops: List<[u8; width]>,
+  floats: List<List<F64>>,
+}
 
 // Takes measurements a plot at a time, and shelves them by group.
 pub type Writer {
@@ -92,21 +102,41 @@ simd fn Writer.shelve(edit self) {
     total += strip.plots.count_ones()
   }
 
-  var codes = List<Codes>()
+  var codes = List<Packed>(), all_bits = [u32(0); width]
   codes.reserve_exact(total)
+  @each_codes(strips, row => {
+    var packed = Packed { low: [0; width], middle: [0; width] }
+    for k in 0..width { packed.low[k] = u16.wrap(row[k]) }
+    for k in 0..width { packed.middle[k] = u8.wrap(row[k] >> 16) }
+    for k in 0..width { all_bits[k] |= row[k] }
+    codes.push(packed)
+  })
+
+  var tops = List<[u8; width]>()
+  if all_bits.any(bits => bits >> 24 != 0) {
+    tops.reserve_exact(total)
+    @each_codes(strips, row => {
+      var top = [u8(0); width]
+      for k in 0..width { top[k] = u8.wrap(row[k] >> 24) }
+      tops.push(top)
+    })
+  }
+
+  @shelves.push(Shelf { plot_count: @row_count, strips, codes, tops, floats: @floats.take() })
+  @row_count = 0
+}
+
+inline fn Writer.each_codes(self, strips: [Strip], visit: fn(Codes)) {
   for group, strip in strips {
     var rest = strip.plots
     while rest != 0 {
       cells = @rows.chunk(masks.first_set_bit(rest) * @group_count + group, width)
       var row = [missing; width]
       for k in 0..width { row[k] = cells[k] }
-      codes.push(row)
+      visit(row)
       rest = masks.clear_first_set_bit(rest)
     }
   }
-
-  @shelves.push(Shelf { plot_count: @row_count, strips, codes, floats: @floats.take() })
-  @row_count = 0
 }
 
 pub fn Writer.finish(take self) -> Measurements {
@@ -132,7 +162,16 @@ pub inline fn Measurements.each_sample(self, group: Size, visit: fn(Size, LaneSe
 
     strip = shelf.strips[group]
     var rest = strip.plots
-    for codes in shelf.codes[strip.start..strip.start + rest.count_ones()] {
+    for i, packed in shelf.codes[strip.start..strip.start + rest.count_ones()] {
+      var codes = [u32(0); width]
+      for k in 0..width {
+        codes[k] = u32(packed.low[k]) | (u32(packed.middle[k]) << 16)
+      }
+
+      if shelf.tops.get(strip.start + i) is some(top) {
+        for k in 0..width { codes[k] |= u32(top[k]) << 24 }
+      }
+
       var sample = decode(codes)
       if group < shelf.floats.size {
         sample.value = with_listed(sample.value, codes, shelf.floats[group])

@@ -24,8 +24,9 @@ test "a code is the very float that its text is" (is_negative: Bool, digits: Dig
 }
 
 test "every measurement comes back on its own plot, across shelves and writers" {
+  step = each(1, 100, 15_000)
   cell = List.filled_by(200 * 11, at => {
-    if at % 7 == 0 or (at / 11 % 3 == 0 and at % 11 > 1) { none } else { F64(at - 1) }
+    if at % 7 == 0 or (at / 11 % 3 == 0 and at % 11 > 1) { none } else { F64((at - 1) * step) }
   })
 
   var all = Measurements.new()
