@@ -1,8 +1,8 @@
 // Where each variety grew, arranged for the quick fit. This is the same for every trait.
 //
 // Levels and visits are as in layout.stet, but one more level, the last, stands for the measurement
-// itself, and each variety's last visit is to that. A variety's entry for a visit is its number of
-// plots there, or for that last visit the sum of its measurements.
+// itself. A variety's entry for a level is its number of plots there, or for that last level the
+// sum of its measurements.
 import arrays
 import ./layout { Layout }
 
@@ -48,10 +48,11 @@ pub inline fn Design.veteran_count(self) -> Size { @veterans.size - 1 }
 
 pub fn Design.slot_count(self) -> Size { @slots.size + seedling_years * @seedlings.size }
 
-// Returns none if the trial is too large for positions of 16 and 32 bits.
+// Returns none if the trial is too large for positions of 16 bits, or for counts in single
+// precision.
 pub fn Design.new(plan: Layout) -> Design? {
   side = plan.level_count + 1
-  if side > u16.max_value() or seedling_years * plan.places.size > u32.max_value() { return none }
+  if side > u16.max_value() or plan.places.size > 1 << 24 { return none }
 
   var plot_counts = List.filled(plan.variety_count, 0)
   for place in plan.places { plot_counts[place.variety] += 1 }
@@ -77,7 +78,6 @@ pub fn Design.new(plan: Layout) -> Design? {
   var visit_levels = List<u16>(), veteran_slots = 0
   for variety in veteran_order {
     for level in plan.levels_of(variety) { visit_levels.push(u16(level)) }
-    visit_levels.push(u16(plan.level_count))
     veteran_slots += plot_counts[variety]
     veterans.push(Veteran { first_slot: u32(veteran_slots), first_visit: u32(visit_levels.size) })
   }

@@ -97,3 +97,18 @@ pub inline fn at_most_one(counts: Lanes) -> Lanes {
 
   ones
 }
+
+// Single precision takes half the room in the cache, and holds a count up to 2^24 exactly.
+pub type Singles = [F32; width]
+
+pub inline fn widen(singles: Singles) -> Lanes {
+  var wide = zeros
+  for k in 0..width { wide[k] = F64(singles[k]) }
+  wide
+}
+
+pub inline fn narrow(wide: Lanes) -> Singles {
+  var singles = [F32(0); width]
+  for k in 0..width { singles[k] = F32(wide[k]) }
+  singles
+}

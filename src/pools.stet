@@ -9,7 +9,8 @@
 // those numbers. A round then only has to visit the pools and the few veterans.
 import ./design { Design, seedling_years }
 import ./lanes {
-  LaneSet, Lanes, add_to, fused, lane_set, minus, plus, times, weights_of, width, zeros,
+  LaneSet, Lanes, Singles, narrow, add_to, fused, lane_set, minus, plus, times, weights_of, width,
+  zeros,
 }
 import ./measurements { Measurements }
 
@@ -26,9 +27,9 @@ pub type Pools {
   pub readonly pools: List<Pooled>,  // by cell
   pub readonly pool_sizes: Pooled = [zeros; seedling_years],
   pub readonly veteran_plots: List<Lanes>,
-  pub readonly veteran_entries: List<Lanes>,
-  measured: List<LaneSet>,  // by slot
-  sums: List<Lanes>,        // by member
+  visit_plots: List<Singles>,
+  measured: List<LaneSet>,         // by slot
+  pub readonly sums: List<Lanes>,  // by member
 }
 
 pub fn Pools.new(plan: Design) -> Pools {
@@ -36,7 +37,7 @@ pub fn Pools.new(plan: Design) -> Pools {
     field: List.filled(plan.cell_columns.size, zeros),
     pools: List.filled(plan.cell_columns.size, [zeros; seedling_years]),
     veteran_plots: List.filled(plan.veteran_count(), zeros),
-    veteran_entries: List.filled(plan.visit_levels.size, zeros),
+    visit_plots: List.filled(plan.visit_levels.size, narrow(zeros)),
     measured: List.filled(plan.slot_count(), 0),
     sums: List.filled(plan.member_of.size, zeros),
   }
@@ -87,7 +88,7 @@ simd fn Pools.add_plots(edit self, plan: Design, measurements: Measurements, gro
 }
 
 simd fn Pools.count_veterans(edit self, plan: Design) {
-  @veteran_entries.fill(zeros)
+  @visit_plots.fill(narrow(zeros))
   var varieties = zeros
   for veteran in 0..plan.veteran_count() {
     (first, end) = plan.slots_of(veteran)
@@ -96,16 +97,22 @@ simd fn Pools.count_veterans(edit self, plan: Design) {
     for at, slot in plan.slots[first..end] {
       weight = weights_of(measured[at])
       plots = plus(plots, weight)
-      add_to(edit @veteran_entries[slot.block_visit], weight)
-      add_to(edit @veteran_entries[slot.year_visit], weight)
+      single = narrow(weight)
+      for k in 0..width { @visit_plots[slot.block_visit][k] += single[k] }
+      for k in 0..width { @visit_plots[slot.year_visit][k] += single[k] }
     }
 
     @veteran_plots[veteran] = plots
-    @veteran_entries[plan.visits_of(veteran).1 - 1] = @sums[veteran]
     add_to(edit varieties, lanes.at_most_one(plots))
   }
 
   @varieties = varieties
+}
+
+// A veteran's levels, and its plots in each.
+pub inline fn Pools.visits(self, plan: Design, veteran: Size) -> ([u16], [Singles]) {
+  (first, end) = plan.visits_of(veteran)
+  (plan.visit_levels[first..end], @visit_plots[first..end])
 }
 
 // A seedling's entries: its plots in each year and in all, and the sum of its measurements.

@@ -66,11 +66,10 @@ test "the field and the pools are the sums that they stand for" (
 
     if count > 0 { varieties += 1.0 }
     if member < plan.veteran_count() {
-      (first, end) = plan.visits_of(member)
+      (levels, plots_at) = pools.visits(plan, member)
       expect pools.veteran_plots[member][k] == F64(count)
-      for visit in first..end {
-        expect pools.veteran_entries[visit][k].is_near(entries[plan.visit_levels[visit]], 1e-9)
-      }
+      expect pools.sums[member][k].is_near(entries[side - 1], 1e-9)
+      for i, level in levels { expect F64(plots_at[i][k]) == entries[level] }
     } else if count > 0 {
       add_square(edit pooled[count - 1], entries)
     }

@@ -6,8 +6,8 @@
 import ./design { Design, seedling_years }
 import ./inverse { Inverse, column_offset, row_offset }
 import ./lanes {
-  LaneSet, Lanes, add_to, at_most_one, choose, fused, lane_set, minus, over, plus, times, width,
-  zeros,
+  LaneSet, Lanes, Singles, add_to, at_most_one, choose, fused, lane_set, minus, over, plus, times,
+  widen, width, zeros,
 }
 import ./pools { Pooled, Pools }
 
@@ -97,10 +97,9 @@ pub simd fn Solver.set_ratio(edit self, plan: Design, pools: Pools, ratio: Lanes
     @veteran_lucks[veteran] = fraction
     information = fused(information, plots, fraction)
     squares = fused(squares, weight, times(plots, plots))
-    (first, end) = plan.visits_of(veteran)
-    entries = pools.veteran_entries[first..end - 1]
-    for i, level in plan.visit_levels[first..end - 1] {
-      square = times(entries[i], entries[i])
+    (levels, plots_at) = pools.visits(plan, veteran)
+    for i, level in levels {
+      square = times(widen(plots_at[i]), widen(plots_at[i]))
       @diagonal[level] = fused(@diagonal[level], share, square)
       spread_diagonal[level] = fused(spread_diagonal[level], weight, square)
     }
@@ -154,10 +153,11 @@ inline fn dot(a: [Lanes], b: [Lanes]) -> Lanes {
   sum
 }
 
-// The sum of each entry times the vector's item at its level.
-inline fn along(entries: [Lanes], levels: [u16], vector: [Lanes]) -> Lanes {
-  var sum = zeros
-  for i, level in levels { sum = fused(sum, entries[i], vector[level]) }
+// The sum of each of a veteran's entries times the vector's item at that level.
+inline fn along(plan: Design, pools: Pools, veteran: Size, vector: [Lanes]) -> Lanes {
+  (levels, plots_at) = pools.visits(plan, veteran)
+  var sum = times(pools.sums[veteran], vector[plan.level_count])
+  for i, level in levels { sum = fused(sum, widen(plots_at[i]), vector[level]) }
   sum
 }
 
@@ -179,12 +179,18 @@ simd fn Solver.multiply(self, plan: Design, pools: Pools, vector: [Lanes], edit 
   multiply_cells(plan, @system, vector, edit product)
   if @ratio == zeros { return }
   negated = minus(zeros, @ratio)
+  var last = product[plan.level_count]
   for veteran, fraction in @veteran_lucks {
-    (first, end) = plan.visits_of(veteran)
-    (levels, entries) = (plan.visit_levels[first..end], pools.veteran_entries[first..end])
-    factor = times(times(negated, fraction), along(entries, levels, vector))
-    for i, level in levels { product[level] = fused(product[level], factor, entries[i]) }
+    (levels, plots_at) = pools.visits(plan, veteran)
+    factor = times(times(negated, fraction), along(plan, pools, veteran, vector))
+    for i, level in levels {
+      product[level] = fused(product[level], factor, widen(plots_at[i]))
+    }
+
+    last = fused(last, factor, pools.sums[veteran])
   }
+
+  product[plan.level_count] = last
 }
 
 // Improves the effects of the `wanted` lanes, until doing more would take less than `tolerance` of
@@ -238,11 +244,7 @@ pub simd fn Solver.seen(self, plan: Design, pools: Pools) -> Lanes {
   multiply_cells(plan, @spread, @effects, edit product)
   var seen = dot(@effects, product)
   for veteran, fraction in @veteran_lucks {
-    (first, end) = plan.visits_of(veteran)
-    pull = times(
-      fraction,
-      along(pools.veteran_entries[first..end], plan.visit_levels[first..end], @effects),
-    )
+    pull = times(fraction, along(plan, pools, veteran, @effects))
     seen = fused(seen, pull, pull)
   }
 
@@ -252,9 +254,9 @@ pub simd fn Solver.seen(self, plan: Design, pools: Pools) -> Lanes {
 // A veteran that's in this many levels is handled as a whole vector, and not a cell at a time.
 inline fn is_wide(plan: Design, visits: Size) -> Bool { 3 * visits > plan.level_count }
 
-inline fn spread_out(plan: Design, entries: [Lanes], levels: [u16]) -> List<Lanes> {
+inline fn spread_out(plan: Design, plots_at: [Singles], levels: [u16]) -> List<Lanes> {
   var vector = List.filled(plan.level_count, zeros)
-  for i, level in levels { vector[level] = entries[i] }
+  for i, level in levels { vector[level] = widen(plots_at[i]) }
   vector
 }
 
@@ -290,19 +292,18 @@ simd fn Solver.write_out(edit self, plan: Design, pools: Pools) {
   }
 
   for veteran, fraction in @veteran_lucks {
-    (first, end) = plan.visits_of(veteran)
-    (levels, entries) = (plan.visit_levels[first..end - 1], pools.veteran_entries[first..end - 1])
+    (levels, plots_at) = pools.visits(plan, veteran)
     share = minus(zeros, times(@ratio, fraction))
     if is_wide(plan, levels.size) {
-      vector = spread_out(plan, entries, levels)
+      vector = spread_out(plan, plots_at, levels)
       @inverse.add_product(vector.map(each => times(share, each)), vector)
       continue
     }
 
     for i, row in levels {
-      (start, factor) = (row_offset(row), times(share, entries[i]))
+      (start, factor) = (row_offset(row), times(share, widen(plots_at[i])))
       for j in 0..i {
-        @inverse.add(start + column_offset(levels[j]), times(factor, entries[j]))
+        @inverse.add(start + column_offset(levels[j]), times(factor, widen(plots_at[j])))
       }
     }
   }
@@ -322,11 +323,10 @@ simd fn Solver.weigh_doubts(edit self, plan: Design, pools: Pools) -> Lanes {
 
   var total = dot(@cell_doubts, @spread)
   for veteran, fraction in @veteran_lucks {
-    (first, end) = plan.visits_of(veteran)
-    (levels, entries) = (plan.visit_levels[first..end - 1], pools.veteran_entries[first..end - 1])
+    (levels, plots_at) = pools.visits(plan, veteran)
     var doubt = zeros
     if is_wide(plan, levels.size) {
-      vector = spread_out(plan, entries, levels)
+      vector = spread_out(plan, plots_at, levels)
       var product = List.filled(vector.size, zeros)
       @inverse.times(vector, edit product)
       doubt = dot(vector, product)
@@ -335,11 +335,12 @@ simd fn Solver.weigh_doubts(edit self, plan: Design, pools: Pools) -> Lanes {
         start = row_offset(row)
         var earlier = zeros
         for j in 0..i {
-          earlier = fused(earlier, @inverse.get(start + column_offset(levels[j])), entries[j])
+          earlier =
+            fused(earlier, @inverse.get(start + column_offset(levels[j])), widen(plots_at[j]))
         }
 
-        own = fused(plus(earlier, earlier), @inverse.on_diagonal(row), entries[i])
-        doubt = fused(doubt, entries[i], own)
+        own = fused(plus(earlier, earlier), @inverse.on_diagonal(row), widen(plots_at[i]))
+        doubt = fused(doubt, widen(plots_at[i]), own)
       }
     }
 
@@ -401,12 +402,11 @@ pub simd fn Judge.new(plan: Design, pools: Pools, solver: Solver) -> Judge {
 
   var veteran_doubts = copy solver.veteran_doubts
   for veteran, edit doubt in veteran_doubts {
-    (first, end) = plan.visits_of(veteran)
-    entries = pools.veteran_entries[first..end - 1]
+    (levels, plots_at) = pools.visits(plan, veteran)
     all = times(pools.veteran_plots[veteran], pools.veteran_plots[veteran])
     var sketched = times(all, then.average), move = times(all, average_move)
-    for i, level in plan.visit_levels[first..end - 1] {
-      square = times(entries[i], entries[i])
+    for i, level in levels {
+      square = times(widen(plots_at[i]), widen(plots_at[i]))
       sketched = fused(sketched, square, then.levels[level])
       move = fused(move, square, moves[level])
     }
@@ -436,9 +436,8 @@ pub inline fn Judge.verdict(self, member: Size) -> Verdict {
   (plan, effects) = (@plan, @solver.effects)
   var plots = zeros, behind = zeros, doubt = zeros
   if member < plan.veteran_count() {
-    (first, end) = plan.visits_of(member)
     (plots, doubt) = (@pools.veteran_plots[member], @veteran_doubts[member])
-    behind = along(@pools.veteran_entries[first..end], plan.visit_levels[first..end], effects)
+    behind = along(plan, @pools, member, effects)
   } else {
     number = member - plan.veteran_count()
     (seedling, harvests) = (plan.seedlings[number], @pools.harvests(plan, number))
