@@ -2,6 +2,7 @@
 //
 // A level is a block or a year, numbered with the blocks first. A visit is a variety and a level in
 // which it has at least one plot. Rounds of the fit loop over visits, and never over plots.
+import parallel
 import ./trial { Trial }
 
 // A plot's variety, its two levels and its two visits.
@@ -18,24 +19,35 @@ pub type Layout {
 }
 
 pub fn Layout.new(field_book: Trial) -> Layout {
-  block_count = field_book.blocks.size
-  var visited = List.filled(field_book.varieties.size, List<Size>())
+  (block_count, variety_count) = (field_book.blocks.size, field_book.varieties.size)
+
+  // Each variety's levels, with repeats, are gathered in one list. Its part ends at ends[variety].
+  var ends = List.filled(variety_count, 0), total = 0
+  for plot in field_book.plots { ends[plot.variety] += 2 }
+  for edit end in ends { (end, total) = (total, total + end) }
+  var visited = List<Size>.filled(total, 0)
   for plot in field_book.plots {
-    visited[plot.variety].extend([plot.block, block_count + plot.year])
+    edit end = ends[plot.variety]
+    (visited[end], visited[end + 1]) = (plot.block, block_count + plot.year)
+    end += 2
   }
 
-  var first_visits: List<Size> = [0], visit_levels = List<Size>()
-  for edit levels in visited {
+  var first_visits: List<Size> = [0], visit_levels = List<Size>(), start = 0
+  for end in ends {
+    edit levels = visited[start..end]
     levels.sort()
-    levels.dedup()
-    visit_levels.extend(levels)
+    for at, level in levels {
+      if at == 0 or level != levels[at - 1] { visit_levels.push(level) }
+    }
+
     first_visits.push(visit_levels.size)
+    start = end
   }
 
-  places = field_book.plots.map(plot => {
+  places = parallel.map(field_book.plots, plot => {
     year = block_count + plot.year
     first = first_visits[plot.variety]
-    levels = visited[plot.variety]
+    levels = visit_levels[first..first_visits[plot.variety + 1]]
     Place {
       variety: plot.variety,
       block: plot.block,
@@ -46,7 +58,7 @@ pub fn Layout.new(field_book: Trial) -> Layout {
   })
 
   Layout {
-    variety_count: visited.size,
+    variety_count,
     block_count,
     level_count: block_count + field_book.years.size,
     places,
