@@ -3,7 +3,6 @@
 // Levels and visits are as in layout.stet, but one more level, the last, stands for the measurement
 // itself. A variety's entry for a level is its number of plots there, or for that last level the
 // sum of its measurements.
-import arrays
 import ./layout { Layout }
 
 // A seedling grew in one block, with one plot in each of this many years or fewer.
@@ -94,9 +93,9 @@ pub fn Design.new(plan: Layout) -> Design? {
     (block, years) = (plan.levels_of(variety)[0], years_of(plan, variety))
     Seedling {
       block: u16(block),
-      years: arrays.map(years, year => u16(year)),
-      cells: arrays.map(years, year => cells.at(year, block)),
-      year_cells: arrays.map(year_pairs(years), ((later, earlier)) => cells.at(later, earlier)),
+      years: each_of(years, year => u16(year)),
+      cells: each_of(years, year => cells.at(year, block)),
+      year_cells: each_of(year_pairs(years), ((later, earlier)) => cells.at(later, earlier)),
     }
   })
 
@@ -142,7 +141,11 @@ fn years_of(plan: Layout, seedling: Size) -> [Size; seedling_years] {
   [levels[1], levels[min(2, levels.size - 1)], levels[levels.size - 1]]
 }
 
-pub inline fn year_pairs<T: Plain>(years: [T; seedling_years]) -> [(T, T); 3] {
+inline fn each_of<T, U>(three: [T; 3], f: fn(T) -> U) -> [U; 3] {
+  [f(three[0]), f(three[1]), f(three[2])]
+}
+
+fn year_pairs(years: [Size; seedling_years]) -> [(Size, Size); 3] {
   [(years[1], years[0]), (years[2], years[0]), (years[2], years[1])]
 }
 

@@ -2,7 +2,6 @@
 // come out exactly as `tables.render` would write it. That puts every cell of a row in quotes if
 // any starts with a minus, or is a name that a spreadsheet could misread. So each piece of a row is
 // kept in two styles, bare and quoted, which are numbered 0 and 1.
-import arrays
 import parallel
 import ./digits { Pattern, Texts }
 import ./lanes { lane_set, plus, width, zeros }
@@ -164,18 +163,22 @@ fn Rows.add_row(self, row: Size, edit page: Page) {
   page.add("{comma}{@plots[row]}{comma}{difference}{comma}{expected}{comma}{percent}{end}")
 }
 
+fn in_both_styles(text: fn(Size) -> Text) -> [[u8; 16]; 2] {
+  [piece<16>(text(0)), piece<16>(text(1))]
+}
+
 // Each of these is in both styles. The last ending is for a row with no reliability.
 const commas: [Text; 2] = [",", "\",\""]
 const line_ends: [Text; 2] = ["\n", "\"\n"]
-const comma_pieces = arrays.map(commas, comma => piece<4>(comma))
+const comma_pieces = [piece<4>(commas[0]), piece<4>(commas[1])]
 
 const plots_pieces = List.filled_by(1024, plots => {
-  arrays.map(commas, comma => piece<16>("{comma}{plots}{comma}"))
+  in_both_styles(style => "{commas[style]}{plots}{commas[style]}")
 })
 
 const endings = List.filled_by(102, n => {
   percent = if n <= 100 { "{n}%" } else { "" }
-  arrays.map([0, 1], style => piece<16>("{commas[style]}{percent}{line_ends[style]}"))
+  in_both_styles(style => "{commas[style]}{percent}{line_ends[style]}")
 })
 
 // The most that's stored for a row.

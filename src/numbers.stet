@@ -1,6 +1,5 @@
 // Checks and converts runs of cells that are written in the usual way, many at a time. A usual cell
 // is empty, NA, or a number such as -12.5 or 1.25e-05, with no spaces or quotes.
-import hint
 import masks { bitmask_x64 }
 import ./lanes { width }
 import ./measurements { Code, decimal, max_digits, max_power, missing }
@@ -30,10 +29,7 @@ pub simd fn find_cells(
     note_positions(commas, u32.wrap(at), edit ends[found + 1..found + 1 + window])
     found += commas.count_ones()
     var size = window - commas.leading_zeros()
-    if found >= first + count {
-      hint.cold_path()
-      size = Int(ends[first + count]) + 1 - at
-    }
+    if found >= first + count { size = Int(ends[first + count]) + 1 - at }
 
     if flaws(bytes, commas).trailing_zeros() < size { return false }
     at += size

@@ -6,13 +6,13 @@
 // can't be sure of, and leaves that to fit.stet.
 import ./analysis { Analysis, field_effects, start, unbounded_ratio, whole }
 import ./design { Design }
+import ./digits
 import ./lanes { LaneSet, Lanes, has_lane, lane_set, plus, width, zeros }
 import ./measurements { Measurements }
 import ./pools { Pools }
 import ./results { Detail, Estimates, Fit, Merits }
 import ./search { Search, max_ratio }
 import ./solver { Judge, Solver }
-import ./digits
 
 // A search that takes more rounds than this isn't left to the rough doubt. To close in takes a few
 // more, so callers that allow fewer than `min_rounds` in all need fit.stet's own count.
@@ -176,8 +176,7 @@ fn QuickFitter.new_trait(self, k: Size, field_squares: F64, full_squares: F64) -
   Trait { analysis, first_search }
 }
 
-// Inverts at each trait's `inverted_at`. One whose ratio is final gets the very inverse that it
-// had.
+// Inverts the `lanes` at their ratios. Every other lane gets the very inverse that it had.
 fn QuickFitter.invert(edit self, lanes: LaneSet) {
   @each_trait(lanes, (_, edit each) => { each.inverted_at = each.ratio })
   @set_ratio((_, each) => each.inverted_at)
@@ -212,8 +211,8 @@ fn QuickFitter.noise_variance(self, k: Size, each: Trait) -> F64 {
   @solver.residual_squares[k] / F64(each.analysis.plots - each.analysis.field_rank)
 }
 
-// Takes fit.stet's steps until the ratio is near. For the exact doubt it inverts in
-// every round, and so is as sure of each step as fit.stet is.
+// Takes fit.stet's steps until the ratio is near. For the exact doubt it inverts in every round,
+// and so is as sure of each step as fit.stet is.
 fn QuickFitter.search(edit self, lanes: LaneSet, doubt: Doubt) {
   var open = lanes, searches = @traits.map(each => each?.first_search)
   @each_trait(lanes, (_, edit each) => {
@@ -316,27 +315,25 @@ fn QuickFitter.is_near_enough(self, k: Size, each: Trait) -> Bool {
 }
 
 // A ratio that's good enough may still need a nearer inverse, for the sake of one reliability.
-fn QuickFitter.sure_merits(edit self) -> List<Merits> {
-  for is_last_try in [false, true] {
-    @set_ratio((_, each) => each.ratio)
-    judge = Judge(@plan, @pools, @solver)
-    unsure = @open_lanes() & ~lane_set(k => judge.error[k] <= max_error)
-    if unsure == 0 or is_last_try {
-      merits = merits_of(judge, @plan.member_of)
-      @give_up(unsure)
-      return merits
-    }
-
+fn QuickFitter.sure_merits(edit self, may_invert: Bool = true) -> List<Merits> {
+  @set_ratio((_, each) => each.ratio)
+  judge = Judge(@plan, @pools, @solver)
+  unsure = @open_lanes() & ~lane_set(k => judge.error[k] <= max_error)
+  if unsure != 0 and may_invert {
     @close_in(unsure)
+    return @sure_merits(may_invert: false)
   }
 
-  panic("the last try returns")
+  merits = merits_of(judge, @plan.member_of)
+  @give_up(unsure)
+  merits
 }
+
+// How many varieties at a time are turned from a lane for each trait into a list for each.
+const run = 120
 
 simd fn merits_of(judge: Judge, members: [u32]) -> List<Merits> {
   var merits = List.filled_by(width, _ => Merits.with_room(members.size))
-
-  // Some varieties at a time are turned from a lane for each trait to a list for each.
   var plots = [[u32(0); run]; width], effects = [[0.0; run]; width], reliabilities = copy effects
   for some_members in members.chunks(run) {
     for i in 0..min(some_members.size, run) {
@@ -362,8 +359,6 @@ simd fn merits_of(judge: Judge, members: [u32]) -> List<Merits> {
 
   merits
 }
-
-const run = 120
 
 fn QuickFitter.estimates(self, k: Size, each: Trait, take merits: Merits) -> Estimates {
   plots = @pools.field[..@plan.level_count].map(count => count[k])
