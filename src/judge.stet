@@ -2,7 +2,7 @@
 part of solver
 
 // What the latest inverse says, moved by as much as the sketch has moved since, from which to judge
-// each member. A reliability may be off by about its `error`, because of that.
+// each member. A reliability may be off by about its `error`, because of that and of rounding.
 pub type Judge {
   plan: read Design,
   pools: read Pools,
@@ -33,6 +33,9 @@ pub simd fn Judge.new(plan: Design, pools: Pools, solver: Solver) -> Judge {
   kept = times(most_plots, luck(most_plots, solver.ratio))
   worst = times(worst, times(kept, kept))
 
+  // The most that a reliability has of the doubt about the average.
+  var most_kept = times(solver.ratio, times(kept, kept))
+
   // A seedling's plots are all in its block, so the move of the average can go there.
   for level, move in moves { add_to(edit cell_doubts[level], move) }
   for block in 0..plan.block_count { add_to(edit cell_doubts[block], average_move) }
@@ -50,10 +53,13 @@ pub simd fn Judge.new(plan: Design, pools: Pools, solver: Solver) -> Judge {
 
     fraction = solver.veteran_lucks[veteran]
     worst = larger_size(worst, times(times(fraction, fraction), minus(doubt, sketched)))
+    most_kept = larger_size(most_kept, times(times(solver.ratio, all), times(fraction, fraction)))
     add_to(edit doubt, move)
   }
 
-  error = larger_size(zeros, times(worst, minus(solver.ratio, solver.inverted_at)))
+  drift = larger_size(zeros, minus(solver.ratio, solver.inverted_at))
+  rounded = fused(times(worst, solver.ratio), most_kept, larger_size(zeros, then.average))
+  error = fused(times(worst, drift), rounded, solver.weakness(plan, pools).rounding)
   Judge { plan, pools, solver, cell_doubts, veteran_doubts, error }
 }
 

@@ -9,8 +9,8 @@
 // those numbers. A round then only has to visit the pools and the few veterans.
 import ./design { Design, seedling_years }
 import ./lanes {
-  LaneSet, Lanes, Singles, narrow, add_to, fused, lane_set, minus, plus, times, weights_of, width,
-  zeros,
+  LaneSet, Lanes, Singles, narrow, add_to, fused, lane_set, minus, plus, times, weights_of, widen,
+  width, zeros,
 }
 import ./measurements { Measurements }
 
@@ -214,4 +214,19 @@ pub fn Pools.linked_lanes(self, plan: Design) -> LaneSet {
       return linked
     }
   }
+}
+
+// Returns the lanes in which checks, which grow everywhere, have a twentieth or more of the
+// plots of each block and year. No part of such a trial is only weakly linked to the rest.
+pub fn Pools.tied_lanes(self, plan: Design) -> LaneSet {
+  var checked = List.filled(plan.level_count, zeros)
+  for veteran in 0..plan.veteran_count() {
+    (levels, plots_at) = @visits(plan, veteran)
+    if levels.size < plan.level_count { continue }
+    for i, level in levels { add_to(edit checked[level], widen(plots_at[i])) }
+  }
+
+  var tied = u8.max_value()
+  for level, plots in checked { tied &= lane_set(k => 20.0 * plots[k] >= @field[level][k]) }
+  tied
 }

@@ -5,9 +5,9 @@
 // ratio. If that moves it far enough to matter, it inverts again. It gives up on any trait that it
 // can't be sure of, and leaves that to fit.stet.
 import ./analysis { Analysis, field_effects, start, unbounded_ratio, whole }
-import ./design { Design }
+import ./design { Design, seedling_years }
 import ./digits
-import ./lanes { LaneSet, Lanes, has_lane, lane_set, plus, width, zeros }
+import ./lanes { LaneSet, Lanes, has_lane, lane_set, over, plus, width, zeros }
 import ./measurements { Measurements }
 import ./pools { Pools }
 import ./results { Detail, Estimates, Fit, Merits }
@@ -29,25 +29,25 @@ const early_tolerance = 1e-7
 const late_tolerance = 1e-9
 const closing_tolerance = 1e-14
 
-// How far the last rounds go: a tolerance for `Solver.solve`, and one for the excess. Merits are
-// printed by the million, so they get more digits than the rule asks for, or many a last digit
-// would be rounded the other way.
-data Precision { solve: F64, excess: F64 }
+// How far the last rounds go: a tolerance for `Solver.solve`, and the effect of the step that isn't
+// taken. Merits are printed by the million, so they get more digits than the rule asks for, or many
+// a last digit would be rounded the other way.
+data Precision { solve: F64, step: F64 }
 
 table precision_of(detail: Detail) -> Precision {
-  :summary => Precision { solve: 1e-15, excess: 2e-8 }
-  :merits  => Precision { solve: 1e-21, excess: 1e-11 }
+  :summary => Precision { solve: 1e-17, step: 1e-7 }
+  :merits  => Precision { solve: 1e-21, step: 1e-10 }
 }
 
-// The most that a repeatability or a reliability may be off because the inverse is from another
-// ratio, going by estimates that are usually ten times too high. The rule allows a millionth.
-const max_error = 1e-7
+// The most that a reliability may be off, or an effect as a share of the spread between plots. The
+// rule allows a millionth, and the estimates that are held to this are usually far too high.
+const max_error = 2e-7
+
+// An inverse that has lost more than this is no use at all.
+const max_rounding = 1e-3
 
 // Once the answer is bracketed, a secant from an excess this small is as good as the rough doubt.
 const rough_excess = 2e-3
-
-// Beyond this, the inverse may not be good to a millionth.
-const max_inflation = 4.0
 
 // Sums of squares lose a digit for each factor of ten that they exceed the noise by.
 const min_noise_share = 1e-5
@@ -55,20 +55,31 @@ const min_noise_share = 1e-5
 // What a search goes by.
 type Doubt = rough | exact
 
-// A round of a search. `doubt_share` is how much the excess would change if the doubt were doubled.
-type Round { ratio: F64, excess: F64, doubt_share: F64 }
+// A round of a search. The shares are how much the excess would change if the doubt were doubled,
+// and if the rough doubt had missed one weak direction.
+type Round {
+  ratio: F64,
+  excess: F64,
+  doubt_share: F64,
+  weak_share: F64,
+  is_bracketed: Bool = false,
+}
 
 // One lane's trait.
 type Trait {
   analysis: Analysis,
+  most_plots: F64,  // of any variety
+  is_tied: Bool,    // as in `Pools.tied_lanes`
   first_search: Search,
   rounds: List<Round> = [],  // of the search
   ratio: F64 = 0.0,
   slope: F64 = 0.0,  // of the excess, near `ratio`
-  // The latest inverse's ratio, the rough doubt there, and the true doubt over that.
+  // The latest inverse's ratio, and the true doubt there over the rough one.
   inverted_at: F64 = 0.0,
-  rough_doubt: F64 = 0.0,
   correction: F64 = 1.0,
+  // As in `Weakness`.
+  unsketched: F64 = 0.0,
+  rounding: F64 = 0.0,
 }
 
 // Fits one group of traits after another, in the same memory.
@@ -150,12 +161,23 @@ fn QuickFitter.analyze(edit self) {
     squares[at] = @solver.residual_squares
   }
 
+  tied = @pools.tied_lanes(@plan)
   @traits = List.filled_by(width, k => {
-    if has_lane(usable, k) { @new_trait(k, squares[0][k], squares[1][k]) } else { none }
+    if has_lane(usable, k) {
+      @new_trait(k, squares[0][k], squares[1][k], has_lane(tied, k))
+    } else {
+      none
+    }
   })
 }
 
-fn QuickFitter.new_trait(self, k: Size, field_squares: F64, full_squares: F64) -> Trait? {
+fn QuickFitter.new_trait(
+  self,
+  k: Size,
+  field_squares: F64,
+  full_squares: F64,
+  is_tied: Bool,
+) -> Trait? {
   total = @pools.field[@plan.level_count][k]
   if not (1e-200 < total < 1e200 and full_squares > min_noise_share * total) { return none }
 
@@ -173,7 +195,9 @@ fn QuickFitter.new_trait(self, k: Size, field_squares: F64, full_squares: F64) -
   }
 
   :searching(first_search) = start(analysis) else return none
-  Trait { analysis, first_search }
+  var most_plots = F64(seedling_years)
+  for plots in @pools.veteran_plots { most_plots = max(most_plots, plots[k]) }
+  Trait { analysis, most_plots, is_tied, first_search }
 }
 
 // Inverts the `lanes` at their ratios. Every other lane gets the very inverse that it had.
@@ -181,12 +205,16 @@ fn QuickFitter.invert(edit self, lanes: LaneSet) {
   @each_trait(lanes, (_, edit each) => { each.inverted_at = each.ratio })
   @set_ratio((_, each) => each.inverted_at)
   doubt = @solver.invert(@plan, @pools)
-  (rough_doubt, inflation) = (copy @solver.rough_doubt, @solver.inflation(@plan))
+  (correction, weakness) = (over(doubt, @solver.rough_doubt), @solver.weakness(@plan, @pools))
   @each_trait(lanes, (k, edit each) => {
-    (each.rough_doubt, each.correction) = (rough_doubt[k], doubt[k] / rough_doubt[k])
+    each.correction = correction[k]
+    each.unsketched = weakness.unsketched[k] + (correction[k] - 1.0).abs()
+    each.rounding = weakness.rounding[k]
   })
 
-  @give_up(lanes & ~lane_set(k => 0.0 < inflation[k] <= max_inflation and rough_doubt[k] > 0.0))
+  @give_up(
+    lanes & ~lane_set(k => 0.0 < weakness.rounding[k] <= max_rounding and correction[k] > 0.0)
+  )
 }
 
 // Solves the `lanes` at their ratios, and returns a round for each that it doesn't give up on.
@@ -203,6 +231,7 @@ fn QuickFitter.play_round(edit self, lanes: LaneSet, limit: F64) -> List<Round?>
       ratio: each.ratio,
       excess: unit * (@solver.information[k] - doubt) - 1.0,
       doubt_share: unit * doubt,
+      weak_share: unit * min(2.0 * doubt, 1.0 / each.ratio),
     }
   })
 }
@@ -228,8 +257,8 @@ fn QuickFitter.search(edit self, lanes: LaneSet, doubt: Doubt) {
     @each_trait(open, (k, edit each) => {
       round = rounds[k] else panic("an open lane has a round")
       edit search = searches[k] else panic("an open lane has a search")
+      each.note(Round { ..round, is_bracketed: search.is_bracketed() })
       search.advance(round.excess)
-      each.note(round)
       each.ratio = search.ratio
       if search.is_settled or (search.is_secant_step and round.excess.abs() < rough_excess) {
         open &= ~(u8(1) << k)
@@ -252,12 +281,30 @@ fn Trait.note(edit self, round: Round) {
   @rounds.push(round)
 }
 
-// Whether a round's excess was within the rough doubt's error of zero, away from where it ended.
+// Whether a round's excess was within the rough doubt's error of zero, and may have had the wrong
+// sign. Near the answer, the right sign is known by now, and only matters until there's a bracket.
 fn Trait.may_have_strayed(self) -> Bool {
   @rounds.any(round => {
-    error = round.doubt_share * (2.0 * (@correction - 1.0).abs() + 0.01)
-    round.excess.abs() < error and (@slope * (round.ratio - @ratio)).abs() > 3.0 * error
+    // A weak direction can open up at a larger ratio than the inverse's.
+    is_near = if @ratio == 0.0 { round.ratio == 0.0 } else { @drift_from(round.ratio) <= 0.1 }
+    unseen = if @is_tied or is_near { 0.0 } else { round.weak_share }
+    if round.excess.abs() >= round.doubt_share * (2.0 * @unsketched + 0.01) + unseen {
+      return false
+    }
+
+    not is_near or (not round.is_bracketed and (round.excess > 0.0) != (round.ratio >= @ratio))
   })
+}
+
+// The most that any variety's luck differs between there and here, as a share of itself.
+fn Trait.drift_from(self, ratio: F64) -> F64 {
+  (ratio - @ratio).abs() / (@ratio + 1.0 / @most_plots)
+}
+
+// How far an error in the excess would move the reliability that's most sensitive to the ratio.
+fn Trait.effect_of(self, excess: F64) -> F64 {
+  plots = (1.0 / @ratio).clamp(1.0, @most_plots)
+  (excess / @slope).abs() * plots / (1.0 + plots * @ratio).powi(2)
 }
 
 // Inverts and takes secant steps, until the inverse is from a ratio near enough to the answer.
@@ -267,7 +314,8 @@ fn QuickFitter.close_in(edit self, lanes: LaneSet) {
     if open == 0 { return }
     @invert(open)
     @take_secants(open)
-    open &= lane_set(k => @traits[k] is some(each) and not @is_near_enough(k, each))
+    @give_up(open & ~lane_set(k => @traits[k] is some(each) and @errors(k, each).0 <= max_error))
+    open &= lane_set(k => @traits[k] is some(each) and not (@errors(k, each).1 <= max_error))
   }
 
   @give_up(open)
@@ -275,7 +323,7 @@ fn QuickFitter.close_in(edit self, lanes: LaneSet) {
 
 fn QuickFitter.take_secants(edit self, lanes: LaneSet) {
   var open = lanes & @open_lanes(), latest = List<Round?>.filled(width, none)
-  tolerance = @precision.excess
+  tolerance = @precision.step
   for number in 0..max_closing_rounds {
     if open == 0 { return }
     rounds = @play_round(open, if number == 0 { closing_tolerance } else { @precision.solve })
@@ -283,7 +331,7 @@ fn QuickFitter.take_secants(edit self, lanes: LaneSet) {
     @each_trait(open, (k, edit each) => {
       round = rounds[k] else panic("an open lane has a round")
       is_at_zero = round.ratio == 0.0 and round.excess > 0.0
-      if is_at_zero or round.excess.abs() <= tolerance * (1.0 + round.ratio) {
+      if is_at_zero or each.effect_of(round.excess) <= tolerance {
         // The first round wasn't solved far enough to be the last.
         if number > 0 { open &= ~(u8(1) << k) }
         return
@@ -306,12 +354,18 @@ fn QuickFitter.take_secants(edit self, lanes: LaneSet) {
   @give_up(open)
 }
 
-// The doubt has drifted since the inverse. The rough doubt follows that, with about its own error.
-fn QuickFitter.is_near_enough(self, k: Size, each: Trait) -> Bool {
-  rough_doubt = @solver.rough_doubt[k]
-  drift = (rough_doubt - each.rough_doubt).abs() / @solver.information[k]
-  error = drift * ((each.correction - 1.0).abs() + 0.01)
-  error <= max_error * each.slope.abs() * (1.0 + each.ratio).powi(2)
+// How far the fit may be off because of the inverse's rounding, and because of its ratio. The rough
+// doubt follows the ratio away from there, but what it leaves out stays behind.
+fn QuickFitter.errors(self, k: Size, each: Trait) -> (F64, F64) {
+  // At zero there are no merits, and nothing else depends on the doubt.
+  if each.ratio == 0.0 and each.inverted_at == 0.0 { return (0.0, 0.0) }
+  doubt = each.correction * @solver.rough_doubt[k]
+  predicted = @solver.information[k] - doubt
+
+  // A weak direction's doubt is at most 1 / ratio.
+  rounded = each.rounding * min((each.unsketched + 0.05) * doubt, 2.0 / each.ratio)
+  drifted = each.drift_from(each.inverted_at) * each.unsketched * doubt
+  (each.effect_of(rounded / predicted), each.effect_of(drifted / predicted))
 }
 
 // A ratio that's good enough may still need a nearer inverse, for the sake of one reliability.

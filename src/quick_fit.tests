@@ -58,6 +58,38 @@ test "it matches on scattered plots" (seed: u32, plots: u8, varieties: Seedlings
   _ = compared(scatter(seed, 1 + Int(plots), varieties, 8), detail)
 }
 
+// A search for mistakes found these. In the first five, the rough doubt gives an excess the wrong
+// sign, which leads to another peak. In the rest, a small error in the ratio or the inverse
+// matters.
+test "it matches where the likelihood is nearly flat, or the inverse is weak" {
+  made = each(
+    breed(77, 72, 82, 8),
+    breed(3306, 5, 18, 8),
+    scatter(2603, 12, 4, 8),
+    barely_linked(breed(78, 1, 10, 8), 79),
+    barely_linked(breed(160, 5, 23, 8), 64),
+    breed(3450, 65, 5, 8),
+    breed(320, 68, 95, 8),
+    scatter(562, 38, 3, 8),
+  )
+
+  _ = compared(made, each(Detail.all))
+}
+
+// Two varieties have three blocks to themselves, and one plot ties those to the rest.
+fn barely_linked(take made: List<MadeUpPlot>, repeats: Size) -> List<MadeUpPlot> {
+  for at in 0..6 * repeats {
+    made.push(MadeUpPlot { ..made[at % made.size], variety: 1000 + at % 2, block: 100 + at % 3 })
+  }
+
+  made.push(MadeUpPlot { ..made[0], block: 100 })
+  made
+}
+
+test "it matches where a few blocks are barely linked" (seed: u32, repeats: Seedlings) {
+  _ = compared(barely_linked(breed(seed, 6, 30, 8), repeats), :merits)
+}
+
 // Two of these traits have almost no noise, which is beyond the inverse's precision.
 test "it takes ordinary traits itself, in units of any size" {
   var made = breed(1, 24, 60, 8)

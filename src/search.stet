@@ -49,6 +49,8 @@ pub fn Search.advance(edit self, excess: F64) {
   @best = if excess.abs() < best.excess.abs() { this_round } else { best }
 }
 
+pub fn Search.is_bracketed(self) -> Bool { @too_low is not none and @too_high is not none }
+
 // Whether the answer is at an end of the range, or between two ratios that are all but equal.
 fn Search.is_cornered(self) -> Bool {
   low = @too_low else 0.0

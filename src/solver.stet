@@ -353,15 +353,24 @@ simd fn Solver.weigh_doubts(edit self, plan: Design, pools: Pools) -> Lanes {
   total
 }
 
-// How many times less certain the average level is than its diagonal alone would make it. The
-// inverse loses digits in proportion.
-pub simd fn Solver.inflation(self, plan: Design) -> Lanes {
-  var levels = zeros
-  for each in @diagonal[..plan.level_count] {
-    for k in 0..width {
-      levels[k] += if each[k] > 0.0 { 1.0 } else { 0.0 }
-    }
-  }
+// Both of these are shares of a doubt. `unsketched` is how much more doubt the average level has
+// than its diagonal shows. That comes from a few directions in which the levels are weakly linked,
+// and `rounding` is about how far the inverse may be off in those.
+pub data Weakness { unsketched: Lanes, rounding: Lanes }
 
-  over(dot(@diagonal[..plan.level_count], @cell_doubts), levels)
+// Single precision's rounding, as it adds up in an inverse.
+const rounding = 1e-7
+
+pub simd fn Solver.weakness(self, plan: Design, pools: Pools) -> Weakness {
+  var levels = zeros
+  for each in @diagonal[..plan.level_count] { add_to(edit levels, at_most_one(each)) }
+  inflated = dot(@diagonal[..plan.level_count], @cell_doubts)
+  extra = larger_size(ones, minus(inflated, levels))
+
+  // More digits are lost where the varieties have taken away most of a level's plots.
+  lost = over(dot(pools.field[..plan.level_count], @cell_doubts), inflated)
+  Weakness {
+    unsketched: over(extra, levels),
+    rounding: times([rounding; width], times(extra, lost)),
+  }
 }
