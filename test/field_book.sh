@@ -1,0 +1,50 @@
+#!/bin/sh
+# Runs each command of the built program on a ten-year field book of 300 blocks and 15,000
+# varieties, and compares the quick fit with the other, which --rounds 29 asks for.
+set -eu
+
+python3 "$(dirname "$0")/../test/make_field_book.py" 1500 "${TRAITS:-24}" 300 > book.csv
+awk 'BEGIN { print "trait,want,weight"; for (t = 0; t < 20; t++) print "t" t ",more," 1 + t % 3 }' \
+  > goals.csv
+
+# A blank line ahead of the header sends the file to the plain reader too.
+{ echo; cat book.csv; } > plain.csv
+
+"$PROGRAM" traits book.csv --csv > traits
+"$PROGRAM" traits plain.csv --csv --rounds 29 > traits.plain
+"$PROGRAM" estimates book.csv --csv > estimates
+"$PROGRAM" estimates plain.csv --csv --rounds 29 > estimates.plain
+"$PROGRAM" shortlist book.csv goals.csv --plots 600 > shortlist
+"$PROGRAM" shortlist plain.csv goals.csv --plots 600 --rounds 29 > shortlist.plain
+
+cmp traits traits.plain
+cmp shortlist shortlist.plain
+
+# Neither the number of cores nor a pipe makes any difference.
+cat book.csv | STET_CORES=1 "$PROGRAM" estimates /dev/stdin --csv | cmp - estimates
+
+python3 - <<'END'
+import csv
+
+# Every trait settles near the repeatability that it was made with. Chance moves it by about 0.01.
+with open("traits") as file:
+    for t, row in enumerate(csv.DictReader(file)):
+        assert abs(float(row["repeatability"]) - 0.05 - t % 10 / 10) < 0.05, row
+
+# The fits agree to about nine digits, so one row in a million may be rounded the other way.
+rows = different = 0
+with open("estimates") as quick, open("estimates.plain") as plain:
+    for lines in zip(quick, plain, strict=True):
+        rows += 1
+        if lines[0] == lines[1]:
+            continue
+        different += 1
+        a, b = csv.reader(lines)
+        assert a[:4] == b[:4], lines
+        for cells in zip(a[4:], b[4:]):
+            x, y = (int(cell.replace(".", "").rstrip("%")) for cell in cells)
+            assert abs(x - y) <= 1, lines
+
+assert rows == 1 + (t + 1) * (15003 + 300 + 10)
+assert different <= 1 + rows // 10**6, different
+END
