@@ -39,3 +39,7 @@
   missing. So is a number beyond ±1e300.
 - A `plot` label may appear once in each block and year. Without labels, like rows are separate plots.
 - Names are trimmed and their capitals matter, except in the headings that the program looks for.
+- `estimates` prints as it goes, eight traits at a time. A trait that's left out is named on standard
+  error just ahead of its eight.
+- With 64 or more blocks and years, a last printed digit can differ between a `--rounds` below 30 and
+  one of 30 or more, since they use different fits. Both keep rule 5.
