@@ -31,7 +31,8 @@
 - A trait doesn't settle if it was never measured, if no two varieties can be compared apart from
   their blocks and years, if it has no repeats, if only blocks and years vary, or if the rounds run
   out. It then has no estimates.
-- A goal whose trait settled with no differences between varieties is left out too.
+- A goal whose trait settled with no differences between varieties, at a repeatability of exactly 0,
+  is left out too. Near 0 the first fit always decides that, so it doesn't depend on which fit ran.
 - A trait with no noise settles at a repeatability of 0.9999.
 - If blocks and years can't be told apart, as when each block has one year, their effects aren't
   shown. Merits don't depend on the split.

@@ -137,6 +137,30 @@ test "there's no shortlist if no goal counts" with scenarios {
   })
 }
 
+// The likelihood is exactly level at a repeatability of 0, and falls from there. With 64 blocks,
+// the quick fit used to find a ratio just above zero.
+test "a goal that's on the very edge of counting is left out by both fits" with scenarios {
+  var text = "variety,block,year,oil,yield\n"
+  for b in 0..64 {
+    text.add("check,b{b},1,{Int(b == 0)},{b % 3}\nv{b % 2},b{b},1,0,{4 * (b % 2) + b % 5}\n")
+    text.add("s{b},b{b},1,0,{b % 11}\n")
+  }
+
+  command = "shortlist edge.csv goals.csv --plots 9 --csv{each("", " --rounds 29")}"
+  with_tool(() => {
+    write_file("edge.csv", text)
+    write_file("goals.csv", "trait,want,weight\nyield,more,1\n")
+    without = run_command(command)
+    expect without.exit_code == 0 and without.stderr == ""
+
+    write_file("goals.csv", "trait,want,weight\noil,more,1\nyield,more,1\n")
+    expect run_command(command) == CommandResult {
+      stdout: without.stdout,
+      stderr: "hops: oil is left out: varieties don't differ in it by more than noise\n",
+    }
+  })
+}
+
 test "a number of plots that makes no sense is refused" with scenarios {
   options = each("", "--plots -1", "--plots 4 --each 0", "--plots 4 --min-reliability 101")
   with_tool(() => {

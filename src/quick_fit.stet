@@ -43,6 +43,10 @@ table precision_of(detail: Detail) -> Precision {
 // rule allows a millionth, and the estimates that are held to this are usually far too high.
 const max_error = 2e-7
 
+// A goal is left out at a ratio of zero, and counts in full at any other, so there no tolerance
+// will do. The excess at zero has to be at least this far from zero itself, beyond its own error.
+const min_clearance = 1e-5
+
 // An inverse that has lost more than this is no use at all.
 const max_rounding = 1e-3
 
@@ -73,7 +77,8 @@ type Trait {
   first_search: Search,
   rounds: List<Round> = [],  // of the search
   ratio: F64 = 0.0,
-  slope: F64 = 0.0,  // of the excess, near `ratio`
+  excess: F64 = 0.0,  // in the latest round that closed in
+  slope: F64 = 0.0,   // of the excess, near `ratio`
   // The latest inverse's ratio, and the true doubt there over the rough one.
   inverted_at: F64 = 0.0,
   correction: F64 = 1.0,
@@ -315,7 +320,9 @@ fn QuickFitter.close_in(edit self, lanes: LaneSet) {
     @invert(open)
     @take_secants(open)
     @give_up(open & ~lane_set(k => @traits[k] is some(each) and @errors(k, each).0 <= max_error))
-    open &= lane_set(k => @traits[k] is some(each) and not (@errors(k, each).1 <= max_error))
+    near = open & lane_set(k => @traits[k] is some(each) and @errors(k, each).1 <= max_error)
+    @give_up(near & ~lane_set(k => @traits[k] is some(each) and @is_sure_about_zero(k, each)))
+    open &= ~near & @open_lanes()
   }
 
   @give_up(open)
@@ -330,6 +337,7 @@ fn QuickFitter.take_secants(edit self, lanes: LaneSet) {
     var lost: LaneSet = 0
     @each_trait(open, (k, edit each) => {
       round = rounds[k] else panic("an open lane has a round")
+      each.excess = round.excess
       is_at_zero = round.ratio == 0.0 and round.excess > 0.0
       if is_at_zero or each.effect_of(round.excess) <= tolerance {
         // The first round wasn't solved far enough to be the last.
@@ -354,18 +362,32 @@ fn QuickFitter.take_secants(edit self, lanes: LaneSet) {
   @give_up(open)
 }
 
-// How far the fit may be off because of the inverse's rounding, and because of its ratio. The rough
-// doubt follows the ratio away from there, but what it leaves out stays behind.
-fn QuickFitter.errors(self, k: Size, each: Trait) -> (F64, F64) {
-  // At zero there are no merits, and nothing else depends on the doubt.
-  if each.ratio == 0.0 and each.inverted_at == 0.0 { return (0.0, 0.0) }
+// How far the excess may be off because of the inverse's rounding, and because of its ratio. The
+// rough doubt follows the ratio away from there, but what it leaves out stays behind.
+fn QuickFitter.excess_errors(self, k: Size, each: Trait) -> (F64, F64) {
   doubt = each.correction * @solver.rough_doubt[k]
   predicted = @solver.information[k] - doubt
 
   // A weak direction's doubt is at most 1 / ratio.
   rounded = each.rounding * min((each.unsketched + 0.05) * doubt, 2.0 / each.ratio)
   drifted = each.drift_from(each.inverted_at) * each.unsketched * doubt
-  (each.effect_of(rounded / predicted), each.effect_of(drifted / predicted))
+  (rounded / predicted, drifted / predicted)
+}
+
+// How far each of those may move the fit.
+fn QuickFitter.errors(self, k: Size, each: Trait) -> (F64, F64) {
+  // At zero there are no merits, and nothing else depends on the doubt.
+  if each.ratio == 0.0 and each.inverted_at == 0.0 { return (0.0, 0.0) }
+  (rounded, drifted) = @excess_errors(k, each)
+  (each.effect_of(rounded), each.effect_of(drifted))
+}
+
+// Whether fit.stet would agree that the ratio is zero, or that it isn't. Round numbers in a regular
+// trial often make the excess at zero exactly zero, and rounding then puts it on either side.
+fn QuickFitter.is_sure_about_zero(self, k: Size, each: Trait) -> Bool {
+  (rounded, drifted) = @excess_errors(k, each)
+  clearance = if each.ratio == 0.0 { each.excess } else { each.slope * each.ratio }
+  clearance > min_clearance + rounded.abs() + drifted.abs()
 }
 
 // A ratio that's good enough may still need a nearer inverse, for the sake of one reliability.

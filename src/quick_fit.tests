@@ -12,6 +12,9 @@ fn expect_near(found: Fit, expected: Fit, detail: Detail) {
   (share, amount) = (1e-6, 1e-6 * b.plot_spread)
   expect (found.plots, a.repeats) == (expected.plots, b.repeats)
   expect a.repeatability.is_near(b.repeatability, share)
+
+  // This decides whether a goal is used, so it has no tolerance.
+  expect (a.spread > 0.0) == (b.spread > 0.0)
   expect a.average.is_near(b.average, amount)
   if detail is :summary { return }
 
