@@ -58,7 +58,11 @@ pub simd fn Judge.new(plan: Design, pools: Pools, solver: Solver) -> Judge {
   }
 
   drift = larger_size(zeros, minus(solver.ratio, solver.inverted_at))
-  rounded = fused(times(worst, solver.ratio), most_kept, larger_size(zeros, then.average))
+
+  // This is all of the doubt about the average. The sketch's own `average` is only the part that
+  // its levels leave out, which with a single year is next to none.
+  average_doubt = over(ones, solver.information)
+  rounded = fused(times(worst, solver.ratio), most_kept, average_doubt)
   error = fused(times(worst, drift), rounded, solver.weakness(plan, pools).rounding)
   Judge { plan, pools, solver, cell_doubts, veteran_doubts, error }
 }

@@ -52,6 +52,47 @@ pub fn breed(seed: Int, blocks: Size, seedlings: Size, traits: Size) -> List<Mad
   made
 }
 
+// One year of an augmented trial. Each block has the check, one of the `repeated` varieties in
+// turn, and some seedlings of its own. It's so regular that round numbers often make exact ties.
+pub fn augment(
+  seed: Int,
+  blocks: Size,
+  repeated: Size,
+  seedlings: Size,
+  traits: Size,
+) -> List<MadeUpPlot> {
+  var rng = random.new(seed), made = List<MadeUpPlot>()
+  for block in 0..blocks {
+    own = List.filled_by(seedlings, at => 1 + repeated + block * seedlings + at)
+    for variety in [0, 1 + block % repeated] + own {
+      made.push(MadeUpPlot { variety, block, year: 0, values: [] })
+    }
+  }
+
+  measure(edit rng, edit made, 1 + repeated + blocks * seedlings, blocks, 1, traits)
+  made
+}
+
+// An advanced trial, in which each variety grows in the same number of blocks, in every year.
+pub fn replicate(
+  seed: Int,
+  blocks: Size,
+  varieties: Size,
+  blocks_each: Size,
+  traits: Size,
+) -> List<MadeUpPlot> {
+  var rng = random.new(seed), made = List<MadeUpPlot>()
+  (years, all) = (rng.between(1, 3), List<Size>.filled_by(blocks, block => block))
+  for variety in 0..varieties {
+    for block in rng.sample(all, min(blocks_each, blocks)) {
+      for year in 0..years { made.push(MadeUpPlot { variety, block, year, values: [] }) }
+    }
+  }
+
+  measure(edit rng, edit made, varieties, blocks, years, traits)
+  made
+}
+
 fn measure(
   edit rng: random.Rng,
   edit made: [MadeUpPlot],
@@ -70,6 +111,44 @@ fn measure(
       plot.values.push(if rng.chance(missing) { none } else { value.round_to(1) })
     }
   }
+}
+
+// The ways in which real records differ from a bell curve.
+type Habit =
+  | traces     // a compound that's too faint to detect on most plots, where it's 0
+  | sightings  // a disease that's seen on a few plots, where it's 1, and is 0 on the rest
+  | skewed
+  | scores  // whole numbers from 1 to 9
+  | slip    // one value that's a thousand times too large
+
+// Rewrites each trait as a lab or a field scorer would give it. Any five in a row have every habit.
+pub fn as_recorded(take made: List<MadeUpPlot>, seed: Int) -> List<MadeUpPlot> {
+  var rng = random.new(seed)
+  first = rng.below(Habit.all.size)
+  for column in 0..made[0].values.size {
+    sorted = made.filter_map(plot => plot.values[column]).sorted_by(value => value)
+    if sorted.is_empty() { continue }
+    (middle, range) = (sorted[sorted.size / 2], sorted[sorted.size - 1] - sorted[0] + 0.1)
+    above = [1, 2, 3, sorted.size / 10, sorted.size / 3][rng.below(5)]
+    limit = sorted[max(sorted.size - 1 - above, 0)]
+    (stretch, slipped) = ([2.0, 6.0, 12.0][rng.below(3)], rng.below(sorted.size))
+    var at = 0
+    for edit plot in made {
+      value = plot.values[column] else continue
+      level = stretch * (value - middle) / range
+      plot.values[column] = match Habit.all[(first + column) % Habit.all.size] {
+        :traces => max(value - limit, 0.0).round_to(1)
+        :sightings => if value > limit { 1.0 } else { 0.0 }
+        :skewed => level.exp().round_to(3)
+        :scores => (5.0 + level).round().clamp(1.0, 9.0)
+        :slip => ((20.0 + level) * if at == slipped { 1000.0 } else { 1.0 }).round_to(1)
+      }
+
+      at += 1
+    }
+  }
+
+  made
 }
 
 // Varieties, blocks, years and traits are called v0, b0, y0 and t0, and so on.

@@ -368,9 +368,14 @@ fn QuickFitter.excess_errors(self, k: Size, each: Trait) -> (F64, F64) {
   doubt = each.correction * @solver.rough_doubt[k]
   predicted = @solver.information[k] - doubt
 
-  // A weak direction's doubt is at most 1 / ratio.
-  rounded = each.rounding * min((each.unsketched + 0.05) * doubt, 2.0 / each.ratio)
-  drifted = each.drift_from(each.inverted_at) * each.unsketched * doubt
+  // A weak direction's doubt is at most 1 / ratio. A large check has much of the average's too.
+  weak_doubt = min((each.unsketched + 0.05) * doubt, 2.0 / each.ratio)
+  rounded = each.rounding * (weak_doubt + 1.0 / (each.ratio + 1.0 / each.most_plots))
+
+  // While the ratio is small, what's left out grows in proportion to it, and so faster than any
+  // luck.
+  growth = min(1.0 + 1.0 / (each.most_plots * each.ratio), max(1.0 / each.unsketched, 1.0))
+  drifted = each.drift_from(each.inverted_at) * growth * each.unsketched * doubt
   (rounded / predicted, drifted / predicted)
 }
 

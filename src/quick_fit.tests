@@ -1,7 +1,10 @@
 import ./fit { fit_group }
 import ./fitting { fit_traits }
 import ./layout { Layout }
-import ./made_up { MadeUpPlot, as_csv, breed, parse, parse_only, quick_fits, scatter }
+import ./made_up {
+  MadeUpPlot, as_csv, as_recorded, augment, breed, parse, parse_only, quick_fits, replicate,
+  scatter,
+}
 
 fn expect_near(found: Fit, expected: Fit, detail: Detail) {
   (:settled(a), :settled(b)) = (found.outcome, expected.outcome) else {
@@ -77,6 +80,49 @@ test "it matches where the likelihood is nearly flat, or the inverse is weak" {
   )
 
   _ = compared(made, each(Detail.all))
+}
+
+type Layouts = bred | scattered | augmented | replicated
+
+test "it matches on traces, sightings, skewed values, scores and slips" (
+  seed: u32,
+  layout: Layouts,
+  blocks: Blocks,
+  count: Seedlings,
+  detail: Detail,
+) {
+  made = match layout {
+    :bred => breed(seed, blocks, count, 8)
+    :scattered => scatter(seed, 6 * blocks, count, 8)
+    :augmented => augment(seed, 2 * blocks, 1 + count % 4, 1 + count / 10, 8)
+    :replicated => replicate(seed, blocks, 2 * count, 2 + count % 2, 8)
+  }
+
+  _ = compared(as_recorded(made, seed), detail)
+}
+
+// A search for mistakes found these, and each was once wrong. In the first three, the ratio is zero
+// or all but zero. In the next three, rounding spoils the doubt about the average. In the rest, the
+// ratio is small, and the inverse is from one that isn't near enough.
+test "it matches where its own error is hard to estimate" {
+  made = each(
+    as_recorded(augment(44, 9, 2, 4, 8), 44),
+    as_recorded(breed(79, 1, 1, 8), 79),
+    as_recorded(augment(26_882, 4, 1, 1, 8), 26_882),
+    as_recorded(augment(89, 26, 2, 1, 8), 89),
+    as_recorded(scatter(375, 283, 83, 8), 375),
+    as_recorded(scatter(1233, 1025, 352, 8), 1233),
+    as_recorded(replicate(15, 77, 91, 2, 8), 15),
+    as_recorded(replicate(377, 77, 48, 3, 8), 377),
+  )
+
+  _ = compared(made, each(Detail.all))
+}
+
+// Giving up on them all would pass the tests above, and be twenty times as slow.
+test "it takes most such traits itself" {
+  (detail, taken) = each((Detail.summary, 8), (Detail.merits, 7))
+  expect compared(as_recorded(breed(1, 24, 60, 8), 1), detail) == taken
 }
 
 // Two varieties have three blocks to themselves, and one plot ties those to the rest.

@@ -45,6 +45,7 @@ pub type Solver {
   inverse: Inverse,
   inverted_at: Lanes = zeros,
   inverted_sketch: Sketch,
+  average_error: Lanes = zeros,  // as in `check_average`
   // What the inverse says of each cell, and of each veteran.
   cell_doubts: List<Lanes>,
   veteran_doubts: List<Lanes>,
@@ -267,7 +268,19 @@ pub fn Solver.invert(edit self, plan: Design, pools: Pools) -> Lanes {
   @write_out(plan, pools)
   @inverse.invert()
   (@inverted_at, @inverted_sketch) = (@ratio, @sketch)
+  @average_error = @check_average(plan, pools)
   @weigh_doubts(plan, pools)
+}
+
+// Returns the share by which the inverse misses the doubt about the average, which is known. Each
+// veteran is added to its cells in single precision, and with thousands that are alike, their
+// roundings all go the same way.
+simd fn Solver.check_average(self, plan: Design, pools: Pools) -> Lanes {
+  var blocks = List.filled(plan.level_count + 1, zeros), pushed = copy blocks, back = copy blocks
+  blocks[..plan.block_count].fill(ones)
+  @multiply(plan, pools, blocks, edit pushed)
+  @inverse.times(pushed, edit back)
+  larger_size(zeros, minus(over(dot(back, pushed), @information), ones))
 }
 
 simd fn Solver.write_out(edit self, plan: Design, pools: Pools) {
@@ -371,6 +384,6 @@ pub simd fn Solver.weakness(self, plan: Design, pools: Pools) -> Weakness {
   lost = over(dot(pools.field[..plan.level_count], @cell_doubts), inflated)
   Weakness {
     unsketched: over(extra, levels),
-    rounding: times([rounding; width], times(extra, lost)),
+    rounding: fused(@average_error, [rounding; width], times(extra, lost)),
   }
 }
