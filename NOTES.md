@@ -9,6 +9,11 @@
 - **What are "promising", and "need more plots"?** Promising is a score above the average
   variety's. One needs more plots if its score is under 70% reliable, which an option can change.
 - **Can a goal be a target, such as 12% alpha acids?** Not yet. A goal asks for more or for less.
+- **If the likelihood has two peaks, must the fit be at the higher?** Today it's at the one that the
+  search climbs to from the analysis of variance, as the plain version's is. On made-up traits that
+  are mostly zeros, skewed, scores or have a slip, about 1 in 130 ends on the lower. The gap is
+  usually small, but half of those are at a repeatability of 0, so their goal is left out. Scanning
+  the whole range would take about three times the rounds, and change those traits' results.
 - **What is "within tolerance"?** See rule 5.
 
 ## Rules that must always hold

@@ -1,5 +1,8 @@
 import ./fitting { fit_traits }
-import ./made_up { MadeUpPlot, as_csv, breed, parse, parse_only, quick_fits, scatter }
+import ./likelihood { Likelihood }
+import ./made_up {
+  MadeUpPlot, Shape, as_csv, as_recorded, breed, parse, parse_only, quick_fits, scatter,
+}
 import ./plain { Measured, plain_fit }
 import ./results { FieldEffect }
 
@@ -81,9 +84,9 @@ fn fit_all(field_book: Trial) -> List<Fit> { fit_traits(field_book, 50, :merits)
 
 fn position(names: [Text], name: Str) -> Size { names.find(name) else panic("no such name") }
 
-// Compares every trait with the plain version, and every number of plots with a count of its own.
-// A trial this small doesn't get the quick fit, so that's asked for too.
-fn expect_plain_answers(made: [MadeUpPlot]) {
+// Passes each trait's fit to `check`, with the plots that were measured. A trial this small doesn't
+// get the quick fit, so that's asked for too.
+fn each_fit(made: [MadeUpPlot], check: fn(Fit, [Measured])) {
   field_book = parse(as_csv(made))
   var fits = List<(Size, Fit)>()
   for column, fit in fit_all(field_book) { fits.push((column, fit)) }
@@ -99,10 +102,17 @@ fn expect_plain_answers(made: [MadeUpPlot]) {
       value: try plot.values[column],
     })
 
+    check(fit, plots)
+  }
+}
+
+// Compares every trait with the plain version, and every number of plots with a count of its own.
+fn expect_plain_answers(made: [MadeUpPlot]) {
+  each_fit(made, (fit, plots) => {
     expect fit.plots == plots.size
     expected = plain_fit(plots) else {
       expect fit.outcome is :unsettled(obstacle) and obstacle != :out_of_rounds
-      continue
+      return
     }
 
     found = settled(fit)
@@ -128,7 +138,7 @@ fn expect_plain_answers(made: [MadeUpPlot]) {
         expect (found.average + block + year).is_near(expected.fields[at], tolerance)
       }
     }
-  }
+  })
 }
 
 type Plots = Int where 1 <= it <= 30
@@ -145,6 +155,75 @@ test "a larger trial matches the plain version" {
 
 test "a breeding program matches the plain version" {
   expect_plain_answers(breed(each(1, 2), 5, 8, 4))
+}
+
+type Few = Int where 1 <= it <= 4
+
+test "traces, sightings, skewed values, scores and slips match the plain version" (
+  seed: u32,
+  shape: Shape,
+  blocks: Few,
+  count: Few,
+) {
+  expect_plain_answers(as_recorded(shape.make(seed, blocks, count), seed))
+}
+
+fn ratio_of(repeatability: F64) -> F64 { repeatability / (1.0 - repeatability) }
+
+// The plain version takes the program's steps, so it would share a mistake in them. This doesn't.
+// The likelihood has to rise up to a millionth below the repeatability, and fall from a millionth
+// above it, unless the range ends there.
+fn expect_peak(fit: Fit, plots: [Measured]) {
+  :settled(found) = fit.outcome else return
+  (likelihood, share) = (Likelihood(plots), found.repeatability)
+
+  // What rounding may add to a rise. It only matters where the likelihood is flat.
+  noise = 1e-15 * F64(plots.size)
+  expect share < 1e-6 or likelihood.rise(ratio_of(share - 1e-6)) > -noise
+  expect share > 0.9999 or likelihood.rise(ratio_of(share + 1e-6)) < noise
+
+  expected = (likelihood.at(ratio_of(share)).noise / (1.0 - share)).sqrt()
+  expect found.plot_spread.is_near(expected, 1e-6 * expected)
+  expect found.spread.is_near(share.sqrt() * expected, 1e-6 * expected)
+}
+
+test "each fit is at a peak of the likelihood" (
+  seed: u32,
+  shape: Shape,
+  blocks: Varieties,
+  count: Varieties,
+  is_bell_curve: Bool,
+) {
+  made = shape.make(seed, blocks, count)
+  each_fit(if is_bell_curve { made } else { as_recorded(made, seed) }, expect_peak)
+}
+
+// How far the fit's log likelihood is below the highest that a scan of the whole range finds.
+fn shortfall(fit: Fit, plots: [Measured]) -> F64 {
+  likelihood = Likelihood(plots)
+  var highest = likelihood.at(0.0).log
+  for halvings in 0..27 {
+    highest = max(highest, likelihood.at(1e4 / 2.0.powi(halvings)).log)
+  }
+
+  highest - likelihood.at(ratio_of(settled(fit).repeatability)).log
+}
+
+test "on ordinary trials, it's at the highest peak" {
+  each_fit(each(Shape.all).make(each(1, 2), 8, 20), (fit, plots) => {
+    expect shortfall(fit, plots) < 1e-9
+  })
+}
+
+// This is an open question in NOTES.md. The search only climbs, so it can end on the lower of two.
+test "a trait that's far from a bell curve can settle on a lower peak" {
+  var lower = List<F64>()
+  each_fit(as_recorded(breed(865, 18, 29, 8), 865), (fit, plots) => {
+    expect_peak(fit, plots)
+    if shortfall(fit, plots) > 1.0 { lower.push(settled(fit).repeatability) }
+  })
+
+  expect lower == [0.0, 0.0]
 }
 
 test "a trait whose likelihood has two peaks matches the plain version" {

@@ -151,6 +151,18 @@ pub fn as_recorded(take made: List<MadeUpPlot>, seed: Int) -> List<MadeUpPlot> {
   made
 }
 
+pub type Shape = bred | scattered | augmented | replicated
+
+// Eight traits, in a trial whose numbers of blocks and of varieties grow with these two.
+pub fn Shape.make(self, seed: Int, blocks: Size, count: Size) -> List<MadeUpPlot> {
+  match self {
+    :bred => breed(seed, blocks, count, 8)
+    :scattered => scatter(seed, 6 * blocks, count, 8)
+    :augmented => augment(seed, 2 * blocks, 1 + count % 4, 1 + count / 10, 8)
+    :replicated => replicate(seed, blocks, 2 * count, 2 + count % 2, 8)
+  }
+}
+
 // Varieties, blocks, years and traits are called v0, b0, y0 and t0, and so on.
 pub fn as_csv(plots: [MadeUpPlot]) -> Text {
   var text = "variety,block,year"

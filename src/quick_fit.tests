@@ -2,7 +2,7 @@ import ./fit { fit_group }
 import ./fitting { fit_traits }
 import ./layout { Layout }
 import ./made_up {
-  MadeUpPlot, as_csv, as_recorded, augment, breed, parse, parse_only, quick_fits, replicate,
+  MadeUpPlot, Shape, as_csv, as_recorded, augment, breed, parse, parse_only, quick_fits, replicate,
   scatter,
 }
 
@@ -82,23 +82,14 @@ test "it matches where the likelihood is nearly flat, or the inverse is weak" {
   _ = compared(made, each(Detail.all))
 }
 
-type Layouts = bred | scattered | augmented | replicated
-
 test "it matches on traces, sightings, skewed values, scores and slips" (
   seed: u32,
-  layout: Layouts,
+  shape: Shape,
   blocks: Blocks,
   count: Seedlings,
   detail: Detail,
 ) {
-  made = match layout {
-    :bred => breed(seed, blocks, count, 8)
-    :scattered => scatter(seed, 6 * blocks, count, 8)
-    :augmented => augment(seed, 2 * blocks, 1 + count % 4, 1 + count / 10, 8)
-    :replicated => replicate(seed, blocks, 2 * count, 2 + count % 2, 8)
-  }
-
-  _ = compared(as_recorded(made, seed), detail)
+  _ = compared(as_recorded(shape.make(seed, blocks, count), seed), detail)
 }
 
 // A search for mistakes found these, and each was once wrong. In the first three, the ratio is zero
@@ -110,7 +101,7 @@ test "it matches where its own error is hard to estimate" {
     as_recorded(breed(79, 1, 1, 8), 79),
     as_recorded(augment(26_882, 4, 1, 1, 8), 26_882),
     as_recorded(augment(89, 26, 2, 1, 8), 89),
-    as_recorded(scatter(375, 283, 83, 8), 375),
+    as_recorded(scatter(48_210, 94, 29, 8), 48_210),
     as_recorded(scatter(1233, 1025, 352, 8), 1233),
     as_recorded(replicate(15, 77, 91, 2, 8), 15),
     as_recorded(replicate(377, 77, 48, 3, 8), 377),
