@@ -22,8 +22,20 @@ pub data Analysis {
 
 pub type Lane = searching(Search) | stopped(Obstacle)
 
+// Two varieties can be compared apart from their blocks and years, a plot is left to measure noise
+// by, and more varies than the blocks and years.
+pub spec fn can_be_fitted(analysis: Analysis) -> Bool {
+  analysis.plots != 0
+    and analysis.field_rank < analysis.full_rank < analysis.plots
+    and not (analysis.field_squares <= 1e-22 * F64(analysis.plots))
+}
+
 // Decides whether a trait can be fitted, and if so guesses its ratio from the F statistic.
 pub fn start(analysis: Analysis) -> Lane {
+  claim (result is :searching(_)) == can_be_fitted(analysis)
+  claim if result is :searching(search) { search.rounds == 0 }
+  claim (result is :stopped(:never_measured)) == (analysis.plots == 0)
+
   Analysis { plots, varieties, field_rank, full_rank, field_squares, full_squares } = analysis
   if plots == 0 { return :stopped(:never_measured) }
   if full_rank <= field_rank { return :stopped(:no_comparison) }

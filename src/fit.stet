@@ -1,10 +1,11 @@
 // Fits traits eight at a time, one in each lane, and round after round until each has settled. This
 // fit takes any trial. quick_fit.stet is faster for most that have many blocks.
-import ./analysis { Analysis, Lane, field_effects, start, unbounded_ratio, whole }
+import ./analysis { Analysis, Lane, can_be_fitted, field_effects, start, unbounded_ratio, whole }
 import ./equations { Evidence, Field, solve_field, weigh_varieties }
 import ./lanes { Lanes, minus_product, plus, plus_product, width, zeros }
 import ./layout { Layout }
 import ./results { Detail, Estimates, Fit, Merit, Merits, PlotCount }
+import ./search { shows_settled }
 import ./tally { Batch, Counts, Sums }
 import ./trial { Trial }
 
@@ -40,6 +41,8 @@ type Fitter {
   field: Field,
   evidence: List<Evidence>,
 }
+  claim @lanes.size == width and @analyses.size == width
+  claim every k in 0..width { (@lanes[k] is :searching(_)) == can_be_fitted(@analyses[k]) }
 
 fn Fitter.new(plan: Layout, take batch: Batch) -> Fitter {
   counts = batch.counts(plan)
@@ -90,9 +93,28 @@ fn Fitter.new(plan: Layout, take batch: Batch) -> Fitter {
   }
 }
 
+spec fn has_played(lanes: [Lane], rounds: Int) -> Bool {
+  every lane in lanes {
+    if lane is :searching(each) {
+      each.rounds <= rounds and (each.is_settled or each.rounds == rounds)
+    }
+  }
+}
+
 // A lane that has settled keeps its ratio, so the rounds that others need just repeat its last.
 fn Fitter.settle(edit self, max_rounds: Int) {
-  for _ in 0..max_rounds {
+  proved require has_played(@lanes, 0)
+
+  // No trait gets more rounds than are allowed, and none is given up on while some are left.
+  claim every lane in @lanes {
+    if lane is :searching(each) {
+      each.rounds <= max(max_rounds, 0) and (each.is_settled or each.rounds >= max_rounds)
+    }
+  }
+
+  for round in 0..max_rounds {
+    invariant has_played(@lanes, round)
+
     if not @lanes.any(lane => lane is :searching(each) and not each.is_settled) { return }
     var ratio = zeros
     for k, lane in @lanes {
@@ -126,6 +148,16 @@ fn Fitter.noise_variance(self, k: Size) -> F64 {
 }
 
 fn Fitter.fit(self, k: Size, detail: Detail) -> Fit {
+  // A trait has estimates just if it can be fitted and its search settled, and they're at that
+  // ratio.
+  claim (result.outcome is :settled(_))
+    == (can_be_fitted(@analyses[k]) and @lanes[k] is :searching(each) and each.is_settled)
+  claim if (result.outcome, @lanes[k]) is (:settled(found), :searching(each)) {
+    shows_settled(each.history, each.ratio)
+      and identical(found.repeatability, each.ratio / (1.0 + each.ratio))
+      and found.repeats >= 1
+  }
+
   Fit {
     plots: whole(@counts.total[k]),
     outcome: match @lanes[k] {

@@ -4,7 +4,7 @@
 // four digits. It inverts there, corrects the rough doubt by what that shows, and closes in on the
 // ratio. If that moves it far enough to matter, it inverts again. It gives up on any trait that it
 // can't be sure of, and leaves that to fit.stet.
-import ./analysis { Analysis, field_effects, start, unbounded_ratio, whole }
+import ./analysis { Analysis, can_be_fitted, field_effects, start, unbounded_ratio, whole }
 import ./design { Design, seedling_years }
 import ./digits
 import ./lanes { LaneSet, Lanes, has_lane, lane_set, over, plus, width, zeros }
@@ -77,8 +77,8 @@ type Trait {
   first_search: Search,
   rounds: List<Round> = [],  // of the search
   ratio: F64 = 0.0,
-  excess: F64 = 0.0,  // in the latest round that closed in
-  slope: F64 = 0.0,   // of the excess, near `ratio`
+  closing: Round? = none,  // the latest round that closed in
+  slope: F64 = 0.0,        // of the excess, near `ratio`
   // The latest inverse's ratio, and the true doubt there over the rough one.
   inverted_at: F64 = 0.0,
   correction: F64 = 1.0,
@@ -86,6 +86,7 @@ type Trait {
   unsketched: F64 = 0.0,
   rounding: F64 = 0.0,
 }
+  claim can_be_fitted(@analysis)
 
 // Fits one group of traits after another, in the same memory.
 pub type QuickFitter {
@@ -109,6 +110,11 @@ pub fn QuickFitter.new(plan: Design, detail: Detail) -> QuickFitter {
 
 // Returns each lane's fit, or none where it gives up.
 pub fn QuickFitter.fit(edit self, measurements: Measurements, group: Size) -> List<Fit?> {
+  claim result.size == width
+  claim every k, each in result {
+    if each is some(fit) { @stands_by(k, fit) }
+  }
+
   @pools.fill(@plan, measurements, group)
   @analyze()
   @search(@open_lanes(), :rough)
@@ -122,15 +128,32 @@ pub fn QuickFitter.fit(edit self, measurements: Measurements, group: Size) -> Li
   }
 
   var merits = if @detail is :merits { @sure_merits() } else { List.filled(width, Merits.of([])) }
-  List.filled_by(width, k => {
-    if @pools.plots[k] == 0.0 {
-      return Fit { plots: 0, outcome: :unsettled(:never_measured) }
-    }
+  List.filled_by(width, k => { @lane_fit(k, replace(edit merits[k], Merits.of([]))) })
+}
 
-    each = try @traits[k]
-    found = @estimates(k, each, replace(edit merits[k], Merits.of([])))
-    Fit { plots: each.analysis.plots, outcome: :settled(found) }
-  })
+fn QuickFitter.lane_fit(self, k: Size, take merits: Merits) -> Fit? {
+  claim if result is some(fit) { @stands_by(k, fit) }
+
+  if @pools.plots[k] == 0.0 {
+    return Fit { plots: 0, outcome: :unsettled(:never_measured) }
+  }
+
+  each = try @traits[k]
+  if not each.has_settled(@precision.step) { return none }
+  Fit { plots: each.analysis.plots, outcome: :settled(@estimates(k, each, merits)) }
+}
+
+// A trait is only called settled if it can be fitted, and a round at the very ratio that's reported
+// asked for no further step. It's only called unsettled if it was never measured.
+spec fn QuickFitter.stands_by(self, k: Size, fit: Fit) -> Bool {
+  :settled(found) = fit.outcome else return k < width and @pools.plots[k] == 0.0
+  some(some(each)) = @traits.get(k) else return false
+  round = each.closing else return false
+  can_be_fitted(each.analysis)
+    and round.ratio == each.ratio
+    and identical(found.repeatability, each.ratio / (1.0 + each.ratio))
+    and ((round.ratio == 0.0 and round.excess > 0.0)
+      or each.effect_of(round.excess) <= @precision.step)
 }
 
 fn QuickFitter.open_lanes(self) -> LaneSet { lane_set(k => @traits[k] is not none) }
@@ -312,6 +335,13 @@ fn Trait.effect_of(self, excess: F64) -> F64 {
   (excess / @slope).abs() * plots / (1.0 + plots * @ratio).powi(2)
 }
 
+// Whether the latest round was at this ratio, and leaves no step that's worth taking.
+fn Trait.has_settled(self, tolerance: F64) -> Bool {
+  round = @closing else return false
+  is_at_zero = round.ratio == 0.0 and round.excess > 0.0
+  round.ratio == @ratio and (is_at_zero or @effect_of(round.excess) <= tolerance)
+}
+
 // Inverts and takes secant steps, until the inverse is from a ratio near enough to the answer.
 fn QuickFitter.close_in(edit self, lanes: LaneSet) {
   var open = lanes
@@ -337,9 +367,8 @@ fn QuickFitter.take_secants(edit self, lanes: LaneSet) {
     var lost: LaneSet = 0
     @each_trait(open, (k, edit each) => {
       round = rounds[k] else panic("an open lane has a round")
-      each.excess = round.excess
-      is_at_zero = round.ratio == 0.0 and round.excess > 0.0
-      if is_at_zero or each.effect_of(round.excess) <= tolerance {
+      each.closing = round
+      if each.has_settled(tolerance) {
         // The first round wasn't solved far enough to be the last.
         if number > 0 { open &= ~(u8(1) << k) }
         return
@@ -391,7 +420,12 @@ fn QuickFitter.errors(self, k: Size, each: Trait) -> (F64, F64) {
 // trial often make the excess at zero exactly zero, and rounding then puts it on either side.
 fn QuickFitter.is_sure_about_zero(self, k: Size, each: Trait) -> Bool {
   (rounded, drifted) = @excess_errors(k, each)
-  clearance = if each.ratio == 0.0 { each.excess } else { each.slope * each.ratio }
+  clearance = if each.ratio == 0.0 {
+    each.closing?.excess else 0.0
+  } else {
+    each.slope * each.ratio
+  }
+
   clearance > min_clearance + rounded.abs() + drifted.abs()
 }
 
