@@ -3,6 +3,7 @@ import cores
 import tasks
 import ./design { Design }
 import ./fit
+import ./lanes { width }
 import ./layout { Layout }
 import ./quick_fit { QuickFitter }
 import ./results { Detail, Fit }
@@ -34,8 +35,26 @@ fn Worker.new(job: Job) -> Worker {
   Worker { job, quick: if job.design is some(plan) { QuickFitter(plan, job.detail) } else { none } }
 }
 
-// Returns a fit for each of the group's traits. Which fit a trait gets depends on that trait alone.
-fn Worker.fit(edit self, group: Size) -> List<Fit> {
+// A fit for each of a group's traits. They carry its number, since the cores finish in any order.
+pub type GroupFits { pub readonly group: Size, pub readonly fits: List<Fit> }
+
+// Which fit a trait gets depends on that trait alone.
+fn Worker.fit(edit self, group: Size) -> GroupFits {
+  claim result.group == group and result.fits.size == @job.field_book.traits_in(group).size
+
+  // Each trait's fit is what one of the fitters found in that trait's own group and lane.
+  claim every k, own in result.fits {
+    (any QuickFitter.fit(_, _, asked) returned fits {
+      asked == group and fits.get(k) is some(some(found)) and identical(found, own)
+    })
+      or (any fit.fit_group(_, _, asked, rounds, _) returned fits {
+        asked == group
+          and rounds == @job.max_rounds
+          and fits.get(k) is some(found)
+          and identical(found, own)
+      })
+  }
+
   field_book = @job.field_book
   var found = List<Fit?>()
   if edit @quick is some(quick) { found = quick.fit(field_book.measurements, group) }
@@ -49,7 +68,7 @@ fn Worker.fit(edit self, group: Size) -> List<Fit> {
   }
 
   for k, each in take found { fits.push(each else slow_fits[k]) }
-  fits
+  GroupFits { group, fits }
 }
 
 // Hands out the groups in order.
@@ -62,13 +81,13 @@ fn Counter.draw(edit self) -> Size {
 
 locked port Groups = Counter { draw }
 
-// Fits the groups on all cores, and passes each one's number and fits to `use` on the same core.
+// Fits the groups on all cores, and passes each one's fits to `use` on the same core.
 // Returns what that does, in order.
 pub fn map_groups<R: Copy + Owned, E: Copy>(
   field_book: Trial,
   max_rounds: Int,
   detail: Detail,
-  use: concurrent fn(Size, take List<Fit>) -> R fails E,
+  use: concurrent fn(take GroupFits) -> R fails E,
 ) -> List<R> fails E {
   job = Job(field_book, max_rounds, detail)
   group_count = field_book.group_count()
@@ -79,7 +98,7 @@ pub fn map_groups<R: Copy + Owned, E: Copy>(
         // A core is only canceled if another has failed.
         group = Groups.draw()
         if group >= group_count or tasks.is_canceled() { return done }
-        done.push((group, use(group, worker.fit(group))))
+        done.push((group, use(worker.fit(group))))
       }
     })
   }
@@ -93,10 +112,36 @@ pub fn map_groups<R: Copy + Owned, E: Copy>(
 
 // Returns a fit for each trait, in order.
 pub fn fit_traits(field_book: Trial, max_rounds: Int, detail: Detail) -> List<Fit> {
-  var fits = List<Fit>()
-  for more in take map_groups(field_book, max_rounds, detail, (_, take each) => each) {
-    fits.append(more)
+  claim result.size == field_book.traits.size
+
+  by_column(map_groups(field_book, max_rounds, detail, (take each) => each), field_book.traits.size)
+}
+
+fn by_column(take groups: List<GroupFits>, trait_count: Size) -> List<Fit> {
+  claim result.size == trait_count
+  claim every column, own in result {
+    (old groups).get(column / width) is some(each)
+      and each.group == column / width
+      and each.fits.get(column % width) is some(found)
+      and identical(found, own)
   }
 
+  var fits = List<Fit>()
+  for number, each in take groups {
+    invariant every column, own in fits {
+      (old groups).get(column / width) is some(earlier)
+        and earlier.group == column / width
+        and earlier.fits.get(column % width) is some(found)
+        and identical(found, own)
+    }
+
+    if each.group != number or fits.size != number * width or each.fits.size > width {
+      panic("each group is fitted once, and only the last isn't full")
+    }
+
+    fits.append(take each.fits)
+  }
+
+  if fits.size != trait_count { panic("every group is fitted") }
   fits
 }

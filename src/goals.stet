@@ -10,6 +10,15 @@ pub table Want | sign: F64 {
 pub data Goal { column: Size, want: Want, weight: F64 }
 
 pub fn parse(text: Str, traits: [Text]) -> List<Goal> {
+  // Each goal is about one of the trial's traits, and no trait has two.
+  claim if succeeds {
+    every j, goal in result {
+      goal.column < traits.size
+        and goal.weight > 0.0
+        and every i in 0..j { result[i].column != goal.column }
+    }
+  }
+
   var reader = sheet.open(text), goals = List<Goal>()
   trait_at = sheet.required_column(reader.names, "trait")
   want_at = sheet.required_column(reader.names, "want")

@@ -6,7 +6,7 @@ import ./estimates_csv { Sheet }
 import ./fitting { fit_traits, map_groups }
 import ./goals { Goal }
 import ./outbox { Outbox, Printout, Tray }
-import ./ranking { FittedGoal }
+import ./ranking
 import ./report
 import ./results { Fit, Percent, PlotCount }
 import ./sheet
@@ -112,9 +112,9 @@ fn estimates(file: cli.File, selection: Selection, options: Options) {
       field_book,
       options.rounds,
       :merits,
-      (group, take fits) => outbox.send(
-        group,
-        (edit printout) => describe(field_book, group, fits, csv_sheet, edit printout),
+      (take each) => outbox.send(
+        each.group,
+        (edit printout) => describe(field_book, each.group, each.fits, csv_sheet, edit printout),
         (printout, follows_text) => {
           for warning in printout.warnings { warn(warning) }
           text = printout.page.text()
@@ -155,17 +155,46 @@ fn read_goals(file: cli.File, header: Header) -> List<Goal> {
 }
 
 fn choose(trial_file: cli.File, goals_file: cli.File, season: NextSeason, options: Options) {
-  var wanted = List<Goal>(), fitted = List<FittedGoal>()
+  // The trial is read with the goals' columns, in order, and each goal gets the fit at its
+  // position.
+  claim before ranking.criteria_of(fitted) {
+    last read_goals returned wanted
+      and last Source.read(_, kept) returned book
+      and kept == wanted.map(goal => goal.column)
+      and last fit_traits(fitted_book, rounds, _) returned fits
+      and identical(fitted_book, book)
+      and rounds == options.rounds
+      and ranking.are_paired(wanted, fits, fitted)
+  }
+
+  // What's listed is ranked by those criteria and no others, and fits the plots that were asked
+  // for.
+  claim before report.varieties(book, criteria, standings, allotted, _, _, _) {
+    last ranking.criteria_of returned chosen
+      and identical(criteria, chosen)
+      and last fit_traits(fitted_book, _, _) returned _
+      and identical(book, fitted_book)
+      and standings == ranking.rank(book, criteria)
+      and last shortlist.allot(ranked, budget) returned shared
+      and (ranked, shared) == (standings, allotted)
+      and (budget.available, budget.each) == (season.plots, season.each)
+      and (budget.extra, budget.min_reliability) == (season.extra, season.min_reliability)
+      and allotted.sum() <= season.plots
+  }
+
+  claim before report.summary(allotted, budget) {
+    last report.varieties(_, _, _, listed, _, _, _) returned _
+      and allotted == listed
+      and budget.available == season.plots
+  }
+
+  var wanted = List<Goal>()
   field_book = read_trial(trial_file, header => {
     wanted = read_goals(goals_file, header)
     wanted.map(goal => goal.column)
   })
 
-  // The trial was read with a column for each goal, and no others.
-  for column, fit in take fit_traits(field_book, options.rounds, :merits) {
-    fitted.push(FittedGoal { goal: Goal { ..wanted[column], column }, fit })
-  }
-
+  fitted = ranking.pair_up(wanted, fit_traits(field_book, options.rounds, :merits))
   for each in fitted {
     if report.reason_to_ignore(each) is some(reason) {
       warn(report.left_out(field_book.traits[each.goal.column], reason))

@@ -15,8 +15,46 @@ pub fn FittedGoal.criterion(self) -> Criterion? {
   if estimates.spread > 0.0 { Criterion { goal: @goal, estimates } } else { none }
 }
 
+// Takes the fits of a trial that was read with a column for each goal, in order, and no others.
+pub fn pair_up(wanted: [Goal], take fits: List<Fit>) -> List<FittedGoal> {
+  require fits.size == wanted.size
+  claim are_paired(wanted, old fits, result)
+
+  var fitted = List<FittedGoal>()
+  for column, fit in take fits {
+    fitted.push(FittedGoal { goal: Goal { ..wanted[column], column }, fit })
+  }
+
+  fitted
+}
+
+pub spec fn are_paired(wanted: [Goal], fits: [Fit], fitted: [FittedGoal]) -> Bool {
+  fitted.size == wanted.size and fits.size == wanted.size and every column, each in fitted {
+    identical(each.goal, Goal { ..wanted[column], column }) and identical(each.fit, fits[column])
+  }
+}
+
 pub fn criteria_of(fitted: [FittedGoal]) -> List<Criterion> {
+  // A goal has a say, with its own trait's estimates, just if that settled and varieties differ in
+  // it.
+  claim every criterion in result {
+    any each in fitted { stands_for(criterion, each) }
+  }
+
+  claim every each in fitted {
+    if each.fit.outcome is :settled(found) and found.spread > 0.0 {
+      any criterion in result { stands_for(criterion, each) }
+    }
+  }
+
   fitted.filter_map(each => each.criterion())
+}
+
+pub spec fn stands_for(criterion: Criterion, fitted: FittedGoal) -> Bool {
+  fitted.fit.outcome is :settled(found)
+    and found.spread > 0.0
+    and identical(criterion.estimates, found)
+    and identical(criterion.goal, fitted.goal)
 }
 
 // Striking out the goals whose traits didn't settle leaves the very same criteria.

@@ -65,6 +65,8 @@ fn Source.of_text(take text: Text) -> Source {
 
 // Checks the whole trial, and keeps the traits at the positions `kept` among the header's.
 pub fn Source.read(take self, kept: [Size]) -> Trial {
+  claim if succeeds { trial.has_traits(result, old @header, kept) }
+
   if @scan(kept) is some(found) and not @content.has_changed() { return found }
   text = match take @content {
     :file(file, _) => {

@@ -64,6 +64,13 @@ pub fn Header.trait_names(self) -> List<Text> { @traits.map(at => @names[at]) }
 
 pub fn Header.all_traits(self) -> List<Size> { List.filled_by(@traits.size, column => column) }
 
+// Whether each of the trial's columns has the name of the header's trait that `kept` lists there.
+pub spec fn has_traits(field_book: Trial, header: Header, kept: [Size]) -> Bool {
+  field_book.traits.size == kept.size and every column, at in kept {
+    header.traits.get(at) is some(cell) and header.names.get(cell) == field_book.traits[column]
+  }
+}
+
 // Returns NaN if the cell says that nothing was measured, and none if it can't be understood.
 fn parse_measurement(cell: Str) -> F64? {
   if cell.is_empty() or cell == "NA" { return F64.nan() }
@@ -161,6 +168,8 @@ pub fn Builder.add(edit self, take rows: Rows) {
 }
 
 pub fn Builder.finish(take self, header: Header, kept: [Size]) -> Trial {
+  claim if succeeds { has_traits(result, header, kept) }
+
   if @plots.is_empty() {
     fail Mistake { line: 1, message: "there are no plots below the header" }
   }
