@@ -97,10 +97,18 @@ fn Selection.columns(self, header: Header) -> List<Size> {
   })
 }
 
+fn incomplete(reason: io.Error) -> Failure {
+  Failure { exit_code: 3, message: "the output is incomplete: {reason}" }
+}
+
 fn print(text: [u8]) {
-  io.with_stdout(add => add(text)) catch e {
-    fail Failure { exit_code: 3, message: "the output is incomplete: {e}" }
-  }
+  io.with_stdout(add => add(text)) catch e { fail incomplete(e) }
+}
+
+fn print_pieces(pieces: [Text]) {
+  claim if succeeds { io.printed() == pieces.flat_map(piece => piece.bytes) }
+
+  io.with_stdout(add => for piece in pieces { add(piece) }) catch e { fail incomplete(e) }
 }
 
 // The output is far larger than the trial, so each group is printed as soon as its turn comes.
@@ -188,6 +196,12 @@ fn choose(trial_file: cli.File, goals_file: cli.File, season: NextSeason, option
       and budget.available == season.plots
   }
 
+  // That list is printed once, as it is.
+  claim print_pieces.calls.size <= 1
+  claim if succeeds {
+    last report.varieties returned listing and print_pieces(listing) returned _
+  }
+
   var wanted = List<Goal>()
   field_book = read_trial(trial_file, header => {
     wanted = read_goals(goals_file, header)
@@ -217,7 +231,7 @@ fn choose(trial_file: cli.File, goals_file: cli.File, season: NextSeason, option
   allotted = shortlist.allot(standings, budget)
   listing = report.varieties(field_book, criteria, standings, allotted, budget, options.format())
   if not options.csv { print("{report.goals(field_book.traits, fitted)}\n") }
-  for piece in listing { print(piece) }
+  print_pieces(listing)
   if not options.csv { print("\n{report.summary(allotted, budget)}") }
 }
 

@@ -1,6 +1,6 @@
 // Turns results into the tables that the breeder reads.
 import parallel
-import ./columns { Column, render_columns }
+import ./columns { Column, is_plain, render_columns }
 import ./ranking { Criterion, FittedGoal, Standing }
 import ./results { Estimates, FieldEffect, Fit, as_percent }
 import ./shortlist { Budget, judge }
@@ -134,6 +134,16 @@ pub fn varieties(
   format: Format,
   piece_rows: Size = 512,
 ) -> List<Text> {
+  proved require allotted.size <= standings.size
+
+  // The table's `grow` column has what was allotted, and nothing else.
+  claim any render_columns(columns, _, _) returned pieces {
+    pieces == result
+      and columns.size > 5
+      and columns[5].cells.size > standings.size
+      and lists_allotted(columns[5].cells, allotted, columns[0].cells.size - 1)
+  }
+
   var order = standings.map(standing => standing.variety)
   var is_ranked = List.filled(field_book.varieties.size, false)
   for variety in order { is_ranked[variety] = true }
@@ -150,8 +160,33 @@ pub fn varieties(
   })
 
   var columns = List<Column>()
-  for part in take parts { columns.append(part) }
+  spec first = parts[0]
+  prove first.size == 7
+    and first[5].cells.size > standings.size
+    and lists_allotted(first[5].cells, allotted, first[0].cells.size - 1)
+  for at, part in take parts {
+    invariant if at == 0 {
+      columns.is_empty()
+    } else {
+      columns.size >= 7 and identical(columns[0], first[0]) and identical(columns[5], first[5])
+    }
+
+    columns.append(part)
+  }
+
   render_columns(columns, format, piece_rows)
+}
+
+spec fn is_blank_cell(cell: [u8]) -> Bool { cell == "" or cell == "-" }
+
+spec fn lists_allotted(cells: [List<u8>], allotted: [Size], rows: Int) -> Bool {
+  cells.size == 1 + rows and every at in 0..rows {
+    if at < allotted.size {
+      cells[at + 1] == signed_decimal(allotted[at])
+    } else {
+      is_blank_cell(cells[at + 1])
+    }
+  }
 }
 
 fn standing_columns(
@@ -162,6 +197,18 @@ fn standing_columns(
   budget: Budget,
   format: Format,
 ) -> List<Column> {
+  proved require allotted.size <= standings.size
+
+  // Below the headings, `grow` has just what was allotted, beside the varieties that it was for.
+  claim result.size == 7 and result[0].cells.size == result[5].cells.size
+  claim lists_allotted(result[5].cells, allotted, standings.size + unranked.size)
+  claim every at, standing in standings {
+    result[3].cells.get(at + 1) == signed_decimal(standing.plots)
+      and if is_plain(field_book.varieties[standing.variety]) {
+        result[1].cells.get(at + 1) == field_book.varieties[standing.variety].bytes
+      }
+  }
+
   var columns = ["rank", "variety", "score", "plots", "reliability", "grow", "verdict"].map(
     heading => {
       Column(heading, if heading is "variety" | "verdict" { :left } else { :right }, format)
@@ -170,6 +217,15 @@ fn standing_columns(
 
   blank = format.blank()
   for at, standing in standings {
+    invariant columns.size == 7 and every column in columns { column.cells.size == 1 + at }
+    invariant lists_allotted(columns[5].cells, allotted, at)
+    invariant every row, each in standings[..at] {
+      columns[3].cells.get(row + 1) == signed_decimal(each.plots)
+        and if is_plain(field_book.varieties[each.variety]) {
+          columns[1].cells.get(row + 1) == field_book.varieties[each.variety].bytes
+        }
+    }
+
     columns[0].add_count(at + 1)
     columns[1].add(field_book.varieties[standing.variety])
     columns[2].add("{standing.score}")
@@ -202,6 +258,12 @@ fn trait_columns(
   order: [Size],
   format: Format,
 ) -> List<Column> {
+  // Each row has its own variety's number of plots.
+  claim result.size == 2 and result[1].cells.size == 1 + order.size
+  claim every at, variety in order {
+    result[1].cells[at + 1] == signed_decimal(criterion.estimates.merits.plots_of(variety))
+  }
+
   (name, found) = (field_book.traits[criterion.goal.column], criterion.estimates)
   var expected = Column(name, :right, format)
   var plots = Column(if format is :csv { "{name} plots" } else { "plots" }, :right, format)
@@ -210,11 +272,21 @@ fn trait_columns(
     order.map(variety => found.average + effects[variety]),
     Notation(found.plot_spread),
   )
-  for variety in order { plots.add_count(counts[variety]) }
+  for at, variety in order {
+    invariant plots.cells.size == 1 + at
+    invariant every row, each in order[..at] {
+      each < counts.size and plots.cells[row + 1] == signed_decimal(counts[each])
+    }
+
+    plots.add_count(counts[variety])
+  }
+
   [expected, plots]
 }
 
 pub fn summary(allotted: [Size], budget: Budget) -> Text {
+  claim result.contains(", on {allotted.sum()} of ")
+
   kept = allotted.size.with_noun("variety", "varieties")
   "The shortlist has {kept}, on {allotted.sum()} of {budget.available.with_noun("plot", "plots")}.\n"
 }

@@ -65,7 +65,11 @@ pub fn Merits.of(merits: [Merit?]) -> Merits {
   }
 }
 
+pub spec fn Merits.plots_of(self, variety: Int) -> Int { @plots.get(variety) else 0 }
+
 pub fn Merits.get(self, variety: Size) -> Merit? {
+  claim (result?.plots else 0) == @plots_of(variety)
+
   plots = try PlotCount.of(@plots[variety])
   Merit { plots, effect: @effects[variety], reliability: @reliabilities[variety] }
 }
