@@ -24,6 +24,11 @@ const listed: Code = 30
 // Returns a code in 64 bits, which is how vectors of them are made. The caller keeps `digits` and
 // `exponent` within the limits above.
 pub inline fn decimal(is_negative: Bool, digits: u64, exponent: Int) -> u64 {
+  // No number, not even a zero, gets either of the spare powers.
+  claim if digits <= max_digits and -max_power <= exponent <= max_power {
+    result <= u32.max_value() and result & 31 <= 22
+  }
+
   power = if exponent < 0 { u64.wrap(0 -% exponent) | divide_bit } else { u64.wrap(exponent) }
   size = (digits <<% digits_shift) | power
   if is_negative { size | minus_bit } else { size }
@@ -53,7 +58,7 @@ type Shelf {
 
 // Takes measurements a plot at a time, and shelves them by group.
 pub type Writer {
-  group_count: Size,
+  pub readonly group_count: Size,
   rows: List<Code>,  // for the plots that aren't shelved yet, and the one that's being written
   row_count: Size = 0,
   floats: List<List<F64>> = [],
@@ -68,7 +73,15 @@ pub fn Writer.new(trait_count: Size) -> Writer {
 // The codes of the plot that's being written, by trait. The caller sets every trait's.
 pub fn Writer.row(self) -> edit [Code] { @rows.chunk(@row_count, @group_count * width) }
 
+pub spec fn Writer.code(self, column: Int) -> Code? {
+  if not 0 <= column < @group_count * width { return none }
+  @rows.get(@row_count * (@group_count * width) + column)
+}
+
 pub fn Writer.set(edit self, column: Size, value: F64?) {
+  claim @code(column) is some(code) and (code == missing) == (value is none)
+  claim every other: Int { other == column or @code(other) == (old self).code(other) }
+
   number = value else {
     @row()[column] = missing
     return

@@ -60,6 +60,14 @@ inline fn note_positions(bits: u64, start: u32, edit positions: [u32]) {
 // exponent of two at most, so it's never too large.
 inline fn flaws(bytes: [u8], commas: u64) -> u64 {
   require bytes.size == window
+  proved require every k in 0..window { has_bit(commas, k) == (bytes[k] == ',') }
+
+  // So a cell that passes only ends in an A if it's NA.
+  claim every k in 0..window {
+    if bytes[k] == 'A' and not has_bit(result, k) {
+      k >= 1 and bytes[k - 1] == 'N' and (k == 1 or bytes[k - 2] == ',' or has_bit(result, k - 1))
+    }
+  }
 
   digits = bitmask_x64(k => bytes[k] -% '0' < 10)
   points = bitmask_x64(k => bytes[k] == '.')
@@ -91,6 +99,16 @@ pub const unconverted: Code = u32.max_value()
 // The last sixteen bytes of each of some usual cells, gathered so that vectors can load them.
 pub type Tails { last: List<u64>, before: List<u64>, sizes: List<u32> }
 
+// Whether the cell in this place is empty or ends in an A.
+pub spec fn Tails.is_missing(self, at: Int) -> Bool {
+  @sizes.get(at) == 0 or (@last.get(at) is some(word) and word >> 56 == 'A')
+}
+
+// The same of the cell between the commas at `start` and `end`.
+pub spec fn lacks_number(text: [u8], start: Int, end: Int) -> Bool {
+  end == start + 1 or text.get(end - 1) == 'A'
+}
+
 pub fn Tails.new(count: Size) -> Tails {
   room = count.round_up(width)
   Tails { last: List.filled(room, 0), before: List.filled(room, 0), sizes: List.filled(room, 0) }
@@ -98,10 +116,20 @@ pub fn Tails.new(count: Size) -> Tails {
 
 // Gathers the cells that lie between `ends`, into the places from `first` on.
 pub inline fn Tails.gather(edit self, text: [u8], ends: [u32], first: Size) {
+  claim every i in 0..ends.size - 1 {
+    @is_missing(first + i) == lacks_number(text, ends[i], ends[i + 1])
+  }
+
+  claim every at in 0..first { @is_missing(at) == (old self).is_missing(at) }
+
   count = ends.size - 1
   edit last = @last[first..first + count]
   edit before = @before[first..first + count]
   for i in 0..count {
+    invariant every j in 0..i {
+      16 <= ends[j + 1] <= text.size and last[j] >> 56 == text[ends[j + 1] - 1]
+    }
+
     tail = text[Int(ends[i + 1]) - 16..Int(ends[i + 1])]
     (before[i], last[i]) = (tail.load_le64(0), tail.load_le64(8))
   }
@@ -111,13 +139,29 @@ pub inline fn Tails.gather(edit self, text: [u8], ends: [u32], first: Size) {
 }
 
 // Makes these places empty cells.
-pub inline fn Tails.clear(edit self, from: Size, to: Size) { @sizes[from..to].fill(0) }
+pub inline fn Tails.clear(edit self, from: Size, to: Size) {
+  claim every at in from..to { @is_missing(at) }
+  claim every at in 0..from { @is_missing(at) == (old self).is_missing(at) }
+
+  @sizes[from..to].fill(0)
+}
 
 // Converts as many places as there are codes. Returns whether any is left `unconverted`.
 pub simd fn Tails.convert(self, edit codes: [Code]) -> Bool {
+  proved require codes.size % width == 0
+  claim every at, code in codes { (code == missing) == @is_missing(at) }
+  claim result or not codes.has(unconverted)
+
   (last, before, sizes) = (@last[..codes.size], @before[..codes.size], @sizes[..codes.size])
   var highest = [u64(0); width], at = 0
   while at + width <= codes.size {
+    invariant at % width == 0 and at <= codes.size
+    invariant every i in 0..at { (codes[i] == missing) == @is_missing(i) }
+    invariant every k in 0..width { highest[k] <= unconverted }
+    invariant every i in 0..at {
+      if codes[i] == unconverted { highest[i % width] == unconverted }
+    }
+
     var size = [u64(0); width], found = [u64(0); width]
     for k in 0..width { size[k] = u64(sizes[at + k]) }
     for k in 0..width { found[k] = code_of(before[at + k], last[at + k], size[k]) }
@@ -133,6 +177,9 @@ const ones: u64 = 0x0101_0101_0101_0101
 
 // Works on the cell's text as two words, each with its first byte lowest.
 inline fn code_of(before: u64, last: u64, size: u64) -> u64 {
+  claim (result == missing) == (size == 0 or last >> 56 == 'A')
+  claim result <= u32.max_value()
+
   // Take off an exponent such as e-05.
   has_exponent = (if size > 4 { (last >> 32) & 0xdf } else { 0 }) == 'E'
   written = (((last >> 48) & 15) *% 10) +% ((last >> 56) & 15)

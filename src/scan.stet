@@ -3,16 +3,35 @@
 import csv
 import ./lanes { width }
 import ./measurements { Writer, missing }
-import ./numbers { Tails, find_cells, unconverted, window }
+import ./numbers { Tails, find_cells, lacks_number, unconverted, window }
 import ./sheet
 import ./trial { Header, Labels, Rows }
 
 // Neighboring cells that are kept as neighboring columns.
 type Run { cell: Size, column: Size, count: Size }
 
+spec fn end_of(runs: [Run], count: Int) -> Int {
+  if runs.get(count - 1) is some(run) { run.column + run.count } else { 0 }
+}
+
+// Whether the runs list just these cells, in order.
+spec fn are_runs_of(runs: [Run], cells: [Size]) -> Bool {
+  end_of(runs, runs.size) == cells.size and every number, run in runs {
+    run.column == end_of(runs, number)
+      and run.column + run.count <= cells.size
+      and every column in run.column..run.column + run.count {
+        cells[column] == run.cell + column - run.column
+      }
+  }
+}
+
 fn runs_of(cells: [Size]) -> List<Run> {
+  claim are_runs_of(result, cells)
+
   var runs = List<Run>()
   for column, cell in cells {
+    invariant are_runs_of(runs, cells[..column])
+
     if edit runs.last() is some(run) and run.cell + run.count == cell {
       run.count += 1
     } else {
@@ -33,19 +52,25 @@ pub type Scanner {
   tails: Tails,
   labels: List<Labels> = [],
   writer: Writer,
+  cells: ProofOnly<List<Size>>,  // where each kept trait is in a line
 }
+  claim are_runs_of(@runs, @cells) and @cells.size == @kept.size
+  claim @kept.size <= @writer.group_count * width
+  claim every column, at in @kept { @header.traits.get(at) == @cells[column] }
 
 pub fn Scanner.new(header: Header, kept: [Size]) -> Scanner {
   var label_cells: List<Size> = [header.variety, header.block, header.year]
   if header.plot is some(at) { label_cells.push(at) }
+  cells = kept.map(column => header.traits[column])
   Scanner {
     header,
     kept,
-    runs: runs_of(kept.map(column => header.traits[column])),
+    runs: runs_of(cells),
     label_cells: label_cells.sorted(),
     ends: List.filled(header.names.size + window + 1, 0),
     tails: Tails(kept.size),
     writer: Writer(kept.size),
+    cells: proof_only(cells),
   }
 }
 
@@ -132,10 +157,26 @@ fn Scanner.labels_in(self, text: [u8], line: Int) -> Labels? {
   if is_complete { labels } else { none }
 }
 
+spec fn is_gap(text: [u8], ends: [u32], filled: Int, cell: Int) -> Bool {
+  cell >= filled or lacks_number(text, ends.get(cell) else 0, ends.get(cell + 1) else 0)
+}
+
 // Writes the kept measurements of a line whose cells from `filled` on are empty.
 fn Scanner.convert(edit self, text: [u8], filled: Size) {
+  // A measurement is stored as missing just if its own cell is empty or ends in an A.
+  claim every column, cell in @cells {
+    @writer.code(column) is some(code) and (code == missing) == is_gap(text, @ends, filled, cell)
+  }
+
   var used = 0
-  for run in @runs {
+  for number, run in @runs {
+    invariant 0 <= used <= end_of(@runs, number) <= @cells.size
+    invariant every column in 0..used {
+      @tails.is_missing(column) == is_gap(text, @ends, filled, @cells[column])
+    }
+
+    invariant every column in used..end_of(@runs, number) { @cells[column] >= filled }
+
     if run.cell >= filled { continue }
     count = min(run.count, filled - run.cell)
     if used < run.column { @tails.clear(used, run.column) }
@@ -148,6 +189,10 @@ fn Scanner.convert(edit self, text: [u8], filled: Size) {
   @writer.row()[converted..].fill(missing)
   if not @tails.convert(edit @writer.row()[..converted]) { return }
   for column in 0..used {
+    invariant every at, cell in @cells {
+      @writer.code(at) is some(code) and (code == missing) == is_gap(text, @ends, filled, cell)
+    }
+
     if @writer.row()[column] != unconverted { continue }
     cell = @cell(text, @header.traits[@kept[column]])
     @writer.set(column, cell.to_float() else panic("a usual cell is a number"))

@@ -3,7 +3,7 @@ import csv
 import parallel
 import csv/split
 import ./lanes { width }
-import ./measurements { Measurements, Writer }
+import ./measurements { Measurements, Writer, missing }
 import ./sheet { Mistake }
 
 // This leaves room to add and subtract measurements without overflowing a float.
@@ -71,8 +71,12 @@ pub spec fn has_traits(field_book: Trial, header: Header, kept: [Size]) -> Bool 
   }
 }
 
+spec fn says_missing(cell: [u8]) -> Bool { cell == "" or cell == "NA" }
+
 // Returns NaN if the cell says that nothing was measured, and none if it can't be understood.
 fn parse_measurement(cell: Str) -> F64? {
+  claim (result is some(value) and value.is_nan()) == says_missing(cell)
+
   if cell.is_empty() or cell == "NA" { return F64.nan() }
   value = try cell.to_float()
   if value.abs() <= max_measurement { value } else { none }
@@ -91,6 +95,18 @@ pub fn Header.read_row(
   kept: [Size],
   edit writer: Writer,
 ) -> Labels {
+  // A measurement is stored as missing just if its own cell is empty or NA.
+  claim before Writer.end_row(ended) {
+    every column, at in kept {
+      @traits.get(at) is some(cell)
+        and cell < cells.size
+        and ended.code(column) is some(code)
+        and (code == missing) == says_missing(cells[cell].trim())
+    }
+  }
+
+  claim Writer.end_row.calls.size == if succeeds { 1 } else { 0 }
+
   if cells.size != @names.size {
     fail Mistake {
       line,
