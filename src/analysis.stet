@@ -55,6 +55,11 @@ pub fn field_effects(
   scale: F64,
   is_separable: Bool,
 ) -> (F64, List<FieldEffect>) {
+  claim result.1.size == plots.size
+  claim every level, each in result.1 {
+    plots[level].to_int() == each.plots and (plots[level] > 0.0 or each.effect is none)
+  }
+
   var average = 0.0
   total = plots.sum()
   for level, count in plots { average += effects[level] * count / total }

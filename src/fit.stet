@@ -4,9 +4,10 @@ import ./analysis { Analysis, Lane, can_be_fitted, field_effects, start, unbound
 import ./equations { Evidence, Field, solve_field, weigh_varieties }
 import ./lanes { Lanes, minus_product, plus, plus_product, width, zeros }
 import ./layout { Layout }
+import ./measurements { Sample }
 import ./results { Detail, Estimates, Fit, Merit, Merits, PlotCount }
 import ./search { shows_settled }
-import ./tally { Batch, Counts, Sums }
+import ./tally { Batch, Counts, Sums, measured_plots }
 import ./trial { Trial }
 
 // Rounding leaves less than this, for each plot, of a pivot that should be zero.
@@ -28,6 +29,7 @@ pub fn fit_group(
 type Fitter {
   plan: read Layout,
   scale: Lanes,
+  samples: ProofOnly<List<Sample>>,
   counts: Counts,
   // The block and year effects that a fit without varieties finds. They're taken off before the
   // rounds begin, so that large ones don't cost any precision.
@@ -41,10 +43,15 @@ type Fitter {
   field: Field,
   evidence: List<Evidence>,
 }
+  claim @counts.are_exact(@plan.places, @samples)
+  claim @counts.varieties.size == @plan.variety_count and @counts.levels.size == @plan.level_count
   claim @lanes.size == width and @analyses.size == width
   claim every k in 0..width { (@lanes[k] is :searching(_)) == can_be_fitted(@analyses[k]) }
 
 fn Fitter.new(plan: Layout, take batch: Batch) -> Fitter {
+  claim identical(result.samples, (old batch).samples) and identical(result.plan, plan)
+
+  spec samples = batch.samples
   counts = batch.counts(plan)
   noise = List.filled(plan.level_count, lanes.times(counts.total, [pivot_noise; width]))
   var inverse = copy counts.levels
@@ -82,6 +89,7 @@ fn Fitter.new(plan: Layout, take batch: Batch) -> Fitter {
   Fitter {
     plan,
     scale: batch.scale,
+    samples: proof_only(samples),
     counts,
     rough_effects,
     sums,
@@ -158,6 +166,10 @@ fn Fitter.fit(self, k: Size, detail: Detail) -> Fit {
       and found.repeats >= 1
   }
 
+  // Every number of plots is the plain count.
+  claim result.plots == measured_plots(@plan.places, @samples, k, :all)
+  claim if result.outcome is :settled(found) { @has_exact_plots(k, detail, found) }
+
   Fit {
     plots: whole(@counts.total[k]),
     outcome: match @lanes[k] {
@@ -168,8 +180,27 @@ fn Fitter.fit(self, k: Size, detail: Detail) -> Fit {
   }
 }
 
+spec fn Fitter.has_exact_plots(self, k: Int, detail: Detail, found: Estimates) -> Bool {
+  (detail is :summary or every variety in 0..@plan.variety_count {
+    found.merits.plots_of(variety) == measured_plots(@plan.places, @samples, k, :variety(variety))
+  })
+    and found.blocks.size + found.years.size == @plan.level_count
+    and (every block, each in found.blocks {
+      each.plots == measured_plots(@plan.places, @samples, k, :level(block))
+    })
+    and (every year, each in found.years {
+      each.plots == measured_plots(@plan.places, @samples, k, :level(@plan.block_count + year))
+    })
+}
+
 fn Fitter.estimates(self, k: Size, ratio: F64, detail: Detail) -> Estimates {
+  claim @has_exact_plots(k, detail, result)
+
   plots = List.filled_by(@plan.level_count, level => @counts.levels.row(level)[level][k])
+  prove every level, count in plots {
+    count == F64(measured_plots(@plan.places, @samples, k, :level(level)))
+  }
+
   effects = List.filled_by(plots.size, level => @rough_effects[level][k] + @field.effects[level][k])
 
   // Adding to every block and taking from every year changes nothing, so one level is always
@@ -178,6 +209,7 @@ fn Fitter.estimates(self, k: Size, ratio: F64, detail: Detail) -> Estimates {
   (split, scale) = (@plan.block_count, @scale[k])
   (block_average, blocks) = field_effects(plots[..split], effects[..split], scale, is_separable)
   (year_average, years) = field_effects(plots[split..], effects[split..], scale, is_separable)
+  prove every year, each in years { plots[split + year].to_int() == each.plots }
   merit_count = if detail is :merits { @plan.variety_count } else { 0 }
   Estimates {
     average: block_average + year_average,

@@ -17,8 +17,17 @@ pub type Layout {
   pub readonly first_visits: List<Size>,
   pub readonly visit_levels: List<Size>,
 }
+  claim every place in @places { place.block < @block_count <= place.year }
 
 pub fn Layout.new(field_book: Trial) -> Layout {
+  claim result.places.size == field_book.plots.size and result.block_count == field_book.blocks.size
+  claim every at, place in result.places {
+    plot = field_book.plots[at]
+    place.variety == plot.variety
+      and place.block == plot.block
+      and place.year == result.block_count + plot.year
+  }
+
   (block_count, variety_count) = (field_book.blocks.size, field_book.varieties.size)
 
   // Each variety's levels, with repeats, are gathered in one list. Its part ends at ends[variety].

@@ -16,6 +16,24 @@ pub inline fn Matrix.row(self, row: Size) -> edit [Lanes] {
   @cells[start..start + row + 1]
 }
 
+pub spec fn Matrix.cell(self, row: Int, column: Int) -> Lanes {
+  @cells.get(row * (row + 1) / 2 + column) else zeros
+}
+
+pub inline fn Matrix.add(edit self, row: Size, column: Size, more: Lanes) {
+  claim @size == old @size
+  claim every each in 0..@size {
+    before = (old self).cell(each, each)
+    identical(
+      @cell(each, each),
+      if each == row and each == column { plus(before, more) } else { before },
+    )
+  }
+
+  edit cell = @row(row)[column]
+  cell = plus(cell, more)
+}
+
 pub simd fn Matrix.times(self, vector: [Lanes]) -> List<Lanes> {
   require vector.size == @size
 

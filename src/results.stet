@@ -58,6 +58,8 @@ Merits is Equal {
 }
 
 pub fn Merits.of(merits: [Merit?]) -> Merits {
+  claim every variety, merit in merits { result.plots_of(variety) == (merit?.plots else 0) }
+
   Merits {
     plots: merits.map(merit => u32(merit?.plots else 0)),
     effects: merits.map(merit => merit?.effect else F64.nan()),

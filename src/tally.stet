@@ -1,25 +1,44 @@
 // The passes over the plots, which reduce a batch of traits to counts and sums. These are all that
 // the rounds of the fit need.
-import ./lanes { Lanes, add_to, minus_product, plus, plus_product, width, zeros }
-import ./layout { Layout }
+import ./lanes { Lanes, add_to, minus, over, plus, plus_product, width, zeros }
+import ./layout { Layout, Place }
 import ./matrix { Matrix }
 import ./measurements { Sample }
 import ./trial { Trial }
 
 // Up to eight traits' measurements, with a sample for each plot. Each trait is divided by its
 // `scale`, so that squares neither overflow nor vanish, whatever the units.
-pub type Batch { pub readonly scale: Lanes, samples: List<Sample> }
+pub type Batch { pub readonly scale: Lanes, pub readonly samples: List<Sample> }
+  // A missing measurement stays out of every sum, whatever is done to the others.
+  claim every sample in @samples { keeps_gaps(sample) }
+
+spec fn keeps_gaps(sample: Sample) -> Bool {
+  every k in 0..width {
+    sample.weight[k] == 1.0 or (sample.weight[k] == 0.0 and sample.value[k] == 0.0)
+  }
+}
+
+inline fn where_measured(sample: Sample, values: Lanes) -> Lanes {
+  var kept = zeros
+  for k in 0..width {
+    kept[k] = if sample.weight[k] > 0.0 { values[k] } else { 0.0 }
+  }
+
+  kept
+}
 
 pub simd fn Batch.new(field_book: Trial, group: Size) -> Batch {
   var samples = List.filled(field_book.plots.size, Sample { weight: zeros, value: zeros })
   var scale = [F64.smallest_normal(); width]
   field_book.measurements.each_sample(group, (plot, _, sample) => {
+    invariant every each in samples { keeps_gaps(each) }
+
     for k in 0..width { scale[k] = max(scale[k], sample.value[k].abs()) }
     samples[plot] = sample
   })
 
   for edit sample in samples {
-    for k in 0..width { sample.value[k] /= scale[k] }
+    sample.value = where_measured(sample, over(sample.value, scale))
   }
 
   Batch { scale, samples }
@@ -33,18 +52,114 @@ pub data Counts {
   levels: Matrix,  // The plots that each two levels share. A level's own are on the diagonal.
 }
 
+// Which plots a count is about.
+pub spec type Among = all | variety(Int) | level(Int)
+
+spec fn is_among(place: Place, among: Among) -> Bool {
+  match among {
+    :all => true
+    :variety(variety) => place.variety == variety
+    :level(level) => place.block == level or place.year == level
+  }
+}
+
+// The plain count: on how many of these places lane k was measured.
+pub spec fn measured_plots(places: [Place], samples: [Sample], k: Int, among: Among) -> Int {
+  claim 0 <= result <= places.size
+
+  place = places.last() else return 0
+  is_measured = samples.get(places.size - 1) is some(sample) and sample.weight.get(k) == 1.0
+  measured_plots(places[..places.size - 1], samples, k, among)
+    + Int(is_measured and is_among(place, among))
+}
+
+pub spec fn is_count(count: Lanes, places: [Place], samples: [Sample], among: Among) -> Bool {
+  opaque
+
+  every k in 0..width { count[k] == F64(measured_plots(places, samples, k, among)) }
+}
+
+proof fn one_more_plot(count: Lanes, places: [Place], samples: [Sample], at: Size, among: Among) {
+  require at < places.size <= 1 << 48, at < samples.size, keeps_gaps(samples[at])
+  require is_count(count, places[..at], samples, among)
+  claim is_count(
+    if is_among(places[at], among) { plus(count, samples[at].weight) } else { count },
+    places[..at + 1],
+    samples,
+    among,
+  )
+
+  prove places[..at + 1][..at] == places[..at]
+  prove every k in 0..width {
+    n = measured_plots(places[..at], samples, k, among)
+    plus(count, samples[at].weight)[k] == F64(n + Int(samples[at].weight[k] == 1.0))
+  } by {
+    lanes.counts_exactly(
+      count[k],
+      measured_plots(places[..at], samples, k, among),
+      samples[at].weight[k],
+    )
+  }
+}
+
+pub spec fn Counts.are_exact(self, places: [Place], samples: [Sample]) -> Bool {
+  is_count(@total, places, samples, :all)
+    and (every variety, count in @varieties { is_count(count, places, samples, :variety(variety)) })
+    and (every level in 0..@levels.size {
+      is_count(@levels.cell(level, level), places, samples, :level(level))
+    })
+}
+
 pub simd fn Batch.counts(self, plan: Layout) -> Counts {
+  claim result.are_exact(plan.places, @samples)
+  claim result.varieties.size == plan.variety_count and result.levels.size == plan.level_count
+
   var total = zeros, varieties = List.filled(plan.variety_count, zeros)
   var visits = List.filled(plan.visit_levels.size, zeros), levels = Matrix.new(plan.level_count)
   for at, place in plan.places {
+    invariant varieties.size == plan.variety_count and levels.size == plan.level_count
+    invariant is_count(total, plan.places[..at], @samples, :all)
+    invariant every variety, count in varieties {
+      is_count(count, plan.places[..at], @samples, :variety(variety))
+    }
+
+    invariant every level in 0..levels.size {
+      is_count(levels.cell(level, level), plan.places[..at], @samples, :level(level))
+    }
+
     weight = @samples[at].weight
+    spec next = plan.places[..at + 1]
+    proof one_more_plot(total, plan.places, @samples, at, :all)
+    prove every variety, count in varieties {
+      is_count(
+        if variety == place.variety { plus(count, weight) } else { count },
+        next,
+        @samples,
+        :variety(variety),
+      )
+    } by {
+      one_more_plot(count, plan.places, @samples, at, :variety(variety))
+    }
+
+    prove every level in 0..levels.size {
+      count = levels.cell(level, level)
+      is_count(
+        if level == place.block or level == place.year { plus(count, weight) } else { count },
+        next,
+        @samples,
+        :level(level),
+      )
+    } by {
+      one_more_plot(levels.cell(level, level), plan.places, @samples, at, :level(level))
+    }
+
     total = plus(total, weight)
     add_to(edit varieties[place.variety], weight)
     add_to(edit visits[place.block_visit], weight)
     add_to(edit visits[place.year_visit], weight)
-    add_to(edit levels.row(place.block)[place.block], weight)
-    add_to(edit levels.row(place.year)[place.block], weight)
-    add_to(edit levels.row(place.year)[place.year], weight)
+    levels.add(place.block, place.block, weight)
+    levels.add(place.year, place.block, weight)
+    levels.add(place.year, place.year, weight)
   }
 
   Counts { total, varieties, visits, levels }
@@ -71,6 +186,6 @@ pub simd fn Batch.subtract(edit self, plan: Layout, effects: [Lanes]) {
   for at, place in plan.places {
     edit sample = @samples[at]
     field = plus(effects[place.block], effects[place.year])
-    sample.value = minus_product(sample.value, sample.weight, field)
+    sample.value = where_measured(sample, minus(sample.value, field))
   }
 }

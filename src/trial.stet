@@ -21,6 +21,7 @@ pub type Trial {
   pub readonly plots: List<Plot>,
   pub readonly measurements: Measurements,
 }
+  claim every plot in @plots { plot.block < @blocks.size }
 
 pub fn Trial.group_count(self) -> Size { @traits.size.ceil_div(width) }
 
@@ -150,6 +151,8 @@ pub type Builder {
   plots: List<Plot> = [],
   measurements: Measurements = Measurements.new(),
 }
+  claim every _, number in @blocks { number < @blocks.size }
+  claim every plot in @plots { plot.block < @blocks.size }
 
 pub fn Builder.new() -> Builder { Builder {} }
 
