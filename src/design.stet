@@ -5,6 +5,9 @@
 // sum of its measurements.
 import ./layout { Layout }
 
+// Single precision counts exactly up to here.
+pub const max_plots = 1 << 24
+
 // A seedling grew in one block, with one plot in each of this many years or fewer.
 pub const seedling_years = 3
 
@@ -45,13 +48,25 @@ pub type Design {
 
 pub inline fn Design.veteran_count(self) -> Size { @veterans.size - 1 }
 
+// The range of a member's slots.
+pub spec fn Design.slot_range(self, member: Int) -> (Int, Int) {
+  if (@veterans.get(member), @veterans.get(member + 1)) is (some(own), some(next)) {
+    return (own.first_slot, next.first_slot)
+  }
+
+  first = @slots.size + seedling_years * (member - (@veterans.size - 1))
+  (first, first + seedling_years)
+}
+
 pub fn Design.slot_count(self) -> Size { @slots.size + seedling_years * @seedlings.size }
 
 // Returns none if the trial is too large for positions of 16 bits, or for counts in single
 // precision.
 pub fn Design.new(plan: Layout) -> Design? {
+  claim (result is not none) == (plan.level_count < 65_535 and plan.places.size <= 16_777_216)
+
   side = plan.level_count + 1
-  if side > u16.max_value() or plan.places.size > 1 << 24 { return none }
+  if side > u16.max_value() or plan.places.size > max_plots { return none }
 
   var plot_counts = List.filled(plan.variety_count, 0)
   for place in plan.places { plot_counts[place.variety] += 1 }

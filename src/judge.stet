@@ -4,8 +4,8 @@ part of solver
 // What the latest inverse says, moved by as much as the sketch has moved since, from which to judge
 // each member. A reliability may be off by about its `error`, because of that and of rounding.
 pub type Judge {
-  plan: read Design,
-  pools: read Pools,
+  pub readonly plan: read Design,
+  pub readonly pools: read Pools,
   solver: read Solver,
   cell_doubts: List<Lanes>,
   veteran_doubts: List<Lanes>,
@@ -80,6 +80,8 @@ pub data Verdict { plots: Lanes, merit: Lanes, reliability: Lanes }
 
 // Compares a member's plots with the field around them.
 pub inline fn Judge.verdict(self, member: Size) -> Verdict {
+  claim if @pools.has_counted(@plan) { @pools.is_count(result.plots, @plan, member) }
+
   (plan, effects) = (@plan, @solver.effects)
   var plots = zeros, behind = zeros, doubt = zeros
   if member < plan.veteran_count() {

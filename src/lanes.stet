@@ -67,7 +67,11 @@ pub inline fn lane_set(has: fn(Int) -> Bool) -> LaneSet {
   u8.wrap(set)
 }
 
-pub inline fn has_lane(set: LaneSet, k: Int) -> Bool { (set >> k) & 1 != 0 }
+pub inline fn has_lane(set: LaneSet, k: Int) -> Bool {
+  require 0 <= k < width
+
+  (set >> k) & 1 != 0
+}
 
 const all_weights = List.filled_by(256, set => {
   var weights = zeros
@@ -76,7 +80,13 @@ const all_weights = List.filled_by(256, set => {
 })
 
 // Has 1 in the set's lanes, and 0 in the rest.
-pub inline fn weights_of(set: LaneSet) -> Lanes { all_weights[set] }
+pub inline fn weights_of(set: LaneSet) -> Lanes {
+  claim every k in 0..width {
+    result[k] == if has_lane(set, k) { 1.0 } else { 0.0 }
+  }
+
+  all_weights[set]
+}
 
 // Like `plus_product`, but with one rounding in place of two, which is also faster.
 pub inline fn fused(start: Lanes, a: Lanes, b: Lanes) -> Lanes {

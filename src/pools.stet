@@ -9,8 +9,8 @@
 // those numbers. A round then only has to visit the pools and the few veterans.
 import ./design { Design, seedling_years }
 import ./lanes {
-  LaneSet, Lanes, Singles, narrow, add_to, fused, lane_set, minus, plus, times, weights_of, widen,
-  width, zeros,
+  LaneSet, Lanes, Singles, narrow, add_to, fused, has_lane, lane_set, minus, plus, times,
+  weights_of, widen, width, zeros,
 }
 import ./measurements { Measurements }
 
@@ -43,7 +43,52 @@ pub fn Pools.new(plan: Design) -> Pools {
   }
 }
 
+// The plain count: how many of these slots lane k was measured in.
+spec fn measured_slots(slots: [LaneSet], k: Int) -> Int {
+  claim 0 <= result <= slots.size
+
+  last = slots.last() else return 0
+  measured_slots(slots[..slots.size - 1], k) + Int(0 <= k < width and has_lane(last, k))
+}
+
+pub spec fn Pools.plots_of(self, plan: Design, member: Int, k: Int) -> Int {
+  claim 0 <= result <= @measured.size
+
+  (first, end) = plan.slot_range(member)
+  if 0 <= first <= end <= @measured.size { measured_slots(@measured[first..end], k) } else { 0 }
+}
+
+pub spec fn Pools.is_count(self, count: Lanes, plan: Design, member: Int) -> Bool {
+  every k in 0..width { count[k] == F64(@plots_of(plan, member, k)) }
+}
+
+pub spec fn Pools.has_counted(self, plan: Design) -> Bool {
+  every veteran in 0..plan.veteran_count() {
+    @veteran_plots.get(veteran) is some(count) and @is_count(count, plan, veteran)
+  }
+}
+
+// Adds the next slot to a count of the slots before it.
+inline fn count_slot(count: Lanes, slots: [LaneSet], at: Size) -> Lanes {
+  proved require at <= slots.size
+    and every k in 0..width { count[k] == F64(measured_slots(slots[..at], k)) }
+  claim at < slots.size
+    and every k in 0..width { result[k] == F64(measured_slots(slots[..at + 1], k)) }
+
+  weight = weights_of(slots[at])
+  prove slots[..at + 1][..at] == slots[..at]
+  prove every k in 0..width {
+    count[k] + weight[k] == F64(measured_slots(slots[..at], k) + Int(weight[k] == 1.0))
+  } by {
+    lanes.counts_exactly(count[k], measured_slots(slots[..at], k), weight[k])
+  }
+
+  plus(count, weight)
+}
+
 pub fn Pools.fill(edit self, plan: Design, measurements: Measurements, group: Size) {
+  claim @has_counted(plan)
+
   @add_plots(plan, measurements, group)
   @count_veterans(plan)
   @pool_seedlings(plan)
@@ -88,16 +133,24 @@ simd fn Pools.add_plots(edit self, plan: Design, measurements: Measurements, gro
 }
 
 simd fn Pools.count_veterans(edit self, plan: Design) {
+  claim @has_counted(plan)
+
   @visit_plots.fill(narrow(zeros))
   var varieties = zeros
   for veteran in 0..plan.veteran_count() {
+    invariant @measured == old @measured
+    invariant every each in 0..veteran {
+      @veteran_plots.get(each) is some(count) and (old self).is_count(count, plan, each)
+    }
+
     (first, end) = plan.slots_of(veteran)
     measured = @measured[first..end]
     var plots = zeros
     for at, slot in plan.slots[first..end] {
-      weight = weights_of(measured[at])
-      plots = plus(plots, weight)
-      single = narrow(weight)
+      invariant every k in 0..width { plots[k] == F64(measured_slots(measured[..at], k)) }
+
+      plots = count_slot(plots, measured, at)
+      single = narrow(weights_of(measured[at]))
       for k in 0..width { @visit_plots[slot.block_visit][k] += single[k] }
       for k in 0..width { @visit_plots[slot.year_visit][k] += single[k] }
     }
@@ -119,12 +172,14 @@ pub inline fn Pools.visits(self, plan: Design, veteran: Size) -> ([u16], [Single
 pub data Harvests { years: [Lanes; seedling_years], plots: Lanes, sum: Lanes }
 
 pub inline fn Pools.harvests(self, plan: Design, seedling: Size) -> Harvests {
+  claim @is_count(result.plots, plan, plan.veteran_count() + seedling)
+
   first = plan.slots.size + seedling_years * seedling
   measured = @measured[first..first + seedling_years]
   years = [weights_of(measured[0]), weights_of(measured[1]), weights_of(measured[2])]
   Harvests {
     years,
-    plots: plus(plus(years[0], years[1]), years[2]),
+    plots: count_slot(count_slot(years[0], measured, 1), measured, 2),
     sum: @sums[plan.veteran_count() + seedling],
   }
 }
@@ -134,6 +189,8 @@ inline fn add_pooled(edit pooled: Pooled, parts: Pooled, factor: Lanes) {
 }
 
 simd fn Pools.pool_seedlings(edit self, plan: Design) {
+  claim @measured == old @measured and identical(@veteran_plots, old @veteran_plots)
+
   var sizes = [zeros; seedling_years], squares = [zeros; seedling_years]
   first_sum = plan.first_cells[plan.level_count]
   for number, seedling in plan.seedlings {

@@ -5,8 +5,7 @@
 // ratio. If that moves it far enough to matter, it inverts again. It gives up on any trait that it
 // can't be sure of, and leaves that to fit.stet.
 import ./analysis { Analysis, can_be_fitted, field_effects, start, unbounded_ratio, whole }
-import ./design { Design, seedling_years }
-import ./digits
+import ./design { Design, max_plots, seedling_years }
 import ./lanes { LaneSet, Lanes, has_lane, lane_set, over, plus, width, zeros }
 import ./measurements { Measurements }
 import ./pools { Pools }
@@ -115,6 +114,13 @@ pub fn QuickFitter.fit(edit self, measurements: Measurements, group: Size) -> Li
     if each is some(fit) { @stands_by(k, fit) }
   }
 
+  // Each variety's number of plots is the plain count of its measured slots.
+  claim every k, each in result {
+    if @detail is :merits and each is some(fit) and fit.outcome is :settled(found) {
+      are_plots_of(found.merits.plots, @pools, @plan, @plan.member_of, k)
+    }
+  }
+
   @pools.fill(@plan, measurements, group)
   @analyze()
   @search(@open_lanes(), :rough)
@@ -133,6 +139,9 @@ pub fn QuickFitter.fit(edit self, measurements: Measurements, group: Size) -> Li
 
 fn QuickFitter.lane_fit(self, k: Size, take merits: Merits) -> Fit? {
   claim if result is some(fit) { @stands_by(k, fit) }
+  claim if result is some(fit) and fit.outcome is :settled(found) {
+    found.merits.plots == (old merits).plots
+  }
 
   if @pools.plots[k] == 0.0 {
     return Fit { plots: 0, outcome: :unsettled(:never_measured) }
@@ -431,6 +440,10 @@ fn QuickFitter.is_sure_about_zero(self, k: Size, each: Trait) -> Bool {
 
 // A ratio that's good enough may still need a nearer inverse, for the sake of one reliability.
 fn QuickFitter.sure_merits(edit self, may_invert: Bool = true) -> List<Merits> {
+  proved require @pools.has_counted(@plan)
+  claim identical(@pools, old @pools) and identical(@plan, old @plan) and result.size == width
+  claim every k, own in result { are_plots_of(own.plots, @pools, @plan, @plan.member_of, k) }
+
   @set_ratio((_, each) => each.ratio)
   judge = Judge(@plan, @pools, @solver)
   unsure = @open_lanes() & ~lane_set(k => judge.error[k] <= max_error)
@@ -447,29 +460,97 @@ fn QuickFitter.sure_merits(edit self, may_invert: Bool = true) -> List<Merits> {
 // How many varieties at a time are turned from a lane for each trait into a list for each.
 const run = 120
 
+// Whether these are lane k's numbers of plots, for these members.
+spec fn are_plots_of(plots: [u32], pools: Pools, plan: Design, members: [u32], k: Int) -> Bool {
+  plots.size == members.size
+    and every at, member in members { plots[at] == min(pools.plots_of(plan, member, k), max_plots) }
+}
+
+// Some varieties' merits, by lane.
+type Run {
+  plots: [[u32; run]; width],
+  effects: [[F64; run]; width],
+  reliabilities: [[F64; run]; width],
+}
+
+spec fn Run.has(self, judge: Judge, i: Int, member: Int) -> Bool {
+  0 <= i < run and every k in 0..width {
+    @plots[k][i] == min(judge.pools.plots_of(judge.plan, member, k), max_plots)
+      and (@plots[k][i] > 0 or (@effects[k][i].is_nan() and @reliabilities[k][i].is_nan()))
+  }
+}
+
+inline fn Run.set(edit self, i: Size, judge: Judge, member: Size) {
+  proved require judge.pools.has_counted(judge.plan)
+  claim @has(judge, i, member)
+  claim every other in 0..i {
+    every k in 0..width {
+      @plots[k][other] == (old @plots)[k][other]
+        and identical(@effects[k][other], (old @effects)[k][other])
+        and identical(@reliabilities[k][other], (old @reliabilities)[k][other])
+    }
+  }
+
+  verdict = judge.verdict(member)
+  var counts = [0; width], blank = zeros
+  for k in 0..width { counts[k] = verdict.plots[k].to_int_clamped(0, max_plots) }
+
+  for k in 0..width {
+    blank[k] = if verdict.plots[k] > 0.0 { 0.0 } else { F64.nan() }
+  }
+
+  (effect, reliability) = (plus(verdict.merit, blank), plus(verdict.reliability, blank))
+  for k in 0..width {
+    (@plots[k][i], @effects[k][i], @reliabilities[k][i]) =
+      (u32(counts[k]), effect[k], reliability[k])
+  }
+}
+
 simd fn merits_of(judge: Judge, members: [u32]) -> List<Merits> {
-  var merits = List.filled_by(width, _ => Merits.with_room(members.size))
-  var plots = [[u32(0); run]; width], effects = [[0.0; run]; width], reliabilities = copy effects
-  for some_members in members.chunks(run) {
-    for i in 0..min(some_members.size, run) {
-      verdict = judge.verdict(some_members[i])
-      var counts = [u64(0); width], blank = zeros
-      for k in 0..width {
-        counts[k] = digits.nearest(verdict.plots[k])
-        blank[k] = if verdict.plots[k] > 0.0 { 0.0 } else { F64.nan() }
-      }
+  proved require judge.pools.has_counted(judge.plan)
+  claim result.size == width
+  claim every k, own in result { are_plots_of(own.plots, judge.pools, judge.plan, members, k) }
 
-      (effect, reliability) = (plus(verdict.merit, blank), plus(verdict.reliability, blank))
-      for k in 0..width {
-        (plots[k][i], effects[k][i], reliabilities[k][i]) =
-          (u32.wrap(counts[k]), effect[k], reliability[k])
-      }
+  var merits = List.filled_by(width, _ => Merits.with_room(members.size)), done = 0
+  var next = Run {
+    plots: [[0; run]; width],
+    effects: [[0.0; run]; width],
+    reliabilities: [[0.0; run]; width],
+  }
+
+  while done < members.size {
+    invariant 0 <= done <= members.size and merits.size == width
+    invariant every k, own in merits {
+      are_plots_of(own.plots, judge.pools, judge.plan, members[..done], k)
     }
 
-    count = some_members.size
-    for k, edit own in merits {
-      own.extend(plots[k][..count], effects[k][..count], reliabilities[k][..count])
+    count = min(members.size - done, run)
+    for i in 0..count {
+      invariant every j in 0..i { next.has(judge, j, members[done + j]) }
+
+      next.set(i, judge, members[done + i])
     }
+
+    for k in 0..width {
+      invariant merits.size == width
+      invariant every each, own in merits {
+        are_plots_of(
+          own.plots,
+          judge.pools,
+          judge.plan,
+          members[..if each < k { done + count } else { done }],
+          each,
+        )
+      }
+
+      merits[k].extend(
+        next.plots[k][..count],
+        next.effects[k][..count],
+        next.reliabilities[k][..count],
+      )
+    }
+
+    done += count
   }
 
   merits

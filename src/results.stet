@@ -35,9 +35,19 @@ pub data Merit { plots: PlotCount, effect: F64, reliability: F64 }
 
 // A `Merit?` for each variety, in lists that vectors can load. One that wasn't measured has no
 // plots, and NaN for the rest.
-pub type Merits { plots: List<u32>, effects: List<F64>, reliabilities: List<F64> }
+pub type Merits { pub readonly plots: List<u32>, effects: List<F64>, reliabilities: List<F64> }
+  claim are_merits(@plots, @effects, @reliabilities)
+
+// A variety with no plots has no number that could be printed as a zero.
+pub spec fn are_merits(plots: [u32], effects: [F64], reliabilities: [F64]) -> Bool {
+  effects.size == plots.size and reliabilities.size == plots.size and every at, count in plots {
+    count > 0 or (effects[at].is_nan() and reliabilities[at].is_nan())
+  }
+}
 
 pub fn Merits.with_room(varieties: Size) -> Merits {
+  claim result.plots.is_empty()
+
   var merits = Merits.of([])
   merits.plots.reserve_exact(varieties)
   merits.effects.reserve_exact(varieties)
@@ -47,6 +57,8 @@ pub fn Merits.with_room(varieties: Size) -> Merits {
 
 pub fn Merits.extend(edit self, plots: [u32], effects: [F64], reliabilities: [F64]) {
   require effects.size == plots.size, reliabilities.size == plots.size
+  proved require are_merits(plots, effects, reliabilities)
+  claim @plots == old @plots + plots
 
   @plots.extend(plots)
   @effects.extend(effects)
