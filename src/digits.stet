@@ -51,6 +51,11 @@ pub inline fn is_near_tie(value: F64) -> Bool {
 }
 
 pub inline fn Pattern.write(self, values: Lanes) -> Texts {
+  // A NaN, which stands for no estimate, has no text.
+  claim every k in 0..width {
+    if values[k].is_nan() { result.size[k] == 0 }
+  }
+
   var texts = Texts { first: [0; width], second: [0; width], size: [0; width], minus: [0; width] }
   for k in 0..width {
     scaled = values[k].abs() * @scale

@@ -172,9 +172,36 @@ const commas: [Text; 2] = [",", "\",\""]
 const line_ends: [Text; 2] = ["\n", "\"\n"]
 const comma_pieces = [piece<4>(commas[0]), piece<4>(commas[1])]
 
-const plots_pieces = List.filled_by(1024, plots => {
-  in_both_styles(style => "{commas[style]}{plots}{commas[style]}")
-})
+// Each small number of plots with the commas around it, in both styles.
+type CountPieces { all: List<[[u8; 16]; 2]> }
+  claim every plots, both in @all {
+    is_count_piece(both[0], plots, 0) and is_count_piece(both[1], plots, 1)
+  }
+
+spec fn between_commas(plots: Int, style: Int) -> [u8] {
+  comma = if style == 0 { ",".bytes } else { "\",\"".bytes }
+  comma + signed_decimal(plots) + comma
+}
+
+spec fn is_count_piece(own: [u8; 16], plots: Int, style: Int) -> Bool {
+  own[15] < 16 and text_of(own) == between_commas(plots, style)
+}
+
+fn count_piece(plots: Size, style: Size) -> [u8; 16] {
+  claim is_count_piece(result, plots, style)
+
+  text = "{commas[style]}{plots}{commas[style]}"
+  if text.size >= 16 { panic("the number is small") }
+  piece<16>(text)
+}
+
+fn CountPieces.new(count: Size) -> CountPieces {
+  CountPieces {
+    all: List.filled_by(count, plots => [count_piece(plots, 0), count_piece(plots, 1)]),
+  }
+}
+
+const plots_pieces = CountPieces(1024)
 
 const endings = List.filled_by(102, n => {
   percent = if n <= 100 { "{n}%" } else { "" }
@@ -194,16 +221,38 @@ simd fn Rows.write_eights(
   edit out: [u8],
   size: Size,
 ) -> (Size, Size) {
+  // The rows come in order, and each has its own name and number of plots.
+  claim before put_front(_, _, name, plots, _) {
+    @plots.get(first_row + put_front.calls.size) == plots
+      and @names.pieces.get(first_row + put_front.calls.size) == name
+      and name[31] != unfit
+  }
+
+  // A row with no estimate is given no numbers.
+  claim before put_back(_, _, differences, expected, k, percent, _) {
+    row = first_row + put_front.calls.size - 1
+    k < width
+      and (@effects.get(row) is some(effect)
+        and (effect.is_nan() == (differences.size[k] == 0))
+        and (effect.is_nan() == (expected.size[k] == 0)))
+      and (@reliabilities.get(row) is some(reliability)
+        and (percent == 101 or not reliability.is_nan()))
+  }
+
   var row = first_row, done = size
   while row + width <= @plots.size and done + width * row_room <= out.size {
+    invariant row == first_row + put_front.calls.size
+
     (effects, reliabilities) = (@effects[row..row + width], @reliabilities[row..row + width])
     var effect = zeros, hundreds = zeros, percents = [u64(0); width], styles = [u64(0); width]
     for k in 0..width { effect[k] = effects[k] }
+    for k in 0..width { hundreds[k] = 100.0 * reliabilities[k] }
     for k in 0..width {
-      hundreds[k] = if reliabilities[k].is_nan() { 101.0 } else { 100.0 * reliabilities[k] }
+      percents[k] = if reliabilities[k].is_nan() { 101 } else { digits.nearest(hundreds[k]) }
     }
 
-    for k in 0..width { percents[k] = digits.nearest(hundreds[k]) }
+    prove every k in 0..width { identical(effect[k], @effects[row + k]) }
+    prove every k in 0..width { percents[k] == 101 or not @reliabilities[row + k].is_nan() }
     differences = pattern.write(effect)
     expected = pattern.write(plus(effect, [@average; width]))
     unusual = lane_set(k => {
@@ -211,6 +260,9 @@ simd fn Rows.write_eights(
     })
 
     if unusual | lane_set(k => digits.is_near_tie(hundreds[k])) != 0 { break }
+    prove unusual == 0
+    prove every k in 0..width { effect[k].is_nan() == (differences.size[k] == 0) } by { cases k }
+    prove every k in 0..width { effect[k].is_nan() == (expected.size[k] == 0) } by { cases k }
     for k in 0..width {
       styles[k] = differences.minus[k] | expected.minus[k] | u64(@least_style)
     }
@@ -220,16 +272,13 @@ simd fn Rows.write_eights(
     edit eight = out[done..done + width * row_room]
     var at = 0
     for k in 0..width {
-      if plots[k] >= plots_pieces.size or names[k][31] == unfit { return (row, done) }
+      invariant row + k == first_row + put_front.calls.size
+
+      if plots[k] >= plots_pieces.all.size or names[k][31] == unfit { return (row, done) }
       style = Int((styles[k] | u64(least_styles[k])) & 1)
       edit line = eight[at..at + row_room]
-      var used = put(edit line, 0, starts[style])
-      used = put(edit line, used, names[k])
-      used = put(edit line, used, plots_pieces[plots[k]][style])
-      used = put_text(edit line, used, differences, k)
-      used = put(edit line, used, comma_pieces[style])
-      used = put_text(edit line, used, expected, k)
-      at += put(edit line, used, endings[percents[k]][style])
+      used = put_front(edit line, starts[style], names[k], plots[k], style)
+      at += put_back(edit line, used, differences, expected, k, percents[k], style)
     }
 
     (row, done) = (row + width, done + at)
@@ -238,10 +287,58 @@ simd fn Rows.write_eights(
   (row, done)
 }
 
+spec fn text_of(piece: [u8]) -> [u8] { piece[..min(Int(piece.last() else 0), piece.size)] }
+
+// Stores a row up to its effect, and returns where that goes.
+inline fn put_front(
+  edit line: [u8],
+  start: [u8; 64],
+  name: [u8; 32],
+  plots: u32,
+  style: Size,
+) -> Size {
+  claim if start[63] < 64 and name[31] < 32 {
+    style < 2
+      and result <= line.size
+      and line[..result] == text_of(start) + text_of(name) + between_commas(plots, style)
+  }
+
+  var used = put(edit line, 0, start)
+  used = put(edit line, used, name)
+  put(edit line, used, plots_pieces.all[plots][style])
+}
+
+// Stores the rest of lane k's row, and returns where it ends.
+inline fn put_back(
+  edit line: [u8],
+  at: Size,
+  differences: Texts,
+  expected: Texts,
+  k: Size,
+  percent: u64,
+  style: Size,
+) -> Size {
+  claim at <= result <= line.size and line[..at] == (old line)[..at]
+
+  // With no estimate, the row has nothing more in its cells.
+  claim if k < width and differences.size[k] == 0 and expected.size[k] == 0 and percent == 101 {
+    style < 2
+      and line[at..result] == commas[style].bytes + commas[style].bytes + line_ends[style].bytes
+  }
+
+  var used = put_text(edit line, at, differences, k)
+  used = put(edit line, used, comma_pieces[style])
+  used = put_text(edit line, used, expected, k)
+  put(edit line, used, endings[percent][style])
+}
+
 // Each of these stores a piece at `at`, and returns where it ends. Every size is below its mask,
 // which only shows the compiler that the row has room.
 
 inline fn put<n>(edit out: [u8], at: Size, text: [u8; n]) -> Size {
+  claim at <= result <= out.size and out[..at] == (old out)[..at]
+  claim if text[n - 1] < n and n is 4 | 16 | 32 | 64 { out[at..result] == text_of(text) }
+
   out[at..at + n].copy_from(text)
   at + (Int(text[n - 1]) & (n - 1))
 }

@@ -3,7 +3,7 @@ import random
 import sim
 import ./made_up { parse }
 import ./report { estimate_rows }
-import ./results { Merit, Merits }
+import ./results { Merit, Merits, PlotCount }
 
 fn trial_of(names: [Text]) -> Trial {
   var writer = csv.Writer.for_programs(',')
@@ -88,4 +88,31 @@ test "and with names of any kind" (seed: u32) {
   name = any_name()
   trace((name, names))
   expect_plain_rows(name, trial_of(names), seed, -1.0, sim.one_of([3.0, 1e-9]))
+}
+
+// The table of counts ends at 1023, and the last few rows are past the last whole eight.
+test "every number of plots is written, from none to beyond the table" {
+  field_book = trial_of(List.filled_by(1100, at => "v{at}"))
+  merits = List.filled_by(1100, plots => Merit {
+    plots: PlotCount.of(plots) else return none,
+    effect: if plots % 3 == 0 { -1.0 } else { 1.0 },
+    reliability: 0.5,
+  })
+
+  found = Estimates {
+    average: 0.0,
+    repeatability: 0.5,
+    repeats: 1,
+    spread: 1.0,
+    plot_spread: 1.0,
+    merits: Merits.of(merits),
+    blocks: [],
+    years: [],
+  }
+
+  var page = Page()
+  Sheet(field_book).add_trait("oil", found, edit page)
+  rows = csv.rows(page.text().utf8_lossy(), ',')
+  expect rows.map(row => row[3]) == List.filled_by(1100, plots => "{plots}")
+  expect rows[0] == ["oil", "variety", "v0", "0", "", "", ""]
 }

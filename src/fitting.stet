@@ -68,6 +68,9 @@ fn Worker.fit(edit self, group: Size) -> GroupFits {
   }
 
   for k, each in take found { fits.push(each else slow_fits[k]) }
+
+  // The quick fit counts varieties by slots and the rest by cells, so each is a check on the other.
+  if not fits.all(each => each.adds_up(@job.detail)) { panic("a trait's numbers of plots add up") }
   GroupFits { group, fits }
 }
 

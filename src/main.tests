@@ -1,7 +1,7 @@
 // These tests run the real main on a simulated machine.
 import csv
 import server/scenarios { CommandResult, run_command, start_command, write_file }
-import ./made_up { MadeUpPlot, as_csv, scatter }
+import ./made_up { MadeUpPlot, as_csv, as_recorded, breed, scatter }
 
 // Yield is the balanced example of fit.tests. Dee's was never weighed, and mildew was scored once.
 const small_trial = """
@@ -246,5 +246,98 @@ test "the printed shortlist fits the plots, and shows the true numbers of plots"
     }
 
     expect grown <= available
+  })
+}
+
+// Eleven traits in 60 blocks and 4 years, which is enough for the quick fit. They have many true
+// zeros. t3 is never measured and t9 only once on each variety, so those two can't settle.
+fn field_records(seed: Int) -> List<MadeUpPlot> {
+  var made = as_recorded(breed(seed, 60, 10, 11), seed), seen = Set<Size>()
+  for edit plot in made {
+    plot.values[3] = none
+    if seen.has(plot.variety) { plot.values[9] = none }
+    seen.add(plot.variety)
+  }
+
+  made
+}
+
+// Half of the gaps are written as NA. A blank line ahead of the header asks for the plain reader.
+fn write_records(made: [MadeUpPlot], is_plain: Bool) {
+  write_file("made.csv", "{if is_plain { "\n" } else { "" }}{as_csv(made).replace(",,", ",NA,")}")
+}
+
+fn column_of(name: Str) -> Size {
+  Size(name.trim_prefix("t").to_int() else panic("it's a trait"))
+}
+
+// Counts each trait's measured plots, by the name of a variety, a block or a year.
+fn count_plots(made: [MadeUpPlot]) -> Map<(Size, Text), Int> {
+  var counts = Map<(Size, Text), Int>()
+  for plot in made {
+    for column, value in plot.values {
+      if value is none { continue }
+      for name in ["v{plot.variety}", "b{plot.block}", "y{plot.year}"] {
+        counts.increment((column, name))
+      }
+    }
+  }
+
+  counts
+}
+
+test "with either reader and either fit, estimates has the file's own numbers of plots" (
+  seed: u32,
+  is_plain: Bool,
+  is_quick: Bool,
+) with scenarios {
+  set_time_limit(120s)
+  made = field_records(seed)
+  counts = count_plots(made)
+  with_tool(() => {
+    write_records(made, is_plain)
+    result = run_command("estimates made.csv --csv --rounds {if is_quick { 50 } else { 29 }}")
+    rows = csv.rows(result.stdout, ',')[1..]
+    expect result.exit_code == 0 and rows.size == (11 - result.stderr.lines().size) * (42 + 60 + 4)
+    expect result.stderr.contains("t3 is left out") and result.stderr.contains("t9 is left out")
+    for row in rows {
+      count = counts.get((column_of(row[0]), row[2])) else 0
+      expect row[3] == "{count}"
+      if count == 0 { expect row[4..] == ["", "", ""] }
+      if count > 0 and row[1] == "variety" { expect not row.has("") }
+    }
+  })
+}
+
+fn goals_for(columns: [Size]) -> Text {
+  lines = columns.map(column => "t{column},{["more", "less"][column % 2]},{1 + column}\n")
+  "trait,want,weight\n{lines.join("")}"
+}
+
+// The goals are out of order and fill more than a group, and striking two out moves the rest to
+// other lanes.
+test "each goal shows its own trait, and those that didn't settle change nothing" (seed: u32)
+    with scenarios {
+  set_time_limit(120s)
+  columns: List<Size> = [10, 3, 0, 7, 1, 9, 8, 2, 6, 5, 4]
+  with_tool(() => {
+    write_records(field_records(seed), false)
+    write_file("goals.csv", goals_for(columns))
+    listed = run_command("shortlist made.csv goals.csv --csv --plots 15").stdout
+    write_file("goals.csv", goals_for(columns.filter(column => column != 3 and column != 9)))
+    expect run_command("shortlist made.csv goals.csv --csv --plots 15").stdout == listed
+
+    estimates = Map.of(
+      csv.rows(run_command("estimates made.csv --csv").stdout, ','),
+      row => ((row[0], row[2]), (row[5], row[3])),
+    )
+
+    rows = csv.rows(listed, ',')
+    expect rows.size == 1 + 42
+    for row in rows[1..] {
+      for at in 7..row.size by 2 {
+        expect estimates.get((rows[0][at], row[1])) == (row[at], row[at + 1])
+      }
+    }
   })
 }

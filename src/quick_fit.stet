@@ -500,6 +500,16 @@ inline fn Run.set(edit self, i: Size, judge: Judge, member: Size) {
   }
 
   (effect, reliability) = (plus(verdict.merit, blank), plus(verdict.reliability, blank))
+
+  // These two make the proof quicker.
+  prove every k in 0..width {
+    counts[k] == min(judge.pools.plots_of(judge.plan, member, k), max_plots)
+  }
+
+  prove every k in 0..width {
+    counts[k] > 0 or (effect[k].is_nan() and reliability[k].is_nan())
+  }
+
   for k in 0..width {
     (@plots[k][i], @effects[k][i], @reliabilities[k][i]) =
       (u32(counts[k]), effect[k], reliability[k])

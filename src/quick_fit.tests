@@ -116,6 +116,33 @@ test "it takes most such traits itself" {
   expect compared(as_recorded(breed(1, 24, 60, 8), 1), detail) == taken
 }
 
+test "good soil or a lucky year changes no variety's merit in the quick fit" (
+  seed: u32,
+  shape: Shape,
+  soil: [i8; 8],
+  weather: [i8; 4],
+) {
+  var made = shape.make(seed, 4, 12)
+  field_book = parse(as_csv(made))
+  before = fit_group(field_book, Layout(field_book), 0, min_rounds, :merits)
+  for edit plot in made {
+    luck = F64(soil[plot.block]) + F64(weather[plot.year])
+    for edit value in plot.values { value = value.map(number => number + luck) }
+  }
+
+  for k, after in quick_fits(parse(as_csv(made)), :merits) {
+    some(:settled(a)) = after?.outcome else continue
+    :settled(b) = before[k].outcome else panic("it should have settled before too")
+    expect a.repeatability.is_near(b.repeatability, 1e-6)
+    for at, merit in b.merits.list() {
+      expect (a.merits.get(at)?.effect else 0.0).is_near(
+        merit?.effect else 0.0,
+        1e-5 * b.plot_spread,
+      )
+    }
+  }
+}
+
 // Two varieties have three blocks to themselves, and one plot ties those to the rest.
 fn barely_linked(take made: List<MadeUpPlot>, repeats: Size) -> List<MadeUpPlot> {
   for at in 0..6 * repeats {

@@ -56,6 +56,15 @@ pub fn estimate_rows(
   found: Estimates,
   format: Format,
 ) -> List<List<Text>> {
+  // Each variety's row has its number of plots, and no numbers if that's 0.
+  claim every variety, plots in found.merits.plots {
+    result.get(variety) is some([_, _, shown, count, difference, expected, reliability])
+      and field_book.varieties.get(variety) == shown
+      and count == signed_decimal(plots)
+      and (plots > 0
+        or (is_blank_cell(difference) and is_blank_cell(expected) and is_blank_cell(reliability)))
+  }
+
   var rows = List<List<Text>>()
   for variety, merit in found.merits.list() {
     plots = merit?.plots else 0

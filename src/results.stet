@@ -28,6 +28,16 @@ pub data Estimates {
   years: List<FieldEffect>,
 }
 
+// Whether each of the trait's plots is counted for one variety, one block and one year.
+pub simd fn Fit.adds_up(self, detail: Detail) -> Bool {
+  :settled(found) = @outcome else return true
+  var in_varieties: u32 = 0
+  for count in found.merits.plots { in_varieties +%= count }
+  (detail is :summary or in_varieties == u32.wrap(@plots))
+    and found.blocks.sum(block => block.plots) == @plots
+    and found.years.sum(year => year.plots) == @plots
+}
+
 pub type PlotCount = Int where 1 <= it <= 1 << 56
 
 // Reliability is the share of the variance of true merit that the estimate accounts for.
