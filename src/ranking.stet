@@ -1,6 +1,6 @@
 // Ranks varieties against the breeder's goals.
 import ./goals { Goal }
-import ./lanes { lane_set, width }
+import ./lanes { LaneSet, has_lane, lane_set, width }
 import ./results { Estimates, Fit, Percent, as_percent }
 import ./trial { Trial }
 
@@ -94,7 +94,7 @@ pub fn rank(field_book: Trial, criteria: [Criterion]) -> List<Standing> {
 simd fn measured_plots(field_book: Trial, criteria: [Criterion]) -> List<Int> {
   var is_measured = List.filled(field_book.plots.size, false)
   for group in 0..field_book.group_count() {
-    used = lane_set(k => criteria.any(each => each.goal.column == group * width + k))
+    used = used_lanes(criteria, group)
     field_book.measurements.each_sample(group, (plot, measured, _) => {
       is_measured[plot] |= measured & used != 0
     })
@@ -103,6 +103,15 @@ simd fn measured_plots(field_book: Trial, criteria: [Criterion]) -> List<Int> {
   var counts = List.filled(field_book.varieties.size, 0)
   for at, plot in field_book.plots { counts[plot.variety] += Int(is_measured[at]) }
   counts
+}
+
+// The trial also holds the traits that were left out, and their plots mustn't count.
+fn used_lanes(criteria: [Criterion], group: Size) -> LaneSet {
+  claim every k in 0..width {
+    has_lane(result, k) == any each in criteria { each.goal.column == group * width + k }
+  }
+
+  lane_set(k => criteria.any(each => each.goal.column == group * width + k))
 }
 
 // The weights, scaled to add up to 1. Dividing by the largest first keeps the sum finite.

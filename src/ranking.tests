@@ -1,5 +1,5 @@
 import ./goals { Want }
-import ./made_up { parse }
+import ./made_up { MadeUpPlot, as_csv, parse }
 import ./results { Merit, Merits, Obstacle }
 
 // Only which cells are filled matters here, since the tests supply the merits.
@@ -73,4 +73,19 @@ test "a trait that didn't settle, or in which varieties don't differ, changes no
   uniform = fitted_goal(2, :more, 100.0, 0.0, [0.0, none, none, 0.0])
   expect ranked([unsettled, uniform] + yield_and_mildew(1.0)) == ranked(yield_and_mildew(1.0))
   expect ranked([unsettled]).is_empty()
+}
+
+// Variety v is measured in trait v alone, and the traits fill two groups and start a third.
+test "only the plots of the goals that are used count, in whichever group and lane" {
+  made = List.filled_by(17, v => MadeUpPlot {
+    variety: v,
+    block: 0,
+    year: 0,
+    values: List.filled_by(17, column => if column == v { 1.0 } else { none }),
+  })
+
+  used = Size(each(0..17))
+  goal = fitted_goal(used, :more, 1.0, 1.0, made.map(plot => plot.values[used]))
+  standings = rank(parse(as_csv(made)), criteria_of([goal]))
+  expect standings.map(standing => (standing.variety, standing.plots)) == [(used, 1)]
 }
