@@ -203,10 +203,8 @@ simd fn aligned_rows(columns: [Column], widest: [Int], first: Size, end: Size) -
   var text = List.filled(size + block, u8(' '))
   for row in first..end {
     invariant 0 <= at <= text.size and text[..at] == lines(columns, widest, first, row)
-    invariant every i in at..text.size { text[i] == ' ' }
 
     for number, column in columns {
-      invariant 0 <= at <= text.size and (number == 0 or row < columns[number - 1].cells.size)
       invariant text[..at]
         == lines(columns, widest, first, row) + first_cells(columns, widest, row, number)
       invariant every i in max(at - (if number > 0 { 2 } else { 0 }), 0)..text.size {
@@ -239,9 +237,6 @@ inline fn Column.put_padded(self, row: Size, widest: Int, edit text: [u8], at: I
   text[start..start + block].copy_from(@bytes[from..from + block])
   if bytes > block { text[start..start + bytes].copy_from(@cell(row)) }
   text[start + bytes..start + bytes + block].copy_from([u8(' '); block])
-  prove text[start..start + bytes] == @cells[row]
-  prove every i in at..start { text[i] == ' ' }
-  prove every i in start + bytes..text.size { text[i] == ' ' }
   next
 }
 

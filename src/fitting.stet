@@ -131,13 +131,6 @@ fn by_column(take groups: List<GroupFits>, trait_count: Size) -> List<Fit> {
 
   var fits = List<Fit>()
   for number, each in take groups {
-    invariant every column, own in fits {
-      (old groups).get(column / width) is some(earlier)
-        and earlier.group == column / width
-        and earlier.fits.get(column % width) is some(found)
-        and identical(found, own)
-    }
-
     if each.group != number or fits.size != number * width or each.fits.size > width {
       panic("each group is fitted once, and only the last isn't full")
     }

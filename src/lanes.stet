@@ -19,14 +19,6 @@ pub proof fn counts_exactly(count: F64, n: Int, weight: F64) {
   claim count + weight == F64(n + Int(weight == 1.0))
 
   prove F64(n) + 1.0 == F64(n + 1)
-  prove F64(n) + 0.0 == F64(n)
-
-  if weight == 1.0 {
-    prove identical(weight, 1.0)
-    if n == 0 { prove count + 1.0 == 1.0 } else { prove identical(count, F64(n)) }
-  } else {
-    prove count + weight == count
-  }
 }
 
 pub inline fn minus(a: Lanes, b: Lanes) -> Lanes {

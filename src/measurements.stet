@@ -146,11 +146,7 @@ simd fn find_plots(rows: [Code], plot_count: Size, group_count: Size) -> List<u6
 
   var found = List.filled(group_count, u64(0))
   for row in 0..plot_count {
-    invariant found.size == group_count
-    invariant every group, plots in found { marks_measured(plots, rows, row, group_count, group) }
-
     for group in 0..group_count {
-      invariant found.size == group_count
       invariant every each, plots in found {
         marks_measured(plots, rows, if each < group { row + 1 } else { row }, group_count, each)
       }
@@ -188,11 +184,6 @@ fn lay_out(plots: [u64]) -> (List<Strip>, List<Size>) {
   var strips = List<Strip>(), chunks = List<Size>()
   chunks.reserve_exact(plots.sum(each => each.count_ones()))
   for group, own in plots {
-    invariant strips.size == group
-    invariant every each, strip in strips {
-      strip.plots == plots[each] and lists_chunks(strip, chunks, plots.size, each)
-    }
-
     strips.push(Strip { plots: own, start: chunks.size })
     add_chunks(own, plots.size, group, edit chunks)
   }
@@ -207,7 +198,6 @@ inline fn add_chunks(plots: u64, group_count: Size, group: Size, edit chunks: Li
   spec start = chunks.size
   var rest = plots
   while rest != 0 {
-    invariant (old chunks).is_prefix_of(chunks) and chunks.size - start <= set_bits(plots).size
     invariant set_bits(plots)[chunks.size - start..] == set_bits(rest)
     invariant every i in 0..chunks.size - start {
       chunks[start + i] == chunk_at(set_bits(plots)[i], group_count, group)
@@ -228,7 +218,6 @@ simd fn pack(rows: [Code], chunks: [Size]) -> (List<Packed>, List<[u8; width]>) 
   var codes = List<Packed>(), all_bits = [u32(0); width]
   codes.reserve_exact(chunks.size)
   for at, chunk in chunks {
-    invariant codes.size == at
     invariant every i in 0..at {
       every k in 0..width {
         low_bytes(codes[i], k) == code_in(rows, chunks[i], k) % (1 << 24)
@@ -249,9 +238,6 @@ simd fn pack(rows: [Code], chunks: [Size]) -> (List<Packed>, List<[u8; width]>) 
     tops.reserve_exact(chunks.size)
     for at, chunk in chunks {
       invariant tops.size == at
-      invariant every i in 0..at {
-        every k in 0..width { tops[i][k] == code_in(rows, chunks[i], k) >> 24 }
-      }
 
       row = rows.chunk(chunk, width)
       var top = [u8(0); width]

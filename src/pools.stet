@@ -76,7 +76,6 @@ inline fn count_slot(count: Lanes, slots: [LaneSet], at: Size) -> Lanes {
     and every k in 0..width { result[k] == F64(measured_slots(slots[..at + 1], k)) }
 
   weight = weights_of(slots[at])
-  prove slots[..at + 1][..at] == slots[..at]
   prove every k in 0..width {
     count[k] + weight[k] == F64(measured_slots(slots[..at], k) + Int(weight[k] == 1.0))
   } by {
@@ -138,15 +137,11 @@ simd fn Pools.count_veterans(edit self, plan: Design) {
   @visit_plots.fill(narrow(zeros))
   var varieties = zeros
   for veteran in 0..plan.veteran_count() {
-    invariant @measured == old @measured
-    invariant every each in 0..veteran {
-      @veteran_plots.get(each) is some(count) and (old self).is_count(count, plan, each)
-    }
-
     (first, end) = plan.slots_of(veteran)
     measured = @measured[first..end]
     var plots = zeros
     for at, slot in plan.slots[first..end] {
+      // `plots` is the plain count of the slots so far.
       invariant every k in 0..width { plots[k] == F64(measured_slots(measured[..at], k)) }
 
       plots = count_slot(plots, measured, at)

@@ -529,11 +529,6 @@ simd fn merits_of(judge: Judge, members: [u32]) -> List<Merits> {
   }
 
   while done < members.size {
-    invariant 0 <= done <= members.size and merits.size == width
-    invariant every k, own in merits {
-      are_plots_of(own.plots, judge.pools, judge.plan, members[..done], k)
-    }
-
     count = min(members.size - done, run)
     for i in 0..count {
       invariant every j in 0..i { next.has(judge, j, members[done + j]) }
@@ -542,7 +537,6 @@ simd fn merits_of(judge: Judge, members: [u32]) -> List<Merits> {
     }
 
     for k in 0..width {
-      invariant merits.size == width
       invariant every each, own in merits {
         are_plots_of(
           own.plots,

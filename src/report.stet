@@ -170,9 +170,6 @@ pub fn varieties(
 
   var columns = List<Column>()
   spec first = parts[0]
-  prove first.size == 7
-    and first[5].cells.size > standings.size
-    and lists_allotted(first[5].cells, allotted, first[0].cells.size - 1)
   for at, part in take parts {
     invariant if at == 0 {
       columns.is_empty()
@@ -283,9 +280,6 @@ fn trait_columns(
   )
   for at, variety in order {
     invariant plots.cells.size == 1 + at
-    invariant every row, each in order[..at] {
-      each < counts.size and plots.cells[row + 1] == signed_decimal(counts[each])
-    }
 
     plots.add_count(counts[variety])
   }

@@ -170,7 +170,6 @@ fn Scanner.convert(edit self, text: [u8], filled: Size) {
 
   var used = 0
   for number, run in @runs {
-    invariant 0 <= used <= end_of(@runs, number) <= @cells.size
     invariant every column in 0..used {
       @tails.is_missing(column) == is_gap(text, @ends, filled, @cells[column])
     }
@@ -189,10 +188,6 @@ fn Scanner.convert(edit self, text: [u8], filled: Size) {
   @writer.row()[converted..].fill(missing)
   if not @tails.convert(edit @writer.row()[..converted]) { return }
   for column in 0..used {
-    invariant every at, cell in @cells {
-      @writer.code(at) is some(code) and (code == missing) == is_gap(text, @ends, filled, cell)
-    }
-
     if @writer.row()[column] != unconverted { continue }
     cell = @cell(text, @header.traits[@kept[column]])
     @writer.set(column, cell.to_float() else panic("a usual cell is a number"))

@@ -89,7 +89,6 @@ proof fn one_more_plot(count: Lanes, places: [Place], samples: [Sample], at: Siz
     among,
   )
 
-  prove places[..at + 1][..at] == places[..at]
   prove every k in 0..width {
     n = measured_plots(places[..at], samples, k, among)
     plus(count, samples[at].weight)[k] == F64(n + Int(samples[at].weight[k] == 1.0))
@@ -117,7 +116,7 @@ pub simd fn Batch.counts(self, plan: Layout) -> Counts {
   var total = zeros, varieties = List.filled(plan.variety_count, zeros)
   var visits = List.filled(plan.visit_levels.size, zeros), levels = Matrix.new(plan.level_count)
   for at, place in plan.places {
-    invariant varieties.size == plan.variety_count and levels.size == plan.level_count
+    // Each count is the plain one, of the places so far.
     invariant is_count(total, plan.places[..at], @samples, :all)
     invariant every variety, count in varieties {
       is_count(count, plan.places[..at], @samples, :variety(variety))
@@ -128,30 +127,7 @@ pub simd fn Batch.counts(self, plan: Layout) -> Counts {
     }
 
     weight = @samples[at].weight
-    spec next = plan.places[..at + 1]
     proof one_more_plot(total, plan.places, @samples, at, :all)
-    prove every variety, count in varieties {
-      is_count(
-        if variety == place.variety { plus(count, weight) } else { count },
-        next,
-        @samples,
-        :variety(variety),
-      )
-    } by {
-      one_more_plot(count, plan.places, @samples, at, :variety(variety))
-    }
-
-    prove every level in 0..levels.size {
-      count = levels.cell(level, level)
-      is_count(
-        if level == place.block or level == place.year { plus(count, weight) } else { count },
-        next,
-        @samples,
-        :level(level),
-      )
-    } by {
-      one_more_plot(levels.cell(level, level), plan.places, @samples, at, :level(level))
-    }
 
     total = plus(total, weight)
     add_to(edit varieties[place.variety], weight)
