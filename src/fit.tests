@@ -168,6 +168,21 @@ test "traces, sightings, skewed values, scores and slips match the plain version
   expect_plain_answers(as_recorded(shape.make(seed, blocks, count), seed))
 }
 
+// In exact fractions, the excess at zero is zero and so is its slope. The plain version's own
+// rounding once led it away from there.
+test "scores whose likelihood is very flat at zero match the plain version" {
+  // A plot's digits are its variety, block, year and score.
+  rows = each("2104 1016 1005 2005 0105 1105 3106", "0005 1005 3005 0105 2105 4105 0204 1203 5205")
+
+  made = rows.words().map(row => {
+    digits = row.bytes.map(digit => Size(digit - '0'))
+    MadeUpPlot { variety: digits[0], block: digits[1], year: digits[2], values: [F64(digits[3])] }
+  })
+
+  expect_plain_answers(made)
+  expect settled(fit_all(parse(as_csv(made)))[0]).spread == 0.0
+}
+
 fn ratio_of(repeatability: F64) -> F64 { repeatability / (1.0 - repeatability) }
 
 // The plain version takes the program's steps, so it would share a mistake in them. This doesn't.

@@ -71,7 +71,8 @@ type Model { values: List<F64>, field: List<List<F64>>, varieties: List<List<F64
 fn Model.solve(self, ratio: F64) -> (PlainFit, F64) {
   (n, rank) = (@values.size, @field.size)
   columns = @field + @varieties
-  var left = columns.map(a => columns.map(b => dot(a, b)))
+  products = columns.map(a => columns.map(b => dot(a, b)))
+  var left = copy products
   for i in rank..columns.size { left[i][i] += 1.0 / ratio }
   right = columns.map(column => dot(column, @values))
   covariance = inverse(left)
@@ -84,7 +85,9 @@ fn Model.solve(self, ratio: F64) -> (PlainFit, F64) {
   })
 
   noise = (dot(errors, errors) + dot(merits, merits) / ratio) / F64(n - rank)
-  reliabilities = List.filled_by(merits.size, v => 1.0 - covariance[rank + v][rank + v] / ratio)
+
+  // This is 1 - covariance / ratio, in a form that keeps its digits at a tiny ratio.
+  reliabilities = List.filled_by(merits.size, v => dot(covariance[rank + v], products[rank + v]))
   fit = PlainFit {
     average: fields.sum() / F64(n),
     repeatability: ratio / (1.0 + ratio),
