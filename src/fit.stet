@@ -21,6 +21,14 @@ pub fn fit_group(
   max_rounds: Int,
   detail: Detail,
 ) -> List<Fit> {
+  // Each trait's fit is its own lane's, after the rounds that were allowed.
+  claim before Batch.new(_, asked) { asked == group }
+  claim before Fitter.settle(_, rounds) { rounds == max_rounds }
+  claim before Fitter.fit(_, _, _) { Fitter.settle.calls.size == 1 }
+  claim every k, own in result {
+    any Fitter.fit(_, lane, _) returned found { lane == k and identical(found, own) }
+  }
+
   var fitter = Fitter(plan, Batch(field_book, group))
   fitter.settle(max_rounds)
   List.filled_by(field_book.traits_in(group).size, k => fitter.fit(k, detail))

@@ -22,6 +22,8 @@ type Job {
 }
 
 fn Job.new(field_book: Trial, max_rounds: Int, detail: Detail) -> Job {
+  claim result.max_rounds == max_rounds
+
   layout = Layout(field_book)
   is_quick = layout.level_count >= min_quick_levels and max_rounds >= quick_fit.min_rounds
   design = if is_quick { Design(layout) } else { none }
