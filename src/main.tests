@@ -161,6 +161,15 @@ test "a goal that's on the very edge of counting is left out by both fits" with 
   })
 }
 
+test "a no-break space after a name doesn't make a second variety" with scenarios {
+  with_tool(() => {
+    write_file("goals.csv", "trait,want,weight\nyield,more,1\n")
+    write_file("pasted.csv", small_trial.replace("Cy,south", "Cy\u{a0},south"))
+    expect run_command("shortlist pasted.csv goals.csv --plots 8")
+      == run_command("shortlist trial.csv goals.csv --plots 8")
+  })
+}
+
 test "a number of plots that makes no sense is refused" with scenarios {
   options = each("", "--plots -1", "--plots 4 --each 0", "--plots 4 --min-reliability 101")
   with_tool(() => {
