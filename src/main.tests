@@ -1,5 +1,6 @@
 // These tests run the real main on a simulated machine.
 import csv
+import random
 import server/scenarios { CommandResult, run_command, start_command, write_file }
 import ./made_up { MadeUpPlot, as_csv, as_recorded, breed, scatter }
 
@@ -167,6 +168,52 @@ test "a no-break space after a name doesn't make a second variety" with scenario
     write_file("pasted.csv", small_trial.replace("Cy,south", "Cy\u{a0},south"))
     expect run_command("shortlist pasted.csv goals.csv --plots 8")
       == run_command("shortlist trial.csv goals.csv --plots 8")
+  })
+}
+
+// Ways to write the same name, none of which shows on a screen.
+fn disguise(name: Str, edit rng: random.Rng) -> Text {
+  blanks = ["", "", " ", "\t", "\u{a0}", "\u{2009}", "\u{3000}", "\u{200b}", "\u{2060}", "\u{feff}"]
+  space = [" ", "\u{a0}", "\u{202f}"][rng.below(3)]
+  inside = name.replace(" ", space).replace("ü", ["ü", "u\u{308}"][rng.below(2)])
+  "{blanks[rng.below(blanks.size)]}{inside}{blanks[rng.below(blanks.size)]}"
+}
+
+// What each command says, with every name in the files and the options written by `spell`. The last
+// is about a trial in which a plot is given twice.
+fn results_with(seed: Int, is_plain: Bool, spell: fn(Str) -> Text) -> List<CommandResult> {
+  headings = ["variety", "block", "year", "plot", "früh öl"].map(spell)
+  var rows: List<Text> = ["{if is_plain { "\n" } else { "" }}{headings.join(",")}"]
+  made = scatter(seed, 24, 4, 1)
+  for at, plot in made + [made[0]] {
+    names: [Text; 4] = [
+      "Hüll {plot.variety}",
+      "Süd {plot.block}",
+      "{plot.year}",
+      if at % 2 == 0 { "Süd {at % made.size}" } else { "" },
+    ]
+
+    rows.push("{names.map(name => spell(name)).join(",")},{9 * plot.variety + at % 5}")
+  }
+
+  write_file("made.csv", rows[..rows.size - 1].join("\n"))
+  write_file("twice.csv", rows.join("\n"))
+  goals = [["trait", "want", "weight"].map(spell), [spell("früh öl"), spell("more"), "1"]]
+  write_file("goals.csv", goals.map(row => row.join(",")).join("\n"))
+  [
+    run_command("estimates made.csv --trait '{spell("früh öl")}'"),
+    run_command("shortlist made.csv goals.csv --plots 9"),
+    run_command("traits twice.csv"),
+  ]
+}
+
+test "names that look the same are the same, wherever they're written" (seed: u32, is_plain: Bool)
+    with scenarios {
+  var rng = random.new(seed)
+  with_tool(() => {
+    expected = results_with(seed, is_plain, name => name)
+    expect expected.map(each => each.exit_code) == [0, 0, 1]
+    expect results_with(seed, is_plain, name => disguise(name, edit rng)) == expected
   })
 }
 
