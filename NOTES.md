@@ -44,7 +44,8 @@
 - Text such as `nd` or `<0.1` is refused, since only the breeder knows whether it means zero or
   missing. So is a number beyond ±1e300.
 - A `plot` label may appear once in each block and year. Without labels, like rows are separate plots.
-- Names are trimmed and their capitals matter, except in the headings that the program looks for.
+- Names are trimmed of anything invisible. A no-break space in one is a space, and an accent may be
+  typed either way. Their capitals matter, except in the headings that the program looks for.
 - `estimates` prints as it goes, eight traits at a time. A trait that's left out is named on standard
   error just ahead of its eight.
 - With 64 or more blocks and years, a last printed digit can differ between a `--rounds` below 30 and

@@ -1,5 +1,5 @@
 // The breeder's goals: which traits matter, in which direction, and how much.
-import ./sheet { Mistake }
+import ./sheet { Mistake, name_in }
 
 pub table Want | sign: F64 {
   more         | 1.0
@@ -25,14 +25,14 @@ pub fn parse(text: Str, traits: [Text]) -> List<Goal> {
   weight_at = sheet.required_column(reader.names, "weight")
   while sheet.next_row(edit reader) {
     line = reader.line
-    name = reader.row[trait_at].trim()
+    name = name_in(reader.row[trait_at])
     column = traits.find(name)
       else fail Mistake { line, message: "the trial has no trait called {name}" }
     if goals.any(goal => goal.column == column) {
       fail Mistake { line, message: "{name} already has a goal" }
     }
 
-    want = Want.from_name(reader.row[want_at].trim().lower_ascii())
+    want = Want.from_name(name_in(reader.row[want_at]).lower_ascii())
       else fail Mistake { line, message: "want should be more or less" }
     weight = parse_weight(reader.row[weight_at].trim())
       else fail Mistake { line, message: "the weight should be a number above zero" }

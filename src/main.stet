@@ -92,7 +92,7 @@ fn Selection.columns(self, header: Header) -> List<Size> {
   if @traits.is_empty() { return header.all_traits() }
   names = header.trait_names()
   @traits.map(name => {
-    names.find(name)
+    names.find(sheet.name_in(name))
       else fail Failure { exit_code: 2, message: "the trial has no trait called {name}" }
   })
 }

@@ -141,7 +141,7 @@ fn Scanner.cell(self, text: [u8], at: Size) -> [u8] { text[Int(@ends[at]) + 1..I
 fn Scanner.label(self, text: [u8], at: Size) -> Text? {
   cell = @cell(text, at)
   inside = if cell.starts_with("\"") { cell[1..cell.size - 1] } else { cell }
-  (try inside.utf8()).trim()
+  sheet.name_in(try inside.utf8())
 }
 
 fn Scanner.labels_in(self, text: [u8], line: Int) -> Labels? {

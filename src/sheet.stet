@@ -1,13 +1,22 @@
 // What the input files have in common: they are CSV with a header, and a mistake names its line.
 import csv
+import unicode
 
 pub data Mistake { line: Int, message: Text }
 
-// Column names are trimmed, and a column with no name is kept, as "".
+// Every name is read through this. A pasted one often differs from a typed one in ways that don't
+// show: blanks around it, no-break spaces, or an accent that's a character of its own.
+pub fn name_in(cell: Str) -> Text {
+  name = unicode.trim_where(cell, c => c.is_space() or unicode.is_default_ignorable(c))
+  if name.is_ascii() { return name }
+  unicode.nfc(name.replace("\u{a0}", " ").replace("\u{202f}", " "))
+}
+
+// A column with no name is kept, as "".
 pub fn open(text: Str) -> csv.Reader {
   {
     var reader = csv.named_reader(text, ',')
-    reader.rename_columns(name => name.trim())
+    reader.rename_columns(name_in)
     reader
   } catch e {
     fail from_csv(e)

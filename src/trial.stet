@@ -4,7 +4,7 @@ import parallel
 import csv/split
 import ./lanes { width }
 import ./measurements { Measurements, Writer, missing }
-import ./sheet { Mistake }
+import ./sheet { Mistake, name_in }
 
 // This leaves room to add and subtract measurements without overflowing a float.
 const max_measurement = 1e300
@@ -116,7 +116,7 @@ pub fn Header.read_row(
   }
 
   for at in [@variety, @block, @year] {
-    if cells[at].is_blank() {
+    if name_in(cells[at]).is_empty() {
       fail Mistake { line, message: "the {@names[at]} is missing" }
     }
   }
@@ -135,10 +135,10 @@ pub fn Header.read_row(
   writer.end_row()
   Labels {
     line,
-    variety: cells[@variety].trim(),
-    block: cells[@block].trim(),
-    year: cells[@year].trim(),
-    plot: if @plot is some(at) { cells[at].trim() } else { "" },
+    variety: name_in(cells[@variety]),
+    block: name_in(cells[@block]),
+    year: name_in(cells[@year]),
+    plot: if @plot is some(at) { name_in(cells[at]) } else { "" },
   }
 }
 
