@@ -217,6 +217,15 @@ test "names that look the same are the same, wherever they're written" (seed: u3
   })
 }
 
+test "plots whose variety is NA aren't shortlisted as a variety" with scenarios {
+  with_tool(() => {
+    write_file("goals.csv", "trait,want,weight\nyield,more,1\n")
+    write_file("lost.csv", small_trial.replace("Cy,", "NA,"))
+    expect run_command("shortlist lost.csv goals.csv --plots 8")
+      == CommandResult { exit_code: 1, stderr: "hops: lost.csv, line 4: the variety is missing\n" }
+  })
+}
+
 test "a number of plots that makes no sense is refused" with scenarios {
   options = each("", "--plots -1", "--plots 4 --each 0", "--plots 4 --min-reliability 101")
   with_tool(() => {
