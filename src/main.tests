@@ -226,6 +226,30 @@ test "plots whose variety is NA aren't shortlisted as a variety" with scenarios 
   })
 }
 
+// Two rows have a gap in the same column. Only a variety, a block and a year can't be left out.
+test "NA means what an empty cell does, in every column" (seed: u32, is_plain: Bool)
+    with scenarios {
+  column = each(0..5)
+  var rng = random.new(seed), rows: List<List<Text>> = [["plot", "variety", "block", "year", "oil"]]
+  for at, plot in scatter(seed, 12, 3, 0) {
+    rows.push(["{at}", "v{plot.variety}", "b{at % 2}", "y{at / 8}", "{rng.below(99)}"])
+  }
+
+  gap = ["NA", " NA ", "\"NA\""][rng.below(3)]
+  first = 1 + rng.below(6)
+  with_tool(() => {
+    results = ["", gap].map(written => {
+      (rows[first][column], rows[first + 2][column]) = (written, written)
+      lines = rows.map(row => row.join(","))
+      write_file("gaps.csv", "{if is_plain { "\n" } else { "" }}{lines.join("\n")}")
+      run_command("estimates gaps.csv")
+    })
+
+    expect results[0].exit_code == if column is 1 | 2 | 3 { 1 } else { 0 }
+    expect results[1] == results[0]
+  })
+}
+
 test "a number of plots that makes no sense is refused" with scenarios {
   options = each("", "--plots -1", "--plots 4 --each 0", "--plots 4 --min-reliability 101")
   with_tool(() => {
