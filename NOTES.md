@@ -43,6 +43,8 @@
   shown. Merits don't depend on the split.
 - Text such as `nd` or `<0.1` is refused, since only the breeder knows whether it means zero or
   missing. So is a number beyond ±1e300.
+- `NA` is a missing cell in every column. So a row whose variety, block or year is `NA` is refused,
+  and a real block of that name has to be renamed.
 - A `plot` label may appear once in each block and year. Without labels, like rows are separate plots.
 - Names are trimmed of anything invisible. A no-break space in one is a space, and an accent may be
   typed either way. Their capitals matter, except in the headings that the program looks for.

@@ -141,7 +141,7 @@ fn Scanner.cell(self, text: [u8], at: Size) -> [u8] { text[Int(@ends[at]) + 1..I
 fn Scanner.label(self, text: [u8], at: Size) -> Text? {
   cell = @cell(text, at)
   inside = if cell.starts_with("\"") { cell[1..cell.size - 1] } else { cell }
-  sheet.name_in(try inside.utf8())
+  trial.label_in(try inside.utf8())
 }
 
 fn Scanner.labels_in(self, text: [u8], line: Int) -> Labels? {
@@ -153,7 +153,7 @@ fn Scanner.labels_in(self, text: [u8], line: Int) -> Labels? {
     plot: if @header.plot is some(at) { try @label(text, at) } else { "" },
   }
 
-  is_complete = not (labels.variety.is_blank() or labels.block.is_blank() or labels.year.is_blank())
+  is_complete = not (labels.variety.is_empty() or labels.block.is_empty() or labels.year.is_empty())
   if is_complete { labels } else { none }
 }
 

@@ -4,7 +4,7 @@ import parallel
 import csv/split
 import ./lanes { width }
 import ./measurements { Measurements, Writer, missing }
-import ./sheet { Mistake, name_in }
+import ./sheet { Mistake }
 
 // This leaves room to add and subtract measurements without overflowing a float.
 const max_measurement = 1e300
@@ -83,6 +83,12 @@ fn parse_measurement(cell: Str) -> F64? {
   if value.abs() <= max_measurement { value } else { none }
 }
 
+// The name of a variety, a block, a year or a plot, or "" if it's missing.
+pub fn label_in(cell: Str) -> Text {
+  name = sheet.name_in(cell)
+  if name == "NA" { "" } else { name }
+}
+
 pub data Labels { line: Int, variety: Text, block: Text, year: Text, plot: Text }
 
 // Some consecutive rows of the file.
@@ -116,7 +122,7 @@ pub fn Header.read_row(
   }
 
   for at in [@variety, @block, @year] {
-    if name_in(cells[at]).is_empty() {
+    if label_in(cells[at]).is_empty() {
       fail Mistake { line, message: "the {@names[at]} is missing" }
     }
   }
@@ -135,10 +141,10 @@ pub fn Header.read_row(
   writer.end_row()
   Labels {
     line,
-    variety: name_in(cells[@variety]),
-    block: name_in(cells[@block]),
-    year: name_in(cells[@year]),
-    plot: if @plot is some(at) { name_in(cells[at]) } else { "" },
+    variety: label_in(cells[@variety]),
+    block: label_in(cells[@block]),
+    year: label_in(cells[@year]),
+    plot: if @plot is some(at) { label_in(cells[at]) } else { "" },
   }
 }
 
