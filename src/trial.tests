@@ -43,6 +43,10 @@ test "a bad header is refused" {
   expect refusal(header) == "1: there are no plots below the header"
 }
 
+test "a mistake in the header names the header's line" {
+  expect refusal("\n\nvariety,block,yield\n") == "3: there is no year column"
+}
+
 test "a bad row is refused" {
   expect refusal("{header}a, ,1,2\n") == "2: the block is missing"
   expect refusal("{header}a,n,1,2\na,n,1\n") == "3: the header has 4 cells, but this row has 3"
