@@ -270,6 +270,36 @@ test "a mistake in a file exits with 1, and a file that can't be read with 2" wi
   })
 }
 
+// The line of the mistake in bad.csv, if the command reports one.
+fn line_of_mistake(command: Str, text: Str) -> Int? {
+  write_file("bad.csv", text)
+  message = try run_command(command).stderr.strip_prefix("hops: bad.csv, line ")
+  message.cut(':').0.to_int()
+}
+
+test "blank lines at the top move every mistake down by as many" (seed: u32) with scenarios {
+  (command, text) = each(
+    ("traits bad.csv", "variety,block,year,oil\nAnn,n,1,2\n"),
+    ("shortlist trial.csv bad.csv --plots 1", "trait,want,weight\noil,more,1\n"),
+  )
+
+  var rng = random.new(seed), rows = csv.rows(text, ',')
+  edit row = rows[rng.below(2)]
+  at = rng.below(row.size)
+  match rng.below(4) {
+    0 => row[at] = ["", "x", "\"", "YEAR", "WANT"][rng.below(5)]
+    1 => row.push(["", "x", "oil", "YEAR", "WANT"][rng.below(5)])
+    2 => _ = row.remove(at)
+    else => rows.truncate(1)
+  }
+
+  (damaged, blanks) = (rows.map(cells => cells.join(",")).join("\n"), 1 + rng.below(3))
+  with_tool(() => {
+    expect line_of_mistake(command, "\n".repeat(blanks) + damaged)
+      == line_of_mistake(command, damaged).map(line => line + blanks)
+  })
+}
+
 test "a mistake in the trial is reported ahead of one in the goals or the options" with scenarios {
   command = each("shortlist bad.csv nowhere.csv --plots 1", "estimates bad.csv --trait taste")
   with_tool(() => {
