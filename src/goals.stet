@@ -20,9 +20,10 @@ pub fn parse(text: Str, traits: [Text]) -> List<Goal> {
   }
 
   var reader = sheet.open(text), goals = List<Goal>()
-  trait_at = sheet.required_column(reader.names, "trait")
-  want_at = sheet.required_column(reader.names, "want")
-  weight_at = sheet.required_column(reader.names, "weight")
+  header_line = reader.line
+  trait_at = sheet.required_column(reader, "trait")
+  want_at = sheet.required_column(reader, "want")
+  weight_at = sheet.required_column(reader, "weight")
   while sheet.next_row(edit reader) {
     line = reader.line
     name = name_in(reader.row[trait_at])
@@ -40,7 +41,7 @@ pub fn parse(text: Str, traits: [Text]) -> List<Goal> {
   }
 
   if goals.is_empty() {
-    fail Mistake { line: 1, message: "there are no goals below the header" }
+    fail Mistake { line: header_line, message: "there are no goals below the header" }
   }
 
   goals

@@ -36,15 +36,16 @@ fn from_csv(error: csv.ParseError) -> Mistake {
   Mistake { line: error.line, message: "{error.kind.message()}" }
 }
 
-// Finds a column in the header, in any mix of capitals.
-pub fn find_column(header: [Text], name: Str) -> Size? {
-  if header.count(each => each.equals_no_case_ascii(name)) > 1 {
-    fail Mistake { line: 1, message: "two columns are called {name}" }
+// Finds a column in any mix of capitals. The reader must still be at its header.
+pub fn find_column(header: csv.Reader, name: Str) -> Size? {
+  if header.names.count(each => each.equals_no_case_ascii(name)) > 1 {
+    fail Mistake { line: header.line, message: "two columns are called {name}" }
   }
 
-  header.find_where(each => each.equals_no_case_ascii(name))
+  header.names.find_where(each => each.equals_no_case_ascii(name))
 }
 
-pub fn required_column(header: [Text], name: Str) -> Size {
-  find_column(header, name) else fail Mistake { line: 1, message: "there is no {name} column" }
+pub fn required_column(header: csv.Reader, name: Str) -> Size {
+  find_column(header, name)
+    else fail Mistake { line: header.line, message: "there is no {name} column" }
 }

@@ -40,25 +40,25 @@ pub type Header {
 
 pub fn Header.parse(text: Str) -> Header {
   reader = sheet.open(text)
-  names = reader.names
-  variety = sheet.required_column(names, "variety")
-  block = sheet.required_column(names, "block")
-  year = sheet.required_column(names, "year")
-  plot = sheet.find_column(names, "plot")
+  (names, line) = (reader.names, reader.line)
+  variety = sheet.required_column(reader, "variety")
+  block = sheet.required_column(reader, "block")
+  year = sheet.required_column(reader, "year")
+  plot = sheet.find_column(reader, "plot")
   var traits = List<Size>()
   for at, name in names {
     if name.is_empty() {
-      fail Mistake { line: 1, message: "column {at + 1} has no name" }
+      fail Mistake { line, message: "column {at + 1} has no name" }
     }
 
     if at != variety and at != block and at != year and plot != at { traits.push(at) }
   }
 
   if traits.is_empty() {
-    fail Mistake { line: 1, message: "there is no column for a trait" }
+    fail Mistake { line, message: "there is no column for a trait" }
   }
 
-  Header { names, line: reader.line, variety, block, year, plot, traits }
+  Header { names, line, variety, block, year, plot, traits }
 }
 
 pub fn Header.trait_names(self) -> List<Text> { @traits.map(at => @names[at]) }
@@ -196,7 +196,7 @@ pub fn Builder.finish(take self, header: Header, kept: [Size]) -> Trial {
   claim if succeeds { has_traits(result, header, kept) }
 
   if @plots.is_empty() {
-    fail Mistake { line: 1, message: "there are no plots below the header" }
+    fail Mistake { line: header.line, message: "there are no plots below the header" }
   }
 
   Trial {
