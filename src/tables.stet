@@ -31,12 +31,16 @@ pub fn Notation.new(typical: F64) -> Notation {
 }
 
 pub fn Notation.show(self, value: F64) -> Text {
-  :places(places) = self else return printf.format_double(value, 'e', 5)
-  text = value.to_fixed(places)
+  text = match self {
+    :places(places) => value.to_fixed(places)
+    :scientific => printf.format_double(value, 'e', 5)
+  }
+
   if text.trim_chars(zero_digits).is_empty() { text.trim_prefix("-") } else { text }
 }
 
-const zero_digits = ascii_set("-0.")
+// All that a zero is written with. Any other number has another digit ahead of its exponent.
+const zero_digits = ascii_set("-0.e+")
 
 expect Notation(35.0).show(1234.56) == "1234.6"
 expect Notation(5000.0).show(-1230.4) == "-1230"
