@@ -22,7 +22,7 @@ type Job {
 }
 
 fn Job.new(field_book: Trial, max_rounds: Int, detail: Detail) -> Job {
-  claim result.max_rounds == max_rounds
+  claim result.max_rounds == max_rounds and identical(result.field_book, field_book)
 
   layout = Layout(field_book)
   is_quick = layout.level_count >= min_quick_levels and max_rounds >= quick_fit.min_rounds
@@ -94,6 +94,11 @@ pub fn map_groups<R: Copy + Owned, E: Copy>(
   detail: Detail,
   use: concurrent fn(take GroupFits) -> R fails E,
 ) -> List<R> fails E {
+  // Every group is fitted on this trial, in the rounds that were allowed.
+  claim before Worker.fit(worker, _) {
+    identical(worker.job.field_book, field_book) and worker.job.max_rounds == max_rounds
+  }
+
   job = Job(field_book, max_rounds, detail)
   group_count = field_book.group_count()
   shares = with Groups = Counter {} {
@@ -118,18 +123,28 @@ pub fn map_groups<R: Copy + Owned, E: Copy>(
 // Returns a fit for each trait, in order.
 pub fn fit_traits(field_book: Trial, max_rounds: Int, detail: Detail) -> List<Fit> {
   claim result.size == field_book.traits.size
+  claim before map_groups(book, rounds, _, _) {
+    identical(book, field_book) and rounds == max_rounds
+  }
+
+  claim any by_column(groups, _) returned _ { are_by_column(groups, result) }
 
   by_column(map_groups(field_book, max_rounds, detail, (take each) => each), field_book.traits.size)
 }
 
-fn by_column(take groups: List<GroupFits>, trait_count: Size) -> List<Fit> {
-  claim result.size == trait_count
-  claim every column, own in result {
-    (old groups).get(column / width) is some(each)
+// Whether each fit is the one from its own column's group and lane.
+spec fn are_by_column(groups: [GroupFits], fits: [Fit]) -> Bool {
+  every column, own in fits {
+    groups.get(column / width) is some(each)
       and each.group == column / width
       and each.fits.get(column % width) is some(found)
       and identical(found, own)
   }
+}
+
+fn by_column(take groups: List<GroupFits>, trait_count: Size) -> List<Fit> {
+  claim result.size == trait_count
+  claim are_by_column(old groups, result)
 
   var fits = List<Fit>()
   for number, each in take groups {

@@ -153,6 +153,15 @@ pub fn varieties(
       and lists_allotted(columns[5].cells, allotted, columns[0].cells.size - 1)
   }
 
+  // Each row is about one variety, in the order of the ranking.
+  claim before render_columns(columns, _, _) {
+    columns.size == 7 + 2 * criteria.size
+      and lists_standings(columns[1].cells, columns[3].cells, field_book, standings)
+      and every number, criterion in criteria {
+        lists_plots(columns[8 + 2 * number].cells, criterion, standings)
+      }
+  }
+
   var order = standings.map(standing => standing.variety)
   var is_ranked = List.filled(field_book.varieties.size, false)
   for variety in order { is_ranked[variety] = true }
@@ -169,12 +178,14 @@ pub fn varieties(
   })
 
   var columns = List<Column>()
-  spec first = parts[0]
+  spec all = parts
   for at, part in take parts {
     invariant if at == 0 {
       columns.is_empty()
     } else {
-      columns.size >= 7 and identical(columns[0], first[0]) and identical(columns[5], first[5])
+      columns.size == 5 + 2 * at
+        and (every number in 0..7 { identical(columns[number], all[0][number]) })
+        and every number in 0..at - 1 { identical(columns[8 + 2 * number], all[number + 1][1]) }
     }
 
     columns.append(part)
@@ -195,6 +206,25 @@ spec fn lists_allotted(cells: [List<u8>], allotted: [Size], rows: Int) -> Bool {
   }
 }
 
+spec fn lists_standings(
+  names: [List<u8>],
+  plots: [List<u8>],
+  field_book: Trial,
+  standings: [Standing],
+) -> Bool {
+  every at, standing in standings {
+    plots.get(at + 1) == signed_decimal(standing.plots)
+      and field_book.varieties.get(standing.variety) is some(name)
+      and if is_plain(name) { names.get(at + 1) == name.bytes }
+  }
+}
+
+spec fn lists_plots(cells: [List<u8>], criterion: Criterion, standings: [Standing]) -> Bool {
+  every at, standing in standings {
+    cells.get(at + 1) == signed_decimal(criterion.estimates.merits.plots_of(standing.variety))
+  }
+}
+
 fn standing_columns(
   field_book: Trial,
   standings: [Standing],
@@ -208,12 +238,7 @@ fn standing_columns(
   // Below the headings, `grow` has just what was allotted, beside the varieties that it was for.
   claim result.size == 7 and result[0].cells.size == result[5].cells.size
   claim lists_allotted(result[5].cells, allotted, standings.size + unranked.size)
-  claim every at, standing in standings {
-    result[3].cells.get(at + 1) == signed_decimal(standing.plots)
-      and if is_plain(field_book.varieties[standing.variety]) {
-        result[1].cells.get(at + 1) == field_book.varieties[standing.variety].bytes
-      }
-  }
+  claim lists_standings(result[1].cells, result[3].cells, field_book, standings)
 
   var columns = ["rank", "variety", "score", "plots", "reliability", "grow", "verdict"].map(
     heading => {
@@ -225,12 +250,7 @@ fn standing_columns(
   for at, standing in standings {
     invariant columns.size == 7 and every column in columns { column.cells.size == 1 + at }
     invariant lists_allotted(columns[5].cells, allotted, at)
-    invariant every row, each in standings[..at] {
-      columns[3].cells.get(row + 1) == signed_decimal(each.plots)
-        and if is_plain(field_book.varieties[each.variety]) {
-          columns[1].cells.get(row + 1) == field_book.varieties[each.variety].bytes
-        }
-    }
+    invariant lists_standings(columns[1].cells, columns[3].cells, field_book, standings[..at])
 
     columns[0].add_count(at + 1)
     columns[1].add(field_book.varieties[standing.variety])
