@@ -196,3 +196,26 @@ test "with many blocks, each trait gets the quick fit or else the other, and few
   expect fit_traits(field_book, 50, :merits) == List.filled_by(8, k => quick[k] else slow[k])
   expect fit_traits(field_book, 2, :merits) == fit_group(field_book, layout, 0, 2, :merits)
 }
+
+// Two varieties grow in every block, so the textbook reliability is (1 - 1 / F) / 2. With F near 1,
+// the inverse's rounding moves that by over a millionth, unless the quick fit sees it coming.
+test "two large checks that barely differ get the textbook reliability, or no quick fit" {
+  set_time_limit(120s)
+  (blocks, statistics) = (500, List.filled_by(8, k => 1.0 + 0.002 * 1.5.powi(8 + k)))
+  made = List.filled_by(2 * blocks, at => MadeUpPlot {
+    variety: at % 2,
+    block: at / 2,
+    year: 0,
+    values: statistics.map(statistic => {
+      lead = (statistic / F64(blocks - 1)).sqrt() + if at % 4 == 1 { 1.0 } else { -1.0 }
+      if at % 2 == 1 { lead } else { 0.0 }
+    }),
+  })
+
+  for k, quick in quick_fits(parse(as_csv(made)), :merits) {
+    expect quick is none
+      or (quick?.outcome is some(:settled(found))
+        and found.merits.get(0) is some(merit)
+        and merit.reliability.is_near((1.0 - 1.0 / statistics[k]) / 2.0, 1e-6))
+  }
+}
