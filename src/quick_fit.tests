@@ -3,7 +3,7 @@ import ./fitting { fit_traits }
 import ./layout { Layout }
 import ./made_up {
   MadeUpPlot, Shape, as_csv, as_recorded, augment, breed, parse, parse_only, quick_fits, replicate,
-  scatter,
+  scatter, two_farms,
 }
 
 fn expect_near(found: Fit, expected: Fit, detail: Detail) {
@@ -108,6 +108,13 @@ test "it matches where its own error is hard to estimate" {
   )
 
   _ = compared(made, each(Detail.all))
+}
+
+// The first round isn't solved far, and here it gets the sign of a tiny excess wrong. The search
+// then creeps up on that round's ratio, and the two rounds' slope is nonsense.
+test "it matches where a rough round makes a false bracket" {
+  set_time_limit(120s)
+  _ = compared(two_farms(1_001_764, 80, 25, 15, 8), :summary)
 }
 
 // Giving up on them all would pass the tests above, and be twenty times as slow.
