@@ -94,7 +94,8 @@ pub fn replicate(
 }
 
 // Two farms, each of which grows its own varieties in all of its blocks. Only a check in every
-// `gap`th block links them. Each farm is balanced, so a search's first guess is very near its answer.
+// `gap`th block links them. Each farm is balanced, so a search's first guess is very near its
+// answer.
 pub fn two_farms(
   seed: Int,
   blocks: Size,
@@ -105,7 +106,10 @@ pub fn two_farms(
   var rng = random.new(seed), made = List<MadeUpPlot>()
   years = rng.between(1, 2)
   for block in 0..2 * blocks {
-    if block % gap == 0 { made.push(MadeUpPlot { variety: 0, block, year: 0, values: [] }) }
+    if block % gap == 0 {
+      made.push(MadeUpPlot { variety: 0, block, year: 0, values: [] })
+    }
+
     for at in 0..varieties * years {
       variety = 1 + block / blocks * varieties + at % varieties
       made.push(MadeUpPlot { variety, block, year: at / varieties, values: [] })

@@ -153,7 +153,9 @@ fn QuickFitter.lane_fit(self, k: Size, take merits: Merits) -> Fit? {
 }
 
 // A trait is only called settled if it can be fitted, and a round at the very ratio that's reported
-// asked for no further step. It's only called unsettled if it was never measured.
+// had next to no excess and asked for no further step. The step comes from a slope that's only an
+// estimate, so it isn't enough by itself. A trait is only called unsettled if it was never
+// measured.
 spec fn QuickFitter.stands_by(self, k: Size, fit: Fit) -> Bool {
   :settled(found) = fit.outcome else return k < width and @pools.plots[k] == 0.0
   some(some(each)) = @traits.get(k) else return false
@@ -162,7 +164,8 @@ spec fn QuickFitter.stands_by(self, k: Size, fit: Fit) -> Bool {
     and round.ratio == each.ratio
     and identical(found.repeatability, each.ratio / (1.0 + each.ratio))
     and ((round.ratio == 0.0 and round.excess > 0.0)
-      or each.effect_of(round.excess) <= @precision.step)
+      or (round.excess.abs() <= 1e-7 * (1.0 + round.ratio)
+        and each.effect_of(round.excess) <= @precision.step))
 }
 
 fn QuickFitter.open_lanes(self) -> LaneSet { lane_set(k => @traits[k] is not none) }
