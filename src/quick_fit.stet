@@ -52,6 +52,14 @@ const max_rounding = 1e-3
 // Once the answer is bracketed, a secant from an excess this small is as good as the rough doubt.
 const rough_excess = 2e-3
 
+// Whatever its slope is thought to be, a trait with more excess than this hasn't settled. As in
+// search.stet, it's allowed more at a large ratio.
+const max_excess = 1e-7
+
+// Rough rounds whose ratios are nearer than this, as in `Trait.drift_from`, may differ more by
+// their errors than by the slope between them.
+const min_slope_drift = 0.01
+
 // Sums of squares lose a digit for each factor of ten that they exceed the noise by.
 const min_noise_share = 1e-5
 
@@ -311,10 +319,13 @@ fn QuickFitter.search(edit self, lanes: LaneSet, doubt: Doubt) {
   @give_up(open)
 }
 
-// Takes the slope from the nearest earlier round. With none, it's that of a balanced trial.
+// Takes the slope from the nearest earlier round that's far enough away, or else from the farthest.
+// With none, it's that of a balanced trial.
 fn Trait.note(edit self, round: Round) {
-  @slope = match @rounds.min_by(earlier => (earlier.ratio - round.ratio).abs()) {
-    some(nearest) => (round.excess - nearest.excess) / (round.ratio - nearest.ratio)
+  by_distance = @rounds.sorted_by(earlier => @drift_from(earlier.ratio))
+  far_enough = by_distance.first_where(earlier => @drift_from(earlier.ratio) >= min_slope_drift)
+  @slope = match far_enough else by_distance.last() {
+    some(earlier) => (round.excess - earlier.excess) / (round.ratio - earlier.ratio)
     none => 1.0 / (round.ratio + F64(@analysis.varieties) / F64(@analysis.plots))
   }
 
@@ -351,7 +362,9 @@ fn Trait.effect_of(self, excess: F64) -> F64 {
 fn Trait.has_settled(self, tolerance: F64) -> Bool {
   round = @closing else return false
   is_at_zero = round.ratio == 0.0 and round.excess > 0.0
-  round.ratio == @ratio and (is_at_zero or @effect_of(round.excess) <= tolerance)
+  is_at_peak =
+    round.excess.abs() <= max_excess * (1.0 + round.ratio) and @effect_of(round.excess) <= tolerance
+  round.ratio == @ratio and (is_at_zero or is_at_peak)
 }
 
 // Inverts and takes secant steps, until the inverse is from a ratio near enough to the answer.
@@ -386,8 +399,10 @@ fn QuickFitter.take_secants(edit self, lanes: LaneSet) {
         return
       }
 
-      // Rounds that are closer together than this say less about the slope than the search did.
-      if latest[k] is some(before) and (round.excess - before.excess).abs() > 1e-6 {
+      // A step that was meant to do less than this, or did, says less about the slope than the
+      // search did.
+      if latest[k] is some(before)
+          and min(before.excess.abs(), (round.excess - before.excess).abs()) > 1e-6 {
         each.slope = (round.excess - before.excess) / (round.ratio - before.ratio)
       }
 
