@@ -10,10 +10,25 @@
   variety's. One needs more plots if its score is under 70% reliable, which an option can change.
 - **Can a goal be a target, such as 12% alpha acids?** Not yet. A goal asks for more or for less.
 - **If the likelihood has two peaks, must the fit be at the higher?** Today it's at the one that the
-  search climbs to from the analysis of variance, as the plain version's is. On made-up traits that
-  are mostly zeros, skewed, scores or have a slip, about 1 in 130 ends on the lower. The gap is
-  usually small, but half of those are at a repeatability of 0, so their goal is left out. Scanning
-  the whole range would take about three times the rounds, and change those traits' results.
+  search climbs to from the analysis of variance, as the plain version's is. On awkward made-up
+  traits, 1 in 130 to 250 ends on the lower, and for 1 in 700 the other is clearly likelier. It can
+  be wrong by the whole range, in either direction:
+  - If the few repeats happen to agree, as they often do for scores or traces, a trait can get a
+    repeatability near 1 where 0 is far likelier. Its varieties then look proven on a single plot.
+  - If checks with thousands of plots happen to be alike and there are few seedlings, even a bell
+    curve can get 0 where 0.8 is far likelier. Its goal is then left out.
+
+  Scanning the whole range would take about three times the rounds, and change those traits' results.
+  The scan could either take the higher peak, or call a trait with two unsettled.
+- **Can a year be lucky in just one block?** Not today: a year adds the same to every block, as the
+  spec's "block and year effects" suggests. So a flood or a frost in one block counts as merit or
+  noise for what was harvested there. An effect for each block in each year would stop that, but it
+  needs checks in all of them, and ten years would take ten times the blocks.
+- **Should `--csv` protect names from a spreadsheet?** It only puts a `'` before what could run as a
+  formula. Excel may turn a variety called `21-3` into a date, or `007` into 7. Marking those too
+  would leave the mark in the names for any program that reads the file.
+- **Should there be a limit on blocks?** There's none. A file whose `block` column holds 3,000 plot
+  numbers takes most of a minute and 1 GB to say that nothing settles, and the time grows as the cube.
 - **What is "within tolerance"?** See rule 5.
 
 ## Rules that must always hold

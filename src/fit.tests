@@ -241,6 +241,26 @@ test "a trait that's far from a bell curve can settle on a lower peak" {
   expect lower == [0.0, 0.0]
 }
 
+// This is the same question. More plots of the checks start the search below the dip between the
+// peaks, though the seedlings are as far apart as ever.
+test "alike checks with thousands of plots can hide a few seedlings on the lower peak" {
+  (check_plots, is_hidden) = each((2000, false), (4000, true))
+  made = List.filled_by(check_plots + 10, at => MadeUpPlot {
+    variety: if at < check_plots { at / 2 % 2 } else { 2 + at - check_plots },
+    block: 0,
+    year: 0,
+    values: [[1.0, -1.0][at % 2] * if at < check_plots { 1.0 } else { 2.5 }],
+  })
+
+  fit = fit_all(parse(as_csv(made)))[0]
+  plots = made.filter_map(plot => {
+    Measured { variety: plot.variety, block: 0, year: 0, value: try plot.values[0] }
+  })
+
+  expect (settled(fit).repeatability == 0.0) == is_hidden
+  expect (shortfall(fit, plots) > 5.0) == is_hidden
+}
+
 test "a trait whose likelihood has two peaks matches the plain version" {
   expect_plain_answers(scatter(242, 17, 6, 6))
   expect_plain_answers(scatter(2096, 9, 5, 225))
