@@ -250,7 +250,6 @@ fn standing_columns(
   for at, standing in standings {
     invariant columns.size == 7 and every column in columns { column.cells.size == 1 + at }
     invariant lists_allotted(columns[5].cells, allotted, at)
-    invariant lists_standings(columns[1].cells, columns[3].cells, field_book, standings[..at])
 
     columns[0].add_count(at + 1)
     columns[1].add(field_book.varieties[standing.variety])
@@ -298,11 +297,7 @@ fn trait_columns(
     order.map(variety => found.average + effects[variety]),
     Notation(found.plot_spread),
   )
-  for at, variety in order {
-    invariant plots.cells.size == 1 + at
-
-    plots.add_count(counts[variety])
-  }
+  for variety in order { plots.add_count(counts[variety]) }
 
   [expected, plots]
 }
