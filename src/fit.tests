@@ -230,21 +230,17 @@ test "on ordinary trials, it's at the highest peak" {
   })
 }
 
-// This is an open question in NOTES.md. The search only climbs, so it can end on the lower of two.
-test "a trait that's far from a bell curve can settle on a lower peak" {
-  var lower = List<F64>()
+// For one of these traits, both fits climb to a lower peak at 0.
+test "a trait that's far from a bell curve is at its highest peak" {
   each_fit(as_recorded(breed(865, 18, 29, 8), 865), (fit, plots) => {
     expect_peak(fit, plots)
-    if shortfall(fit, plots) > 1.0 { lower.push(settled(fit).repeatability) }
+    expect shortfall(fit, plots) < 1e-9
   })
-
-  expect lower == [0.0, 0.0]
 }
 
-// This is the same question. More plots of the checks start the search below the dip between the
-// peaks, though the seedlings are as far apart as ever.
-test "alike checks with thousands of plots can hide a few seedlings on the lower peak" {
-  (check_plots, is_hidden) = each((2000, false), (4000, true))
+// With 4,000 plots of the checks, the search starts below the dip between the peaks.
+test "alike checks with thousands of plots don't hide a few seedlings" {
+  check_plots = each(2000, 4000)
   made = List.filled_by(check_plots + 10, at => MadeUpPlot {
     variety: if at < check_plots { at / 2 % 2 } else { 2 + at - check_plots },
     block: 0,
@@ -257,8 +253,8 @@ test "alike checks with thousands of plots can hide a few seedlings on the lower
     Measured { variety: plot.variety, block: 0, year: 0, value: try plot.values[0] }
   })
 
-  expect (settled(fit).repeatability == 0.0) == is_hidden
-  expect (shortfall(fit, plots) > 5.0) == is_hidden
+  expect_peak(fit, plots)
+  expect settled(fit).repeatability > 0.8 and shortfall(fit, plots) < 1e-9
 }
 
 test "a trait whose likelihood has two peaks matches the plain version" {
