@@ -1,7 +1,7 @@
 import ./fitting { fit_traits }
 import ./likelihood { Likelihood }
 import ./made_up {
-  MadeUpPlot, Shape, as_csv, as_recorded, breed, parse, parse_only, quick_fits, scatter,
+  MadeUpPlot, Shape, as_csv, as_recorded, breed, nursery, parse, parse_only, quick_fits, scatter,
 }
 import ./plain { Measured, plain_fit }
 import ./results { FieldEffect }
@@ -217,11 +217,52 @@ test "each fit is at a peak of the likelihood" (
 fn shortfall(fit: Fit, plots: [Measured]) -> F64 {
   likelihood = Likelihood(plots)
   var highest = likelihood.at(0.0).log
-  for halvings in 0..27 {
-    highest = max(highest, likelihood.at(1e4 / 2.0.powi(halvings)).log)
+  for step in 0..54 {
+    highest = max(highest, likelihood.at(1e4 / 2.0.pow(F64(step) / 2.0)).log)
   }
 
   highest - likelihood.at(ratio_of(settled(fit).repeatability)).log
+}
+
+// Peaks that are within a millionth of each other are equally high.
+fn expect_highest_peak(fit: Fit, plots: [Measured]) {
+  if fit.outcome is :unsettled(obstacle) {
+    expect obstacle != :out_of_rounds
+    return
+  }
+
+  expect_peak(fit, plots)
+  expect shortfall(fit, plots) <= 1e-6
+}
+
+type Seedlings = Int where 1 <= it <= 12
+
+test "in a nursery, no repeatability is likelier than the one that's shown" (
+  seed: u32,
+  blocks: Few,
+  repeats: Few,
+  seedlings: Seedlings,
+) {
+  each_fit(nursery(seed, blocks, repeats.pow(2), seedlings, 16), expect_highest_peak)
+}
+
+test "nor is any in other trials, however their traits were recorded" (
+  seed: u32,
+  shape: Shape,
+  blocks: Few,
+  count: Varieties,
+) {
+  each_fit(as_recorded(shape.make(seed, blocks, count), seed), expect_highest_peak)
+}
+
+test "with fewer rounds, a trait has the same fit or is still moving" (seed: u32, blocks: Few) {
+  field_book = parse(as_csv(nursery(seed, blocks, 1, 10, 16)))
+  expected = fit_all(field_book)
+  for rounds in 1..10 {
+    for column, fit in fit_traits(field_book, rounds, :merits) {
+      expect fit == expected[column] or fit.outcome == :unsettled(:out_of_rounds)
+    }
+  }
 }
 
 test "on ordinary trials, it's at the highest peak" {

@@ -120,6 +120,39 @@ pub fn two_farms(
   made
 }
 
+// A seedling nursery, in which two checks have `repeats` plots in each block, and each seedling has
+// one. The checks' noise and the gap between them are often far from what the seedlings suggest,
+// which is what gives a likelihood two peaks.
+pub fn nursery(
+  seed: Int,
+  blocks: Size,
+  repeats: Size,
+  seedlings: Size,
+  traits: Size,
+) -> List<MadeUpPlot> {
+  var rng = random.new(seed)
+  checked = 2 * blocks * repeats
+  var made = List.filled_by(checked + seedlings, at => MadeUpPlot {
+    variety: if at < checked { at % 2 } else { 2 + at - checked },
+    block: if at < checked { at / 2 % blocks } else { rng.below(blocks) },
+    year: 0,
+    values: [],
+  })
+
+  for _ in 0..traits {
+    (spread, gap) = ([1.5, 3.0, 10.0][rng.below(3)], [0.0, 0.0, 1.0, 5.0][rng.below(4)])
+    fields = List.filled_by(blocks, _ => [0.0, 2.0 * spread][rng.below(2)] * rng.normal())
+    for edit plot in made {
+      is_check = plot.variety < 2
+      merit = if is_check { gap * F64(plot.variety) } else { spread * rng.normal() }
+      field = if is_check { fields[plot.block] } else { 0.0 }
+      plot.values.push((merit + field + rng.normal()).round_to(1))
+    }
+  }
+
+  made
+}
+
 fn measure(
   edit rng: random.Rng,
   edit made: [MadeUpPlot],
