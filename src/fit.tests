@@ -158,6 +158,16 @@ test "a breeding program matches the plain version" {
 }
 
 type Few = Int where 1 <= it <= 4
+type Seedlings = Int where 1 <= it <= 12
+
+test "a nursery matches the plain version" (
+  seed: u32,
+  blocks: Few,
+  repeats: Few,
+  seedlings: Seedlings,
+) {
+  expect_plain_answers(nursery(seed, blocks, repeats.pow(2), seedlings, 16))
+}
 
 test "traces, sightings, skewed values, scores and slips match the plain version" (
   seed: u32,
@@ -185,7 +195,7 @@ test "scores whose likelihood is very flat at zero match the plain version" {
 
 fn ratio_of(repeatability: F64) -> F64 { repeatability / (1.0 - repeatability) }
 
-// The plain version takes the program's steps, so it would share a mistake in them. This doesn't.
+// The plain version solves the program's equations, and could share a mistake in them. This can't.
 // The likelihood has to rise up to a millionth below the repeatability, and fall from a millionth
 // above it, unless the range ends there.
 fn expect_peak(fit: Fit, plots: [Measured]) {
@@ -234,8 +244,6 @@ fn expect_highest_peak(fit: Fit, plots: [Measured]) {
   expect_peak(fit, plots)
   expect shortfall(fit, plots) <= 1e-6
 }
-
-type Seedlings = Int where 1 <= it <= 12
 
 test "in a nursery, no repeatability is likelier than the one that's shown" (
   seed: u32,

@@ -1,6 +1,6 @@
 // The plain version of the fit, for tests to compare with. It takes one trait's measured plots,
-// writes out Henderson's mixed-model equations in full as a textbook does, and solves them afresh
-// at each variance ratio. It calls nothing of the program's.
+// scans the whole likelihood for its highest peak, and there solves Henderson's mixed-model
+// equations, written out in full as in a textbook. It calls nothing of the program's.
 
 pub data Measured { variety: Size, block: Size, year: Size, value: F64 }
 
@@ -67,8 +67,7 @@ fn indicators(plots: [Measured], key: fn(Measured) -> Size) -> List<List<F64>> {
 
 type Model { values: List<F64>, field: List<List<F64>>, varieties: List<List<F64>> }
 
-// Also returns how far `ratio` is above the one that REML's update asks for, as a fraction.
-fn Model.solve(self, ratio: F64) -> (PlainFit, F64) {
+fn Model.solve(self, ratio: F64) -> PlainFit {
   (n, rank) = (@values.size, @field.size)
   columns = @field + @varieties
   products = columns.map(a => columns.map(b => dot(a, b)))
@@ -88,7 +87,7 @@ fn Model.solve(self, ratio: F64) -> (PlainFit, F64) {
 
   // This is 1 - covariance / ratio, in a form that keeps its digits at a tiny ratio.
   reliabilities = List.filled_by(merits.size, v => dot(covariance[rank + v], products[rank + v]))
-  fit = PlainFit {
+  PlainFit {
     average: fields.sum() / F64(n),
     repeatability: ratio / (1.0 + ratio),
     spread: (ratio * noise).sqrt(),
@@ -96,40 +95,97 @@ fn Model.solve(self, ratio: F64) -> (PlainFit, F64) {
     reliabilities,
     fields,
   }
-
-  (fit, ratio * noise / (dot(merits, merits) / reliabilities.sum()) - 1.0)
 }
 
 // The equations need a ratio above zero, so the least one stands for zero.
 const least_ratio = 1e-9
 const most_ratio = 1e4
 
-// A tiny trial's likelihood can have two peaks, and different searches can end on different ones.
-// So this takes the same kinds of step as the program: factors of four until it has passed a peak,
-// and then secants, or halves where a secant does badly.
-fn Model.best_ratio(self, guess: F64) -> F64 {
-  var tried: List<(F64, F64)> = [(guess, @solve(guess).1)], was_secant = false
-  for _ in 0..100 {
-    (ratio, excess) = tried[tried.size - 1]
-    if excess.abs() < 1e-11 * (1.0 + ratio) { break }
-    low = tried.last_where(pair => pair.1 < 0.0)?.0
-    high = tried.last_where(pair => pair.1 > 0.0)?.0
-    next = match (low, high) {
-      (none, _) => if ratio > 1e-3 { ratio / 4.0 } else { least_ratio }
-      (_, none) => min(ratio * 4.0, most_ratio)
-      (some(from), some(to)) => {
-        best = tried[..tried.size - 1].min_by(pair => pair.1.abs()) else panic("two were tried")
-        secant = (best.0 * excess - ratio * best.1) / (excess - best.1)
-        was_secant = from < secant < to and not (was_secant and excess.abs() > best.1.abs() / 2.0)
-        if was_secant { secant } else { (from + to) / 2.0 }
+// Rotates pairs of columns until all are orthogonal, which is Jacobi's method. Leaves out those that
+// come to nothing.
+fn principal_axes(take columns: List<List<F64>>) -> List<List<F64>> {
+  loop {
+    columns.retain(column => dot(column, column) > 1e-12)
+    var has_turned = false
+    for i in 0..columns.size {
+      for j in 0..i {
+        columns.edit_two(i, j, (edit a, edit b) => {
+          (own, shared, other) = (dot(a, a), dot(a, b), dot(b, b))
+          if shared.abs() <= 1e-13 * (own * other).sqrt() { return }
+          angle = (2.0 * shared / (own - other)).atan() / 2.0
+          (cos, sin) = (angle.cos(), angle.sin())
+          for at in 0..a.size {
+            (a[at], b[at]) = (cos * a[at] + sin * b[at], cos * b[at] - sin * a[at])
+          }
+
+          has_turned = true
+        })
       }
     }
 
-    if next == ratio { break }
-    tried.push((next, @solve(next).1))
+    if not has_turned { return columns }
+  }
+}
+
+// A comparison between plots that no block or year affects, and that's independent of the others.
+// Its variance is 1 + plots * ratio times the noise's.
+data Contrast { plots: F64, square: F64 }
+
+fn Model.contrasts(self) -> List<Contrast> {
+  axes = principal_axes(@varieties.map(column => remainder(column, @field)))
+  values = remainder(@values, @field)
+  var contrasts = axes.map(axis => Contrast {
+    plots: dot(axis, axis),
+    square: dot(axis, values).powi(2) / dot(axis, axis),
+  })
+
+  // The rest are noise alone.
+  (errors, repeats) = (remainder(values, axes), values.size - @field.size - axes.size)
+  contrasts + List.filled(repeats, Contrast { plots: 0.0, square: dot(errors, errors) / F64(repeats) })
+}
+
+fn Contrast.variance(self, ratio: F64) -> F64 { 1.0 + @plots * ratio }
+
+fn log_likelihood(contrasts: [Contrast], ratio: F64) -> F64 {
+  noise = contrasts.sum(each => each.square / each.variance(ratio)) / F64(contrasts.size)
+  -contrasts.sum(each => (noise * each.variance(ratio)).ln()) / 2.0
+}
+
+fn is_rising(contrasts: [Contrast], ratio: F64) -> Bool {
+  noise = contrasts.sum(each => each.square / each.variance(ratio)) / F64(contrasts.size)
+  contrasts.sum(each => each.plots * each.square / each.variance(ratio).powi(2))
+    > noise * contrasts.sum(each => each.plots / each.variance(ratio))
+}
+
+// Scans the range in steps of 2%, and halves each step that has a peak in it.
+fn peaks(contrasts: [Contrast]) -> List<F64> {
+  var found = List<F64>(), ratio = least_ratio, was_rising = is_rising(contrasts, least_ratio)
+  if not was_rising { found.push(least_ratio) }
+  while ratio < most_ratio {
+    var low = ratio, high = min(1.02 * ratio, most_ratio)
+    rises = is_rising(contrasts, high)
+    has_peak = was_rising and not rises
+    (ratio, was_rising) = (high, rises)
+    if not has_peak { continue }
+    for _ in 0..50 {
+      middle = (low + high) / 2.0
+      if is_rising(contrasts, middle) { low = middle } else { high = middle }
+    }
+
+    found.push(low)
   }
 
-  tried[tried.size - 1].0
+  if was_rising { found.push(most_ratio) }
+  found
+}
+
+// The first of the peaks that are as likely as any, to a millionth.
+fn Model.best_ratio(self) -> F64 {
+  contrasts = @contrasts()
+  ratios = peaks(contrasts)
+  heights = ratios.map(ratio => log_likelihood(contrasts, ratio))
+  best = heights.find_where(height => heights.all(other => other <= height + 1e-6))
+  ratios[best else panic("there's always a peak")]
 }
 
 // Returns none if the plots can't tell merit from the field or from noise.
@@ -141,14 +197,9 @@ pub fn plain_fit(plots: [Measured]) -> PlainFit? {
   varieties = indicators(plots, plot => plot.variety)
   full = orthogonal_basis(field + varieties)
   field_errors = remainder(values, field)
-  full_errors = remainder(values, full)
   if full.size == field.size or full.size == plots.size { return none }
   if dot(field_errors, field_errors) <= 1e-22 * dot(values, values) { return none }
 
-  within = dot(full_errors, full_errors)
-  between = dot(field_errors, field_errors) - within
-  f_statistic = between / F64(full.size - field.size) / (within / F64(plots.size - full.size))
-  plots_each = F64(plots.size) / F64(varieties.count(column => column.has(1.0)))
   model = Model { values, field, varieties }
-  model.solve(model.best_ratio(((f_statistic - 1.0) / plots_each).clamp(1e-3, most_ratio))).0
+  model.solve(model.best_ratio())
 }
