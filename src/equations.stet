@@ -13,6 +13,7 @@ import ./tally { Counts, Sums }
 pub data Field {
   effects: List<Lanes>,  // by level
   inverse: Matrix,
+  pivots: List<Lanes>,      // of the system, as in `Matrix.invert`
   residual_squares: Lanes,  // what neither the field nor the merits explain
 }
 
@@ -54,10 +55,10 @@ pub simd fn solve_field(
   }
 
   var inverse = copy system
-  inverse.invert(floors)
+  pivots = inverse.invert(floors)
   effects = system.solve(inverse, totals)
   for level, effect in effects { squares = minus_product(squares, effect, totals[level]) }
-  Field { effects, inverse, residual_squares: squares }
+  Field { effects, inverse, pivots, residual_squares: squares }
 }
 
 // Compares each variety's plots with the field around them.

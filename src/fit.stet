@@ -1,12 +1,14 @@
 // Fits traits eight at a time, one in each lane, and round after round until each has settled. This
 // fit takes any trial. quick_fit.stet is faster for most that have many blocks.
 import ./analysis { Analysis, Lane, can_be_fitted, field_effects, start, unbounded_ratio, whole }
+import ./ceiling { Outline, Probe, kinds_of, penalty_change }
 import ./equations { Evidence, Field, solve_field, weigh_varieties }
 import ./lanes { Lanes, minus_product, plus, plus_product, width, zeros }
 import ./layout { Layout }
 import ./measurements { Sample }
 import ./results { Detail, Estimates, Fit, Merit, Merits, PlotCount }
 import ./search { shows_settled }
+import ./survey { Survey }
 import ./tally { Batch, Counts, Sums, measured_plots }
 import ./trial { Trial }
 
@@ -30,6 +32,8 @@ pub fn fit_group(
   }
 
   var fitter = Fitter(plan, Batch(field_book, group))
+  fitter.settle(max_rounds)
+  fitter.move_to_highest_peaks()
   fitter.settle(max_rounds)
   List.filled_by(field_book.traits_in(group).size, k => fitter.fit(k, detail))
 }
@@ -109,29 +113,13 @@ fn Fitter.new(plan: Layout, take batch: Batch) -> Fitter {
   }
 }
 
-spec fn has_played(lanes: [Lane], rounds: Int) -> Bool {
-  every lane in lanes {
-    if lane is :searching(each) {
-      each.rounds <= rounds and (each.is_settled or each.rounds == rounds)
-    }
-  }
+fn is_moving(lane: Lane, max_rounds: Int) -> Bool {
+  lane is :searching(each) and not each.is_settled and each.rounds < max_rounds
 }
 
 // A lane that has settled keeps its ratio, so the rounds that others need just repeat its last.
 fn Fitter.settle(edit self, max_rounds: Int) {
-  proved require has_played(@lanes, 0)
-
-  // No trait gets more rounds than are allowed, and none is given up on while some are left.
-  claim every lane in @lanes {
-    if lane is :searching(each) {
-      each.rounds <= max(max_rounds, 0) and (each.is_settled or each.rounds >= max_rounds)
-    }
-  }
-
-  for round in 0..max_rounds {
-    invariant has_played(@lanes, round)
-
-    if not @lanes.any(lane => lane is :searching(each) and not each.is_settled) { return }
+  while @lanes.any(lane => is_moving(lane, max_rounds)) {
     var ratio = zeros
     for k, lane in @lanes {
       if lane is :searching(each) { ratio[k] = each.ratio }
@@ -139,12 +127,78 @@ fn Fitter.settle(edit self, max_rounds: Int) {
 
     @field = solve_field(@plan, @counts, @sums, ratio, @floors)
     weigh_varieties(@plan, @counts, @sums, ratio, @field, edit @evidence)
-    (seen, predicted) = spreads(@evidence)
+    spread = spreads(@evidence)
     for k in 0..width {
-      if @lanes[k] is :stopped(_) { continue }
-      excess = @noise_variance(k) * predicted[k] / seen[k] - 1.0
+      if not is_moving(@lanes[k], max_rounds) { continue }
+      excess = @excess(k, @field, spread)
       if edit @lanes[k] is :searching(each) { each.advance(excess) }
     }
+  }
+}
+
+// Surveys each trait that has settled, and starts a new search if another peak is to be chosen.
+fn Fitter.move_to_highest_peaks(edit self) {
+  spread = spreads(@evidence)
+  var surveys = List<Survey?>.filled_by(width, k => {
+    :searching(each) = @lanes[k] else return none
+    if not each.is_settled { return none }
+    Survey(@outline(k), @probe(k, each.ratio, @field, @evidence, spread))
+  })
+
+  var evidence = List<Evidence>()
+  while surveys.any(each => each?.wanted() is not none) {
+    var ratio = zeros
+    for k, each in surveys { ratio[k] = each?.wanted() else 0.0 }
+    field = solve_field(@plan, @counts, @sums, ratio, @floors)
+    evidence.grow_to(@plan.variety_count, Evidence { pull: zeros, information: zeros })
+    weigh_varieties(@plan, @counts, @sums, ratio, field, edit evidence)
+    spread_there = spreads(evidence)
+    for k in 0..width {
+      if edit surveys[k] is some(each) and each.wanted() is not none {
+        each.add(@probe(k, ratio[k], field, evidence, spread_there))
+      }
+    }
+  }
+
+  for k, each in surveys {
+    if each?.best().climb is some(search) { @lanes[k] = :searching(search) }
+  }
+}
+
+fn Fitter.outline(self, k: Size) -> Outline {
+  var most_plots = 0.0
+  for plots in @counts.varieties { most_plots = max(most_plots, plots[k]) }
+  Outline { freedom: @freedom(k), least_squares: @analyses[k].full_squares, most_plots }
+}
+
+fn Fitter.probe(
+  self,
+  k: Size,
+  ratio: F64,
+  field: Field,
+  evidence: [Evidence],
+  spread: (Lanes, Lanes),
+) -> Probe {
+  // A variety's information is its plots times its luck, less its leverage's share of that.
+  var varieties = List<F64>(), weights = List<F64>()
+  for variety, each in evidence {
+    plots = @counts.varieties[variety][k]
+    if plots == 0.0 { continue }
+    at = whole(plots)
+    varieties.grow_to(at + 1, 0.0)
+    weights.grow_to(at + 1, 0.0)
+    varieties[at] += 1.0
+    weights[at] += each.information[k] * (ratio + 1.0 / plots)
+  }
+
+  Probe {
+    ratio,
+    excess: @excess(k, field, spread),
+    penalty: penalty_change(kinds_of(varieties), 0.0, ratio)
+      + field.pivots.sum(pivot => pivot[k].ln()),
+    squares: field.residual_squares[k],
+    seen: spread.0[k],
+    kinds: kinds_of(weights),
   }
 }
 
@@ -159,8 +213,13 @@ simd fn spreads(evidence: [Evidence]) -> (Lanes, Lanes) {
   (seen, predicted)
 }
 
-fn Fitter.noise_variance(self, k: Size) -> F64 {
-  @field.residual_squares[k] / (@counts.total[k] - F64(@analyses[k].field_rank))
+fn Fitter.freedom(self, k: Size) -> F64 { @counts.total[k] - F64(@analyses[k].field_rank) }
+
+fn Fitter.noise_variance(self, k: Size) -> F64 { @field.residual_squares[k] / @freedom(k) }
+
+fn Fitter.excess(self, k: Size, field: Field, spread: (Lanes, Lanes)) -> F64 {
+  (seen, predicted) = spread
+  field.residual_squares[k] / @freedom(k) * predicted[k] / seen[k] - 1.0
 }
 
 fn Fitter.fit(self, k: Size, detail: Detail) -> Fit {

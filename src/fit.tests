@@ -94,16 +94,16 @@ fn each_fit(made: [MadeUpPlot], check: fn(Fit, [Measured])) {
     if quick is some(fit) { fits.push((column, fit)) }
   }
 
-  for (column, fit) in fits {
-    plots = made.filter_map(plot => Measured {
-      variety: position(field_book.varieties, "v{plot.variety}"),
-      block: position(field_book.blocks, "b{plot.block}"),
-      year: position(field_book.years, "y{plot.year}"),
-      value: try plot.values[column],
-    })
+  for (column, fit) in fits { check(fit, measured(field_book, made, column)) }
+}
 
-    check(fit, plots)
-  }
+fn measured(field_book: Trial, made: [MadeUpPlot], column: Size) -> List<Measured> {
+  made.filter_map(plot => Measured {
+    variety: position(field_book.varieties, "v{plot.variety}"),
+    block: position(field_book.blocks, "b{plot.block}"),
+    year: position(field_book.years, "y{plot.year}"),
+    value: try plot.values[column],
+  })
 }
 
 // Compares every trait with the plain version, and every number of plots with a count of its own.
@@ -287,23 +287,78 @@ test "a trait that's far from a bell curve is at its highest peak" {
   })
 }
 
-// With 4,000 plots of the checks, the search starts below the dip between the peaks.
-test "alike checks with thousands of plots don't hide a few seedlings" {
-  check_plots = each(2000, 4000)
+// Two checks that are just alike, and ten seedlings that are `lead` above or below them.
+fn alike_checks(check_plots: Size, lead: F64) -> (Fit, List<Measured>) {
   made = List.filled_by(check_plots + 10, at => MadeUpPlot {
     variety: if at < check_plots { at / 2 % 2 } else { 2 + at - check_plots },
     block: 0,
     year: 0,
-    values: [[1.0, -1.0][at % 2] * if at < check_plots { 1.0 } else { 2.5 }],
+    values: [[1.0, -1.0][at % 2] * if at < check_plots { 1.0 } else { lead }],
   })
 
-  fit = fit_all(parse(as_csv(made)))[0]
   plots = made.filter_map(plot => {
     Measured { variety: plot.variety, block: 0, year: 0, value: try plot.values[0] }
   })
 
+  (fit_all(parse(as_csv(made)))[0], plots)
+}
+
+// With 4,000 plots of the checks, the search starts below the dip between the peaks.
+test "alike checks with thousands of plots don't hide a few seedlings" {
+  (fit, plots) = alike_checks(each(2000, 4000), 2.5)
   expect_peak(fit, plots)
   expect settled(fit).repeatability > 0.8 and shortfall(fit, plots) < 1e-9
+}
+
+// The search climbs the upper peak with 200 plots of the checks, and the one at 0 with 4,000.
+test "of two peaks that are equally high, to a millionth, the lower repeatability is taken" {
+  check_plots = each(200, 4000)
+  var low = 1.0, high = 2.5
+  for _ in 0..32 {
+    lead = (low + high) / 2.0
+    if settled(alike_checks(check_plots, lead).0).spread == 0.0 { low = lead } else { high = lead }
+  }
+
+  // This is the least lead at which the upper peak is taken.
+  (fit, plots) = alike_checks(check_plots, high)
+  (likelihood, share) = (Likelihood(plots), settled(fit).repeatability)
+  expect share > 0.3
+  expect (likelihood.at(ratio_of(share)).log - likelihood.at(0.0).log).is_near(1e-6, 2e-8)
+}
+
+fn probe_at(edit fitter: Fitter, k: Size, ratio: F64) -> Probe {
+  (plan, ratios) = (fitter.plan, [ratio; width])
+  field = solve_field(plan, fitter.counts, fitter.sums, ratios, fitter.floors)
+  weigh_varieties(plan, fitter.counts, fitter.sums, ratios, field, edit fitter.evidence)
+  fitter.probe(k, ratio, field, fitter.evidence, spreads(fitter.evidence))
+}
+
+type Step = Int where 0 <= it <= 16
+
+test "a probe's height is the likelihood's, and its ceiling is never below that" (
+  seed: u32,
+  shape: Shape,
+  count: Varieties,
+  steps: [Step; 4],
+) {
+  made = as_recorded(shape.make(seed, 3, count), seed)
+  field_book = parse(as_csv(made))
+  plan = Layout(field_book)
+  var fitter = Fitter(plan, Batch(field_book, 0))
+  ratios = steps.map(step => if step == 0 { 0.0 } else { 1e4 / 3.0.powi(16 - step) })
+  [low, high, further] = ratios[1..].sorted_by(ratio => ratio) else panic("there are three")
+  for k in 0..width {
+    if fitter.lanes[k] is :stopped(_) { continue }
+    (outline, likelihood) = (fitter.outline(k), Likelihood(measured(field_book, made, k)))
+    (probe, beyond) = (probe_at(edit fitter, k, ratios[0]), probe_at(edit fitter, k, further))
+    offset = outline.height(probe) - likelihood.at(probe.ratio).log
+    expect outline.height(beyond).is_near(offset + likelihood.at(further).log, 1e-7)
+    for ratio in [low, (low * high).sqrt(), (low + high) / 2.0, high] {
+      least = offset + likelihood.at(ratio).log - 1e-7
+      expect outline.ceiling(probe, none, low, high) >= least
+      expect further == probe.ratio or outline.ceiling(probe, beyond, low, high) >= least
+    }
+  }
 }
 
 test "a trait whose likelihood has two peaks matches the plain version" {

@@ -63,13 +63,16 @@ inline fn minus_products(start: Lanes, a: [Lanes; panel], b: [Lanes; panel]) -> 
 
 // Replaces each lane's matrix, which must be positive semidefinite, with a generalized inverse.
 // A row whose pivot isn't above its floor counts as a combination of the rows before it, and its
-// row and column become zero. The rows that were kept have a positive diagonal.
+// row and column become zero. The rows that were kept have a positive diagonal. Returns the pivots,
+// with 1 for a row that wasn't kept, so that their product is the determinant of the rest.
 //
 // This is the sweep operator, which is Gauss-Jordan elimination that keeps the symmetry. Sweeping a
 // pivot clears its row and column, and then subtracts an outer product from the whole matrix. A
 // large matrix doesn't fit in the cache, so several of those products are subtracted in one pass.
-pub simd fn Matrix.invert(edit self, floors: [Lanes]) {
+pub simd fn Matrix.invert(edit self, floors: [Lanes]) -> ignorable List<Lanes> {
   require floors.size == @size
+
+  var pivots = List.filled(@size, zeros)
 
   // Until the pass, cell (i, j) still has to lose each factors[i][t] * columns[j][t].
   var columns = List.filled(@size, [zeros; panel]), factors = List.filled(@size, [zeros; panel])
@@ -88,6 +91,7 @@ pub simd fn Matrix.invert(edit self, floors: [Lanes]) {
       var inverse = zeros
       for k in 0..width {
         inverse[k] = if diagonal[k] > floor[k] { 1.0 / diagonal[k] } else { 0.0 }
+        pivots[pivot][k] = if diagonal[k] > floor[k] { diagonal[k] } else { 1.0 }
       }
 
       columns[pivot] = [zeros; panel]
@@ -105,6 +109,7 @@ pub simd fn Matrix.invert(edit self, floors: [Lanes]) {
 
   // Sweeping leaves the inverse negated.
   for edit cell in @cells { cell = times(cell, [-1.0; width]) }
+  pivots
 }
 
 // Multiplying by the inverse loses digits if the matrix is nearly singular, as it is for a trait

@@ -101,8 +101,8 @@ fn Model.solve(self, ratio: F64) -> PlainFit {
 const least_ratio = 1e-9
 const most_ratio = 1e4
 
-// Rotates pairs of columns until all are orthogonal, which is Jacobi's method. Leaves out those that
-// come to nothing.
+// Rotates pairs of columns until all are orthogonal, which is Jacobi's method. Leaves out those
+// that come to nothing.
 fn principal_axes(take columns: List<List<F64>>) -> List<List<F64>> {
   loop {
     columns.retain(column => dot(column, column) > 1e-12)
@@ -141,7 +141,8 @@ fn Model.contrasts(self) -> List<Contrast> {
 
   // The rest are noise alone.
   (errors, repeats) = (remainder(values, axes), values.size - @field.size - axes.size)
-  contrasts + List.filled(repeats, Contrast { plots: 0.0, square: dot(errors, errors) / F64(repeats) })
+  contrasts
+    + List.filled(repeats, Contrast { plots: 0.0, square: dot(errors, errors) / F64(repeats) })
 }
 
 fn Contrast.variance(self, ratio: F64) -> F64 { 1.0 + @plots * ratio }

@@ -22,7 +22,8 @@ pub type Search {
   pub readonly rounds: Int = 0,
   too_low: F64? = none,
   too_high: F64? = none,
-  best: Round? = none,  // the earlier round with the least excess
+  far_side: F64? = none,  // a ratio that's known to be past the peak
+  best: Round? = none,    // the earlier round with the least excess
   pub readonly is_secant_step: Bool = false,
   pub readonly history: ProofOnly<List<Round>> = proof_only([]),
 }
@@ -61,6 +62,9 @@ pub spec fn shows_settled(history: [Round], ratio: F64) -> Bool {
 // have many plots and happen to be alike put a false peak there.
 pub fn Search.new(guess: F64) -> Search { Search { ratio: guess.clamp(small_ratio, max_ratio) } }
 
+// A search for the peak that's known to be between these two, or at one that ends the range.
+pub fn Search.between(low: F64, high: F64) -> Search { Search { ratio: low, far_side: high } }
+
 // Takes the excess at `ratio`, and either settles there or moves on. A settled search never moves.
 pub fn Search.advance(edit self, excess: F64) {
   claim if old @is_settled {
@@ -96,8 +100,8 @@ pub fn Search.is_bracketed(self) -> Bool { @too_low is not none and @too_high is
 // Whether the answer is at an end of the range, or between two ratios that are all but equal.
 fn is_narrow(low: F64, high: F64) -> Bool { high - low <= tolerance * high }
 
-// Until the answer is bracketed, every step is a factor of four. A small trial's likelihood can
-// have two peaks, and fixed steps decide between them in a way that the plain version can repeat.
+// Until the answer is bracketed, every step is a factor of four. A likelihood can have two peaks,
+// and with fixed steps both fits climb the same one. survey.stet says if another is higher.
 fn Search.step(edit self, excess: F64, best: Round) {
   proved require not @is_settled
 
@@ -107,7 +111,7 @@ fn Search.step(edit self, excess: F64, best: Round) {
   }
 
   high = @too_high else {
-    @ratio = min(@ratio * 4.0, max_ratio)
+    @ratio = @far_side else min(@ratio * 4.0, max_ratio)
     return
   }
 
