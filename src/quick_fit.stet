@@ -2,9 +2,11 @@
 //
 // It searches as fit.stet does, but with the solver's rough doubt, which brings the ratio to about
 // four digits. It inverts there, corrects the rough doubt by what that shows, and closes in on the
-// ratio. If that moves it far enough to matter, it inverts again. It gives up on any trait that it
-// can't be sure of, and leaves that to fit.stet.
+// ratio. If that moves it far enough to matter, it inverts again. Last, it surveys the likelihood
+// with what that inverse shows. It gives up on any trait that it can't be sure of, or that may have
+// another peak as high, and leaves that to fit.stet.
 import ./analysis { Analysis, can_be_fitted, field_effects, start, unbounded_ratio, whole }
+import ./ceiling { Kind, Outline, Probe, penalty_change }
 import ./design { Design, max_plots, seedling_years }
 import ./lanes { LaneSet, Lanes, has_lane, lane_set, over, plus, width, zeros }
 import ./measurements { Measurements }
@@ -12,6 +14,7 @@ import ./pools { Pools }
 import ./results { Detail, Estimates, Fit, Merits }
 import ./search { Search, max_ratio }
 import ./solver { Judge, Solver }
+import ./survey { Survey }
 
 // A search that takes more rounds than this isn't left to the rough doubt. To close in takes a few
 // more, so callers that allow fewer than `min_rounds` in all need fit.stet's own count.
@@ -20,6 +23,7 @@ pub const min_rounds = 30
 
 const max_inversions = 5
 const max_closing_rounds = 8
+const max_probes = 30
 
 // Tolerances for `Solver.solve`: in a search's first two rounds, which bracket most answers, in its
 // later ones, and in the first round after an inverse. They leave the excess good to about four,
@@ -48,6 +52,9 @@ const min_clearance = 1e-5
 
 // An inverse that has lost more than this is no use at all.
 const max_rounding = 1e-3
+
+// As in `Survey.new`. An inverse's rounding spoils the leverage in a few directions at most.
+const survey_error = max_rounding
 
 // Once the answer is bracketed, a secant from an excess this small is as good as the rough doubt.
 const rough_excess = 2e-3
@@ -79,8 +86,9 @@ type Round {
 // One lane's trait.
 type Trait {
   analysis: Analysis,
-  most_plots: F64,  // of any variety
-  is_tied: Bool,    // as in `Pools.tied_lanes`
+  least_squares: F64,  // the analysis's full squares, in the trait's own units
+  most_plots: F64,     // of any variety
+  is_tied: Bool,       // as in `Pools.tied_lanes`
   first_search: Search,
   rounds: List<Round> = [],  // of the search
   ratio: F64 = 0.0,
@@ -142,7 +150,15 @@ pub fn QuickFitter.fit(edit self, measurements: Measurements, group: Size) -> Li
   }
 
   var merits = if @detail is :merits { @sure_merits() } else { List.filled(width, Merits.of([])) }
-  List.filled_by(width, k => { @lane_fit(k, replace(edit merits[k], Merits.of([]))) })
+  var fits = List.filled_by(width, k => { @lane_fit(k, replace(edit merits[k], Merits.of([]))) })
+
+  // This comes last, since it moves the solver's effects.
+  rivaled = @rivaled_lanes()
+  for k, edit each in fits {
+    if has_lane(rivaled, k) { each = none }
+  }
+
+  fits
 }
 
 fn QuickFitter.lane_fit(self, k: Size, take merits: Merits) -> Fit? {
@@ -245,7 +261,7 @@ fn QuickFitter.new_trait(
   :searching(first_search) = start(analysis) else return none
   var most_plots = F64(seedling_years)
   for plots in @pools.veteran_plots { most_plots = max(most_plots, plots[k]) }
-  Trait { analysis, most_plots, is_tied, first_search }
+  Trait { analysis, least_squares: full_squares, most_plots, is_tied, first_search }
 }
 
 // Inverts the `lanes` at their ratios. Every other lane gets the very inverse that it had.
@@ -285,7 +301,7 @@ fn QuickFitter.play_round(edit self, lanes: LaneSet, limit: F64) -> List<Round?>
 }
 
 fn QuickFitter.noise_variance(self, k: Size, each: Trait) -> F64 {
-  @solver.residual_squares[k] / F64(each.analysis.plots - each.analysis.field_rank)
+  @solver.residual_squares[k] / each.freedom()
 }
 
 // Takes fit.stet's steps until the ratio is near. For the exact doubt it inverts in every round,
@@ -454,6 +470,54 @@ fn QuickFitter.is_sure_about_zero(self, k: Size, each: Trait) -> Bool {
   }
 
   clearance > min_clearance + rounded.abs() + drifted.abs()
+}
+
+// Returns the lanes whose likelihood may be as high somewhere else. With no more inverses, only the
+// first probe's height is known, and the others' are ceilings. That can rule a peak out, but not
+// in.
+fn QuickFitter.rivaled_lanes(edit self) -> LaneSet {
+  @set_ratio((_, each) => each.ratio)
+  (kinds, seen) = (@solver.kinds(@pools), @solver.seen(@plan, @pools))
+  var surveys = List<Survey?>.filled_by(width, k => {
+    each = try @traits[k]
+    Survey(each.outline(), @probe(k, each, kinds[k], seen), survey_error)
+  })
+
+  var rivaled: LaneSet = 0
+  for number in 0..=max_probes {
+    open = ~rivaled & lane_set(k => surveys[k]?.wanted() is not none)
+    if open == 0 or number == max_probes { return rivaled | open }
+    @set_ratio((k, each) => surveys[k]?.wanted() else each.ratio)
+    rivaled |= @solver.solve(@plan, @pools, open, closing_tolerance)
+    seen_there = @solver.seen(@plan, @pools)
+    for k in 0..width {
+      if has_lane(open, k) and @traits[k] is some(each) and edit surveys[k] is some(survey) {
+        survey.add(@probe(k, each, kinds[k], seen_there))
+        if survey.has_rival { rivaled |= u8(1) << k }
+      }
+    }
+  }
+
+  rivaled
+}
+
+fn Trait.outline(self) -> Outline {
+  Outline { freedom: @freedom(), least_squares: @least_squares, most_plots: @most_plots }
+}
+
+fn Trait.freedom(self) -> F64 { F64(@analysis.plots - @analysis.field_rank) }
+
+fn QuickFitter.probe(self, k: Size, each: Trait, kinds: [Kind], seen: Lanes) -> Probe {
+  ratio = @solver.ratio[k]
+  predicted = kinds.sum(kind => kind.weight / (ratio + 1.0 / kind.plots))
+  Probe {
+    ratio,
+    excess: @noise_variance(k, each) * predicted / seen[k] - 1.0,
+    penalty: penalty_change(kinds, each.ratio, ratio),
+    squares: @solver.residual_squares[k],
+    seen: seen[k],
+    kinds: copy kinds,
+  }
 }
 
 // A ratio that's good enough may still need a nearer inverse, for the sake of one reliability.

@@ -2,8 +2,8 @@ import ./fit { fit_group }
 import ./fitting { fit_traits }
 import ./layout { Layout }
 import ./made_up {
-  MadeUpPlot, Shape, as_csv, as_recorded, augment, breed, parse, parse_only, quick_fits, replicate,
-  scatter, two_farms,
+  MadeUpPlot, Shape, as_csv, as_recorded, augment, breed, nursery, parse, parse_only, quick_fits,
+  replicate, scatter, two_farms,
 }
 
 fn expect_near(found: Fit, expected: Fit, detail: Detail) {
@@ -62,6 +62,45 @@ test "the quick fit matches the other on a breeding program" (
 
 test "it matches on scattered plots" (seed: u32, plots: u8, varieties: Seedlings, detail: Detail) {
   _ = compared(scatter(seed, 1 + Int(plots), varieties, 8), detail)
+}
+
+test "it matches in a nursery, where two peaks are common" (
+  seed: u32,
+  blocks: Seedlings,
+  seedlings: Blocks,
+  detail: Detail,
+) {
+  _ = compared(nursery(seed, 2 * blocks, 1, seedlings, 8), detail)
+}
+
+// Two checks in 64 blocks that are alike on the whole, and four seedlings, with a lead for each
+// trait.
+fn alike_checks(leads: [F64]) -> List<MadeUpPlot> {
+  List.filled_by(132, at => MadeUpPlot {
+    variety: if at < 128 { at % 2 } else { at },
+    block: at / 2 % 64,
+    year: 0,
+    values: leads.map(lead => if at < 128 {
+      [1.0, -1.0, -1.0, 1.0][at % 4]
+    } else {
+      [lead, -lead][at % 2]
+    }),
+  })
+}
+
+test "it matches where two peaks are all but equally high" {
+  var low = 1.0, high = 9.0
+  for _ in 0..40 {
+    lead = (low + high) / 2.0
+    field_book = parse(as_csv(alike_checks([lead])))
+    :settled(found) = fit_group(field_book, Layout(field_book), 0, 50, :summary)[0].outcome
+      else panic("it should have settled")
+    if found.spread == 0.0 { low = lead } else { high = lead }
+  }
+
+  // It still takes the trait whose peak at 0 is clearly the higher.
+  leads = [low - 0.5, low - 1e-2, low - 1e-5, low, high, high + 1e-5, high + 1e-2, high + 0.5]
+  expect compared(alike_checks(leads), each(Detail.all)) >= 1
 }
 
 // A search for mistakes found these. In the first five, the rough doubt gives an excess the wrong

@@ -5,6 +5,8 @@
 // have -1 there. The system times them is then zero at each level, once they're right.
 part judge
 
+import ./analysis { whole }
+import ./ceiling { Kind, kinds_of }
 import ./design { Design, seedling_years }
 import ./inverse { Inverse, column_offset, row_offset }
 import ./lanes {
@@ -364,6 +366,41 @@ simd fn Solver.weigh_doubts(edit self, plan: Design, pools: Pools) -> Lanes {
   }
 
   total
+}
+
+// Each lane's varieties, net of the leverage that the latest inverse gives them.
+pub simd fn Solver.kinds(self, pools: Pools) -> List<List<Kind>> {
+  var doubts = [zeros; seedling_years]
+  for cell, pooled in pools.pools {
+    for n in 0..seedling_years { doubts[n] = fused(doubts[n], @cell_doubts[cell], pooled[n]) }
+  }
+
+  var weights = List.filled(width, List<F64>())
+  for n in 0..seedling_years {
+    @add_weights(edit weights, [F64(n + 1); width], pools.pool_sizes[n], doubts[n])
+  }
+
+  for veteran, plots in pools.veteran_plots {
+    @add_weights(edit weights, plots, ones, @veteran_doubts[veteran])
+  }
+
+  weights.map(own => kinds_of(own))
+}
+
+// Adds `count` varieties that have this many plots each, and this much doubt in all.
+inline fn Solver.add_weights(
+  self,
+  edit weights: [List<F64>],
+  plots: Lanes,
+  count: Lanes,
+  doubt: Lanes,
+) {
+  weight = minus(count, over(times(luck(plots, @inverted_at), doubt), plots))
+  for k, edit own in weights {
+    at = whole(plots[k])
+    own.grow_to(at + 1, 0.0)
+    own[at] += weight[k]
+  }
 }
 
 // Both of these are shares of a doubt. `unsketched` is how much more doubt the average level has

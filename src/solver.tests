@@ -23,7 +23,7 @@ test "a round finds what the equations do when they're inverted in full" {
   doubt = solver.invert(plan, pools)
   expect solver.solve(plan, pools, 255, 1e-22) == 0
 
-  judge = Judge(plan, pools, solver)
+  (judge, kinds) = (Judge(plan, pools, solver), solver.kinds(pools))
   for k in 0..width {
     scale = batch.scale[k]
     predicted = expected.sum(each => each.information[k])
@@ -36,6 +36,20 @@ test "a round finds what the equations do when they're inverted in full" {
     expect ((solver.information[k] - doubt[k]) / predicted).is_near(1.0, 1e-7)
 
     expect (solver.rough_doubt[k] / doubt[k]).is_near(1.0, 0.25)
+    expect kinds[k]
+      .sum(kind => kind.weight / (ratio[k] + 1.0 / kind.plots))
+      .is_near(predicted, 1e-7 * predicted)
+    for kind in kinds[k] {
+      var weight = 0.0
+      for variety, plots in counts.varieties {
+        if plots[k] == kind.plots {
+          weight += expected[variety].information[k] * (ratio[k] + 1.0 / plots[k])
+        }
+      }
+
+      expect kind.weight.is_near(weight, 1e-5)
+    }
+
     for variety, member in plan.member_of {
       found = judge.verdict(member)
       expect found.plots[k] == counts.varieties[variety][k]
