@@ -182,7 +182,11 @@ test "traces, sightings, skewed values, scores and slips match the plain version
 // rounding once led it away from there.
 test "scores whose likelihood is very flat at zero match the plain version" {
   // A plot's digits are its variety, block, year and score.
-  rows = each("2104 1016 1005 2005 0105 1105 3106", "0005 1005 3005 0105 2105 4105 0204 1203 5205")
+  rows = each(
+    "2104 1016 1005 2005 0105 1105 3106",
+    "0005 1005 3005 0105 2105 4105 0204 1203 5205",
+    "0005 1005 1109 2005 2109 3002 4003 4109",
+  )
 
   made = rows.words().map(row => {
     digits = row.bytes.map(digit => Size(digit - '0'))

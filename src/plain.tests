@@ -152,10 +152,11 @@ fn log_likelihood(contrasts: [Contrast], ratio: F64) -> F64 {
   -contrasts.sum(each => (noise * each.variance(ratio)).ln()) / 2.0
 }
 
+// Where it's all but level, rounding mustn't pass for a rise.
 fn is_rising(contrasts: [Contrast], ratio: F64) -> Bool {
   noise = contrasts.sum(each => each.square / each.variance(ratio)) / F64(contrasts.size)
   contrasts.sum(each => each.plots * each.square / each.variance(ratio).powi(2))
-    > noise * contrasts.sum(each => each.plots / each.variance(ratio))
+    > (1.0 + 1e-13) * noise * contrasts.sum(each => each.plots / each.variance(ratio))
 }
 
 // Scans the range in steps of 2%, and halves each step that has a peak in it.
