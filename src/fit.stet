@@ -7,7 +7,7 @@ import ./lanes { Lanes, minus_product, plus, plus_product, width, zeros }
 import ./layout { Layout }
 import ./measurements { Sample }
 import ./results { Detail, Estimates, Fit, Merit, Merits, PlotCount }
-import ./search { shows_settled }
+import ./search { Search, shows_settled }
 import ./survey { Survey }
 import ./tally { Batch, Counts, Sums, measured_plots }
 import ./trial { Trial }
@@ -26,7 +26,7 @@ pub fn fit_group(
   // Each trait's fit is its own lane's, after the rounds that were allowed.
   claim before Batch.new(_, asked) { asked == group }
   claim before Fitter.settle(_, rounds) { rounds == max_rounds }
-  claim before Fitter.fit(_, _, _) { Fitter.settle.calls.size == 1 }
+  claim before Fitter.fit(_, _, _) { Fitter.settle.calls.size == 2 }
   claim every k, own in result {
     any Fitter.fit(_, lane, _) returned found { lane == k and identical(found, own) }
   }
@@ -51,6 +51,7 @@ type Fitter {
   floors: List<Lanes>,
   analyses: List<Analysis>,
   lanes: List<Lane>,
+  surveys: List<Survey?> = [],  // by lane, for those whose first search settled
   // What the latest round found.
   field: Field,
   evidence: List<Evidence>,
@@ -113,13 +114,30 @@ fn Fitter.new(plan: Layout, take batch: Batch) -> Fitter {
   }
 }
 
+spec fn are_within(lanes: [Lane], max_rounds: Int) -> Bool {
+  every lane in lanes {
+    if lane is :searching(each) { each.rounds <= max(max_rounds, 0) }
+  }
+}
+
 fn is_moving(lane: Lane, max_rounds: Int) -> Bool {
   lane is :searching(each) and not each.is_settled and each.rounds < max_rounds
 }
 
 // A lane that has settled keeps its ratio, so the rounds that others need just repeat its last.
 fn Fitter.settle(edit self, max_rounds: Int) {
+  proved require are_within(@lanes, max_rounds)
+
+  // No search gets more rounds than are allowed, and none is given up on while some are left.
+  claim every lane in @lanes {
+    if lane is :searching(each) {
+      each.rounds <= max(max_rounds, 0) and (each.is_settled or each.rounds >= max_rounds)
+    }
+  }
+
   while @lanes.any(lane => is_moving(lane, max_rounds)) {
+    invariant are_within(@lanes, max_rounds)
+
     var ratio = zeros
     for k, lane in @lanes {
       if lane is :searching(each) { ratio[k] = each.ratio }
@@ -136,8 +154,22 @@ fn Fitter.settle(edit self, max_rounds: Int) {
   }
 }
 
-// Surveys each trait that has settled, and starts a new search if another peak is to be chosen.
+// Starts a new search for each trait that has settled, but not on the peak that's to be chosen.
 fn Fitter.move_to_highest_peaks(edit self) {
+  claim every k, lane in @lanes {
+    identical(lane, (old @lanes)[k]) or (lane is :searching(each) and each.rounds == 0)
+  }
+
+  @surveys = @survey()
+  for k in 0..width {
+    if @surveys[k]?.choice().between is some((low, high)) and edit @lanes[k] is :searching(each) {
+      each = Search.between(low, high)
+    }
+  }
+}
+
+// The probes leave the latest round as it is, and don't count as rounds.
+fn Fitter.survey(self) -> List<Survey?> {
   spread = spreads(@evidence)
   var surveys = List<Survey?>.filled_by(width, k => {
     :searching(each) = @lanes[k] else return none
@@ -160,9 +192,7 @@ fn Fitter.move_to_highest_peaks(edit self) {
     }
   }
 
-  for k, each in surveys {
-    if each?.best().climb is some(search) { @lanes[k] = :searching(search) }
-  }
+  surveys
 }
 
 fn Fitter.outline(self, k: Size) -> Outline {
@@ -233,6 +263,11 @@ fn Fitter.fit(self, k: Size, detail: Detail) -> Fit {
       and found.repeats >= 1
   }
 
+  // That ratio is the one that its survey chose.
+  claim if (result.outcome, @lanes[k]) is (:settled(_), :searching(each)) {
+    @surveys.get(k) is some(some(own)) and own.has_chosen(each.ratio)
+  }
+
   // Every number of plots is the plain count.
   claim result.plots == measured_plots(@plan.places, @samples, k, :all)
   claim if result.outcome is :settled(found) { @has_exact_plots(k, detail, found) }
@@ -240,7 +275,10 @@ fn Fitter.fit(self, k: Size, detail: Detail) -> Fit {
   Fit {
     plots: whole(@counts.total[k]),
     outcome: match @lanes[k] {
-      :searching(each) if each.is_settled => :settled(@estimates(k, each.ratio, detail))
+      :searching(each) if each.is_settled => {
+        if @surveys[k]?.choice().ratio != each.ratio { panic("a search ends on its survey's peak") }
+        :settled(@estimates(k, each.ratio, detail))
+      }
       :searching(_) => :unsettled(:out_of_rounds)
       :stopped(obstacle) => :unsettled(obstacle)
     },

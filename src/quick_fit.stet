@@ -130,6 +130,10 @@ pub fn QuickFitter.fit(edit self, measurements: Measurements, group: Size) -> Li
     if each is some(fit) { @stands_by(k, fit) }
   }
 
+  // It leaves out every trait that may have another peak as high.
+  claim last QuickFitter.rivaled_lanes returned left
+    and every k, each in result { each is none or not has_lane(left, k) }
+
   // Each variety's number of plots is the plain count of its measured slots.
   claim every k, each in result {
     if @detail is :merits and each is some(fit) and fit.outcome is :settled(found) {

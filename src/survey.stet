@@ -17,12 +17,12 @@ const closeness = 1.02
 // show none, it's enough that nothing is higher than the best peak by more than this.
 const slack = 0.05
 
-// `climb` is the search that leads to it, before its first round. The first peak has none.
-pub data Peak { ratio: F64, height: F64, climb: Search? }
+// Each peak but the first was found by a search between two ratios.
+pub data Peak { ratio: F64, height: F64, between: (F64, F64)? }
 
 type Span { low: F64, high: F64, ceiling: F64 }
 
-type Task = probe(F64) | climb(start: Search, now: Search) | done
+type Task = probe(F64) | climb(between: (F64, F64), search: Search) | done
 
 pub type Survey {
   outline: Outline,
@@ -43,7 +43,7 @@ pub fn Survey.new(outline: Outline, take peak: Probe, error: F64 = 0.0) -> Surve
     outline,
     error,
     probes: [peak],
-    peaks: [Peak { ratio, height, climb: none }],
+    peaks: [Peak { ratio, height, between: none }],
     spans: Heap(),
   }
 
@@ -57,7 +57,7 @@ pub fn Survey.new(outline: Outline, take peak: Probe, error: F64 = 0.0) -> Surve
 pub fn Survey.wanted(self) -> F64? {
   match @task {
     :probe(ratio) => ratio
-    :climb(_, now) => now.ratio
+    :climb(_, search) => search.ratio
     :done => none
   }
 }
@@ -68,30 +68,44 @@ pub fn Survey.add(edit self, take probe: Probe) {
 
   (ratio, height) = (probe.ratio, @outline.height(probe))
   @has_rival |= height >= @peaks[0].height - @margin(ratio)
-  if edit @task is :climb(start, now) {
-    now.advance(probe.excess)
-    if not now.is_settled { return }
-    @peaks.push(Peak { ratio, height, climb: start })
+  if edit @task is :climb(between, search) {
+    search.advance(probe.excess)
+    if not search.is_settled { return }
+    @peaks.push(Peak { ratio, height, between })
   }
 
   at = @probes.partition_point(each => each.ratio < ratio)
   @probes.insert(at, probe)
-  @task = if (@climb_before(at) else @climb_before(at + 1)) is some(start) {
-    :climb(start, start)
-  } else {
-    @next_task()
-  }
+  @task = @climb_before(at) else @climb_before(at + 1) else @next_task()
 }
 
-// The highest peak, or of several that are equally high, the one at the lowest ratio.
-pub fn Survey.best(self) -> Peak {
+// Whether it's done, and this is the ratio of the highest peak that it found, or the lowest ratio
+// of several that are equally high.
+pub spec fn Survey.has_chosen(self, ratio: F64) -> Bool {
+  @task is :done
+    and (any peak in @peaks { peak.ratio == ratio and is_highest(peak, @peaks) })
+    and every peak in @peaks { not (peak.ratio < ratio and is_highest(peak, @peaks)) }
+}
+
+spec fn is_highest(peak: Peak, peaks: [Peak]) -> Bool {
+  every other in peaks { not (other.height > peak.height + 1e-6) }
+}
+
+pub fn Survey.choice(self) -> Peak {
+  require @wanted() is none
+  claim result.ratio.is_nan() or @has_chosen(result.ratio)
+
+  @best()
+}
+
+fn Survey.best(self) -> Peak {
   highest = @peaks.filter(peak => not @peaks.any(other => other.height > peak.height + tie))
   highest.min_by(peak => peak.ratio) else panic("there's a peak")
 }
 
 // A search of the gap before this probe, if it's narrow and has a peak that hasn't been climbed. An
 // end of the range holds a peak in just as a probe does.
-fn Survey.climb_before(self, at: Size) -> Search? {
+fn Survey.climb_before(self, at: Size) -> Task? {
   var low = 0.0, high = max_ratio, has_peak = true
   if at > 0 {
     (low, has_peak) = (@probes[at - 1].ratio, @probes[at - 1].excess < 0.0)
@@ -102,7 +116,8 @@ fn Survey.climb_before(self, at: Size) -> Search? {
   }
 
   is_new = not @peaks.any(peak => low <= peak.ratio <= high)
-  if has_peak and is_new and @are_close(low, high) { Search.between(low, high) } else { none }
+  if not (has_peak and is_new and @are_close(low, high)) { return none }
+  Task.climb((low, high), Search.between(low, high))
 }
 
 // The highest span goes first, since a high probe is what rules out the others.

@@ -43,7 +43,7 @@ test "a balanced trial needs no probes, wherever its peak is" {
   ]
 
   (survey, count) = surveyed(all, Search(1.0))
-  expect count == 0 and not survey.has_rival and survey.best().climb is none
+  expect count == 0 and not survey.has_rival and survey.choice().between is none
 }
 
 // Each kind of variety makes a peak of its own. In a large trial they're very narrow.
@@ -58,10 +58,10 @@ test "the highest of three peaks is found from any of them, and its search leads
     Contrasts { plots: 1e6, weight: 2.0 * size, square: 0.1 },
   ]
 
-  best = surveyed(all, each(Search.between(0.0, 1e-9), Search(0.005), Search(3.0))).0.best()
+  best = surveyed(all, each(Search.between(0.0, 1e-9), Search(0.005), Search(3.0))).0.choice()
   expect low <= best.ratio <= high
-  if best.climb is some(search) {
-    again = climbed(all, search)
+  if best.between is some((from, to)) {
+    again = climbed(all, Search.between(from, to))
     expect again.ratio == best.ratio and again.rounds <= 6
   }
 }
