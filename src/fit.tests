@@ -292,7 +292,7 @@ test "a trait that's far from a bell curve is at its highest peak" {
 }
 
 // Two checks that are just alike, and ten seedlings that are `lead` above or below them.
-fn alike_checks(check_plots: Size, lead: F64) -> (Fit, List<Measured>) {
+fn alike_checks(check_plots: Size, lead: F64, max_rounds: Int = 50) -> (Fit, List<Measured>) {
   made = List.filled_by(check_plots + 10, at => MadeUpPlot {
     variety: if at < check_plots { at / 2 % 2 } else { 2 + at - check_plots },
     block: 0,
@@ -304,7 +304,7 @@ fn alike_checks(check_plots: Size, lead: F64) -> (Fit, List<Measured>) {
     Measured { variety: plot.variety, block: 0, year: 0, value: try plot.values[0] }
   })
 
-  (fit_all(parse(as_csv(made)))[0], plots)
+  (fit_traits(parse(as_csv(made)), max_rounds, :merits)[0], plots)
 }
 
 // With 4,000 plots of the checks, the search starts below the dip between the peaks.
@@ -312,6 +312,15 @@ test "alike checks with thousands of plots don't hide a few seedlings" {
   (fit, plots) = alike_checks(each(2000, 4000), 2.5)
   expect_peak(fit, plots)
   expect settled(fit).repeatability > 0.8 and shortfall(fit, plots) < 1e-9
+}
+
+// The peak at 0 takes two rounds to reach, and the higher one takes four.
+test "a trait that can't reach its highest peak is still moving, and looking for it takes no rounds" {
+  rounds = each(1..8)
+  outcome = alike_checks(4000, 2.5, rounds).0.outcome
+  expect outcome
+    == if rounds < 4 { :unsettled(:out_of_rounds) } else { alike_checks(4000, 2.5).0.outcome }
+  expect (alike_checks(4000, 1.0, rounds).0.outcome is :settled(_)) == (rounds >= 2)
 }
 
 // The search climbs the upper peak with 200 plots of the checks, and the one at 0 with 4,000.
