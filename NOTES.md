@@ -5,17 +5,30 @@ None.
 
 ## Rules that must always hold
 1. A measurement that I didn't take is never treated as zero.
-2. Every estimate shows exactly how many plots it rests on.
+2. Every estimate shows exactly how many plots it rests on, and how many different hills those came
+   from, if the trial has hills.
 3. A trait that didn't settle has no say in the shortlist.
 4. The shortlist never uses more plots than I have.
 5. Each trait's fit matches the plain version, however large the trial: its effects to a millionth of
-   the range of its measurements, and its repeatability and reliabilities to a millionth.
+   the range of its measurements, and its repeatability, spot and reliabilities to a millionth.
 6. Good soil or a lucky year doesn't make a variety look better.
 7. A settled trait has no other repeatability that's clearly likelier than the one I'm shown, which
-   means 1.1 times as likely or more.
+   means 1.1 times as likely or more. With hills, that goes for any pair of repeatability and spot.
+8. A hill's own soil isn't merit. However often it's harvested, a variety on one hill is never more
+   reliable than repeatability / (repeatability + spot), before rounding.
 
 ## Other rules
 - A plot is one row of the trial, which is one harvest: the same plant in three years is three plots.
+- A `hill` column is optional, and isn't a trait. Rows with the same block, label and variety are one
+  hill. A missing label is refused, and so is the same block and label twice in a year.
+- With hills, a trait is block + year + merit + spot + noise, at the highest peak of the restricted
+  likelihood. Merit's and spot's shares may be 0, and noise's is at least 0.0001. Of equally high
+  peaks, the lower repeatability is taken, and then the lower spot.
+- A trait's spare harvests are the plots that are left once every hill and year has an effect of its
+  own. They don't count as `repeats`. With none, the trait is fitted as if the trial had no hills,
+  and its spot is blank.
+- With hills, `traits`, `estimates` and the ranking have `hills` after `plots`, and `traits` has
+  `spot`. A score's `hills` are those of its `plots`. The table of goals has neither column.
 - `--plots` counts plots, and not varieties. So `--plots 20` keeps at most ten varieties at the
   default two plots each.
 - A goal asks for more or for less, and never for a target such as 12% alpha acids.
@@ -33,7 +46,8 @@ None.
   reliable variety, and then by name.
 - A trait doesn't settle if it was never measured, if no two varieties can be compared apart from
   their blocks and years, if it has no repeats, if only blocks and years vary, or if the rounds run
-  out. It then has no estimates.
+  out. It then has no estimates. "Too few repeat hills" is only given as the reason if the trait
+  could be fitted without its hills.
 - Every command, both fits and the plain version choose the same peak, whatever other traits the
   file has. Two peaks are no reason to call a trait unsettled.
 - `--rounds` limits each search by itself. A trait whose first search doesn't end within it is still
@@ -41,13 +55,14 @@ None.
   as many rounds again, and if they run out the trait is still moving too.
 - A goal whose trait settled with no differences between varieties, at a repeatability of exactly 0,
   is left out too. Near 0 the first fit always decides that, so it doesn't depend on which fit ran.
-- A trait with no noise settles at a repeatability of 0.9999.
+- A trait with no noise settles at a repeatability of 0.9999, or with that shared between its
+  repeatability and its spot.
 - If blocks and years can't be told apart, as when each block has one year, their effects aren't
   shown. Merits don't depend on the split.
 - Text such as `nd` or `<0.1` is refused, since only the breeder knows whether it means zero or
   missing. So is a number beyond ±1e300.
-- `NA` is a missing cell in every column. So a row whose variety, block or year is `NA` is refused,
-  and a real block of that name has to be renamed.
+- `NA` is a missing cell in every column. So a row whose variety, block, hill or year is `NA` is
+  refused, and a real block of that name has to be renamed.
 - A `plot` label may appear once in each block and year. Without labels, like rows are separate plots.
 - Names are trimmed of anything invisible. A no-break space in one is a space, and an accent may be
   typed either way. Their capitals matter, except in the headings that the program looks for.
