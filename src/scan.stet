@@ -61,6 +61,7 @@ pub type Scanner {
 pub fn Scanner.new(header: Header, kept: [Size]) -> Scanner {
   var label_cells: List<Size> = [header.variety, header.block, header.year]
   if header.plot is some(at) { label_cells.push(at) }
+  if header.hill is some(at) { label_cells.push(at) }
   cells = kept.map(column => header.traits[column])
   Scanner {
     header,
@@ -151,8 +152,10 @@ fn Scanner.labels_in(self, text: [u8], line: Int) -> Labels? {
     block: try @label(text, @header.block),
     year: try @label(text, @header.year),
     plot: if @header.plot is some(at) { try @label(text, at) } else { "" },
+    hill: if @header.hill is some(at) { try @label(text, at) } else { "" },
   }
 
+  if @header.hill is not none and labels.hill.is_empty() { return none }
   is_complete = not (labels.variety.is_empty() or labels.block.is_empty() or labels.year.is_empty())
   if is_complete { labels } else { none }
 }

@@ -4,6 +4,7 @@ import ./made_up { parse_only, values_of }
 fn same_trials(a: Trial, b: Trial) -> Bool {
   (a.traits, a.varieties, a.blocks, a.years, a.plots)
       == (b.traits, b.varieties, b.blocks, b.years, b.plots)
+    and (a.hills, a.hill_of) == (b.hills, b.hill_of)
     and List
       .filled_by(a.traits.size, column => values_of(a, column) == values_of(b, column))
       .all(is_same => is_same)
@@ -42,6 +43,15 @@ test "it leaves mistakes, and cells that span lines, to the plain reader" {
   )
 
   expect not scans("plot,variety,block,year,oil\n7,a,n,1,2\n{row}\n", [0], each(3, 1000))
+}
+
+test "it reads hills too, and leaves their mistakes to the plain reader" {
+  text = "variety,block,year,oil,Hill\na,n,1,2,7\na,n,2,,\" 7\"\nb,n,3, 4,7\n"
+  piece_bytes = each(3, 1000)
+  expect scans(text, [0], piece_bytes)
+  for row in ["a,n,4,2,", "a,n,4,2,NA", "a,n,4,2, ", "b,n,1,2,7"] {
+    expect not scans("{text}{row}\n", [0], piece_bytes)
+  }
 }
 
 fn any_text(trait_count: Size, row_count: Size) -> Text {

@@ -11,17 +11,24 @@ const max_measurement = 1e300
 
 pub data Plot { variety: Size, block: Size, year: Size }
 
-// Varieties, blocks and years are numbered in the order in which they first appear. The traits are
-// the ones that were asked for, in that order.
+// One variety on one spot of ground, which has at most one plot in each year.
+pub data Hill { variety: Size, block: Size }
+
+// Varieties, blocks, years and hills are numbered in the order in which they first appear. The
+// traits are the ones that were asked for, in that order.
 pub type Trial {
   pub readonly traits: List<Text>,
   pub readonly varieties: List<Text>,
   pub readonly blocks: List<Text>,
   pub readonly years: List<Text>,
   pub readonly plots: List<Plot>,
+  pub readonly hills: List<Hill>,
+  pub readonly hill_of: List<Size>,  // by plot, if the trial has hills
   pub readonly measurements: Measurements,
 }
   claim every plot in @plots { plot.block < @blocks.size }
+
+pub fn Trial.has_hills(self) -> Bool { not @hills.is_empty() }
 
 pub fn Trial.group_count(self) -> Size { @traits.size.ceil_div(width) }
 
@@ -35,6 +42,7 @@ pub type Header {
   pub readonly block: Size,
   pub readonly year: Size,
   pub readonly plot: Size?,
+  pub readonly hill: Size?,
   pub readonly traits: List<Size>,
 }
 
@@ -45,20 +53,23 @@ pub fn Header.parse(text: Str) -> Header {
   block = sheet.required_column(reader, "block")
   year = sheet.required_column(reader, "year")
   plot = sheet.find_column(reader, "plot")
+  hill = sheet.find_column(reader, "hill")
   var traits = List<Size>()
   for at, name in names {
     if name.is_empty() {
       fail Mistake { line, message: "column {at + 1} has no name" }
     }
 
-    if at != variety and at != block and at != year and plot != at { traits.push(at) }
+    if at != variety and at != block and at != year and plot != at and hill != at {
+      traits.push(at)
+    }
   }
 
   if traits.is_empty() {
     fail Mistake { line, message: "there is no column for a trait" }
   }
 
-  Header { names, line, variety, block, year, plot, traits }
+  Header { names, line, variety, block, year, plot, hill, traits }
 }
 
 pub fn Header.trait_names(self) -> List<Text> { @traits.map(at => @names[at]) }
@@ -83,13 +94,13 @@ fn parse_measurement(cell: Str) -> F64? {
   if value.abs() <= max_measurement { value } else { none }
 }
 
-// The name of a variety, a block, a year or a plot, or "" if it's missing.
+// The name of a variety, a block, a year, a plot or a hill, or "" if it's missing.
 pub fn label_in(cell: Str) -> Text {
   name = sheet.name_in(cell)
   if name == "NA" { "" } else { name }
 }
 
-pub data Labels { line: Int, variety: Text, block: Text, year: Text, plot: Text }
+pub data Labels { line: Int, variety: Text, block: Text, year: Text, plot: Text, hill: Text }
 
 // Some consecutive rows of the file.
 pub data Rows { labels: List<Labels>, measurements: Measurements }
@@ -121,8 +132,8 @@ pub fn Header.read_row(
     }
   }
 
-  for at in [@variety, @block, @year] {
-    if label_in(cells[at]).is_empty() {
+  for required in [some(@variety), some(@block), some(@year), @hill] {
+    if required is some(at) and label_in(cells[at]).is_empty() {
       fail Mistake { line, message: "the {@names[at]} is missing" }
     }
   }
@@ -145,16 +156,23 @@ pub fn Header.read_row(
     block: label_in(cells[@block]),
     year: label_in(cells[@year]),
     plot: if @plot is some(at) { label_in(cells[at]) } else { "" },
+    hill: if @hill is some(at) { label_in(cells[at]) } else { "" },
   }
 }
+
+// Where each label was first seen, by label, block and year.
+type FirstLines = Map<(Text, Size, Size), Int>
 
 // Puts a trial together from its rows, in order.
 pub type Builder {
   varieties: Map<Text, Size> = Map(),
   blocks: Map<Text, Size> = Map(),
   years: Map<Text, Size> = Map(),
-  first_lines: Map<(Text, Size, Size), Int> = Map(),  // by plot label, block and year
+  hills: Map<(Text, Size, Size), Size> = Map(),  // by label, variety and block
+  plot_lines: FirstLines = Map(),
+  hill_lines: FirstLines = Map(),
   plots: List<Plot> = [],
+  hill_of: List<Size> = [],
   measurements: Measurements = Measurements.new(),
 }
   claim every _, number in @blocks { number < @blocks.size }
@@ -167,6 +185,17 @@ fn number_of(edit numbers: Map<Text, Size>, name: Str) -> Size {
   numbers.get_or_insert(name, next)
 }
 
+// A row that was pasted twice would count as a second plot that agrees perfectly with the first.
+fn refuse_repeat(edit lines: FirstLines, kind: Str, label: Str, plot: Plot, line: Int) {
+  first_line = lines.get_or_insert((label, plot.block, plot.year), line)
+  if first_line != line {
+    fail Mistake {
+      line,
+      message: "{kind} {label} of this block and year is already on line {first_line}",
+    }
+  }
+}
+
 pub fn Builder.add(edit self, take rows: Rows) {
   for row in rows.labels {
     plot = Plot {
@@ -176,16 +205,14 @@ pub fn Builder.add(edit self, take rows: Rows) {
     }
 
     @plots.push(plot)
-    if row.plot.is_empty() { continue }
+    if not row.plot.is_empty() {
+      refuse_repeat(edit @plot_lines, "plot", row.plot, plot, row.line)
+    }
 
-    // A row that was pasted twice would count as a second plot that agrees perfectly with the
-    // first.
-    first_line = @first_lines.get_or_insert((row.plot, plot.block, plot.year), row.line)
-    if first_line != row.line {
-      fail Mistake {
-        line: row.line,
-        message: "plot {row.plot} of this block and year is already on line {first_line}",
-      }
+    if not row.hill.is_empty() {
+      refuse_repeat(edit @hill_lines, "hill", row.hill, plot, row.line)
+      next = @hills.size
+      @hill_of.push(@hills.get_or_insert((row.hill, plot.variety, plot.block), next))
     }
   }
 
@@ -205,6 +232,8 @@ pub fn Builder.finish(take self, header: Header, kept: [Size]) -> Trial {
     blocks: @blocks.keys(),
     years: @years.keys(),
     plots: take @plots,
+    hills: @hills.map(((_, variety, block), _) => Hill { variety, block }),
+    hill_of: take @hill_of,
     measurements: take @measurements,
   }
 }

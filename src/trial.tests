@@ -54,6 +54,33 @@ test "a bad row is refused" {
     == "5: plot 7 of this block and year is already on line 2"
 }
 
+test "a hill is a block, a label and a variety, and isn't a trait" {
+  trial = parse(
+    " HILL,{header}1,a,n,1,2\n1\u{a0},a,n,2,2\n1,a,s,1,2\n1,b,n,3,2\n2,a,n,1,2\n1,a,n,4,2\nA,a,n,1,\na,a,n,1,"
+  )
+
+  expect trial.traits == ["yield"]
+  expect trial.hill_of == [0, 0, 1, 2, 3, 0, 4, 5]
+  expect trial.hills.map(hill => (hill.variety, hill.block))
+    == [(0, 0), (0, 1), (1, 0), (0, 0), (0, 0), (0, 0)]
+  expect trial.has_hills() and not parse("{header}a,n,1,2").has_hills()
+}
+
+test "a hill needs its label, and is harvested once a year" {
+  expect refusal("hill,{header}1,a,n,1,2\n{each("", " ", "NA")},a,n,2,2\n")
+    == "3: the hill is missing"
+  expect refusal("hill,{header}7,a,n,1,2\n7,a,n,2,2\n7,a,s,1,2\n7,{each("a", "b")},n,1,\n")
+    == "5: hill 7 of this block and year is already on line 2"
+  expect refusal("hill,Hill,{header}") == "1: two columns are called hill"
+  expect refusal("variety,block,year,hill\n") == "1: there is no column for a trait"
+}
+
+test "plot labels and hill labels are checked apart" {
+  expect refusal("plot,hill,{header}1,2,a,n,1,2\n2,1,a,n,1,2\n,3,a,n,1,2\n") == "accepted"
+  expect refusal("plot,hill,{header}1,1,a,n,1,2\n1,2,a,n,1,2\n")
+    == "3: plot 1 of this block and year is already on line 2"
+}
+
 test "damaged input is read or refused, and never panics" (position: u8, new_byte: u8?) {
   var input = copy "plot,{header}1,\"a\",n,1,2.5\n2,b,s,2,NA\n".bytes
   index = Int(position) % input.size
