@@ -4,6 +4,7 @@
 // kept in two styles, bare and quoted, which are numbered 0 and 1.
 import parallel
 import ./digits { Pattern, Texts }
+import ./hills { HillCounts }
 import ./lanes { lane_set, plus, width, zeros }
 import ./results { Estimates, FieldEffect, as_percent }
 import ./tables { Notation, render }
@@ -76,14 +77,23 @@ pub fn Sheet.new(field_book: Trial) -> Sheet {
   }
 }
 
-pub fn Sheet.add_trait(self, name: Str, found: Estimates, edit page: Page) {
+pub fn Sheet.add_trait(self, name: Str, found: Estimates, hills: HillCounts?, edit page: Page) {
   cell = Cell(name)
-  Rows(cell, found, @varieties, found.merits.columns()).add_to(edit page)
-  for (names, levels) in [(@blocks, found.blocks[..]), (@years, found.years[..])] {
+  (of_varieties, of_blocks, of_years) = if hills is some(counts) {
+    (counts.varieties[..], counts.blocks[..], counts.years[..])
+  } else {
+    ([], [], [])
+  }
+
+  Rows(cell, found, @varieties, found.merits.columns(), of_varieties).add_to(edit page)
+  for (names, levels, of_levels) in [
+    (@blocks, found.blocks[..], of_blocks),
+    (@years, found.years[..], of_years),
+  ] {
     plots = levels.map(level => u32(level.plots))
     effects = levels.map(level => level.effect else F64.nan())
     reliabilities = List.filled(levels.size, F64.nan())
-    Rows(cell, found, names, (plots, effects, reliabilities)).add_to(edit page)
+    Rows(cell, found, names, (plots, effects, reliabilities), of_levels).add_to(edit page)
   }
 }
 
@@ -95,6 +105,7 @@ type Rows {
   notation: Notation,
   names: read Names,
   plots: [u32],
+  hills: [Size],  // empty if the trial has none
   effects: [F64],
   reliabilities: [F64],
 }
@@ -104,6 +115,7 @@ fn Rows.new(
   found: Estimates,
   names: Names,
   columns: ([u32], [F64], [F64]),
+  hills: [Size],
 ) -> Rows {
   Rows {
     starts: ["{trait_cell.bare else ""},{names.kind},", "{trait_cell.quoted},\"{names.kind}\",\""],
@@ -112,14 +124,16 @@ fn Rows.new(
     notation: Notation(found.plot_spread),
     names,
     plots: columns.0,
+    hills,
     effects: columns.1,
     reliabilities: columns.2,
   }
 }
 
+// Rows with hills are all written one at a time, which takes far less than fitting them does.
 fn Rows.add_to(self, edit page: Page) {
   var row = 0
-  if @notation is :places(places) and @starts[1].size < 64 {
+  if @notation is :places(places) and @starts[1].size < 64 and @hills.is_empty() {
     (pattern, starts) = (Pattern(places), [piece<64>(@starts[0]), piece<64>(@starts[1])])
     while row + width <= @plots.size {
       page.bytes.grow_to(page.size + 16 * width * row_room, 0)
@@ -160,7 +174,9 @@ fn Rows.add_row(self, row: Size, edit page: Page) {
   }
 
   (comma, end) = (commas[style], line_ends[style])
-  page.add("{comma}{@plots[row]}{comma}{difference}{comma}{expected}{comma}{percent}{end}")
+  page.add("{comma}{@plots[row]}")
+  if not @hills.is_empty() { page.add("{comma}{@hills[row]}") }
+  page.add("{comma}{difference}{comma}{expected}{comma}{percent}{end}")
 }
 
 fn in_both_styles(text: fn(Size) -> Text) -> [[u8; 16]; 2] {

@@ -2,7 +2,7 @@ import csv
 import random
 import sim
 import ./made_up { parse }
-import ./report { estimate_rows }
+import ./report { add_hills, estimate_rows }
 import ./results { Merit, Merits, PlotCount }
 
 fn trial_of(names: [Text]) -> Trial {
@@ -37,8 +37,21 @@ fn expect_plain_rows(name: Str, field_book: Trial, seed: Int, average: F64, spre
   var page = Page()
   page.add("left over from another group")
   page.clear()
-  Sheet(field_book).add_trait(name, found, edit page)
-  expect page.text().utf8() == render(estimate_rows(field_book, name, found, :csv), [], :csv)
+  Sheet(field_book).add_trait(name, found, none, edit page)
+  var rows = estimate_rows(field_book, name, found, :csv)
+  expect page.text().utf8() == render(rows, [], :csv)
+
+  hills = HillCounts {
+    total: 1,
+    varieties: merits.map(_ => Size(rng.below(20))),
+    blocks: merits.map(_ => Size(rng.below(20))),
+    years: field_book.years.map(_ => Size(rng.below(20))),
+  }
+
+  page.clear()
+  Sheet(field_book).add_trait(name, found, hills, edit page)
+  add_hills(edit rows, hills)
+  expect page.text().utf8() == render(rows, [], :csv)
 }
 
 test "rows are as the CSV writer has them, in units of any size" (
@@ -111,7 +124,7 @@ test "every number of plots is written, from none to beyond the table" {
   }
 
   var page = Page()
-  Sheet(field_book).add_trait("oil", found, edit page)
+  Sheet(field_book).add_trait("oil", found, none, edit page)
   rows = csv.rows(page.text().utf8_lossy(), ',')
   expect rows.map(row => row[3]) == List.filled_by(1100, plots => "{plots}")
   expect rows[0] == ["oil", "variety", "v0", "0", "", "", ""]

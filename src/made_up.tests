@@ -7,7 +7,13 @@ import ./quick_fit { QuickFitter }
 import ./results { Detail, Fit }
 import ./trial { Header, Trial }
 
-pub data MadeUpPlot { variety: Size, block: Size, year: Size, values: List<F64?> }
+pub data MadeUpPlot {
+  variety: Size,
+  block: Size,
+  year: Size,
+  hill: Size? = none,
+  values: List<F64?>,
+}
 
 // Plots are scattered at random, so a small trial is often unbalanced or disconnected. The traits
 // differ in how much of them is inherited, and in how often they're missing.
@@ -173,6 +179,31 @@ fn measure(
   }
 }
 
+// Gives each plot the first hill of its block and variety that's free in its year. A label may be
+// used in other blocks, and by another variety once its first has no more plots.
+pub fn on_hills(take made: List<MadeUpPlot>) -> List<MadeUpPlot> {
+  var seen = Map<(Size, Size, Size), Int>(), labels = Map<(Size, Size, Int), Size>()
+  var taken = Set<(Size, Size, Size)>()
+  for at in 0..made.size {
+    (variety, block) = (made[at].variety, made[at].block)
+    seen.increment((variety, block, made[at].year))
+    hill = (variety, block, seen.get((variety, block, made[at].year)) else 0)
+    if not labels.has(hill) {
+      years =
+        made.filter(plot => (plot.variety, plot.block) == (variety, block)).map(plot => plot.year)
+      var label = 0
+      while years.any(year => taken.has((label, block, year))) { label += 1 }
+      for year in years { taken.add((label, block, year)) }
+      labels[hill] = label
+    }
+
+    label = copy labels.get(hill)
+    made[at].hill = label
+  }
+
+  made
+}
+
 // The ways in which real records differ from a bell curve.
 type Habit =
   | traces     // a compound that's too faint to detect on most plots, where it's 0
@@ -223,12 +254,14 @@ pub fn Shape.make(self, seed: Int, blocks: Size, count: Size) -> List<MadeUpPlot
   }
 }
 
-// Varieties, blocks, years and traits are called v0, b0, y0 and t0, and so on.
+// Varieties, blocks, years, hills and traits are called v0, b0, y0, h0 and t0, and so on.
 pub fn as_csv(plots: [MadeUpPlot]) -> Text {
   var text = "variety,block,year"
+  if plots[0].hill is not none { text.add(",hill") }
   for column in 0..plots[0].values.size { text.add(",t{column}") }
   for plot in plots {
     text.add("\nv{plot.variety},b{plot.block},y{plot.year}")
+    if plot.hill is some(hill) { text.add(",h{hill}") }
     for value in plot.values {
       text.add(if value is some(number) { ",{number}" } else { "," })
     }

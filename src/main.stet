@@ -5,6 +5,8 @@ import system
 import ./estimates_csv { Sheet }
 import ./fitting { fit_traits, map_groups }
 import ./goals { Goal }
+import ./hills { hills_of_trait }
+import ./lanes { width }
 import ./outbox { Outbox, Printout, Tray }
 import ./ranking
 import ./report
@@ -79,11 +81,7 @@ fn read_trial(file: cli.File, choose: fn(Header) -> List<Size> fails Failure) ->
 
 fn traits(file: cli.File, options: Options) -> Text {
   field_book = read_trial(file, header => header.all_traits())
-  report.traits(
-    field_book.traits,
-    fit_traits(field_book, options.rounds, :summary),
-    options.format(),
-  )
+  report.traits(field_book, fit_traits(field_book, options.rounds, :summary), options.format())
 }
 
 fn warn(message: Str) { io.print_error("hops: {system.unquoted_line(message)}") }
@@ -143,15 +141,16 @@ fn describe(
   edit printout: Printout,
 ) {
   edit page = printout.page
-  if csv_sheet is not none and group == 0 { page.add(report.estimates_csv_header()) }
+  if csv_sheet is not none and group == 0 { page.add(report.estimates_csv_header(field_book)) }
   for k, name in field_book.traits_in(group) {
+    hills = hills_of_trait(field_book, group * width + k)
     match fits[k].outcome {
       :unsettled(obstacle) => printout.warnings.push(report.left_out(name, obstacle.explanation))
       :settled(found) => if csv_sheet is some(rows) {
-        rows.add_trait(name, found, edit page)
+        rows.add_trait(name, found, hills, edit page)
       } else {
         if not page.text().is_empty() { page.add("\n") }
-        page.add(report.aligned_estimates(field_book, name, found))
+        page.add(report.aligned_estimates(field_book, name, found, hills))
       }
     }
   }

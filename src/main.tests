@@ -2,7 +2,7 @@
 import csv
 import random
 import server/scenarios { CommandResult, run_command, start_command, write_file }
-import ./made_up { MadeUpPlot, as_csv, as_recorded, breed, scatter }
+import ./made_up { MadeUpPlot, as_csv, as_recorded, breed, on_hills, scatter }
 
 // Yield is the balanced example of fit.tests. Dee's was never weighed, and mildew was scored once.
 const small_trial = """
@@ -620,5 +620,86 @@ test "each goal shows its own trait, and those that didn't settle change nothing
         expect estimates.get((rows[0][at], row[1])) == (row[at], row[at + 1])
       }
     }
+  })
+}
+
+// The numbers of the plots that `keep` picks, and of the different hills that they came from.
+fn plots_and_hills(made: [MadeUpPlot], keep: fn(MadeUpPlot) -> Bool) -> List<Text> {
+  kept = made.filter(keep)
+  ["{kept.size}", "{Set.of(kept.map(plot => (plot.variety, plot.block, plot.hill else 0))).size}"]
+}
+
+// The cells of each row that's printed. In an aligned table, only the last may have spaces in it.
+fn table_of(command: Str, is_csv: Bool) -> List<List<Text>> {
+  if is_csv { return csv.rows(run_command("{command} --csv").stdout, ',') }
+  run_command(command).stdout.lines().map(line => line.words().map(word => Text(word)))
+}
+
+test "every table has just the hills that its plots came from" (
+  seed: u32,
+  is_plain: Bool,
+  is_csv: Bool,
+) with scenarios {
+  // The last variety is never measured, and the last trait has too few plots to settle.
+  var made = on_hills(scatter(seed, 30, 8, 10))
+  for at, edit plot in made {
+    if plot.variety == 7 { plot.values.fill(none) }
+    if at > 1 { plot.values[9] = none }
+  }
+
+  with_tool(() => {
+    write_records(made, is_plain)
+    traits = table_of("traits made.csv", is_csv)
+    expect traits.size == 11 and traits[0][1..3] == ["plots", "hills"]
+    for column, row in traits[1..] {
+      expect row[1..3] == plots_and_hills(made, plot => plot.values[column] is not none)
+    }
+
+    for row in table_of("estimates made.csv", is_csv) {
+      if row.is_empty() { continue }
+      expect row[3..5]
+        == if row[0] == "trait" {
+          ["plots", "hills"]
+        } else {
+          plots_and_hills(made, plot => {
+            plot.values[column_of(row[0])] is not none
+              and ["v{plot.variety}", "b{plot.block}", "y{plot.year}"].has(row[2])
+          })
+        }
+    }
+
+    write_file("goals.csv", goals_for([8, 9, 0]))
+    rows = table_of("shortlist made.csv goals.csv --plots 9", is_csv)
+    first = rows.find_where(row => row.first() == "rank") else return
+    expect rows[first][3..6] == ["plots", "hills", "reliability"]
+    used = [8, 9, 0].filter(column => rows[first].has("t{column}"))
+    for row in rows[first + 1..][..Set.of(made.map(plot => plot.variety)).size] {
+      expect row[3..5] == plots_and_hills(made, plot => {
+        row[1] == "v{plot.variety}" and used.any(column => plot.values[column] is not none)
+      })
+    }
+  })
+}
+
+const replanted = """
+  variety,block,Hill,year,yield
+  Cascade,river,1,2025,2.1
+  Cascade,river,1,2026,2.4
+  Nugget,river,2,2025,1.8
+  Nugget,river,2,2026,2.0
+  Cascade,ridge,1,2026,2.2
+  Nugget,ridge,2,2026,1.5
+
+  """
+
+test "a hill that's harvested twice in a year, or has no label, is a mistake" with scenarios {
+  with_tool(() => {
+    expect traits_of("{replanted}S1,river,2,2026,2.6\n") == CommandResult {
+      exit_code: 1,
+      stderr: "hops: made.csv, line 8: hill 2 of this block and year is already on line 5\n",
+    }
+
+    expect traits_of("{replanted}S1,river,NA,2026,2.6\n")
+      == CommandResult { exit_code: 1, stderr: "hops: made.csv, line 8: the Hill is missing\n" }
   })
 }

@@ -1,5 +1,6 @@
 // Ranks varieties against the breeder's goals.
 import ./goals { Goal }
+import ./hills { count_hills }
 import ./lanes { LaneSet, has_lane, lane_set, width }
 import ./results { Estimates, Fit, Percent, as_percent }
 import ./trial { Trial }
@@ -72,16 +73,29 @@ pub proof fn unsettled_traits_have_no_say(all: [FittedGoal]) {
 // rounded before it's compared, so that rounding errors can't break ties or lift one above zero.
 pub type Score = Decimal(3)
 
-// `plots` counts the variety's plots on which any criterion's trait was measured.
-pub data Standing { variety: Size, plots: Size, score: Score, reliability: Percent }
+// `plots` counts the variety's plots on which any criterion's trait was measured, and `hills` the
+// hills that those came from, if the trial has any.
+pub data Standing {
+  variety: Size,
+  plots: Size,
+  hills: Size = 0,
+  score: Score,
+  reliability: Percent,
+}
 
 // Returns the varieties from best to worst, without those that no criterion was measured on.
 pub fn rank(field_book: Trial, criteria: [Criterion]) -> List<Standing> {
-  plot_counts = measured_plots(field_book, criteria)
+  is_measured = measured_plots(field_book, criteria)
+  var plot_counts = List.filled(field_book.varieties.size, 0)
+  for at, plot in field_book.plots { plot_counts[plot.variety] += Int(is_measured[at]) }
+  hill_counts = count_hills(field_book, is_measured)
   shares = shares_of(criteria)
   var standings = List<Standing>()
   for variety, plots in plot_counts {
-    if plots > 0 { standings.push(standing(variety, plots, criteria, shares)) }
+    hills = if hill_counts is some(counts) { counts.varieties[variety] } else { 0 }
+    if plots > 0 {
+      standings.push(standing(variety, plots, hills, criteria, shares))
+    }
   }
 
   standings.sort_by(
@@ -90,8 +104,8 @@ pub fn rank(field_book: Trial, criteria: [Criterion]) -> List<Standing> {
   standings
 }
 
-// Counts each variety's plots on which any criterion's trait was measured.
-simd fn measured_plots(field_book: Trial, criteria: [Criterion]) -> List<Int> {
+// Whether any criterion's trait was measured on each plot.
+simd fn measured_plots(field_book: Trial, criteria: [Criterion]) -> List<Bool> {
   var is_measured = List.filled(field_book.plots.size, false)
   for group in 0..field_book.group_count() {
     used = used_lanes(criteria, group)
@@ -100,9 +114,7 @@ simd fn measured_plots(field_book: Trial, criteria: [Criterion]) -> List<Int> {
     })
   }
 
-  var counts = List.filled(field_book.varieties.size, 0)
-  for at, plot in field_book.plots { counts[plot.variety] += Int(is_measured[at]) }
-  counts
+  is_measured
 }
 
 // The trial also holds the traits that were left out, and their plots mustn't count.
@@ -124,7 +136,13 @@ fn shares_of(criteria: [Criterion]) -> List<F64> {
 
 // With no plots for a trait, the best guess is that the variety is average in it. That adds nothing
 // to the score, and lowers its reliability, which takes the traits to be independent.
-fn standing(variety: Size, plots: Size, criteria: [Criterion], shares: [F64]) -> Standing {
+fn standing(
+  variety: Size,
+  plots: Size,
+  hills: Size,
+  criteria: [Criterion],
+  shares: [F64],
+) -> Standing {
   var score = 0.0, known_variance = 0.0, variance = 0.0
   for at, criterion in criteria {
     share = shares[at]
@@ -138,6 +156,7 @@ fn standing(variety: Size, plots: Size, criteria: [Criterion], shares: [F64]) ->
   Standing {
     variety,
     plots,
+    hills,
     score: Score.units(thousandths),
     reliability: as_percent(known_variance / variance),
   }

@@ -1,6 +1,8 @@
 // Turns results into the tables that the breeder reads.
 import parallel
+import unicode { Align }
 import ./columns { Column, is_plain, render_columns }
+import ./hills { HillCounts, hills_of_trait }
 import ./ranking { Criterion, FittedGoal, Standing }
 import ./results { Estimates, FieldEffect, Fit, as_percent }
 import ./shortlist { Budget, judge }
@@ -20,8 +22,10 @@ fn repeatability_cells(fit: Fit, format: Format) -> (Text, Text) {
   ("{found.repeats}", found.repeatability.to_fixed(2))
 }
 
-pub fn traits(names: [Text], fits: [Fit], format: Format) -> Text {
+pub fn traits(field_book: Trial, fits: [Fit], format: Format) -> Text {
   var rows: List<List<Text>> = [["trait", "plots", "average", "repeats", "repeatability", "fit"]]
+  if field_book.has_hills() { rows[0].insert(2, "hills") }
+  hill_counts = parallel.filled_by(fits.size, column => hills_of_trait(field_book, column)?.total)
   for at, fit in fits {
     average = match fit.outcome {
       :settled(found) => Notation(found.plot_spread).show(found.average)
@@ -29,25 +33,55 @@ pub fn traits(names: [Text], fits: [Fit], format: Format) -> Text {
     }
 
     (repeats, repeatability) = repeatability_cells(fit, format)
-    rows.push([names[at], "{fit.plots}", average, repeats, repeatability, status(fit)])
+    var row: List<Text> = [
+      field_book.traits[at],
+      "{fit.plots}",
+      average,
+      repeats,
+      repeatability,
+      status(fit),
+    ]
+    if hill_counts[at] is some(hills) { row.insert(2, "{hills}") }
+    rows.push(row)
   }
 
-  render(rows, [:left, :right, :right, :right, :right], format)
+  render(rows, left_then_right(1, rows[0].size - 1), format)
+}
+
+// The alignments of this many columns, the first `names` of which have names and the rest numbers.
+fn left_then_right(names: Size, columns: Size) -> List<Align> {
+  List.filled_by(columns, at => if at < names { Align.left } else { Align.right })
 }
 
 pub fn left_out(name: Str, reason: Str) -> Text { "{name} is left out: {reason}" }
 
-const estimate_headings: List<Text> = [
-  "trait", "kind", "name", "plots", "effect", "expected", "reliability",
-]
+fn estimate_headings(field_book: Trial) -> List<Text> {
+  var headings: List<Text> = ["trait", "kind", "name", "plots", "effect", "expected", "reliability"]
+  if field_book.has_hills() { headings.insert(4, "hills") }
+  headings
+}
 
 // As CSV, all of the traits' estimates are one table, whose rows estimates_csv.stet writes.
-pub fn estimates_csv_header() -> Text { render([estimate_headings], [], :csv) }
+pub fn estimates_csv_header(field_book: Trial) -> Text {
+  render([estimate_headings(field_book)], [], :csv)
+}
 
-pub fn aligned_estimates(field_book: Trial, name: Str, found: Estimates) -> Text {
+pub fn aligned_estimates(
+  field_book: Trial,
+  name: Str,
+  found: Estimates,
+  hills: HillCounts?,
+) -> Text {
   var rows = estimate_rows(field_book, name, found, :aligned)
-  rows.insert(0, estimate_headings)
-  render(rows, [:left, :left, :left, :right, :right, :right, :right], :aligned)
+  if hills is some(counts) { add_hills(edit rows, counts) }
+  rows.insert(0, estimate_headings(field_book))
+  render(rows, left_then_right(3, rows[0].size), :aligned)
+}
+
+// Takes what `estimate_rows` made, and puts each row's hills after its plots.
+pub fn add_hills(edit rows: [List<Text>], hills: HillCounts) {
+  counts = hills.varieties + hills.blocks + hills.years
+  for at, edit row in rows { row.insert(4, "{counts[at]}") }
 }
 
 pub fn estimate_rows(
@@ -147,18 +181,20 @@ pub fn varieties(
 
   // The table's `grow` column has what was allotted, and nothing else.
   claim any render_columns(columns, _, _) returned pieces {
+    grow = 5 + Int(field_book.has_hills())
     pieces == result
-      and columns.size > 5
-      and columns[5].cells.size > standings.size
-      and lists_allotted(columns[5].cells, allotted, columns[0].cells.size - 1)
+      and columns.size > grow
+      and columns[grow].cells.size > standings.size
+      and lists_allotted(columns[grow].cells, allotted, columns[0].cells.size - 1)
   }
 
   // Each row is about one variety, in the order of the ranking.
   claim before render_columns(columns, _, _) {
-    columns.size == 7 + 2 * criteria.size
+    first = 7 + Int(field_book.has_hills())
+    columns.size == first + 2 * criteria.size
       and lists_standings(columns[1].cells, columns[3].cells, field_book, standings)
       and every number, criterion in criteria {
-        lists_plots(columns[8 + 2 * number].cells, criterion, standings)
+        lists_plots(columns[first + 1 + 2 * number].cells, criterion, standings)
       }
   }
 
@@ -191,7 +227,19 @@ pub fn varieties(
     columns.append(part)
   }
 
+  if field_book.has_hills() {
+    columns.insert(4, hills_column(standings, order.size, format))
+  }
+
   render_columns(columns, format, piece_rows)
+}
+
+// The rows after the standings are of varieties with no plots.
+fn hills_column(standings: [Standing], rows: Size, format: Format) -> Column {
+  var column = Column("hills", :right, format)
+  for standing in standings { column.add_count(standing.hills) }
+  for _ in standings.size..rows { column.add_count(0) }
+  column
 }
 
 spec fn is_blank_cell(cell: [u8]) -> Bool { cell == "" or cell == "-" }
