@@ -1,9 +1,11 @@
 // The restricted (REML) likelihood of a trait, straight from its definition. This has no merits, no
 // excess and no search, and calls nothing of the program's or of the plain version's.
 import ./plain { Measured }
+import ./plain_hills { balanced_hills }
 
 pub type Likelihood {
   plots_of: List<List<Size>>,  // by variety
+  hills: List<List<Size>>,     // each one's plots
   field: List<List<F64>>,      // independent columns that span the blocks and years
   values: List<F64>,
 }
@@ -41,20 +43,37 @@ pub fn Likelihood.new(plots: [Measured]) -> Likelihood {
     if dot(rest, rest) > 1e-12 { field.push(rest) }
   }
 
-  Likelihood { plots_of, values: across(plots.map(plot => plot.value), field), field }
+  var hills = Map<(Size, Size), List<Size>>()
+  for at, plot in plots { hills.get_or_insert((plot.variety, plot.hill), []).push(at) }
+  Likelihood {
+    plots_of,
+    hills: hills.values(),
+    values: across(plots.map(plot => plot.value), field),
+    field,
+  }
 }
 
-// A variety's n plots share its merit, so their mean has 1 + n * ratio times the variance that
-// noise alone would give it. Shrinking that mean makes the plots independent.
-fn Likelihood.whiten(self, take column: List<F64>, ratio: F64) -> List<F64> {
-  for plots in @plots_of {
-    n = F64(plots.size)
-    surplus = (1.0 - 1.0 / (1.0 + n * ratio).sqrt()) * plots.sum(at => column[at]) / n
-    for at in plots { column[at] -= surplus }
+// The plots of each group share an effect, which each has in proportion to its weight. If n is the
+// sum of their squared weights, their mean has 1 + n * ratio times the variance that noise alone
+// would give it.
+type Sharing { groups: [List<Size>], weights: List<F64>, ratio: F64 }
+
+fn Sharing.size(self, plots: [Size]) -> F64 { plots.sum(at => @weights[at] * @weights[at]) }
+
+// Shrinking those means makes the plots independent.
+fn Sharing.whiten(self, take column: List<F64>) -> List<F64> {
+  if @ratio == 0.0 { return column }
+  for plots in @groups {
+    n = @size(plots)
+    surplus =
+      (1.0 - 1.0 / (1.0 + n * @ratio).sqrt()) * plots.sum(at => @weights[at] * column[at]) / n
+    for at in plots { column[at] -= surplus * @weights[at] }
   }
 
   column
 }
+
+fn Sharing.log_determinant(self) -> F64 { @groups.sum(plots => (1.0 + @size(plots) * @ratio).ln()) }
 
 // The noise variance that's likeliest at this ratio, and the log likelihood there.
 pub data Height { noise: F64, log: F64 }
@@ -62,15 +81,17 @@ pub data Height { noise: F64, log: F64 }
 // The log likelihood is this, apart from a constant:
 //
 //     -(log |V| + log |X' V^-1 X| + (plots - rank X) log (y' P y)) / 2
-pub fn Likelihood.at(self, ratio: F64) -> Height {
-  var sum = @plots_of.sum(plots => (1.0 + F64(plots.size) * ratio).ln()), axes = List<List<F64>>()
+pub fn Likelihood.at(self, ratio: F64, spot_ratio: F64 = 0.0) -> Height {
+  spots = Sharing { groups: @hills, weights: List.filled(@values.size, 1.0), ratio: spot_ratio }
+  merits = Sharing { groups: @plots_of, weights: spots.whiten(spots.weights), ratio }
+  var sum = spots.log_determinant() + merits.log_determinant(), axes = List<List<F64>>()
   for column in @field {
-    axis = across(@whiten(column, ratio), axes)
+    axis = across(merits.whiten(spots.whiten(column)), axes)
     sum += (dot(axis, axis) / dot(column, column)).ln()
     axes.push(axis)
   }
 
-  errors = across(@whiten(@values, ratio), axes)
+  errors = across(merits.whiten(spots.whiten(@values)), axes)
   (squares, freedom) = (dot(errors, errors), F64(@values.size - @field.size))
   sum += freedom * (squares / dot(@values, @values)).ln()
   Height { noise: squares / freedom, log: -sum / 2.0 }
@@ -95,4 +116,13 @@ test "the likelihood of a balanced trial peaks where the textbook says" {
 
   expect likelihood.rise(7.4999) > 0.0 and likelihood.rise(7.5001) < 0.0
   expect likelihood.at(7.5).noise.is_near(2.0, 1e-12)
+}
+
+test "and so does that of one with hills" {
+  likelihood = Likelihood(balanced_hills())
+  (ratio, spot_ratio) = (15.0 / 1.6, 1.2 / 1.6)
+  peak = likelihood.at(ratio, spot_ratio)
+  expect peak.noise.is_near(1.6, 1e-12)
+  (across, up) = each((1e-4, 0.0), (-1e-4, 0.0), (0.0, 1e-4), (0.0, -1e-4))
+  expect likelihood.at(ratio + across, spot_ratio + up).log < peak.log
 }

@@ -2,25 +2,26 @@
 // scans the whole likelihood for its highest peak, and there solves Henderson's mixed-model
 // equations, written out in full as in a textbook. It calls nothing of the program's.
 
-pub data Measured { variety: Size, block: Size, year: Size, value: F64 }
+pub data Measured { variety: Size, block: Size, year: Size, hill: Size = 0, value: F64 }
 
 pub data PlainFit {
   average: F64,
   repeatability: F64,
+  spot: F64,
   spread: F64,
   merits: List<F64>,  // by variety
   reliabilities: List<F64>,
   fields: List<F64>,  // each plot's block and year effects together, with the average
 }
 
-fn dot(a: [F64], b: [F64]) -> F64 {
+pub fn dot(a: [F64], b: [F64]) -> F64 {
   var sum = 0.0
   for i in 0..a.size { sum += a[i] * b[i] }
   sum
 }
 
 // What's left of `vector` after taking out its part along each of the orthogonal `basis`.
-fn remainder(vector: [F64], basis: [List<F64>]) -> List<F64> {
+pub fn remainder(vector: [F64], basis: [List<F64>]) -> List<F64> {
   var rest = copy vector
   for axis in basis {
     along = dot(rest, axis) / dot(axis, axis)
@@ -30,7 +31,7 @@ fn remainder(vector: [F64], basis: [List<F64>]) -> List<F64> {
   rest
 }
 
-fn orthogonal_basis(columns: [List<F64>]) -> List<List<F64>> {
+pub fn orthogonal_basis(columns: [List<F64>]) -> List<List<F64>> {
   var basis = List<List<F64>>()
   for column in columns {
     rest = remainder(column, basis)
@@ -60,36 +61,47 @@ fn inverse(take rows: List<List<F64>>) -> List<List<F64>> {
 }
 
 // A column of ones and zeros for each value that `key` can have.
-fn indicators(plots: [Measured], key: fn(Measured) -> Size) -> List<List<F64>> {
+pub fn indicators(plots: [Measured], key: fn(Measured) -> Size) -> List<List<F64>> {
   count = (plots.map(key).max() else -1) + 1
   List.filled_by(count, value => plots.map(plot => if key(plot) == value { 1.0 } else { 0.0 }))
 }
 
-type Model { values: List<F64>, field: List<List<F64>>, varieties: List<List<F64>> }
+pub data Model {
+  values: List<F64>,
+  field: List<List<F64>>,
+  varieties: List<List<F64>>,
+  hills: List<List<F64>> = [],
+}
 
-fn Model.solve(self, ratio: F64) -> PlainFit {
+// Takes the variances of merit and of spot, over that of noise.
+pub fn Model.solve(self, ratio: F64, spot_ratio: F64 = 0.0) -> PlainFit {
   (n, rank) = (@values.size, @field.size)
-  columns = @field + @varieties
+  (columns, first_hill) = (@field + @varieties + @hills, rank + @varieties.size)
   products = columns.map(a => columns.map(b => dot(a, b)))
   var left = copy products
-  for i in rank..columns.size { left[i][i] += 1.0 / ratio }
+  for i in rank..columns.size {
+    left[i][i] += 1.0 / if i < first_hill { ratio } else { spot_ratio }
+  }
+
   right = columns.map(column => dot(column, @values))
   covariance = inverse(left)
   effects = covariance.map(row => dot(row, right))
 
-  merits = copy effects[rank..]
+  merits = copy effects[rank..first_hill]
   fields = List.filled_by(n, plot => dot(effects[..rank], @field.map(column => column[plot])))
   errors = List.filled_by(n, plot => {
-    @values[plot] - fields[plot] - dot(merits, @varieties.map(column => column[plot]))
+    @values[plot] - fields[plot] - dot(effects[rank..], columns[rank..].map(column => column[plot]))
   })
 
-  noise = (dot(errors, errors) + dot(merits, merits) / ratio) / F64(n - rank)
+  spot_squares = effects[first_hill..].sum(spot => spot * spot / spot_ratio)
+  noise = (dot(errors, errors) + dot(merits, merits) / ratio + spot_squares) / F64(n - rank)
 
   // This is 1 - covariance / ratio, in a form that keeps its digits at a tiny ratio.
   reliabilities = List.filled_by(merits.size, v => dot(covariance[rank + v], products[rank + v]))
   PlainFit {
     average: fields.sum() / F64(n),
-    repeatability: ratio / (1.0 + ratio),
+    repeatability: ratio / (1.0 + ratio + spot_ratio),
+    spot: spot_ratio / (1.0 + ratio + spot_ratio),
     spread: (ratio * noise).sqrt(),
     merits,
     reliabilities,
@@ -98,12 +110,12 @@ fn Model.solve(self, ratio: F64) -> PlainFit {
 }
 
 // The equations need a ratio above zero, so the least one stands for zero.
-const least_ratio = 1e-9
+pub const least_ratio = 1e-9
 const most_ratio = 1e4
 
 // Rotates pairs of columns until all are orthogonal, which is Jacobi's method. Leaves out those
 // that come to nothing.
-fn principal_axes(take columns: List<List<F64>>) -> List<List<F64>> {
+pub fn principal_axes(take columns: List<List<F64>>) -> List<List<F64>> {
   loop {
     columns.retain(column => dot(column, column) > 1e-12)
     var has_turned = false
@@ -129,25 +141,29 @@ fn principal_axes(take columns: List<List<F64>>) -> List<List<F64>> {
 
 // A comparison between plots that no block or year affects, and that's independent of the others.
 // Its variance is 1 + plots * ratio times the noise's.
-data Contrast { plots: F64, square: F64 }
+pub data Contrast { plots: F64, square: F64 }
 
 fn Model.contrasts(self) -> List<Contrast> {
   axes = principal_axes(@varieties.map(column => remainder(column, @field)))
-  values = remainder(@values, @field)
+  contrasts_of(remainder(@values, @field), axes, @values.size - @field.size)
+}
+
+// Takes the values and the varieties' axes, which lie in `freedom` dimensions.
+pub fn contrasts_of(values: [F64], axes: [List<F64>], freedom: Int) -> List<Contrast> {
   var contrasts = axes.map(axis => Contrast {
     plots: dot(axis, axis),
     square: dot(axis, values).powi(2) / dot(axis, axis),
   })
 
   // The rest are noise alone.
-  (errors, repeats) = (remainder(values, axes), values.size - @field.size - axes.size)
+  (errors, repeats) = (remainder(values, axes), freedom - axes.size)
   contrasts
     + List.filled(repeats, Contrast { plots: 0.0, square: dot(errors, errors) / F64(repeats) })
 }
 
-fn Contrast.variance(self, ratio: F64) -> F64 { 1.0 + @plots * ratio }
+pub fn Contrast.variance(self, ratio: F64) -> F64 { 1.0 + @plots * ratio }
 
-fn log_likelihood(contrasts: [Contrast], ratio: F64) -> F64 {
+pub fn log_likelihood(contrasts: [Contrast], ratio: F64) -> F64 {
   noise = contrasts.sum(each => each.square / each.variance(ratio)) / F64(contrasts.size)
   -contrasts.sum(each => (noise * each.variance(ratio)).ln()) / 2.0
 }
@@ -159,12 +175,12 @@ fn is_rising(contrasts: [Contrast], ratio: F64) -> Bool {
     > (1.0 + 1e-13) * noise * contrasts.sum(each => each.plots / each.variance(ratio))
 }
 
-// Scans the range in steps of 2%, and halves each step that has a peak in it.
-fn peaks(contrasts: [Contrast]) -> List<F64> {
+// Scans up to `most` in steps of this factor, and halves each step that has a peak in it.
+fn peaks(contrasts: [Contrast], most: F64, step: F64) -> List<F64> {
   var found = List<F64>(), ratio = least_ratio, was_rising = is_rising(contrasts, least_ratio)
   if not was_rising { found.push(least_ratio) }
-  while ratio < most_ratio {
-    var low = ratio, high = min(1.02 * ratio, most_ratio)
+  while ratio < most {
+    var low = ratio, high = min(step * ratio, most)
     rises = is_rising(contrasts, high)
     has_peak = was_rising and not rises
     (ratio, was_rising) = (high, rises)
@@ -177,21 +193,20 @@ fn peaks(contrasts: [Contrast]) -> List<F64> {
     found.push(low)
   }
 
-  if was_rising { found.push(most_ratio) }
+  if was_rising { found.push(most) }
   found
 }
 
 // The first of the peaks that are as likely as any, to a millionth.
-fn Model.best_ratio(self) -> F64 {
-  contrasts = @contrasts()
-  ratios = peaks(contrasts)
+pub fn best_ratio(contrasts: [Contrast], most: F64, step: F64) -> F64 {
+  ratios = peaks(contrasts, most, step)
   heights = ratios.map(ratio => log_likelihood(contrasts, ratio))
   best = heights.find_where(height => heights.all(other => other <= height + 1e-6))
   ratios[best else panic("there's always a peak")]
 }
 
 // Returns none if the plots can't tell merit from the field or from noise.
-pub fn plain_fit(plots: [Measured]) -> PlainFit? {
+pub fn model_of(plots: [Measured]) -> Model? {
   values = plots.map(plot => plot.value)
   field =
     orthogonal_basis(indicators(plots, plot => plot.block) + indicators(plots, plot => plot.year))
@@ -202,6 +217,10 @@ pub fn plain_fit(plots: [Measured]) -> PlainFit? {
   if full.size == field.size or full.size == plots.size { return none }
   if dot(field_errors, field_errors) <= 1e-22 * dot(values, values) { return none }
 
-  model = Model { values, field, varieties }
-  model.solve(model.best_ratio())
+  Model { values, field, varieties }
+}
+
+pub fn plain_fit(plots: [Measured]) -> PlainFit? {
+  model = try model_of(plots)
+  model.solve(best_ratio(model.contrasts(), most_ratio, 1.02))
 }
