@@ -1,19 +1,17 @@
 // Fits traits eight at a time, one in each lane, and round after round until each has settled. This
 // fit takes any trial. quick_fit.stet is faster for most that have many blocks.
-import ./analysis { Analysis, Lane, can_be_fitted, field_effects, start, unbounded_ratio, whole }
+import ./analysis { Lane, can_be_fitted, start, whole }
 import ./ceiling { Outline, Probe, kinds_of, penalty_change }
 import ./equations { Evidence, Field, solve_field, weigh_varieties }
-import ./lanes { Lanes, minus_product, plus, plus_product, width, zeros }
+import ./groundwork { Groundwork }
+import ./lanes { Lanes, plus, plus_product, width, zeros }
 import ./layout { Layout }
-import ./measurements { Sample }
-import ./results { Detail, Estimates, Fit, Merit, Merits, PlotCount }
+import ./matrix { Matrix }
+import ./results { Detail, Fit }
 import ./search { Search, shows_settled }
 import ./survey { Survey }
-import ./tally { Batch, Counts, Sums, measured_plots }
+import ./tally { Batch, measured_plots }
 import ./trial { Trial }
-
-// Rounding leaves less than this, for each plot, of a pivot that should be zero.
-const pivot_noise = 1e-11
 
 // Returns a fit for each of the group's traits.
 pub fn fit_group(
@@ -39,77 +37,27 @@ pub fn fit_group(
 }
 
 type Fitter {
-  plan: read Layout,
-  scale: Lanes,
-  samples: ProofOnly<List<Sample>>,
-  counts: Counts,
-  // The block and year effects that a fit without varieties finds. They're taken off before the
-  // rounds begin, so that large ones don't cost any precision.
-  rough_effects: List<Lanes>,
-  sums: Sums,
-  // Which levels are redundant is decided once, since it doesn't depend on the ratio.
-  floors: List<Lanes>,
-  analyses: List<Analysis>,
+  ground: Groundwork,
   lanes: List<Lane>,
   surveys: List<Survey?> = [],  // by lane, for those whose first search settled
   // What the latest round found.
   field: Field,
   evidence: List<Evidence>,
 }
-  claim @counts.are_exact(@plan.places, @samples)
-  claim @counts.varieties.size == @plan.variety_count and @counts.levels.size == @plan.level_count
-  claim @lanes.size == width and @analyses.size == width
-  claim every k in 0..width { (@lanes[k] is :searching(_)) == can_be_fitted(@analyses[k]) }
+  claim @lanes.size == width
+  claim every k in 0..width {
+    (@lanes[k] is :searching(_)) == can_be_fitted(@ground.analyses[k])
+  }
 
 fn Fitter.new(plan: Layout, take batch: Batch) -> Fitter {
-  claim identical(result.samples, (old batch).samples) and identical(result.plan, plan)
+  claim identical(result.ground.samples, (old batch).samples)
+    and identical(result.ground.plan, plan)
 
-  spec samples = batch.samples
-  counts = batch.counts(plan)
-  noise = List.filled(plan.level_count, lanes.times(counts.total, [pivot_noise; width]))
-  var inverse = copy counts.levels
-  inverse.invert(noise)
-  rough_effects = inverse.times(batch.sums(plan).levels)
-  batch.subtract(plan, rough_effects)
-  sums = batch.sums(plan)
-
-  // What rounding left of the blocks and years mustn't pass for variation.
-  var field_squares = sums.squares
-  for level, effect in inverse.times(sums.levels) {
-    field_squares = minus_product(field_squares, effect, sums.levels[level])
-  }
-
-  var floors = List.filled(plan.level_count, zeros)
-  for level, edit floor in floors {
-    for k in 0..width {
-      floor[k] = if inverse.kept(level, k) { 0.0 } else { F64.infinity() }
-    }
-  }
-
-  field = solve_field(plan, counts, sums, [unbounded_ratio; width], noise)
-  analyses = List.filled_by(width, k => {
-    varieties = counts.varieties.count(plots => plots[k] > 0.0)
-    Analysis {
-      plots: whole(counts.total[k]),
-      varieties,
-      field_rank: inverse.rank(k),
-      full_rank: varieties + field.inverse.rank(k),
-      field_squares: field_squares[k],
-      full_squares: max(field.residual_squares[k], 0.0),
-    }
-  })
-
+  ground = Groundwork(plan, edit batch)
   Fitter {
-    plan,
-    scale: batch.scale,
-    samples: proof_only(samples),
-    counts,
-    rough_effects,
-    sums,
-    floors,
-    lanes: analyses.map(analysis => start(analysis)),
-    analyses,
-    field,
+    lanes: ground.analyses.map(analysis => start(analysis)),
+    ground,
+    field: Field { effects: [], inverse: Matrix.new(0), pivots: [], residual_squares: zeros },
     evidence: List.filled(plan.variety_count, Evidence { pull: zeros, information: zeros }),
   }
 }
@@ -143,8 +91,8 @@ fn Fitter.settle(edit self, max_rounds: Int) {
       if lane is :searching(each) { ratio[k] = each.ratio }
     }
 
-    @field = solve_field(@plan, @counts, @sums, ratio, @floors)
-    weigh_varieties(@plan, @counts, @sums, ratio, @field, edit @evidence)
+    @field = solve_field(@ground.plan, @ground.counts, @ground.sums, ratio, @ground.floors)
+    weigh_varieties(@ground.plan, @ground.counts, @ground.sums, ratio, @field, edit @evidence)
     spread = spreads(@evidence)
     for k in 0..width {
       if not is_moving(@lanes[k], max_rounds) { continue }
@@ -181,9 +129,9 @@ fn Fitter.survey(self) -> List<Survey?> {
   while surveys.any(each => each?.wanted() is not none) {
     var ratio = zeros
     for k, each in surveys { ratio[k] = each?.wanted() else 0.0 }
-    field = solve_field(@plan, @counts, @sums, ratio, @floors)
-    evidence.grow_to(@plan.variety_count, Evidence { pull: zeros, information: zeros })
-    weigh_varieties(@plan, @counts, @sums, ratio, field, edit evidence)
+    field = solve_field(@ground.plan, @ground.counts, @ground.sums, ratio, @ground.floors)
+    evidence.grow_to(@ground.plan.variety_count, Evidence { pull: zeros, information: zeros })
+    weigh_varieties(@ground.plan, @ground.counts, @ground.sums, ratio, field, edit evidence)
     spread_there = spreads(evidence)
     for k in 0..width {
       if edit surveys[k] is some(each) and each.wanted() is not none {
@@ -197,8 +145,12 @@ fn Fitter.survey(self) -> List<Survey?> {
 
 fn Fitter.outline(self, k: Size) -> Outline {
   var most_plots = 0.0
-  for plots in @counts.varieties { most_plots = max(most_plots, plots[k]) }
-  Outline { freedom: @freedom(k), least_squares: @analyses[k].full_squares, most_plots }
+  for plots in @ground.counts.varieties { most_plots = max(most_plots, plots[k]) }
+  Outline {
+    freedom: @ground.freedom(k),
+    least_squares: @ground.analyses[k].full_squares,
+    most_plots,
+  }
 }
 
 fn Fitter.probe(
@@ -212,7 +164,7 @@ fn Fitter.probe(
   // A variety's information is its plots times its luck, less its leverage's share of that.
   var varieties = List<F64>(), weights = List<F64>()
   for variety, each in evidence {
-    plots = @counts.varieties[variety][k]
+    plots = @ground.counts.varieties[variety][k]
     if plots == 0.0 { continue }
     at = whole(plots)
     varieties.grow_to(at + 1, 0.0)
@@ -243,20 +195,16 @@ simd fn spreads(evidence: [Evidence]) -> (Lanes, Lanes) {
   (seen, predicted)
 }
 
-fn Fitter.freedom(self, k: Size) -> F64 { @counts.total[k] - F64(@analyses[k].field_rank) }
-
-fn Fitter.noise_variance(self, k: Size) -> F64 { @field.residual_squares[k] / @freedom(k) }
-
 fn Fitter.excess(self, k: Size, field: Field, spread: (Lanes, Lanes)) -> F64 {
   (seen, predicted) = spread
-  field.residual_squares[k] / @freedom(k) * predicted[k] / seen[k] - 1.0
+  field.residual_squares[k] / @ground.freedom(k) * predicted[k] / seen[k] - 1.0
 }
 
 fn Fitter.fit(self, k: Size, detail: Detail) -> Fit {
   // A trait has estimates just if it can be fitted and its search settled, and they're at that
   // ratio.
   claim (result.outcome is :settled(_))
-    == (can_be_fitted(@analyses[k]) and @lanes[k] is :searching(each) and each.is_settled)
+    == (can_be_fitted(@ground.analyses[k]) and @lanes[k] is :searching(each) and each.is_settled)
   claim if (result.outcome, @lanes[k]) is (:settled(found), :searching(each)) {
     shows_settled(each.history, each.ratio)
       and identical(found.repeatability, each.ratio / (1.0 + each.ratio))
@@ -269,69 +217,18 @@ fn Fitter.fit(self, k: Size, detail: Detail) -> Fit {
   }
 
   // Every number of plots is the plain count.
-  claim result.plots == measured_plots(@plan.places, @samples, k, :all)
-  claim if result.outcome is :settled(found) { @has_exact_plots(k, detail, found) }
+  claim result.plots == measured_plots(@ground.plan.places, @ground.samples, k, :all)
+  claim if result.outcome is :settled(found) { @ground.has_exact_plots(k, detail, found) }
 
   Fit {
-    plots: whole(@counts.total[k]),
+    plots: whole(@ground.counts.total[k]),
     outcome: match @lanes[k] {
       :searching(each) if each.is_settled => {
         if @surveys[k]?.choice().ratio != each.ratio { panic("a search ends on its survey's peak") }
-        :settled(@estimates(k, each.ratio, detail))
+        :settled(@ground.estimates(k, each.ratio, @field, @evidence, detail))
       }
       :searching(_) => :unsettled(:out_of_rounds)
       :stopped(obstacle) => :unsettled(obstacle)
     },
-  }
-}
-
-spec fn Fitter.has_exact_plots(self, k: Int, detail: Detail, found: Estimates) -> Bool {
-  (detail is :summary or every variety in 0..@plan.variety_count {
-    found.merits.plots_of(variety) == measured_plots(@plan.places, @samples, k, :variety(variety))
-  })
-    and found.blocks.size + found.years.size == @plan.level_count
-    and (every block, each in found.blocks {
-      each.plots == measured_plots(@plan.places, @samples, k, :level(block))
-    })
-    and (every year, each in found.years {
-      each.plots == measured_plots(@plan.places, @samples, k, :level(@plan.block_count + year))
-    })
-}
-
-fn Fitter.estimates(self, k: Size, ratio: F64, detail: Detail) -> Estimates {
-  claim @has_exact_plots(k, detail, result)
-
-  plots = List.filled_by(@plan.level_count, level => @counts.levels.row(level)[level][k])
-  prove every level, count in plots {
-    count == F64(measured_plots(@plan.places, @samples, k, :level(level)))
-  }
-
-  effects = List.filled_by(plots.size, level => @rough_effects[level][k] + @field.effects[level][k])
-
-  // Adding to every block and taking from every year changes nothing, so one level is always
-  // redundant. If more are, as when each block has one year, any split would be arbitrary.
-  is_separable = @analyses[k].field_rank == plots.count(count => count > 0.0) - 1
-  (split, scale) = (@plan.block_count, @scale[k])
-  (block_average, blocks) = field_effects(plots[..split], effects[..split], scale, is_separable)
-  (year_average, years) = field_effects(plots[split..], effects[split..], scale, is_separable)
-  prove every year, each in years { plots[split + year].to_int() == each.plots }
-  merit_count = if detail is :merits { @plan.variety_count } else { 0 }
-  Estimates {
-    average: block_average + year_average,
-    repeatability: ratio / (1.0 + ratio),
-    repeats: @analyses[k].plots - @analyses[k].full_rank,
-    spread: (ratio * @noise_variance(k)).sqrt() * @scale[k],
-    plot_spread: ((1.0 + ratio) * @noise_variance(k)).sqrt() * @scale[k],
-    merits: Merits.of(List.filled_by(merit_count, variety => @merit(k, variety, ratio))),
-    blocks,
-    years,
-  }
-}
-
-fn Fitter.merit(self, k: Size, variety: Size, ratio: F64) -> Merit? {
-  Merit {
-    plots: try PlotCount.of(whole(@counts.varieties[variety][k])),
-    effect: ratio * @evidence[variety].pull[k] * @scale[k],
-    reliability: ratio * @evidence[variety].information[k],
   }
 }

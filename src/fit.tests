@@ -4,7 +4,7 @@ import ./made_up {
   MadeUpPlot, Shape, as_csv, as_recorded, breed, nursery, parse, parse_only, quick_fits, scatter,
 }
 import ./plain { Measured, plain_fit }
-import ./results { FieldEffect }
+import ./results { Estimates, FieldEffect, Merit }
 
 fn fit_first(text: Str, max_rounds: Int = 50) -> Fit {
   fit_traits(parse("variety,block,year,yield\n{text}"), max_rounds, :merits)[0]
@@ -340,9 +340,16 @@ test "of two peaks that are equally high, to a millionth, the lower repeatabilit
 }
 
 fn probe_at(edit fitter: Fitter, k: Size, ratio: F64) -> Probe {
-  (plan, ratios) = (fitter.plan, [ratio; width])
-  field = solve_field(plan, fitter.counts, fitter.sums, ratios, fitter.floors)
-  weigh_varieties(plan, fitter.counts, fitter.sums, ratios, field, edit fitter.evidence)
+  (plan, ratios) = (fitter.ground.plan, [ratio; width])
+  field = solve_field(plan, fitter.ground.counts, fitter.ground.sums, ratios, fitter.ground.floors)
+  weigh_varieties(
+    plan,
+    fitter.ground.counts,
+    fitter.ground.sums,
+    ratios,
+    field,
+    edit fitter.evidence,
+  )
   fitter.probe(k, ratio, field, fitter.evidence, spreads(fitter.evidence))
 }
 
