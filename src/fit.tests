@@ -1,7 +1,8 @@
 import ./fitting { fit_traits }
 import ./likelihood { Likelihood }
 import ./made_up {
-  MadeUpPlot, Shape, as_csv, as_recorded, breed, nursery, parse, parse_only, quick_fits, scatter,
+  MadeUpPlot, Shape, as_csv, as_recorded, breed, measured, nursery, parse, parse_only, quick_fits,
+  scatter,
 }
 import ./plain { Measured, plain_fit }
 import ./results { Estimates, FieldEffect, Merit }
@@ -82,8 +83,6 @@ test "the units don't matter, however large or small" {
 
 fn fit_all(field_book: Trial) -> List<Fit> { fit_traits(field_book, 50, :merits) }
 
-fn position(names: [Text], name: Str) -> Size { names.find(name) else panic("no such name") }
-
 // Passes each trait's fit to `check`, with the plots that were measured. A trial this small doesn't
 // get the quick fit, so that's asked for too.
 fn each_fit(made: [MadeUpPlot], check: fn(Fit, [Measured])) {
@@ -95,15 +94,6 @@ fn each_fit(made: [MadeUpPlot], check: fn(Fit, [Measured])) {
   }
 
   for (column, fit) in fits { check(fit, measured(field_book, made, column)) }
-}
-
-fn measured(field_book: Trial, made: [MadeUpPlot], column: Size) -> List<Measured> {
-  made.filter_map(plot => Measured {
-    variety: position(field_book.varieties, "v{plot.variety}"),
-    block: position(field_book.blocks, "b{plot.block}"),
-    year: position(field_book.years, "y{plot.year}"),
-    value: try plot.values[column],
-  })
 }
 
 // Compares every trait with the plain version, and every number of plots with a count of its own.

@@ -8,7 +8,7 @@ import ./results { Detail, Estimates, Merit, Merits, PlotCount }
 import ./tally { Batch, Counts, Sums, measured_plots }
 
 // Rounding leaves less than this, for each plot, of a pivot that should be zero.
-const pivot_noise = 1e-11
+pub const pivot_noise = 1e-11
 
 pub type Groundwork {
   pub readonly plan: read Layout,

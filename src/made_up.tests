@@ -3,6 +3,7 @@ import random
 import ./design { Design }
 import ./lanes { width }
 import ./layout { Layout }
+import ./plain { Measured }
 import ./quick_fit { QuickFitter }
 import ./results { Detail, Fit }
 import ./trial { Header, Trial }
@@ -277,6 +278,23 @@ pub fn parse(text: Str, piece_bytes: Size = 1000) -> Trial {
 
 pub fn parse_only(text: Str, kept: [Size]) -> Trial {
   trial.parse_kept(text, Header.parse(text), kept)
+}
+
+fn position(names: [Text], name: Str) -> Size { names.find(name) else panic("no such name") }
+
+// One trait's measured plots, numbered as in the trial that was read from them.
+pub fn measured(field_book: Trial, made: [MadeUpPlot], column: Size) -> List<Measured> {
+  var hills = Map<(Size, Size, Size), Size>()
+  made.filter_map(plot => {
+    next = hills.size
+    Measured {
+      variety: position(field_book.varieties, "v{plot.variety}"),
+      block: position(field_book.blocks, "b{plot.block}"),
+      year: position(field_book.years, "y{plot.year}"),
+      hill: hills.get_or_insert((plot.variety, plot.block, plot.hill else 0), next),
+      value: try plot.values[column],
+    }
+  })
 }
 
 // One trait's measurements, by plot.
