@@ -22,7 +22,7 @@ pub data Field {
 pub data Evidence { pull: Lanes, information: Lanes }
 
 // The fraction of a variety's lead over the field that's put down to luck.
-inline fn luck(plots: Lanes, ratio: Lanes) -> Lanes {
+pub inline fn luck(plots: Lanes, ratio: Lanes) -> Lanes {
   var fraction = zeros
   for k in 0..width { fraction[k] = 1.0 / (1.0 + plots[k] * ratio[k]) }
   fraction
