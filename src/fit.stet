@@ -225,7 +225,7 @@ fn Fitter.fit(self, k: Size, detail: Detail) -> Fit {
     outcome: match @lanes[k] {
       :searching(each) if each.is_settled => {
         if @surveys[k]?.choice().ratio != each.ratio { panic("a search ends on its survey's peak") }
-        :settled(@ground.estimates(k, each.ratio, @field, @evidence, detail))
+        :settled(@ground.estimates(k, each.ratio, none, @field, @evidence, detail))
       }
       :searching(_) => :unsettled(:out_of_rounds)
       :stopped(obstacle) => :unsettled(obstacle)

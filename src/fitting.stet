@@ -3,6 +3,8 @@ import cores
 import tasks
 import ./design { Design }
 import ./fit
+import ./hill_fit
+import ./hill_tally { HillLayout }
 import ./lanes { width }
 import ./layout { Layout }
 import ./quick_fit { QuickFitter }
@@ -19,6 +21,7 @@ type Job {
   detail: Detail,
   layout: Layout,
   design: Design?,  // if the quick fit is to be tried
+  hill_plan: HillLayout?,
 }
 
 fn Job.new(field_book: Trial, max_rounds: Int, detail: Detail) -> Job {
@@ -27,7 +30,8 @@ fn Job.new(field_book: Trial, max_rounds: Int, detail: Detail) -> Job {
   layout = Layout(field_book)
   is_quick = layout.level_count >= min_quick_levels and max_rounds >= quick_fit.min_rounds
   design = if is_quick { Design(layout) } else { none }
-  Job { field_book, max_rounds, detail, layout, design }
+  hill_plan = if field_book.has_hills() { HillLayout(field_book, layout) } else { none }
+  Job { field_book, max_rounds, detail, layout, design, hill_plan }
 }
 
 // One core's part of a job.
@@ -49,6 +53,12 @@ fn Worker.fit(edit self, group: Size) -> GroupFits {
     (any QuickFitter.fit(_, _, asked) returned fits {
       asked == group and fits.get(k) is some(some(found)) and identical(found, own)
     })
+      or (any hill_fit.fit_group(_, _, _, asked, rounds, _) returned fits {
+        asked == group
+          and rounds == @job.max_rounds
+          and fits.get(k) is some(some(found))
+          and identical(found, own)
+      })
       or (any fit.fit_group(_, _, asked, rounds, _) returned fits {
         asked == group
           and rounds == @job.max_rounds
@@ -59,10 +69,19 @@ fn Worker.fit(edit self, group: Size) -> GroupFits {
 
   field_book = @job.field_book
   var found = List<Fit?>()
-  if edit @quick is some(quick) { found = quick.fit(field_book.measurements, group) }
+  if @job.hill_plan is some(hill_plan) {
+    found =
+      hill_fit.fit_group(field_book, @job.layout, hill_plan, group, @job.max_rounds, @job.detail)
+  }
+
   count = field_book.traits_in(group).size
   found.truncate(count)
   found.grow_to(count, none)
+  if found.any(each => each is none) and edit @quick is some(quick) {
+    for k, each in take quick.fit(field_book.measurements, group) {
+      if k < count and found[k] is none { found[k] = each }
+    }
+  }
 
   var fits = List<Fit>(), slow_fits = List<Fit>()
   if found.any(each => each is none) {

@@ -93,11 +93,15 @@ pub spec fn Groundwork.has_exact_plots(self, k: Int, detail: Detail, found: Esti
     })
 }
 
+// The variance of a trait's spots over that of its noise, and the plots that tell those two apart.
+pub data Spots { ratio: F64, spare_harvests: Size }
+
 // Takes the round at the ratio that lane k settled on.
 pub fn Groundwork.estimates(
   self,
   k: Size,
   ratio: F64,
+  spots: Spots?,
   field: Field,
   evidence: [Evidence],
   detail: Detail,
@@ -120,12 +124,14 @@ pub fn Groundwork.estimates(
   prove every year, each in years { plots[split + year].to_int() == each.plots }
   merit_count = if detail is :merits { @plan.variety_count } else { 0 }
   noise = field.residual_squares[k] / @freedom(k)
+  total = if spots is some(own) { 1.0 + ratio + own.ratio } else { 1.0 + ratio }
   Estimates {
     average: block_average + year_average,
-    repeatability: ratio / (1.0 + ratio),
-    repeats: @analyses[k].plots - @analyses[k].full_rank,
+    repeatability: ratio / total,
+    spot: spots.map(own => own.ratio / total),
+    repeats: @analyses[k].plots - @analyses[k].full_rank - (spots?.spare_harvests else 0),
     spread: (ratio * noise).sqrt() * @scale[k],
-    plot_spread: ((1.0 + ratio) * noise).sqrt() * @scale[k],
+    plot_spread: (total * noise).sqrt() * @scale[k],
     merits: Merits.of(
       List.filled_by(merit_count, variety => @merit(k, variety, ratio, evidence[variety]))
     ),

@@ -703,3 +703,173 @@ test "a hill that's harvested twice in a year, or has no label, is a mistake" wi
       == CommandResult { exit_code: 1, stderr: "hops: made.csv, line 8: the Hill is missing\n" }
   })
 }
+
+// Alpha has no spots, linalool was measured in one year, and thiols on one hill of each variety.
+const hop_yard = """
+  variety,block,hill,year,yield,alpha,linalool,thiols
+  Cascade,river,1,2024,1.66,9.1,,
+  Cascade,river,1,2025,1.66,7.5,,6.8
+  Cascade,river,1,2026,1.72,7.9,0.77,6.0
+  Nugget,river,2,2024,,9.2,,
+  Nugget,river,2,2025,1.75,9.0,,4.0
+  Nugget,river,2,2026,1.87,9.4,0.72,3.3
+  S1,river,3,2024,2.52,7.1,,
+  S1,river,3,2025,2.57,5.6,,4.1
+  S1,river,3,2026,2.39,6.0,0.33,5.6
+  S3,river,4,2024,2.75,9.0,,
+  S3,river,4,2025,2.47,7.8,,3.5
+  S3,river,4,2026,2.36,8.3,0.95,4.6
+  S4,river,5,2024,1.92,9.8,,
+  S4,river,5,2025,2.07,9.5,,5.4
+  S4,river,5,2026,1.57,8.2,0.63,6.1
+  Cascade,middle,1,2024,1.67,8.5,,
+  Cascade,middle,1,2025,1.90,8.7,,
+  Cascade,middle,1,2026,1.62,9.2,0.71,
+  Nugget,middle,2,2024,1.03,10.2,,
+  Nugget,middle,2,2025,1.09,9.2,,
+  Nugget,middle,2,2026,0.87,11.2,0.59,
+  S1,middle,3,2024,2.01,NA,,
+  S1,middle,3,2025,1.91,NA,,
+  S1,middle,3,2026,1.96,NA,0.43,
+  S2,middle,4,2024,1.76,11.1,,
+  S2,middle,4,2025,1.83,10.0,,
+  S2,middle,4,2026,1.80,9.8,0.89,
+  S5,middle,5,2024,1.56,9.2,,
+  S5,middle,5,2025,1.42,9.6,,
+  S5,middle,5,2026,1.31,8.1,0.63,
+  Cascade,ridge,1,2024,1.45,8.8,,
+  Cascade,ridge,1,2025,1.60,7.5,,
+  Cascade,ridge,1,2026,1.22,9.3,0.91,
+  Nugget,ridge,2,2025,1.47,10.2,,
+  Nugget,ridge,2,2026,1.13,10.9,0.67,
+  S2,ridge,3,2024,1.59,11.0,,
+  S2,ridge,3,2025,,10.3,,
+  S2,ridge,3,2026,1.36,10.2,0.92,
+  S6,ridge,4,2024,1.34,6.8,,
+  S7,ridge,4,2025,1.50,9.7,,
+  S7,ridge,4,2026,1.41,9.1,0.83,
+  """
+
+test "with hills, traits shows how much of each trait is a hill's own soil" with scenarios {
+  with_tool(() => {
+    write_file("made.csv", hop_yard)
+    expect run_command("traits made.csv") == printed("""
+      trait     plots  hills  average  repeats  repeatability  spot  fit
+      yield        39     15    1.725        4           0.41  0.47  settled
+      alpha        38     14     8.67        3           0.81  0.00  settled
+      linalool     14     14    0.722        4           0.82     -  settled
+      thiols       10      5        -        -              -     -  not settled: too few repeat hills to tell merit from soil
+      """)
+  })
+}
+
+fn without_hills(records: Str) -> Text {
+  csv.rows(records, ',').map(row => (row[..2] + row[3..]).join(",")).join("\n")
+}
+
+test "three harvests of one hill don't prove a seedling, as three plots would" with scenarios {
+  with_tool(() => {
+    expect shortlist_for(hop_yard, "yield,more,1") == printed("""
+      rank,variety,score,plots,hills,reliability,grow,verdict,yield,yield plots
+      1,S1,1.145,6,2,52%,4,"promising, needs more plots",1.971,6
+      2,S3,0.960,3,1,36%,4,"promising, needs more plots",1.931,3
+      3,S2,0.353,5,2,51%,,"promising, needs more plots",1.801,5
+      4,S7,0.030,2,1,35%,,"promising, needs more plots",1.732,2
+      "5","Cascade","-0.316","9","3","60%","","not above average","1.657","9"
+      "6","S6","-0.324","1","1","34%","","not above average","1.656","1"
+      "7","S5","-0.338","3","1","36%","","not above average","1.653","3"
+      "8","S4","-0.441","3","1","36%","","not above average","1.631","3"
+      "9","Nugget","-1.069","7","3","60%","","not above average","1.496","7"
+      """)
+    expect shortlist_for(without_hills(hop_yard), "yield,more,1") == printed("""
+      rank,variety,score,plots,reliability,grow,verdict,yield,yield plots
+      1,S3,1.546,3,74%,2,promising,2.169,3
+      2,S1,1.350,6,81%,2,promising,2.114,6
+      3,S2,0.358,5,80%,2,promising,1.831,5
+      "4","S7","-0.149","2","69%","","not above average","1.686","2"
+      "5","Cascade","-0.345","9","84%","","not above average","1.630","9"
+      "6","S6","-0.482","1","59%","","not above average","1.591","1"
+      "7","S4","-0.502","3","74%","","not above average","1.586","3"
+      "8","S5","-0.536","3","75%","","not above average","1.576","3"
+      "9","Nugget","-1.240","7","82%","","not above average","1.375","7"
+      """)
+  })
+}
+
+test "estimates come from the fit with hills, unless a trait has no spare harvests" with scenarios {
+  with_tool(() => {
+    write_file("made.csv", hop_yard)
+    expect run_command("estimates made.csv --trait yield --trait alpha --trait linalool --csv")
+      == printed("""
+        trait,kind,name,plots,hills,effect,expected,reliability
+        "yield","variety","Cascade","9","3","-0.068","1.657","60%"
+        "yield","variety","Nugget","7","3","-0.229","1.496","60%"
+        yield,variety,S1,6,2,0.245,1.971,52%
+        yield,variety,S3,3,1,0.206,1.931,36%
+        "yield","variety","S4","3","1","-0.095","1.631","36%"
+        yield,variety,S2,5,2,0.076,1.801,51%
+        "yield","variety","S5","3","1","-0.072","1.653","36%"
+        "yield","variety","S6","1","1","-0.069","1.656","34%"
+        yield,variety,S7,2,1,0.006,1.732,35%
+        yield,block,river,14,5,0.336,2.062,
+        "yield","block","middle","15","5","-0.137","1.589",""
+        "yield","block","ridge","10","5","-0.266","1.460",""
+        yield,year,2024,12,12,0.050,1.775,
+        yield,year,2025,13,13,0.060,1.785,
+        "yield","year","2026","14","14","-0.098","1.627",""
+        "alpha","variety","Cascade","9","3","-0.23","8.44","86%"
+        alpha,variety,Nugget,8,3,1.23,9.90,86%
+        "alpha","variety","S1","3","1","-1.79","6.88","81%"
+        alpha,variety,S3,3,1,0.19,8.86,81%
+        alpha,variety,S4,3,1,0.94,9.61,81%
+        alpha,variety,S2,6,2,1.33,10.00,84%
+        "alpha","variety","S5","3","1","-0.02","8.65","80%"
+        "alpha","variety","S6","1","1","-2.11","6.56","71%"
+        alpha,variety,S7,2,1,0.47,9.14,78%
+        "alpha","block","river","15","5","-0.52","8.15",""
+        alpha,block,middle,12,4,0.31,8.98,
+        alpha,block,ridge,11,5,0.37,9.04,
+        alpha,year,2024,12,12,0.36,9.04,
+        "alpha","year","2025","13","13","-0.28","8.39",""
+        "alpha","year","2026","13","13","-0.05","8.62",""
+        linalool,variety,Cascade,3,3,0.066,0.788,81%
+        "linalool","variety","Nugget","3","3","-0.061","0.660","81%"
+        "linalool","variety","S1","2","2","-0.287","0.435","78%"
+        linalool,variety,S3,1,1,0.198,0.920,70%
+        "linalool","variety","S4","1","1","-0.066","0.656","70%"
+        linalool,variety,S2,2,2,0.155,0.877,77%
+        "linalool","variety","S5","1","1","-0.045","0.677","70%"
+        linalool,variety,S6,0,0,,,
+        linalool,variety,S7,1,1,0.039,0.761,69%
+        "linalool","block","river","5","5","-0.012","0.710",""
+        "linalool","block","middle","5","5","-0.037","0.684",""
+        linalool,block,ridge,4,4,0.061,0.783,
+        linalool,year,2024,0,0,,,
+        linalool,year,2025,0,0,,,
+        linalool,year,2026,14,14,0.000,0.722,
+        """)
+  })
+}
+
+test "a goal with no repeat hills is left out of the shortlist" with scenarios {
+  with_tool(() => {
+    write_file("made.csv", hop_yard)
+    write_file("goals.csv", "trait,want,weight\nyield,more,3\nlinalool,more,1\nthiols,more,2\n")
+    expected = printed("""
+      rank,variety,score,plots,hills,reliability,grow,verdict,yield,yield plots,linalool,linalool plots
+      1,S3,1.021,3,1,40%,4,"promising, needs more plots",1.931,3,0.920,1
+      2,S2,0.500,5,2,54%,4,"promising, needs more plots",1.801,5,0.877,2
+      3,S1,0.423,6,2,54%,2,"promising, needs more plots",1.971,6,0.435,2
+      4,S7,0.081,2,1,39%,,"promising, needs more plots",1.732,2,0.761,1
+      "5","Cascade","-0.137","9","3","62%","","not above average","1.657","9","0.788","3"
+      "6","S6","-0.243","1","1","30%","","not above average","1.656","1","","0"
+      "7","S5","-0.321","3","1","40%","","not above average","1.653","3","0.677","1"
+      "8","S4","-0.431","3","1","40%","","not above average","1.631","3","0.656","1"
+      "9","Nugget","-0.895","7","3","62%","","not above average","1.496","7","0.660","3"
+      """)
+    expect run_command("shortlist made.csv goals.csv --plots 10 --csv") == CommandResult {
+      ..expected,
+      stderr: "hops: thiols is left out: too few repeat hills to tell merit from soil\n",
+    }
+  })
+}

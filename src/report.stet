@@ -22,9 +22,23 @@ fn repeatability_cells(fit: Fit, format: Format) -> (Text, Text) {
   ("{found.repeats}", found.repeatability.to_fixed(2))
 }
 
+fn spot_cell(fit: Fit, format: Format) -> Text {
+  if fit.outcome is :settled(found) and found.spot is some(spot) {
+    spot.to_fixed(2)
+  } else {
+    format.blank()
+  }
+}
+
+// They go after the plots and the repeatability.
+fn add_hills_and_spot(edit row: List<Text>, hills: Str, spot: Str) {
+  row.insert(5, spot)
+  row.insert(2, hills)
+}
+
 pub fn traits(field_book: Trial, fits: [Fit], format: Format) -> Text {
   var rows: List<List<Text>> = [["trait", "plots", "average", "repeats", "repeatability", "fit"]]
-  if field_book.has_hills() { rows[0].insert(2, "hills") }
+  if field_book.has_hills() { add_hills_and_spot(edit rows[0], "hills", "spot") }
   hill_counts = parallel.filled_by(fits.size, column => hills_of_trait(field_book, column)?.total)
   for at, fit in fits {
     average = match fit.outcome {
@@ -41,7 +55,10 @@ pub fn traits(field_book: Trial, fits: [Fit], format: Format) -> Text {
       repeatability,
       status(fit),
     ]
-    if hill_counts[at] is some(hills) { row.insert(2, "{hills}") }
+    if hill_counts[at] is some(hills) {
+      add_hills_and_spot(edit row, "{hills}", spot_cell(fit, format))
+    }
+
     rows.push(row)
   }
 

@@ -9,6 +9,7 @@ pub table Obstacle | explanation: Str {
   never_measured   | "never measured"
   no_comparison    | "varieties can't be told apart from their blocks and years"
   no_repeats       | "too few repeat plots to tell merit from noise"
+  no_repeat_hills  | "too few repeat hills to tell merit from soil"
   no_variation     | "nothing varies apart from blocks and years"
   out_of_rounds    | "still moving after the last round"
 }
@@ -20,7 +21,8 @@ pub type Detail = summary | merits
 pub data Estimates {
   average: F64,        // what an average variety would measure, over the trial's measured plots
   repeatability: F64,  // merit's share of the variance between plots of one block and year
-  repeats: Int,        // the plots that are left to measure noise by: its degrees of freedom
+  spot: F64? = none,   // a hill's own soil's share of that, if the trait has spare harvests
+  repeats: Int,        // the plots that are left to measure noise by, less any spare harvests
   spread: F64,         // the standard deviation of true merits
   plot_spread: F64,    // the standard deviation between plots of one block and year
   merits: Merits,      // by variety, or empty in a summary

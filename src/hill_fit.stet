@@ -1,0 +1,128 @@
+// Fits the traits of a trial with hills, eight at a time and one in each lane. It leaves a trait
+// that has no spare harvests to the other fits, since nothing tells its spots from its noise.
+import ./analysis { Analysis, start, whole }
+import ./climb { Climb }
+import ./groundwork { Groundwork, Spots }
+import ./hill_equations { HillRound, play_round }
+import ./hill_outline { HillOutline }
+import ./hill_tally { HillLayout, HillTally }
+import ./lanes { width, zeros }
+import ./layout { Layout }
+import ./ratios { Ratios, max_total }
+import ./results { Detail, Fit, Obstacle }
+import ./tally { Batch }
+import ./trial { Trial }
+
+// Returns each lane's fit, or none if it has no spare harvests.
+pub fn fit_group(
+  field_book: Trial,
+  plan: Layout,
+  hill_plan: HillLayout,
+  group: Size,
+  max_rounds: Int,
+  detail: Detail,
+) -> List<Fit?> {
+  // The groundwork takes two inverses, which a group that's all left to the quick fit can do
+  // without.
+  var batch = Batch(field_book, group)
+  if HillTally(plan, hill_plan, batch).spare_harvests == zeros { return List.filled(width, none) }
+
+  var fitter = HillFitter(plan, hill_plan, batch)
+  fitter.settle(max_rounds)
+  round = fitter.play(lane => lane.choice())
+  List.filled_by(width, k => fitter.fit(k, round, detail))
+}
+
+type Lane = no_spare_harvests | stopped(Obstacle) | searching(HillOutline, Climb)
+
+fn Lane.wanted(self, max_rounds: Int) -> Ratios? {
+  :searching(_, climb) = self else return none
+  if climb.peak() is not none or (climb.needs_round() and climb.rounds >= max_rounds) {
+    return none
+  }
+
+  climb.wanted
+}
+
+fn Lane.choice(self) -> Ratios? {
+  if self is :searching(_, climb) { climb.peak()?.at } else { none }
+}
+
+type HillFitter {
+  ground: Groundwork,
+  hill_plan: read HillLayout,
+  tally: HillTally,
+  lanes: List<Lane>,
+}
+
+fn HillFitter.new(plan: Layout, hill_plan: HillLayout, take batch: Batch) -> HillFitter {
+  ground = Groundwork(plan, edit batch)
+  tally = HillTally(plan, hill_plan, batch)
+  lanes = List<Lane>.filled_by(width, k => {
+    (analysis, spare) = (ground.analyses[k], whole(tally.spare_harvests[k]))
+    if spare == 0 { return :no_spare_harvests }
+    if obstacle_to(analysis, spare) is some(obstacle) { return :stopped(obstacle) }
+    outline = HillOutline(ground, hill_plan, tally, k)
+    guess = first_guess(analysis, outline.hill_count, spare, tally.spare_squares[k])
+    climb = Climb(outline.gauge, guess)
+    :searching(outline, climb)
+  })
+
+  HillFitter { ground, hill_plan, tally, lanes }
+}
+
+fn obstacle_to(analysis: Analysis, spare_harvests: Size) -> Obstacle? {
+  if start(analysis) is :stopped(obstacle) { return obstacle }
+  if analysis.plots - analysis.full_rank <= spare_harvests { :no_repeat_hills } else { none }
+}
+
+// The analysis of variance's answer if the trial were balanced, moved to well inside the range.
+fn first_guess(analysis: Analysis, hills: F64, spare_harvests: Size, spare_squares: F64) -> Ratios {
+  Analysis { plots, varieties, field_rank, full_rank, field_squares, full_squares } = analysis
+  noise = max(spare_squares / F64(spare_harvests), field_squares / F64(plots) / max_total)
+  between_hills = (full_squares - spare_squares) / F64(plots - full_rank - spare_harvests)
+  between_varieties = (field_squares - full_squares) / F64(full_rank - field_rank)
+  Ratios {
+    merit: ((between_varieties - between_hills) / noise * F64(varieties) / F64(plots)).clamp(
+      0.01,
+      max_total / 2.0,
+    ),
+    spot: ((between_hills / noise - 1.0) * hills / F64(plots)).clamp(0.01, max_total / 2.0),
+  }
+}
+
+// A lane with no ratios is played at 0, and its round is of no use.
+fn HillFitter.play(self, ratios_of: fn(Lane) -> Ratios?) -> HillRound {
+  var merit = zeros, spot = zeros
+  for k, lane in @lanes {
+    if ratios_of(lane) is some(at) { (merit[k], spot[k]) = (at.merit, at.spot) }
+  }
+
+  play_round(@ground, @hill_plan, @tally, merit, spot)
+}
+
+fn HillFitter.settle(edit self, max_rounds: Int) {
+  while @lanes.any(lane => lane.wanted(max_rounds) is not none) {
+    round = @play(lane => lane.wanted(max_rounds))
+    for k, edit lane in @lanes {
+      at = lane.wanted(max_rounds) else continue
+      if edit lane is :searching(outline, climb) { climb.advance(outline.read(round, k, at)) }
+    }
+  }
+}
+
+// Takes a round in which each lane was at its choice.
+fn HillFitter.fit(self, k: Size, round: HillRound, detail: Detail) -> Fit? {
+  Fit {
+    plots: whole(@ground.counts.total[k]),
+    outcome: match @lanes[k] {
+      :no_spare_harvests => return none
+      :stopped(obstacle) => :unsettled(obstacle)
+      :searching(_, _) if @lanes[k].choice() is some(at) => {
+        spots = Spots { ratio: at.spot, spare_harvests: whole(@tally.spare_harvests[k]) }
+        :settled(@ground.estimates(k, at.merit, spots, round.field, round.evidence, detail))
+      }
+      :searching(_, _) => :unsettled(:out_of_rounds)
+    },
+  }
+}
