@@ -1,10 +1,10 @@
 // Fits the traits of a trial with hills, eight at a time and one in each lane. It leaves a trait
 // that has no spare harvests to the other fits, since nothing tells its spots from its noise.
 import ./analysis { Analysis, start, whole }
-import ./climb { Climb }
 import ./groundwork { Groundwork, Spots }
 import ./hill_equations { HillRound, play_round }
 import ./hill_outline { HillOutline }
+import ./hill_survey { HillSurvey }
 import ./hill_tally { HillLayout, HillTally }
 import ./lanes { width, zeros }
 import ./layout { Layout }
@@ -27,25 +27,20 @@ pub fn fit_group(
   var batch = Batch(field_book, group)
   if HillTally(plan, hill_plan, batch).spare_harvests == zeros { return List.filled(width, none) }
 
-  var fitter = HillFitter(plan, hill_plan, batch)
-  fitter.settle(max_rounds)
+  var fitter = HillFitter(plan, hill_plan, batch, max_rounds)
+  fitter.settle()
   round = fitter.play(lane => lane.choice())
   List.filled_by(width, k => fitter.fit(k, round, detail))
 }
 
-type Lane = no_spare_harvests | stopped(Obstacle) | searching(HillOutline, Climb)
+type Lane = no_spare_harvests | stopped(Obstacle) | searching(HillSurvey)
 
-fn Lane.wanted(self, max_rounds: Int) -> Ratios? {
-  :searching(_, climb) = self else return none
-  if climb.peak() is not none or (climb.needs_round() and climb.rounds >= max_rounds) {
-    return none
-  }
-
-  climb.wanted
+fn Lane.wanted(self) -> Ratios? {
+  if self is :searching(survey) { survey.wanted() } else { none }
 }
 
 fn Lane.choice(self) -> Ratios? {
-  if self is :searching(_, climb) { climb.peak()?.at } else { none }
+  if self is :searching(survey) { survey.choice() } else { none }
 }
 
 type HillFitter {
@@ -55,7 +50,12 @@ type HillFitter {
   lanes: List<Lane>,
 }
 
-fn HillFitter.new(plan: Layout, hill_plan: HillLayout, take batch: Batch) -> HillFitter {
+fn HillFitter.new(
+  plan: Layout,
+  hill_plan: HillLayout,
+  take batch: Batch,
+  max_rounds: Int,
+) -> HillFitter {
   ground = Groundwork(plan, edit batch)
   tally = HillTally(plan, hill_plan, batch)
   lanes = List<Lane>.filled_by(width, k => {
@@ -64,8 +64,7 @@ fn HillFitter.new(plan: Layout, hill_plan: HillLayout, take batch: Batch) -> Hil
     if obstacle_to(analysis, spare) is some(obstacle) { return :stopped(obstacle) }
     outline = HillOutline(ground, hill_plan, tally, k)
     guess = first_guess(analysis, outline.hill_count, spare, tally.spare_squares[k])
-    climb = Climb(outline.gauge, guess)
-    :searching(outline, climb)
+    :searching(HillSurvey(outline, guess, max_rounds))
   })
 
   HillFitter { ground, hill_plan, tally, lanes }
@@ -101,12 +100,11 @@ fn HillFitter.play(self, ratios_of: fn(Lane) -> Ratios?) -> HillRound {
   play_round(@ground, @hill_plan, @tally, merit, spot)
 }
 
-fn HillFitter.settle(edit self, max_rounds: Int) {
-  while @lanes.any(lane => lane.wanted(max_rounds) is not none) {
-    round = @play(lane => lane.wanted(max_rounds))
+fn HillFitter.settle(edit self) {
+  while @lanes.any(lane => lane.wanted() is not none) {
+    round = @play(lane => lane.wanted())
     for k, edit lane in @lanes {
-      at = lane.wanted(max_rounds) else continue
-      if edit lane is :searching(outline, climb) { climb.advance(outline.read(round, k, at)) }
+      if edit lane is :searching(survey) and survey.wanted() is not none { survey.add(round, k) }
     }
   }
 }
@@ -118,11 +116,11 @@ fn HillFitter.fit(self, k: Size, round: HillRound, detail: Detail) -> Fit? {
     outcome: match @lanes[k] {
       :no_spare_harvests => return none
       :stopped(obstacle) => :unsettled(obstacle)
-      :searching(_, _) if @lanes[k].choice() is some(at) => {
+      :searching(survey) if survey.choice() is some(at) => {
         spots = Spots { ratio: at.spot, spare_harvests: whole(@tally.spare_harvests[k]) }
         :settled(@ground.estimates(k, at.merit, spots, round.field, round.evidence, detail))
       }
-      :searching(_, _) => :unsettled(:out_of_rounds)
+      :searching(_) => :unsettled(:out_of_rounds)
     },
   }
 }

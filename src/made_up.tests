@@ -205,6 +205,54 @@ pub fn on_hills(take made: List<MadeUpPlot>) -> List<MadeUpPlot> {
   made
 }
 
+// A nursery of hills. Two checks have one in each block, and each seedling has one in all. A hill
+// is harvested for one to three years. The checks' spots and the gap between them are often far
+// from what the seedlings suggest, which is what gives a likelihood two peaks.
+pub fn hop_yard(seed: Int, blocks: Size, seedlings: Size, traits: Size) -> List<MadeUpPlot> {
+  var rng = random.new(seed), made = List<MadeUpPlot>()
+  hill_count = 2 * blocks + seedlings
+  for hill in 0..hill_count {
+    is_check = hill < 2 * blocks
+    variety = if is_check { hill % 2 } else { 2 + hill - 2 * blocks }
+    block = if is_check { hill / 2 } else { rng.below(blocks) }
+    for year in rng.below(2)..rng.between(2, 3) {
+      made.push(MadeUpPlot { variety, block, year, hill, values: [] })
+    }
+  }
+
+  for _ in 0..traits {
+    (spread, gap) = ([1.5, 3.0, 10.0][rng.below(3)], [0.0, 0.0, 1.0, 5.0][rng.below(4)])
+    (soil, noise) = ([0.0, 0.5, 2.0][rng.below(3)], [0.0, 0.3, 1.0, 1.0][rng.below(4)])
+    fields = List.filled_by(blocks, _ => [0.0, 2.0 * spread][rng.below(2)] * rng.normal())
+    levels = List.filled_by(hill_count, hill => {
+      if hill >= 2 * blocks { return spread * rng.normal() }
+      gap * F64(hill % 2) + fields[hill / 2] + soil * rng.normal()
+    })
+
+    for edit plot in made {
+      plot.values.push((levels[plot.hill else 0] + noise * rng.normal()).round_to(1))
+    }
+  }
+
+  made
+}
+
+// Puts the plots on hills, and gives each hill its own soil, which is none at all for some traits.
+pub fn with_spots(made: [MadeUpPlot], seed: Int) -> List<MadeUpPlot> {
+  var rng = random.new(seed + 1), planted = on_hills(made)
+  for column in 0..made[0].values.size {
+    spread = [0.0, 0.5, 1.0, 3.0, 200.0][rng.below(5)]
+    var spots = Map<(Size, Size, Size), F64>()
+    for edit plot in planted {
+      hill = (plot.variety, plot.block, plot.hill else 0)
+      spot = copy spots.get_or_insert(hill, spread * rng.normal())
+      plot.values[column] = plot.values[column].map(value => (value + spot).round_to(1))
+    }
+  }
+
+  planted
+}
+
 // The ways in which real records differ from a bell curve.
 type Habit =
   | traces     // a compound that's too faint to detect on most plots, where it's 0

@@ -873,3 +873,42 @@ test "a goal with no repeat hills is left out of the shortlist" with scenarios {
     }
   })
 }
+
+// Each trait has one peak where the varieties differ, and one where their hills do.
+const two_peaks = """
+  variety,block,hill,year,myrcene,humulene
+  Cascade,b1,h1,2025,44,32
+  Cascade,b1,h1,2026,44,36
+  Cascade,b2,h1,2025,41,36
+  Cascade,b2,h1,2026,40,36
+  Nugget,b1,h2,2025,30,29
+  Nugget,b1,h2,2026,37,32
+  Nugget,b2,h2,2025,32,29
+  Nugget,b2,h2,2026,30,33
+  S1,b2,h3,2025,43,26
+  S1,b2,h3,2026,46,22
+  S2,b1,h3,2025,22,17
+  S2,b1,h3,2026,18,19
+  S3,b2,h4,2025,42,33
+  S3,b2,h4,2026,48,38
+  S4,b1,h4,2025,30,41
+  S4,b1,h4,2026,31,42
+  S5,b2,h5,2025,52,36
+  S5,b2,h5,2026,48,37
+  S6,b1,h5,2025,18,46
+  S6,b1,h5,2026,21,48
+  S7,b2,h6,2025,40,25
+  S7,b2,h6,2026,40,32
+  S8,b1,h6,2025,35,42
+  S8,b1,h6,2026,30,45
+  """
+
+test "with hills, each trait is fitted at the higher of its two peaks" with scenarios {
+  with_tool(() => {
+    expect traits_of(two_peaks) == printed("""
+      trait,plots,hills,average,repeats,repeatability,spot,fit
+      myrcene,24,12,35.92,1,0.00,0.89,settled
+      humulene,24,12,34.02,1,0.96,0.00,settled
+      """)
+  })
+}

@@ -69,3 +69,28 @@ pub fn Region.corners(self) -> [Ratios; 5] {
     Ratios { merit: @low.merit, spot: @high.spot },
   ]
 }
+
+// The place that's as far from the low corner as from the high one.
+pub fn Gauge.middle(self, region: Region) -> Ratios {
+  (low, high) = (region.low, region.high)
+  spot = halfway(low.spot, high.spot, @units(low).spot)
+  Ratios { merit: halfway(low.merit, high.merit, @units(Ratios { ..low, spot }).merit), spot }
+}
+
+// The unit grows as the ratio does, so this is a geometric mean. It's given at `low`.
+fn halfway(low: F64, high: F64, unit: F64) -> F64 {
+  low + (high - low) / (1.0 + (1.0 + (high - low) / unit).sqrt())
+}
+
+// Cuts a region across its longer side. One that's too small to cut has no halves.
+pub fn Gauge.halves(self, region: Region) -> List<Region> {
+  (low, middle, high) = (region.low, @middle(region), region.high)
+  (units, size) = (@units(middle), high.minus(low))
+  (end, start) = if size.merit / units.merit > size.spot / units.spot {
+    (Ratios { ..high, merit: middle.merit }, Ratios { ..low, merit: middle.merit })
+  } else {
+    (Ratios { ..high, spot: middle.spot }, Ratios { ..low, spot: middle.spot })
+  }
+
+  if start == low or end == high { [] } else { [Region(low, end), Region(start, high)] }
+}
