@@ -104,7 +104,7 @@ fn Climb.judge_step(edit self, from: Reading, curvature: Curvature, to: Reading)
   distance = @gauge.distance(from.at, to.at)
   var rise = to.height - from.height
   if rise.abs() < height_noise {
-    rise = from.slope.plus(to.slope).dot(to.at.minus(from.at)) / 2.0
+    rise = rise_along(from.slope.plus(to.slope), from.at, to.at) / 2.0
   }
 
   @reach = if rise > 0.0 {
@@ -162,8 +162,15 @@ fn highest_in(region: Region, here: Reading, curvature: Curvature) -> Ratios {
     if bend < 0.0 and 0.0 < along < 1.0 { places.push(corner.plus(edge, along)) }
   }
 
-  places.max_by(place => {
-    step = place.minus(here.at)
-    slope.plus(curvature.times(step), 0.5).dot(step)
-  }) else panic("a region has corners")
+  places.max_by(
+    place => rise_along(slope.plus(curvature.times(place.minus(here.at)), 0.5), here.at, place)
+  ) else panic("a region has corners")
+}
+
+// On the edge where noise is least, the slope across it is steep. Rounding takes each step a little
+// way across, which would count for more than a short step along it does.
+fn rise_along(slope: Ratios, from: Ratios, to: Ratios) -> F64 {
+  step = to.minus(from)
+  is_along = (step.merit + step.spot).abs() <= 1e-15 * (from.merit + from.spot)
+  if is_along { (slope.spot - slope.merit) * step.spot } else { slope.dot(step) }
 }

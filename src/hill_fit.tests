@@ -97,3 +97,19 @@ test "and so it is in other trials, however their traits were recorded" (
   made = with_spots(shape.make(seed, size.0, size.1), seed)
   each_fit(if is_bell_curve { made } else { as_recorded(made, seed) }, expect_highest_peak)
 }
+
+// Rounding once kept these climbs going back and forth along the edge of the range.
+test "a trait with no noise settles with noise's least share" {
+  (made, column) = each(
+    (hop_yard(102_533, 2, 8, 8), 4),
+    (as_recorded(with_spots(Shape.bred.make(201_810, 3, 1), 201_810), 201_810), 3),
+  )
+
+  found = settled(fit_all(made)[column])
+  expect (found.repeatability + (found.spot else 0.0)).is_near(0.9999, 1e-12)
+  each_fit(made, expect_highest_peak)
+}
+
+test "a trait that has one peak with no merit and one with no spot, side by side, is at the higher" {
+  each_fit(as_recorded(hop_yard(1307, 2, 4, 8), 1307), expect_highest_peak)
+}

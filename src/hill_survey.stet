@@ -14,7 +14,7 @@ const tie = 1e-6
 
 // The ceiling over a peak is never below the peak. So close to where a climb began or ended, it's
 // enough that nothing is higher than the best peak by more than `slack`.
-const closeness = 0.01
+const closeness = 0.001
 const slack = 0.05
 
 // The ceiling at a probe needs to show only most of how far that is below the best peak.

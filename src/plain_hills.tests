@@ -89,13 +89,15 @@ fn Comparisons.best_at(self, spot: F64) -> Best {
   }
 }
 
-// Scans the spots in steps of a tenth, and halves each step that has a peak in it.
+// Scans the spots in steps of about a tenth, and halves each step that has a peak in it. The first
+// steps are tiny, since a peak with next to no spot can have one with next to no merit beside it.
 fn Comparisons.peaks(self) -> List<Best> {
   var found = List<Best>(), last = @best_at(0.0)
   if not last.is_rising { found.push(last) }
   most_spot = most_ratios - 2.0 * least_ratio
   while last.spot < most_spot {
-    var low = last, high = @best_at(min(1.1 * last.spot + 0.02, most_spot))
+    var low = last
+    var high = @best_at(min(min(1.1 * last.spot + 0.02, 2.0 * last.spot + 1e-6), most_spot))
     has_peak = last.is_rising and not high.is_rising
     last = high
     if not has_peak { continue }
