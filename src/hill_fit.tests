@@ -1,9 +1,12 @@
 import ./fitting { fit_traits }
 import ./likelihood { Likelihood }
-import ./made_up { MadeUpPlot, Shape, as_csv, as_recorded, hop_yard, measured, parse, with_spots }
+import ./made_up {
+  MadeUpPlot, Shape, as_csv, as_recorded, breed, hop_yard, measured, on_hills, parse, parse_only,
+  with_spots,
+}
 import ./plain { Measured, model_of }
 import ./plain_hills { plain_hill_fit, repeat_hills, spare_harvests }
-import ./results { Estimates }
+import ./results { Estimates, Merit, Outcome }
 
 fn fit_all(made: [MadeUpPlot], max_rounds: Int = 50) -> List<Fit> {
   fit_traits(parse(as_csv(made)), max_rounds, :merits)
@@ -54,6 +57,12 @@ fn expect_plain_answer(fit: Fit, plots: [Measured]) {
   }
 }
 
+fn height_of(found: Estimates, likelihood: Likelihood) -> F64 {
+  spot = found.spot else 0.0
+  noise = 1.0 - found.repeatability - spot
+  likelihood.at(found.repeatability / noise, spot / noise).log
+}
+
 // How far the fit's log likelihood is below the highest that a scan of the whole range finds.
 fn shortfall(found: Estimates, plots: [Measured]) -> F64 {
   likelihood = Likelihood(plots)
@@ -65,9 +74,7 @@ fn shortfall(found: Estimates, plots: [Measured]) -> F64 {
     }
   }
 
-  spot = found.spot else 0.0
-  noise = 1.0 - found.repeatability - spot
-  highest - likelihood.at(found.repeatability / noise, spot / noise).log
+  highest - height_of(found, likelihood)
 }
 
 fn expect_highest_peak(fit: Fit, plots: [Measured]) {
@@ -112,4 +119,159 @@ test "a trait with no noise settles with noise's least share" {
 
 test "a trait that has one peak with no merit and one with no spot, side by side, is at the higher" {
   each_fit(as_recorded(hop_yard(1307, 2, 4, 8), 1307), expect_highest_peak)
+}
+
+type Years = Int where 2 <= it <= 40
+
+// The last seedling has the best soil there is, and it's harvested in every year.
+test "however often it's harvested, one hill is no more reliable than merit's share of it" (
+  seed: u32,
+  blocks: Few,
+  years: Years,
+) {
+  var made = hop_yard(seed, 1 + blocks, 6, 8)
+  for year in 0..years {
+    for (variety, hill, level) in [(0, 0, 0.0), (8, 99, 30.0)] {
+      values = List<F64?>.filled(8, level + F64(year % 3 * variety) / 80.0)
+      made.push(MadeUpPlot { variety, block: 0, year: 3 + year, hill, values })
+    }
+  }
+
+  each_fit(made, (fit, plots) => {
+    found = settled(fit)
+    spot = found.spot else panic("there are spare harvests")
+    for variety, merit in found.merits.list() {
+      if Set.of(plots.filter(plot => plot.variety == variety).map(plot => plot.hill)).size == 1 {
+        expect (merit?.reliability else 1.0) * (found.repeatability + spot) <= found.repeatability
+      }
+    }
+  })
+}
+
+// With 60 blocks and 4 years, these go to the quick fit unless there are fewer than 30 rounds.
+test "with no spare harvests, a trait has just the fit that it would have without hills" {
+  var made = breed(each(1, 2), 60, 10, 10), seen = Set<(Size, Size)>()
+  for edit plot in made {
+    if seen.has((plot.variety, plot.block)) { plot.values[1..].fill(none) }
+    seen.add((plot.variety, plot.block))
+  }
+
+  rounds = each(29, 50)
+  fits = fit_all(on_hills(made), rounds)
+  expect settled(fits[0]).spot is not none and settled(fits[1]).spot is none
+  expect fits[1..] == fit_all(made, rounds)[1..]
+}
+
+fn outcome_of(rows: Str) -> Outcome {
+  fit_traits(
+    parse("variety,block,hill,year,yield\n{rows.replace(" ", "\n")}"),
+    50,
+    :merits,
+  )[0].outcome
+}
+
+test "a trait that couldn't be fitted without its hills gives the same reason with them" {
+  expect outcome_of("a,n,1,1, a,n,1,2,") == :unsettled(:never_measured)
+  expect outcome_of("a,n,1,1,1 a,n,1,2,2 b,s,1,1,5 b,s,1,2,7") == :unsettled(:no_comparison)
+  expect outcome_of("a,n,1,1,1 a,n,1,2,2 b,n,2,1,5") == :unsettled(:no_repeats)
+  expect outcome_of("a,n,1,1,1 a,n,1,2,2 b,n,2,1,1 b,n,2,2,2") == :unsettled(:no_variation)
+  expect outcome_of("a,n,1,1,1 a,n,1,2,2 b,n,2,1,5 b,n,2,2,7") == :unsettled(:no_repeat_hills)
+}
+
+test "with hills too, a trait's fit is exactly the same in any lane, beside any traits" (
+  seed: u32,
+  shape: Shape,
+) {
+  text = as_csv(with_spots(shape.make(seed, 3, 3), seed))
+  for column, fit in fit_traits(parse(text), 50, :merits) {
+    expect fit_traits(parse_only(text, [column]), 50, :merits) == [fit]
+  }
+}
+
+test "with fewer rounds, a trait with hills has the same fit or is still moving" (
+  seed: u32,
+  blocks: Few,
+) {
+  made = hop_yard(seed, 1 + blocks, 8, 8)
+  expected = fit_all(made)
+  for rounds in [1, 3, 5, 8] {
+    for column, fit in fit_all(made, rounds) {
+      expect fit == expected[column] or fit.outcome == :unsettled(:out_of_rounds)
+    }
+  }
+
+  expect fit_all(made, 1).any(fit => fit.outcome == :unsettled(:out_of_rounds))
+}
+
+test "with hills too, good soil, a lucky year, other units and empty plots change no merit" (
+  seed: u32,
+  soil: [i16; 3],
+  weather: [i16; 3],
+  power: i8,
+) {
+  var made = hop_yard(seed, 3, 6, 8)
+  (before, unit) = (fit_all(made), 2.0.powi(7 * Int(power)))
+  for edit plot in made {
+    luck = F64(soil[plot.block]) + F64(weather[plot.year])
+    for edit value in plot.values { value = value.map(number => (number + luck) * unit) }
+  }
+
+  empty = made.map(plot => MadeUpPlot { ..plot, year: plot.year + 3, values: List.filled(8, none) })
+  for column, fit in fit_all(made + empty + [MadeUpPlot { ..empty[0], hill: 99 }]) {
+    :settled(expected) = before[column].outcome else {
+      expect fit == before[column]
+      continue
+    }
+
+    found = settled(fit)
+    expect (fit.plots, found.repeats) == (before[column].plots, expected.repeats)
+    expect found.repeatability.is_near(expected.repeatability, 1e-6)
+    expect (found.spot else -1.0).is_near(expected.spot else -1.0, 1e-6)
+    for variety, merit in expected.merits.list() {
+      expect (merit_of(found.merits.get(variety)) / unit).is_near(merit_of(merit), 1e-4)
+    }
+  }
+}
+
+fn merit_of(merit: Merit?) -> F64 { merit?.effect else panic("every variety was measured") }
+
+// Two checks that are just alike have `hills` hills each, whose spots are `soil` either way. Ten
+// seedlings are `lead` above or below them. Every hill is harvested twice.
+fn alike_checks(hills: Size, soil: F64, lead: F64) -> List<MadeUpPlot> {
+  List.filled_by(2 * (2 * hills + 10), at => {
+    (hill, year) = (at / 2, at % 2)
+    is_check = hill < 2 * hills
+    level = [1.0, -1.0][hill % 2] * if is_check { soil } else { lead }
+    MadeUpPlot {
+      variety: if is_check { hill / hills } else { 2 + hill - 2 * hills },
+      block: 0,
+      year,
+      hill,
+      values: [level + [1.0, -1.0][(hill / 2 + year) % 2]],
+    }
+  })
+}
+
+test "with hills too, of two peaks that are equally high, the lower repeatability is taken" {
+  (hills, soil) = (each(100, 1000), each(0.0, 1.5))
+  var low = 0.5, high = 6.0
+  for _ in 0..32 {
+    lead = (low + high) / 2.0
+    if settled(fit_all(alike_checks(hills, soil, lead))[0]).spread == 0.0 {
+      low = lead
+    } else {
+      high = lead
+    }
+  }
+
+  // This is the least lead at which the upper peak is taken.
+  heights = [low, high].map(lead => {
+    made = alike_checks(hills, soil, lead)
+    (found, likelihood) =
+      (settled(fit_all(made)[0]), Likelihood(measured(parse(as_csv(made)), made, 0)))
+    expect (found.repeatability > 0.2) == (lead == high)
+    height_of(found, likelihood)
+  })
+
+  expect (heights[1] - heights[0]).is_near(1e-6, 5e-8)
 }
