@@ -61,6 +61,8 @@ pub fn Climb.needs_round(self) -> Bool { @stage is :start | :step(_, _) }
 
 // Takes the reading that was wanted.
 pub fn Climb.advance(edit self, reading: Reading) {
+  claim @rounds == old @rounds + Int((old self).needs_round())
+
   if @needs_round() { @rounds += 1 }
   match copy @stage {
     :start => @look_around(reading)

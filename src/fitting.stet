@@ -26,6 +26,7 @@ type Job {
 
 fn Job.new(field_book: Trial, max_rounds: Int, detail: Detail) -> Job {
   claim result.max_rounds == max_rounds and identical(result.field_book, field_book)
+  claim (result.hill_plan is not none) == field_book.has_hills()
 
   layout = Layout(field_book)
   is_quick = layout.level_count >= min_quick_levels and max_rounds >= quick_fit.min_rounds
@@ -67,22 +68,28 @@ fn Worker.fit(edit self, group: Size) -> GroupFits {
       })
   }
 
+  // A trait that the fit with hills takes never gets a fit that counts its spots as merit.
+  claim if @job.hill_plan is not none {
+    last hill_fit.fit_group returned fits and every k, own in result.fits {
+      if fits.get(k) is some(some(found)) { identical(found, own) }
+    }
+  }
+
   field_book = @job.field_book
-  var found = List<Fit?>()
+  count = field_book.traits_in(group).size
+  var found = List<Fit?>(), quick_fits = List<Fit?>()
   if @job.hill_plan is some(hill_plan) {
     found =
       hill_fit.fit_group(field_book, @job.layout, hill_plan, group, @job.max_rounds, @job.detail)
   }
 
-  count = field_book.traits_in(group).size
   found.truncate(count)
   found.grow_to(count, none)
   if found.any(each => each is none) and edit @quick is some(quick) {
-    for k, each in take quick.fit(field_book.measurements, group) {
-      if k < count and found[k] is none { found[k] = each }
-    }
+    quick_fits = quick.fit(field_book.measurements, group)
   }
 
+  found = fill_gaps(found, quick_fits)
   var fits = List<Fit>(), slow_fits = List<Fit>()
   if found.any(each => each is none) {
     slow_fits = fit.fit_group(field_book, @job.layout, group, @job.max_rounds, @job.detail)
@@ -93,6 +100,19 @@ fn Worker.fit(edit self, group: Size) -> GroupFits {
   // The quick fit counts varieties by slots and the rest by cells, so each is a check on the other.
   if not fits.all(each => each.adds_up(@job.detail)) { panic("a trait's numbers of plots add up") }
   GroupFits { group, fits }
+}
+
+fn fill_gaps(take fits: List<Fit?>, take others: List<Fit?>) -> List<Fit?> {
+  claim result.size == (old fits).size
+  claim every k, own in old fits {
+    identical(result[k], if own is none and k < (old others).size { (old others)[k] } else { own })
+  }
+
+  for k, other in take others {
+    if k < fits.size and fits[k] is none { fits[k] = other }
+  }
+
+  fits
 }
 
 // Hands out the groups in order.

@@ -107,6 +107,15 @@ pub fn Groundwork.estimates(
   detail: Detail,
 ) -> Estimates {
   claim @has_exact_plots(k, detail, result)
+  claim result.repeats
+    == @analyses[k].plots - @analyses[k].full_rank - (spots?.spare_harvests else 0)
+  claim if spots is some(own) {
+    identical(result.repeatability, ratio / (1.0 + ratio + own.ratio))
+      and result.spot is some(spot)
+      and identical(spot, own.ratio / (1.0 + ratio + own.ratio))
+  } else {
+    identical(result.repeatability, ratio / (1.0 + ratio)) and result.spot is none
+  }
 
   plots = List.filled_by(@plan.level_count, level => @counts.levels.row(level)[level][k])
   prove every level, count in plots {

@@ -1,6 +1,6 @@
 // Fits the traits of a trial with hills, eight at a time and one in each lane. It leaves a trait
 // that has no spare harvests to the other fits, since nothing tells its spots from its noise.
-import ./analysis { Analysis, start, whole }
+import ./analysis { Analysis, can_be_fitted, start, whole }
 import ./groundwork { Groundwork, Spots }
 import ./hill_equations { HillRound, play_round }
 import ./hill_outline { HillOutline }
@@ -9,8 +9,8 @@ import ./hill_tally { HillLayout, HillTally }
 import ./lanes { width, zeros }
 import ./layout { Layout }
 import ./ratios { Ratios, max_total }
-import ./results { Detail, Fit, Obstacle }
-import ./tally { Batch }
+import ./results { Detail, Estimates, Fit, Obstacle }
+import ./tally { Batch, measured_plots }
 import ./trial { Trial }
 
 // Returns each lane's fit, or none if it has no spare harvests.
@@ -22,6 +22,14 @@ pub fn fit_group(
   max_rounds: Int,
   detail: Detail,
 ) -> List<Fit?> {
+  // Each trait's fit is its own lane's, within the rounds that were allowed.
+  claim before Batch.new(_, asked) { asked == group }
+  claim before HillFitter.new(_, _, _, rounds) { rounds == max_rounds }
+  claim every k, own in result {
+    own is none
+      or any HillFitter.fit(_, lane, _, _) returned found { lane == k and identical(found, own) }
+  }
+
   // The groundwork takes two inverses, which a group that's all left to the quick fit can do
   // without.
   var batch = Batch(field_book, group)
@@ -48,6 +56,23 @@ type HillFitter {
   hill_plan: read HillLayout,
   tally: HillTally,
   lanes: List<Lane>,
+}
+  claim @lanes.size == width
+  claim every k in 0..width {
+    suits(@lanes[k], @ground.analyses[k], @tally.spare_harvests[k])
+  }
+
+// A trait is searched just if it has a spare harvest and a repeat besides, and could be fitted
+// without its hills. If it only lacks the repeat, that's the reason given.
+spec fn suits(lane: Lane, analysis: Analysis, spare_harvests: F64) -> Bool {
+  spare = spare_harvests.to_int() else return false
+  has_repeats = analysis.plots - analysis.full_rank - spare >= 1
+  match lane {
+    :no_spare_harvests => spare == 0
+    :stopped(:no_repeat_hills) => spare > 0 and can_be_fitted(analysis) and not has_repeats
+    :stopped(_) => spare > 0 and not can_be_fitted(analysis)
+    :searching(_) => spare > 0 and can_be_fitted(analysis) and has_repeats
+  }
 }
 
 fn HillFitter.new(
@@ -111,6 +136,25 @@ fn HillFitter.settle(edit self) {
 
 // Takes a round in which each lane was at its choice.
 fn HillFitter.fit(self, k: Size, round: HillRound, detail: Detail) -> Fit? {
+  claim (result is none) == (@lanes[k] is :no_spare_harvests)
+
+  // A trait only has estimates at the peak that its finished survey chose.
+  claim if result is some(fit) and fit.outcome is :settled(found) {
+    @lanes[k] is :searching(survey)
+      and last HillSurvey.choice returned some(at)
+      and survey.has_chosen(at)
+      and identical(found.repeatability, at.shares().0)
+      and found.spot is some(spot)
+      and identical(spot, at.shares().1)
+      and found.repeats >= 1
+  }
+
+  // Every number of plots is the plain count.
+  claim if result is some(fit) {
+    fit.plots == measured_plots(@ground.plan.places, @ground.samples, k, :all)
+      and if fit.outcome is :settled(found) { @ground.has_exact_plots(k, detail, found) }
+  }
+
   Fit {
     plots: whole(@ground.counts.total[k]),
     outcome: match @lanes[k] {
@@ -118,9 +162,29 @@ fn HillFitter.fit(self, k: Size, round: HillRound, detail: Detail) -> Fit? {
       :stopped(obstacle) => :unsettled(obstacle)
       :searching(survey) if survey.choice() is some(at) => {
         spots = Spots { ratio: at.spot, spare_harvests: whole(@tally.spare_harvests[k]) }
-        :settled(@ground.estimates(k, at.merit, spots, round.field, round.evidence, detail))
+        found = @ground.estimates(k, at.merit, spots, round.field, round.evidence, detail)
+        if @counts_soil_as_merit(k, found) {
+          panic("one hill can't show more than merit's share of it")
+        }
+
+        :settled(found)
       }
       :searching(_) => :unsettled(:out_of_rounds)
     },
   }
+}
+
+// Whether a variety on one hill is more reliable than any number of harvests could make it.
+fn HillFitter.counts_soil_as_merit(self, k: Size, found: Estimates) -> Bool {
+  (_, _, reliabilities) = found.merits.columns()
+  lasting = found.repeatability + (found.spot else 0.0)
+  for variety, reliability in reliabilities {
+    crops = @tally.crops[@hill_plan.first_hills[variety]..@hill_plan.first_hills[variety + 1]]
+    if crops.count(crop => crop.plots[k] > 0.0) == 1
+        and reliability * lasting > found.repeatability {
+      return true
+    }
+  }
+
+  false
 }

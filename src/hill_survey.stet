@@ -33,6 +33,10 @@ pub type HillSurvey {
   regions: Heap<Open>,
   task: Task,
 }
+  // No climb is given more rounds than are allowed.
+  claim if @task is :climb(climb) {
+    climb.rounds + Int(climb.needs_round()) <= max(@max_rounds, 1)
+  }
 
 pub fn HillSurvey.new(take outline: HillOutline, guess: Ratios, max_rounds: Int) -> HillSurvey {
   var regions = Heap<Open>()
@@ -81,9 +85,30 @@ pub fn HillSurvey.add(edit self, round: HillRound, k: Size) {
 // The highest peak, or none if a climb ran out of rounds. Of peaks that are equally high, it's the
 // one with the lowest repeatability, and then the lowest spot.
 pub fn HillSurvey.choice(self) -> Ratios? {
+  claim (result is not none) == (@task is :done)
+  claim if result is some(at) { @has_chosen(at) }
+
   if @task is not :done { return none }
+  if @peaks.any(peak => peak.at.shares().0.is_nan() or peak.at.shares().1.is_nan()) {
+    panic("a peak is in the range")
+  }
+
   highest = @peaks.filter(peak => not @peaks.any(other => other.height > peak.height + tie))
   (highest.min_by(peak => peak.at.shares()) else panic("there's a peak")).at
+}
+
+pub spec fn HillSurvey.has_chosen(self, at: Ratios) -> Bool {
+  @task is :done
+    and (any peak in @peaks { identical(peak.at, at) and is_highest(peak, @peaks) })
+    and every peak in @peaks { not (is_lower(peak.at, at) and is_highest(peak, @peaks)) }
+}
+
+spec fn is_highest(peak: Reading, peaks: [Reading]) -> Bool {
+  every other in peaks { not (other.height > peak.height + 1e-6) }
+}
+
+spec fn is_lower(a: Ratios, b: Ratios) -> Bool {
+  a.shares().0 < b.shares().0 or (a.shares().0 == b.shares().0 and a.shares().1 < b.shares().1)
 }
 
 fn HillSurvey.gauge(self) -> Gauge { @ceiling.outline.gauge }
@@ -101,6 +126,8 @@ fn HillSurvey.add_to_ceiling(edit self, round: HillRound, k: Size, reading: Read
 fn is_higher(a: Open, b: Open) -> Bool { a.ceiling > b.ceiling }
 
 fn HillSurvey.next_task(edit self) -> Task {
+  claim result is :probe(_) | :done
+
   (gauge, highest) = (@gauge(), @highest())
   while @regions.pop(is_higher) is some(open) {
     (region, middle) = (open.region, gauge.middle(open.region))

@@ -6,24 +6,63 @@ pub data HillCounts { total: Size, varieties: List<Size>, blocks: List<Size>, ye
 
 // Takes whether each plot counts. Returns none if the trial has no hills.
 pub fn count_hills(field_book: Trial, is_counted: [Bool]) -> HillCounts? {
-  if not field_book.has_hills() { return none }
-  var total = 0, varieties = List<Size>.filled(field_book.varieties.size, 0)
-  var blocks = List<Size>.filled(field_book.blocks.size, 0)
-  for hill, is_harvested in harvested(field_book, is_counted) {
-    if not is_harvested { continue }
-    total += 1
-    varieties[field_book.hills[hill].variety] += 1
-    blocks[field_book.hills[hill].block] += 1
+  // A hill counts once, for its own variety and block, just if it has a plot that counts.
+  claim (result is not none) == field_book.has_hills()
+  claim if result is some(counts) {
+    last harvested returned found
+      and are_harvested(found, field_book, is_counted)
+      and counts.total == found.count(each => each)
+      and (every variety, count in counts.varieties {
+        count == count_where(found, field_book.hills.map(hill => hill.variety), variety)
+      })
+      and (every block, count in counts.blocks {
+        count == count_where(found, field_book.hills.map(hill => hill.block), block)
+      })
   }
 
+  if not field_book.has_hills() { return none }
+  found = harvested(field_book, is_counted)
+  varieties = count_by(found, field_book.hills.map(hill => hill.variety), field_book.varieties.size)
+  blocks = count_by(found, field_book.hills.map(hill => hill.block), field_book.blocks.size)
+
   // No hill has two plots in one year.
-  var years = List<Size>.filled(field_book.years.size, 0)
-  for at, plot in field_book.plots { years[plot.year] += Int(is_counted[at]) }
-  HillCounts { total, varieties, blocks, years }
+  years = count_by(is_counted, field_book.plots.map(plot => plot.year), field_book.years.size)
+  HillCounts { total: found.count(each => each), varieties, blocks, years }
+}
+
+// The plain count: how many of the items that are chosen have this key.
+spec fn count_where(is_chosen: [Bool], keys: [Size], key: Int) -> Int {
+  claim 0 <= result <= keys.size
+
+  last = keys.last() else return 0
+  count_where(is_chosen, keys[..keys.size - 1], key)
+    + Int(last == key and is_chosen.get(keys.size - 1) == true)
+}
+
+fn count_by(is_chosen: [Bool], keys: [Size], key_count: Size) -> List<Size> {
+  claim result.size == key_count
+  claim every key, count in result { count == count_where(is_chosen, keys, key) }
+
+  var counts = List<Size>.filled(key_count, 0)
+  for at, key in keys {
+    invariant every each, count in counts { count == count_where(is_chosen, keys[..at], each) }
+
+    counts[key] += Int(is_chosen[at])
+  }
+
+  counts
+}
+
+spec fn are_harvested(found: [Bool], field_book: Trial, is_counted: [Bool]) -> Bool {
+  found.size == field_book.hills.size and every hill, own in found {
+    own == any at, each in field_book.hill_of { each == hill and is_counted.get(at) == true }
+  }
 }
 
 // Whether each hill has a plot that counts.
 fn harvested(field_book: Trial, is_counted: [Bool]) -> List<Bool> {
+  claim are_harvested(result, field_book, is_counted)
+
   var found = List.filled(field_book.hills.size, false)
   for at, hill in field_book.hill_of { found[hill] |= is_counted[at] }
   found

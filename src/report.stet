@@ -210,6 +210,7 @@ pub fn varieties(
     first = 7 + Int(field_book.has_hills())
     columns.size == first + 2 * criteria.size
       and lists_standings(columns[1].cells, columns[3].cells, field_book, standings)
+      and (not field_book.has_hills() or lists_hills(columns[4].cells, standings))
       and every number, criterion in criteria {
         lists_plots(columns[first + 1 + 2 * number].cells, criterion, standings)
       }
@@ -253,6 +254,8 @@ pub fn varieties(
 
 // The rows after the standings are of varieties with no plots.
 fn hills_column(standings: [Standing], rows: Size, format: Format) -> Column {
+  claim lists_hills(result.cells, standings)
+
   var column = Column("hills", :right, format)
   for standing in standings { column.add_count(standing.hills) }
   for _ in standings.size..rows { column.add_count(0) }
@@ -282,6 +285,10 @@ spec fn lists_standings(
       and field_book.varieties.get(standing.variety) is some(name)
       and if is_plain(name) { names.get(at + 1) == name.bytes }
   }
+}
+
+spec fn lists_hills(cells: [List<u8>], standings: [Standing]) -> Bool {
+  every at, standing in standings { cells.get(at + 1) == signed_decimal(standing.hills) }
 }
 
 spec fn lists_plots(cells: [List<u8>], criterion: Criterion, standings: [Standing]) -> Bool {
