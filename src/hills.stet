@@ -44,11 +44,7 @@ fn count_by(is_chosen: [Bool], keys: [Size], key_count: Size) -> List<Size> {
   claim every key, count in result { count == count_where(is_chosen, keys, key) }
 
   var counts = List<Size>.filled(key_count, 0)
-  for at, key in keys {
-    invariant every each, count in counts { count == count_where(is_chosen, keys[..at], each) }
-
-    counts[key] += Int(is_chosen[at])
-  }
+  for at, key in keys { counts[key] += Int(is_chosen[at]) }
 
   counts
 }
