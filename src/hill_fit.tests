@@ -1,3 +1,4 @@
+import random
 import ./fitting { fit_traits }
 import ./likelihood { Likelihood }
 import ./made_up {
@@ -274,4 +275,45 @@ test "with hills too, of two peaks that are equally high, the lower repeatabilit
   })
 
   expect (heights[1] - heights[0]).is_near(1e-6, 5e-8)
+}
+
+// It's too large for the plain version, but each variety has a hill in each of 64 blocks, which is
+// harvested in both years. So the answer is the analysis of variance's.
+test "a large balanced trial with hills gives the textbook shares and reliabilities" {
+  (merit_spread, spot_spread) = each((0.3, 0.5), (60.0, 1.0), (30.0, 60.0))
+  var rng = random.new(1)
+  merits = List.filled_by(100, _ => merit_spread * rng.normal())
+  means = List.filled_by(
+    6400,
+    hill => merits[hill % 100] + spot_spread * rng.normal() + rng.normal() / 2.0.sqrt(),
+  )
+  swings = List.filled_by(6400, _ => rng.normal() / 2.0.sqrt())
+  made = List.filled_by(12_800, at => MadeUpPlot {
+    variety: at / 2 % 100,
+    block: at / 200,
+    year: at % 2,
+    hill: at / 2 % 100,
+    values: [means[at / 2] + [1.0, -1.0][at % 2] * swings[at / 2]],
+  })
+
+  varieties =
+    List.filled_by(100, variety => means.chunks(100).map(block => block[variety]).sum() / 64.0)
+  between_varieties = 128.0 * squares_of(varieties) / 99.0
+  within_blocks = 2.0 * means.chunks(100).map(block => squares_of(block)).sum()
+  between_hills = (within_blocks - 99.0 * between_varieties) / (99.0 * 63.0)
+  noise = 2.0 * squares_of(swings) / 6399.0
+  (merit, spot) = ((between_varieties - between_hills) / 128.0, (between_hills - noise) / 2.0)
+
+  found = settled(fit_all(made)[0])
+  expect found.repeatability.is_near(merit / (merit + spot + noise), 1e-8)
+  expect (found.spot else 0.0).is_near(spot / (merit + spot + noise), 1e-8)
+  expect (found.merits.get(0)?.reliability else 0.0).is_near(
+    0.99 * (1.0 - between_hills / between_varieties),
+    1e-8,
+  )
+}
+
+fn squares_of(values: [F64]) -> F64 {
+  mean = values.sum() / F64(values.size)
+  values.sum(value => (value - mean).powi(2))
 }
