@@ -56,7 +56,7 @@ None.
   search starts from any place that's as likely as the best peak so far, and each has to end in time.
 - A goal whose trait settled with no differences between varieties, at a repeatability of exactly 0,
   is left out too. Near 0 the first fit always decides that, so it doesn't depend on which fit ran.
-  With a spot, a merit too small to give any variety a reliability of a ten-millionth is taken as 0.
+  With a spot, a merit that would make no variety a ten-millionth reliable may be taken as 0.
 - A trait with no noise settles at a repeatability of 0.9999, or with that shared between its
   repeatability and its spot.
 - If blocks and years can't be told apart, as when each block has one year, their effects aren't
