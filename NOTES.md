@@ -1,7 +1,9 @@
 # Notes
 
 ## Open questions about the spec
-None.
+- What should happen if the checks alone need more than `--plots`? Each is to be grown on exactly
+  `--each` plots, but rule 4 forbids that, and rule 9 forbids dropping one. So for now there's no
+  shortlist: the command exits with 2, and says how many plots the checks need.
 
 ## Rules that must always hold
 1. A measurement that I didn't take is never treated as zero.
@@ -16,6 +18,8 @@ None.
    means 1.1 times as likely or more. With hills, that goes for any pair of repeatability and spot.
 8. A hill's own soil isn't merit. However often it's harvested, a variety on one hill is never more
    reliable than repeatability / (repeatability + spot), before rounding.
+9. No shortlist leaves out a check that I named.
+10. Naming a check changes no variety's score, rank or reliability.
 
 ## Other rules
 - A plot is one row of the trial, which is one harvest: the same plant in three years is three plots.
@@ -38,7 +42,15 @@ None.
 - `--csv` only puts a `'` before what could run as a formula, and adds no other mark to a name.
 - There's no limit on blocks.
 - In a score, a goal that wasn't measured on a variety counts as average, and lowers the score's
-  reliability. A variety with no measurement for any goal is listed last, and never shortlisted.
+  reliability. A variety with no measurement for any goal is listed last, and only shortlisted if
+  it's a check.
+- A `--check` is read like a variety's name in the trial, and naming one twice is naming it once. A
+  name that isn't one of the trial's varieties is a bad option, which is reported after any mistake
+  in the files.
+- A check gets exactly `--each` plots and the verdict `check`, and its row doesn't move. The other
+  varieties share what's left, going down the ranking and passing over the checks. The closing line
+  counts the checks and their plots.
+- If no goal can be used there's no shortlist, not even one of just the checks.
 - A score's `plots` counts the variety's plots on which any goal that's used was measured.
 - A score's reliability treats the goals' traits as independent. It includes doubt about the
   average itself, so with n varieties it can't exceed 1 - 1/n.
