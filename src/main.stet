@@ -176,21 +176,21 @@ fn choose(trial_file: cli.File, goals_file: cli.File, season: NextSeason, option
 
   // What's listed is ranked by those criteria and no others, and fits the plots that were asked
   // for.
-  claim before report.varieties(book, criteria, standings, allotted, _, _, _) {
+  claim before report.varieties(book, criteria, standings, order, allotted, _, _, _) {
     last ranking.criteria_of returned chosen
       and identical(criteria, chosen)
       and last fit_traits(fitted_book, _, _) returned _
       and identical(book, fitted_book)
       and standings == ranking.rank(book, criteria)
-      and last shortlist.allot(ranked, budget) returned shared
-      and (ranked, shared) == (standings, allotted)
+      and last shortlist.allot(ranked, rows, budget) returned shared
+      and (ranked, rows, shared) == (standings, order, allotted)
       and (budget.available, budget.each) == (season.plots, season.each)
       and (budget.extra, budget.min_reliability) == (season.extra, season.min_reliability)
       and allotted.sum() <= season.plots
   }
 
   claim before report.summary(allotted, budget) {
-    last report.varieties(_, _, _, listed, _, _, _) returned _
+    last report.varieties(_, _, _, _, listed, _, _, _) returned _
       and allotted == listed
       and budget.available == season.plots
   }
@@ -227,8 +227,10 @@ fn choose(trial_file: cli.File, goals_file: cli.File, season: NextSeason, option
   }
 
   standings = ranking.rank(field_book, criteria)
-  allotted = shortlist.allot(standings, budget)
-  listing = report.varieties(field_book, criteria, standings, allotted, budget, options.format())
+  order = ranking.row_order(field_book, standings)
+  allotted = shortlist.allot(standings, order, budget)
+  listing =
+    report.varieties(field_book, criteria, standings, order, allotted, budget, options.format())
   if not options.csv { print("{report.goals(field_book.traits, fitted)}\n") }
   print_pieces(listing)
   if not options.csv { print("\n{report.summary(allotted, budget)}") }

@@ -104,6 +104,24 @@ pub fn rank(field_book: Trial, criteria: [Criterion]) -> List<Standing> {
   standings
 }
 
+// The variety in each row of the list. Those that couldn't be ranked come last.
+pub fn row_order(field_book: Trial, standings: [Standing]) -> List<Size> {
+  claim begins_with(result, standings)
+
+  var order = standings.map(standing => standing.variety)
+  var is_ranked = List.filled(field_book.varieties.size, false)
+  for variety in order { is_ranked[variety] = true }
+  for variety, has_rank in is_ranked {
+    if not has_rank { order.push(variety) }
+  }
+
+  order
+}
+
+pub spec fn begins_with(order: [Size], standings: [Standing]) -> Bool {
+  standings.size <= order.size and every at, standing in standings { order[at] == standing.variety }
+}
+
 // Whether any criterion's trait was measured on each plot.
 simd fn measured_plots(field_book: Trial, criteria: [Criterion]) -> List<Bool> {
   var is_measured = List.filled(field_book.plots.size, false)

@@ -3,7 +3,7 @@ import parallel
 import unicode { Align }
 import ./columns { Column, is_plain, render_columns }
 import ./hills { HillCounts, hills_of_trait }
-import ./ranking { Criterion, FittedGoal, Standing }
+import ./ranking { Criterion, FittedGoal, Standing, begins_with }
 import ./results { Estimates, FieldEffect, Fit, as_percent }
 import ./shortlist { Budget, judge }
 import ./tables { Format, Notation, render }
@@ -184,25 +184,26 @@ pub fn goals(names: [Text], fitted: [FittedGoal]) -> Text {
   render(rows, [:left, :right, :right, :right, :right], :aligned)
 }
 
-// Lists every variety, in pieces of `piece_rows`. Those that couldn't be ranked come last.
+// Lists the varieties in `order`, in pieces of `piece_rows`.
 pub fn varieties(
   field_book: Trial,
   criteria: [Criterion],
   standings: [Standing],
+  order: [Size],
   allotted: [Size],
   budget: Budget,
   format: Format,
   piece_rows: Size = 512,
 ) -> List<Text> {
-  proved require allotted.size <= standings.size
+  proved require begins_with(order, standings) and allotted.size == order.size
 
   // The table's `grow` column has what was allotted, and nothing else.
   claim any render_columns(columns, _, _) returned pieces {
     grow = 5 + Int(field_book.has_hills())
     pieces == result
       and columns.size > grow
-      and columns[grow].cells.size > standings.size
-      and lists_allotted(columns[grow].cells, allotted, columns[0].cells.size - 1)
+      and columns[0].cells.size == 1 + order.size
+      and lists_allotted(columns[grow].cells, allotted)
   }
 
   // Each row is about one variety, in the order of the ranking.
@@ -216,19 +217,12 @@ pub fn varieties(
       }
   }
 
-  var order = standings.map(standing => standing.variety)
-  var is_ranked = List.filled(field_book.varieties.size, false)
-  for variety in order { is_ranked[variety] = true }
-  for variety, has_rank in is_ranked {
-    if not has_rank { order.push(variety) }
-  }
-
   parts = parallel.filled_by(1 + criteria.size, part => {
     if part > 0 {
       return trait_columns(field_book, criteria[part - 1], order, format)
     }
 
-    standing_columns(field_book, standings, order[standings.size..], allotted, budget, format)
+    standing_columns(field_book, standings, order, allotted, budget, format)
   })
 
   var columns = List<Column>()
@@ -264,13 +258,9 @@ fn hills_column(standings: [Standing], rows: Size, format: Format) -> Column {
 
 spec fn is_blank_cell(cell: [u8]) -> Bool { cell == "" or cell == "-" }
 
-spec fn lists_allotted(cells: [List<u8>], allotted: [Size], rows: Int) -> Bool {
-  cells.size == 1 + rows and every at in 0..rows {
-    if at < allotted.size {
-      cells[at + 1] == signed_decimal(allotted[at])
-    } else {
-      is_blank_cell(cells[at + 1])
-    }
+spec fn lists_allotted(cells: [List<u8>], allotted: [Size]) -> Bool {
+  cells.size == 1 + allotted.size and every at, plots in allotted {
+    if plots > 0 { cells[at + 1] == signed_decimal(plots) } else { is_blank_cell(cells[at + 1]) }
   }
 }
 
@@ -300,16 +290,16 @@ spec fn lists_plots(cells: [List<u8>], criterion: Criterion, standings: [Standin
 fn standing_columns(
   field_book: Trial,
   standings: [Standing],
-  unranked: [Size],
+  order: [Size],
   allotted: [Size],
   budget: Budget,
   format: Format,
 ) -> List<Column> {
-  proved require allotted.size <= standings.size
+  proved require begins_with(order, standings) and allotted.size == order.size
 
   // Below the headings, `grow` has just what was allotted, beside the varieties that it was for.
   claim result.size == 7 and result[0].cells.size == result[5].cells.size
-  claim lists_allotted(result[5].cells, allotted, standings.size + unranked.size)
+  claim lists_allotted(result[5].cells, allotted)
   claim lists_standings(result[1].cells, result[3].cells, field_book, standings)
 
   var columns = ["rank", "variety", "score", "plots", "reliability", "grow", "verdict"].map(
@@ -320,29 +310,25 @@ fn standing_columns(
 
   blank = format.blank()
   for at, standing in standings {
-    invariant columns.size == 7 and every column in columns { column.cells.size == 1 + at }
-    invariant lists_allotted(columns[5].cells, allotted, at)
-
     columns[0].add_count(at + 1)
     columns[1].add(field_book.varieties[standing.variety])
     columns[2].add("{standing.score}")
     columns[3].add_count(standing.plots)
     columns[4].add("{standing.reliability}%")
-    if at < allotted.size { columns[5].add_count(allotted[at]) } else { columns[5].add(blank) }
     columns[6].add(judge(standing, budget.min_reliability).words)
   }
 
-  for variety in unranked {
-    cells: [Str; 7] = [
-      blank,
-      field_book.varieties[variety],
-      blank,
-      "0",
-      blank,
-      blank,
-      "not measured",
-    ]
-    for at, cell in cells { columns[at].add(cell) }
+  for variety in order[standings.size..] {
+    columns[0].add(blank)
+    columns[1].add(field_book.varieties[variety])
+    columns[2].add(blank)
+    columns[3].add_count(0)
+    columns[4].add(blank)
+    columns[6].add("not measured")
+  }
+
+  for plots in allotted {
+    if plots > 0 { columns[5].add_count(plots) } else { columns[5].add(blank) }
   }
 
   columns
@@ -377,6 +363,6 @@ fn trait_columns(
 pub fn summary(allotted: [Size], budget: Budget) -> Text {
   claim result.contains(", on {allotted.sum()} of ")
 
-  kept = allotted.size.with_noun("variety", "varieties")
+  kept = allotted.count(plots => plots > 0).with_noun("variety", "varieties")
   "The shortlist has {kept}, on {allotted.sum()} of {budget.available.with_noun("plot", "plots")}.\n"
 }

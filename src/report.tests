@@ -3,7 +3,7 @@ import unicode { Align }
 import ./goals { Goal }
 import ./fitting { fit_traits }
 import ./made_up { as_csv, parse, scatter }
-import ./ranking { criteria_of, rank }
+import ./ranking { criteria_of, rank, row_order }
 import ./shortlist { allot }
 
 // The plain version of `varieties`, which makes a list of every row's cells.
@@ -33,7 +33,7 @@ fn plain_varieties(
       "{standing.score}",
       "{standing.plots}",
       "{standing.reliability}%",
-      if at < allotted.size { "{allotted[at]}" } else { format.blank() },
+      if allotted[at] > 0 { "{allotted[at]}" } else { format.blank() },
       judge(standing, budget.min_reliability).words,
     ]
     rows.push(cells + trait_cells(standing.variety, criteria, format))
@@ -84,7 +84,8 @@ test "the list of varieties is what the plain version makes" (
   if criteria.is_empty() { return }
   budget = Budget { available: 9, each: 2, extra: 2, min_reliability: 70 }
   standings = rank(field_book, criteria)
-  allotted = allot(standings, budget)
-  expect varieties(field_book, criteria, standings, allotted, budget, format, 7).join("")
+  order = row_order(field_book, standings)
+  allotted = allot(standings, order, budget)
+  expect varieties(field_book, criteria, standings, order, allotted, budget, format, 7).join("")
     == plain_varieties(field_book, criteria, standings, allotted, budget, format)
 }

@@ -1,5 +1,5 @@
 // Shares out next season's plots among the best varieties.
-import ./ranking { Standing }
+import ./ranking { Standing, begins_with }
 import ./results { Percent, PlotCount }
 
 pub data Budget {
@@ -26,32 +26,47 @@ spec fn full_share(standing: Standing, budget: Budget) -> Int {
   budget.each + if standing.reliability < budget.min_reliability { budget.extra } else { 0 }
 }
 
-// The shortlist is the top of the ranking. Returns the plots for each variety on it, in order.
-pub fn allot(standings: [Standing], budget: Budget) -> List<Size> {
+// The shortlist is the top of the ranking. Returns the plots for each variety in `order`, which are
+// 0 if it isn't grown.
+pub fn allot(standings: [Standing], order: [Size], budget: Budget) -> List<Size> {
+  proved require begins_with(order, standings)
   claim never panics
 
   // The shortlist never uses more plots than there are.
-  claim result.sum() <= budget.available
+  claim result.size == order.size and result.sum() <= budget.available
 
   // No plot goes to a variety that isn't above average, and none gets too few or too many.
-  claim result.size <= standings.size
-  claim every i in 0..result.size {
-    is_above_average(standings[i]) and budget.each <= result[i] <= full_share(standings[i], budget)
+  claim every i, plots in result {
+    if plots > 0 {
+      i < standings.size
+        and is_above_average(standings[i])
+        and budget.each <= plots <= full_share(standings[i], budget)
+    }
   }
 
-  // Only the last can get less than its full share, and only because the plots ran out.
-  claim every i in 0..result.size {
-    result[i] == full_share(standings[i], budget)
-      or (i == result.size - 1 and result.sum() == budget.available)
+  // A variety only gets plots if all those above it have their full shares.
+  claim every i in 0..standings.size {
+    every above in 0..i {
+      if result[i] > 0 { result[above] == full_share(standings[above], budget) }
+    }
+  }
+
+  // One only gets part of its share because the plots ran out.
+  claim every i, standing in standings {
+    if 0 < result[i] < full_share(standing, budget) { result.sum() == budget.available }
   }
 
   // The list doesn't stop while the next variety is above average and there's room for it.
-  claim if result.size < standings.size and is_above_average(standings[result.size]) {
-    budget.available - result.sum() < budget.each
+  claim every i, standing in standings {
+    if result[i] == 0
+        and is_above_average(standing)
+        and (every above in 0..i { result[above] > 0 }) {
+      budget.available - result.sum() < budget.each
+    }
   }
 
-  var allotted = List<Size>(), left = budget.available
-  for standing in standings {
+  var allotted = List<Size>.filled(order.size, 0), left = budget.available
+  for at, standing in standings {
     if left < budget.each { break }
     plots = match judge(standing, budget.min_reliability) {
       :proven => budget.each
@@ -59,7 +74,7 @@ pub fn allot(standings: [Standing], budget: Budget) -> List<Size> {
       :not_promising => break
     }
 
-    allotted.push(plots)
+    allotted[at] = plots
     left -= plots
   }
 
