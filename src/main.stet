@@ -39,13 +39,14 @@ data NextSeason {
   each: PlotCount = 2,            // plots for each variety on the shortlist
   extra: Size = 2,                // further plots for one that needs more
   min_reliability: Percent = 70,  // a promising variety needs more plots below this percentage
+  checks: List<Text>,             // always grow this variety, on --each plots; may be repeated
 }
 
 type Rounds = Int where it >= 1
 
 Options is cli.Cli { command as "COMMAND" }
 Selection is cli.Cli { traits as "--trait NAME" }
-NextSeason is cli.Cli
+NextSeason is cli.Cli { checks as "--check NAME" }
 
 fn Options.format(self) -> Format {
   if @csv { :csv } else { :aligned }
@@ -161,6 +162,21 @@ fn read_goals(file: cli.File, header: Header) -> List<Goal> {
   goals.parse(text, header.trait_names()) catch e { fail mistake_in(file, e) }
 }
 
+fn NextSeason.find_checks(self, field_book: Trial) -> Set<Size> {
+  Set.of(@checks.map(name => {
+    field_book.varieties.find(trial.label_in(name))
+      else fail Failure { exit_code: 2, message: "the trial has no variety called {name}" }
+  }))
+}
+
+fn too_few_plots(budget: Budget) -> Failure {
+  needed = i128(budget.checks.size) * budget.each
+  Failure {
+    exit_code: 2,
+    message: "--plots is {budget.available}, but the checks alone need {needed}",
+  }
+}
+
 fn choose(trial_file: cli.File, goals_file: cli.File, season: NextSeason, options: Options) {
   // The trial is read with the goals' columns, in order, and each goal gets the fit at its
   // position.
@@ -182,7 +198,7 @@ fn choose(trial_file: cli.File, goals_file: cli.File, season: NextSeason, option
       and last fit_traits(fitted_book, _, _) returned _
       and identical(book, fitted_book)
       and standings == ranking.rank(book, criteria)
-      and last shortlist.allot(ranked, rows, budget) returned shared
+      and last shortlist.allot(ranked, rows, budget) returned some(shared)
       and (ranked, rows, shared) == (standings, order, allotted)
       and (budget.available, budget.each) == (season.plots, season.each)
       and (budget.extra, budget.min_reliability) == (season.extra, season.min_reliability)
@@ -207,6 +223,7 @@ fn choose(trial_file: cli.File, goals_file: cli.File, season: NextSeason, option
     wanted.map(goal => goal.column)
   })
 
+  checks = season.find_checks(field_book)
   fitted = ranking.pair_up(wanted, fit_traits(field_book, options.rounds, :merits))
   for each in fitted {
     if report.reason_to_ignore(each) is some(reason) {
@@ -224,11 +241,12 @@ fn choose(trial_file: cli.File, goals_file: cli.File, season: NextSeason, option
     each: season.each,
     extra: season.extra,
     min_reliability: season.min_reliability,
+    checks,
   }
 
   standings = ranking.rank(field_book, criteria)
   order = ranking.row_order(field_book, standings)
-  allotted = shortlist.allot(standings, order, budget)
+  allotted = shortlist.allot(standings, order, budget) else fail too_few_plots(budget)
   listing =
     report.varieties(field_book, criteria, standings, order, allotted, budget, options.format())
   if not options.csv { print("{report.goals(field_book.traits, fitted)}\n") }

@@ -182,9 +182,7 @@ const nursery = """
   """
 
 fn shortlist_for(records: Str, wanted: Str) -> CommandResult {
-  write_file("made.csv", records)
-  write_file("goals.csv", "trait,want,weight\n{wanted}\n")
-  run_command("shortlist made.csv goals.csv --plots 8 --csv")
+  shortlist_with(records, "--plots 8 --csv", wanted)
 }
 
 fn traits_of(records: Str, rounds: Int = 50) -> CommandResult {
@@ -463,7 +461,12 @@ test "blank lines at the top move every mistake down by as many" (seed: u32) wit
 }
 
 test "a mistake in the trial is reported ahead of one in the goals or the options" with scenarios {
-  command = each("shortlist bad.csv nowhere.csv --plots 1", "estimates bad.csv --trait taste")
+  command = each(
+    "shortlist bad.csv nowhere.csv --plots 1",
+    "shortlist bad.csv nowhere.csv --plots 1 --check Saaz",
+    "estimates bad.csv --trait taste",
+  )
+
   with_tool(() => {
     write_file("bad.csv", "variety,block,year,oil\nAnn,,2025,1\n")
     expect run_command(command).stderr == "hops: bad.csv, line 2: the block is missing\n"
@@ -910,5 +913,186 @@ test "with hills, each trait is fitted at the higher of its two peaks" with scen
       myrcene,24,12,35.92,1,0.00,0.89,settled
       humulene,24,12,34.02,1,0.96,0.00,settled
       """)
+  })
+}
+
+const seedlings = """
+  variety,block,year,yield,alpha,linalool,thiols
+  Cascade,river,2024,1.86,8.7,0.74,
+  Cascade,river,2025,2.83,8.1,0.73,
+  Cascade,river,2026,2.52,8.0,0.73,2.8
+  Cascade,middle,2024,1.71,7.7,0.77,
+  Cascade,middle,2025,2.55,8.0,0.75,
+  Cascade,middle,2026,2.62,9.0,0.81,
+  Cascade,ridge,2024,1.91,7.8,,
+  Cascade,ridge,2025,2.34,8.3,0.87,
+  Cascade,ridge,2026,1.69,8.2,0.81,
+  S-101,ridge,2024,1.71,11.5,1.07,
+  S-101,ridge,2025,2.00,10.8,0.90,
+  S-101,ridge,2026,2.39,11.7,,2.5
+  S-101,middle,2024,2.10,9.8,,
+  S-101,middle,2025,2.19,10.2,1.01,
+  S-101,middle,2026,3.49,11.5,1.16,
+  S-102,river,2024,1.95,6.1,,
+  S-102,river,2025,2.26,6.9,,
+  S-102,river,2026,2.60,8.3,0.72,3.3
+  S-102,middle,2024,1.94,6.6,0.53,
+  S-102,middle,2025,1.89,7.5,0.51,
+  S-102,middle,2026,2.19,6.8,0.62,
+  S-103,ridge,2024,1.75,8.2,,
+  S-103,ridge,2025,1.54,7.8,0.69,
+  S-103,ridge,2026,2.24,9.2,1.21,4.2
+  S-104,middle,2024,1.68,11.5,,
+  S-104,middle,2025,1.77,11.7,0.42,
+  S-104,ridge,2024,1.13,11.6,0.34,
+  S-104,ridge,2025,1.42,12.3,0.28,
+  S-201,river,2026,2.94,8.6,,5.5
+  S-202,middle,2026,2.69,11.4,,7.1
+  S-203,ridge,2025,1.76,9.4,0.45,
+  S-203,ridge,2026,1.87,10.0,,7.9
+  """
+
+const four_goals = "yield,more,3\nalpha,more,1\nlinalool,more,2\nthiols,more,1"
+
+fn shortlist_with(records: Str, options: Str, wanted: Str = four_goals) -> CommandResult {
+  write_file("made.csv", records)
+  write_file("goals.csv", "trait,want,weight\n{wanted}\n")
+  run_command("shortlist made.csv goals.csv {options}")
+}
+
+// What a shortlist that succeeds prints, without its last line's ending.
+fn listed(records: Str, options: Str, wanted: Str = four_goals) -> Text {
+  result = shortlist_with(records, options, wanted)
+  expect result.exit_code == 0
+  result.stdout.strip_suffix("\n") else panic("every line has an ending")
+}
+
+test "checks are grown however low they rank, and the closing line counts them" with scenarios {
+  with_tool(() => {
+    expect listed(hop_yard, "--plots 12 --check Cascade --check Nugget") == """
+      goal           weight  plots  repeats  repeatability  used
+      more yield          3     39        4           0.41  yes
+      more alpha          1     38        3           0.81  yes
+      more linalool       2     14        4           0.82  yes
+      more thiols         1     10        -              -  no
+
+      rank  variety   score  plots  hills  reliability  grow  verdict                      yield  plots  alpha  plots  linalool  plots
+         1  S3        0.906      3      1          49%     4  promising, needs more plots  1.931      3   8.86      3     0.920      1
+         2  S2        0.662      6      2          61%     4  promising, needs more plots  1.801      5  10.00      6     0.877      2
+         3  S7        0.154      2      1          48%     -  promising, needs more plots  1.732      2   9.14      2     0.761      1
+         4  Cascade  -0.053      9      3          68%     2  check                        1.657      9   8.44      9     0.788      3
+         5  S4       -0.233      3      1          49%     -  not above average            1.631      3   9.61      3     0.656      1
+         6  S1       -0.239      6      2          61%     -  not above average            1.971      6   6.88      3     0.435      2
+         7  S5       -0.262      3      1          49%     -  not above average            1.653      3   8.65      3     0.677      1
+         8  S6       -0.435      1      1          27%     -  not above average            1.656      1   6.56      1         -      0
+         9  Nugget   -0.500      8      3          68%     2  check                        1.496      7   9.90      8     0.660      3
+
+      The shortlist has 4 varieties, on 12 of 12 plots.
+      """
+  })
+}
+
+test "the other varieties share what the checks leave, passing over them" with scenarios {
+  with_tool(() => {
+    expect listed(seedlings, "--plots 17 --check Cascade --csv") == """
+      rank,variety,score,plots,reliability,grow,verdict,yield,yield plots,alpha,alpha plots,linalool,linalool plots
+      1,S-101,1.138,6,66%,4,"promising, needs more plots",2.309,6,10.90,6,1.025,4
+      2,S-202,0.258,1,21%,4,"promising, needs more plots",2.141,1,10.97,1,,0
+      3,S-103,0.232,3,55%,4,"promising, needs more plots",2.123,3,8.28,3,0.912,2
+      4,Cascade,0.151,9,69%,2,check,2.167,9,8.23,9,0.768,8
+      5,S-201,0.065,1,20%,3,"promising, needs more plots",2.165,1,8.27,1,,0
+      "6","S-203","-0.388","2","49%","","not above average","2.038","2","9.38","2","0.543","1"
+      "7","S-102","-0.721","6","63%","","not above average","1.981","6","7.17","6","0.569","4"
+      "8","S-104","-0.736","4","60%","","not above average","1.884","4","11.96","4","0.410","3"
+      """
+    expect listed(seedlings, "--plots 7 --check Cascade --csv") == """
+      rank,variety,score,plots,reliability,grow,verdict,yield,yield plots,alpha,alpha plots,linalool,linalool plots
+      1,S-101,1.138,6,66%,4,"promising, needs more plots",2.309,6,10.90,6,1.025,4
+      2,S-202,0.258,1,21%,,"promising, needs more plots",2.141,1,10.97,1,,0
+      3,S-103,0.232,3,55%,,"promising, needs more plots",2.123,3,8.28,3,0.912,2
+      4,Cascade,0.151,9,69%,2,check,2.167,9,8.23,9,0.768,8
+      5,S-201,0.065,1,20%,,"promising, needs more plots",2.165,1,8.27,1,,0
+      "6","S-203","-0.388","2","49%","","not above average","2.038","2","9.38","2","0.543","1"
+      "7","S-102","-0.721","6","63%","","not above average","1.981","6","7.17","6","0.569","4"
+      "8","S-104","-0.736","4","60%","","not above average","1.884","4","11.96","4","0.410","3"
+      """
+  })
+}
+
+test "a check that's named twice is grown once" with scenarios {
+  with_tool(() => {
+    expect listed(
+      hop_yard,
+      "--plots 20 --check Nugget --check ' Nugget ' --each 3 --extra 1 --min-reliability 60 --csv",
+    ) == """
+      rank,variety,score,plots,hills,reliability,grow,verdict,yield,yield plots,alpha,alpha plots,linalool,linalool plots
+      1,S3,0.906,3,1,49%,4,"promising, needs more plots",1.931,3,8.86,3,0.920,1
+      2,S2,0.662,6,2,61%,3,promising,1.801,5,10.00,6,0.877,2
+      3,S7,0.154,2,1,48%,4,"promising, needs more plots",1.732,2,9.14,2,0.761,1
+      "4","Cascade","-0.053","9","3","68%","","not above average","1.657","9","8.44","9","0.788","3"
+      "5","S4","-0.233","3","1","49%","","not above average","1.631","3","9.61","3","0.656","1"
+      "6","S1","-0.239","6","2","61%","","not above average","1.971","6","6.88","3","0.435","2"
+      "7","S5","-0.262","3","1","49%","","not above average","1.653","3","8.65","3","0.677","1"
+      "8","S6","-0.435","1","1","27%","","not above average","1.656","1","6.56","1","","0"
+      "9","Nugget","-0.500","8","3","68%","3","check","1.496","7","9.90","8","0.660","3"
+      """
+  })
+}
+
+test "a check that wasn't measured for any goal is grown too" with scenarios {
+  with_tool(() => {
+    records = "{seedlings}\nSaaz,ridge,2026,,3.4,,\n"
+    expect listed(records, "--plots 9 --check Saaz", "yield,more,3\nlinalool,more,2") == """
+      goal           weight  plots  repeats  repeatability  used
+      more yield          3     32       20           0.28  yes
+      more linalool       2     22       12           0.84  yes
+
+      rank  variety   score  plots  reliability  grow  verdict                      yield  plots  linalool  plots
+         1  S-101     1.192      6          64%     4  promising, needs more plots  2.309      6     1.025      4
+         2  S-103     0.407      3          53%     3  promising, needs more plots  2.123      3     0.912      2
+         3  Cascade   0.316      9          68%     -  promising, needs more plots  2.167      9     0.768      8
+         4  S-201     0.208      1          15%     -  promising, needs more plots  2.165      1         -      0
+         5  S-202     0.129      1          16%     -  promising, needs more plots  2.141      1         -      0
+         6  S-203    -0.464      2          46%     -  not above average            2.038      2     0.543      1
+         7  S-102    -0.609      6          61%     -  not above average            1.981      6     0.569      4
+         8  S-104    -1.179      4          58%     -  not above average            1.884      4     0.410      3
+         -  Saaz          -      0            -     2  check                            -      0         -      0
+
+      The shortlist has 3 varieties, on 9 of 9 plots.
+      """
+  })
+}
+
+test "a check gets no extra plots, even at the top of the ranking" with scenarios {
+  with_tool(() => {
+    expect listed(hop_yard, "--plots 8 --check S3 --csv") == """
+      rank,variety,score,plots,hills,reliability,grow,verdict,yield,yield plots,alpha,alpha plots,linalool,linalool plots
+      1,S3,0.906,3,1,49%,2,check,1.931,3,8.86,3,0.920,1
+      2,S2,0.662,6,2,61%,4,"promising, needs more plots",1.801,5,10.00,6,0.877,2
+      3,S7,0.154,2,1,48%,2,"promising, needs more plots",1.732,2,9.14,2,0.761,1
+      "4","Cascade","-0.053","9","3","68%","","not above average","1.657","9","8.44","9","0.788","3"
+      "5","S4","-0.233","3","1","49%","","not above average","1.631","3","9.61","3","0.656","1"
+      "6","S1","-0.239","6","2","61%","","not above average","1.971","6","6.88","3","0.435","2"
+      "7","S5","-0.262","3","1","49%","","not above average","1.653","3","8.65","3","0.677","1"
+      "8","S6","-0.435","1","1","27%","","not above average","1.656","1","6.56","1","","0"
+      "9","Nugget","-0.500","8","3","68%","","not above average","1.496","7","9.90","8","0.660","3"
+      """
+  })
+}
+
+test "a check that isn't one of the trial's varieties is a bad option" with scenarios {
+  name = each("nugget", "Nug", "NA", "river", "Cascade,Nugget")
+  with_tool(() => {
+    expect shortlist_with(hop_yard, "--plots 12 --check Cascade --check {name}")
+      == CommandResult { exit_code: 2, stderr: "hops: the trial has no variety called {name}\n" }
+  })
+}
+
+test "checks that need more plots than there are get no shortlist" with scenarios {
+  checks = "--check Cascade --check Nugget --check Cascade{each("", " --csv")}"
+  with_tool(() => {
+    expect shortlist_with(hop_yard, "--plots 5 --each 3 {checks}", "yield,more,1")
+      == CommandResult { exit_code: 2, stderr: "hops: --plots is 5, but the checks alone need 6\n" }
+    expect shortlist_with(hop_yard, "--plots 6 --each 3 {checks}").exit_code == 0
   })
 }

@@ -5,7 +5,7 @@ import ./columns { Column, is_plain, render_columns }
 import ./hills { HillCounts, hills_of_trait }
 import ./ranking { Criterion, FittedGoal, Standing, begins_with }
 import ./results { Estimates, FieldEffect, Fit, as_percent }
-import ./shortlist { Budget, judge }
+import ./shortlist { Budget, Verdict, judge }
 import ./tables { Format, Notation, render }
 import ./trial { Trial }
 
@@ -315,7 +315,7 @@ fn standing_columns(
     columns[2].add("{standing.score}")
     columns[3].add_count(standing.plots)
     columns[4].add("{standing.reliability}%")
-    columns[6].add(judge(standing, budget.min_reliability).words)
+    columns[6].add(judge(standing, budget).words)
   }
 
   for variety in order[standings.size..] {
@@ -324,7 +324,7 @@ fn standing_columns(
     columns[2].add(blank)
     columns[3].add_count(0)
     columns[4].add(blank)
-    columns[6].add("not measured")
+    columns[6].add(if budget.checks.has(variety) { Verdict.check.words } else { "not measured" })
   }
 
   for plots in allotted {

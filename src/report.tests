@@ -34,7 +34,7 @@ fn plain_varieties(
       "{standing.plots}",
       "{standing.reliability}%",
       if allotted[at] > 0 { "{allotted[at]}" } else { format.blank() },
-      judge(standing, budget.min_reliability).words,
+      judge(standing, budget).words,
     ]
     rows.push(cells + trait_cells(standing.variety, criteria, format))
   }
@@ -42,7 +42,12 @@ fn plain_varieties(
   blank = format.blank()
   for variety, name in field_book.varieties {
     if is_ranked[variety] { continue }
-    cells: List<Text> = [blank, name, blank, "0", blank, blank, "not measured"]
+    cells: List<Text> = if budget.checks.has(variety) {
+      [blank, name, blank, "0", blank, "{budget.each}", "check"]
+    } else {
+      [blank, name, blank, "0", blank, blank, "not measured"]
+    }
+
     rows.push(cells + trait_cells(variety, criteria, format))
   }
 
@@ -82,10 +87,11 @@ test "the list of varieties is what the plain version makes" (
   }))
 
   if criteria.is_empty() { return }
-  budget = Budget { available: 9, each: 2, extra: 2, min_reliability: 70 }
+  checks = Set.of(List.filled_by(rng.below(4), _ => Size(rng.below(field_book.varieties.size))))
+  budget = Budget { available: 9, each: 2, extra: 2, min_reliability: 70, checks }
   standings = rank(field_book, criteria)
   order = row_order(field_book, standings)
-  allotted = allot(standings, order, budget)
+  allotted = allot(standings, order, budget) else panic("three checks fit")
   expect varieties(field_book, criteria, standings, order, allotted, budget, format, 7).join("")
     == plain_varieties(field_book, criteria, standings, allotted, budget, format)
 }
