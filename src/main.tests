@@ -360,9 +360,11 @@ fn results_with(seed: Int, is_plain: Bool, spell: fn(Str) -> Text) -> List<Comma
   write_file("twice.csv", rows.join("\n"))
   goals = [["trait", "want", "weight"].map(spell), [spell("früh öl"), spell("more"), "1"]]
   write_file("goals.csv", goals.map(row => row.join(",")).join("\n"))
+  check = "Hüll {made[0].variety}"
   [
     run_command("estimates made.csv --trait '{spell("früh öl")}'"),
     run_command("shortlist made.csv goals.csv --plots 9"),
+    run_command("shortlist made.csv goals.csv --plots 9 --check '{spell(check)}'"),
     run_command("traits twice.csv"),
   ]
 }
@@ -372,7 +374,7 @@ test "names that look the same are the same, wherever they're written" (seed: u3
   var rng = random.new(seed)
   with_tool(() => {
     expected = results_with(seed, is_plain, name => name)
-    expect expected.map(each => each.exit_code) == [0, 0, 1]
+    expect expected.map(each => each.exit_code) == [0, 0, 0, 1]
     expect results_with(seed, is_plain, name => disguise(name, edit rng)) == expected
   })
 }
@@ -1094,5 +1096,81 @@ test "checks that need more plots than there are get no shortlist" with scenario
     expect shortlist_with(hop_yard, "--plots 5 --each 3 {checks}", "yield,more,1")
       == CommandResult { exit_code: 2, stderr: "hops: --plots is 5, but the checks alone need 6\n" }
     expect shortlist_with(hop_yard, "--plots 6 --each 3 {checks}").exit_code == 0
+  })
+}
+
+// The plain version of --check, which changes the CSV rows that were printed without it. Returns
+// none if the checks don't fit.
+fn plain_with_checks(
+  take rows: List<List<Text>>,
+  checks: Set<Text>,
+  season: NextSeason,
+) -> List<List<Text>>? {
+  grow = rows[0].find("grow") else panic("there's a column for it")
+  var left = season.plots - checks.size * season.each
+  if left < 0 { return none }
+  for edit row in rows[1..] {
+    if checks.has(row[1]) {
+      (row[grow], row[grow + 1]) = ("{season.each}", "check")
+    } else if row[grow + 1].starts_with("promising") and left >= season.each {
+      extra = if row[grow + 1] == "promising" { 0 } else { season.extra }
+      plots = min(season.each + extra, left)
+      row[grow] = "{plots}"
+      left -= plots
+    } else {
+      row[grow] = ""
+    }
+  }
+
+  rows
+}
+
+test "checks change only who's grown and their own verdicts, as in the plain version" (
+  seed: u32,
+  plots: Available,
+  has_hills: Bool,
+) with scenarios {
+  // The last variety is never measured.
+  var rng = random.new(seed), made = scatter(seed, 40, 8, 2)
+  for edit plot in made {
+    if plot.variety == 7 { plot.values.fill(none) }
+  }
+
+  records = as_csv(if has_hills { on_hills(made) } else { made })
+  checks = List<Text>.filled_by(rng.below(6), _ => "v{made[rng.below(made.size)].variety}")
+  season = NextSeason { plots, each: rng.between(1, 3), extra: rng.below(4), checks }
+  options = "--plots {plots} --each {season.each} --extra {season.extra}"
+  named = checks.map(name => " --check {name}").join("")
+  wanted = "t0,more,1\nt1,less,2"
+  with_tool(() => {
+    without = shortlist_with(records, "{options} --csv", wanted)
+    result = shortlist_with(records, "{options}{named} --csv", wanted)
+    if without.exit_code != 0 {
+      expect result == without
+    } else if plain_with_checks(csv.rows(without.stdout, ','), Set.of(checks), season)
+        is some(rows) {
+      expect (result.exit_code, result.stderr) == (0, without.stderr)
+      expect csv.rows(result.stdout, ',') == rows
+
+      grown = rows[1..].filter_map(row => row[5 + Int(has_hills)].to_int())
+      kept = grown.size.with_noun("variety", "varieties")
+      expect grown.sum() <= plots
+      expect listed(records, "{options}{named}", wanted)
+        .contains("The shortlist has {kept}, on {grown.sum()} of {plots} plot")
+    } else {
+      expect (result.exit_code, result.stdout) == (2, "")
+    }
+  })
+}
+
+test "checks that need more plots than an Int can hold are refused too" with scenarios {
+  names = List.filled_by(200, at => "S{at}")
+  records = small_trial + names.map(name => "{name},north,2025,,,\n").join("")
+  options = "--plots {1 << 56} --each {1 << 56} --check {names.join(" --check ")}"
+  with_tool(() => {
+    expect shortlist_with(records, options, "yield,more,1") == CommandResult {
+      exit_code: 2,
+      stderr: "hops: --plots is 72057594037927936, but the checks alone need 14411518807585587200\n",
+    }
   })
 }

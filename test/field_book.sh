@@ -17,6 +17,13 @@ awk 'BEGIN { print "trait,want,weight"; for (t = 0; t < 20; t++) print "t" t ",m
 "$PROGRAM" shortlist book.csv goals.csv --plots 600 > shortlist
 "$PROGRAM" shortlist plain.csv goals.csv --plots 600 --rounds 29 > shortlist.plain
 
+# The field book's own three checks, and then every variety as one.
+"$PROGRAM" shortlist book.csv goals.csv --plots 600 --csv > no_checks
+"$PROGRAM" shortlist book.csv goals.csv --plots 600 --csv \
+  --check Check-A --check Check-B --check Check-C > three_checks
+"$PROGRAM" shortlist book.csv goals.csv --plots 30006 --csv \
+  $(sed '1d; s/,.*//; s/^/--check=/' book.csv | sort -u) > all_checks
+
 cmp traits traits.plain
 cmp shortlist shortlist.plain
 
@@ -47,4 +54,13 @@ with open("estimates") as quick, open("estimates.plain") as plain:
 
 assert rows == 1 + (t + 1) * (15003 + 300 + 10)
 assert different <= 1 + rows // 10**6, different
+
+# Checks get their plots, the list still fits, and only `grow` and the verdicts change.
+for name, prefix, plots in ("three_checks", "Check-", 600), ("all_checks", "", 30006):
+    with open("no_checks") as without, open(name) as checked:
+        pairs = list(zip(csv.reader(without), csv.reader(checked), strict=True))[1:]
+    for a, b in pairs:
+        assert a[:5] + a[7:] == b[:5] + b[7:], (a, b)
+        assert b[5:7] == ["2", "check"] if b[1].startswith(prefix) else b[6] == a[6], (a, b)
+    assert plots - 1 <= sum(int(b[5] or 0) for _, b in pairs) <= plots
 END
