@@ -163,6 +163,21 @@ fn read_goals(file: cli.File, header: Header) -> List<Goal> {
 }
 
 fn NextSeason.find_checks(self, field_book: Trial) -> Set<Size> {
+  // The checks are the varieties that were named, and no others.
+  claim fails == any name in @checks { not field_book.varieties.has(trial.label_in(name)) }
+  claim if succeeds {
+    every name in @checks {
+      field_book.varieties.find(trial.label_in(name)) is some(variety) and result.has(variety)
+    }
+  }
+
+  claim if succeeds {
+    every variety in result {
+      variety < field_book.varieties.size
+        and any name in @checks { field_book.varieties[variety] == trial.label_in(name) }
+    }
+  }
+
   Set.of(@checks.map(name => {
     field_book.varieties.find(trial.label_in(name))
       else fail Failure { exit_code: 2, message: "the trial has no variety called {name}" }
@@ -192,7 +207,7 @@ fn choose(trial_file: cli.File, goals_file: cli.File, season: NextSeason, option
 
   // What's listed is ranked by those criteria and no others, and fits the plots that were asked
   // for.
-  claim before report.varieties(book, criteria, standings, order, allotted, _, _, _) {
+  claim before report.varieties(book, criteria, standings, order, allotted, shown_budget, _, _) {
     last ranking.criteria_of returned chosen
       and identical(criteria, chosen)
       and last fit_traits(fitted_book, _, _) returned _
@@ -200,9 +215,21 @@ fn choose(trial_file: cli.File, goals_file: cli.File, season: NextSeason, option
       and standings == ranking.rank(book, criteria)
       and last shortlist.allot(ranked, rows, budget) returned some(shared)
       and (ranked, rows, shared) == (standings, order, allotted)
+      and identical(budget, shown_budget)
       and (budget.available, budget.each) == (season.plots, season.each)
       and (budget.extra, budget.min_reliability) == (season.extra, season.min_reliability)
       and allotted.sum() <= season.plots
+  }
+
+  // No shortlist leaves out a check: each has a row, with `--each` plots.
+  claim before report.varieties(book, _, _, order, allotted, budget, _, _) {
+    last NextSeason.find_checks(asked, searched) returned named
+      and identical(asked, season)
+      and identical(searched, book)
+      and identical(budget.checks, named)
+      and every check in named {
+        order.find(check) is some(row) and allotted[row] == season.each
+      }
   }
 
   claim before report.summary(allotted, budget) {
@@ -247,6 +274,11 @@ fn choose(trial_file: cli.File, goals_file: cli.File, season: NextSeason, option
   standings = ranking.rank(field_book, criteria)
   order = ranking.row_order(field_book, standings)
   allotted = shortlist.allot(standings, order, budget) else fail too_few_plots(budget)
+  prove every check in budget.checks { order.has(check) }
+  prove every check in budget.checks {
+    order.find(check) is some(row) and allotted[row] == season.each
+  }
+
   listing =
     report.varieties(field_book, criteria, standings, order, allotted, budget, options.format())
   if not options.csv { print("{report.goals(field_book.traits, fitted)}\n") }

@@ -107,11 +107,22 @@ pub fn rank(field_book: Trial, criteria: [Criterion]) -> List<Standing> {
 // The variety in each row of the list. Those that couldn't be ranked come last.
 pub fn row_order(field_book: Trial, standings: [Standing]) -> List<Size> {
   claim begins_with(result, standings)
+  claim every variety in 0..field_book.varieties.size { result.has(variety) }
 
   var order = standings.map(standing => standing.variety)
   var is_ranked = List.filled(field_book.varieties.size, false)
-  for variety in order { is_ranked[variety] = true }
+  for variety in order {
+    invariant every each, has_rank in is_ranked { not has_rank or order.has(each) }
+
+    is_ranked[variety] = true
+  }
+
   for variety, has_rank in is_ranked {
+    invariant begins_with(order, standings)
+    invariant every each in 0..is_ranked.size {
+      if is_ranked[each] or each < variety { order.has(each) }
+    }
+
     if not has_rank { order.push(variety) }
   }
 

@@ -210,7 +210,8 @@ pub fn varieties(
   claim before render_columns(columns, _, _) {
     first = 7 + Int(field_book.has_hills())
     columns.size == first + 2 * criteria.size
-      and lists_standings(columns[1].cells, columns[3].cells, field_book, standings)
+      and lists_names(columns[1].cells, field_book, order)
+      and lists_standings(columns[3].cells, standings)
       and (not field_book.has_hills() or lists_hills(columns[4].cells, standings))
       and every number, criterion in criteria {
         lists_plots(columns[first + 1 + 2 * number].cells, criterion, standings)
@@ -264,17 +265,15 @@ spec fn lists_allotted(cells: [List<u8>], allotted: [Size]) -> Bool {
   }
 }
 
-spec fn lists_standings(
-  names: [List<u8>],
-  plots: [List<u8>],
-  field_book: Trial,
-  standings: [Standing],
-) -> Bool {
-  every at, standing in standings {
-    plots.get(at + 1) == signed_decimal(standing.plots)
-      and field_book.varieties.get(standing.variety) is some(name)
-      and if is_plain(name) { names.get(at + 1) == name.bytes }
+spec fn lists_names(cells: [List<u8>], field_book: Trial, order: [Size]) -> Bool {
+  every at, variety in order {
+    field_book.varieties.get(variety) is some(name)
+      and if is_plain(name) { cells.get(at + 1) == name.bytes }
   }
+}
+
+spec fn lists_standings(cells: [List<u8>], standings: [Standing]) -> Bool {
+  every at, standing in standings { cells.get(at + 1) == signed_decimal(standing.plots) }
 }
 
 spec fn lists_hills(cells: [List<u8>], standings: [Standing]) -> Bool {
@@ -300,7 +299,8 @@ fn standing_columns(
   // Below the headings, `grow` has just what was allotted, beside the varieties that it was for.
   claim result.size == 7 and result[0].cells.size == result[5].cells.size
   claim lists_allotted(result[5].cells, allotted)
-  claim lists_standings(result[1].cells, result[3].cells, field_book, standings)
+  claim lists_names(result[1].cells, field_book, order)
+  claim lists_standings(result[3].cells, standings)
 
   var columns = ["rank", "variety", "score", "plots", "reliability", "grow", "verdict"].map(
     heading => {
@@ -310,28 +310,40 @@ fn standing_columns(
 
   blank = format.blank()
   for at, standing in standings {
+    invariant columns.size == 7 and every column in columns { column.cells.size == 1 + at }
+    invariant lists_allotted(columns[5].cells, allotted[..at])
+    invariant lists_names(columns[1].cells, field_book, order[..at])
+
     columns[0].add_count(at + 1)
     columns[1].add(field_book.varieties[standing.variety])
     columns[2].add("{standing.score}")
     columns[3].add_count(standing.plots)
     columns[4].add("{standing.reliability}%")
+    add_grow(edit columns[5], allotted[at], blank)
     columns[6].add(judge(standing, budget).words)
   }
 
-  for variety in order[standings.size..] {
+  for at in standings.size..order.size {
+    invariant columns.size == 7 and every column in columns { column.cells.size == 1 + at }
+    invariant lists_allotted(columns[5].cells, allotted[..at])
+    invariant lists_names(columns[1].cells, field_book, order[..at])
+    invariant lists_standings(columns[3].cells, standings)
+
+    variety = order[at]
     columns[0].add(blank)
     columns[1].add(field_book.varieties[variety])
     columns[2].add(blank)
     columns[3].add_count(0)
     columns[4].add(blank)
+    add_grow(edit columns[5], allotted[at], blank)
     columns[6].add(if budget.checks.has(variety) { Verdict.check.words } else { "not measured" })
   }
 
-  for plots in allotted {
-    if plots > 0 { columns[5].add_count(plots) } else { columns[5].add(blank) }
-  }
-
   columns
+}
+
+fn add_grow(edit column: Column, plots: Size, blank: Str) {
+  if plots > 0 { column.add_count(plots) } else { column.add(blank) }
 }
 
 // What each variety is expected to measure in the criterion's trait, and on how many plots.

@@ -30,6 +30,34 @@ spec fn full_share(standing: Standing, budget: Budget) -> Int {
   budget.each + if standing.reliability < budget.min_reliability { budget.extra } else { 0 }
 }
 
+spec fn check_share(variety: Size, budget: Budget) -> Int {
+  if budget.checks.has(variety) { budget.each } else { 0 }
+}
+
+// Gives the checks their plots, and the other varieties none.
+fn allot_checks(order: [Size], budget: Budget) -> List<Size>? {
+  claim never panics
+  claim (result is none)
+    == (order.count(variety => budget.checks.has(variety)) * budget.each > budget.available)
+  claim if result is some(grow) {
+    grow.size == order.size
+      and grow.sum() <= budget.available
+      and every i, variety in order { grow[i] == check_share(variety, budget) }
+  }
+
+  var allotted = List<Size>(), left = budget.available
+  for at, variety in order {
+    invariant allotted.sum() == order[..at].count(each => budget.checks.has(each)) * budget.each
+
+    plots = if budget.checks.has(variety) { budget.each } else { 0 }
+    if plots > left { return none }
+    allotted.push(plots)
+    left -= plots
+  }
+
+  allotted
+}
+
 // The shortlist is the checks, and the top of the ranking without them. Returns the plots for each
 // variety in `order`, which are 0 if it isn't grown, or none if the checks alone don't fit.
 pub fn allot(standings: [Standing], order: [Size], budget: Budget) -> List<Size>? {
@@ -84,15 +112,15 @@ pub fn allot(standings: [Standing], order: [Size], budget: Budget) -> List<Size>
     }
   }
 
-  var allotted = List<Size>.filled(order.size, 0), left = budget.available
-  for at, variety in order {
-    if not budget.checks.has(variety) { continue }
-    if left < budget.each { return none }
-    allotted[at] = budget.each
-    left -= budget.each
-  }
-
+  var allotted = try allot_checks(order, budget), left = budget.available - allotted.sum()
   for at, standing in standings {
+    invariant allotted.size == order.size and 0 <= left == budget.available - allotted.sum()
+    invariant every i in at..order.size { allotted[i] == check_share(order[i], budget) }
+    invariant every i in 0..at {
+      budget.each <= allotted[i] <= full_share(standings[i], budget)
+        and (left == 0 or allotted[i] == full_share(standings[i], budget))
+    }
+
     if left < budget.each { break }
     plots = match judge(standing, budget) {
       :check => continue
