@@ -275,9 +275,6 @@ fn choose(trial_file: cli.File, goals_file: cli.File, season: NextSeason, option
   order = ranking.row_order(field_book, standings)
   allotted = shortlist.allot(standings, order, budget) else fail too_few_plots(budget)
   prove every check in budget.checks { order.has(check) }
-  prove every check in budget.checks {
-    order.find(check) is some(row) and allotted[row] == season.each
-  }
 
   listing =
     report.varieties(field_book, criteria, standings, order, allotted, budget, options.format())

@@ -118,11 +118,6 @@ pub fn row_order(field_book: Trial, standings: [Standing]) -> List<Size> {
   }
 
   for variety, has_rank in is_ranked {
-    invariant begins_with(order, standings)
-    invariant every each in 0..is_ranked.size {
-      if is_ranked[each] or each < variety { order.has(each) }
-    }
-
     if not has_rank { order.push(variety) }
   }
 

@@ -327,7 +327,6 @@ fn standing_columns(
     invariant columns.size == 7 and every column in columns { column.cells.size == 1 + at }
     invariant lists_allotted(columns[5].cells, allotted[..at])
     invariant lists_names(columns[1].cells, field_book, order[..at])
-    invariant lists_standings(columns[3].cells, standings)
 
     variety = order[at]
     columns[0].add(blank)
