@@ -39,7 +39,7 @@ data NextSeason {
   each: PlotCount = 2,            // plots for each variety on the shortlist
   extra: Size = 2,                // further plots for one that needs more
   min_reliability: Percent = 70,  // a promising variety needs more plots below this percentage
-  checks: List<Text>,             // always grow this variety, on --each plots; may be repeated
+  checks: List<Text>,             // always grow this variety, on --each plots
 }
 
 type Rounds = Int where it >= 1
