@@ -1,5 +1,76 @@
 # Reviews
 
+## 2027-01-09, a second look
+
+The flood bug in the review below is still there. This one found one more, which few trials can meet.
+
+### Bug: if every trait's heading is a number, a repeated header is read as a plot
+A lab may head its unnamed peaks with their retention indices. If such a sheet for each year is joined
+into one file, the later headers count as measurements, with no warning and exit code 0. One heading
+that's a word, such as `yield`, is enough to get the file refused.
+
+**Input:** the example's three years, joined, with numbers for its traits' names.
+
+    for y in 2024 2025 2026; do
+      echo variety,block,year,987,1024,1098,1420; grep ",$y," examples/trial.csv
+    done > tmp/joined.csv
+    printf 'trait,want,weight\n987,more,3\n1024,more,1\n1098,more,2\n1420,more,1\n' > tmp/goals.csv
+    tmp/main traits tmp/joined.csv
+    tmp/main shortlist tmp/joined.csv tmp/goals.csv --plots 8
+
+**The right answer** is to refuse line 12, as it does when a heading is a word, or else to give the
+example's own results. A header isn't a harvest, so it can't add a plot (rule 2 of NOTES.md), or be
+the repeat that lets a trait settle (rule 3).
+
+| | The example's results | What the program did |
+|-|-|-|
+| Plots and average of 987, which is yield | 32 and 2.101 | 34 and 60.036 |
+| S-101's expected 987, measured at 1.71 to 3.49 | 2.309 | 60.249 |
+| 1420, which is thiols | not settled: too few repeat plots | settled at 1.00, and used in the shortlist |
+| Third in the ranking | S-103 | S-201 |
+| Sixth in the ranking | S-203 | a variety called `variety` |
+
+### More gaps that could hurt, for the owner to decide
+Each follows from a rule in README.md or NOTES.md, or from CSV's own. None gets a warning.
+1. **Goals that pull against each other look far too reliable,** since traits are taken as independent.
+   I asked for more oil and less myrcene, with merits correlated at 0.9, on 500 varieties of two plots
+   each. In three draws, scores were called 78% to 81% reliable, so none needed more plots. Against the
+   true merits they were 27% to 37% reliable.
+2. **Soil that neighboring hills share counts as merit.** I planted 400 seedlings on two hills each, side
+   by side, with neighbors' spots correlated at 0.8. A true repeatability of 0.30 showed as 0.58 to 0.65,
+   and seedlings that were 39% to 48% reliable were called 84% to 88%.
+3. **A lost decimal point can pass as a perfect trait.** With `294` for S-201's `2.94` in
+   examples/trial.csv, yield's repeatability goes from 0.28 to 1.00. S-201 comes first, S-101 no longer
+   needs more plots, and every other variety falls below average.
+4. **A goal at a repeatability of 0.00 may count in full, or not at all.** With `0.29` for the first yield
+   in examples/trial.csv, yield is left out, S-101 is 80% reliable, and `--plots 8` keeps three
+   varieties. With `0.30`, yield still shows 0.00 but is used, S-101 is 29% reliable, and it keeps two.
+5. **With no spare harvests, one hill's harvests count as separate plots.** I measured new seedlings in
+   each of five years, once on each of two hills, and one reference hill in all five. That one hill was
+   called 65% reliable, and the two-hill seedlings 43%. Rule 8 can't limit it, since the spot is blank.
+6. **Two ditto marks join two rows.** With a bare `"` for `Cascade` on lines 3 and 4 of
+   examples/trial.csv, line 3 becomes part of a name. Yield has 31 plots, Cascade has 7 of its 9, and
+   S-103 is grown in place of S-202.
+7. **Naming each block anew every year takes minutes,** even without hills. With the year added to the
+   blocks' names in the ten-year field book, `traits` took 266 s on its first eight traits, which
+   otherwise take under 0.1 s. README.md gives that time for 3,000 blocks, but not this way to get there.
+
+### What else I tried, with no bug found
+- **Row order, column order and the choice of fit:** 8,700 trials of 11 traits, each fitted as it was,
+  shuffled, and with `--rounds 29`. They had chains of blocks, islands, no checks, a year to each block,
+  one block or year, or up to 100 years, and four in ten had hills. All agreed but for last digits. So
+  did both fits on the ten-year field book, with its checks removed, confined to one block or multiplied.
+- **Scores:** 1,500 balanced trials with up to 19 goals, in units from 1e-9 to 1e13, against scores and
+  reliabilities worked out from the analysis of variance.
+- **`--rounds`:** nine limits from 1 to 29 on 400 trials. A trait that was shown had its final answer,
+  and stayed settled with more rounds.
+- **Nurseries with hills:** up to 15,000 seedlings with one repeat hill. Each settled within a second.
+- **The 200 MB field book:** all in quotes, with spaces, accents, a blank first line, a cell that spans
+  lines or a late mistake, and with 800 goals. Also line ends on either side of the quick reader's pieces.
+- **Small files:** lone CRs, repeated headings, 21 odd ways to write a cell, and short or long goal rows.
+- **Running it:** Ctrl-C and other signals, a reader or a writer that waits two minutes, a pipe that
+  doesn't block, closed or full outputs, one core, and arguments that aren't UTF-8.
+
 ## 2027-01-09, after check varieties
 
 ### Bug: with hills, README.md's advice for a flood turns a hill's own soil into merit
