@@ -1174,3 +1174,29 @@ test "checks that need more plots than an Int can hold are refused too" with sce
     }
   })
 }
+
+// Follows README.md's advice for a flood that hit one block in one year.
+fn with_flood(records: Str, block: Str, year: Str) -> Text {
+  var rows = csv.rows(records, ',')
+  block_at = rows[0].find("block") else panic("there's a column for it")
+  year_at = rows[0].find("year") else panic("there's a column for it")
+  for edit row in rows {
+    if row[block_at] == block and row[year_at] == year { row[block_at].add("-flood") }
+  }
+
+  rows.map(row => row.join(",")).join("\n")
+}
+
+test "the advice for a flood keeps each plant one hill" with scenarios {
+  with_tool(() => {
+    expect traits_of(with_flood(hop_yard, "river", "2025")) == printed("""
+      trait,plots,hills,average,repeats,repeatability,spot,fit
+      yield,39,15,1.726,4,0.41,0.47,settled
+      alpha,38,14,8.67,3,0.80,0.00,settled
+      linalool,14,14,0.722,4,0.82,,settled
+      thiols,10,5,,,,,not settled: too few repeat hills to tell merit from soil
+      """)
+    expect run_command("estimates made.csv --trait yield --csv").stdout
+      .contains("yield,variety,S3,3,1,0.206,1.931,37%")
+  })
+}
