@@ -2,7 +2,7 @@
 import csv
 import random
 import server/scenarios { CommandResult, run_command, start_command, write_file }
-import ./made_up { MadeUpPlot, as_csv, as_recorded, breed, on_hills, scatter }
+import ./made_up { MadeUpPlot, as_csv, as_recorded, breed, on_hills, parse, scatter, with_spots }
 
 // Yield is the balanced example of fit.tests. Dee's was never weighed, and mildew was scored once.
 const small_trial = """
@@ -1199,4 +1199,28 @@ test "the advice for a flood keeps each plant one hill" with scenarios {
     expect run_command("estimates made.csv --trait yield --csv").stdout
       .contains("yield,variety,S3,3,1,0.206,1.931,37%")
   })
+}
+
+test "with that advice, no plant moves and no flood counts as merit" (seed: u32, has_hills: Bool) {
+  scattered = scatter(seed, 40, 8, 3)
+  dry = if has_hills { with_spots(scattered, seed) } else { scattered }
+  (block, year) = (dry[0].block, dry[0].year)
+  var wet = copy dry
+  for edit plot in wet {
+    if (plot.block, plot.year) != (block, year) { continue }
+    for edit value in plot.values { value = value.map(number => number - 16.0) }
+  }
+
+  books = [dry, wet].map(made => parse(with_flood(as_csv(made), "b{block}", "y{year}")))
+  expect books[1].hill_of == parse(as_csv(dry)).hill_of
+
+  fits = books.map(book => fit_traits(book, 50, :merits))
+  for column, fit in fits[0] {
+    :settled(expected) = fit.outcome else continue
+    :settled(found) = fits[1][column].outcome else panic("a flood doesn't unsettle a trait")
+    for variety, merit in expected.merits.list() {
+      moved = (found.merits.get(variety)?.effect else 0.0) - (merit?.effect else 0.0)
+      expect moved.abs() <= 1e-6 * expected.plot_spread
+    }
+  }
 }
