@@ -1181,15 +1181,19 @@ fn with_flood(records: Str, block: Str, year: Str) -> Text {
   block_at = rows[0].find("block") else panic("there's a column for it")
   year_at = rows[0].find("year") else panic("there's a column for it")
   for edit row in rows {
-    if row[block_at] == block and row[year_at] == year { row[block_at].add("-flood") }
+    if row[block_at] == block and row[year_at] == year { row[year_at].add("-flood") }
   }
 
   rows.map(row => row.join(",")).join("\n")
 }
 
+const readme: [u8] = embed "../README.md"
+
 test "the advice for a flood keeps each plant one hill" with scenarios {
+  records = with_flood(hop_yard, "river", "2025")
+  for row in [records.lines()[2], records.lines()[17]] { expect readme.contains("    {row}\n") }
   with_tool(() => {
-    expect traits_of(with_flood(hop_yard, "river", "2025")) == printed("""
+    expect traits_of(records) == printed("""
       trait,plots,hills,average,repeats,repeatability,spot,fit
       yield,39,15,1.726,4,0.41,0.47,settled
       alpha,38,14,8.67,3,0.80,0.00,settled
