@@ -1228,3 +1228,38 @@ test "with that advice, no plant moves and no flood counts as merit" (seed: u32,
     }
   }
 }
+
+fn wild_warning(name: Str, value: Str, variety: Str, block: Str, year: Str) -> Text {
+  "hops: {name} has a wild measurement of {value}: variety {variety}, block {block}, year {year}\n"
+}
+
+test "a lost decimal point gets a warning, and is still used" with scenarios {
+  with_tool(() => {
+    expected = printed("""
+      rank,variety,score,plots,reliability,grow,verdict,yield,yield plots,alpha,alpha plots
+      1,S-201,3.098,1,87%,2,promising,293.4,1,8.27,1
+      "2","S-104","-0.101","4","87%","","not above average","1.7","4","11.96","4"
+      "3","S-202","-0.237","1","87%","","not above average","2.3","1","10.97","1"
+      "4","S-101","-0.244","6","87%","","not above average","2.4","6","10.90","6"
+      "5","S-203","-0.470","2","87%","","not above average","2.0","2","9.38","2"
+      "6","S-103","-0.626","3","87%","","not above average","2.1","3","8.28","3"
+      "7","Cascade","-0.632","9","87%","","not above average","2.2","9","8.23","9"
+      "8","S-102","-0.788","6","87%","","not above average","1.9","6","7.17","6"
+      """)
+    expect shortlist_for(seedlings.replace("2.94", "294"), "yield,more,3\nalpha,more,1")
+      == CommandResult {
+        ..expected,
+        stderr: wild_warning("yield", "294", "S-201", "river", "2026"),
+      }
+  })
+}
+
+test "so does a measurement that's far too low" with scenarios {
+  with_tool(() => {
+    result = traits_of(seedlings.replace("12.3", "-99"))
+    expect result.exit_code == 0
+    expect result.stderr == wild_warning("alpha", "-99", "S-104", "ridge", "2025")
+    expect result.stdout.lines()[1..3]
+      == ["yield,32,2.101,20,0.28,settled", "alpha,32,5.7,20,0.00,settled"]
+  })
+}
