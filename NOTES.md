@@ -20,6 +20,7 @@
    reliable than repeatability / (repeatability + spot), before rounding.
 9. No shortlist leaves out a check that I named.
 10. Naming a check changes no variety's score, rank or reliability.
+11. A warning changes no result.
 
 ## Other rules
 - A plot is one row of the trial, which is one harvest: the same plant in three years is three plots.
@@ -80,6 +81,11 @@
 - A `plot` label may appear once in each block and year. Without labels, like rows are separate plots.
 - Names are trimmed of anything invisible. A no-break space in one is a space, and an accent may be
   typed either way. Their capitals matter, except in the headings that the program looks for.
+- Wild measurements are named once the files have been read, ahead of any other message, in the
+  order of the traits. Each is named once, even if `--trait` repeats its trait, and even if there's
+  then no shortlist. The value is shown as a number, so `2.940` is 2.94.
+- A gap of exactly three ranges isn't wild. To keep that so for decimals, the gap has to pass the
+  limit by 2e-15 of the trait's largest size.
 - `estimates` prints as it goes, eight traits at a time. A trait that's left out is named on standard
   error just ahead of its eight.
 - With 64 or more blocks and years, a last printed digit can differ between a `--rounds` below 30 and

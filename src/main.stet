@@ -16,6 +16,7 @@ import ./shortlist { Budget }
 import ./source { Source }
 import ./tables { Format }
 import ./trial { Header, Trial }
+import ./wild
 
 // Separates inherited merit from field and weather effects, and shortlists hop varieties.
 data Options {
@@ -60,8 +61,8 @@ fn mistake_in(file: cli.File, mistake: sheet.Mistake) -> Failure {
   Failure { exit_code: 1, message: "{file.text()}, line {mistake.line}: {mistake.message}" }
 }
 
-// Reads just the traits that `choose` picks from the header's. A mistake in the trial is reported
-// ahead of one in that choice.
+// Reads just the traits that `choose` picks from the header's, and warns of their wild
+// measurements. A mistake in the trial is reported ahead of one in that choice.
 fn read_trial(file: cli.File, choose: fn(Header) -> List<Size> fails Failure) -> Trial {
   {
     source = Source.open(file.path())
@@ -70,7 +71,9 @@ fn read_trial(file: cli.File, choose: fn(Header) -> List<Size> fails Failure) ->
       fail failure
     }
 
-    source.read(kept)
+    field_book = source.read(kept)
+    warn_of_wild(field_book)
+    field_book
   } catch e {
     fail match e {
       sheet.Mistake(mistake) => mistake_in(file, mistake)
@@ -86,6 +89,15 @@ fn traits(file: cli.File, options: Options) -> Text {
 }
 
 fn warn(message: Str) { io.print_error("hops: {system.unquoted_line(message)}") }
+
+// A warning changes no result: this can't edit the trial, fail or reach standard output.
+fn warn_of_wild(field_book: Trial) uses Stderr {
+  claim succeeds
+
+  // A trait that's asked for twice has two columns.
+  warnings = Set.of(wild.find(field_book).map(found => report.wild_warning(field_book, found)))
+  for warning in warnings { warn(warning) }
+}
 
 fn Selection.columns(self, header: Header) -> List<Size> {
   if @traits.is_empty() { return header.all_traits() }

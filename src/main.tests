@@ -584,7 +584,8 @@ test "with either reader and either fit, estimates has the file's own numbers of
     write_records(made, is_plain)
     result = run_command("estimates made.csv --csv --rounds {if is_quick { 50 } else { 29 }}")
     rows = csv.rows(result.stdout, ',')[1..]
-    expect result.exit_code == 0 and rows.size == (11 - result.stderr.lines().size) * (42 + 60 + 4)
+    left_out = result.stderr.lines().count(line => not line.contains(" has a wild measurement "))
+    expect result.exit_code == 0 and rows.size == (11 - left_out) * (42 + 60 + 4)
     expect result.stderr.contains("t3 is left out") and result.stderr.contains("t9 is left out")
     for row in rows {
       count = counts.get((column_of(row[0]), row[2])) else 0

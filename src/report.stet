@@ -8,6 +8,7 @@ import ./results { Estimates, FieldEffect, Fit, as_percent }
 import ./shortlist { Budget, Verdict, judge }
 import ./tables { Format, Notation, render }
 import ./trial { Trial }
+import ./wild { Wild }
 
 fn status(fit: Fit) -> Text {
   match fit.outcome {
@@ -71,6 +72,13 @@ fn left_then_right(names: Size, columns: Size) -> List<Align> {
 }
 
 pub fn left_out(name: Str, reason: Str) -> Text { "{name} is left out: {reason}" }
+
+pub fn wild_warning(field_book: Trial, found: Wild) -> Text {
+  plot = field_book.plots[found.plot]
+  "{field_book.traits[found.column]} has a wild measurement of {found.value}: "
+    + "variety {field_book.varieties[plot.variety]}, block {field_book.blocks[plot.block]}, "
+    + "year {field_book.years[plot.year]}"
+}
 
 fn estimate_headings(field_book: Trial) -> List<Text> {
   var headings: List<Text> = ["trait", "kind", "name", "plots", "effect", "expected", "reliability"]
