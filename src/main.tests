@@ -1344,3 +1344,23 @@ test "a warning changes nothing that traits prints, or its exit code" (seed: u32
     expect (result.exit_code, result.stdout) == (0, unwarned)
   })
 }
+
+fn mistake(line: Int, message: Str) -> CommandResult {
+  CommandResult { exit_code: 1, stderr: "hops: made.csv, line {line}: {message}\n" }
+}
+
+test "a slip in a variety's capitals is a mistake, and not a new seedling" with scenarios {
+  with_tool(() => {
+    slipped = seedlings.replace("Cascade,ridge", "cascade,ridge")
+    expect shortlist_with(slipped, "--plots 8 --check Cascade")
+      == mistake(8, "variety cascade is written Cascade on an earlier line")
+  })
+}
+
+test "a leading zero in a hill's label is a mistake, and not a new hill" with scenarios {
+  with_tool(() => {
+    write_file("made.csv", hop_yard.replace("S3,river,4,2025", "S3,river,04,2025"))
+    expect run_command("estimates made.csv --trait yield")
+      == mistake(12, "hill 04 is written 4 on an earlier line")
+  })
+}
