@@ -1364,3 +1364,64 @@ test "a leading zero in a hill's label is a mistake, and not a new hill" with sc
       == mistake(12, "hill 04 is written 4 on an earlier line")
   })
 }
+
+// Those in one list differ only in capitals from A to Z, or in a number's leading zeros.
+const spellings: List<List<Text>> = [
+  ["Saaz", "saaz", "SAAZ"],
+  ["Éa-1", "ÉA-1"],
+  ["éa-1"],
+  ["7", "07", "007"],
+  ["70", "070"],
+  ["0", "00"],
+  ["99999999999999999999", "099999999999999999999"],
+  ["7a", "7A"],
+  ["07a"],
+  ["S7"],
+  ["S07"],
+  ["7.0"],
+  ["+7"],
+]
+
+// Takes rows of a variety, a block, a year and a hill, and compares every two.
+fn plain_slip(rows: [List<Text>], first_line: Int) -> CommandResult? {
+  for at, row in rows {
+    for column, kind in ["variety", "block", "year", "hill"] {
+      alike = spellings.first_where(each => each.has(row[column])) else panic("it's from there")
+      for earlier in rows[..at] {
+        if kind == "hill" and earlier[1] != row[1] { continue }
+        if earlier[column] != row[column] and alike.has(earlier[column]) {
+          return mistake(
+            first_line + at,
+            "{kind} {row[column]} is written {earlier[column]} on an earlier line",
+          )
+        }
+      }
+    }
+  }
+
+  none
+}
+
+test "a trial is refused just if it spells a name in two ways" (seed: u32, is_plain: Bool)
+    with scenarios {
+  column = each(0..4)
+  var rng = random.new(seed), rows = List<List<Text>>()
+  names = rng.sample(spellings, 4).flat_map(each => each)
+  for at in 0..4 {
+    // No hill has two harvests in a year. The last cell is a plot's label, which isn't judged.
+    own = spellings[at][0]
+    var row: List<Text> = [own, ["S7", "S07"][rng.below(2)], own, own, "0".repeat(at + 1)]
+    row[column] = names[rng.below(names.size)]
+    rows.push(row)
+  }
+
+  lines = rows.map(row => "{row.join(",")},1\n").join("")
+  with_tool(() => {
+    result = traits_of("{"\n".repeat(Int(is_plain))}variety,block,year,hill,plot,oil\n{lines}")
+    if plain_slip(rows, 2 + Int(is_plain)) is some(refusal) {
+      expect result == refusal
+    } else {
+      expect (result.exit_code, result.stderr) == (0, "")
+    }
+  })
+}
