@@ -80,7 +80,11 @@
   refused, and a real block of that name has to be renamed.
 - A `plot` label may appear once in each block and year. Without labels, like rows are separate plots.
 - Names are trimmed of anything invisible. A no-break space in one is a space, and an accent may be
-  typed either way. Their capitals matter, except in the headings that the program looks for.
+  typed either way. Their capitals matter in traits, plot labels and `--check`, and not in the
+  headings that the program looks for.
+- Two spellings of a hill's label in one block are refused whatever their varieties and years. Only
+  A to Z count as capitals and only whole names as numbers, so `É` and `é` are two names, and so are
+  `S7` and `S07`.
 - Wild measurements are named once the files have been read, ahead of any other message, in the
   order of the traits. Each is named once, even if `--trait` repeats its trait, and even if there's
   then no shortlist. The value is shown as a number, so `2.940` is 2.94.

@@ -160,14 +160,44 @@ pub fn Header.read_row(
   }
 }
 
+// What a name has in common with those that differ from it only in capitals or leading zeros.
+fn loose_form(name: Str) -> Text {
+  if not name.bytes.all(byte => byte.is_digit()) { return name.lower_ascii() }
+  "0{name[name.bytes.skip(0, "0")..]}"
+}
+
+// Numbers the varieties, the blocks, the years or one block's hill labels.
+type Names {
+  numbers: Map<Text, Size> = Map(),
+  spellings: Map<Text, Text> = Map(),  // by loose form
+}
+  claim every _, number in @numbers { number < @numbers.size }
+
+  // Each name is the only one with its loose form.
+  claim every name, _ in @numbers { @spellings.get(loose_form(name)) == name }
+
+fn Names.number_of(edit self, kind: Str, name: Str, line: Int) -> Size {
+  if @numbers.get(name) is some(number) { return number }
+  form = loose_form(name)
+  if @spellings.get(form) is some(first) {
+    fail Mistake { line, message: "{kind} {name} is written {first} on an earlier line" }
+  }
+
+  next = @numbers.size
+  @spellings[form] = name
+  @numbers[name] = next
+  next
+}
+
 // Where each label was first seen, by label, block and year.
 type FirstLines = Map<(Text, Size, Size), Int>
 
 // Puts a trial together from its rows, in order.
 pub type Builder {
-  varieties: Map<Text, Size> = Map(),
-  blocks: Map<Text, Size> = Map(),
-  years: Map<Text, Size> = Map(),
+  varieties: Names = Names {},
+  blocks: Names = Names {},
+  years: Names = Names {},
+  hill_labels: Map<Size, Names> = Map(),         // by block
   hills: Map<(Text, Size, Size), Size> = Map(),  // by label, variety and block
   plot_lines: FirstLines = Map(),
   hill_lines: FirstLines = Map(),
@@ -175,15 +205,9 @@ pub type Builder {
   hill_of: List<Size> = [],
   measurements: Measurements = Measurements.new(),
 }
-  claim every _, number in @blocks { number < @blocks.size }
-  claim every plot in @plots { plot.block < @blocks.size }
+  claim every plot in @plots { plot.block < @blocks.numbers.size }
 
 pub fn Builder.new() -> Builder { Builder {} }
-
-fn number_of(edit numbers: Map<Text, Size>, name: Str) -> Size {
-  next = numbers.size
-  numbers.get_or_insert(name, next)
-}
 
 // A row that was pasted twice would count as a second plot that agrees perfectly with the first.
 fn refuse_repeat(edit lines: FirstLines, kind: Str, label: Str, plot: Plot, line: Int) {
@@ -199,9 +223,9 @@ fn refuse_repeat(edit lines: FirstLines, kind: Str, label: Str, plot: Plot, line
 pub fn Builder.add(edit self, take rows: Rows) {
   for row in rows.labels {
     plot = Plot {
-      variety: number_of(edit @varieties, row.variety),
-      block: number_of(edit @blocks, row.block),
-      year: number_of(edit @years, row.year),
+      variety: @varieties.number_of("variety", row.variety, row.line),
+      block: @blocks.number_of("block", row.block, row.line),
+      year: @years.number_of("year", row.year, row.line),
     }
 
     @plots.push(plot)
@@ -210,6 +234,7 @@ pub fn Builder.add(edit self, take rows: Rows) {
     }
 
     if not row.hill.is_empty() {
+      _ = @hill_labels.get_or_insert(plot.block, Names {}).number_of("hill", row.hill, row.line)
       refuse_repeat(edit @hill_lines, "hill", row.hill, plot, row.line)
       next = @hills.size
       @hill_of.push(@hills.get_or_insert((row.hill, plot.variety, plot.block), next))
@@ -228,9 +253,9 @@ pub fn Builder.finish(take self, header: Header, kept: [Size]) -> Trial {
 
   Trial {
     traits: kept.map(column => header.names[header.traits[column]]),
-    varieties: @varieties.keys(),
-    blocks: @blocks.keys(),
-    years: @years.keys(),
+    varieties: @varieties.numbers.keys(),
+    blocks: @blocks.numbers.keys(),
+    years: @years.numbers.keys(),
     plots: take @plots,
     hills: @hills.map(((_, variety, block), _) => Hill { variety, block }),
     hill_of: take @hill_of,

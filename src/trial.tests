@@ -56,7 +56,7 @@ test "a bad row is refused" {
 
 test "a hill is a block, a label and a variety, and isn't a trait" {
   trial = parse(
-    " HILL,{header}1,a,n,1,2\n1\u{a0},a,n,2,2\n1,a,s,1,2\n1,b,n,3,2\n2,a,n,1,2\n1,a,n,4,2\nA,a,n,1,\na,a,n,1,"
+    " HILL,{header}1,a,n,1,2\n1\u{a0},a,n,2,2\n1,a,s,1,2\n1,b,n,3,2\n2,a,n,1,2\n1,a,n,4,2\nA,a,n,1,\nb,a,n,1,"
   )
 
   expect trial.traits == ["yield"]
