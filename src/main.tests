@@ -1425,3 +1425,34 @@ test "a trial is refused just if it spells a name in two ways" (seed: u32, is_pl
     }
   })
 }
+
+const joined_by_dittos = "ditto marks (\") join this line to a later one"
+
+test "ditto marks are a mistake, whether they're bare or saved from a spreadsheet" with scenarios {
+  (mark, message) = each(("\"", joined_by_dittos), ("\"\"\"\"", "the variety is a ditto mark"))
+  var records: Text = seedlings
+  for year in [2025, 2026] {
+    records = records.replace("Cascade,river,{year}", "{mark},river,{year}")
+  }
+
+  with_tool(() => {
+    expect shortlist_with(records, "--plots 8") == mistake(3, message)
+  })
+}
+
+// In none of these does a line break end up in a label.
+test "nor can ditto marks swallow a harvest or a goal by way of another column" with scenarios {
+  with_tool(() => {
+    expect traits_of("variety,block,oil,alpha,year\na,n,1,2,2025\n\",\",2,3,\"\n\",\",4,5,\"\n")
+      == mistake(3, joined_by_dittos)
+    expect traits_of("variety,block,year,oil,\"\na,n,1,2,\"\nb,n,1,2,4\n")
+      == mistake(1, joined_by_dittos)
+
+    write_file(
+      "goals.csv",
+      "trait,want,weight,why\nyield,more,3,sells\noil,more,1,\"\nmildew,less,2,\"",
+    )
+    expect run_command("shortlist trial.csv goals.csv --plots 8")
+      == CommandResult { exit_code: 1, stderr: "hops: goals.csv, line 3: {joined_by_dittos}\n" }
+  })
+}
