@@ -1456,3 +1456,52 @@ test "nor can ditto marks swallow a harvest or a goal by way of another column" 
       == CommandResult { exit_code: 1, stderr: "hops: goals.csv, line 3: {joined_by_dittos}\n" }
   })
 }
+
+test "a ditto mark or a line break in any label is refused where its row starts" (
+  seed: u32,
+  is_plain: Bool,
+) with scenarios {
+  var rng = random.new(seed)
+  var names: List<Text> = ["variety", "block", "year", "hill", "plot", "oil"]
+  rng.shuffle(edit names)
+
+  // Some cells are in quotes, which a bare mark can pair up with.
+  var rows = List.filled_by(6, row => {
+    names.map(_ => Text(if rng.chance(0.1) { "\"{row}\"" } else { "{row}" }))
+  })
+
+  bare = ["\"", "\" ", " \""]
+  saved = ["\"", " \"\u{a0}", "a\nb", "a\n", "\r\na", "a\r", "a\rb", "\n"].map(
+    cell => "\"{cell.replace("\"", "\"\"")}\""
+  )
+  labels = List<Size>.filled_by(6, at => at).filter(at => names[at] != "oil")
+  first = rng.below(rows.size)
+  for at in first..rows.size {
+    if at > first and rng.chance(0.6) { continue }
+    rows[at][labels[rng.below(5)]] = if rng.chance(0.5) {
+      Text(bare[rng.below(bare.size)])
+    } else {
+      saved[rng.below(saved.size)]
+    }
+  }
+
+  ending = ["\n", "\r\n"][rng.below(2)]
+  text = ending.repeat(Int(is_plain)) + ([names] + rows).map(row => row.join(",")).join(ending)
+  with_tool(() => {
+    result = traits_of(text)
+    expect (result.exit_code, result.stdout) == (1, "")
+    expect result.stderr.starts_with("hops: made.csv, line {2 + Int(is_plain) + first}: ")
+  })
+}
+
+test "a heading, a measurement and a goal's note may still span lines" with scenarios {
+  heading = each("oil\n(%)", "2,3-\ndione", "\n2,3-dione\n")
+  records = small_trial.replace("oil", "\"{heading}\"").replace("2.6", "\"2.6\n\"")
+  with_tool(() => {
+    write_file("made.csv", records)
+    write_file("goals.csv", "trait,want,weight,why\n\"{heading}\",more,1,\"aroma,\nmostly\"\n")
+    result = run_command("shortlist made.csv goals.csv --plots 2 --csv")
+    expect (result.exit_code, result.stderr) == (0, "")
+    expect csv.rows(result.stdout, ',')[1][..2] == ["1", "Dee"]
+  })
+}

@@ -105,3 +105,16 @@ test "only the traits that are asked for are kept, but every cell is checked" {
   expect [0, 1, 2].map(column => values_of(trial, column)) == [[3.0], [1.0], [3.0]]
   expect parse_only("{text}Bo,n,1,1,x,3\n", [0]) fails Mistake { line: 3, .. }
 }
+
+// Every label is a number, so that it can pass for a measurement if the cells shift.
+test "ditto marks in any cells of two rows are refused, at the first row that has one" {
+  var names: List<Text> = ["variety", "block", "year"]
+  names.insert(each(0..4), "oil")
+  names.insert(each(0..5), "alpha")
+  mark = each("\"", "\"\"\"\"")
+  for marked in 1..1024 {
+    cells = List<Text>.filled_by(10, at => if (marked >> at) & 1 == 1 { mark } else { "{at}" })
+    text = "{names.join(",")}\n{cells[..5].join(",")}\n{cells[5..].join(",")}\n"
+    expect refusal(text).starts_with(if marked % 32 != 0 { "2: " } else { "3: " })
+  }
+}
