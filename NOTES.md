@@ -21,6 +21,7 @@
 9. No shortlist leaves out a check that I named.
 10. Naming a check changes no variety's score, rank or reliability.
 11. A warning changes no result.
+12. Ditto marks never cost me a harvest.
 
 ## Other rules
 - A plot is one row of the trial, which is one harvest: the same plant in three years is three plots.
@@ -90,6 +91,11 @@
   then no shortlist. The value is shown as a number, so `2.940` is 2.94.
 - A gap of exactly three ranges isn't wild. To keep that so for decimals, the gap has to pass the
   limit by 2e-15 of the trait's largest size.
+- A line break is an LF or a CR. A measurement or a goal's note may still have one, as a heading may.
+- Two bare ditto marks that join lines are refused in any column of either file, and in a header. They
+  show as a row that spans lines, and has a cell with a comma at one end and a comma or a line break
+  at the other. So a real cell like that is refused too.
+- Any mistake in the quotes of a row that spans lines is reported where the row starts.
 - `estimates` prints as it goes, eight traits at a time. A trait that's left out is named on standard
   error just ahead of its eight.
 - With 64 or more blocks and years, a last printed digit can differ between a `--rounds` below 30 and

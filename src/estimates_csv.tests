@@ -97,7 +97,10 @@ fn any_name() -> Text {
 }
 
 test "and with names of any kind" (seed: u32) {
-  names = List.filled_by(40, at => if Sim.below(4) == 0 { any_name() } else { "v{at}" })
+  // Only a trait's name may be a ditto mark, or have a line break.
+  names = List
+    .filled_by(40, at => if Sim.below(4) == 0 { any_name() } else { "v{at}" })
+    .filter(name => trial.label_flaw(name) is none)
   name = any_name()
   trace((name, names))
   expect_plain_rows(name, trial_of(names), seed, -1.0, sim.one_of([3.0, 1e-9]))

@@ -141,8 +141,8 @@ fn Scanner.cell(self, text: [u8], at: Size) -> [u8] { text[Int(@ends[at]) + 1..I
 
 fn Scanner.label(self, text: [u8], at: Size) -> Text? {
   cell = @cell(text, at)
-  inside = if cell.starts_with("\"") { cell[1..cell.size - 1] } else { cell }
-  trial.label_in(try inside.utf8())
+  inside = try (if cell.starts_with("\"") { cell[1..cell.size - 1] } else { cell }).utf8()
+  if trial.label_flaw(inside) is none { trial.label_in(inside) } else { none }
 }
 
 fn Scanner.labels_in(self, text: [u8], line: Int) -> Labels? {

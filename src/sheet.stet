@@ -14,21 +14,48 @@ pub fn name_in(cell: Str) -> Text {
 
 // A column with no name is kept, as "".
 pub fn open(text: Str) -> csv.Reader {
-  {
-    var reader = csv.named_reader(text, ',')
-    reader.rename_columns(name_in)
-    reader
-  } catch e {
-    fail from_csv(e)
-  }
+  var reader = csv.named_reader(text, ',') catch e { fail from_csv(e) }
+  refuse_joined_lines(reader.names, reader.line)
+  reader.rename_columns(name_in) catch e { fail from_csv(e) }
+  reader
 }
 
 // Moves to the next row that has anything in it. Spreadsheets often end with rows of empty cells.
 pub fn next_row(edit reader: csv.Reader) -> Bool {
   loop {
-    has_row = reader.next() catch e { fail from_csv(e) }
+    has_row = reader.next() catch e {
+      if e.line <= reader.line { fail from_csv(e) }
+      fail Mistake {
+        line: reader.line,
+        message: "a quote or a ditto mark runs on to a later line, where {e.kind.message()}",
+      }
+    }
+
     if not has_row { return false }
+    refuse_joined_lines(reader.row, reader.line)
     if reader.row.any(cell => not cell.is_blank()) { return true }
+  }
+}
+
+const line_breaks = ascii_set("\r\n")
+const cell_ends = ascii_set(",\r\n")
+const spaces = ascii_set(" \t")
+
+pub fn has_line_break(cell: Str) -> Bool { cell.bytes.find_in(line_breaks) is not none }
+
+// CSV takes two bare ditto marks as the quotes around one cell. Each mark was a whole cell, so this
+// one starts and ends where cells do. It has a comma at one end, unless it leaves its row too long.
+fn is_between_dittos(cell: Str) -> Bool {
+  inside = cell.trim_chars(spaces).bytes
+  if inside.is_empty() { return false }
+  (first, last) = (inside[0], inside[inside.size - 1])
+  cell_ends.has(first) and cell_ends.has(last) and (first == ',' or last == ',')
+}
+
+// The marks and the line break may be in different cells, if a line has several marks.
+fn refuse_joined_lines(cells: [Text], line: Int) {
+  if cells.any(cell => is_between_dittos(cell)) and cells.any(cell => has_line_break(cell)) {
+    fail Mistake { line, message: "ditto marks (\") join this line to a later one" }
   }
 }
 

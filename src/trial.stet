@@ -100,6 +100,12 @@ pub fn label_in(cell: Str) -> Text {
   if name == "NA" { "" } else { name }
 }
 
+// Why a cell can't be a label, if it can't.
+pub fn label_flaw(cell: Str) -> Str? {
+  if sheet.has_line_break(cell) { return "has a line break" }
+  if cell.has('"') and sheet.name_in(cell) == "\"" { "is a ditto mark" } else { none }
+}
+
 pub data Labels { line: Int, variety: Text, block: Text, year: Text, plot: Text, hill: Text }
 
 // Some consecutive rows of the file.
@@ -129,6 +135,12 @@ pub fn Header.read_row(
     fail Mistake {
       line,
       message: "the header has {@names.size} cells, but this row has {cells.size}",
+    }
+  }
+
+  for label in [some(@variety), some(@block), some(@year), @hill, @plot] {
+    if label is some(at) and label_flaw(cells[at]) is some(flaw) {
+      fail Mistake { line, message: "the {@names[at]} {flaw}" }
     }
   }
 

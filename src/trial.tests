@@ -90,9 +90,9 @@ test "damaged input is read or refused, and never panics" (position: u8, new_byt
 
 test "rows and line numbers are the same wherever the file is split" {
   piece_bytes = each(1..70)
-  text = "\n\r\n{header}\"é\nx\",n,1,2\n\nb,s,1,3\r\n,,,\nc,s,2,4\n"
+  text = "\n\r\n{header}é,n,1,\"2\n\"\n\nb,s,1,3\r\n,,,\nc,s,2,4\n"
   trial = parse(text, piece_bytes)
-  expect trial.varieties == ["é\nx", "b", "c"]
+  expect trial.varieties == ["é", "b", "c"]
   expect values_of(trial, 0) == [2.0, 3.0, 4.0]
   expect refusal("{text}d,,1,2\ne,n,,2\n", piece_bytes) == "10: the block is missing"
   expect refusal("{text}d,n\"\",1,2\n", piece_bytes).starts_with("10: ")
