@@ -1505,3 +1505,17 @@ test "a heading, a measurement and a goal's note may still span lines" with scen
     expect csv.rows(result.stdout, ',')[1][..2] == ["1", "Dee"]
   })
 }
+
+const repeated_header = "this row is a header, and not a plot"
+
+test "a repeated header isn't a plot, even if its traits are numbers" with scenarios {
+  sheets = [2024, 2025, 2026].map(year => {
+    rows = seedlings.lines().filter(line => line.contains(",{year},"))
+    "{if year == 2024 { "variety,block,year" } else { "Variety,Block,Year" }},987,1024,1098,1420\n"
+      + rows.map(row => "{row}\n").join("")
+  })
+
+  with_tool(() => {
+    expect traits_of(sheets.join("")) == mistake(12, repeated_header)
+  })
+}
