@@ -1519,3 +1519,34 @@ test "a repeated header isn't a plot, even if its traits are numbers" with scena
     expect traits_of(sheets.join("")) == mistake(12, repeated_header)
   })
 }
+
+// The second sheet may have its labels in another order, which would put them in the wrong columns.
+test "no header counts as a harvest, and a row with only some of its words does" (
+  seed: u32,
+  is_plain: Bool,
+) with scenarios {
+  var rng = random.new(seed)
+  labels: List<Text> = ["variety", "block", "year"] + rng.sample(["hill", "plot"], rng.below(3))
+  var first = copy labels
+  rng.shuffle(edit first)
+  var second = copy first
+  if rng.chance(0.5) { rng.shuffle(edit second) }
+
+  is_header = rng.chance(0.5)
+  real = labels[rng.below(3)]
+  written = second.map(name => {
+    if name == real and not is_header { return "2026" }
+    disguise([name, name.upper_ascii(), name.replace("e", "E")][rng.below(3)], edit rng)
+  })
+
+  plot = first.map(_ => Text("1")).join(",")
+  text = "987,{first.join(",")}\n2,{plot}\n987,{written.join(",")}\n"
+  with_tool(() => {
+    result = traits_of("\n".repeat(Int(is_plain)) + text)
+    if is_header {
+      expect result == mistake(3 + Int(is_plain), repeated_header)
+    } else {
+      expect result.exit_code == 0 and result.stdout.lines()[1].starts_with("987,2,")
+    }
+  })
+}
