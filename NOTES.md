@@ -21,7 +21,7 @@
 9. No shortlist leaves out a check that I named.
 10. Naming a check changes no variety's score, rank or reliability.
 11. A warning changes no result.
-12. Ditto marks never cost me a harvest.
+12. Ditto marks never cost me a harvest, and a header never counts as one.
 
 ## Other rules
 - A plot is one row of the trial, which is one harvest: the same plant in three years is three plots.

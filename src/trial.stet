@@ -108,6 +108,14 @@ pub fn label_flaw(cell: Str) -> Str? {
 
 pub data Labels { line: Int, variety: Text, block: Text, year: Text, plot: Text, hill: Text }
 
+// Joined sheets repeat their header, whose traits may all be numbers. A later sheet's columns may
+// be in another order.
+fn Labels.is_header(self) -> Bool {
+  ["variety", "block", "year"].all(heading => {
+    [@variety[..], @block, @year, @plot, @hill].any(label => label.equals_no_case_ascii(heading))
+  })
+}
+
 // Some consecutive rows of the file.
 pub data Rows { labels: List<Labels>, measurements: Measurements }
 
@@ -234,6 +242,10 @@ fn refuse_repeat(edit lines: FirstLines, kind: Str, label: Str, plot: Plot, line
 
 pub fn Builder.add(edit self, take rows: Rows) {
   for row in rows.labels {
+    if row.is_header() {
+      fail Mistake { line: row.line, message: "this row is a header, and not a plot" }
+    }
+
     plot = Plot {
       variety: @varieties.number_of("variety", row.variety, row.line),
       block: @blocks.number_of("block", row.block, row.line),
