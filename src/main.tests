@@ -1550,3 +1550,27 @@ test "no header counts as a harvest, and a row with only some of its words does"
     }
   })
 }
+
+test "both of the closing line's numbers of plots have commas" with scenarios {
+  with_tool(() => {
+    expect listed(seedlings, "--plots 2100 --each 500 --extra 0") == """
+      goal           weight  plots  repeats  repeatability  used
+      more yield          3     32       20           0.28  yes
+      more alpha          1     32       20           0.92  yes
+      more linalool       2     22       12           0.84  yes
+      more thiols         1      7        -              -  no
+
+      rank  variety   score  plots  reliability  grow  verdict                      yield  plots  alpha  plots  linalool  plots
+         1  S-101     1.138      6          66%   500  promising, needs more plots  2.309      6  10.90      6     1.025      4
+         2  S-202     0.258      1          21%   500  promising, needs more plots  2.141      1  10.97      1         -      0
+         3  S-103     0.232      3          55%   500  promising, needs more plots  2.123      3   8.28      3     0.912      2
+         4  Cascade   0.151      9          69%   500  promising, needs more plots  2.167      9   8.23      9     0.768      8
+         5  S-201     0.065      1          20%     -  promising, needs more plots  2.165      1   8.27      1         -      0
+         6  S-203    -0.388      2          49%     -  not above average            2.038      2   9.38      2     0.543      1
+         7  S-102    -0.721      6          63%     -  not above average            1.981      6   7.17      6     0.569      4
+         8  S-104    -0.736      4          60%     -  not above average            1.884      4  11.96      4     0.410      3
+
+      The shortlist has 4 varieties, on 2,000 of 2,100 plots.
+      """
+  })
+}
