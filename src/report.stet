@@ -380,8 +380,9 @@ fn trait_columns(
 }
 
 pub fn summary(allotted: [Size], budget: Budget) -> Text {
-  claim result.contains(", on {allotted.sum()} of ")
+  claim result.contains(", on {allotted.sum().with_commas()} of ")
 
   kept = allotted.count(plots => plots > 0).with_noun("variety", "varieties")
-  "The shortlist has {kept}, on {allotted.sum()} of {budget.available.with_noun("plot", "plots")}.\n"
+  used = allotted.sum().with_commas()
+  "The shortlist has {kept}, on {used} of {budget.available.with_noun("plot", "plots")}.\n"
 }
