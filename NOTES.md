@@ -1,9 +1,8 @@
 # Notes
 
 ## Open questions about the spec
-- What should happen if the checks alone need more than `--plots`? Each is to be grown on exactly
-  `--each` plots, but rule 4 forbids that, and rule 9 forbids dropping one. So for now there's no
-  shortlist: the command exits with 2, and says how many plots the checks need.
+- Should a curly quote (`“` or `”`) or `〃` be refused as a ditto mark too? A spreadsheet may turn a typed
+  `"` into a curly one. The rule names only `"`, so for now the others are read as names.
 
 ## Rules that must always hold
 1. A measurement that I didn't take is never treated as zero.
