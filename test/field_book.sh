@@ -30,6 +30,32 @@ cmp shortlist shortlist.plain
 # Neither the number of cores nor a pipe makes any difference.
 cat book.csv | STET_CORES=1 "$PROGRAM" estimates /dev/stdin --csv | cmp - estimates
 
+# Adds a row for each argument to a copy of the book, with a measurement of just the last trait.
+with_rows() {
+  gaps=$(sed 's/.*,t0,/,/; s/[^,]//g; q' book.csv)
+  { cat book.csv; for labels in "$@"; do echo "$labels,${gaps}1e9"; done; } > slipped.csv
+}
+
+expect_refusal() {
+  code=0
+  "$PROGRAM" traits slipped.csv > out 2> err || code=$?
+  test "$code" = 1
+  test ! -s out
+  echo "hops: slipped.csv, line $(($(wc -l < book.csv) + 1)): $1" | cmp - err
+}
+
+# Slips are found at the very end of the book too.
+with_rows Check-A,B7,2026
+"$PROGRAM" traits slipped.csv > out 2> err
+echo "hops: t$((${TRAITS:-24} - 1)) has a wild measurement of 1000000000:" \
+  "variety Check-A, block B7, year 2026" | cmp - err
+with_rows Check-A,b7,2026
+expect_refusal 'block b7 is written B7 on an earlier line'
+with_rows '",B7,2026' '",B8,2026'
+expect_refusal 'ditto marks (") join this line to a later one'
+with_rows variety,block,year
+expect_refusal 'this row is a header, and not a plot'
+
 python3 - <<'END'
 import csv
 
