@@ -94,7 +94,7 @@
 - Two bare ditto marks that join lines are refused in any column of either file, and in a header. They
   show as a row that spans lines, and has a cell with a comma at one end and a comma or a line break
   at the other. So a real cell like that is refused too.
-- Any mistake in the quotes of a row that spans lines is reported where the row starts.
+- Below the header, any mistake in the quotes of a row that spans lines is reported where it starts.
 - `estimates` prints as it goes, eight traits at a time. A trait that's left out is named on standard
   error just ahead of its eight.
 - With 64 or more blocks and years, a last printed digit can differ between a `--rounds` below 30 and
