@@ -1,9 +1,5 @@
 # Notes
 
-## Open questions about the spec
-- Should a curly quote (`“` or `”`) or `〃` be refused as a ditto mark too? A spreadsheet may turn a typed
-  `"` into a curly one. The rule names only `"`, so for now the others are read as names.
-
 ## Rules that must always hold
 1. A measurement that I didn't take is never treated as zero.
 2. Every estimate shows exactly how many plots it rests on, and how many different hills those came
