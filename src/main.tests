@@ -1574,3 +1574,159 @@ test "both of the closing line's numbers of plots have commas" with scenarios {
       """
   })
 }
+
+test "aligned estimates have their hills, and come in the order that they're asked for"
+    with scenarios {
+  with_tool(() => {
+    write_file("made.csv", hop_yard)
+    expected = printed("""
+      trait     kind     name     plots  hills  effect  expected  reliability
+      linalool  variety  Cascade      3      3   0.066     0.788          81%
+      linalool  variety  Nugget       3      3  -0.061     0.660          81%
+      linalool  variety  S1           2      2  -0.287     0.435          78%
+      linalool  variety  S3           1      1   0.198     0.920          70%
+      linalool  variety  S4           1      1  -0.066     0.656          70%
+      linalool  variety  S2           2      2   0.155     0.877          77%
+      linalool  variety  S5           1      1  -0.045     0.677          70%
+      linalool  variety  S6           0      0       -         -            -
+      linalool  variety  S7           1      1   0.039     0.761          69%
+      linalool  block    river        5      5  -0.012     0.710            -
+      linalool  block    middle       5      5  -0.037     0.684            -
+      linalool  block    ridge        4      4   0.061     0.783            -
+      linalool  year     2024         0      0       -         -            -
+      linalool  year     2025         0      0       -         -            -
+      linalool  year     2026        14     14   0.000     0.722            -
+
+      trait  kind     name     plots  hills  effect  expected  reliability
+      yield  variety  Cascade      9      3  -0.068     1.657          60%
+      yield  variety  Nugget       7      3  -0.229     1.496          60%
+      yield  variety  S1           6      2   0.245     1.971          52%
+      yield  variety  S3           3      1   0.206     1.931          36%
+      yield  variety  S4           3      1  -0.095     1.631          36%
+      yield  variety  S2           5      2   0.076     1.801          51%
+      yield  variety  S5           3      1  -0.072     1.653          36%
+      yield  variety  S6           1      1  -0.069     1.656          34%
+      yield  variety  S7           2      1   0.006     1.732          35%
+      yield  block    river       14      5   0.336     2.062            -
+      yield  block    middle      15      5  -0.137     1.589            -
+      yield  block    ridge       10      5  -0.266     1.460            -
+      yield  year     2024        12     12   0.050     1.775            -
+      yield  year     2025        13     13   0.060     1.785            -
+      yield  year     2026        14     14  -0.098     1.627            -
+      """)
+    expect run_command("estimates made.csv --trait linalool --trait thiols --trait yield")
+      == CommandResult {
+        ..expected,
+        stderr: "hops: thiols is left out: too few repeat hills to tell merit from soil\n",
+      }
+  })
+}
+
+test "with hills, a variety that wasn't measured is listed last, on no hills" with scenarios {
+  records = "{hop_yard}\nSaaz,ridge,5,2026,,,,\n"
+  with_tool(() => {
+    expect shortlist_with(records, "--plots 9 --csv", "alpha,less,1\nyield,more,2") == printed("""
+      rank,variety,score,plots,hills,reliability,grow,verdict,alpha,alpha plots,yield,yield plots
+      1,S1,1.225,6,2,58%,4,"promising, needs more plots",6.88,3,1.971,6
+      2,S3,0.590,3,1,45%,4,"promising, needs more plots",8.86,3,1.931,3
+      3,S6,0.330,1,1,41%,,"promising, needs more plots",6.56,1,1.656,1
+      "4","S7","-0.102","2","1","44%","","not above average","9.14","2","1.732","2"
+      "5","S2","-0.107","6","2","58%","","not above average","10.00","6","1.801","5"
+      "6","Cascade","-0.152","9","3","65%","","not above average","8.44","9","1.657","9"
+      "7","S5","-0.219","3","1","45%","","not above average","8.65","3","1.653","3"
+      "8","S4","-0.536","3","1","45%","","not above average","9.61","3","1.631","3"
+      "9","Nugget","-1.030","8","3","65%","","not above average","9.90","8","1.496","7"
+      ,Saaz,,0,0,,,not measured,,0,,0
+      """)
+  })
+}
+
+test "traits gives each trait its own reason for not settling" with scenarios {
+  with_tool(() => {
+    write_file(
+      "made.csv",
+      """
+        variety,block,year,yield,oil,mildew,color,cones
+        Ann,north,2025,11,,1,3,40
+        Bo,north,2025,13,NA,4,3,
+        Cy,north,2025,18,,2,3,
+        Ann,south,2025,13,,,5,
+        Bo,south,2025,19,,,5,52
+        Cy,south,2025,22,,,5,
+        """,
+    )
+    expect run_command("traits made.csv") == printed("""
+      trait   plots  average  repeats  repeatability  fit
+      yield       6    16.00        2           0.88  settled
+      oil         0        -        -              -  not settled: never measured
+      mildew      3        -        -              -  not settled: too few repeat plots to tell merit from noise
+      color       6        -        -              -  not settled: nothing varies apart from blocks and years
+      cones       2        -        -              -  not settled: varieties can't be told apart from their blocks and years
+      """)
+  })
+}
+
+// Each block has one year, so neither has an effect that can be shown.
+test "S7 and S07 are two varieties, and a curly quote is a name and not a ditto mark"
+    with scenarios {
+  with_tool(() => {
+    write_file(
+      "made.csv",
+      """
+        variety,block,year,yield
+        S7,north,2025,11.2
+        S07,north,2025,13.1
+        Cascade,north,2025,18.4
+        S7,south,2026,13.5
+        S07,south,2026,19.0
+        Cascade,south,2026,22.3
+        ”,south,2026,20.9
+        """,
+    )
+    expect run_command("estimates made.csv --csv") == printed("""
+      trait,kind,name,plots,effect,expected,reliability
+      "yield","variety","S7","2","-4.23","12.93","70%"
+      "yield","variety","S07","2","-0.77","16.40","70%"
+      yield,variety,Cascade,2,3.26,20.42,70%
+      yield,variety,”,1,1.74,18.90,66%
+      yield,block,north,3,,,
+      yield,block,south,4,,,
+      yield,year,2025,3,,,
+      yield,year,2026,4,,,
+      """)
+  })
+}
+
+test "a plot's label may be used again in another block or year, but not in its own"
+    with scenarios {
+  with_tool(() => {
+    expect traits_of("""
+      plot,variety,block,year,yield
+      1,Ann,north,2025,11
+      2,Bo,north,2025,13
+      1,Ann,south,2025,13
+      1,Ann,north,2026,12
+      2,Cy,north,2025,18
+      """)
+      == mistake(6, "plot 2 of this block and year is already on line 3")
+  })
+}
+
+test "a cell that isn't a number is a mistake, even in a trait that wasn't asked for"
+    with scenarios {
+  with_tool(() => {
+    write_file("made.csv", seedlings.replace("2.94,8.6,", "2.94,8.6,nd"))
+    expect run_command("estimates made.csv --trait yield")
+      == mistake(30, "linalool is \"nd\", but should be a number, NA or empty")
+  })
+}
+
+test "a trait with two goals is a mistake in the goals" with scenarios {
+  with_tool(() => {
+    expect shortlist_with(seedlings, "--plots 8", "yield,more,3\nalpha,more,1\nyield,less,1")
+      == CommandResult {
+        exit_code: 1,
+        stderr: "hops: goals.csv, line 4: yield already has a goal\n",
+      }
+  })
+}
