@@ -10,6 +10,39 @@ import ./tables { Format, Notation, render }
 import ./trial { Trial }
 import ./wild { Wild }
 
+// The columns of `traits`, in order, by their headings. A repeatability comes with its repeats,
+// since with only a few it's little more than a guess.
+table TraitsColumn | align: Align | needs_hills: Bool {
+  trait            | :left        | false
+  plots            | :right       | false
+  hills            | :right       | true
+  average          | :right       | false
+  repeats          | :right       | false
+  repeatability    | :right       | false
+  spot             | :right       | true
+  fit              | :left        | false
+}
+
+// Returns none for a cell that's left blank.
+fn TraitsColumn.cell(self, name: Str, fit: Fit, hills: Size?) -> Text? {
+  match self {
+    :trait => name
+    :plots => "{fit.plots}"
+    :hills => "{try hills}"
+    :average => fit.estimates().map(found => Notation(found.plot_spread).show(found.average))
+    :repeats => repeats_cell(fit)
+    :repeatability => repeatability_cell(fit)
+    :spot => fit.estimates()?.spot.map(spot => spot.to_fixed(2))
+    :fit => status(fit)
+  }
+}
+
+fn repeats_cell(fit: Fit) -> Text? { fit.estimates().map(found => "{found.repeats}") }
+
+fn repeatability_cell(fit: Fit) -> Text? {
+  fit.estimates().map(found => found.repeatability.to_fixed(2))
+}
+
 fn status(fit: Fit) -> Text {
   match fit.outcome {
     :settled(_) => "settled"
@@ -17,53 +50,48 @@ fn status(fit: Fit) -> Text {
   }
 }
 
-// A repeatability comes with its repeats, since with only a few it's little more than a guess.
-fn repeatability_cells(fit: Fit, format: Format) -> (Text, Text) {
-  :settled(found) = fit.outcome else return (format.blank(), format.blank())
-  ("{found.repeats}", found.repeatability.to_fixed(2))
-}
-
-fn spot_cell(fit: Fit, format: Format) -> Text {
-  if fit.outcome is :settled(found) and found.spot is some(spot) {
-    spot.to_fixed(2)
-  } else {
-    format.blank()
-  }
-}
-
-// They go after the plots and the repeatability.
-fn add_hills_and_spot(edit row: List<Text>, hills: Str, spot: Str) {
-  row.insert(5, spot)
-  row.insert(2, hills)
-}
-
 pub fn traits(field_book: Trial, fits: [Fit], format: Format) -> Text {
-  var rows: List<List<Text>> = [["trait", "plots", "average", "repeats", "repeatability", "fit"]]
-  if field_book.has_hills() { add_hills_and_spot(edit rows[0], "hills", "spot") }
-  hill_counts = parallel.filled_by(fits.size, column => hills_of_trait(field_book, column)?.total)
+  columns = TraitsColumn.all.filter(column => field_book.has_hills() or not column.needs_hills)
+  hills = parallel.filled_by(fits.size, at => hills_of_trait(field_book, at)?.total)
+  var rows: List<List<Text>> = [columns.map(column => Text(column.name))]
   for at, fit in fits {
-    average = match fit.outcome {
-      :settled(found) => Notation(found.plot_spread).show(found.average)
-      :unsettled(_) => format.blank()
-    }
-
-    (repeats, repeatability) = repeatability_cells(fit, format)
-    var row: List<Text> = [
-      field_book.traits[at],
-      "{fit.plots}",
-      average,
-      repeats,
-      repeatability,
-      status(fit),
-    ]
-    if hill_counts[at] is some(hills) {
-      add_hills_and_spot(edit row, "{hills}", spot_cell(fit, format))
-    }
-
-    rows.push(row)
+    rows.push(
+      columns.map(column => column.cell(field_book.traits[at], fit, hills[at]) else format.blank())
+    )
   }
 
-  render(rows, left_then_right(1, rows[0].size - 1), format)
+  render(rows, columns.map(column => column.align), format)
+}
+
+// The columns of the table of goals, which goes above an aligned ranking.
+table GoalsColumn | align: Align {
+  goal            | :left
+  weight          | :right
+  plots           | :right
+  repeats         | :right
+  repeatability   | :right
+  used            | :left
+}
+
+fn GoalsColumn.cell(self, name: Str, fitted: FittedGoal) -> Text? {
+  match self {
+    :goal => "{fitted.goal.want.name} {name}"
+    :weight => "{fitted.goal.weight}"
+    :plots => "{fitted.fit.plots}"
+    :repeats => repeats_cell(fitted.fit)
+    :repeatability => repeatability_cell(fitted.fit)
+    :used => if fitted.criterion() is none { "no" } else { "yes" }
+  }
+}
+
+pub fn goals(names: [Text], fitted: [FittedGoal]) -> Text {
+  (columns, blank) = (GoalsColumn.all, Format.aligned.blank())
+  var rows: List<List<Text>> = [columns.map(column => Text(column.name))]
+  for each in fitted {
+    rows.push(columns.map(column => column.cell(names[each.goal.column], each) else blank))
+  }
+
+  render(rows, columns.map(column => column.align), :aligned)
 }
 
 // The alignments of this many columns, the first `names` of which have names and the rest numbers.
@@ -173,23 +201,6 @@ pub fn reason_to_ignore(fitted: FittedGoal) -> Text? {
     :settled(_) => "varieties don't differ in it by more than noise"
     :unsettled(obstacle) => obstacle.explanation
   }
-}
-
-pub fn goals(names: [Text], fitted: [FittedGoal]) -> Text {
-  var rows: List<List<Text>> = [["goal", "weight", "plots", "repeats", "repeatability", "used"]]
-  for each in fitted {
-    (repeats, repeatability) = repeatability_cells(each.fit, :aligned)
-    rows.push([
-      "{each.goal.want.name} {names[each.goal.column]}",
-      "{each.goal.weight}",
-      "{each.fit.plots}",
-      repeats,
-      repeatability,
-      if each.criterion() is none { "no" } else { "yes" },
-    ])
-  }
-
-  render(rows, [:left, :right, :right, :right, :right], :aligned)
 }
 
 // Lists the varieties in `order`, in pieces of `piece_rows`.

@@ -30,6 +30,10 @@ pub data Estimates {
   years: List<FieldEffect>,
 }
 
+pub fn Fit.estimates(self) -> read Estimates? {
+  if @outcome is :settled(found) { found } else { none }
+}
+
 // Whether each of the trait's plots is counted for one variety, one block and one year.
 pub simd fn Fit.adds_up(self, detail: Detail) -> Bool {
   :settled(found) = @outcome else return true
