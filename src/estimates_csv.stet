@@ -1,7 +1,8 @@
 // Writes the rows of `estimates --csv` straight to bytes. There are millions of them, and each must
-// come out exactly as `tables.render` would write it. That puts every cell of a row in quotes if
-// any starts with a minus, or is a name that a spreadsheet could misread. So each piece of a row is
-// kept in two styles, bare and quoted, which are numbered 0 and 1.
+// come out exactly as `tables.render` would write its row of estimates_table.stet. That puts every
+// cell of a row in quotes if any starts with a minus, or is a name that a spreadsheet could
+// misread. So each piece of a row is kept in two styles, bare and quoted, which are numbered 0
+// and 1.
 import parallel
 import ./digits { Pattern, Texts }
 import ./hills { HillCounts }
@@ -79,16 +80,10 @@ pub fn Sheet.new(field_book: Trial) -> Sheet {
 
 pub fn Sheet.add_trait(self, name: Str, found: Estimates, hills: HillCounts?, edit page: Page) {
   cell = Cell(name)
-  (of_varieties, of_blocks, of_years) = if hills is some(counts) {
-    (counts.varieties[..], counts.blocks[..], counts.years[..])
-  } else {
-    ([], [], [])
-  }
-
-  Rows(cell, found, @varieties, found.merits.columns(), of_varieties).add_to(edit page)
+  Rows(cell, found, @varieties, found.merits.columns(), hills?.varieties).add_to(edit page)
   for (names, levels, of_levels) in [
-    (@blocks, found.blocks[..], of_blocks),
-    (@years, found.years[..], of_years),
+    (@blocks, found.blocks[..], hills?.blocks),
+    (@years, found.years[..], hills?.years),
   ] {
     plots = levels.map(level => u32(level.plots))
     effects = levels.map(level => level.effect else F64.nan())
@@ -105,7 +100,7 @@ type Rows {
   notation: Notation,
   names: read Names,
   plots: [u32],
-  hills: [Size],  // empty if the trial has none
+  hills: [Size]?,
   effects: [F64],
   reliabilities: [F64],
 }
@@ -115,7 +110,7 @@ fn Rows.new(
   found: Estimates,
   names: Names,
   columns: ([u32], [F64], [F64]),
-  hills: [Size],
+  hills: [Size]?,
 ) -> Rows {
   Rows {
     starts: ["{trait_cell.bare else ""},{names.kind},", "{trait_cell.quoted},\"{names.kind}\",\""],
@@ -133,7 +128,7 @@ fn Rows.new(
 // Rows with hills are all written one at a time, which takes far less than fitting them does.
 fn Rows.add_to(self, edit page: Page) {
   var row = 0
-  if @notation is :places(places) and @starts[1].size < 64 and @hills.is_empty() {
+  if @notation is :places(places) and @starts[1].size < 64 and @hills is none {
     (pattern, starts) = (Pattern(places), [piece<64>(@starts[0]), piece<64>(@starts[1])])
     while row + width <= @plots.size {
       page.bytes.grow_to(page.size + 16 * width * row_room, 0)
@@ -175,7 +170,7 @@ fn Rows.add_row(self, row: Size, edit page: Page) {
 
   (comma, end) = (commas[style], line_ends[style])
   page.add("{comma}{@plots[row]}")
-  if not @hills.is_empty() { page.add("{comma}{@hills[row]}") }
+  if @hills is some(hills) { page.add("{comma}{hills[row]}") }
   page.add("{comma}{difference}{comma}{expected}{comma}{percent}{end}")
 }
 

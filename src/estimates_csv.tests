@@ -1,19 +1,20 @@
 import csv
 import random
 import sim
+import ./estimates_table { estimate_rows }
 import ./made_up { parse }
-import ./report { add_hills, estimate_rows }
 import ./results { Merit, Merits, PlotCount }
 
-fn trial_of(names: [Text]) -> Trial {
+fn trial_of(names: [Text], has_hills: Bool = false) -> Trial {
   var writer = csv.Writer.for_programs(',')
-  writer.write_row(["variety", "block", "year", "oil"])
-  for at, name in names { writer.write_row([name, name, "{at % 2}", "1"]) }
+  writer.write_row(["variety", "block", "year", "oil", if has_hills { "hill" } else { "plot" }])
+  for at, name in names { writer.write_row([name, name, "{at % 2}", "1", "{at}"]) }
   parse(writer.take_text())
 }
 
-fn expect_plain_rows(name: Str, field_book: Trial, seed: Int, average: F64, spread: F64) {
+fn expect_plain_rows(name: Str, names: [Text], seed: Int, average: F64, spread: F64) {
   var rng = random.new(seed)
+  field_book = trial_of(names)
   merits = field_book.varieties.map(_ => {
     if rng.chance(0.2) { return none }
     Merit {
@@ -38,8 +39,7 @@ fn expect_plain_rows(name: Str, field_book: Trial, seed: Int, average: F64, spre
   page.add("left over from another group")
   page.clear()
   Sheet(field_book).add_trait(name, found, none, edit page)
-  var rows = estimate_rows(field_book, name, found, :csv)
-  expect page.text().utf8() == render(rows, [], :csv)
+  expect page.text().utf8() == render(estimate_rows(field_book, name, found, none, :csv), [], :csv)
 
   hills = HillCounts {
     total: 1,
@@ -49,9 +49,9 @@ fn expect_plain_rows(name: Str, field_book: Trial, seed: Int, average: F64, spre
   }
 
   page.clear()
-  Sheet(field_book).add_trait(name, found, hills, edit page)
-  add_hills(edit rows, hills)
-  expect page.text().utf8() == render(rows, [], :csv)
+  on_hills = trial_of(names, has_hills: true)
+  Sheet(on_hills).add_trait(name, found, hills, edit page)
+  expect page.text().utf8() == render(estimate_rows(on_hills, name, found, hills, :csv), [], :csv)
 }
 
 test "rows are as the CSV writer has them, in units of any size" (
@@ -60,10 +60,10 @@ test "rows are as the CSV writer has them, in units of any size" (
   offset: i8,
 ) {
   spread = 2.0.powi(Int(power) / 2)
-  field_book = trial_of(List.filled_by(150, at => "v{"0".repeat(at / 4)}{at}"))
+  names = List<Text>.filled_by(150, at => "v{"0".repeat(at / 4)}{at}")
   expect_plain_rows(
     "t".repeat(1 + Int(seed) % 70),
-    field_book,
+    names,
     seed,
     spread * F64(offset).powi(3),
     spread,
@@ -103,7 +103,7 @@ test "and with names of any kind" (seed: u32) {
     .filter(name => trial.label_flaw(name) is none)
   name = any_name()
   trace((name, names))
-  expect_plain_rows(name, trial_of(names), seed, -1.0, sim.one_of([3.0, 1e-9]))
+  expect_plain_rows(name, names, seed, -1.0, sim.one_of([3.0, 1e-9]))
 }
 
 // The table of counts ends at 1023, and the last few rows are past the last whole eight.

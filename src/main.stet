@@ -3,6 +3,7 @@ import cli
 import io
 import system
 import ./estimates_csv { Sheet }
+import ./estimates_table
 import ./fitting { fit_traits, map_groups }
 import ./goals { Goal }
 import ./hills { hills_of_trait }
@@ -154,7 +155,7 @@ fn describe(
   edit printout: Printout,
 ) {
   edit page = printout.page
-  if csv_sheet is not none and group == 0 { page.add(report.estimates_csv_header(field_book)) }
+  if csv_sheet is not none and group == 0 { page.add(estimates_table.csv_header(field_book)) }
   for k, name in field_book.traits_in(group) {
     hills = hills_of_trait(field_book, group * width + k)
     match fits[k].outcome {
@@ -163,7 +164,7 @@ fn describe(
         rows.add_trait(name, found, hills, edit page)
       } else {
         if not page.text().is_empty() { page.add("\n") }
-        page.add(report.aligned_estimates(field_book, name, found, hills))
+        page.add(estimates_table.aligned(field_book, name, found, hills))
       }
     }
   }

@@ -6,7 +6,7 @@ import ./hills { HillCounts, hills_of_trait }
 import ./ranking { Criterion, FittedGoal, Standing, begins_with }
 import ./results { Estimates, FieldEffect, Fit, as_percent }
 import ./shortlist { Budget, Verdict, judge }
-import ./tables { Format, Notation, render }
+import ./tables { Format, Notation, is_blank_cell, render }
 import ./trial { Trial }
 import ./wild { Wild }
 
@@ -94,11 +94,6 @@ pub fn goals(names: [Text], fitted: [FittedGoal]) -> Text {
   render(rows, columns.map(column => column.align), :aligned)
 }
 
-// The alignments of this many columns, the first `names` of which have names and the rest numbers.
-fn left_then_right(names: Size, columns: Size) -> List<Align> {
-  List.filled_by(columns, at => if at < names { Align.left } else { Align.right })
-}
-
 pub fn left_out(name: Str, reason: Str) -> Text { "{name} is left out: {reason}" }
 
 pub fn wild_warning(field_book: Trial, found: Wild) -> Text {
@@ -106,92 +101,6 @@ pub fn wild_warning(field_book: Trial, found: Wild) -> Text {
   "{field_book.traits[found.column]} has a wild measurement of {found.value}: "
     + "variety {field_book.varieties[plot.variety]}, block {field_book.blocks[plot.block]}, "
     + "year {field_book.years[plot.year]}"
-}
-
-fn estimate_headings(field_book: Trial) -> List<Text> {
-  var headings: List<Text> = ["trait", "kind", "name", "plots", "effect", "expected", "reliability"]
-  if field_book.has_hills() { headings.insert(4, "hills") }
-  headings
-}
-
-// As CSV, all of the traits' estimates are one table, whose rows estimates_csv.stet writes.
-pub fn estimates_csv_header(field_book: Trial) -> Text {
-  render([estimate_headings(field_book)], [], :csv)
-}
-
-pub fn aligned_estimates(
-  field_book: Trial,
-  name: Str,
-  found: Estimates,
-  hills: HillCounts?,
-) -> Text {
-  var rows = estimate_rows(field_book, name, found, :aligned)
-  if hills is some(counts) { add_hills(edit rows, counts) }
-  rows.insert(0, estimate_headings(field_book))
-  render(rows, left_then_right(3, rows[0].size), :aligned)
-}
-
-// Takes what `estimate_rows` made, and puts each row's hills after its plots.
-pub fn add_hills(edit rows: [List<Text>], hills: HillCounts) {
-  counts = hills.varieties + hills.blocks + hills.years
-  for at, edit row in rows { row.insert(4, "{counts[at]}") }
-}
-
-pub fn estimate_rows(
-  field_book: Trial,
-  name: Str,
-  found: Estimates,
-  format: Format,
-) -> List<List<Text>> {
-  // Each variety's row has its number of plots, and no numbers if that's 0.
-  claim every variety, plots in found.merits.plots {
-    result.get(variety) is some([_, _, shown, count, difference, expected, reliability])
-      and field_book.varieties.get(variety) == shown
-      and count == signed_decimal(plots)
-      and (plots > 0
-        or (is_blank_cell(difference) and is_blank_cell(expected) and is_blank_cell(reliability)))
-  }
-
-  var rows = List<List<Text>>()
-  for variety, merit in found.merits.list() {
-    plots = merit?.plots else 0
-    (difference, expected) = effect_cells(found, merit?.effect, format)
-    reliability = merit.map(known => "{as_percent(known.reliability)}%") else format.blank()
-    rows.push([
-      name,
-      "variety",
-      field_book.varieties[variety],
-      "{plots}",
-      difference,
-      expected,
-      reliability,
-    ])
-  }
-
-  rows.append(field_rows(name, "block", field_book.blocks, found.blocks, found, format))
-  rows.append(field_rows(name, "year", field_book.years, found.years, found, format))
-  rows
-}
-
-fn field_rows(
-  name: Str,
-  kind: Str,
-  levels: [Text],
-  effects: [FieldEffect],
-  found: Estimates,
-  format: Format,
-) -> List<List<Text>> {
-  List.filled_by(levels.size, at => {
-    (difference, expected) = effect_cells(found, effects[at].effect, format)
-    [name, kind, levels[at], "{effects[at].plots}", difference, expected, format.blank()]
-  })
-}
-
-// An effect as a difference from the average, and added to it.
-fn effect_cells(found: Estimates, effect: F64?, format: Format) -> (Text, Text) {
-  difference = effect else return (format.blank(), format.blank())
-  notation = Notation(found.plot_spread)
-  (notation.show(difference), notation.show(found.average + difference))
 }
 
 // Why a goal has no say in the ranking, if it has none.
@@ -275,8 +184,6 @@ fn hills_column(standings: [Standing], rows: Size, format: Format) -> Column {
   for _ in standings.size..rows { column.add_count(0) }
   column
 }
-
-spec fn is_blank_cell(cell: [u8]) -> Bool { cell == "" or cell == "-" }
 
 spec fn lists_allotted(cells: [List<u8>], allotted: [Size]) -> Bool {
   cells.size == 1 + allotted.size and every at, plots in allotted {

@@ -59,7 +59,9 @@ fn trait_cells(variety: Size, criteria: [Criterion], format: Format) -> List<Tex
   var cells = List<Text>()
   for criterion in criteria {
     merit = criterion.estimates.merits.get(variety)
-    cells.push(effect_cells(criterion.estimates, merit?.effect, format).1)
+    expected = merit.map(known => criterion.estimates.average + known.effect)
+    notation = Notation(criterion.estimates.plot_spread)
+    cells.push(expected.map(value => notation.show(value)) else format.blank())
     cells.push("{merit?.plots else 0}")
   }
 

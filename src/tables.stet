@@ -21,6 +21,8 @@ pub fn Format.blank(self) -> Text {
   if self is :csv { "" } else { "-" }
 }
 
+pub spec fn is_blank_cell(cell: [u8]) -> Bool { cell == "" or cell == "-" }
+
 // How all of one trait's numbers are written, so that they line up.
 pub type Notation = places(Int) | scientific
 
