@@ -10,10 +10,11 @@ import ./hills { hills_of_trait }
 import ./lanes { width }
 import ./outbox { Outbox, Printout, Tray }
 import ./ranking
+import ./ranking_table
 import ./report
 import ./results { Fit, Percent, PlotCount }
 import ./sheet
-import ./shortlist { Budget }
+import ./shortlist { Budget, Shortlist }
 import ./source { Source }
 import ./tables { Format }
 import ./trial { Header, Trial }
@@ -220,41 +221,38 @@ fn choose(trial_file: cli.File, goals_file: cli.File, season: NextSeason, option
 
   // What's listed is ranked by those criteria and no others, and fits the plots that were asked
   // for.
-  claim before report.varieties(book, criteria, standings, order, allotted, shown_budget, _, _) {
+  claim before ranking_table.render(book, criteria, list, _, _) {
     last ranking.criteria_of returned chosen
       and identical(criteria, chosen)
       and last fit_traits(fitted_book, _, _) returned _
       and identical(book, fitted_book)
-      and standings == ranking.rank(book, criteria)
-      and last shortlist.allot(ranked, rows, budget) returned some(shared)
-      and (ranked, rows, shared) == (standings, order, allotted)
-      and identical(budget, shown_budget)
-      and (budget.available, budget.each) == (season.plots, season.each)
-      and (budget.extra, budget.min_reliability) == (season.extra, season.min_reliability)
-      and allotted.sum() <= season.plots
+      and list.standings == ranking.rank(book, criteria)
+      and last Shortlist.new returned some(made)
+      and identical(list, made)
+      and (list.budget.available, list.budget.each) == (season.plots, season.each)
+      and (list.budget.extra, list.budget.min_reliability) == (season.extra, season.min_reliability)
+      and list.allotted.sum() <= season.plots
   }
 
   // No shortlist leaves out a check: each has a row, with `--each` plots.
-  claim before report.varieties(book, _, _, order, allotted, budget, _, _) {
+  claim before ranking_table.render(book, _, list, _, _) {
     last NextSeason.find_checks(asked, searched) returned named
       and identical(asked, season)
       and identical(searched, book)
-      and identical(budget.checks, named)
+      and identical(list.budget.checks, named)
       and every check in named {
-        order.find(check) is some(row) and allotted[row] == season.each
+        list.order.find(check) is some(row) and list.allotted[row] == season.each
       }
   }
 
-  claim before report.summary(allotted, budget) {
-    last report.varieties(_, _, _, _, listed, _, _, _) returned _
-      and allotted == listed
-      and budget.available == season.plots
+  claim before report.summary(list) {
+    last ranking_table.render(_, _, listed, _, _) returned _ and identical(list, listed)
   }
 
   // That list is printed once, as it is.
   claim print_pieces.calls.size <= 1
   claim if succeeds {
-    last report.varieties returned listing and print_pieces(listing) returned _
+    last ranking_table.render returned listing and print_pieces(listing) returned _
   }
 
   var wanted = List<Goal>()
@@ -284,16 +282,11 @@ fn choose(trial_file: cli.File, goals_file: cli.File, season: NextSeason, option
     checks,
   }
 
-  standings = ranking.rank(field_book, criteria)
-  order = ranking.row_order(field_book, standings)
-  allotted = shortlist.allot(standings, order, budget) else fail too_few_plots(budget)
-  prove every check in budget.checks { order.has(check) }
-
-  listing =
-    report.varieties(field_book, criteria, standings, order, allotted, budget, options.format())
+  list = Shortlist(field_book, criteria, budget) else fail too_few_plots(budget)
+  listing = ranking_table.render(field_book, criteria, list, options.format())
   if not options.csv { print("{report.goals(field_book.traits, fitted)}\n") }
   print_pieces(listing)
-  if not options.csv { print("\n{report.summary(allotted, budget)}") }
+  if not options.csv { print("\n{report.summary(list)}") }
 }
 
 fn run(options: Options) {

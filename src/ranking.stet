@@ -78,7 +78,7 @@ pub type Score = Decimal(3)
 pub data Standing {
   variety: Size,
   plots: Size,
-  hills: Size = 0,
+  hills: Size? = none,
   score: Score,
   reliability: Percent,
 }
@@ -92,7 +92,7 @@ pub fn rank(field_book: Trial, criteria: [Criterion]) -> List<Standing> {
   shares = shares_of(criteria)
   var standings = List<Standing>()
   for variety, plots in plot_counts {
-    hills = if hill_counts is some(counts) { counts.varieties[variety] } else { 0 }
+    hills = if hill_counts is some(counts) { counts.varieties[variety] } else { none }
     if plots > 0 {
       standings.push(standing(variety, plots, hills, criteria, shares))
     }
@@ -163,7 +163,7 @@ fn shares_of(criteria: [Criterion]) -> List<F64> {
 fn standing(
   variety: Size,
   plots: Size,
-  hills: Size,
+  hills: Size?,
   criteria: [Criterion],
   shares: [F64],
 ) -> Standing {

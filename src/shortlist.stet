@@ -1,6 +1,7 @@
 // Shares out next season's plots among the checks and the best varieties.
-import ./ranking { Standing, begins_with }
+import ./ranking { Criterion, Standing, begins_with, rank, row_order }
 import ./results { Percent, PlotCount }
+import ./trial { Trial }
 
 pub data Budget {
   available: Size,
@@ -8,6 +9,44 @@ pub data Budget {
   extra: Size,      // what one that needs more plots gets on top of that
   min_reliability: Percent,
   checks: Set<Size> = Set(),  // the varieties that are always grown
+}
+
+// A row for each variety, in `order`, and the plots that it's allotted. The first rows are those of
+// the `standings`, and the rest are of varieties that couldn't be ranked.
+pub type Shortlist {
+  pub readonly budget: Budget,
+  pub readonly standings: List<Standing>,
+  pub readonly order: List<Size>,
+  pub readonly allotted: List<Size>,
+}
+  claim begins_with(@order, @standings) and @allotted.size == @order.size
+
+  // It never uses more plots than there are.
+  claim @allotted.sum() <= @budget.available
+
+  // It leaves out no check: each has a row, with `each` plots.
+  claim every check in @budget.checks {
+    @order.find(check) is some(row) and @allotted.get(row) == @budget.each
+  }
+
+// Returns none if the checks alone don't fit.
+pub fn Shortlist.new(field_book: Trial, criteria: [Criterion], budget: Budget) -> Shortlist? {
+  proved require every check in budget.checks { check < field_book.varieties.size }
+
+  // The ranking comes from the trial and the criteria alone, and `allot` shares out the plots.
+  claim last allot(standings, order, shared) returned allotted
+    and standings == rank(field_book, criteria)
+    and identical(shared, budget)
+    and result?.allotted == allotted
+    and if result is some(list) {
+      (list.standings, list.order) == (standings, order) and identical(list.budget, budget)
+    }
+
+  standings = rank(field_book, criteria)
+  order = row_order(field_book, standings)
+  allotted = try allot(standings, order, budget)
+  prove every check in budget.checks { order.has(check) }
+  Shortlist { budget, standings, order, allotted }
 }
 
 pub table Verdict  | words: Str {

@@ -3,10 +3,10 @@ import unicode { Align }
 import ./goals { Goal }
 import ./fitting { fit_traits }
 import ./made_up { as_csv, parse, scatter }
-import ./ranking { criteria_of, rank, row_order }
-import ./shortlist { allot }
+import ./ranking { FittedGoal, Standing, criteria_of }
+import ./shortlist { Budget }
 
-// The plain version of `varieties`, which makes a list of every row's cells.
+// The plain version of `render`, which makes a list of every row's cells.
 fn plain_varieties(
   field_book: Trial,
   criteria: [Criterion],
@@ -51,7 +51,7 @@ fn plain_varieties(
     rows.push(cells + trait_cells(variety, criteria, format))
   }
 
-  render(rows, alignments, format)
+  tables.render(rows, alignments, format)
 }
 
 // What the variety is expected to measure in each criterion's trait, and on how many plots.
@@ -91,9 +91,7 @@ test "the list of varieties is what the plain version makes" (
   if criteria.is_empty() { return }
   checks = Set.of(List.filled_by(rng.below(4), _ => Size(rng.below(field_book.varieties.size))))
   budget = Budget { available: 9, each: 2, extra: 2, min_reliability: 70, checks }
-  standings = rank(field_book, criteria)
-  order = row_order(field_book, standings)
-  allotted = allot(standings, order, budget) else panic("three checks fit")
-  expect varieties(field_book, criteria, standings, order, allotted, budget, format, 7).join("")
-    == plain_varieties(field_book, criteria, standings, allotted, budget, format)
+  list = Shortlist(field_book, criteria, budget) else panic("three checks fit")
+  expect render(field_book, criteria, list, format, 7).join("")
+    == plain_varieties(field_book, criteria, list.standings, list.allotted, budget, format)
 }

@@ -1,0 +1,194 @@
+// The table of `shortlist`, which has a row for each variety. It's long, so it's built a column at
+// a time, on all cores.
+import parallel
+import unicode { Align }
+import ./columns { Column, is_plain, render_columns }
+import ./ranking { Criterion }
+import ./shortlist { Shortlist, Verdict, judge }
+import ./tables { Format, Notation, is_blank_cell }
+import ./trial { Trial }
+
+// The first columns, in order, by their headings.
+table StandingColumn | align: Align | needs_hills: Bool {
+  rank               | :right       | false
+  variety            | :left        | false
+  score              | :right       | false
+  plots              | :right       | false
+  hills              | :right       | true
+  reliability        | :right       | false
+  grow               | :right       | false
+  verdict            | :left        | false
+}
+
+// After those, each criterion has two: what a variety is expected to measure in its trait, and on
+// how many plots. They hold the criterion's number.
+type RankingColumn = standing(StandingColumn) | expected(Size) | trait_plots(Size)
+
+fn columns_of(field_book: Trial, criterion_count: Size) -> List<RankingColumn> {
+  // No column is left out, but for hills that the trial doesn't have.
+  claim result.first() == :standing(:rank)
+  claim every column: StandingColumn {
+    result.has(:standing(column)) == (column != :hills or field_book.has_hills())
+  }
+
+  claim every number in 0..criterion_count { result.has(:trait_plots(number)) }
+
+  var columns = List<RankingColumn>()
+  for column in StandingColumn.all {
+    if field_book.has_hills() or not column.needs_hills { columns.push(:standing(column)) }
+  }
+
+  for number in 0..criterion_count {
+    columns.push(:expected(number))
+    columns.push(:trait_plots(number))
+  }
+
+  columns
+}
+
+// Returns the table in pieces of `piece_rows`.
+pub fn render(
+  field_book: Trial,
+  criteria: [Criterion],
+  list: Shortlist,
+  format: Format,
+  piece_rows: Size = 512,
+) -> List<Text> {
+  claim any render_columns(_, _, _) returned pieces { pieces == result }
+
+  // Each column has what it should, in the order of the list.
+  claim before render_columns(filled, _, _) {
+    last columns_of(book, count) returned columns
+      and identical(book, field_book)
+      and count == criteria.size
+      and filled.size == columns.size
+      and every at, column in columns {
+        shows(filled[at].cells, column, field_book, criteria, list)
+      }
+  }
+
+  filled = parallel.map(
+    columns_of(field_book, criteria.size),
+    column => column.fill(field_book, criteria, list, format),
+  )
+
+  render_columns(filled, format, piece_rows)
+}
+
+// Whether the cells below a column's heading are each about their own row's variety.
+spec fn shows(
+  cells: [List<u8>],
+  column: RankingColumn,
+  field_book: Trial,
+  criteria: [Criterion],
+  list: Shortlist,
+) -> Bool {
+  match column {
+    :standing(own) => cells.size == 1 + list.order.size and every row in 0..list.order.size {
+      shows_standing(cells[row + 1], own, field_book, list, row)
+    }
+    :expected(_) => true
+    :trait_plots(number) => criteria.get(number) is some(criterion)
+      and cells.size == 1 + list.order.size
+      and every row, variety in list.order {
+        cells[row + 1] == signed_decimal(criterion.estimates.merits.plots_of(variety))
+      }
+  }
+}
+
+spec fn shows_standing(
+  cell: [u8],
+  column: StandingColumn,
+  field_book: Trial,
+  list: Shortlist,
+  row: Int,
+) -> Bool {
+  (some(variety), some(grow)) = (list.order.get(row), list.allotted.get(row)) else return false
+  match column {
+    :variety => field_book.varieties.get(variety) is some(name)
+      and if is_plain(name) { cell == name.bytes }
+    :plots => cell == signed_decimal(list.standings.get(row)?.plots else 0)
+    :hills => cell == signed_decimal(list.standings.get(row)?.hills else 0)
+    :grow => if grow > 0 { cell == signed_decimal(grow) } else { is_blank_cell(cell) }
+    :rank | :score | :reliability | :verdict => true
+  }
+}
+
+fn RankingColumn.fill(
+  self,
+  field_book: Trial,
+  criteria: [Criterion],
+  list: Shortlist,
+  format: Format,
+) -> Column {
+  claim shows(result.cells, self, field_book, criteria, list)
+
+  match self {
+    :standing(own) => own.fill(field_book, list, format)
+    :expected(number) => expected_column(field_book, criteria[number], list.order, format)
+    :trait_plots(number) => plots_column(field_book, criteria[number], list.order, format)
+  }
+}
+
+fn StandingColumn.fill(self, field_book: Trial, list: Shortlist, format: Format) -> Column {
+  claim result.cells.size == 1 + list.order.size
+  claim every row in 0..list.order.size {
+    shows_standing(result.cells[row + 1], self, field_book, list, row)
+  }
+
+  var column = Column(@name, @align, format)
+  blank = format.blank()
+  for row, variety in list.order {
+    // A variety that couldn't be ranked has no standing, and no plots or hills.
+    standing = list.standings.get(row)
+    match self {
+      :rank => if standing is none { column.add(blank) } else { column.add_count(row + 1) }
+      :variety => column.add(field_book.varieties[variety])
+      :score => column.add(standing.map(own => "{own.score}") else blank)
+      :plots => column.add_count(standing?.plots else 0)
+      :hills => column.add_count(standing?.hills else 0)
+      :reliability => column.add(standing.map(own => "{own.reliability}%") else blank)
+      :grow => if list.allotted[row] > 0 {
+        column.add_count(list.allotted[row])
+      } else {
+        column.add(blank)
+      }
+      :verdict => column.add(verdict_in(list, row))
+    }
+  }
+
+  column
+}
+
+fn verdict_in(list: Shortlist, row: Size) -> Str {
+  if list.standings.get(row) is some(standing) { return judge(standing, list.budget).words }
+  if list.budget.checks.has(list.order[row]) { Verdict.check.words } else { "not measured" }
+}
+
+fn expected_column(
+  field_book: Trial,
+  criterion: Criterion,
+  order: [Size],
+  format: Format,
+) -> Column {
+  found = criterion.estimates
+  (_, effects, _) = found.merits.columns()
+  var column = Column(field_book.traits[criterion.goal.column], :right, format)
+  column.add_numbers(
+    order.map(variety => found.average + effects[variety]),
+    Notation(found.plot_spread),
+  )
+  column
+}
+
+fn plots_column(field_book: Trial, criterion: Criterion, order: [Size], format: Format) -> Column {
+  claim result.cells.size == 1 + order.size
+  claim every row, variety in order {
+    result.cells[row + 1] == signed_decimal(criterion.estimates.merits.plots_of(variety))
+  }
+
+  name = field_book.traits[criterion.goal.column]
+  var column = Column(if format is :csv { "{name} plots" } else { "plots" }, :right, format)
+  for variety in order { column.add_count(criterion.estimates.merits.plots[variety]) }
+  column
+}
