@@ -13,7 +13,7 @@ const block = 32
 // The heading is the first cell.
 pub type Column {
   align: Align,
-  format: Format,
+  pub readonly format: Format,
   bytes: List<u8> = [],  // the cells, and then a block or more to spare
   ends: List<Size> = [0],
   widths: List<u32> = [],  // on a terminal

@@ -1,6 +1,5 @@
 // The table of `shortlist`, which has a row for each variety. It's long, so it's built a column at
 // a time, on all cores.
-import parallel
 import unicode { Align }
 import ./columns { Column, is_plain, render_columns }
 import ./ranking { Criterion }
@@ -46,6 +45,20 @@ fn columns_of(field_book: Trial, criterion_count: Size) -> List<RankingColumn> {
   columns
 }
 
+// Returns a column that has just its heading.
+fn RankingColumn.headed(self, field_book: Trial, criteria: [Criterion], format: Format) -> Column {
+  claim result.cells.size == 1
+
+  match self {
+    :standing(own) => Column(own.name, own.align, format)
+    :expected(number) => Column(field_book.traits[criteria[number].goal.column], :right, format)
+    :trait_plots(number) => {
+      name = field_book.traits[criteria[number].goal.column]
+      Column(if format is :csv { "{name} plots" } else { "plots" }, :right, format)
+    }
+  }
+}
+
 // Returns the table in pieces of `piece_rows`.
 pub fn render(
   field_book: Trial,
@@ -58,20 +71,16 @@ pub fn render(
 
   // Each column has what it should, in the order of the list.
   claim before render_columns(filled, _, _) {
-    last columns_of(book, count) returned columns
+    last columns_of(book, count) returned wanted
       and identical(book, field_book)
       and count == criteria.size
-      and filled.size == columns.size
-      and every at, column in columns {
-        shows(filled[at].cells, column, field_book, criteria, list)
-      }
+      and filled.size == wanted.size
+      and every at, column in wanted { shows(filled[at].cells, column, field_book, criteria, list) }
   }
 
-  filled = parallel.map(
-    columns_of(field_book, criteria.size),
-    column => column.fill(field_book, criteria, list, format),
-  )
-
+  columns = columns_of(field_book, criteria.size)
+  var filled = columns.map(column => column.headed(field_book, criteria, format))
+  filled.parallel_each((at, edit own) => columns[at].fill(edit own, field_book, criteria, list))
   render_columns(filled, format, piece_rows)
 }
 
@@ -116,28 +125,37 @@ spec fn shows_standing(
 
 fn RankingColumn.fill(
   self,
+  edit column: Column,
   field_book: Trial,
   criteria: [Criterion],
   list: Shortlist,
-  format: Format,
-) -> Column {
-  claim shows(result.cells, self, field_book, criteria, list)
+) {
+  claim if (old column.cells).size == 1 { shows(column.cells, self, field_book, criteria, list) }
 
   match self {
-    :standing(own) => own.fill(field_book, list, format)
-    :expected(number) => expected_column(field_book, criteria[number], list.order, format)
-    :trait_plots(number) => plots_column(field_book, criteria[number], list.order, format)
+    :standing(own) => own.fill(edit column, field_book, list)
+    :expected(number) => {
+      found = criteria[number].estimates
+      (_, effects, _) = found.merits.columns()
+      column.add_numbers(
+        list.order.map(variety => found.average + effects[variety]),
+        Notation(found.plot_spread),
+      )
+    }
+    :trait_plots(number) => {
+      plots = criteria[number].estimates.merits.plots
+      for variety in list.order { column.add_count(plots[variety]) }
+    }
   }
 }
 
-fn StandingColumn.fill(self, field_book: Trial, list: Shortlist, format: Format) -> Column {
-  claim result.cells.size == 1 + list.order.size
+fn StandingColumn.fill(self, edit column: Column, field_book: Trial, list: Shortlist) {
+  claim column.cells.size == (old column.cells).size + list.order.size
   claim every row in 0..list.order.size {
-    shows_standing(result.cells[row + 1], self, field_book, list, row)
+    shows_standing(column.cells[(old column.cells).size + row], self, field_book, list, row)
   }
 
-  var column = Column(@name, @align, format)
-  blank = format.blank()
+  blank = column.format.blank()
   for row, variety in list.order {
     // A variety that couldn't be ranked has no standing, and no plots or hills.
     standing = list.standings.get(row)
@@ -156,39 +174,9 @@ fn StandingColumn.fill(self, field_book: Trial, list: Shortlist, format: Format)
       :verdict => column.add(verdict_in(list, row))
     }
   }
-
-  column
 }
 
 fn verdict_in(list: Shortlist, row: Size) -> Str {
   if list.standings.get(row) is some(standing) { return judge(standing, list.budget).words }
   if list.budget.checks.has(list.order[row]) { Verdict.check.words } else { "not measured" }
-}
-
-fn expected_column(
-  field_book: Trial,
-  criterion: Criterion,
-  order: [Size],
-  format: Format,
-) -> Column {
-  found = criterion.estimates
-  (_, effects, _) = found.merits.columns()
-  var column = Column(field_book.traits[criterion.goal.column], :right, format)
-  column.add_numbers(
-    order.map(variety => found.average + effects[variety]),
-    Notation(found.plot_spread),
-  )
-  column
-}
-
-fn plots_column(field_book: Trial, criterion: Criterion, order: [Size], format: Format) -> Column {
-  claim result.cells.size == 1 + order.size
-  claim every row, variety in order {
-    result.cells[row + 1] == signed_decimal(criterion.estimates.merits.plots_of(variety))
-  }
-
-  name = field_book.traits[criterion.goal.column]
-  var column = Column(if format is :csv { "{name} plots" } else { "plots" }, :right, format)
-  for variety in order { column.add_count(criterion.estimates.merits.plots[variety]) }
-  column
 }
