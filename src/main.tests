@@ -17,11 +17,41 @@ const small_trial = """
 
   """
 
+const example_trial: Str = embed "../examples/trial.csv"
+
+// Alpha has no spots, linalool was measured in one year, and thiols on one hill of each variety.
+const example_hills: Str = embed "../examples/hills.csv"
+
+// These are the rows below the header.
+const example_goals = "yield,more,3\nalpha,more,1\nlinalool,more,2\nthiols,more,1"
+
+// What's said of thiols in each of the examples.
+const few_thiols_plots = "hops: thiols is left out: too few repeat plots to tell merit from noise\n"
+const few_thiols_hills = "hops: thiols is left out: too few repeat hills to tell merit from soil\n"
+
 fn with_tool(scene: fn()) {
   scenarios.run(main, autostart: false, files: [("trial.csv", small_trial)], scene)
 }
 
-fn printed(text: Str) -> CommandResult { CommandResult { stdout: "{text}\n" } }
+fn printed(text: Str) -> CommandResult { warned("", text) }
+
+fn warned(stderr: Str, text: Str) -> CommandResult { CommandResult { stdout: "{text}\n", stderr } }
+
+fn shortlist_of(records: Str, options: Str, wanted: Str = example_goals) -> CommandResult {
+  write_file("made.csv", records)
+  write_file("goals.csv", "trait,want,weight\n{wanted}\n")
+  run_command("shortlist made.csv goals.csv {options}")
+}
+
+// A trial goes to the quick reader, unless a blank line ahead of its header asks for the plain one.
+table Reader | blank_lines: Size {
+  quick      | 0
+  plain      | 1
+}
+
+fn Reader.ask_for(self, records: Str, ending: Str = "\n") -> Text {
+  ending.repeat(@blank_lines) + records
+}
 
 test "traits shows how repeatable each trait is, or why it didn't settle" with scenarios {
   with_tool(() => {
@@ -163,7 +193,7 @@ test "a goal that's on the very edge of counting is left out by both fits" with 
 }
 
 // Myrcene's likelihood peaks at 0.99, but is 77 times as high at 0.
-const nursery = """
+const agreeing_repeats = """
   variety,block,year,myrcene,alpha
   Cascade,b1,2026,13,7.1
   Cascade,b2,2026,34,7.9
@@ -181,10 +211,6 @@ const nursery = """
   S10,b2,2026,16,5.8
   """
 
-fn shortlist_for(records: Str, wanted: Str) -> CommandResult {
-  shortlist_with(records, "--plots 8 --csv", wanted)
-}
-
 fn traits_of(records: Str, rounds: Int = 50) -> CommandResult {
   write_file("made.csv", records)
   run_command("traits made.csv --csv --rounds {rounds}")
@@ -195,10 +221,10 @@ const traits_header = "trait,plots,average,repeats,repeatability,fit"
 test "two repeats that happen to agree don't make single plots look proven" with scenarios {
   left_out = "hops: myrcene is left out: varieties don't differ in it by more than noise\n"
   with_tool(() => {
-    expect traits_of(nursery)
+    expect traits_of(agreeing_repeats)
       == printed("{traits_header}\nmyrcene,14,23.7,1,0.00,settled\nalpha,14,9.51,1,0.99,settled")
 
-    expect shortlist_for(nursery, "myrcene,more,1") == CommandResult {
+    expect shortlist_of(agreeing_repeats, "--plots 8 --csv", "myrcene,more,1") == CommandResult {
       exit_code: 1,
       stderr: "{left_out}hops: no goal is left to rank the varieties by\n",
     }
@@ -218,7 +244,7 @@ test "two repeats that happen to agree don't make single plots look proven" with
       "11","S2","-1.202","1","90%","","not above average","6.53","1"
       "12","S10","-1.584","1","90%","","not above average","5.58","1"
       """)
-    expect shortlist_for(nursery, "myrcene,more,3\nalpha,more,1")
+    expect shortlist_of(agreeing_repeats, "--plots 8 --csv", "myrcene,more,3\nalpha,more,1")
       == CommandResult { ..expected, stderr: left_out }
   })
 }
@@ -244,7 +270,7 @@ const thin_nursery = """
 
 test "at the higher of two peaks, the leaders need more plots" with scenarios {
   with_tool(() => {
-    expect shortlist_for(thin_nursery, "myrcene,more,1") == printed("""
+    expect shortlist_of(thin_nursery, "--plots 8 --csv", "myrcene,more,1") == printed("""
       rank,variety,score,plots,reliability,grow,verdict,myrcene,myrcene plots
       1,Cascade,0.448,2,18%,4,"promising, needs more plots",26.75,2
       2,S1,0.433,1,10%,4,"promising, needs more plots",26.71,1
@@ -266,7 +292,7 @@ test "two alike checks with 200 plots each don't cost the shortlist" with scenar
   checks = ["Cascade", "Nugget"].map(name => "{name},b1,2026,18\n{name},b1,2026,22\n".repeat(100))
   records = "variety,block,year,yield\n{checks.join("")}S1,b1,2026,26\nS2,b1,2026,14\n"
   with_tool(() => {
-    expect shortlist_for(records, "yield,more,1") == printed("""
+    expect shortlist_of(records, "--plots 8 --csv", "yield,more,1") == printed("""
       rank,variety,score,plots,reliability,grow,verdict,yield,yield plots
       1,S1,1.164,1,63%,4,"promising, needs more plots",24.88,1
       2,Cascade,0.000,200,72%,,not above average,20.00,200
@@ -341,9 +367,9 @@ fn disguise(name: Str, edit rng: random.Rng) -> Text {
 
 // What each command says, with every name in the files and the options written by `spell`. The last
 // is about a trial in which a plot is given twice.
-fn results_with(seed: Int, is_plain: Bool, spell: fn(Str) -> Text) -> List<CommandResult> {
+fn results_with(seed: Int, reader: Reader, spell: fn(Str) -> Text) -> List<CommandResult> {
   headings = ["variety", "block", "year", "plot", "früh öl"].map(spell)
-  var rows: List<Text> = ["{if is_plain { "\n" } else { "" }}{headings.join(",")}"]
+  var rows: List<Text> = [reader.ask_for(headings.join(","))]
   made = scatter(seed, 24, 4, 1)
   for at, plot in made + [made[0]] {
     names: [Text; 4] = [
@@ -369,13 +395,13 @@ fn results_with(seed: Int, is_plain: Bool, spell: fn(Str) -> Text) -> List<Comma
   ]
 }
 
-test "names that look the same are the same, wherever they're written" (seed: u32, is_plain: Bool)
+test "names that look the same are the same, wherever they're written" (seed: u32, reader: Reader)
     with scenarios {
   var rng = random.new(seed)
   with_tool(() => {
-    expected = results_with(seed, is_plain, name => name)
+    expected = results_with(seed, reader, name => name)
     expect expected.map(each => each.exit_code) == [0, 0, 0, 1]
-    expect results_with(seed, is_plain, name => disguise(name, edit rng)) == expected
+    expect results_with(seed, reader, name => disguise(name, edit rng)) == expected
   })
 }
 
@@ -389,7 +415,7 @@ test "plots whose variety is NA aren't shortlisted as a variety" with scenarios 
 }
 
 // Two rows have a gap in the same column. Only a variety, a block and a year can't be left out.
-test "NA means what an empty cell does, in every column" (seed: u32, is_plain: Bool)
+test "NA means what an empty cell does, in every column" (seed: u32, reader: Reader)
     with scenarios {
   column = each(0..5)
   var rng = random.new(seed), rows: List<List<Text>> = [["plot", "variety", "block", "year", "oil"]]
@@ -403,7 +429,7 @@ test "NA means what an empty cell does, in every column" (seed: u32, is_plain: B
     results = ["", gap].map(written => {
       (rows[first][column], rows[first + 2][column]) = (written, written)
       lines = rows.map(row => row.join(","))
-      write_file("gaps.csv", "{if is_plain { "\n" } else { "" }}{lines.join("\n")}")
+      write_file("gaps.csv", reader.ask_for(lines.join("\n")))
       run_command("estimates gaps.csv")
     })
 
@@ -486,12 +512,6 @@ test "a reader that goes away ends the tool with 141" with scenarios {
 
 type Available = Int where 0 <= it <= 20
 
-fn shortlist_of(made: [MadeUpPlot], wanted: Str, available: Int) -> Text {
-  write_file("made.csv", as_csv(made))
-  write_file("goals.csv", "trait,want,weight\n{wanted}")
-  run_command("shortlist made.csv goals.csv --csv --plots {available}").stdout
-}
-
 // The extra trait is measured once on each variety, so it can't settle.
 test "adding a trait that doesn't settle leaves the shortlist as it was" (seed: u32)
     with scenarios {
@@ -503,8 +523,11 @@ test "adding a trait that doesn't settle leaves the shortlist as it was" (seed: 
   }
 
   with_tool(() => {
-    expect shortlist_of(extended, "t2,more,50\nt0,more,1\nt1,less,2", 9)
-      == shortlist_of(made, "t0,more,1\nt1,less,2", 9)
+    expect shortlist_of(
+      as_csv(extended),
+      "--plots 9 --csv",
+      "t2,more,50\nt0,more,1\nt1,less,2",
+    ).stdout == shortlist_of(as_csv(made), "--plots 9 --csv", "t0,more,1\nt1,less,2").stdout
   })
 }
 
@@ -514,7 +537,8 @@ test "the printed shortlist fits the plots, and shows the true numbers of plots"
 ) with scenarios {
   made = scatter(seed, 40, 8, 2)
   with_tool(() => {
-    var reader = csv.named_reader(shortlist_of(made, "t0,more,1\nt1,less,2", available), ',')
+    result = shortlist_of(as_csv(made), "--plots {available} --csv", "t0,more,1\nt1,less,2")
+    var reader = csv.named_reader(result.stdout, ',')
     counted = [0, 1].filter(column => reader.names.has("t{column}"))
     var grown = 0
     while reader.next() {
@@ -548,9 +572,9 @@ fn field_records(seed: Int) -> List<MadeUpPlot> {
   made
 }
 
-// Half of the gaps are written as NA. A blank line ahead of the header asks for the plain reader.
-fn write_records(made: [MadeUpPlot], is_plain: Bool) {
-  write_file("made.csv", "{if is_plain { "\n" } else { "" }}{as_csv(made).replace(",,", ",NA,")}")
+// Half of the gaps are written as NA.
+fn write_records(made: [MadeUpPlot], reader: Reader) {
+  write_file("made.csv", reader.ask_for(as_csv(made).replace(",,", ",NA,")))
 }
 
 fn column_of(name: Str) -> Size {
@@ -574,14 +598,14 @@ fn count_plots(made: [MadeUpPlot]) -> Map<(Size, Text), Int> {
 
 test "with either reader and either fit, estimates has the file's own numbers of plots" (
   seed: u32,
-  is_plain: Bool,
+  reader: Reader,
   is_quick: Bool,
 ) with scenarios {
   set_time_limit(120s)
   made = field_records(seed)
   counts = count_plots(made)
   with_tool(() => {
-    write_records(made, is_plain)
+    write_records(made, reader)
     result = run_command("estimates made.csv --csv --rounds {if is_quick { 50 } else { 29 }}")
     rows = csv.rows(result.stdout, ',')[1..]
     left_out = result.stderr.lines().count(line => not line.contains(" has a wild measurement "))
@@ -608,7 +632,7 @@ test "each goal shows its own trait, and those that didn't settle change nothing
   set_time_limit(120s)
   columns: List<Size> = [10, 3, 0, 7, 1, 9, 8, 2, 6, 5, 4]
   with_tool(() => {
-    write_records(field_records(seed), false)
+    write_records(field_records(seed), :quick)
     write_file("goals.csv", goals_for(columns))
     listed = run_command("shortlist made.csv goals.csv --csv --plots 15").stdout
     write_file("goals.csv", goals_for(columns.filter(column => column != 3 and column != 9)))
@@ -643,7 +667,7 @@ fn table_of(command: Str, is_csv: Bool) -> List<List<Text>> {
 
 test "every table has just the hills that its plots came from" (
   seed: u32,
-  is_plain: Bool,
+  reader: Reader,
   is_csv: Bool,
 ) with scenarios {
   // The last variety is never measured, and the last trait has too few plots to settle.
@@ -654,7 +678,7 @@ test "every table has just the hills that its plots came from" (
   }
 
   with_tool(() => {
-    write_records(made, is_plain)
+    write_records(made, reader)
     traits = table_of("traits made.csv", is_csv)
     expect traits.size == 11 and traits[0][1..3] == ["plots", "hills"]
     for column, row in traits[1..] {
@@ -710,55 +734,9 @@ test "a hill that's harvested twice in a year, or has no label, is a mistake" wi
   })
 }
 
-// Alpha has no spots, linalool was measured in one year, and thiols on one hill of each variety.
-const hop_yard = """
-  variety,block,hill,year,yield,alpha,linalool,thiols
-  Cascade,river,1,2024,1.66,9.1,,
-  Cascade,river,1,2025,1.66,7.5,,6.8
-  Cascade,river,1,2026,1.72,7.9,0.77,6.0
-  Nugget,river,2,2024,,9.2,,
-  Nugget,river,2,2025,1.75,9.0,,4.0
-  Nugget,river,2,2026,1.87,9.4,0.72,3.3
-  S1,river,3,2024,2.52,7.1,,
-  S1,river,3,2025,2.57,5.6,,4.1
-  S1,river,3,2026,2.39,6.0,0.33,5.6
-  S3,river,4,2024,2.75,9.0,,
-  S3,river,4,2025,2.47,7.8,,3.5
-  S3,river,4,2026,2.36,8.3,0.95,4.6
-  S4,river,5,2024,1.92,9.8,,
-  S4,river,5,2025,2.07,9.5,,5.4
-  S4,river,5,2026,1.57,8.2,0.63,6.1
-  Cascade,middle,1,2024,1.67,8.5,,
-  Cascade,middle,1,2025,1.90,8.7,,
-  Cascade,middle,1,2026,1.62,9.2,0.71,
-  Nugget,middle,2,2024,1.03,10.2,,
-  Nugget,middle,2,2025,1.09,9.2,,
-  Nugget,middle,2,2026,0.87,11.2,0.59,
-  S1,middle,3,2024,2.01,NA,,
-  S1,middle,3,2025,1.91,NA,,
-  S1,middle,3,2026,1.96,NA,0.43,
-  S2,middle,4,2024,1.76,11.1,,
-  S2,middle,4,2025,1.83,10.0,,
-  S2,middle,4,2026,1.80,9.8,0.89,
-  S5,middle,5,2024,1.56,9.2,,
-  S5,middle,5,2025,1.42,9.6,,
-  S5,middle,5,2026,1.31,8.1,0.63,
-  Cascade,ridge,1,2024,1.45,8.8,,
-  Cascade,ridge,1,2025,1.60,7.5,,
-  Cascade,ridge,1,2026,1.22,9.3,0.91,
-  Nugget,ridge,2,2025,1.47,10.2,,
-  Nugget,ridge,2,2026,1.13,10.9,0.67,
-  S2,ridge,3,2024,1.59,11.0,,
-  S2,ridge,3,2025,,10.3,,
-  S2,ridge,3,2026,1.36,10.2,0.92,
-  S6,ridge,4,2024,1.34,6.8,,
-  S7,ridge,4,2025,1.50,9.7,,
-  S7,ridge,4,2026,1.41,9.1,0.83,
-  """
-
 test "with hills, traits shows how much of each trait is a hill's own soil" with scenarios {
   with_tool(() => {
-    write_file("made.csv", hop_yard)
+    write_file("made.csv", example_hills)
     expect run_command("traits made.csv") == printed("""
       trait     plots  hills  average  repeats  repeatability  spot  fit
       yield        39     15    1.725        4           0.41  0.47  settled
@@ -775,7 +753,7 @@ fn without_hills(records: Str) -> Text {
 
 test "three harvests of one hill don't prove a seedling, as three plots would" with scenarios {
   with_tool(() => {
-    expect shortlist_for(hop_yard, "yield,more,1") == printed("""
+    expect shortlist_of(example_hills, "--plots 8 --csv", "yield,more,1") == printed("""
       rank,variety,score,plots,hills,reliability,grow,verdict,yield,yield plots
       1,S1,1.145,6,2,52%,4,"promising, needs more plots",1.971,6
       2,S3,0.960,3,1,36%,4,"promising, needs more plots",1.931,3
@@ -787,24 +765,25 @@ test "three harvests of one hill don't prove a seedling, as three plots would" w
       "8","S4","-0.441","3","1","36%","","not above average","1.631","3"
       "9","Nugget","-1.069","7","3","60%","","not above average","1.496","7"
       """)
-    expect shortlist_for(without_hills(hop_yard), "yield,more,1") == printed("""
-      rank,variety,score,plots,reliability,grow,verdict,yield,yield plots
-      1,S3,1.546,3,74%,2,promising,2.169,3
-      2,S1,1.350,6,81%,2,promising,2.114,6
-      3,S2,0.358,5,80%,2,promising,1.831,5
-      "4","S7","-0.149","2","69%","","not above average","1.686","2"
-      "5","Cascade","-0.345","9","84%","","not above average","1.630","9"
-      "6","S6","-0.482","1","59%","","not above average","1.591","1"
-      "7","S4","-0.502","3","74%","","not above average","1.586","3"
-      "8","S5","-0.536","3","75%","","not above average","1.576","3"
-      "9","Nugget","-1.240","7","82%","","not above average","1.375","7"
-      """)
+    expect shortlist_of(without_hills(example_hills), "--plots 8 --csv", "yield,more,1")
+      == printed("""
+        rank,variety,score,plots,reliability,grow,verdict,yield,yield plots
+        1,S3,1.546,3,74%,2,promising,2.169,3
+        2,S1,1.350,6,81%,2,promising,2.114,6
+        3,S2,0.358,5,80%,2,promising,1.831,5
+        "4","S7","-0.149","2","69%","","not above average","1.686","2"
+        "5","Cascade","-0.345","9","84%","","not above average","1.630","9"
+        "6","S6","-0.482","1","59%","","not above average","1.591","1"
+        "7","S4","-0.502","3","74%","","not above average","1.586","3"
+        "8","S5","-0.536","3","75%","","not above average","1.576","3"
+        "9","Nugget","-1.240","7","82%","","not above average","1.375","7"
+        """)
   })
 }
 
 test "estimates come from the fit with hills, unless a trait has no spare harvests" with scenarios {
   with_tool(() => {
-    write_file("made.csv", hop_yard)
+    write_file("made.csv", example_hills)
     expect run_command("estimates made.csv --trait yield --trait alpha --trait linalool --csv")
       == printed("""
         trait,kind,name,plots,hills,effect,expected,reliability
@@ -859,7 +838,7 @@ test "estimates come from the fit with hills, unless a trait has no spare harves
 
 test "a goal with no repeat hills is left out of the shortlist" with scenarios {
   with_tool(() => {
-    write_file("made.csv", hop_yard)
+    write_file("made.csv", example_hills)
     write_file("goals.csv", "trait,want,weight\nyield,more,3\nlinalool,more,1\nthiols,more,2\n")
     expected = printed("""
       rank,variety,score,plots,hills,reliability,grow,verdict,yield,yield plots,linalool,linalool plots
@@ -873,10 +852,8 @@ test "a goal with no repeat hills is left out of the shortlist" with scenarios {
       "8","S4","-0.431","3","1","40%","","not above average","1.631","3","0.656","1"
       "9","Nugget","-0.895","7","3","62%","","not above average","1.496","7","0.660","3"
       """)
-    expect run_command("shortlist made.csv goals.csv --plots 10 --csv") == CommandResult {
-      ..expected,
-      stderr: "hops: thiols is left out: too few repeat hills to tell merit from soil\n",
-    }
+    expect run_command("shortlist made.csv goals.csv --plots 10 --csv")
+      == CommandResult { ..expected, stderr: few_thiols_hills }
   })
 }
 
@@ -919,174 +896,127 @@ test "with hills, each trait is fitted at the higher of its two peaks" with scen
   })
 }
 
-const seedlings = """
-  variety,block,year,yield,alpha,linalool,thiols
-  Cascade,river,2024,1.86,8.7,0.74,
-  Cascade,river,2025,2.83,8.1,0.73,
-  Cascade,river,2026,2.52,8.0,0.73,2.8
-  Cascade,middle,2024,1.71,7.7,0.77,
-  Cascade,middle,2025,2.55,8.0,0.75,
-  Cascade,middle,2026,2.62,9.0,0.81,
-  Cascade,ridge,2024,1.91,7.8,,
-  Cascade,ridge,2025,2.34,8.3,0.87,
-  Cascade,ridge,2026,1.69,8.2,0.81,
-  S-101,ridge,2024,1.71,11.5,1.07,
-  S-101,ridge,2025,2.00,10.8,0.90,
-  S-101,ridge,2026,2.39,11.7,,2.5
-  S-101,middle,2024,2.10,9.8,,
-  S-101,middle,2025,2.19,10.2,1.01,
-  S-101,middle,2026,3.49,11.5,1.16,
-  S-102,river,2024,1.95,6.1,,
-  S-102,river,2025,2.26,6.9,,
-  S-102,river,2026,2.60,8.3,0.72,3.3
-  S-102,middle,2024,1.94,6.6,0.53,
-  S-102,middle,2025,1.89,7.5,0.51,
-  S-102,middle,2026,2.19,6.8,0.62,
-  S-103,ridge,2024,1.75,8.2,,
-  S-103,ridge,2025,1.54,7.8,0.69,
-  S-103,ridge,2026,2.24,9.2,1.21,4.2
-  S-104,middle,2024,1.68,11.5,,
-  S-104,middle,2025,1.77,11.7,0.42,
-  S-104,ridge,2024,1.13,11.6,0.34,
-  S-104,ridge,2025,1.42,12.3,0.28,
-  S-201,river,2026,2.94,8.6,,5.5
-  S-202,middle,2026,2.69,11.4,,7.1
-  S-203,ridge,2025,1.76,9.4,0.45,
-  S-203,ridge,2026,1.87,10.0,,7.9
-  """
-
-const four_goals = "yield,more,3\nalpha,more,1\nlinalool,more,2\nthiols,more,1"
-
-fn shortlist_with(records: Str, options: Str, wanted: Str = four_goals) -> CommandResult {
-  write_file("made.csv", records)
-  write_file("goals.csv", "trait,want,weight\n{wanted}\n")
-  run_command("shortlist made.csv goals.csv {options}")
-}
-
-// What a shortlist that succeeds prints, without its last line's ending.
-fn listed(records: Str, options: Str, wanted: Str = four_goals) -> Text {
-  result = shortlist_with(records, options, wanted)
-  expect result.exit_code == 0
-  result.stdout.strip_suffix("\n") else panic("every line has an ending")
-}
-
 test "checks are grown however low they rank, and the closing line counts them" with scenarios {
   with_tool(() => {
-    expect listed(hop_yard, "--plots 12 --check Cascade --check Nugget") == """
-      goal           weight  plots  repeats  repeatability  used
-      more yield          3     39        4           0.41  yes
-      more alpha          1     38        3           0.81  yes
-      more linalool       2     14        4           0.82  yes
-      more thiols         1     10        -              -  no
+    expect shortlist_of(example_hills, "--plots 12 --check Cascade --check Nugget")
+      == warned(few_thiols_hills, """
+        goal           weight  plots  repeats  repeatability  used
+        more yield          3     39        4           0.41  yes
+        more alpha          1     38        3           0.81  yes
+        more linalool       2     14        4           0.82  yes
+        more thiols         1     10        -              -  no
 
-      rank  variety   score  plots  hills  reliability  grow  verdict                      yield  plots  alpha  plots  linalool  plots
-         1  S3        0.906      3      1          49%     4  promising, needs more plots  1.931      3   8.86      3     0.920      1
-         2  S2        0.662      6      2          61%     4  promising, needs more plots  1.801      5  10.00      6     0.877      2
-         3  S7        0.154      2      1          48%     -  promising, needs more plots  1.732      2   9.14      2     0.761      1
-         4  Cascade  -0.053      9      3          68%     2  check                        1.657      9   8.44      9     0.788      3
-         5  S4       -0.233      3      1          49%     -  not above average            1.631      3   9.61      3     0.656      1
-         6  S1       -0.239      6      2          61%     -  not above average            1.971      6   6.88      3     0.435      2
-         7  S5       -0.262      3      1          49%     -  not above average            1.653      3   8.65      3     0.677      1
-         8  S6       -0.435      1      1          27%     -  not above average            1.656      1   6.56      1         -      0
-         9  Nugget   -0.500      8      3          68%     2  check                        1.496      7   9.90      8     0.660      3
+        rank  variety   score  plots  hills  reliability  grow  verdict                      yield  plots  alpha  plots  linalool  plots
+           1  S3        0.906      3      1          49%     4  promising, needs more plots  1.931      3   8.86      3     0.920      1
+           2  S2        0.662      6      2          61%     4  promising, needs more plots  1.801      5  10.00      6     0.877      2
+           3  S7        0.154      2      1          48%     -  promising, needs more plots  1.732      2   9.14      2     0.761      1
+           4  Cascade  -0.053      9      3          68%     2  check                        1.657      9   8.44      9     0.788      3
+           5  S4       -0.233      3      1          49%     -  not above average            1.631      3   9.61      3     0.656      1
+           6  S1       -0.239      6      2          61%     -  not above average            1.971      6   6.88      3     0.435      2
+           7  S5       -0.262      3      1          49%     -  not above average            1.653      3   8.65      3     0.677      1
+           8  S6       -0.435      1      1          27%     -  not above average            1.656      1   6.56      1         -      0
+           9  Nugget   -0.500      8      3          68%     2  check                        1.496      7   9.90      8     0.660      3
 
-      The shortlist has 4 varieties, on 12 of 12 plots.
-      """
+        The shortlist has 4 varieties, on 12 of 12 plots.
+        """)
   })
 }
 
 test "the other varieties share what the checks leave, passing over them" with scenarios {
   with_tool(() => {
-    expect listed(seedlings, "--plots 17 --check Cascade --csv") == """
-      rank,variety,score,plots,reliability,grow,verdict,yield,yield plots,alpha,alpha plots,linalool,linalool plots
-      1,S-101,1.138,6,66%,4,"promising, needs more plots",2.309,6,10.90,6,1.025,4
-      2,S-202,0.258,1,21%,4,"promising, needs more plots",2.141,1,10.97,1,,0
-      3,S-103,0.232,3,55%,4,"promising, needs more plots",2.123,3,8.28,3,0.912,2
-      4,Cascade,0.151,9,69%,2,check,2.167,9,8.23,9,0.768,8
-      5,S-201,0.065,1,20%,3,"promising, needs more plots",2.165,1,8.27,1,,0
-      "6","S-203","-0.388","2","49%","","not above average","2.038","2","9.38","2","0.543","1"
-      "7","S-102","-0.721","6","63%","","not above average","1.981","6","7.17","6","0.569","4"
-      "8","S-104","-0.736","4","60%","","not above average","1.884","4","11.96","4","0.410","3"
-      """
-    expect listed(seedlings, "--plots 7 --check Cascade --csv") == """
-      rank,variety,score,plots,reliability,grow,verdict,yield,yield plots,alpha,alpha plots,linalool,linalool plots
-      1,S-101,1.138,6,66%,4,"promising, needs more plots",2.309,6,10.90,6,1.025,4
-      2,S-202,0.258,1,21%,,"promising, needs more plots",2.141,1,10.97,1,,0
-      3,S-103,0.232,3,55%,,"promising, needs more plots",2.123,3,8.28,3,0.912,2
-      4,Cascade,0.151,9,69%,2,check,2.167,9,8.23,9,0.768,8
-      5,S-201,0.065,1,20%,,"promising, needs more plots",2.165,1,8.27,1,,0
-      "6","S-203","-0.388","2","49%","","not above average","2.038","2","9.38","2","0.543","1"
-      "7","S-102","-0.721","6","63%","","not above average","1.981","6","7.17","6","0.569","4"
-      "8","S-104","-0.736","4","60%","","not above average","1.884","4","11.96","4","0.410","3"
-      """
+    expect shortlist_of(example_trial, "--plots 17 --check Cascade --csv")
+      == warned(few_thiols_plots, """
+        rank,variety,score,plots,reliability,grow,verdict,yield,yield plots,alpha,alpha plots,linalool,linalool plots
+        1,S-101,1.138,6,66%,4,"promising, needs more plots",2.309,6,10.90,6,1.025,4
+        2,S-202,0.258,1,21%,4,"promising, needs more plots",2.141,1,10.97,1,,0
+        3,S-103,0.232,3,55%,4,"promising, needs more plots",2.123,3,8.28,3,0.912,2
+        4,Cascade,0.151,9,69%,2,check,2.167,9,8.23,9,0.768,8
+        5,S-201,0.065,1,20%,3,"promising, needs more plots",2.165,1,8.27,1,,0
+        "6","S-203","-0.388","2","49%","","not above average","2.038","2","9.38","2","0.543","1"
+        "7","S-102","-0.721","6","63%","","not above average","1.981","6","7.17","6","0.569","4"
+        "8","S-104","-0.736","4","60%","","not above average","1.884","4","11.96","4","0.410","3"
+        """)
+    expect shortlist_of(example_trial, "--plots 7 --check Cascade --csv")
+      == warned(few_thiols_plots, """
+        rank,variety,score,plots,reliability,grow,verdict,yield,yield plots,alpha,alpha plots,linalool,linalool plots
+        1,S-101,1.138,6,66%,4,"promising, needs more plots",2.309,6,10.90,6,1.025,4
+        2,S-202,0.258,1,21%,,"promising, needs more plots",2.141,1,10.97,1,,0
+        3,S-103,0.232,3,55%,,"promising, needs more plots",2.123,3,8.28,3,0.912,2
+        4,Cascade,0.151,9,69%,2,check,2.167,9,8.23,9,0.768,8
+        5,S-201,0.065,1,20%,,"promising, needs more plots",2.165,1,8.27,1,,0
+        "6","S-203","-0.388","2","49%","","not above average","2.038","2","9.38","2","0.543","1"
+        "7","S-102","-0.721","6","63%","","not above average","1.981","6","7.17","6","0.569","4"
+        "8","S-104","-0.736","4","60%","","not above average","1.884","4","11.96","4","0.410","3"
+        """)
   })
 }
 
 test "a check that's named twice is grown once" with scenarios {
   with_tool(() => {
-    expect listed(
-      hop_yard,
-      "--plots 20 --check Nugget --check ' Nugget ' --each 3 --extra 1 --min-reliability 60 --csv",
-    ) == """
-      rank,variety,score,plots,hills,reliability,grow,verdict,yield,yield plots,alpha,alpha plots,linalool,linalool plots
-      1,S3,0.906,3,1,49%,4,"promising, needs more plots",1.931,3,8.86,3,0.920,1
-      2,S2,0.662,6,2,61%,3,promising,1.801,5,10.00,6,0.877,2
-      3,S7,0.154,2,1,48%,4,"promising, needs more plots",1.732,2,9.14,2,0.761,1
-      "4","Cascade","-0.053","9","3","68%","","not above average","1.657","9","8.44","9","0.788","3"
-      "5","S4","-0.233","3","1","49%","","not above average","1.631","3","9.61","3","0.656","1"
-      "6","S1","-0.239","6","2","61%","","not above average","1.971","6","6.88","3","0.435","2"
-      "7","S5","-0.262","3","1","49%","","not above average","1.653","3","8.65","3","0.677","1"
-      "8","S6","-0.435","1","1","27%","","not above average","1.656","1","6.56","1","","0"
-      "9","Nugget","-0.500","8","3","68%","3","check","1.496","7","9.90","8","0.660","3"
-      """
+    options = "--plots 20 --each 3 --extra 1 --min-reliability 60 --csv"
+    expect shortlist_of(example_hills, "{options} --check Nugget --check ' Nugget '")
+      == warned(few_thiols_hills, """
+        rank,variety,score,plots,hills,reliability,grow,verdict,yield,yield plots,alpha,alpha plots,linalool,linalool plots
+        1,S3,0.906,3,1,49%,4,"promising, needs more plots",1.931,3,8.86,3,0.920,1
+        2,S2,0.662,6,2,61%,3,promising,1.801,5,10.00,6,0.877,2
+        3,S7,0.154,2,1,48%,4,"promising, needs more plots",1.732,2,9.14,2,0.761,1
+        "4","Cascade","-0.053","9","3","68%","","not above average","1.657","9","8.44","9","0.788","3"
+        "5","S4","-0.233","3","1","49%","","not above average","1.631","3","9.61","3","0.656","1"
+        "6","S1","-0.239","6","2","61%","","not above average","1.971","6","6.88","3","0.435","2"
+        "7","S5","-0.262","3","1","49%","","not above average","1.653","3","8.65","3","0.677","1"
+        "8","S6","-0.435","1","1","27%","","not above average","1.656","1","6.56","1","","0"
+        "9","Nugget","-0.500","8","3","68%","3","check","1.496","7","9.90","8","0.660","3"
+        """)
   })
 }
 
 test "a check that wasn't measured for any goal is grown too" with scenarios {
   with_tool(() => {
-    records = "{seedlings}\nSaaz,ridge,2026,,3.4,,\n"
-    expect listed(records, "--plots 9 --check Saaz", "yield,more,3\nlinalool,more,2") == """
-      goal           weight  plots  repeats  repeatability  used
-      more yield          3     32       20           0.28  yes
-      more linalool       2     22       12           0.84  yes
+    records = "{example_trial}Saaz,ridge,2026,,3.4,,\n"
+    expect shortlist_of(records, "--plots 9 --check Saaz", "yield,more,3\nlinalool,more,2")
+      == printed("""
+        goal           weight  plots  repeats  repeatability  used
+        more yield          3     32       20           0.28  yes
+        more linalool       2     22       12           0.84  yes
 
-      rank  variety   score  plots  reliability  grow  verdict                      yield  plots  linalool  plots
-         1  S-101     1.192      6          64%     4  promising, needs more plots  2.309      6     1.025      4
-         2  S-103     0.407      3          53%     3  promising, needs more plots  2.123      3     0.912      2
-         3  Cascade   0.316      9          68%     -  promising, needs more plots  2.167      9     0.768      8
-         4  S-201     0.208      1          15%     -  promising, needs more plots  2.165      1         -      0
-         5  S-202     0.129      1          16%     -  promising, needs more plots  2.141      1         -      0
-         6  S-203    -0.464      2          46%     -  not above average            2.038      2     0.543      1
-         7  S-102    -0.609      6          61%     -  not above average            1.981      6     0.569      4
-         8  S-104    -1.179      4          58%     -  not above average            1.884      4     0.410      3
-         -  Saaz          -      0            -     2  check                            -      0         -      0
+        rank  variety   score  plots  reliability  grow  verdict                      yield  plots  linalool  plots
+           1  S-101     1.192      6          64%     4  promising, needs more plots  2.309      6     1.025      4
+           2  S-103     0.407      3          53%     3  promising, needs more plots  2.123      3     0.912      2
+           3  Cascade   0.316      9          68%     -  promising, needs more plots  2.167      9     0.768      8
+           4  S-201     0.208      1          15%     -  promising, needs more plots  2.165      1         -      0
+           5  S-202     0.129      1          16%     -  promising, needs more plots  2.141      1         -      0
+           6  S-203    -0.464      2          46%     -  not above average            2.038      2     0.543      1
+           7  S-102    -0.609      6          61%     -  not above average            1.981      6     0.569      4
+           8  S-104    -1.179      4          58%     -  not above average            1.884      4     0.410      3
+           -  Saaz          -      0            -     2  check                            -      0         -      0
 
-      The shortlist has 3 varieties, on 9 of 9 plots.
-      """
+        The shortlist has 3 varieties, on 9 of 9 plots.
+        """)
   })
 }
 
 test "a check gets no extra plots, even at the top of the ranking" with scenarios {
   with_tool(() => {
-    expect listed(hop_yard, "--plots 8 --check S3 --csv") == """
-      rank,variety,score,plots,hills,reliability,grow,verdict,yield,yield plots,alpha,alpha plots,linalool,linalool plots
-      1,S3,0.906,3,1,49%,2,check,1.931,3,8.86,3,0.920,1
-      2,S2,0.662,6,2,61%,4,"promising, needs more plots",1.801,5,10.00,6,0.877,2
-      3,S7,0.154,2,1,48%,2,"promising, needs more plots",1.732,2,9.14,2,0.761,1
-      "4","Cascade","-0.053","9","3","68%","","not above average","1.657","9","8.44","9","0.788","3"
-      "5","S4","-0.233","3","1","49%","","not above average","1.631","3","9.61","3","0.656","1"
-      "6","S1","-0.239","6","2","61%","","not above average","1.971","6","6.88","3","0.435","2"
-      "7","S5","-0.262","3","1","49%","","not above average","1.653","3","8.65","3","0.677","1"
-      "8","S6","-0.435","1","1","27%","","not above average","1.656","1","6.56","1","","0"
-      "9","Nugget","-0.500","8","3","68%","","not above average","1.496","7","9.90","8","0.660","3"
-      """
+    expect shortlist_of(example_hills, "--plots 8 --check S3 --csv")
+      == warned(few_thiols_hills, """
+        rank,variety,score,plots,hills,reliability,grow,verdict,yield,yield plots,alpha,alpha plots,linalool,linalool plots
+        1,S3,0.906,3,1,49%,2,check,1.931,3,8.86,3,0.920,1
+        2,S2,0.662,6,2,61%,4,"promising, needs more plots",1.801,5,10.00,6,0.877,2
+        3,S7,0.154,2,1,48%,2,"promising, needs more plots",1.732,2,9.14,2,0.761,1
+        "4","Cascade","-0.053","9","3","68%","","not above average","1.657","9","8.44","9","0.788","3"
+        "5","S4","-0.233","3","1","49%","","not above average","1.631","3","9.61","3","0.656","1"
+        "6","S1","-0.239","6","2","61%","","not above average","1.971","6","6.88","3","0.435","2"
+        "7","S5","-0.262","3","1","49%","","not above average","1.653","3","8.65","3","0.677","1"
+        "8","S6","-0.435","1","1","27%","","not above average","1.656","1","6.56","1","","0"
+        "9","Nugget","-0.500","8","3","68%","","not above average","1.496","7","9.90","8","0.660","3"
+        """)
   })
 }
 
 test "a check that isn't one of the trial's varieties is a bad option" with scenarios {
   name = each("nugget", "Nug", "NA", "river", "Cascade,Nugget")
   with_tool(() => {
-    expect shortlist_with(hop_yard, "--plots 12 --check Cascade --check {name}")
+    expect shortlist_of(example_hills, "--plots 12 --check Cascade --check {name}")
       == CommandResult { exit_code: 2, stderr: "hops: the trial has no variety called {name}\n" }
   })
 }
@@ -1094,9 +1024,9 @@ test "a check that isn't one of the trial's varieties is a bad option" with scen
 test "checks that need more plots than there are get no shortlist" with scenarios {
   checks = "--check Cascade --check Nugget --check Cascade{each("", " --csv")}"
   with_tool(() => {
-    expect shortlist_with(hop_yard, "--plots 5 --each 3 {checks}", "yield,more,1")
+    expect shortlist_of(example_hills, "--plots 5 --each 3 {checks}", "yield,more,1")
       == CommandResult { exit_code: 2, stderr: "hops: --plots is 5, but the checks alone need 6\n" }
-    expect shortlist_with(hop_yard, "--plots 6 --each 3 {checks}").exit_code == 0
+    expect shortlist_of(example_hills, "--plots 6 --each 3 {checks}").exit_code == 0
   })
 }
 
@@ -1144,8 +1074,8 @@ test "checks change only who's grown and their own verdicts, as in the plain ver
   named = checks.map(name => " --check {name}").join("")
   wanted = "t0,more,1\nt1,less,2"
   with_tool(() => {
-    without = shortlist_with(records, "{options} --csv", wanted)
-    result = shortlist_with(records, "{options}{named} --csv", wanted)
+    without = shortlist_of(records, "{options} --csv", wanted)
+    result = shortlist_of(records, "{options}{named} --csv", wanted)
     if without.exit_code != 0 {
       expect result == without
     } else if plain_with_checks(csv.rows(without.stdout, ','), Set.of(checks), season)
@@ -1156,8 +1086,9 @@ test "checks change only who's grown and their own verdicts, as in the plain ver
       grown = rows[1..].filter_map(row => row[5 + Int(has_hills)].to_int())
       kept = grown.size.with_noun("variety", "varieties")
       expect grown.sum() <= plots
-      expect listed(records, "{options}{named}", wanted)
-        .contains("The shortlist has {kept}, on {grown.sum()} of {plots} plot")
+      aligned = shortlist_of(records, "{options}{named}", wanted)
+      expect aligned.exit_code == 0 and aligned.stdout.ends_with("\n")
+      expect aligned.stdout.contains("The shortlist has {kept}, on {grown.sum()} of {plots} plot")
     } else {
       expect (result.exit_code, result.stdout) == (2, "")
     }
@@ -1169,7 +1100,7 @@ test "checks that need more plots than an Int can hold are refused too" with sce
   records = small_trial + names.map(name => "{name},north,2025,,,\n").join("")
   options = "--plots {1 << 56} --each {1 << 56} --check {names.join(" --check ")}"
   with_tool(() => {
-    expect shortlist_with(records, options, "yield,more,1") == CommandResult {
+    expect shortlist_of(records, options, "yield,more,1") == CommandResult {
       exit_code: 2,
       stderr: "hops: --plots is 72057594037927936, but the checks alone need 14411518807585587200\n",
     }
@@ -1191,7 +1122,7 @@ fn with_flood(records: Str, block: Str, year: Str) -> Text {
 const readme: [u8] = embed "../README.md"
 
 test "the advice for a flood keeps each plant one hill" with scenarios {
-  records = with_flood(hop_yard, "river", "2025")
+  records = with_flood(example_hills, "river", "2025")
   for row in [records.lines()[2], records.lines()[17]] { expect readme.contains("    {row}\n") }
   with_tool(() => {
     expect traits_of(records) == printed("""
@@ -1247,7 +1178,11 @@ test "a lost decimal point gets a warning, and is still used" with scenarios {
       "7","Cascade","-0.632","9","87%","","not above average","2.2","9","8.23","9"
       "8","S-102","-0.788","6","87%","","not above average","1.9","6","7.17","6"
       """)
-    expect shortlist_for(seedlings.replace("2.94", "294"), "yield,more,3\nalpha,more,1")
+    expect shortlist_of(
+      example_trial.replace("2.94", "294"),
+      "--plots 8 --csv",
+      "yield,more,3\nalpha,more,1",
+    )
       == CommandResult {
         ..expected,
         stderr: wild_warning("yield", "294", "S-201", "river", "2026"),
@@ -1257,7 +1192,7 @@ test "a lost decimal point gets a warning, and is still used" with scenarios {
 
 test "so does a measurement that's far too low" with scenarios {
   with_tool(() => {
-    result = traits_of(seedlings.replace("12.3", "-99"))
+    result = traits_of(example_trial.replace("12.3", "-99"))
     expect result.exit_code == 0
     expect result.stderr == wild_warning("alpha", "-99", "S-104", "ridge", "2025")
     expect result.stdout.lines()[1..3]
@@ -1293,7 +1228,7 @@ fn digits_with_strays(edit rng: random.Rng, plots: Size) -> List<Int?> {
 
 test "each command warns of just the wild measurements of its own traits, once each" (
   seed: u32,
-  is_plain: Bool,
+  reader: Reader,
   has_hills: Bool,
 ) with scenarios {
   var rng = random.new(seed), made = scatter(seed, 12 + 60 * (seed % 2), 8, 0)
@@ -1316,7 +1251,7 @@ test "each command warns of just the wild measurements of its own traits, once e
   twice = (asked + asked).map(column => " --trait t{column}").join("")
   of_asked = asked.map(column => warnings[column]).join("")
   with_tool(() => {
-    write_records(if has_hills { on_hills(made) } else { made }, is_plain)
+    write_records(if has_hills { on_hills(made) } else { made }, reader)
     write_file("goals.csv", goals_for(asked))
     expect wild_warnings_of("traits made.csv") == warnings.join("")
     expect wild_warnings_of("estimates made.csv --csv") == warnings.join("")
@@ -1351,15 +1286,15 @@ fn mistake(line: Int, message: Str) -> CommandResult {
 
 test "a slip in a variety's capitals is a mistake, and not a new seedling" with scenarios {
   with_tool(() => {
-    slipped = seedlings.replace("Cascade,ridge", "cascade,ridge")
-    expect shortlist_with(slipped, "--plots 8 --check Cascade")
+    slipped = example_trial.replace("Cascade,ridge", "cascade,ridge")
+    expect shortlist_of(slipped, "--plots 8 --check Cascade")
       == mistake(8, "variety cascade is written Cascade on an earlier line")
   })
 }
 
 test "a leading zero in a hill's label is a mistake, and not a new hill" with scenarios {
   with_tool(() => {
-    write_file("made.csv", hop_yard.replace("S3,river,4,2025", "S3,river,04,2025"))
+    write_file("made.csv", example_hills.replace("S3,river,4,2025", "S3,river,04,2025"))
     expect run_command("estimates made.csv --trait yield")
       == mistake(12, "hill 04 is written 4 on an earlier line")
   })
@@ -1402,7 +1337,7 @@ fn plain_slip(rows: [List<Text>], first_line: Int) -> CommandResult? {
   none
 }
 
-test "a trial is refused just if it spells a name in two ways" (seed: u32, is_plain: Bool)
+test "a trial is refused just if it spells a name in two ways" (seed: u32, reader: Reader)
     with scenarios {
   column = each(0..4)
   var rng = random.new(seed), rows = List<List<Text>>()
@@ -1417,8 +1352,8 @@ test "a trial is refused just if it spells a name in two ways" (seed: u32, is_pl
 
   lines = rows.map(row => "{row.join(",")},1\n").join("")
   with_tool(() => {
-    result = traits_of("{"\n".repeat(Int(is_plain))}variety,block,year,hill,plot,oil\n{lines}")
-    if plain_slip(rows, 2 + Int(is_plain)) is some(refusal) {
+    result = traits_of(reader.ask_for("variety,block,year,hill,plot,oil\n{lines}"))
+    if plain_slip(rows, 2 + reader.blank_lines) is some(refusal) {
       expect result == refusal
     } else {
       expect (result.exit_code, result.stderr) == (0, "")
@@ -1430,13 +1365,13 @@ const joined_by_dittos = "ditto marks (\") join this line to a later one"
 
 test "ditto marks are a mistake, whether they're bare or saved from a spreadsheet" with scenarios {
   (mark, message) = each(("\"", joined_by_dittos), ("\"\"\"\"", "the variety is a ditto mark"))
-  var records: Text = seedlings
+  var records: Text = example_trial
   for year in [2025, 2026] {
     records = records.replace("Cascade,river,{year}", "{mark},river,{year}")
   }
 
   with_tool(() => {
-    expect shortlist_with(records, "--plots 8") == mistake(3, message)
+    expect shortlist_of(records, "--plots 8") == mistake(3, message)
   })
 }
 
@@ -1459,7 +1394,7 @@ test "nor can ditto marks swallow a harvest or a goal by way of another column" 
 
 test "a ditto mark or a line break in any label is refused where its row starts" (
   seed: u32,
-  is_plain: Bool,
+  reader: Reader,
 ) with scenarios {
   var rng = random.new(seed)
   var names: List<Text> = ["variety", "block", "year", "hill", "plot", "oil"]
@@ -1486,11 +1421,11 @@ test "a ditto mark or a line break in any label is refused where its row starts"
   }
 
   ending = ["\n", "\r\n"][rng.below(2)]
-  text = ending.repeat(Int(is_plain)) + ([names] + rows).map(row => row.join(",")).join(ending)
+  text = reader.ask_for(([names] + rows).map(row => row.join(",")).join(ending), ending)
   with_tool(() => {
     result = traits_of(text)
     expect (result.exit_code, result.stdout) == (1, "")
-    expect result.stderr.starts_with("hops: made.csv, line {2 + Int(is_plain) + first}: ")
+    expect result.stderr.starts_with("hops: made.csv, line {2 + reader.blank_lines + first}: ")
   })
 }
 
@@ -1510,7 +1445,7 @@ const repeated_header = "this row is a header, and not a plot"
 
 test "a repeated header isn't a plot, even if its traits are numbers" with scenarios {
   sheets = [2024, 2025, 2026].map(year => {
-    rows = seedlings.lines().filter(line => line.contains(",{year},"))
+    rows = example_trial.lines().filter(line => line.contains(",{year},"))
     "{if year == 2024 { "variety,block,year" } else { "Variety,Block,Year" }},987,1024,1098,1420\n"
       + rows.map(row => "{row}\n").join("")
   })
@@ -1523,7 +1458,7 @@ test "a repeated header isn't a plot, even if its traits are numbers" with scena
 // The second sheet may have its labels in another order, which would put them in the wrong columns.
 test "no header counts as a harvest, and a row with only some of its words does" (
   seed: u32,
-  is_plain: Bool,
+  reader: Reader,
 ) with scenarios {
   var rng = random.new(seed)
   labels: List<Text> = ["variety", "block", "year"] + rng.sample(["hill", "plot"], rng.below(3))
@@ -1542,9 +1477,9 @@ test "no header counts as a harvest, and a row with only some of its words does"
   plot = first.map(_ => Text("1")).join(",")
   text = "987,{first.join(",")}\n2,{plot}\n987,{written.join(",")}\n"
   with_tool(() => {
-    result = traits_of("\n".repeat(Int(is_plain)) + text)
+    result = traits_of(reader.ask_for(text))
     if is_header {
-      expect result == mistake(3 + Int(is_plain), repeated_header)
+      expect result == mistake(3 + reader.blank_lines, repeated_header)
     } else {
       expect result.exit_code == 0 and result.stdout.lines()[1].starts_with("987,2,")
     }
@@ -1553,32 +1488,33 @@ test "no header counts as a harvest, and a row with only some of its words does"
 
 test "both of the closing line's numbers of plots have commas" with scenarios {
   with_tool(() => {
-    expect listed(seedlings, "--plots 2100 --each 500 --extra 0") == """
-      goal           weight  plots  repeats  repeatability  used
-      more yield          3     32       20           0.28  yes
-      more alpha          1     32       20           0.92  yes
-      more linalool       2     22       12           0.84  yes
-      more thiols         1      7        -              -  no
+    expect shortlist_of(example_trial, "--plots 2100 --each 500 --extra 0")
+      == warned(few_thiols_plots, """
+        goal           weight  plots  repeats  repeatability  used
+        more yield          3     32       20           0.28  yes
+        more alpha          1     32       20           0.92  yes
+        more linalool       2     22       12           0.84  yes
+        more thiols         1      7        -              -  no
 
-      rank  variety   score  plots  reliability  grow  verdict                      yield  plots  alpha  plots  linalool  plots
-         1  S-101     1.138      6          66%   500  promising, needs more plots  2.309      6  10.90      6     1.025      4
-         2  S-202     0.258      1          21%   500  promising, needs more plots  2.141      1  10.97      1         -      0
-         3  S-103     0.232      3          55%   500  promising, needs more plots  2.123      3   8.28      3     0.912      2
-         4  Cascade   0.151      9          69%   500  promising, needs more plots  2.167      9   8.23      9     0.768      8
-         5  S-201     0.065      1          20%     -  promising, needs more plots  2.165      1   8.27      1         -      0
-         6  S-203    -0.388      2          49%     -  not above average            2.038      2   9.38      2     0.543      1
-         7  S-102    -0.721      6          63%     -  not above average            1.981      6   7.17      6     0.569      4
-         8  S-104    -0.736      4          60%     -  not above average            1.884      4  11.96      4     0.410      3
+        rank  variety   score  plots  reliability  grow  verdict                      yield  plots  alpha  plots  linalool  plots
+           1  S-101     1.138      6          66%   500  promising, needs more plots  2.309      6  10.90      6     1.025      4
+           2  S-202     0.258      1          21%   500  promising, needs more plots  2.141      1  10.97      1         -      0
+           3  S-103     0.232      3          55%   500  promising, needs more plots  2.123      3   8.28      3     0.912      2
+           4  Cascade   0.151      9          69%   500  promising, needs more plots  2.167      9   8.23      9     0.768      8
+           5  S-201     0.065      1          20%     -  promising, needs more plots  2.165      1   8.27      1         -      0
+           6  S-203    -0.388      2          49%     -  not above average            2.038      2   9.38      2     0.543      1
+           7  S-102    -0.721      6          63%     -  not above average            1.981      6   7.17      6     0.569      4
+           8  S-104    -0.736      4          60%     -  not above average            1.884      4  11.96      4     0.410      3
 
-      The shortlist has 4 varieties, on 2,000 of 2,100 plots.
-      """
+        The shortlist has 4 varieties, on 2,000 of 2,100 plots.
+        """)
   })
 }
 
 test "aligned estimates have their hills, and come in the order that they're asked for"
     with scenarios {
   with_tool(() => {
-    write_file("made.csv", hop_yard)
+    write_file("made.csv", example_hills)
     expected = printed("""
       trait     kind     name     plots  hills  effect  expected  reliability
       linalool  variety  Cascade      3      3   0.066     0.788          81%
@@ -1615,17 +1551,14 @@ test "aligned estimates have their hills, and come in the order that they're ask
       yield  year     2026        14     14  -0.098     1.627            -
       """)
     expect run_command("estimates made.csv --trait linalool --trait thiols --trait yield")
-      == CommandResult {
-        ..expected,
-        stderr: "hops: thiols is left out: too few repeat hills to tell merit from soil\n",
-      }
+      == CommandResult { ..expected, stderr: few_thiols_hills }
   })
 }
 
 test "with hills, a variety that wasn't measured is listed last, on no hills" with scenarios {
-  records = "{hop_yard}\nSaaz,ridge,5,2026,,,,\n"
+  records = "{example_hills}Saaz,ridge,5,2026,,,,\n"
   with_tool(() => {
-    expect shortlist_with(records, "--plots 9 --csv", "alpha,less,1\nyield,more,2") == printed("""
+    expect shortlist_of(records, "--plots 9 --csv", "alpha,less,1\nyield,more,2") == printed("""
       rank,variety,score,plots,hills,reliability,grow,verdict,alpha,alpha plots,yield,yield plots
       1,S1,1.225,6,2,58%,4,"promising, needs more plots",6.88,3,1.971,6
       2,S3,0.590,3,1,45%,4,"promising, needs more plots",8.86,3,1.931,3
@@ -1715,7 +1648,7 @@ test "a plot's label may be used again in another block or year, but not in its 
 test "a cell that isn't a number is a mistake, even in a trait that wasn't asked for"
     with scenarios {
   with_tool(() => {
-    write_file("made.csv", seedlings.replace("2.94,8.6,", "2.94,8.6,nd"))
+    write_file("made.csv", example_trial.replace("2.94,8.6,", "2.94,8.6,nd"))
     expect run_command("estimates made.csv --trait yield")
       == mistake(30, "linalool is \"nd\", but should be a number, NA or empty")
   })
@@ -1723,7 +1656,7 @@ test "a cell that isn't a number is a mistake, even in a trait that wasn't asked
 
 test "a trait with two goals is a mistake in the goals" with scenarios {
   with_tool(() => {
-    expect shortlist_with(seedlings, "--plots 8", "yield,more,3\nalpha,more,1\nyield,less,1")
+    expect shortlist_of(example_trial, "--plots 8", "yield,more,3\nalpha,more,1\nyield,less,1")
       == CommandResult {
         exit_code: 1,
         stderr: "hops: goals.csv, line 4: yield already has a goal\n",
