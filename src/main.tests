@@ -1,11 +1,12 @@
-// These tests run the real main on a simulated machine.
+// The helpers with which the tests in commands/ run the real main on a simulated machine, and the
+// tests of its options and exit codes.
 import csv
 import random
 import server/scenarios { CommandResult, run_command, start_command, write_file }
 import ./made_up { MadeUpPlot, as_csv, as_recorded, breed, on_hills, parse, scatter, with_spots }
 
 // Yield is the balanced example of fit.tests. Dee's was never weighed, and mildew was scored once.
-const small_trial = """
+pub const small_trial = """
   variety,block,year,yield,oil,mildew
   Ann,north,2025,11,2.0,1
   Bo,north,2025,13,1.1,4
@@ -17,10 +18,10 @@ const small_trial = """
 
   """
 
-const example_trial: Str = embed "../examples/trial.csv"
+pub const example_trial: Str = embed "../examples/trial.csv"
 
 // Alpha has no spots, linalool was measured in one year, and thiols on one hill of each variety.
-const example_hills: Str = embed "../examples/hills.csv"
+pub const example_hills: Str = embed "../examples/hills.csv"
 
 // These are the rows below the header.
 const example_goals = "yield,more,3\nalpha,more,1\nlinalool,more,2\nthiols,more,1"
@@ -29,27 +30,27 @@ const example_goals = "yield,more,3\nalpha,more,1\nlinalool,more,2\nthiols,more,
 const few_thiols_plots = "hops: thiols is left out: too few repeat plots to tell merit from noise\n"
 const few_thiols_hills = "hops: thiols is left out: too few repeat hills to tell merit from soil\n"
 
-fn with_tool(scene: fn()) {
+pub fn with_tool(scene: fn()) {
   scenarios.run(main, autostart: false, files: [("trial.csv", small_trial)], scene)
 }
 
-fn printed(text: Str) -> CommandResult { warned("", text) }
+pub fn printed(text: Str) -> CommandResult { warned("", text) }
 
 fn warned(stderr: Str, text: Str) -> CommandResult { CommandResult { stdout: "{text}\n", stderr } }
 
-fn shortlist_of(records: Str, options: Str, wanted: Str = example_goals) -> CommandResult {
+pub fn shortlist_of(records: Str, options: Str, wanted: Str = example_goals) -> CommandResult {
   write_file("made.csv", records)
   write_file("goals.csv", "trait,want,weight\n{wanted}\n")
   run_command("shortlist made.csv goals.csv {options}")
 }
 
 // A trial goes to the quick reader, unless a blank line ahead of its header asks for the plain one.
-table Reader | blank_lines: Size {
-  quick      | 0
-  plain      | 1
+pub table Reader | blank_lines: Size {
+  quick          | 0
+  plain          | 1
 }
 
-fn Reader.ask_for(self, records: Str, ending: Str = "\n") -> Text {
+pub fn Reader.ask_for(self, records: Str, ending: Str = "\n") -> Text {
   ending.repeat(@blank_lines) + records
 }
 
@@ -211,7 +212,7 @@ const agreeing_repeats = """
   S10,b2,2026,16,5.8
   """
 
-fn traits_of(records: Str, rounds: Int = 50) -> CommandResult {
+pub fn traits_of(records: Str, rounds: Int = 50) -> CommandResult {
   write_file("made.csv", records)
   run_command("traits made.csv --csv --rounds {rounds}")
 }
@@ -348,96 +349,6 @@ test "a trait that's on the higher of two peaks stays there" with scenarios {
   })
 }
 
-test "a no-break space after a name doesn't make a second variety" with scenarios {
-  with_tool(() => {
-    write_file("goals.csv", "trait,want,weight\nyield,more,1\n")
-    write_file("pasted.csv", small_trial.replace("Cy,south", "Cy\u{a0},south"))
-    expect run_command("shortlist pasted.csv goals.csv --plots 8")
-      == run_command("shortlist trial.csv goals.csv --plots 8")
-  })
-}
-
-// Ways to write the same name, none of which shows on a screen.
-fn disguise(name: Str, edit rng: random.Rng) -> Text {
-  blanks = ["", "", " ", "\t", "\u{a0}", "\u{2009}", "\u{3000}", "\u{200b}", "\u{2060}", "\u{feff}"]
-  space = [" ", "\u{a0}", "\u{202f}"][rng.below(3)]
-  inside = name.replace(" ", space).replace("ü", ["ü", "u\u{308}"][rng.below(2)])
-  "{blanks[rng.below(blanks.size)]}{inside}{blanks[rng.below(blanks.size)]}"
-}
-
-// What each command says, with every name in the files and the options written by `spell`. The last
-// is about a trial in which a plot is given twice.
-fn results_with(seed: Int, reader: Reader, spell: fn(Str) -> Text) -> List<CommandResult> {
-  headings = ["variety", "block", "year", "plot", "früh öl"].map(spell)
-  var rows: List<Text> = [reader.ask_for(headings.join(","))]
-  made = scatter(seed, 24, 4, 1)
-  for at, plot in made + [made[0]] {
-    names: [Text; 4] = [
-      "Hüll {plot.variety}",
-      "Süd {plot.block}",
-      "{plot.year}",
-      if at % 2 == 0 { "Süd {at % made.size}" } else { "" },
-    ]
-
-    rows.push("{names.map(name => spell(name)).join(",")},{9 * plot.variety + at % 5}")
-  }
-
-  write_file("made.csv", rows[..rows.size - 1].join("\n"))
-  write_file("twice.csv", rows.join("\n"))
-  goals = [["trait", "want", "weight"].map(spell), [spell("früh öl"), spell("more"), "1"]]
-  write_file("goals.csv", goals.map(row => row.join(",")).join("\n"))
-  check = "Hüll {made[0].variety}"
-  [
-    run_command("estimates made.csv --trait '{spell("früh öl")}'"),
-    run_command("shortlist made.csv goals.csv --plots 9"),
-    run_command("shortlist made.csv goals.csv --plots 9 --check '{spell(check)}'"),
-    run_command("traits twice.csv"),
-  ]
-}
-
-test "names that look the same are the same, wherever they're written" (seed: u32, reader: Reader)
-    with scenarios {
-  var rng = random.new(seed)
-  with_tool(() => {
-    expected = results_with(seed, reader, name => name)
-    expect expected.map(each => each.exit_code) == [0, 0, 0, 1]
-    expect results_with(seed, reader, name => disguise(name, edit rng)) == expected
-  })
-}
-
-test "plots whose variety is NA aren't shortlisted as a variety" with scenarios {
-  with_tool(() => {
-    write_file("goals.csv", "trait,want,weight\nyield,more,1\n")
-    write_file("lost.csv", small_trial.replace("Cy,", "NA,"))
-    expect run_command("shortlist lost.csv goals.csv --plots 8")
-      == CommandResult { exit_code: 1, stderr: "hops: lost.csv, line 4: the variety is missing\n" }
-  })
-}
-
-// Two rows have a gap in the same column. Only a variety, a block and a year can't be left out.
-test "NA means what an empty cell does, in every column" (seed: u32, reader: Reader)
-    with scenarios {
-  column = each(0..5)
-  var rng = random.new(seed), rows: List<List<Text>> = [["plot", "variety", "block", "year", "oil"]]
-  for at, plot in scatter(seed, 12, 3, 0) {
-    rows.push(["{at}", "v{plot.variety}", "b{at % 2}", "y{at / 8}", "{rng.below(99)}"])
-  }
-
-  gap = ["NA", " NA ", "\"NA\""][rng.below(3)]
-  first = 1 + rng.below(6)
-  with_tool(() => {
-    results = ["", gap].map(written => {
-      (rows[first][column], rows[first + 2][column]) = (written, written)
-      lines = rows.map(row => row.join(","))
-      write_file("gaps.csv", reader.ask_for(lines.join("\n")))
-      run_command("estimates gaps.csv")
-    })
-
-    expect results[0].exit_code == if column is 1 | 2 | 3 { 1 } else { 0 }
-    expect results[1] == results[0]
-  })
-}
-
 test "a number of plots that makes no sense is refused" with scenarios {
   options = each("", "--plots -1", "--plots 4 --each 0", "--plots 4 --min-reliability 101")
   with_tool(() => {
@@ -455,49 +366,6 @@ test "a mistake in a file exits with 1, and a file that can't be read with 2" wi
     expect run_command("traits x")
       == CommandResult { exit_code: 2, stderr: "hops: \"x\": no such file or folder\n" }
     expect run_command("--help").stdout.contains("usage")
-  })
-}
-
-// The line of the mistake in bad.csv, if the command reports one.
-fn line_of_mistake(command: Str, text: Str) -> Int? {
-  write_file("bad.csv", text)
-  message = try run_command(command).stderr.strip_prefix("hops: bad.csv, line ")
-  message.cut(':').0.to_int()
-}
-
-test "blank lines at the top move every mistake down by as many" (seed: u32) with scenarios {
-  (command, text) = each(
-    ("traits bad.csv", "variety,block,year,oil\nAnn,n,1,2\n"),
-    ("shortlist trial.csv bad.csv --plots 1", "trait,want,weight\noil,more,1\n"),
-  )
-
-  var rng = random.new(seed), rows = csv.rows(text, ',')
-  edit row = rows[rng.below(2)]
-  at = rng.below(row.size)
-  match rng.below(4) {
-    0 => row[at] = ["", "x", "\"", "YEAR", "WANT"][rng.below(5)]
-    1 => row.push(["", "x", "oil", "YEAR", "WANT"][rng.below(5)])
-    2 => _ = row.remove(at)
-    else => rows.truncate(1)
-  }
-
-  (damaged, blanks) = (rows.map(cells => cells.join(",")).join("\n"), 1 + rng.below(3))
-  with_tool(() => {
-    expect line_of_mistake(command, "\n".repeat(blanks) + damaged)
-      == line_of_mistake(command, damaged).map(line => line + blanks)
-  })
-}
-
-test "a mistake in the trial is reported ahead of one in the goals or the options" with scenarios {
-  command = each(
-    "shortlist bad.csv nowhere.csv --plots 1",
-    "shortlist bad.csv nowhere.csv --plots 1 --check Saaz",
-    "estimates bad.csv --trait taste",
-  )
-
-  with_tool(() => {
-    write_file("bad.csv", "variety,block,year,oil\nAnn,,2025,1\n")
-    expect run_command(command).stderr == "hops: bad.csv, line 2: the block is missing\n"
   })
 }
 
@@ -573,7 +441,7 @@ fn field_records(seed: Int) -> List<MadeUpPlot> {
 }
 
 // Half of the gaps are written as NA.
-fn write_records(made: [MadeUpPlot], reader: Reader) {
+pub fn write_records(made: [MadeUpPlot], reader: Reader) {
   write_file("made.csv", reader.ask_for(as_csv(made).replace(",,", ",NA,")))
 }
 
@@ -620,7 +488,7 @@ test "with either reader and either fit, estimates has the file's own numbers of
   })
 }
 
-fn goals_for(columns: [Size]) -> Text {
+pub fn goals_for(columns: [Size]) -> Text {
   lines = columns.map(column => "t{column},{["more", "less"][column % 2]},{1 + column}\n")
   "trait,want,weight\n{lines.join("")}"
 }
@@ -708,29 +576,6 @@ test "every table has just the hills that its plots came from" (
         row[1] == "v{plot.variety}" and used.any(column => plot.values[column] is not none)
       })
     }
-  })
-}
-
-const replanted = """
-  variety,block,Hill,year,yield
-  Cascade,river,1,2025,2.1
-  Cascade,river,1,2026,2.4
-  Nugget,river,2,2025,1.8
-  Nugget,river,2,2026,2.0
-  Cascade,ridge,1,2026,2.2
-  Nugget,ridge,2,2026,1.5
-
-  """
-
-test "a hill that's harvested twice in a year, or has no label, is a mistake" with scenarios {
-  with_tool(() => {
-    expect traits_of("{replanted}S1,river,2,2026,2.6\n") == CommandResult {
-      exit_code: 1,
-      stderr: "hops: made.csv, line 8: hill 2 of this block and year is already on line 5\n",
-    }
-
-    expect traits_of("{replanted}S1,river,NA,2026,2.6\n")
-      == CommandResult { exit_code: 1, stderr: "hops: made.csv, line 8: the Hill is missing\n" }
   })
 }
 
@@ -1161,329 +1006,8 @@ test "with that advice, no plant moves and no flood counts as merit" (seed: u32,
   }
 }
 
-fn wild_warning(name: Str, value: Str, variety: Str, block: Str, year: Str) -> Text {
-  "hops: {name} has a wild measurement of {value}: variety {variety}, block {block}, year {year}\n"
-}
-
-test "a lost decimal point gets a warning, and is still used" with scenarios {
-  with_tool(() => {
-    expected = printed("""
-      rank,variety,score,plots,reliability,grow,verdict,yield,yield plots,alpha,alpha plots
-      1,S-201,3.098,1,87%,2,promising,293.4,1,8.27,1
-      "2","S-104","-0.101","4","87%","","not above average","1.7","4","11.96","4"
-      "3","S-202","-0.237","1","87%","","not above average","2.3","1","10.97","1"
-      "4","S-101","-0.244","6","87%","","not above average","2.4","6","10.90","6"
-      "5","S-203","-0.470","2","87%","","not above average","2.0","2","9.38","2"
-      "6","S-103","-0.626","3","87%","","not above average","2.1","3","8.28","3"
-      "7","Cascade","-0.632","9","87%","","not above average","2.2","9","8.23","9"
-      "8","S-102","-0.788","6","87%","","not above average","1.9","6","7.17","6"
-      """)
-    expect shortlist_of(
-      example_trial.replace("2.94", "294"),
-      "--plots 8 --csv",
-      "yield,more,3\nalpha,more,1",
-    )
-      == CommandResult {
-        ..expected,
-        stderr: wild_warning("yield", "294", "S-201", "river", "2026"),
-      }
-  })
-}
-
-test "so does a measurement that's far too low" with scenarios {
-  with_tool(() => {
-    result = traits_of(example_trial.replace("12.3", "-99"))
-    expect result.exit_code == 0
-    expect result.stderr == wild_warning("alpha", "-99", "S-104", "ridge", "2025")
-    expect result.stdout.lines()[1..3]
-      == ["yield,32,2.101,20,0.28,settled", "alpha,32,5.7,20,0.00,settled"]
-  })
-}
-
-// The plain version of the rule, in whole numbers, which are exact.
-fn is_wild(value: Int, others: [Int]) -> Bool {
-  if others.size < 9 { return false }
-  sorted = others.sorted()
-  (low, high) = (sorted[0], sorted[sorted.size - 1])
-  low < high and (value - high > 3 * (high - low) or low - value > 3 * (high - low))
-}
-
-// A trait in units of its last digit. It often has nine or ten measurements, no range, a stray
-// value that's right at the limit, or two strays.
-fn digits_with_strays(edit rng: random.Rng, plots: Size) -> List<Int?> {
-  (low, range) = ([-900, -2, 0, 11, 987_654_321][rng.below(5)], [0, 1, 3, 70][rng.below(4)])
-  measured = [0, 9, 10, 11, plots][rng.below(5)]
-  var digits = List<Int?>.filled_by(plots, at => {
-    if at < measured { low + [0, range, rng.below(range + 1)][min(at, 2)] } else { none }
-  })
-
-  for at in 2..min(2 + rng.below(3), measured) {
-    gap = 3 * range + [-1, 0, 0, 1, 1, 5000][rng.below(6)]
-    digits[at] = if rng.chance(0.5) { low + range + gap } else { low - gap }
-  }
-
-  rng.shuffle(edit digits)
-  digits
-}
-
-test "each command warns of just the wild measurements of its own traits, once each" (
-  seed: u32,
-  reader: Reader,
-  has_hills: Bool,
-) with scenarios {
-  var rng = random.new(seed), made = scatter(seed, 12 + 60 * (seed % 2), 8, 0)
-  var warnings = List.filled(11, Text(""))
-  for column, edit warning in warnings {
-    digits = digits_with_strays(edit rng, made.size)
-    power = [-300, -7, -2, -1, 0, 290][rng.below(6)]
-    for at, edit plot in made {
-      value = digits[at].map(whole => "{whole}e{power}".to_float() else panic("it's a number"))
-      plot.values.push(value)
-      others = (digits[..at] + digits[at + 1..]).filter_map(other => other)
-      if value is some(number) and digits[at] is some(whole) and is_wild(whole, others) {
-        (variety, block, year) = ("v{plot.variety}", "b{plot.block}", "y{plot.year}")
-        warning.add(wild_warning("t{column}", "{number}", variety, block, year))
-      }
-    }
-  }
-
-  asked = rng.sample(List<Size>.filled_by(11, column => column), rng.between(1, 11))
-  twice = (asked + asked).map(column => " --trait t{column}").join("")
-  of_asked = asked.map(column => warnings[column]).join("")
-  with_tool(() => {
-    write_records(if has_hills { on_hills(made) } else { made }, reader)
-    write_file("goals.csv", goals_for(asked))
-    expect wild_warnings_of("traits made.csv") == warnings.join("")
-    expect wild_warnings_of("estimates made.csv --csv") == warnings.join("")
-    expect wild_warnings_of("estimates made.csv{twice}") == of_asked
-    expect wild_warnings_of("shortlist made.csv goals.csv --plots 9") == of_asked
-  })
-}
-
-fn wild_warnings_of(command: Str) -> Text {
-  lines = run_command(command).stderr.lines().map(line => "{line}\n")
-  lines.filter(line => not line.contains(" is left ")).join("")
-}
-
-test "a warning changes nothing that traits prints, or its exit code" (seed: u32) with scenarios {
-  var made = scatter(seed, 30, 8, 2)
-  for at, edit plot in made {
-    plot.values.push(if at == seed % 30 { 900.0 } else { F64(at % 7) })
-  }
-
-  field_book = parse(as_csv(made))
-  unwarned = report.traits(field_book, fit_traits(field_book, 50, :summary), :csv)
-  with_tool(() => {
-    result = traits_of(as_csv(made))
-    expect result.stderr.contains("t2 has a wild measurement of 900")
-    expect (result.exit_code, result.stdout) == (0, unwarned)
-  })
-}
-
-fn mistake(line: Int, message: Str) -> CommandResult {
+pub fn mistake(line: Int, message: Str) -> CommandResult {
   CommandResult { exit_code: 1, stderr: "hops: made.csv, line {line}: {message}\n" }
-}
-
-test "a slip in a variety's capitals is a mistake, and not a new seedling" with scenarios {
-  with_tool(() => {
-    slipped = example_trial.replace("Cascade,ridge", "cascade,ridge")
-    expect shortlist_of(slipped, "--plots 8 --check Cascade")
-      == mistake(8, "variety cascade is written Cascade on an earlier line")
-  })
-}
-
-test "a leading zero in a hill's label is a mistake, and not a new hill" with scenarios {
-  with_tool(() => {
-    write_file("made.csv", example_hills.replace("S3,river,4,2025", "S3,river,04,2025"))
-    expect run_command("estimates made.csv --trait yield")
-      == mistake(12, "hill 04 is written 4 on an earlier line")
-  })
-}
-
-// Those in one list differ only in capitals from A to Z, or in a number's leading zeros.
-const spellings: List<List<Text>> = [
-  ["Saaz", "saaz", "SAAZ"],
-  ["Éa-1", "ÉA-1"],
-  ["éa-1"],
-  ["7", "07", "007"],
-  ["70", "070"],
-  ["0", "00"],
-  ["99999999999999999999", "099999999999999999999"],
-  ["7a", "7A"],
-  ["07a"],
-  ["S7"],
-  ["S07"],
-  ["7.0"],
-  ["+7"],
-]
-
-// Takes rows of a variety, a block, a year and a hill, and compares every two.
-fn plain_slip(rows: [List<Text>], first_line: Int) -> CommandResult? {
-  for at, row in rows {
-    for column, kind in ["variety", "block", "year", "hill"] {
-      alike = spellings.first_where(each => each.has(row[column])) else panic("it's from there")
-      for earlier in rows[..at] {
-        if kind == "hill" and earlier[1] != row[1] { continue }
-        if earlier[column] != row[column] and alike.has(earlier[column]) {
-          return mistake(
-            first_line + at,
-            "{kind} {row[column]} is written {earlier[column]} on an earlier line",
-          )
-        }
-      }
-    }
-  }
-
-  none
-}
-
-test "a trial is refused just if it spells a name in two ways" (seed: u32, reader: Reader)
-    with scenarios {
-  column = each(0..4)
-  var rng = random.new(seed), rows = List<List<Text>>()
-  names = rng.sample(spellings, 4).flat_map(each => each)
-  for at in 0..4 {
-    // No hill has two harvests in a year. The last cell is a plot's label, which isn't judged.
-    own = spellings[at][0]
-    var row: List<Text> = [own, ["S7", "S07"][rng.below(2)], own, own, "0".repeat(at + 1)]
-    row[column] = names[rng.below(names.size)]
-    rows.push(row)
-  }
-
-  lines = rows.map(row => "{row.join(",")},1\n").join("")
-  with_tool(() => {
-    result = traits_of(reader.ask_for("variety,block,year,hill,plot,oil\n{lines}"))
-    if plain_slip(rows, 2 + reader.blank_lines) is some(refusal) {
-      expect result == refusal
-    } else {
-      expect (result.exit_code, result.stderr) == (0, "")
-    }
-  })
-}
-
-const joined_by_dittos = "ditto marks (\") join this line to a later one"
-
-test "ditto marks are a mistake, whether they're bare or saved from a spreadsheet" with scenarios {
-  (mark, message) = each(("\"", joined_by_dittos), ("\"\"\"\"", "the variety is a ditto mark"))
-  var records: Text = example_trial
-  for year in [2025, 2026] {
-    records = records.replace("Cascade,river,{year}", "{mark},river,{year}")
-  }
-
-  with_tool(() => {
-    expect shortlist_of(records, "--plots 8") == mistake(3, message)
-  })
-}
-
-// In none of these does a line break end up in a label.
-test "nor can ditto marks swallow a harvest or a goal by way of another column" with scenarios {
-  with_tool(() => {
-    expect traits_of("variety,block,oil,alpha,year\na,n,1,2,2025\n\",\",2,3,\"\n\",\",4,5,\"\n")
-      == mistake(3, joined_by_dittos)
-    expect traits_of("variety,block,year,oil,\"\na,n,1,2,\"\nb,n,1,2,4\n")
-      == mistake(1, joined_by_dittos)
-
-    write_file(
-      "goals.csv",
-      "trait,want,weight,why\nyield,more,3,sells\noil,more,1,\"\nmildew,less,2,\"",
-    )
-    expect run_command("shortlist trial.csv goals.csv --plots 8")
-      == CommandResult { exit_code: 1, stderr: "hops: goals.csv, line 3: {joined_by_dittos}\n" }
-  })
-}
-
-test "a ditto mark or a line break in any label is refused where its row starts" (
-  seed: u32,
-  reader: Reader,
-) with scenarios {
-  var rng = random.new(seed)
-  var names: List<Text> = ["variety", "block", "year", "hill", "plot", "oil"]
-  rng.shuffle(edit names)
-
-  // Some cells are in quotes, which a bare mark can pair up with.
-  var rows = List.filled_by(6, row => {
-    names.map(_ => Text(if rng.chance(0.1) { "\"{row}\"" } else { "{row}" }))
-  })
-
-  bare = ["\"", "\" ", " \""]
-  saved = ["\"", " \"\u{a0}", "a\nb", "a\n", "\r\na", "a\r", "a\rb", "\n"].map(
-    cell => "\"{cell.replace("\"", "\"\"")}\""
-  )
-  labels = List<Size>.filled_by(6, at => at).filter(at => names[at] != "oil")
-  first = rng.below(rows.size)
-  for at in first..rows.size {
-    if at > first and rng.chance(0.6) { continue }
-    rows[at][labels[rng.below(5)]] = if rng.chance(0.5) {
-      Text(bare[rng.below(bare.size)])
-    } else {
-      saved[rng.below(saved.size)]
-    }
-  }
-
-  ending = ["\n", "\r\n"][rng.below(2)]
-  text = reader.ask_for(([names] + rows).map(row => row.join(",")).join(ending), ending)
-  with_tool(() => {
-    result = traits_of(text)
-    expect (result.exit_code, result.stdout) == (1, "")
-    expect result.stderr.starts_with("hops: made.csv, line {2 + reader.blank_lines + first}: ")
-  })
-}
-
-test "a heading, a measurement and a goal's note may still span lines" with scenarios {
-  heading = each("oil\n(%)", "2,3-\ndione", "\n2,3-dione\n")
-  records = small_trial.replace("oil", "\"{heading}\"").replace("2.6", "\"2.6\n\"")
-  with_tool(() => {
-    write_file("made.csv", records)
-    write_file("goals.csv", "trait,want,weight,why\n\"{heading}\",more,1,\"aroma,\nmostly\"\n")
-    result = run_command("shortlist made.csv goals.csv --plots 2 --csv")
-    expect (result.exit_code, result.stderr) == (0, "")
-    expect csv.rows(result.stdout, ',')[1][..2] == ["1", "Dee"]
-  })
-}
-
-const repeated_header = "this row is a header, and not a plot"
-
-test "a repeated header isn't a plot, even if its traits are numbers" with scenarios {
-  sheets = [2024, 2025, 2026].map(year => {
-    rows = example_trial.lines().filter(line => line.contains(",{year},"))
-    "{if year == 2024 { "variety,block,year" } else { "Variety,Block,Year" }},987,1024,1098,1420\n"
-      + rows.map(row => "{row}\n").join("")
-  })
-
-  with_tool(() => {
-    expect traits_of(sheets.join("")) == mistake(12, repeated_header)
-  })
-}
-
-// The second sheet may have its labels in another order, which would put them in the wrong columns.
-test "no header counts as a harvest, and a row with only some of its words does" (
-  seed: u32,
-  reader: Reader,
-) with scenarios {
-  var rng = random.new(seed)
-  labels: List<Text> = ["variety", "block", "year"] + rng.sample(["hill", "plot"], rng.below(3))
-  var first = copy labels
-  rng.shuffle(edit first)
-  var second = copy first
-  if rng.chance(0.5) { rng.shuffle(edit second) }
-
-  is_header = rng.chance(0.5)
-  real = labels[rng.below(3)]
-  written = second.map(name => {
-    if name == real and not is_header { return "2026" }
-    disguise([name, name.upper_ascii(), name.replace("e", "E")][rng.below(3)], edit rng)
-  })
-
-  plot = first.map(_ => Text("1")).join(",")
-  text = "987,{first.join(",")}\n2,{plot}\n987,{written.join(",")}\n"
-  with_tool(() => {
-    result = traits_of(reader.ask_for(text))
-    if is_header {
-      expect result == mistake(3 + reader.blank_lines, repeated_header)
-    } else {
-      expect result.exit_code == 0 and result.stdout.lines()[1].starts_with("987,2,")
-    }
-  })
 }
 
 test "both of the closing line's numbers of plots have commas" with scenarios {
@@ -1599,67 +1123,10 @@ test "traits gives each trait its own reason for not settling" with scenarios {
   })
 }
 
-// Each block has one year, so neither has an effect that can be shown.
-test "S7 and S07 are two varieties, and a curly quote is a name and not a ditto mark"
-    with scenarios {
-  with_tool(() => {
-    write_file(
-      "made.csv",
-      """
-        variety,block,year,yield
-        S7,north,2025,11.2
-        S07,north,2025,13.1
-        Cascade,north,2025,18.4
-        S7,south,2026,13.5
-        S07,south,2026,19.0
-        Cascade,south,2026,22.3
-        ”,south,2026,20.9
-        """,
-    )
-    expect run_command("estimates made.csv --csv") == printed("""
-      trait,kind,name,plots,effect,expected,reliability
-      "yield","variety","S7","2","-4.23","12.93","70%"
-      "yield","variety","S07","2","-0.77","16.40","70%"
-      yield,variety,Cascade,2,3.26,20.42,70%
-      yield,variety,”,1,1.74,18.90,66%
-      yield,block,north,3,,,
-      yield,block,south,4,,,
-      yield,year,2025,3,,,
-      yield,year,2026,4,,,
-      """)
-  })
-}
-
-test "a plot's label may be used again in another block or year, but not in its own"
-    with scenarios {
-  with_tool(() => {
-    expect traits_of("""
-      plot,variety,block,year,yield
-      1,Ann,north,2025,11
-      2,Bo,north,2025,13
-      1,Ann,south,2025,13
-      1,Ann,north,2026,12
-      2,Cy,north,2025,18
-      """)
-      == mistake(6, "plot 2 of this block and year is already on line 3")
-  })
-}
-
-test "a cell that isn't a number is a mistake, even in a trait that wasn't asked for"
-    with scenarios {
-  with_tool(() => {
-    write_file("made.csv", example_trial.replace("2.94,8.6,", "2.94,8.6,nd"))
-    expect run_command("estimates made.csv --trait yield")
-      == mistake(30, "linalool is \"nd\", but should be a number, NA or empty")
-  })
-}
-
-test "a trait with two goals is a mistake in the goals" with scenarios {
-  with_tool(() => {
-    expect shortlist_of(example_trial, "--plots 8", "yield,more,3\nalpha,more,1\nyield,less,1")
-      == CommandResult {
-        exit_code: 1,
-        stderr: "hops: goals.csv, line 4: yield already has a goal\n",
-      }
-  })
+// Ways to write the same name, none of which shows on a screen.
+pub fn disguise(name: Str, edit rng: random.Rng) -> Text {
+  blanks = ["", "", " ", "\t", "\u{a0}", "\u{2009}", "\u{3000}", "\u{200b}", "\u{2060}", "\u{feff}"]
+  space = [" ", "\u{a0}", "\u{202f}"][rng.below(3)]
+  inside = name.replace(" ", space).replace("ü", ["ü", "u\u{308}"][rng.below(2)])
+  "{blanks[rng.below(blanks.size)]}{inside}{blanks[rng.below(blanks.size)]}"
 }
