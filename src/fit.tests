@@ -1,30 +1,21 @@
+import ./fit_helpers { each_fit, expect_plain_answer, fit_all, merit_of, settled }
 import ./fitting { fit_traits }
 import ./likelihood { Likelihood }
 import ./made_up {
-  MadeUpPlot, Shape, as_csv, as_recorded, breed, measured, nursery, parse, parse_only, quick_fits,
-  scatter,
+  MadeUpPlot, Shape, as_csv, as_recorded, breed, measured, nursery, parse, parse_only, scatter,
 }
 import ./plain { Measured, plain_fit }
-import ./results { Estimates, FieldEffect, Merit }
+import ./results { FieldEffect }
 
-fn fit_first(text: Str, max_rounds: Int = 50) -> Fit {
+fn fit_of(text: Str, max_rounds: Int = 50) -> Fit {
   fit_traits(parse("variety,block,year,yield\n{text}"), max_rounds, :merits)[0]
-}
-
-fn settled(fit: Fit) -> Estimates {
-  :settled(estimates) = fit.outcome else panic("the trait should have settled")
-  estimates
-}
-
-fn merit_of(estimates: Estimates, variety: Size) -> Merit {
-  estimates.merits.get(variety) else panic("the variety should have a merit")
 }
 
 // The mean squares are 32 for varieties and 2 for noise, so merit's variance is (32 - 2) / 2.
 const balanced = "a,n,1,11\nb,n,1,13\nc,n,1,18\na,s,1,13\nb,s,1,19\nc,s,1,22\n"
 
 test "a balanced trial gives the textbook analysis of variance" {
-  estimates = settled(fit_first(balanced))
+  estimates = settled(fit_of(balanced))
   expect estimates.average.is_near(16.0, 1e-9)
   expect estimates.repeatability.is_near(15.0 / 17.0, 1e-9)
   expect estimates.repeats == 2
@@ -35,24 +26,24 @@ test "a balanced trial gives the textbook analysis of variance" {
 }
 
 test "a trait that can't settle says why" {
-  expect fit_first("a,n,1,\nb,n,1,NA\n") == Fit { plots: 0, outcome: :unsettled(:never_measured) }
-  expect fit_first("a,n,1,1\na,n,1,2\nb,s,1,5\nb,s,1,7\n").outcome == :unsettled(:no_comparison)
-  expect fit_first("a,n,1,1\nb,n,1,2\nc,n,1,5\n").outcome == :unsettled(:no_repeats)
-  expect fit_first("a,n,1,0\nb,n,1,0\na,s,1,0\nb,s,1,0\n").outcome == :unsettled(:no_variation)
-  expect fit_first("a,n,1,.1\nb,n,1,.1\na,s,1,.7\nb,s,1,.7\n").outcome == :unsettled(:no_variation)
-  expect fit_first("{balanced}a,n,2,14\nb,n,2,15\n", 1).outcome == :unsettled(:out_of_rounds)
+  expect fit_of("a,n,1,\nb,n,1,NA\n") == Fit { plots: 0, outcome: :unsettled(:never_measured) }
+  expect fit_of("a,n,1,1\na,n,1,2\nb,s,1,5\nb,s,1,7\n").outcome == :unsettled(:no_comparison)
+  expect fit_of("a,n,1,1\nb,n,1,2\nc,n,1,5\n").outcome == :unsettled(:no_repeats)
+  expect fit_of("a,n,1,0\nb,n,1,0\na,s,1,0\nb,s,1,0\n").outcome == :unsettled(:no_variation)
+  expect fit_of("a,n,1,.1\nb,n,1,.1\na,s,1,.7\nb,s,1,.7\n").outcome == :unsettled(:no_variation)
+  expect fit_of("{balanced}a,n,2,14\nb,n,2,15\n", 1).outcome == :unsettled(:out_of_rounds)
 }
 
 test "with no noise merits are kept, and with only noise they're all zero" {
-  exact = settled(fit_first("a,n,1,1\nb,n,1,3\na,s,1,11\nb,s,1,13\n"))
+  exact = settled(fit_of("a,n,1,1\nb,n,1,3\na,s,1,11\nb,s,1,13\n"))
   expect exact.repeatability > 0.9999 and merit_of(exact, 1).effect.is_near(1.0, 1e-4)
 
-  noisy = settled(fit_first("a,n,1,1\nb,n,1,3\na,s,1,13\nb,s,1,11\n"))
+  noisy = settled(fit_of("a,n,1,1\nb,n,1,3\na,s,1,13\nb,s,1,11\n"))
   expect noisy.repeatability == 0.0 and merit_of(noisy, 1).effect == 0.0
 }
 
 test "the same lead counts for less on fewer plots" {
-  estimates = settled(fit_first("{balanced}d,n,1,18\ne,n,1,18\ne,n,1,18\ne,n,1,18\n"))
+  estimates = settled(fit_of("{balanced}d,n,1,18\ne,n,1,18\ne,n,1,18\ne,n,1,18\n"))
   (thin, thick) = (merit_of(estimates, 3), merit_of(estimates, 4))
   expect 0.0 < thin.effect < thick.effect and thin.reliability < thick.reliability
 }
@@ -64,11 +55,11 @@ test "two alike checks with many plots don't hide the differences between seedli
     text.add("s{seedling},n,1,{merit + 1}\ns{seedling},n,1,{merit - 1}\n")
   }
 
-  expect settled(fit_first(text)).repeatability > 0.7
+  expect settled(fit_of(text)).repeatability > 0.7
 }
 
 test "blocks that each have one year get no effects, but the varieties do" {
-  estimates = settled(fit_first(balanced.replace("s,1", "s,2")))
+  estimates = settled(fit_of(balanced.replace("s,1", "s,2")))
   expect estimates.blocks == List.filled(2, FieldEffect { plots: 3, effect: none })
   expect estimates.years == estimates.blocks
   expect merit_of(estimates, 2).effect.is_near(3.75, 1e-9)
@@ -76,59 +67,13 @@ test "blocks that each have one year get no effects, but the varieties do" {
 
 test "the units don't matter, however large or small" {
   exponent = each("e-300", "e-9", "e298")
-  estimates = settled(fit_first(balanced.replace("\n", "{exponent}\n")))
+  estimates = settled(fit_of(balanced.replace("\n", "{exponent}\n")))
   expect estimates.repeatability.is_near(15.0 / 17.0, 1e-9)
   expect (merit_of(estimates, 2).effect / estimates.average).is_near(3.75 / 16.0, 1e-9)
 }
 
-fn fit_all(field_book: Trial) -> List<Fit> { fit_traits(field_book, 50, :merits) }
-
-// Passes each trait's fit to `check`, with the plots that were measured. A trial this small doesn't
-// get the quick fit, so that's asked for too.
-fn each_fit(made: [MadeUpPlot], check: fn(Fit, [Measured])) {
-  field_book = parse(as_csv(made))
-  var fits = List<(Size, Fit)>()
-  for column, fit in fit_all(field_book) { fits.push((column, fit)) }
-  for column, quick in quick_fits(field_book, :merits) {
-    if quick is some(fit) { fits.push((column, fit)) }
-  }
-
-  for (column, fit) in fits { check(fit, measured(field_book, made, column)) }
-}
-
-// Compares every trait with the plain version, and every number of plots with a count of its own.
 fn expect_plain_answers(made: [MadeUpPlot]) {
-  each_fit(made, (fit, plots) => {
-    expect fit.plots == plots.size
-    expected = plain_fit(plots) else {
-      expect fit.outcome is :unsettled(obstacle) and obstacle != :out_of_rounds
-      return
-    }
-
-    found = settled(fit)
-    values = plots.map(plot => plot.value).sorted_by(value => value)
-    range = values[values.size - 1] - values[0]
-    tolerance = 1e-6 * range
-    expect found.repeatability.is_near(expected.repeatability, 1e-6)
-    expect found.average.is_near(expected.average, tolerance)
-    expect found.spread.powi(2).is_near(expected.spread.powi(2), tolerance * range)
-    for variety, merit in found.merits.list() {
-      expect (merit?.plots else 0) == plots.count(plot => plot.variety == variety)
-      if merit is some(known) {
-        expect known.effect.is_near(expected.merits[variety], tolerance)
-        expect known.reliability.is_near(expected.reliabilities[variety], 1e-6)
-      }
-    }
-
-    for at, block in found.blocks { expect block.plots == plots.count(plot => plot.block == at) }
-    for at, year in found.years { expect year.plots == plots.count(plot => plot.year == at) }
-    for at, plot in plots {
-      if (found.blocks[plot.block].effect, found.years[plot.year].effect)
-          is (some(block), some(year)) {
-        expect (found.average + block + year).is_near(expected.fields[at], tolerance)
-      }
-    }
-  })
+  each_fit(made, (fit, plots) => expect_plain_answer(fit, plots, plain_fit(plots)))
 }
 
 type Plots = Int where 1 <= it <= 30
@@ -184,7 +129,7 @@ test "scores whose likelihood is very flat at zero match the plain version" {
   })
 
   expect_plain_answers(made)
-  expect settled(fit_all(parse(as_csv(made)))[0]).spread == 0.0
+  expect settled(fit_all(made)[0]).spread == 0.0
 }
 
 fn ratio_of(repeatability: F64) -> F64 { repeatability / (1.0 - repeatability) }
@@ -258,10 +203,10 @@ test "nor is any in other trials, however their traits were recorded" (
 }
 
 test "with fewer rounds, a trait has the same fit or is still moving" (seed: u32, blocks: Few) {
-  field_book = parse(as_csv(nursery(seed, blocks, 1, 10, 16)))
-  expected = fit_all(field_book)
+  made = nursery(seed, blocks, 1, 10, 16)
+  expected = fit_all(made)
   for rounds in 1..10 {
-    for column, fit in fit_traits(field_book, rounds, :merits) {
+    for column, fit in fit_all(made, rounds) {
       expect fit == expected[column] or fit.outcome == :unsettled(:out_of_rounds)
     }
   }
@@ -294,7 +239,7 @@ fn alike_checks(check_plots: Size, lead: F64, max_rounds: Int = 50) -> (Fit, Lis
     Measured { variety: plot.variety, block: 0, year: 0, value: try plot.values[0] }
   })
 
-  (fit_traits(parse(as_csv(made)), max_rounds, :merits)[0], plots)
+  (fit_all(made, max_rounds)[0], plots)
 }
 
 // With 4,000 plots of the checks, the search starts below the dip between the peaks.
@@ -382,7 +327,9 @@ test "rounding doesn't keep a trait with very little noise from settling" {
 
 test "a trait's fit is exactly the same in any lane, beside any traits" (seed: u32, plots: Plots) {
   text = as_csv(scatter(seed, plots, 5, 11))
-  for column, fit in fit_all(parse(text)) { expect fit_all(parse_only(text, [column])) == [fit] }
+  for column, fit in fit_traits(parse(text), 50, :merits) {
+    expect fit_traits(parse_only(text, [column]), 50, :merits) == [fit]
+  }
 }
 
 fn expect_same_merits(a: Fit, b: Fit) {
@@ -407,13 +354,13 @@ test "good soil or a lucky year changes no variety's merit" (
   weather: [i16; 3],
 ) {
   var made = scatter(seed, plots, 5, 8)
-  before = fit_all(parse(as_csv(made)))
+  before = fit_all(made)
   for edit plot in made {
     luck = F64(soil[plot.block]) + F64(weather[plot.year])
     for edit value in plot.values { value = value.map(number => number + luck) }
   }
 
-  for column, after in fit_all(parse(as_csv(made))) { expect_same_merits(before[column], after) }
+  for column, after in fit_all(made) { expect_same_merits(before[column], after) }
 }
 
 test "plots with nothing measured change nothing" (seed: u32, plots: Plots, empty: Plots) {
@@ -421,8 +368,8 @@ test "plots with nothing measured change nothing" (seed: u32, plots: Plots, empt
   unmeasured = scatter(Int(seed) + 1, empty, 7, 0)
     .map(plot => MadeUpPlot { ..plot, values: List.filled(8, none) })
 
-  before = fit_all(parse(as_csv(made)))
-  for column, after in fit_all(parse(as_csv(made + unmeasured))) {
+  before = fit_all(made)
+  for column, after in fit_all(made + unmeasured) {
     expect after.plots == before[column].plots
     expect_same_merits(before[column], after)
   }

@@ -1,4 +1,5 @@
 import random
+import ./fit_helpers { each_fit, expect_plain_answer, fit_all, merit_of, settled }
 import ./fitting { fit_traits }
 import ./likelihood { Likelihood }
 import ./made_up {
@@ -7,55 +8,18 @@ import ./made_up {
 }
 import ./plain { Measured, model_of }
 import ./plain_hills { plain_hill_fit, repeat_hills, spare_harvests }
-import ./results { Estimates, Merit, Outcome }
+import ./results { Estimates, Outcome }
 
-fn fit_all(made: [MadeUpPlot], max_rounds: Int = 50) -> List<Fit> {
-  fit_traits(parse(as_csv(made)), max_rounds, :merits)
-}
-
-fn settled(fit: Fit) -> Estimates {
-  :settled(estimates) = fit.outcome else panic("the trait should have settled")
-  estimates
-}
-
-// Passes each trait's fit to `check`, with the plots that were measured.
-fn each_fit(made: [MadeUpPlot], check: fn(Fit, [Measured])) {
-  field_book = parse(as_csv(made))
-  for column, fit in fit_all(made) { check(fit, measured(field_book, made, column)) }
-}
-
-fn expect_plain_answer(fit: Fit, plots: [Measured]) {
-  expect fit.plots == plots.size
-  expected = plain_hill_fit(plots) else {
-    expect fit.outcome is :unsettled(obstacle) and obstacle != :out_of_rounds
+// Also checks what only a trait with hills has.
+fn expect_plain_hill_answer(fit: Fit, plots: [Measured]) {
+  expect_plain_answer(fit, plots, plain_hill_fit(plots))
+  :settled(found) = fit.outcome else {
     expect (fit.outcome == :unsettled(:no_repeat_hills)) == (model_of(plots) is not none)
     return
   }
 
-  found = settled(fit)
-  values = plots.map(plot => plot.value).sorted_by(value => value)
-  range = values[values.size - 1] - values[0]
-  tolerance = 1e-6 * range
   expect found.repeats == repeat_hills(plots)
   expect (found.spot is none) == (spare_harvests(plots) == 0)
-  expect (found.spot else 0.0).is_near(expected.spot, 1e-6)
-  expect found.repeatability.is_near(expected.repeatability, 1e-6)
-  expect found.average.is_near(expected.average, tolerance)
-  expect found.spread.powi(2).is_near(expected.spread.powi(2), tolerance * range)
-  for variety, merit in found.merits.list() {
-    expect (merit?.plots else 0) == plots.count(plot => plot.variety == variety)
-    if merit is some(known) {
-      expect known.effect.is_near(expected.merits[variety], tolerance)
-      expect known.reliability.is_near(expected.reliabilities[variety], 1e-6)
-    }
-  }
-
-  for at, plot in plots {
-    if (found.blocks[plot.block].effect, found.years[plot.year].effect)
-        is (some(block), some(year)) {
-      expect (found.average + block + year).is_near(expected.fields[at], tolerance)
-    }
-  }
 }
 
 fn height_of(found: Estimates, likelihood: Likelihood) -> F64 {
@@ -79,7 +43,7 @@ fn shortfall(found: Estimates, plots: [Measured]) -> F64 {
 }
 
 fn expect_highest_peak(fit: Fit, plots: [Measured]) {
-  expect_plain_answer(fit, plots)
+  expect_plain_hill_answer(fit, plots)
   if fit.outcome is :settled(found) and found.spot is not none {
     expect shortfall(found, plots) <= 1e-6
   }
@@ -228,13 +192,14 @@ test "with hills too, good soil, a lucky year, other units and empty plots chang
     expect (fit.plots, found.repeats) == (before[column].plots, expected.repeats)
     expect found.repeatability.is_near(expected.repeatability, 1e-6)
     expect (found.spot else -1.0).is_near(expected.spot else -1.0, 1e-6)
-    for variety, merit in expected.merits.list() {
-      expect (merit_of(found.merits.get(variety)) / unit).is_near(merit_of(merit), 1e-4)
+    for variety in 0..expected.merits.plots.size {
+      expect (merit_of(found, variety).effect / unit).is_near(
+        merit_of(expected, variety).effect,
+        1e-4,
+      )
     }
   }
 }
-
-fn merit_of(merit: Merit?) -> F64 { merit?.effect else panic("every variety was measured") }
 
 // Two checks that are just alike have `hills` hills each, whose spots are `soil` either way. Ten
 // seedlings are `lead` above or below them. Every hill is harvested twice.
