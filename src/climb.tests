@@ -47,7 +47,7 @@ test "a climb finds a peak from anywhere, and one with no merit or no spot exact
   expect (found.merit == 0.0, found.spot == 0.0) == (truth.merit == 0.0, truth.spot == 0.0)
 }
 
-test "it stops at the edge of the range" {
+test "a climb stops at the edge of the range" {
   start = any_ratios()
   expect peak_of(start, at => balanced(Ratios { merit: -0.3, spot: 1.0 }, at)).merit == 0.0
   expect peak_of(start, at => balanced(Ratios { merit: 1.0, spot: -0.3 }, at)).spot == 0.0
@@ -57,7 +57,7 @@ test "it stops at the edge of the range" {
     and found.spot > 0.0
 }
 
-test "it reaches a merit of 0 even if the likelihood has neither slope nor curvature there" {
+test "a climb reaches a merit of 0 even if the likelihood has neither slope nor curvature there" {
   found = peak_of(Ratios { merit: 1.0, spot: 3.0 }, at => {
     off = at.merit + at.spot - 2.0
     Reading {

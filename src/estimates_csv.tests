@@ -96,7 +96,7 @@ fn any_name() -> Text {
   if name.is_blank() { "x" } else { name.trim() }
 }
 
-test "and with names of any kind" (seed: u32) {
+test "rows are as the CSV writer has them, with names of any kind" (seed: u32) {
   // Only a trait's name may be a ditto mark, or have a line break.
   names = List
     .filled_by(40, at => if Sim.below(4) == 0 { any_name() } else { "v{at}" })

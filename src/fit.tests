@@ -193,7 +193,7 @@ test "in a nursery, no repeatability is likelier than the one that's shown" (
   each_fit(nursery(seed, blocks, repeats.pow(2), seedlings, 16), expect_highest_peak)
 }
 
-test "nor is any in other trials, however their traits were recorded" (
+test "in a trial of any shape, no repeatability is likelier than the one that's shown" (
   seed: u32,
   shape: Shape,
   blocks: Few,
@@ -212,7 +212,7 @@ test "with fewer rounds, a trait has the same fit or is still moving" (seed: u32
   }
 }
 
-test "on ordinary trials, it's at the highest peak" {
+test "on ordinary trials, each fit is at the highest peak" {
   each_fit(each(Shape.all).make(each(1, 2), 8, 20), (fit, plots) => {
     expect shortfall(fit, plots) < 1e-9
   })

@@ -60,7 +60,7 @@ test "in a nursery of hills, each trait is at the plain version's peak, and none
   each_fit(hop_yard(seed, 1 + blocks, seedlings, 2), expect_highest_peak)
 }
 
-test "and so it is in other trials, however their traits were recorded" (
+test "in a trial of any shape with hills, each trait is at the plain version's peak, and none is higher" (
   seed: u32,
   shape: Shape,
   size: (Few, Few),
@@ -143,7 +143,7 @@ test "a trait that couldn't be fitted without its hills gives the same reason wi
   expect outcome_of("a,n,1,1,1 a,n,1,2,2 b,n,2,1,5 b,n,2,2,7") == :unsettled(:no_repeat_hills)
 }
 
-test "with hills too, a trait's fit is exactly the same in any lane, beside any traits" (
+test "with hills, a trait's fit is exactly the same in any lane, beside any traits" (
   seed: u32,
   shape: Shape,
 ) {
@@ -168,7 +168,7 @@ test "with fewer rounds, a trait with hills has the same fit or is still moving"
   expect fit_all(made, 1).any(fit => fit.outcome == :unsettled(:out_of_rounds))
 }
 
-test "with hills too, good soil, a lucky year, other units and empty plots change no merit" (
+test "with hills, good soil, a lucky year, other units and empty plots change no merit" (
   seed: u32,
   soil: [i16; 3],
   weather: [i16; 3],
@@ -218,7 +218,7 @@ fn alike_checks(hills: Size, soil: F64, lead: F64) -> List<MadeUpPlot> {
   })
 }
 
-test "with hills too, of two peaks that are equally high, the lower repeatability is taken" {
+test "with hills, of two peaks that are equally high, the lower repeatability is taken" {
   (hills, soil) = (each(100, 1000), each(0.0, 1.5))
   var low = 0.5, high = 6.0
   for _ in 0..32 {

@@ -118,7 +118,7 @@ test "the likelihood of a balanced trial peaks where the textbook says" {
   expect likelihood.at(7.5).noise.is_near(2.0, 1e-12)
 }
 
-test "and so does that of one with hills" {
+test "the likelihood of a balanced trial with hills peaks where the textbook says" {
   likelihood = Likelihood(balanced_hills())
   (ratio, spot_ratio) = (15.0 / 1.6, 1.2 / 1.6)
   peak = likelihood.at(ratio, spot_ratio)

@@ -41,7 +41,7 @@ test "numbers of five digits get codes, in units of any size" {
   expect_plain_reading(cells)
 }
 
-test "other numbers are checked, and left to be converted one at a time" {
+test "numbers that get no code are checked, and left to be converted one at a time" {
   cell = each("1e5", "1e-5", "1e12", "1e+23", "0.123456789", "99999999", "1".repeat(63))
   expect codes_of([cell]) == [unconverted]
   expect codes_of([each("1".repeat(64), "1e301", " 1", "+1", ".5", "\"1\"")]) is none

@@ -51,7 +51,7 @@ fn compared(made: [MadeUpPlot], detail: Detail) -> Int {
 type Blocks = Int where 1 <= it <= 20
 type Seedlings = Int where 1 <= it <= 40
 
-test "the quick fit matches the other on a breeding program" (
+test "the quick fit matches the first fit on a breeding program" (
   seed: u32,
   blocks: Blocks,
   seedlings: Seedlings,
@@ -60,11 +60,16 @@ test "the quick fit matches the other on a breeding program" (
   _ = compared(breed(seed, blocks, seedlings, 8), detail)
 }
 
-test "it matches on scattered plots" (seed: u32, plots: u8, varieties: Seedlings, detail: Detail) {
+test "the quick fit matches the first fit on scattered plots" (
+  seed: u32,
+  plots: u8,
+  varieties: Seedlings,
+  detail: Detail,
+) {
   _ = compared(scatter(seed, 1 + Int(plots), varieties, 8), detail)
 }
 
-test "it matches in a nursery, where two peaks are common" (
+test "the quick fit matches the first fit in a nursery, where two peaks are common" (
   seed: u32,
   blocks: Seedlings,
   seedlings: Blocks,
@@ -88,7 +93,7 @@ fn alike_checks(leads: [F64]) -> List<MadeUpPlot> {
   })
 }
 
-test "it matches where two peaks are all but equally high" {
+test "the quick fit matches the first fit where two peaks are all but equally high" {
   var low = 1.0, high = 9.0
   for _ in 0..40 {
     lead = (low + high) / 2.0
@@ -106,7 +111,7 @@ test "it matches where two peaks are all but equally high" {
 // A search for mistakes found these. In the first five, the rough doubt gives an excess the wrong
 // sign, which leads to another peak. In the rest, a small error in the ratio or the inverse
 // matters.
-test "it matches where the likelihood is nearly flat, or the inverse is weak" {
+test "the quick fit matches the first fit where the likelihood is nearly flat, or the inverse is weak" {
   made = each(
     breed(77, 72, 82, 8),
     breed(3306, 5, 18, 8),
@@ -121,7 +126,7 @@ test "it matches where the likelihood is nearly flat, or the inverse is weak" {
   _ = compared(made, each(Detail.all))
 }
 
-test "it matches on traces, sightings, skewed values, scores and slips" (
+test "the quick fit matches the first fit on traces, sightings, skewed values, scores and slips" (
   seed: u32,
   shape: Shape,
   blocks: Blocks,
@@ -134,7 +139,7 @@ test "it matches on traces, sightings, skewed values, scores and slips" (
 // A search for mistakes found these, and each was once wrong. In the first three, the ratio is zero
 // or all but zero. In the next three, rounding spoils the doubt about the average. In the rest, the
 // ratio is small, and the inverse is from one that isn't near enough.
-test "it matches where its own error is hard to estimate" {
+test "the quick fit matches the first fit where its own error is hard to estimate" {
   made = each(
     as_recorded(augment(44, 9, 2, 4, 8), 44),
     as_recorded(breed(79, 1, 1, 8), 79),
@@ -151,13 +156,13 @@ test "it matches where its own error is hard to estimate" {
 
 // The first round isn't solved far, and here it gets the sign of a tiny excess wrong. The search
 // then creeps up on that round's ratio, and the two rounds' slope is nonsense.
-test "it matches where a rough round makes a false bracket" {
+test "the quick fit matches the first fit where a rough round makes a false bracket" {
   set_time_limit(120s)
   _ = compared(two_farms(1_001_764, 80, 25, 15, 8), :summary)
 }
 
 // Giving up on them all would pass the tests above, and be twenty times as slow.
-test "it takes most such traits itself" {
+test "the quick fit takes most traces, sightings, skewed values, scores and slips itself" {
   (detail, taken) = each((Detail.summary, 8), (Detail.merits, 7))
   expect compared(as_recorded(breed(1, 24, 60, 8), 1), detail) == taken
 }
@@ -199,12 +204,15 @@ fn barely_linked(take made: List<MadeUpPlot>, repeats: Size) -> List<MadeUpPlot>
   made
 }
 
-test "it matches where a few blocks are barely linked" (seed: u32, repeats: Seedlings) {
+test "the quick fit matches the first fit where a few blocks are barely linked" (
+  seed: u32,
+  repeats: Seedlings,
+) {
   _ = compared(barely_linked(breed(seed, 6, 30, 8), repeats), :merits)
 }
 
 // Two of these traits have almost no noise, which is beyond the inverse's precision.
-test "it takes ordinary traits itself, in units of any size" {
+test "the quick fit takes ordinary traits itself, in units of any size" {
   var made = breed(1, 24, 60, 8)
   unit = each(1.0, 1e-60, 1e60)
   for edit plot in made {
@@ -214,7 +222,7 @@ test "it takes ordinary traits itself, in units of any size" {
   expect compared(made, each(Detail.all)) == 6
 }
 
-test "it gives up on numbers whose squares don't fit, and on a trait that doesn't vary" {
+test "the quick fit gives up on numbers whose squares don't fit, and on a trait that doesn't vary" {
   var made = breed(1, 4, 10, 8)
   (unit, offset) = each((1e-200, 0.0), (1e200, 0.0), (0.0, 0.3), (1e-4, 1e12))
   for edit plot in made {
@@ -234,7 +242,7 @@ test "a trait's quick fit is exactly the same in any lane, beside any traits" (
   }
 }
 
-test "with many blocks, each trait gets the quick fit or else the other, and few rounds still count" {
+test "with many blocks, each trait gets the quick fit or else the first, and few rounds still count" {
   field_book = parse(as_csv(breed(1, 60, 40, 8)))
   (layout, quick) = (Layout(field_book), quick_fits(field_book, :merits))
   slow = fit_group(field_book, layout, 0, 50, :merits)

@@ -21,7 +21,7 @@ test "a curve's root is found from any guess" {
   expect search.ratio.is_near(root, max(1e-8, 1e-10 * root) * (0.01 + root))
 }
 
-test "with no root, it settles at an end of the range" {
+test "with no root, a search settles at an end of the range" {
   excess = each(1.0, F64.infinity(), -1.0)
   search = run(1.0, _ => excess)
   expect search.is_settled

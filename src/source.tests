@@ -27,7 +27,7 @@ test "the quick reader takes what spreadsheets write, wherever the pieces end" {
   expect scans("{text}\n", [3, 1, 3], 1000)
 }
 
-test "it leaves mistakes, and cells that span lines, to the plain reader" {
+test "the quick reader leaves mistakes, and cells that span lines, to the plain reader" {
   row = each(
     "1,\"a\nb\",n,1,2",
     "1,a,n,1",
@@ -45,7 +45,7 @@ test "it leaves mistakes, and cells that span lines, to the plain reader" {
   expect not scans("plot,variety,block,year,oil\n7,a,n,1,2\n{row}\n", [0], each(3, 1000))
 }
 
-test "it reads hills too, and leaves their mistakes to the plain reader" {
+test "the quick reader reads hills, and leaves their mistakes to the plain reader" {
   text = "variety,block,year,oil,Hill\na,n,1,2,7\na,n,2,,\" 7\"\nb,n,3, 4,7\n"
   piece_bytes = each(3, 1000)
   expect scans(text, [0], piece_bytes)

@@ -34,7 +34,7 @@ test "checks are grown however low they rank, and the closing line counts them" 
   })
 }
 
-test "the other varieties share what the checks leave, passing over them" with scenarios {
+test "varieties that aren't checks share what the checks leave, passing over them" with scenarios {
   with_tool(() => {
     expect shortlist_of(example_trial, "--plots 17 --check Cascade --csv")
       == warned(few_thiols_plots, """
@@ -82,7 +82,7 @@ test "a check that's named twice is grown once" with scenarios {
   })
 }
 
-test "a check that wasn't measured for any goal is grown too" with scenarios {
+test "a check that wasn't measured for any goal is still grown" with scenarios {
   with_tool(() => {
     records = "{example_trial}Saaz,ridge,2026,,3.4,,\n"
     expect shortlist_of(records, "--plots 9 --check Saaz", "yield,more,3\nlinalool,more,2")
@@ -142,7 +142,7 @@ test "checks that need more plots than there are get no shortlist" with scenario
   })
 }
 
-test "checks that need more plots than an Int can hold are refused too" with scenarios {
+test "checks that need more plots than an Int can hold are refused" with scenarios {
   names = List.filled_by(200, at => "S{at}")
   records = small_trial + names.map(name => "{name},north,2025,,,\n").join("")
   options = "--plots {1 << 56} --each {1 << 56} --check {names.join(" --check ")}"

@@ -66,7 +66,7 @@ fn count_plots(made: [MadeUpPlot]) -> Map<(Size, Text), Int> {
   counts
 }
 
-test "with either reader and either fit, estimates has the file's own numbers of plots" (
+test "with either reader, and the quick fit or the first, estimates has the file's own numbers of plots" (
   seed: u32,
   reader: Reader,
   is_quick: Bool,

@@ -282,7 +282,10 @@ test "the advice for a flood keeps each plant one hill" with scenarios {
   })
 }
 
-test "with that advice, no plant moves and no flood counts as merit" (seed: u32, has_hills: Bool) {
+test "with a flooded block's year renamed, no plant moves and no flood counts as merit" (
+  seed: u32,
+  has_hills: Bool,
+) {
   scattered = scatter(seed, 40, 8, 3)
   dry = if has_hills { with_spots(scattered, seed) } else { scattered }
   (block, year) = (dry[0].block, dry[0].year)

@@ -121,7 +121,8 @@ test "ditto marks are a mistake, whether they're bare or saved from a spreadshee
 }
 
 // In none of these does a line break end up in a label.
-test "nor can ditto marks swallow a harvest or a goal by way of another column" with scenarios {
+test "ditto marks can't swallow a harvest or a goal by way of a column that isn't a label"
+    with scenarios {
   with_tool(() => {
     expect traits_of("variety,block,oil,alpha,year\na,n,1,2,2025\n\",\",2,3,\"\n\",\",4,5,\"\n")
       == mistake(3, joined_by_dittos)
@@ -174,7 +175,7 @@ test "a ditto mark or a line break in any label is refused where its row starts"
   })
 }
 
-test "a heading, a measurement and a goal's note may still span lines" with scenarios {
+test "a heading, a measurement and a goal's note may span lines" with scenarios {
   heading = each("oil\n(%)", "2,3-\ndione", "\n2,3-dione\n")
   records = small_trial.replace("oil", "\"{heading}\"").replace("2.6", "\"2.6\n\"")
   with_tool(() => {

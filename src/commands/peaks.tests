@@ -6,7 +6,8 @@ const traits_header = "trait,plots,average,repeats,repeatability,fit"
 
 // The likelihood is exactly level at a repeatability of 0, and falls from there. With 64 blocks,
 // the quick fit used to find a ratio just above zero.
-test "a goal that's on the very edge of counting is left out by both fits" with scenarios {
+test "a goal that's on the very edge of counting is left out by the quick fit and the first"
+    with scenarios {
   var text = "variety,block,year,oil,yield\n"
   for b in 0..64 {
     text.add("check,b{b},1,{Int(b == 0)},{b % 3}\nv{b % 2},b{b},1,0,{4 * (b % 2) + b % 5}\n")
@@ -139,7 +140,8 @@ const check_yields = """
   30 34 34 32 33 39 33 28 28 29 32 33 29 28 28 29 34 33 26 24 25 32 35 29 28 33 35 34 29 30 30 29
   """
 
-test "nor do two alike checks in 64 blocks hide the seedlings, in either fit" with scenarios {
+test "two alike checks in 64 blocks don't hide the seedlings, in the quick fit or the first"
+    with scenarios {
   var records = "variety,block,year,yield\n"
   for at, value in check_yields.words().list() {
     records.add("{["Cascade", "Nugget"][at % 2]},b{1 + at / 2},2026,{value}\n")

@@ -42,7 +42,7 @@ test "a lost decimal point gets a warning, and is still used" with scenarios {
   })
 }
 
-test "so does a measurement that's far too low" with scenarios {
+test "a measurement that's far too low gets a warning, and is still used" with scenarios {
   with_tool(() => {
     result = traits_of(example_trial.replace("12.3", "-99"))
     expect result.exit_code == 0
