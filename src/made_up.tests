@@ -1,12 +1,14 @@
 // Made-up trials for tests.
 import random
 import ./design { Design }
+import ./header { Header }
 import ./lanes { width }
 import ./layout { Layout }
 import ./plain { Measured }
+import ./plain_reader
 import ./quick_fit { QuickFitter }
 import ./results { Detail, Fit }
-import ./trial { Header, Trial }
+import ./trial { Trial }
 
 pub data MadeUpPlot {
   variety: Size,
@@ -321,11 +323,17 @@ pub fn as_csv(plots: [MadeUpPlot]) -> Text {
 
 pub fn parse(text: Str, piece_bytes: Size = 1000) -> Trial {
   header = Header.parse(text)
-  trial.parse_kept(text, header, header.all_traits(), piece_bytes)
+  plain_reader.parse_kept(text, header, header.all_traits(), piece_bytes)
 }
 
 pub fn parse_only(text: Str, kept: [Size]) -> Trial {
-  trial.parse_kept(text, Header.parse(text), kept)
+  plain_reader.parse_kept(text, Header.parse(text), kept)
+}
+
+// The line and the message of the trial's mistake, if it has one.
+pub fn refusal(text: Str, piece_bytes: Size = 1000) -> Text {
+  _ = parse(text, piece_bytes) catch e { return "{e.line}: {e.message}" }
+  "accepted"
 }
 
 fn position(names: [Text], name: Str) -> Size { names.find(name) else panic("no such name") }

@@ -6,6 +6,7 @@ import ./estimates_csv { Sheet }
 import ./estimates_table
 import ./fitting { fit_traits, map_groups }
 import ./goals { Goal }
+import ./header { Header }
 import ./hills { hills_of_trait }
 import ./lanes { width }
 import ./outbox { Outbox, Printout, Tray }
@@ -17,7 +18,7 @@ import ./sheet
 import ./shortlist { Budget, Shortlist }
 import ./source { Source }
 import ./tables { Format }
-import ./trial { Header, Trial }
+import ./trial { Trial }
 import ./wild
 
 // Separates inherited merit from field and weather effects, and shortlists hop varieties.

@@ -1,11 +1,12 @@
 // The quick reader's work on each line. It takes a line to be a row, and gives up at anything wrong
-// or at a cell that spans lines. The plain reader in trial.stet then has the last word.
+// or at a cell that spans lines. plain_reader.stet then has the last word.
 import csv
+import ./header { Header }
 import ./lanes { width }
 import ./measurements { Writer, missing }
 import ./numbers { Tails, find_cells, lacks_number, unconverted, window }
 import ./sheet
-import ./trial { Header, Labels, Rows }
+import ./trial { Labels, Rows }
 
 // Neighboring cells that are kept as neighboring columns.
 type Run { cell: Size, column: Size, count: Size }
@@ -205,7 +206,7 @@ fn Scanner.add_unusual(edit self, bytes: [u8], line: Int) -> Bool {
   var reader = csv.reader(text, ',')
   {
     if sheet.next_row(edit reader) {
-      @labels.push(@header.read_row(reader.row, line, @kept, edit @writer))
+      @labels.push(trial.read_row(@header, reader.row, line, @kept, edit @writer))
     }
   } catch _ {
     return false

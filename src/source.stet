@@ -2,9 +2,11 @@
 import cores
 import io
 import system
+import ./header { Header }
 import ./numbers { window }
+import ./plain_reader
 import ./scan { Scanner }
-import ./trial { Builder, Header, Rows, Trial }
+import ./trial { Builder, Rows, Trial }
 
 // A pipe can only be read once, and in order, so its text is held whole.
 type Content = file(io.File, system.Stat) | text(Text)
@@ -77,7 +79,7 @@ pub fn Source.read(take self, kept: [Size]) -> Trial {
     :text(text) => text
   }
 
-  trial.parse_kept(text, @header, kept)
+  plain_reader.parse_kept(text, @header, kept)
 }
 
 type GaveUp {}

@@ -1,7 +1,5 @@
 // The breeder's field book: a row for each plot, and a column for each trait.
-import csv
-import parallel
-import csv/split
+import ./header { Header }
 import ./lanes { width }
 import ./measurements { Measurements, Writer, missing }
 import ./sheet { Mistake }
@@ -33,48 +31,6 @@ pub fn Trial.has_hills(self) -> Bool { not @hills.is_empty() }
 pub fn Trial.group_count(self) -> Size { @traits.size.ceil_div(width) }
 
 pub fn Trial.traits_in(self, group: Size) -> [Text] { @traits.chunk_up_to(group, width) }
-
-// Which cell of a row is which.
-pub type Header {
-  pub readonly names: List<Text>,
-  pub readonly line: Int,
-  pub readonly variety: Size,
-  pub readonly block: Size,
-  pub readonly year: Size,
-  pub readonly plot: Size?,
-  pub readonly hill: Size?,
-  pub readonly traits: List<Size>,
-}
-
-pub fn Header.parse(text: Str) -> Header {
-  reader = sheet.open(text)
-  (names, line) = (reader.names, reader.line)
-  variety = sheet.required_column(reader, "variety")
-  block = sheet.required_column(reader, "block")
-  year = sheet.required_column(reader, "year")
-  plot = sheet.find_column(reader, "plot")
-  hill = sheet.find_column(reader, "hill")
-  var traits = List<Size>()
-  for at, name in names {
-    if name.is_empty() {
-      fail Mistake { line, message: "column {at + 1} has no name" }
-    }
-
-    if at != variety and at != block and at != year and plot != at and hill != at {
-      traits.push(at)
-    }
-  }
-
-  if traits.is_empty() {
-    fail Mistake { line, message: "there is no column for a trait" }
-  }
-
-  Header { names, line, variety, block, year, plot, hill, traits }
-}
-
-pub fn Header.trait_names(self) -> List<Text> { @traits.map(at => @names[at]) }
-
-pub fn Header.all_traits(self) -> List<Size> { List.filled_by(@traits.size, column => column) }
 
 // Whether each of the trial's columns has the name of the header's trait that `kept` lists there.
 pub spec fn has_traits(field_book: Trial, header: Header, kept: [Size]) -> Bool {
@@ -120,8 +76,8 @@ fn Labels.is_header(self) -> Bool {
 pub data Rows { labels: List<Labels>, measurements: Measurements }
 
 // Checks every cell of a row, and writes the measurements of the `kept` traits.
-pub fn Header.read_row(
-  self,
+pub fn read_row(
+  header: Header,
   cells: [Text],
   line: Int,
   kept: [Size],
@@ -130,7 +86,7 @@ pub fn Header.read_row(
   // A measurement is stored as missing just if its own cell is empty or NA.
   claim before Writer.end_row(ended) {
     every column, at in kept {
-      @traits.get(at) is some(cell)
+      header.traits.get(at) is some(cell)
         and cell < cells.size
         and ended.code(column) is some(code)
         and (code == missing) == says_missing(cells[cell].trim())
@@ -139,29 +95,35 @@ pub fn Header.read_row(
 
   claim Writer.end_row.calls.size == if succeeds { 1 } else { 0 }
 
-  if cells.size != @names.size {
+  if cells.size != header.names.size {
     fail Mistake {
       line,
-      message: "the header has {@names.size} cells, but this row has {cells.size}",
+      message: "the header has {header.names.size} cells, but this row has {cells.size}",
     }
   }
 
-  for label in [some(@variety), some(@block), some(@year), @hill, @plot] {
+  for label in [
+    some(header.variety),
+    some(header.block),
+    some(header.year),
+    header.hill,
+    header.plot,
+  ] {
     if label is some(at) and label_flaw(cells[at]) is some(flaw) {
-      fail Mistake { line, message: "the {@names[at]} {flaw}" }
+      fail Mistake { line, message: "the {header.names[at]} {flaw}" }
     }
   }
 
-  for required in [some(@variety), some(@block), some(@year), @hill] {
+  for required in [some(header.variety), some(header.block), some(header.year), header.hill] {
     if required is some(at) and label_in(cells[at]).is_empty() {
-      fail Mistake { line, message: "the {@names[at]} is missing" }
+      fail Mistake { line, message: "the {header.names[at]} is missing" }
     }
   }
 
-  values = @traits.map(at => {
+  values = header.traits.map(at => {
     parse_measurement(cells[at].trim()) else fail Mistake {
       line,
-      message: "{@names[at]} is \"{cells[at]}\", but should be a number, NA or empty",
+      message: "{header.names[at]} is \"{cells[at]}\", but should be a number, NA or empty",
     }
   })
 
@@ -172,11 +134,11 @@ pub fn Header.read_row(
   writer.end_row()
   Labels {
     line,
-    variety: label_in(cells[@variety]),
-    block: label_in(cells[@block]),
-    year: label_in(cells[@year]),
-    plot: if @plot is some(at) { label_in(cells[at]) } else { "" },
-    hill: if @hill is some(at) { label_in(cells[at]) } else { "" },
+    variety: label_in(cells[header.variety]),
+    block: label_in(cells[header.block]),
+    year: label_in(cells[header.year]),
+    plot: if header.plot is some(at) { label_in(cells[at]) } else { "" },
+    hill: if header.hill is some(at) { label_in(cells[at]) } else { "" },
   }
 }
 
@@ -285,47 +247,4 @@ pub fn Builder.finish(take self, header: Header, kept: [Size]) -> Trial {
     hill_of: take @hill_of,
     measurements: take @measurements,
   }
-}
-
-// Whole rows of the file, which one core reads.
-type Piece { text: Str, lines_before: Int }
-
-fn split_into_pieces(text: Str, piece_bytes: Size) -> List<Piece> {
-  var pieces = List<Piece>(), from = 0, lines_before = 0
-  for to in split.split_offsets(text.bytes, piece_bytes) + [text.size] {
-    piece = text.slice(from, to) else panic("pieces end where lines do")
-    pieces.push(Piece { text: piece, lines_before })
-    lines_before += piece.bytes.count(byte => byte == '\n')
-    from = to
-  }
-
-  pieces
-}
-
-// Returns the piece's rows, apart from the header. Blank lines may come before that, so it isn't
-// always in the first piece.
-fn parse_piece(piece: Piece, header: Header, kept: [Size]) -> Rows {
-  var reader = csv.reader(piece.text, ','), labels = List<Labels>(), writer = Writer(kept.size)
-  loop {
-    has_row = sheet.next_row(edit reader) catch mistake {
-      fail Mistake { ..mistake, line: piece.lines_before + mistake.line }
-    }
-
-    if not has_row { return Rows { labels, measurements: writer.finish() } }
-    line = piece.lines_before + reader.line
-    if line > header.line {
-      labels.push(header.read_row(reader.row, line, kept, edit writer))
-    }
-  }
-}
-
-// Checks the whole text, and keeps the traits at the positions `kept` among the header's.
-pub fn parse_kept(text: Str, header: Header, kept: [Size], piece_bytes: Size = 1 << 18) -> Trial {
-  pieces = split_into_pieces(text, piece_bytes)
-  var builder = Builder()
-  for rows in take parallel.map(pieces, piece => parse_piece(piece, header, kept)) {
-    builder.add(rows)
-  }
-
-  builder.finish(header, kept)
 }

@@ -1,14 +1,9 @@
-import ./made_up { parse, parse_only, values_of }
+import ./made_up { parse, refusal, values_of }
 
-const header = "variety,block,year,yield\n"
-
-fn refusal(text: Str, piece_bytes: Size = 1000) -> Text {
-  _ = parse(text, piece_bytes) catch e { return "{e.line}: {e.message}" }
-  "accepted"
-}
+const headings = "variety,block,year,yield\n"
 
 test "an empty cell and NA are missing, and a zero is a measurement" {
-  trial = parse("{header}a,n,1,\na,n,1,NA\na,n,1, \na,n,1,0\na,n,1, -1.5e2 \n")
+  trial = parse("{headings}a,n,1,\na,n,1,NA\na,n,1, \na,n,1,0\na,n,1, -1.5e2 \n")
   expect values_of(trial, 0) == [none, none, none, 0.0, -150.0]
 }
 
@@ -29,81 +24,42 @@ test "columns come in any order, as a spreadsheet writes them" {
 
 test "a cell that isn't a number is refused, and not guessed at" {
   cell = each("nd", "<0.1", "NaN", "inf", "1e301", "1e999", "1 2", "-")
-  expect refusal("{header}a,n,1,2\n\na,n,1,{cell}\n")
+  expect refusal("{headings}a,n,1,2\n\na,n,1,{cell}\n")
     == "4: yield is \"{cell}\", but should be a number, NA or empty"
 }
 
-test "a bad header is refused" {
-  expect refusal("") == "1: there is no variety column"
-  expect refusal("variety,year,yield\n") == "1: there is no block column"
-  expect refusal("variety,block,year\na,n,1\n") == "1: there is no column for a trait"
-  expect refusal("variety,block,year,,oil\n") == "1: column 4 has no name"
-  expect refusal("variety,block,year,Year,oil\n") == "1: two columns are called year"
-  expect refusal("variety,block,year,oil, oil\n") == "1: two columns have the same name"
-  expect refusal(header) == "1: there are no plots below the header"
-}
-
-test "a mistake in the header names the header's line" {
-  expect refusal("\n\nvariety,block,yield\n") == "3: there is no year column"
-}
-
 test "a bad row is refused" {
-  expect refusal("{header}a, ,1,2\n") == "2: the block is missing"
-  expect refusal("{header}a,n,1,2\na,n,1\n") == "3: the header has 4 cells, but this row has 3"
-  expect refusal("plot,{header}7,a,n,1,2\n7,a,n,2,2\n7,a,s,1,2\n7,b,n,1,3\n")
+  expect refusal("{headings}a, ,1,2\n") == "2: the block is missing"
+  expect refusal("{headings}a,n,1,2\na,n,1\n") == "3: the header has 4 cells, but this row has 3"
+  expect refusal("plot,{headings}7,a,n,1,2\n7,a,n,2,2\n7,a,s,1,2\n7,b,n,1,3\n")
     == "5: plot 7 of this block and year is already on line 2"
 }
 
 test "a hill is a block, a label and a variety, and isn't a trait" {
   trial = parse(
-    " HILL,{header}1,a,n,1,2\n1\u{a0},a,n,2,2\n1,a,s,1,2\n1,b,n,3,2\n2,a,n,1,2\n1,a,n,4,2\nA,a,n,1,\nb,a,n,1,"
+    " HILL,{headings}1,a,n,1,2\n1\u{a0},a,n,2,2\n1,a,s,1,2\n1,b,n,3,2\n2,a,n,1,2\n1,a,n,4,2\nA,a,n,1,\nb,a,n,1,"
   )
 
   expect trial.traits == ["yield"]
   expect trial.hill_of == [0, 0, 1, 2, 3, 0, 4, 5]
   expect trial.hills.map(hill => (hill.variety, hill.block))
     == [(0, 0), (0, 1), (1, 0), (0, 0), (0, 0), (0, 0)]
-  expect trial.has_hills() and not parse("{header}a,n,1,2").has_hills()
+  expect trial.has_hills() and not parse("{headings}a,n,1,2").has_hills()
 }
 
 test "a hill needs its label, and is harvested once a year" {
-  expect refusal("hill,{header}1,a,n,1,2\n{each("", " ", "NA")},a,n,2,2\n")
+  expect refusal("hill,{headings}1,a,n,1,2\n{each("", " ", "NA")},a,n,2,2\n")
     == "3: the hill is missing"
-  expect refusal("hill,{header}7,a,n,1,2\n7,a,n,2,2\n7,a,s,1,2\n7,{each("a", "b")},n,1,\n")
+  expect refusal("hill,{headings}7,a,n,1,2\n7,a,n,2,2\n7,a,s,1,2\n7,{each("a", "b")},n,1,\n")
     == "5: hill 7 of this block and year is already on line 2"
-  expect refusal("hill,Hill,{header}") == "1: two columns are called hill"
+  expect refusal("hill,Hill,{headings}") == "1: two columns are called hill"
   expect refusal("variety,block,year,hill\n") == "1: there is no column for a trait"
 }
 
 test "plot labels and hill labels are checked apart" {
-  expect refusal("plot,hill,{header}1,2,a,n,1,2\n2,1,a,n,1,2\n,3,a,n,1,2\n") == "accepted"
-  expect refusal("plot,hill,{header}1,1,a,n,1,2\n1,2,a,n,1,2\n")
+  expect refusal("plot,hill,{headings}1,2,a,n,1,2\n2,1,a,n,1,2\n,3,a,n,1,2\n") == "accepted"
+  expect refusal("plot,hill,{headings}1,1,a,n,1,2\n1,2,a,n,1,2\n")
     == "3: plot 1 of this block and year is already on line 2"
-}
-
-test "damaged input is read or refused, and never panics" (position: u8, new_byte: u8?) {
-  var input = copy "plot,{header}1,\"a\",n,1,2.5\n2,b,s,2,NA\n".bytes
-  index = Int(position) % input.size
-  if new_byte is some(byte) { input[index] = byte } else { input.truncate(index) }
-  _ = refusal(input.utf8_lossy())
-}
-
-test "rows and line numbers are the same wherever the file is split" {
-  piece_bytes = each(1..70)
-  text = "\n\r\n{header}é,n,1,\"2\n\"\n\nb,s,1,3\r\n,,,\nc,s,2,4\n"
-  trial = parse(text, piece_bytes)
-  expect trial.varieties == ["é", "b", "c"]
-  expect values_of(trial, 0) == [2.0, 3.0, 4.0]
-  expect refusal("{text}d,,1,2\ne,n,,2\n", piece_bytes) == "10: the block is missing"
-  expect refusal("{text}d,n\"\",1,2\n", piece_bytes).starts_with("10: ")
-}
-
-test "only the traits that are asked for are kept, but every cell is checked" {
-  text = "variety,block,year,a,b,c\nAnn,n,1,1,2,3\n"
-  trial = parse_only(text, [2, 0, 2])
-  expect trial.traits == ["c", "a", "c"]
-  expect [0, 1, 2].map(column => values_of(trial, column)) == [[3.0], [1.0], [3.0]]
-  expect parse_only("{text}Bo,n,1,1,x,3\n", [0]) fails Mistake { line: 3, .. }
 }
 
 // Every label is a number, so that it can pass for a measurement if the cells shift.
