@@ -4,6 +4,7 @@ import sim
 import ./estimates_table { estimate_rows }
 import ./made_up { parse }
 import ./results { Merit, Merits, PlotCount }
+import ./row_rules { label_flaw }
 
 fn trial_of(names: [Text], has_hills: Bool = false) -> Trial {
   var writer = csv.Writer.for_programs(',')
@@ -100,7 +101,7 @@ test "rows are as the CSV writer has them, with names of any kind" (seed: u32) {
   // Only a trait's name may be a ditto mark, or have a line break.
   names = List
     .filled_by(40, at => if Sim.below(4) == 0 { any_name() } else { "v{at}" })
-    .filter(name => trial.label_flaw(name) is none)
+    .filter(name => label_flaw(name) is none)
   name = any_name()
   trace((name, names))
   expect_plain_rows(name, names, seed, -1.0, sim.one_of([3.0, 1e-9]))

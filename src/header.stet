@@ -1,6 +1,8 @@
 // The trial's header, which says which columns are labels and which are traits.
 import ./sheet { Mistake }
 
+pub data LabelColumn { at: Size, is_required: Bool }
+
 // Which cell of a row is which.
 pub type Header {
   pub readonly names: List<Text>,
@@ -10,6 +12,7 @@ pub type Header {
   pub readonly year: Size,
   pub readonly plot: Size?,
   pub readonly hill: Size?,
+  pub readonly labels: List<LabelColumn>,  // those that it has, in the order that they're checked
   pub readonly traits: List<Size>,
 }
 
@@ -21,22 +24,25 @@ pub fn Header.parse(text: Str) -> Header {
   year = sheet.required_column(reader, "year")
   plot = sheet.find_column(reader, "plot")
   hill = sheet.find_column(reader, "hill")
+  var labels = List<LabelColumn>()
+  for column in [some(variety), some(block), some(year), hill, plot] {
+    if column is some(at) { labels.push(LabelColumn { at, is_required: plot != at }) }
+  }
+
   var traits = List<Size>()
   for at, name in names {
     if name.is_empty() {
       fail Mistake { line, message: "column {at + 1} has no name" }
     }
 
-    if at != variety and at != block and at != year and plot != at and hill != at {
-      traits.push(at)
-    }
+    if not labels.any(label => label.at == at) { traits.push(at) }
   }
 
   if traits.is_empty() {
     fail Mistake { line, message: "there is no column for a trait" }
   }
 
-  Header { names, line, variety, block, year, plot, hill, traits }
+  Header { names, line, variety, block, year, plot, hill, labels, traits }
 }
 
 pub fn Header.trait_names(self) -> List<Text> { @traits.map(at => @names[at]) }

@@ -14,6 +14,7 @@ import ./ranking
 import ./ranking_table
 import ./report
 import ./results { Fit, Percent, PlotCount }
+import ./row_rules { label_in }
 import ./sheet
 import ./shortlist { Budget, Shortlist }
 import ./source { Source }
@@ -179,22 +180,22 @@ fn read_goals(file: cli.File, header: Header) -> List<Goal> {
 
 fn NextSeason.find_checks(self, field_book: Trial) -> Set<Size> {
   // The checks are the varieties that were named, and no others.
-  claim fails == any name in @checks { not field_book.varieties.has(trial.label_in(name)) }
+  claim fails == any name in @checks { not field_book.varieties.has(label_in(name)) }
   claim if succeeds {
     every name in @checks {
-      field_book.varieties.find(trial.label_in(name)) is some(variety) and result.has(variety)
+      field_book.varieties.find(label_in(name)) is some(variety) and result.has(variety)
     }
   }
 
   claim if succeeds {
     every variety in result {
       variety < field_book.varieties.size
-        and any name in @checks { field_book.varieties[variety] == trial.label_in(name) }
+        and any name in @checks { field_book.varieties[variety] == label_in(name) }
     }
   }
 
   Set.of(@checks.map(name => {
-    field_book.varieties.find(trial.label_in(name))
+    field_book.varieties.find(label_in(name))
       else fail Failure { exit_code: 2, message: "the trial has no variety called {name}" }
   }))
 }

@@ -5,8 +5,9 @@ import parallel
 import csv/split
 import ./header { Header }
 import ./measurements { Writer }
+import ./row_rules { Labels, Rows, read_row }
 import ./sheet { Mistake }
-import ./trial { Builder, Labels, Rows, Trial, read_row }
+import ./trial { Builder, Trial }
 
 // Whole rows of the file, which one core reads.
 type Piece { text: Str, lines_before: Int }

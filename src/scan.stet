@@ -5,8 +5,8 @@ import ./header { Header }
 import ./lanes { width }
 import ./measurements { Writer, missing }
 import ./numbers { Tails, find_cells, lacks_number, unconverted, window }
+import ./row_rules { Labels, Rows, label_flaw, label_in, read_row }
 import ./sheet
-import ./trial { Labels, Rows }
 
 // Neighboring cells that are kept as neighboring columns.
 type Run { cell: Size, column: Size, count: Size }
@@ -60,15 +60,12 @@ pub type Scanner {
   claim every column, at in @kept { @header.traits.get(at) == @cells[column] }
 
 pub fn Scanner.new(header: Header, kept: [Size]) -> Scanner {
-  var label_cells: List<Size> = [header.variety, header.block, header.year]
-  if header.plot is some(at) { label_cells.push(at) }
-  if header.hill is some(at) { label_cells.push(at) }
   cells = kept.map(column => header.traits[column])
   Scanner {
     header,
     kept,
     runs: runs_of(cells),
-    label_cells: label_cells.sorted(),
+    label_cells: header.labels.map(label => label.at).sorted(),
     ends: List.filled(header.names.size + window + 1, 0),
     tails: Tails(kept.size),
     writer: Writer(kept.size),
@@ -143,7 +140,7 @@ fn Scanner.cell(self, text: [u8], at: Size) -> [u8] { text[Int(@ends[at]) + 1..I
 fn Scanner.label(self, text: [u8], at: Size) -> Text? {
   cell = @cell(text, at)
   inside = try (if cell.starts_with("\"") { cell[1..cell.size - 1] } else { cell }).utf8()
-  if trial.label_flaw(inside) is none { trial.label_in(inside) } else { none }
+  if label_flaw(inside) is none { label_in(inside) } else { none }
 }
 
 fn Scanner.labels_in(self, text: [u8], line: Int) -> Labels? {
@@ -206,7 +203,7 @@ fn Scanner.add_unusual(edit self, bytes: [u8], line: Int) -> Bool {
   var reader = csv.reader(text, ',')
   {
     if sheet.next_row(edit reader) {
-      @labels.push(trial.read_row(@header, reader.row, line, @kept, edit @writer))
+      @labels.push(read_row(@header, reader.row, line, @kept, edit @writer))
     }
   } catch _ {
     return false

@@ -5,8 +5,9 @@ import system
 import ./header { Header }
 import ./numbers { window }
 import ./plain_reader
+import ./row_rules { Rows }
 import ./scan { Scanner }
-import ./trial { Builder, Rows, Trial }
+import ./trial { Builder, Trial }
 
 // A pipe can only be read once, and in order, so its text is held whole.
 type Content = file(io.File, system.Stat) | text(Text)
