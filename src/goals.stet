@@ -6,16 +6,16 @@ pub table Want | sign: F64 {
   less         | -1.0
 }
 
-// `column` is the trait's position in the trial. A weight is finite, and above zero.
-pub data Goal { column: Size, want: Want, weight: F64 }
+// `position` is the trait's place among the header's traits. A weight is finite, and above zero.
+pub data Goal { position: Size, want: Want, weight: F64 }
 
 pub fn parse(text: Str, traits: [Text]) -> List<Goal> {
   // Each goal is about one of the trial's traits, and no trait has two.
   claim if succeeds {
     every j, goal in result {
-      goal.column < traits.size
+      goal.position < traits.size
         and goal.weight > 0.0
-        and every i in 0..j { result[i].column != goal.column }
+        and every i in 0..j { result[i].position != goal.position }
     }
   }
 
@@ -27,9 +27,9 @@ pub fn parse(text: Str, traits: [Text]) -> List<Goal> {
   while sheet.next_row(edit reader) {
     line = reader.line
     name = name_in(reader.row[trait_at])
-    column = traits.find(name)
+    position = traits.find(name)
       else fail Mistake { line, message: "the trial has no trait called {name}" }
-    if goals.any(goal => goal.column == column) {
+    if goals.any(goal => goal.position == position) {
       fail Mistake { line, message: "{name} already has a goal" }
     }
 
@@ -37,7 +37,7 @@ pub fn parse(text: Str, traits: [Text]) -> List<Goal> {
       else fail Mistake { line, message: "want should be more or less" }
     weight = parse_weight(reader.row[weight_at].trim())
       else fail Mistake { line, message: "the weight should be a number above zero" }
-    goals.push(Goal { column, want, weight })
+    goals.push(Goal { position, want, weight })
   }
 
   if goals.is_empty() {

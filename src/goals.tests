@@ -6,8 +6,10 @@ fn refusal(rows: Str) -> Text {
 }
 
 test "goals name their traits, and other columns are ignored" {
-  expect parse("Weight,trait,want,why\n0.5, mildew ,Less,sprays\n2,yield,more,\n", trait_names)
-    == [Goal { column: 2, want: :less, weight: 0.5 }, Goal { column: 0, want: :more, weight: 2.0 }]
+  expect parse("Weight,trait,want,why\n0.5, mildew ,Less,sprays\n2,yield,more,\n", trait_names) == [
+    Goal { position: 2, want: :less, weight: 0.5 },
+    Goal { position: 0, want: :more, weight: 2.0 },
+  ]
 }
 
 test "a bad goal is refused" {

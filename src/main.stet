@@ -214,7 +214,7 @@ fn choose(trial_file: cli.File, goals_file: cli.File, season: NextSeason, option
   claim before ranking.criteria_of(fitted) {
     last read_goals returned wanted
       and last Source.read(_, kept) returned book
-      and kept == wanted.map(goal => goal.column)
+      and kept == wanted.map(goal => goal.position)
       and last fit_traits(fitted_book, rounds, _) returned fits
       and identical(fitted_book, book)
       and rounds == options.rounds
@@ -260,14 +260,14 @@ fn choose(trial_file: cli.File, goals_file: cli.File, season: NextSeason, option
   var wanted = List<Goal>()
   field_book = read_trial(trial_file, header => {
     wanted = read_goals(goals_file, header)
-    wanted.map(goal => goal.column)
+    wanted.map(goal => goal.position)
   })
 
   checks = season.find_checks(field_book)
   fitted = ranking.pair_up(wanted, fit_traits(field_book, options.rounds, :merits))
   for each in fitted {
     if report.reason_to_ignore(each) is some(reason) {
-      warn(report.left_out(field_book.traits[each.goal.column], reason))
+      warn(report.left_out(field_book.traits[each.column], reason))
     }
   }
 

@@ -5,15 +5,16 @@ import ./lanes { LaneSet, has_lane, lane_set, width }
 import ./results { Estimates, Fit, Percent, as_percent }
 import ./trial { Trial }
 
-pub data FittedGoal { goal: Goal, fit: Fit }
+// `column` is where the goal's trait is in the trial, which holds just the goals' traits.
+pub data FittedGoal { goal: Goal, column: Size, fit: Fit }
 
 // A goal that has a say. The ranking sees nothing else of the goals or the fits.
-pub data Criterion { goal: Goal, estimates: Estimates }
+pub data Criterion { goal: Goal, column: Size, estimates: Estimates }
 
 // A trait that settled with no differences between varieties has nothing to rank them by.
 pub fn FittedGoal.criterion(self) -> Criterion? {
   :settled(estimates) = @fit.outcome else return none
-  if estimates.spread > 0.0 { Criterion { goal: @goal, estimates } } else { none }
+  if estimates.spread > 0.0 { Criterion { goal: @goal, column: @column, estimates } } else { none }
 }
 
 // Takes the fits of a trial that was read with a column for each goal, in order, and no others.
@@ -23,7 +24,7 @@ pub fn pair_up(wanted: [Goal], take fits: List<Fit>) -> List<FittedGoal> {
 
   var fitted = List<FittedGoal>()
   for column, fit in take fits {
-    fitted.push(FittedGoal { goal: Goal { ..wanted[column], column }, fit })
+    fitted.push(FittedGoal { goal: wanted[column], column, fit })
   }
 
   fitted
@@ -31,7 +32,7 @@ pub fn pair_up(wanted: [Goal], take fits: List<Fit>) -> List<FittedGoal> {
 
 pub spec fn are_paired(wanted: [Goal], fits: [Fit], fitted: [FittedGoal]) -> Bool {
   fitted.size == wanted.size and fits.size == wanted.size and every column, each in fitted {
-    identical(each.goal, Goal { ..wanted[column], column }) and identical(each.fit, fits[column])
+    identical(each, FittedGoal { goal: wanted[column], column, fit: fits[column] })
   }
 }
 
@@ -56,6 +57,7 @@ pub spec fn stands_for(criterion: Criterion, fitted: FittedGoal) -> Bool {
     and found.spread > 0.0
     and identical(criterion.estimates, found)
     and identical(criterion.goal, fitted.goal)
+    and criterion.column == fitted.column
 }
 
 // Striking out the goals whose traits didn't settle leaves the very same criteria.
@@ -144,10 +146,10 @@ simd fn measured_plots(field_book: Trial, criteria: [Criterion]) -> List<Bool> {
 // The trial also holds the traits that were left out, and their plots mustn't count.
 fn used_lanes(criteria: [Criterion], group: Size) -> LaneSet {
   claim every k in 0..width {
-    has_lane(result, k) == any each in criteria { each.goal.column == group * width + k }
+    has_lane(result, k) == any each in criteria { each.column == group * width + k }
   }
 
-  lane_set(k => criteria.any(each => each.goal.column == group * width + k))
+  lane_set(k => criteria.any(each => each.column == group * width + k))
 }
 
 // The weights, scaled to add up to 1. Dividing by the largest first keeps the sum finite.

@@ -30,7 +30,8 @@ fn fitted_goal(column: Size, want: Want, weight: F64, spread: F64, effects: [F64
   }
 
   FittedGoal {
-    goal: Goal { column, want, weight },
+    goal: Goal { position: column, want, weight },
+    column,
     fit: Fit { plots: 3, outcome: :settled(estimates) },
   }
 }
@@ -66,7 +67,8 @@ test "a tie goes to the more reliable score, and then by name" {
 
 test "a trait that didn't settle, or in which varieties don't differ, changes nothing" {
   unsettled = FittedGoal {
-    goal: Goal { column: 2, want: :more, weight: 100.0 },
+    goal: Goal { position: 2, want: :more, weight: 100.0 },
+    column: 2,
     fit: Fit { plots: 4, outcome: :unsettled(each(Obstacle.all)) },
   }
 

@@ -51,9 +51,9 @@ fn RankingColumn.headed(self, field_book: Trial, criteria: [Criterion], format: 
 
   match self {
     :standing(own) => Column(own.name, own.align, format)
-    :expected(number) => Column(field_book.traits[criteria[number].goal.column], :right, format)
+    :expected(number) => Column(field_book.traits[criteria[number].column], :right, format)
     :trait_plots(number) => {
-      name = field_book.traits[criteria[number].goal.column]
+      name = field_book.traits[criteria[number].column]
       Column(if format is :csv { "{name} plots" } else { "plots" }, :right, format)
     }
   }

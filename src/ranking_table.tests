@@ -18,7 +18,7 @@ fn plain_varieties(
   var header: List<Text> = ["rank", "variety", "score", "plots", "reliability", "grow", "verdict"]
   var alignments: List<Align> = [:right, :left, :right, :right, :right, :right, :left]
   for criterion in criteria {
-    name = field_book.traits[criterion.goal.column]
+    name = field_book.traits[criterion.column]
     header.push(name)
     header.push(if format is :csv { "{name} plots" } else { "plots" })
     alignments.extend([:right, :right])
@@ -84,7 +84,8 @@ test "the list of varieties is what the plain version makes" (
   field_book = parse(text)
   fits = fit_traits(field_book, 50, :merits)
   criteria = criteria_of(List.filled_by(3, column => FittedGoal {
-    goal: Goal { column, want: :more, weight: 1.0 },
+    goal: Goal { position: column, want: :more, weight: 1.0 },
+    column,
     fit: fits[column],
   }))
 

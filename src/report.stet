@@ -88,7 +88,7 @@ pub fn goals(names: [Text], fitted: [FittedGoal]) -> Text {
   (columns, blank) = (GoalsColumn.all, Format.aligned.blank())
   var rows: List<List<Text>> = [columns.map(column => Text(column.name))]
   for each in fitted {
-    rows.push(columns.map(column => column.cell(names[each.goal.column], each) else blank))
+    rows.push(columns.map(column => column.cell(names[each.column], each) else blank))
   }
 
   render(rows, columns.map(column => column.align), :aligned)
