@@ -10,7 +10,7 @@ import ./header { Header }
 import ./hills { hills_of_trait }
 import ./lanes { width }
 import ./outbox { Outbox, Printout, Tray }
-import ./ranking
+import ./ranking { Criterion, FittedGoal }
 import ./ranking_table
 import ./report
 import ./results { Fit, Percent, PlotCount }
@@ -65,30 +65,39 @@ fn mistake_in(file: cli.File, mistake: sheet.Mistake) -> Failure {
   Failure { exit_code: 1, message: "{file.text()}, line {mistake.line}: {mistake.message}" }
 }
 
-// Reads just the traits that `choose` picks from the header's, and warns of their wild
-// measurements. A mistake in the trial is reported ahead of one in that choice.
-fn read_trial(file: cli.File, choose: fn(Header) -> List<Size> fails Failure) -> Trial {
-  {
-    source = Source.open(file.path())
-    kept = choose(source.header) catch failure {
-      _ = source.read([])
-      fail failure
-    }
-
-    field_book = source.read(kept)
-    warn_of_wild(field_book)
-    field_book
-  } catch e {
+fn open_trial(file: cli.File) -> Source {
+  Source.open(file.path()) catch e {
     fail match e {
       sheet.Mistake(mistake) => mistake_in(file, mistake)
       io.Error(reason) => unreadable(reason)
-      Failure(failure) => failure
     }
   }
 }
 
+// Reads just the traits at the positions `kept` among the header's, and warns of their wild
+// measurements.
+fn read_trial(file: cli.File, take source: Source, kept: [Size]) -> Trial {
+  field_book = source.read(kept) catch e {
+    fail match e {
+      sheet.Mistake(mistake) => mistake_in(file, mistake)
+      io.Error(reason) => unreadable(reason)
+    }
+  }
+
+  warn_of_wild(field_book)
+  field_book
+}
+
+// A mistake in the trial is reported ahead of a `later` one, in the choice of its traits.
+fn first_failure(file: cli.File, take source: Source, take later: Failure) -> Failure {
+  _ = read_trial(file, source, []) catch failure { return failure }
+  later
+}
+
 fn traits(file: cli.File, options: Options) -> Text {
-  field_book = read_trial(file, header => header.all_traits())
+  source = open_trial(file)
+  kept = source.header.all_traits()
+  field_book = read_trial(file, source, kept)
   report.traits(field_book, fit_traits(field_book, options.rounds, :summary), options.format())
 }
 
@@ -103,7 +112,7 @@ fn warn_of_wild(field_book: Trial) uses Stderr {
   for warning in warnings { warn(warning) }
 }
 
-fn Selection.columns(self, header: Header) -> List<Size> {
+fn Selection.positions(self, header: Header) -> List<Size> {
   if @traits.is_empty() { return header.all_traits() }
   names = header.trait_names()
   @traits.map(name => {
@@ -128,7 +137,9 @@ fn print_pieces(pieces: [Text]) {
 
 // The output is far larger than the trial, so each group is printed as soon as its turn comes.
 fn estimates(file: cli.File, selection: Selection, options: Options) {
-  field_book = read_trial(file, header => selection.columns(header))
+  source = open_trial(file)
+  kept = selection.positions(source.header) catch e { fail first_failure(file, source, e) }
+  field_book = read_trial(file, source, kept)
   csv_sheet = if options.csv { Sheet(field_book) } else { none }
   with Outbox = Tray() {
     _ = map_groups(
@@ -178,6 +189,26 @@ fn read_goals(file: cli.File, header: Header) -> List<Goal> {
   goals.parse(text, header.trait_names()) catch e { fail mistake_in(file, e) }
 }
 
+// The trial gets a column for each goal, in order.
+fn read_trial_and_goals(trial_file: cli.File, goals_file: cli.File) -> (Trial, List<Goal>) {
+  source = open_trial(trial_file)
+  wanted = read_goals(goals_file, source.header) catch e {
+    fail first_failure(trial_file, source, e)
+  }
+
+  (read_trial(trial_file, source, wanted.map(goal => goal.position)), wanted)
+}
+
+fn NextSeason.budget(self, field_book: Trial) -> Budget {
+  Budget {
+    available: @plots,
+    each: @each,
+    extra: @extra,
+    min_reliability: @min_reliability,
+    checks: @find_checks(field_book),
+  }
+}
+
 fn NextSeason.find_checks(self, field_book: Trial) -> Set<Size> {
   // The checks are the varieties that were named, and no others.
   claim fails == any name in @checks { not field_book.varieties.has(label_in(name)) }
@@ -200,6 +231,36 @@ fn NextSeason.find_checks(self, field_book: Trial) -> Set<Size> {
   }))
 }
 
+// Warns of each goal that has no say, and fails if none is left.
+fn usable_criteria(field_book: Trial, fitted: [FittedGoal]) -> List<Criterion> {
+  for each in fitted {
+    if report.reason_to_ignore(each) is some(reason) {
+      warn(report.left_out(field_book.traits[each.column], reason))
+    }
+  }
+
+  criteria = ranking.criteria_of(fitted)
+  if criteria.is_empty() {
+    fail Failure { exit_code: 1, message: "no goal is left to rank the varieties by" }
+  }
+
+  criteria
+}
+
+// As CSV, it's just the ranking.
+fn print_shortlist(
+  field_book: Trial,
+  fitted: [FittedGoal],
+  criteria: [Criterion],
+  list: Shortlist,
+  format: Format,
+) {
+  listing = ranking_table.render(field_book, criteria, list, format)
+  if format is :aligned { print("{report.goals(field_book.traits, fitted)}\n") }
+  print_pieces(listing)
+  if format is :aligned { print("\n{report.summary(list)}") }
+}
+
 fn too_few_plots(budget: Budget) -> Failure {
   needed = i128(budget.checks.size) * budget.each
   Failure {
@@ -208,6 +269,7 @@ fn too_few_plots(budget: Budget) -> Failure {
   }
 }
 
+// The steps of `shortlist`. Its claims say that each step is given what the one before it found.
 fn choose(trial_file: cli.File, goals_file: cli.File, season: NextSeason, options: Options) {
   // The trial is read with the goals' columns, in order, and each goal gets the fit at its
   // position.
@@ -257,38 +319,12 @@ fn choose(trial_file: cli.File, goals_file: cli.File, season: NextSeason, option
     last ranking_table.render returned listing and print_pieces(listing) returned _
   }
 
-  var wanted = List<Goal>()
-  field_book = read_trial(trial_file, header => {
-    wanted = read_goals(goals_file, header)
-    wanted.map(goal => goal.position)
-  })
-
-  checks = season.find_checks(field_book)
+  (field_book, wanted) = read_trial_and_goals(trial_file, goals_file)
+  budget = season.budget(field_book)
   fitted = ranking.pair_up(wanted, fit_traits(field_book, options.rounds, :merits))
-  for each in fitted {
-    if report.reason_to_ignore(each) is some(reason) {
-      warn(report.left_out(field_book.traits[each.column], reason))
-    }
-  }
-
-  criteria = ranking.criteria_of(fitted)
-  if criteria.is_empty() {
-    fail Failure { exit_code: 1, message: "no goal is left to rank the varieties by" }
-  }
-
-  budget = Budget {
-    available: season.plots,
-    each: season.each,
-    extra: season.extra,
-    min_reliability: season.min_reliability,
-    checks,
-  }
-
+  criteria = usable_criteria(field_book, fitted)
   list = Shortlist(field_book, criteria, budget) else fail too_few_plots(budget)
-  listing = ranking_table.render(field_book, criteria, list, options.format())
-  if not options.csv { print("{report.goals(field_book.traits, fitted)}\n") }
-  print_pieces(listing)
-  if not options.csv { print("\n{report.summary(list)}") }
+  print_shortlist(field_book, fitted, criteria, list, options.format())
 }
 
 fn run(options: Options) {
