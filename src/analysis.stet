@@ -1,4 +1,4 @@
-// What both fits work out for a single trait, before their rounds and after them.
+// What each of the three fits works out for a single trait, before its rounds and after them.
 import ./results { FieldEffect, Obstacle }
 import ./search { Search }
 

@@ -2,7 +2,7 @@
 import cores
 import tasks
 import ./design { Design }
-import ./fit
+import ./first_fit
 import ./hill_fit
 import ./hill_tally { HillLayout }
 import ./lanes { width }
@@ -60,7 +60,7 @@ fn Worker.fit(edit self, group: Size) -> GroupFits {
           and fits.get(k) is some(some(found))
           and identical(found, own)
       })
-      or (any fit.fit_group(_, _, asked, rounds, _) returned fits {
+      or (any first_fit.fit_group(_, _, asked, rounds, _) returned fits {
         asked == group
           and rounds == @job.max_rounds
           and fits.get(k) is some(found)
@@ -90,12 +90,12 @@ fn Worker.fit(edit self, group: Size) -> GroupFits {
   }
 
   found = fill_gaps(found, quick_fits)
-  var fits = List<Fit>(), slow_fits = List<Fit>()
+  var fits = List<Fit>(), first_fits = List<Fit>()
   if found.any(each => each is none) {
-    slow_fits = fit.fit_group(field_book, @job.layout, group, @job.max_rounds, @job.detail)
+    first_fits = first_fit.fit_group(field_book, @job.layout, group, @job.max_rounds, @job.detail)
   }
 
-  for k, each in take found { fits.push(each else slow_fits[k]) }
+  for k, each in take found { fits.push(each else first_fits[k]) }
 
   // The quick fit counts varieties by slots and the rest by cells, so each is a check on the other.
   if not fits.all(each => each.adds_up(@job.detail)) { panic("a trait's numbers of plots add up") }

@@ -1,5 +1,6 @@
 // Fits the traits of a trial with hills, eight at a time and one in each lane. It leaves a trait
-// that has no spare harvests to the other fits, since nothing tells its spots from its noise.
+// that has no spare harvests to the quick fit or the first, since nothing tells its spots from its
+// noise.
 import ./analysis { Analysis, can_be_fitted, start, whole }
 import ./groundwork { Groundwork, Spots }
 import ./hill_equations { HillRound, play_round }

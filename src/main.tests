@@ -4,7 +4,8 @@ import random
 import server/scenarios { CommandResult, run_command, start_command, write_file }
 import ./made_up { MadeUpPlot, as_csv, as_recorded, breed }
 
-// Yield is the balanced example of fit.tests. Dee's was never weighed, and mildew was scored once.
+// Yield is the balanced example of first_fit.tests. Dee's was never weighed, and mildew was scored
+// once.
 pub const small_trial = """
   variety,block,year,yield,oil,mildew
   Ann,north,2025,11,2.0,1

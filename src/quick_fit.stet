@@ -1,10 +1,10 @@
 // The fit for trials with many blocks and years, where an inverse in every round costs too much.
 //
-// It searches as fit.stet does, but with the solver's rough doubt, which brings the ratio to about
-// four digits. It inverts there, corrects the rough doubt by what that shows, and closes in on the
-// ratio. If that moves it far enough to matter, it inverts again. Last, it surveys the likelihood
-// with what that inverse shows. It gives up on any trait that it can't be sure of, or that may have
-// another peak as high, and leaves that to fit.stet.
+// It searches as first_fit.stet does, but with the solver's rough doubt, which brings the ratio to
+// about four digits. It inverts there, corrects the rough doubt by what that shows, and closes in
+// on the ratio. If that moves it far enough to matter, it inverts again. Last, it surveys the
+// likelihood with what that inverse shows. It gives up on any trait that it can't be sure of, or
+// that may have another peak as high, and leaves that to first_fit.stet.
 import ./analysis { Analysis, can_be_fitted, field_effects, start, unbounded_ratio, whole }
 import ./ceiling { Kind, Outline, Probe, penalty_change }
 import ./design { Design, max_plots, seedling_years }
@@ -17,7 +17,7 @@ import ./solver { Judge, Solver }
 import ./survey { Survey }
 
 // A search that takes more rounds than this isn't left to the rough doubt. To close in takes a few
-// more, so callers that allow fewer than `min_rounds` in all need fit.stet's own count.
+// more, so callers that allow fewer than `min_rounds` in all need first_fit.stet's own count.
 const max_rough_rounds = 14
 pub const min_rounds = 30
 
@@ -308,8 +308,8 @@ fn QuickFitter.noise_variance(self, k: Size, each: Trait) -> F64 {
   @solver.residual_squares[k] / each.freedom()
 }
 
-// Takes fit.stet's steps until the ratio is near. For the exact doubt it inverts in every round,
-// and so is as sure of each step as fit.stet is.
+// Takes first_fit.stet's steps until the ratio is near. For the exact doubt it inverts in every
+// round, and so is as sure of each step as first_fit.stet is.
 fn QuickFitter.search(edit self, lanes: LaneSet, doubt: Doubt) {
   var open = lanes, searches = @traits.map(each => each?.first_search)
   @each_trait(lanes, (_, edit each) => {
@@ -463,8 +463,9 @@ fn QuickFitter.errors(self, k: Size, each: Trait) -> (F64, F64) {
   (each.effect_of(rounded), each.effect_of(drifted))
 }
 
-// Whether fit.stet would agree that the ratio is zero, or that it isn't. Round numbers in a regular
-// trial often make the excess at zero exactly zero, and rounding then puts it on either side.
+// Whether first_fit.stet would agree that the ratio is zero, or that it isn't. Round numbers in a
+// regular trial often make the excess at zero exactly zero, and rounding then puts it on either
+// side.
 fn QuickFitter.is_sure_about_zero(self, k: Size, each: Trait) -> Bool {
   (rounded, drifted) = @excess_errors(k, each)
   clearance = if each.ratio == 0.0 {

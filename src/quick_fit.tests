@@ -1,4 +1,4 @@
-import ./fit { fit_group }
+import ./first_fit { fit_group }
 import ./fitting { fit_traits }
 import ./layout { Layout }
 import ./made_up {
@@ -36,7 +36,7 @@ fn expect_near(found: Fit, expected: Fit, detail: Detail) {
   }
 }
 
-// Compares with the fit that inverts in every round. Returns how many traits got a quick fit.
+// Compares with the first fit. Returns how many traits got a quick fit.
 fn compared(made: [MadeUpPlot], detail: Detail) -> Int {
   field_book = parse(as_csv(made))
   expected = fit_group(field_book, Layout(field_book), 0, min_rounds, detail)
@@ -245,9 +245,9 @@ test "a trait's quick fit is exactly the same in any lane, beside any traits" (
 test "with many blocks, each trait gets the quick fit or else the first, and few rounds still count" {
   field_book = parse(as_csv(breed(1, 60, 40, 8)))
   (layout, quick) = (Layout(field_book), quick_fits(field_book, :merits))
-  slow = fit_group(field_book, layout, 0, 50, :merits)
+  first = fit_group(field_book, layout, 0, 50, :merits)
   expect quick.has(none) and quick.any(each => each is not none)
-  expect fit_traits(field_book, 50, :merits) == List.filled_by(8, k => quick[k] else slow[k])
+  expect fit_traits(field_book, 50, :merits) == List.filled_by(8, k => quick[k] else first[k])
   expect fit_traits(field_book, 2, :merits) == fit_group(field_book, layout, 0, 2, :merits)
 }
 

@@ -101,7 +101,8 @@ pub fn Search.is_bracketed(self) -> Bool { @too_low is not none and @too_high is
 fn is_narrow(low: F64, high: F64) -> Bool { high - low <= tolerance * high }
 
 // Until the answer is bracketed, every step is a factor of four. A likelihood can have two peaks,
-// and with fixed steps both fits climb the same one. survey.stet says if another is higher.
+// and with fixed steps the first fit and the quick fit climb the same one. survey.stet says if
+// another is higher.
 fn Search.step(edit self, excess: F64, best: Round) {
   proved require not @is_settled
 

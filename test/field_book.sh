@@ -1,6 +1,6 @@
 #!/bin/sh
 # Runs each command of the built program on a ten-year field book of 300 blocks and 15,000
-# varieties, and compares the quick fit with the other, which --rounds 29 asks for.
+# varieties, and compares the quick fit with the first, which --rounds 29 asks for.
 set -eu
 
 python3 "$(dirname "$0")/../test/make_field_book.py" 1500 "${TRAITS:-24}" 300 > book.csv

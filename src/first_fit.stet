@@ -1,5 +1,6 @@
-// Fits traits eight at a time, one in each lane, and round after round until each has settled. This
-// fit takes any trial. quick_fit.stet is faster for most that have many blocks.
+// The first fit, so called because the other two were added to it. It fits traits eight at a time,
+// one in each lane, and round after round until each has settled. It takes any trait, but finds no
+// spot, and quick_fit.stet is faster for most trials that have many blocks.
 import ./analysis { Lane, can_be_fitted, start, whole }
 import ./ceiling { Outline, Probe, kinds_of, penalty_change }
 import ./equations { Evidence, Field, solve_field, weigh_varieties }

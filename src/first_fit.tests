@@ -218,7 +218,7 @@ test "on ordinary trials, each fit is at the highest peak" {
   })
 }
 
-// For one of these traits, both fits climb to a lower peak at 0.
+// For one of these traits, the first fit and the quick fit climb to a lower peak at 0.
 test "a trait that's far from a bell curve is at its highest peak" {
   each_fit(as_recorded(breed(865, 18, 29, 8), 865), (fit, plots) => {
     expect_peak(fit, plots)
