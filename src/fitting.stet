@@ -45,7 +45,8 @@ fn Worker.new(job: Job) -> Worker {
 // A fit for each of a group's traits. They carry its number, since the cores finish in any order.
 pub type GroupFits { pub readonly group: Size, pub readonly fits: List<Fit> }
 
-// Which fit a trait gets depends on that trait alone.
+// A trait gets the fit with hills, else the quick fit, else the first fit. Which one it gets
+// depends on that trait alone.
 fn Worker.fit(edit self, group: Size) -> GroupFits {
   claim result.group == group and result.fits.size == @job.field_book.traits_in(group).size
 
@@ -77,42 +78,39 @@ fn Worker.fit(edit self, group: Size) -> GroupFits {
 
   field_book = @job.field_book
   count = field_book.traits_in(group).size
-  var found = List<Fit?>(), quick_fits = List<Fit?>()
+
+  // A fit has none for each trait that it leaves, and the next only runs if some trait is left.
+  var with_hills = List<Fit?>.filled(width, none), quick = List<Fit?>.filled(width, none)
+  var first = List<Fit>()
   if @job.hill_plan is some(hill_plan) {
-    found =
+    with_hills =
       hill_fit.fit_group(field_book, @job.layout, hill_plan, group, @job.max_rounds, @job.detail)
   }
 
-  found.truncate(count)
-  found.grow_to(count, none)
-  if found.any(each => each is none) and edit @quick is some(quick) {
-    quick_fits = quick.fit(field_book.measurements, group)
+  if is_any_left(count, with_hills, quick) and edit @quick is some(fitter) {
+    quick = fitter.fit(field_book.measurements, group)
   }
 
-  found = fill_gaps(found, quick_fits)
-  var fits = List<Fit>(), first_fits = List<Fit>()
-  if found.any(each => each is none) {
-    first_fits = first_fit.fit_group(field_book, @job.layout, group, @job.max_rounds, @job.detail)
+  if is_any_left(count, with_hills, quick) {
+    first = first_fit.fit_group(field_book, @job.layout, group, @job.max_rounds, @job.detail)
   }
 
-  for k, each in take found { fits.push(each else first_fits[k]) }
+  var fits = List<Fit>()
+  for k in 0..count {
+    fits.push(with_hills[k].take() else quick[k].take() else first[k])
+  }
 
   // The quick fit counts varieties by slots and the rest by cells, so each is a check on the other.
   if not fits.all(each => each.adds_up(@job.detail)) { panic("a trait's numbers of plots add up") }
   GroupFits { group, fits }
 }
 
-fn fill_gaps(take fits: List<Fit?>, take others: List<Fit?>) -> List<Fit?> {
-  claim result.size == (old fits).size
-  claim every k, own in old fits {
-    identical(result[k], if own is none and k < (old others).size { (old others)[k] } else { own })
+fn is_any_left(count: Size, with_hills: [Fit?], quick: [Fit?]) -> Bool {
+  for k in 0..count {
+    if with_hills[k] is none and quick[k] is none { return true }
   }
 
-  for k, other in take others {
-    if k < fits.size and fits[k] is none { fits[k] = other }
-  }
-
-  fits
+  false
 }
 
 // Hands out the groups in order.
