@@ -62,50 +62,50 @@ pub fn Design.slot_count(self) -> Size { @slots.size + seedling_years * @seedlin
 
 // Returns none if the trial is too large for positions of 16 bits, or for counts in single
 // precision.
-pub fn Design.new(plan: Layout) -> Design? {
-  claim (result is not none) == (plan.level_count < 65_535 and plan.places.size <= 16_777_216)
+pub fn Design.new(layout: Layout) -> Design? {
+  claim (result is not none) == (layout.level_count < 65_535 and layout.places.size <= 16_777_216)
 
-  side = plan.level_count + 1
-  if side > u16.max_value() or plan.places.size > max_plots { return none }
+  side = layout.level_count + 1
+  if side > u16.max_value() or layout.places.size > max_plots { return none }
 
-  var plot_counts = List.filled(plan.variety_count, 0)
-  for place in plan.places { plot_counts[place.variety] += 1 }
+  var plot_counts = List.filled(layout.variety_count, 0)
+  for place in layout.places { plot_counts[place.variety] += 1 }
 
   // Veterans of the same shape come together, so that loops over their visits are predictable.
   // Seedlings keep their order, so that a pass over the plots or the varieties reads memory in
   // order.
   var veteran_order = List<Size>(), seedling_order = List<Size>()
   for variety, plots in plot_counts {
-    levels = plan.levels_of(variety)
+    levels = layout.levels_of(variety)
     is_seedling =
-      plots <= seedling_years and levels.size == plots + 1 and levels[1] >= plan.block_count
+      plots <= seedling_years and levels.size == plots + 1 and levels[1] >= layout.block_count
     if is_seedling { seedling_order.push(variety) } else { veteran_order.push(variety) }
   }
 
   veteran_order.sort_by_int(
-    variety => -(plot_counts[variety] * side + plan.levels_of(variety).size)
+    variety => -(plot_counts[variety] * side + layout.levels_of(variety).size)
   )
-  var member_of = List.filled(plan.variety_count, u32(0))
+  var member_of = List.filled(layout.variety_count, u32(0))
   for member, variety in veteran_order + seedling_order { member_of[variety] = u32(member) }
 
   var veterans: List<Veteran> = [Veteran { first_slot: 0, first_visit: 0 }]
   var visit_levels = List<u16>(), veteran_slots = 0
   for variety in veteran_order {
-    for level in plan.levels_of(variety) { visit_levels.push(u16(level)) }
+    for level in layout.levels_of(variety) { visit_levels.push(u16(level)) }
     veteran_slots += plot_counts[variety]
     veterans.push(Veteran { first_slot: u32(veteran_slots), first_visit: u32(visit_levels.size) })
   }
 
   var cells = Cells(side)
-  for place in plan.places { cells.use(place.year, place.block) }
-  for level in 0..plan.level_count { cells.use(plan.level_count, level) }
+  for place in layout.places { cells.use(place.year, place.block) }
+  for level in 0..layout.level_count { cells.use(layout.level_count, level) }
   for variety in seedling_order {
-    for (later, earlier) in year_pairs(years_of(plan, variety)) { cells.use(later, earlier) }
+    for (later, earlier) in year_pairs(years_of(layout, variety)) { cells.use(later, earlier) }
   }
 
   (first_cells, cell_columns) = cells.number()
   seedlings = seedling_order.map(variety => {
-    (block, years) = (plan.levels_of(variety)[0], years_of(plan, variety))
+    (block, years) = (layout.levels_of(variety)[0], years_of(layout, variety))
     Seedling {
       block: u16(block),
       years: each_of(years, year => u16(year)),
@@ -116,8 +116,8 @@ pub fn Design.new(plan: Layout) -> Design? {
 
   var slots = List.filled(veteran_slots, Slot { block: 0, year: 0, block_visit: 0, year_visit: 0 })
   var next_slots = veterans.map(veteran => veteran.first_slot)
-  spots = plan.places.map(place => {
-    (member, first_visit) = (member_of[place.variety], plan.first_visits[place.variety])
+  spots = layout.places.map(place => {
+    (member, first_visit) = (member_of[place.variety], layout.first_visits[place.variety])
     cell = cells.at(place.year, place.block)
     if member >= veteran_order.size {
       first_slot = veteran_slots + seedling_years * (Int(member) - veteran_order.size)
@@ -138,8 +138,8 @@ pub fn Design.new(plan: Layout) -> Design? {
   })
 
   Design {
-    block_count: plan.block_count,
-    level_count: plan.level_count,
+    block_count: layout.block_count,
+    level_count: layout.level_count,
     member_of,
     spots,
     veterans,
@@ -151,8 +151,8 @@ pub fn Design.new(plan: Layout) -> Design? {
   }
 }
 
-fn years_of(plan: Layout, seedling: Size) -> [Size; seedling_years] {
-  levels = plan.levels_of(seedling)
+fn years_of(layout: Layout, seedling: Size) -> [Size; seedling_years] {
+  levels = layout.levels_of(seedling)
   [levels[1], levels[min(2, levels.size - 1)], levels[levels.size - 1]]
 }
 

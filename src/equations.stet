@@ -30,16 +30,16 @@ pub inline fn luck(plots: Lanes, ratio: Lanes) -> Lanes {
 
 // Estimates the block and year effects. `floors` says which levels to drop, as in `Matrix.invert`.
 pub simd fn solve_field(
-  plan: Layout,
+  layout: Layout,
   counts: Counts,
   sums: Sums,
   ratio: Lanes,
   floors: [Lanes],
 ) -> Field {
   var system = copy counts.levels, totals = copy sums.levels, squares = sums.squares
-  for variety in 0..plan.variety_count {
-    (first, end) = (plan.first_visits[variety], plan.first_visits[variety + 1])
-    levels = plan.visit_levels[first..end]
+  for variety in 0..layout.variety_count {
+    (first, end) = (layout.first_visits[variety], layout.first_visits[variety + 1])
+    levels = layout.visit_levels[first..end]
     plots = counts.visits[first..end]
     sum = sums.varieties[variety]
     share = times(ratio, luck(counts.varieties[variety], ratio))
@@ -63,18 +63,18 @@ pub simd fn solve_field(
 
 // Compares each variety's plots with the field around them.
 pub simd fn weigh_varieties(
-  plan: Layout,
+  layout: Layout,
   counts: Counts,
   sums: Sums,
   ratio: Lanes,
   field: Field,
   edit evidence: [Evidence],
 ) {
-  require evidence.size == plan.variety_count
+  require evidence.size == layout.variety_count
 
-  for variety in 0..plan.variety_count {
-    (first, end) = (plan.first_visits[variety], plan.first_visits[variety + 1])
-    levels = plan.visit_levels[first..end]
+  for variety in 0..layout.variety_count {
+    (first, end) = (layout.first_visits[variety], layout.first_visits[variety + 1])
+    levels = layout.visit_levels[first..end]
     plots = counts.visits[first..end]
 
     // `doubt` is the variance of the total field effect that's taken off the variety's sum.

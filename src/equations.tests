@@ -12,13 +12,13 @@ const text = """
 
 test "each lane pulls merits in by its own ratio" {
   field_book = parse(text)
-  plan = Layout(field_book)
+  layout = Layout(field_book)
   batch = Batch(field_book, 0)
-  (counts, sums) = (batch.counts(plan), batch.sums(plan))
+  (counts, sums) = (batch.counts(layout), batch.sums(layout))
   ratio = [0.5, 4.5, 0.0, 0.0, 0.0, 0.0, 0.0, 0.0]
-  field = solve_field(plan, counts, sums, ratio, List.filled(3, [1e-9; width]))
+  field = solve_field(layout, counts, sums, ratio, List.filled(3, [1e-9; width]))
   var evidence = List.filled(2, Evidence { pull: zeros, information: zeros })
-  weigh_varieties(plan, counts, sums, ratio, field, edit evidence)
+  weigh_varieties(layout, counts, sums, ratio, field, edit evidence)
 
   // Two plots keep 2r / (1 + 2r) of a lead. Half of the information goes to finding the average.
   (k, kept) = each((0, 0.5), (1, 0.9))

@@ -17,7 +17,7 @@ import ./trial { Trial }
 // Returns a fit for each of the group's traits.
 pub fn fit_group(
   field_book: Trial,
-  plan: Layout,
+  layout: Layout,
   group: Size,
   max_rounds: Int,
   detail: Detail,
@@ -30,7 +30,7 @@ pub fn fit_group(
     any Fitter.fit(_, lane, _) returned found { lane == k and identical(found, own) }
   }
 
-  var fitter = Fitter(plan, Batch(field_book, group))
+  var fitter = Fitter(layout, Batch(field_book, group))
   fitter.settle(max_rounds)
   fitter.move_to_highest_peaks()
   fitter.settle(max_rounds)
@@ -50,16 +50,16 @@ type Fitter {
     (@lanes[k] is :searching(_)) == can_be_fitted(@ground.analyses[k])
   }
 
-fn Fitter.new(plan: Layout, take batch: Batch) -> Fitter {
+fn Fitter.new(layout: Layout, take batch: Batch) -> Fitter {
   claim identical(result.ground.samples, (old batch).samples)
-    and identical(result.ground.plan, plan)
+    and identical(result.ground.layout, layout)
 
-  ground = Groundwork(plan, edit batch)
+  ground = Groundwork(layout, edit batch)
   Fitter {
     lanes: ground.analyses.map(analysis => start(analysis)),
     ground,
     field: Field { effects: [], inverse: Matrix.new(0), pivots: [], residual_squares: zeros },
-    evidence: List.filled(plan.variety_count, Evidence { pull: zeros, information: zeros }),
+    evidence: List.filled(layout.variety_count, Evidence { pull: zeros, information: zeros }),
   }
 }
 
@@ -92,8 +92,8 @@ fn Fitter.settle(edit self, max_rounds: Int) {
       if lane is :searching(each) { ratio[k] = each.ratio }
     }
 
-    @field = solve_field(@ground.plan, @ground.counts, @ground.sums, ratio, @ground.floors)
-    weigh_varieties(@ground.plan, @ground.counts, @ground.sums, ratio, @field, edit @evidence)
+    @field = solve_field(@ground.layout, @ground.counts, @ground.sums, ratio, @ground.floors)
+    weigh_varieties(@ground.layout, @ground.counts, @ground.sums, ratio, @field, edit @evidence)
     spread = spreads(@evidence)
     for k in 0..width {
       if not is_moving(@lanes[k], max_rounds) { continue }
@@ -130,9 +130,9 @@ fn Fitter.survey(self) -> List<Survey?> {
   while surveys.any(each => each?.wanted() is not none) {
     var ratio = zeros
     for k, each in surveys { ratio[k] = each?.wanted() else 0.0 }
-    field = solve_field(@ground.plan, @ground.counts, @ground.sums, ratio, @ground.floors)
-    evidence.grow_to(@ground.plan.variety_count, Evidence { pull: zeros, information: zeros })
-    weigh_varieties(@ground.plan, @ground.counts, @ground.sums, ratio, field, edit evidence)
+    field = solve_field(@ground.layout, @ground.counts, @ground.sums, ratio, @ground.floors)
+    evidence.grow_to(@ground.layout.variety_count, Evidence { pull: zeros, information: zeros })
+    weigh_varieties(@ground.layout, @ground.counts, @ground.sums, ratio, field, edit evidence)
     spread_there = spreads(evidence)
     for k in 0..width {
       if edit surveys[k] is some(each) and each.wanted() is not none {
@@ -218,7 +218,7 @@ fn Fitter.fit(self, k: Size, detail: Detail) -> Fit {
   }
 
   // Every number of plots is the plain count.
-  claim result.plots == measured_plots(@ground.plan.places, @ground.samples, k, :all)
+  claim result.plots == measured_plots(@ground.layout.places, @ground.samples, k, :all)
   claim if result.outcome is :settled(found) { @ground.has_exact_plots(k, detail, found) }
 
   Fit {

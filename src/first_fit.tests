@@ -275,10 +275,11 @@ test "of two peaks that are equally high, to a millionth, the lower repeatabilit
 }
 
 fn probe_at(edit fitter: Fitter, k: Size, ratio: F64) -> Probe {
-  (plan, ratios) = (fitter.ground.plan, [ratio; width])
-  field = solve_field(plan, fitter.ground.counts, fitter.ground.sums, ratios, fitter.ground.floors)
+  (layout, ratios) = (fitter.ground.layout, [ratio; width])
+  field =
+    solve_field(layout, fitter.ground.counts, fitter.ground.sums, ratios, fitter.ground.floors)
   weigh_varieties(
-    plan,
+    layout,
     fitter.ground.counts,
     fitter.ground.sums,
     ratios,
@@ -298,8 +299,8 @@ test "a probe's height is the likelihood's, and its ceiling is never below that"
 ) {
   made = as_recorded(shape.make(seed, 3, count), seed)
   field_book = parse(as_csv(made))
-  plan = Layout(field_book)
-  var fitter = Fitter(plan, Batch(field_book, 0))
+  layout = Layout(field_book)
+  var fitter = Fitter(layout, Batch(field_book, 0))
   ratios = steps.map(step => if step == 0 { 0.0 } else { 1e4 / 3.0.powi(16 - step) })
   [low, high, further] = ratios[1..].sorted_by(ratio => ratio) else panic("there are three")
   for k in 0..width {

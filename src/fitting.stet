@@ -21,25 +21,28 @@ type Job {
   detail: Detail,
   layout: Layout,
   design: Design?,  // if the quick fit is to be tried
-  hill_plan: HillLayout?,
+  hill_layout: HillLayout?,
 }
 
 fn Job.new(field_book: Trial, max_rounds: Int, detail: Detail) -> Job {
   claim result.max_rounds == max_rounds and identical(result.field_book, field_book)
-  claim (result.hill_plan is not none) == field_book.has_hills()
+  claim (result.hill_layout is not none) == field_book.has_hills()
 
   layout = Layout(field_book)
   is_quick = layout.level_count >= min_quick_levels and max_rounds >= quick_fit.min_rounds
   design = if is_quick { Design(layout) } else { none }
-  hill_plan = if field_book.has_hills() { HillLayout(field_book, layout) } else { none }
-  Job { field_book, max_rounds, detail, layout, design, hill_plan }
+  hill_layout = if field_book.has_hills() { HillLayout(field_book, layout) } else { none }
+  Job { field_book, max_rounds, detail, layout, design, hill_layout }
 }
 
 // One core's part of a job.
 type Worker { job: read Job, quick: QuickFitter? }
 
 fn Worker.new(job: Job) -> Worker {
-  Worker { job, quick: if job.design is some(plan) { QuickFitter(plan, job.detail) } else { none } }
+  Worker {
+    job,
+    quick: if job.design is some(design) { QuickFitter(design, job.detail) } else { none },
+  }
 }
 
 // A fit for each of a group's traits. They carry its number, since the cores finish in any order.
@@ -70,7 +73,7 @@ fn Worker.fit(edit self, group: Size) -> GroupFits {
   }
 
   // A trait that the fit with hills takes never gets a fit that counts its spots as merit.
-  claim if @job.hill_plan is not none {
+  claim if @job.hill_layout is not none {
     last hill_fit.fit_group returned fits and every k, own in result.fits {
       if fits.get(k) is some(some(found)) { identical(found, own) }
     }
@@ -82,9 +85,9 @@ fn Worker.fit(edit self, group: Size) -> GroupFits {
   // A fit has none for each trait that it leaves, and the next only runs if some trait is left.
   var with_hills = List<Fit?>.filled(width, none), quick = List<Fit?>.filled(width, none)
   var first = List<Fit>()
-  if @job.hill_plan is some(hill_plan) {
+  if @job.hill_layout is some(hill_layout) {
     with_hills =
-      hill_fit.fit_group(field_book, @job.layout, hill_plan, group, @job.max_rounds, @job.detail)
+      hill_fit.fit_group(field_book, @job.layout, hill_layout, group, @job.max_rounds, @job.detail)
   }
 
   if is_any_left(count, with_hills, quick) and edit @quick is some(fitter) {

@@ -11,7 +11,7 @@ import ./tally { Batch, Counts, Sums, measured_plots }
 pub const pivot_noise = 1e-11
 
 pub type Groundwork {
-  pub readonly plan: read Layout,
+  pub readonly layout: read Layout,
   pub readonly scale: Lanes,
   pub readonly samples: ProofOnly<List<Sample>>,
   pub readonly counts: Counts,
@@ -23,22 +23,23 @@ pub type Groundwork {
   pub readonly floors: List<Lanes>,
   pub readonly analyses: List<Analysis>,
 }
-  claim @counts.are_exact(@plan.places, @samples)
-  claim @counts.varieties.size == @plan.variety_count and @counts.levels.size == @plan.level_count
+  claim @counts.are_exact(@layout.places, @samples)
+  claim @counts.varieties.size == @layout.variety_count
+    and @counts.levels.size == @layout.level_count
   claim @analyses.size == width
 
 // Leaves the batch with the rough effects taken off.
-pub fn Groundwork.new(plan: Layout, edit batch: Batch) -> Groundwork {
-  claim identical(result.samples, (old batch).samples) and identical(result.plan, plan)
+pub fn Groundwork.new(layout: Layout, edit batch: Batch) -> Groundwork {
+  claim identical(result.samples, (old batch).samples) and identical(result.layout, layout)
 
   spec samples = batch.samples
-  counts = batch.counts(plan)
-  noise = List.filled(plan.level_count, lanes.times(counts.total, [pivot_noise; width]))
+  counts = batch.counts(layout)
+  noise = List.filled(layout.level_count, lanes.times(counts.total, [pivot_noise; width]))
   var inverse = copy counts.levels
   inverse.invert(noise)
-  rough_effects = inverse.times(batch.sums(plan).levels)
-  batch.subtract(plan, rough_effects)
-  sums = batch.sums(plan)
+  rough_effects = inverse.times(batch.sums(layout).levels)
+  batch.subtract(layout, rough_effects)
+  sums = batch.sums(layout)
 
   // What rounding left of the blocks and years mustn't pass for variation.
   var field_squares = sums.squares
@@ -46,14 +47,14 @@ pub fn Groundwork.new(plan: Layout, edit batch: Batch) -> Groundwork {
     field_squares = minus_product(field_squares, effect, sums.levels[level])
   }
 
-  var floors = List.filled(plan.level_count, zeros)
+  var floors = List.filled(layout.level_count, zeros)
   for level, edit floor in floors {
     for k in 0..width {
       floor[k] = if inverse.kept(level, k) { 0.0 } else { F64.infinity() }
     }
   }
 
-  field = solve_field(plan, counts, sums, [unbounded_ratio; width], noise)
+  field = solve_field(layout, counts, sums, [unbounded_ratio; width], noise)
   analyses = List.filled_by(width, k => {
     varieties = counts.varieties.count(plots => plots[k] > 0.0)
     Analysis {
@@ -67,7 +68,7 @@ pub fn Groundwork.new(plan: Layout, edit batch: Batch) -> Groundwork {
   })
 
   Groundwork {
-    plan,
+    layout,
     scale: batch.scale,
     samples: proof_only(samples),
     counts,
@@ -81,15 +82,15 @@ pub fn Groundwork.new(plan: Layout, edit batch: Batch) -> Groundwork {
 pub fn Groundwork.freedom(self, k: Size) -> F64 { @counts.total[k] - F64(@analyses[k].field_rank) }
 
 pub spec fn Groundwork.has_exact_plots(self, k: Int, detail: Detail, found: Estimates) -> Bool {
-  (detail is :summary or every variety in 0..@plan.variety_count {
-    found.merits.plots_of(variety) == measured_plots(@plan.places, @samples, k, :variety(variety))
+  (detail is :summary or every variety in 0..@layout.variety_count {
+    found.merits.plots_of(variety) == measured_plots(@layout.places, @samples, k, :variety(variety))
   })
-    and found.blocks.size + found.years.size == @plan.level_count
+    and found.blocks.size + found.years.size == @layout.level_count
     and (every block, each in found.blocks {
-      each.plots == measured_plots(@plan.places, @samples, k, :level(block))
+      each.plots == measured_plots(@layout.places, @samples, k, :level(block))
     })
     and (every year, each in found.years {
-      each.plots == measured_plots(@plan.places, @samples, k, :level(@plan.block_count + year))
+      each.plots == measured_plots(@layout.places, @samples, k, :level(@layout.block_count + year))
     })
 }
 
@@ -117,9 +118,9 @@ pub fn Groundwork.estimates(
     identical(result.repeatability, ratio / (1.0 + ratio)) and result.spot is none
   }
 
-  plots = List.filled_by(@plan.level_count, level => @counts.levels.row(level)[level][k])
+  plots = List.filled_by(@layout.level_count, level => @counts.levels.row(level)[level][k])
   prove every level, count in plots {
-    count == F64(measured_plots(@plan.places, @samples, k, :level(level)))
+    count == F64(measured_plots(@layout.places, @samples, k, :level(level)))
   }
 
   effects = List.filled_by(plots.size, level => @rough_effects[level][k] + field.effects[level][k])
@@ -127,11 +128,11 @@ pub fn Groundwork.estimates(
   // Adding to every block and taking from every year changes nothing, so one level is always
   // redundant. If more are, as when each block has one year, any split would be arbitrary.
   is_separable = @analyses[k].field_rank == plots.count(count => count > 0.0) - 1
-  (split, scale) = (@plan.block_count, @scale[k])
+  (split, scale) = (@layout.block_count, @scale[k])
   (block_average, blocks) = field_effects(plots[..split], effects[..split], scale, is_separable)
   (year_average, years) = field_effects(plots[split..], effects[split..], scale, is_separable)
   prove every year, each in years { plots[split + year].to_int() == each.plots }
-  merit_count = if detail is :merits { @plan.variety_count } else { 0 }
+  merit_count = if detail is :merits { @layout.variety_count } else { 0 }
   noise = field.residual_squares[k] / @freedom(k)
   total = if spots is some(own) { 1.0 + ratio + own.ratio } else { 1.0 + ratio }
   Estimates {

@@ -30,14 +30,14 @@ test "a ceiling meets the likelihood at each probe, and is never below it" (
 ) {
   made = on_hills(as_recorded(shape.make(seed, 3, count), seed))
   field_book = parse(as_csv(made))
-  plan = Layout(field_book)
+  layout = Layout(field_book)
   var batch = Batch(field_book, 0)
-  ground = Groundwork(plan, edit batch)
-  hill_plan = HillLayout(field_book, plan)
-  tally = HillTally(plan, hill_plan, batch)
+  ground = Groundwork(layout, edit batch)
+  hill_layout = HillLayout(field_book, layout)
+  tally = HillTally(layout, hill_layout, batch)
   places = probes.map(steps => ratios_at(steps))
   rounds =
-    places.map(at => play_round(ground, hill_plan, tally, [at.merit; width], [at.spot; width]))
+    places.map(at => play_round(ground, hill_layout, tally, [at.merit; width], [at.spot; width]))
 
   // The larger regions are cut off by the edge of the range.
   low = ratios_at(corners[0])
@@ -45,7 +45,7 @@ test "a ceiling meets the likelihood at each probe, and is never below it" (
   for k in 0..width {
     plots = measured(field_book, made, k)
     if model_of(plots) is none { continue }
-    (outline, likelihood) = (HillOutline(ground, hill_plan, tally, k), Likelihood(plots))
+    (outline, likelihood) = (HillOutline(ground, hill_layout, tally, k), Likelihood(plots))
     offset = outline.read(rounds[0], k, places[0]).height
       - likelihood.at(places[0].merit, places[0].spot).log
     var ceiling = HillCeiling(outline)

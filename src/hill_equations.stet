@@ -38,16 +38,16 @@ type Weights { hills: List<Lanes>, visits: List<Lanes>, varieties: List<Lanes> }
 
 pub fn play_round(
   ground: Groundwork,
-  hill_plan: HillLayout,
+  hill_layout: HillLayout,
   tally: HillTally,
   merit: Lanes,
   spot: Lanes,
 ) -> HillRound {
-  (system, totals, weights) = eliminate(ground, hill_plan, tally, merit, spot)
+  (system, totals, weights) = eliminate(ground, hill_layout, tally, merit, spot)
   var inverse = copy system
   pivots = inverse.invert(ground.floors)
   effects = system.solve(inverse, totals)
-  weigh(ground, hill_plan, tally, merit, spot, weights, Field {
+  weigh(ground, hill_layout, tally, merit, spot, weights, Field {
     effects,
     inverse,
     pivots,
@@ -58,29 +58,29 @@ pub fn play_round(
 // Returns both sides of the equations of the blocks and years.
 simd fn eliminate(
   ground: Groundwork,
-  hill_plan: HillLayout,
+  hill_layout: HillLayout,
   tally: HillTally,
   merit: Lanes,
   spot: Lanes,
 ) -> (Matrix, List<Lanes>, Weights) {
-  plan = ground.plan
-  var system = Matrix.new(plan.level_count), totals = List.filled(plan.block_count, zeros)
+  layout = ground.layout
+  var system = Matrix.new(layout.level_count), totals = List.filled(layout.block_count, zeros)
   totals.extend(tally.year_sums)
   for year in 0..tally.years.size {
-    system.row(plan.block_count + year)[plan.block_count..].copy_from(tally.years.row(year))
+    system.row(layout.block_count + year)[layout.block_count..].copy_from(tally.years.row(year))
   }
 
   var weights = Weights {
-    hills: List.filled(hill_plan.hills.size, zeros),
-    visits: List.filled(plan.visit_levels.size, zeros),
-    varieties: List.filled(plan.variety_count, zeros),
+    hills: List.filled(hill_layout.hills.size, zeros),
+    visits: List.filled(layout.visit_levels.size, zeros),
+    varieties: List.filled(layout.variety_count, zeros),
   }
 
-  for variety in 0..plan.variety_count {
-    edit visits = weights.visits[plan.first_visits[variety]..plan.first_visits[variety + 1]]
+  for variety in 0..layout.variety_count {
+    edit visits = weights.visits[layout.first_visits[variety]..layout.first_visits[variety + 1]]
     var total = zeros, sum = zeros
-    for hill in hill_plan.first_hills[variety]..hill_plan.first_hills[variety + 1] {
-      (site, crop) = (hill_plan.hills[hill], tally.crops[hill])
+    for hill in hill_layout.first_hills[variety]..hill_layout.first_hills[variety + 1] {
+      (site, crop) = (hill_layout.hills[hill], tally.crops[hill])
       weight = times(crop.plots, luck(crop.plots, spot))
       weights.hills[hill] = weight
       add_to(edit total, weight)
@@ -89,7 +89,7 @@ simd fn eliminate(
       add_to(edit totals[site.block], times(weight, crop.mean))
       system.add(site.block, site.block, weight)
       (harvests, swings) =
-        (hill_plan.harvests[site.first..site.end], tally.swings[site.first..site.end])
+        (hill_layout.harvests[site.first..site.end], tally.swings[site.first..site.end])
       for i, harvest in harvests {
         part = times(weight, swings[i].share)
         add_to(edit visits[harvest.visit], part)
@@ -103,7 +103,7 @@ simd fn eliminate(
     }
 
     weights.varieties[variety] = total
-    (levels, share) = (plan.levels_of(variety), times(merit, luck(total, merit)))
+    (levels, share) = (layout.levels_of(variety), times(merit, luck(total, merit)))
     for i, level in levels {
       factor = times(share, visits[i])
       totals[level] = minus_product(totals[level], factor, sum)
@@ -120,25 +120,25 @@ simd fn eliminate(
 // Compares each variety with the field around it, and each hill with its variety and that field.
 simd fn weigh(
   ground: Groundwork,
-  hill_plan: HillLayout,
+  hill_layout: HillLayout,
   tally: HillTally,
   merit: Lanes,
   spot: Lanes,
   weights: Weights,
   take field: Field,
 ) -> HillRound {
-  plan = ground.plan
-  var evidence = List.filled(plan.variety_count, Evidence { pull: zeros, information: zeros })
-  var hill_pulls = List.filled(hill_plan.hills.size, zeros)
-  var errors = List.filled(hill_plan.harvests.size, zeros)
+  layout = ground.layout
+  var evidence = List.filled(layout.variety_count, Evidence { pull: zeros, information: zeros })
+  var hill_pulls = List.filled(hill_layout.hills.size, zeros)
+  var errors = List.filled(hill_layout.harvests.size, zeros)
   var merits = Spread {}, spots = Spread {}, squares = zeros
 
   // `overlaps` has the covariance of each level's effect with the total that's taken off a variety.
-  var overlaps = List.filled(plan.level_count, zeros)
-  for variety in 0..plan.variety_count {
-    visits = weights.visits[plan.first_visits[variety]..plan.first_visits[variety + 1]]
-    (first, end) = (hill_plan.first_hills[variety], hill_plan.first_hills[variety + 1])
-    (levels, total) = (plan.levels_of(variety), weights.varieties[variety])
+  var overlaps = List.filled(layout.level_count, zeros)
+  for variety in 0..layout.variety_count {
+    visits = weights.visits[layout.first_visits[variety]..layout.first_visits[variety + 1]]
+    (first, end) = (hill_layout.first_hills[variety], hill_layout.first_hills[variety + 1])
+    (levels, total) = (layout.levels_of(variety), weights.varieties[variety])
     var lead = zeros, variance = zeros
     for hill in first..end {
       lead = plus_product(lead, weights.hills[hill], tally.crops[hill].mean)
@@ -164,9 +164,9 @@ simd fn weigh(
 
     share = times(merit, fraction)
     for hill in first..end {
-      (site, weight) = (hill_plan.hills[hill], weights.hills[hill])
+      (site, weight) = (hill_layout.hills[hill], weights.hills[hill])
       (harvests, swings) =
-        (hill_plan.harvests[site.first..site.end], tally.swings[site.first..site.end])
+        (hill_layout.harvests[site.first..site.end], tally.swings[site.first..site.end])
 
       // The hill's mean year effect, and the variance and the overlap of that with its block's.
       var weather = zeros

@@ -16,13 +16,18 @@ test "a round has the textbook's merits and reliabilities, and the likelihood's 
 ) {
   made = on_hills(shape.make(seed, size.0, size.1))
   field_book = parse(as_csv(made))
-  plan = Layout(field_book)
+  layout = Layout(field_book)
   var batch = Batch(field_book, 0)
-  ground = Groundwork(plan, edit batch)
-  hill_plan = HillLayout(field_book, plan)
+  ground = Groundwork(layout, edit batch)
+  hill_layout = HillLayout(field_book, layout)
   (merit, spot) = (4.0.powi(powers.0), 4.0.powi(powers.1))
-  round =
-    play_round(ground, hill_plan, HillTally(plan, hill_plan, batch), [merit; width], [spot; width])
+  round = play_round(
+    ground,
+    hill_layout,
+    HillTally(layout, hill_layout, batch),
+    [merit; width],
+    [spot; width],
+  )
   for k in 0..width {
     plots = measured(field_book, made, k)
     model = Model { ..model_of(plots) else continue, hills: indicators(plots, plot => plot.hill) }

@@ -17,8 +17,8 @@ import ./trial { Trial }
 // Returns each lane's fit, or none if it has no spare harvests.
 pub fn fit_group(
   field_book: Trial,
-  plan: Layout,
-  hill_plan: HillLayout,
+  layout: Layout,
+  hill_layout: HillLayout,
   group: Size,
   max_rounds: Int,
   detail: Detail,
@@ -34,9 +34,11 @@ pub fn fit_group(
   // The groundwork takes two inverses, which a group that's all left to the quick fit can do
   // without.
   var batch = Batch(field_book, group)
-  if HillTally(plan, hill_plan, batch).spare_harvests == zeros { return List.filled(width, none) }
+  if HillTally(layout, hill_layout, batch).spare_harvests == zeros {
+    return List.filled(width, none)
+  }
 
-  var fitter = HillFitter(plan, hill_plan, batch, max_rounds)
+  var fitter = HillFitter(layout, hill_layout, batch, max_rounds)
   fitter.settle()
   round = fitter.play(lane => lane.choice())
   List.filled_by(width, k => fitter.fit(k, round, detail))
@@ -54,7 +56,7 @@ fn Lane.choice(self) -> Ratios? {
 
 type HillFitter {
   ground: Groundwork,
-  hill_plan: read HillLayout,
+  hill_layout: read HillLayout,
   tally: HillTally,
   lanes: List<Lane>,
 }
@@ -77,23 +79,23 @@ spec fn suits(lane: Lane, analysis: Analysis, spare_harvests: F64) -> Bool {
 }
 
 fn HillFitter.new(
-  plan: Layout,
-  hill_plan: HillLayout,
+  layout: Layout,
+  hill_layout: HillLayout,
   take batch: Batch,
   max_rounds: Int,
 ) -> HillFitter {
-  ground = Groundwork(plan, edit batch)
-  tally = HillTally(plan, hill_plan, batch)
+  ground = Groundwork(layout, edit batch)
+  tally = HillTally(layout, hill_layout, batch)
   lanes = List<Lane>.filled_by(width, k => {
     (analysis, spare) = (ground.analyses[k], whole(tally.spare_harvests[k]))
     if spare == 0 { return :no_spare_harvests }
     if obstacle_to(analysis, spare) is some(obstacle) { return :stopped(obstacle) }
-    outline = HillOutline(ground, hill_plan, tally, k)
+    outline = HillOutline(ground, hill_layout, tally, k)
     guess = first_guess(analysis, outline.hill_count, spare, tally.spare_squares[k])
     :searching(HillSurvey(outline, guess, max_rounds))
   })
 
-  HillFitter { ground, hill_plan, tally, lanes }
+  HillFitter { ground, hill_layout, tally, lanes }
 }
 
 fn obstacle_to(analysis: Analysis, spare_harvests: Size) -> Obstacle? {
@@ -123,7 +125,7 @@ fn HillFitter.play(self, ratios_of: fn(Lane) -> Ratios?) -> HillRound {
     if ratios_of(lane) is some(at) { (merit[k], spot[k]) = (at.merit, at.spot) }
   }
 
-  play_round(@ground, @hill_plan, @tally, merit, spot)
+  play_round(@ground, @hill_layout, @tally, merit, spot)
 }
 
 fn HillFitter.settle(edit self) {
@@ -152,7 +154,7 @@ fn HillFitter.fit(self, k: Size, round: HillRound, detail: Detail) -> Fit? {
 
   // Every number of plots is the plain count.
   claim if result is some(fit) {
-    fit.plots == measured_plots(@ground.plan.places, @ground.samples, k, :all)
+    fit.plots == measured_plots(@ground.layout.places, @ground.samples, k, :all)
       and if fit.outcome is :settled(found) { @ground.has_exact_plots(k, detail, found) }
   }
 
@@ -180,7 +182,7 @@ fn HillFitter.counts_soil_as_merit(self, k: Size, found: Estimates) -> Bool {
   (_, _, reliabilities) = found.merits.columns()
   lasting = found.repeatability + (found.spot else 0.0)
   for variety, reliability in reliabilities {
-    crops = @tally.crops[@hill_plan.first_hills[variety]..@hill_plan.first_hills[variety + 1]]
+    crops = @tally.crops[@hill_layout.first_hills[variety]..@hill_layout.first_hills[variety + 1]]
     if crops.count(crop => crop.plots[k] > 0.0) == 1
         and reliability * lasting > found.repeatability {
       return true

@@ -24,15 +24,17 @@ pub type HillOutline {
 
 pub fn HillOutline.new(
   ground: Groundwork,
-  hill_plan: HillLayout,
+  hill_layout: HillLayout,
   tally: HillTally,
   k: Size,
 ) -> HillOutline {
   // `all` and `own` count hills by their numbers of plots.
   var all = List<F64>(), own = List<Int>(), families = Map<List<Int>, Int>()
-  for variety in 0..ground.plan.variety_count {
+  for variety in 0..ground.layout.variety_count {
     own.clear()
-    for crop in tally.crops[hill_plan.first_hills[variety]..hill_plan.first_hills[variety + 1]] {
+    for crop in tally.crops[
+      hill_layout.first_hills[variety]..hill_layout.first_hills[variety + 1]
+    ] {
       plots = whole(crop.plots[k])
       if plots == 0 { continue }
       own.grow_to(plots + 1, 0)

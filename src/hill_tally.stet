@@ -22,18 +22,18 @@ pub data Harvest { plot: Size, year: Size, visit: Size }
 // A hill's block, and its harvests, which are first..end.
 pub data Site { block: Size, visit: Size, first: Size, end: Size }
 
-pub fn HillLayout.new(field_book: Trial, plan: Layout) -> HillLayout {
-  var order = List<Size>.filled_by(plan.places.size, plot => plot)
+pub fn HillLayout.new(field_book: Trial, layout: Layout) -> HillLayout {
+  var order = List<Size>.filled_by(layout.places.size, plot => plot)
   order.sort_by(
-    plot => (plan.places[plot].variety, field_book.hill_of[plot], plan.places[plot].year)
+    plot => (layout.places[plot].variety, field_book.hill_of[plot], layout.places[plot].year)
   )
 
   var harvests = List<Harvest>(), hills = List<Site>(), first_hills = List<Size>()
   for plots in order.chunks_by(plot => field_book.hill_of[plot]) {
-    place = plan.places[plots[0]]
-    (first, first_visit) = (harvests.size, plan.first_visits[place.variety])
+    place = layout.places[plots[0]]
+    (first, first_visit) = (harvests.size, layout.first_visits[place.variety])
     for plot in plots {
-      own = plan.places[plot]
+      own = layout.places[plot]
       harvests.push(Harvest { plot, year: own.year, visit: own.year_visit - first_visit })
     }
 
@@ -68,13 +68,13 @@ pub data HillTally {
   spare_squares: Lanes,
 }
 
-pub simd fn HillTally.new(plan: Layout, hill_plan: HillLayout, batch: Batch) -> HillTally {
-  year_count = plan.level_count - plan.block_count
+pub simd fn HillTally.new(layout: Layout, hill_layout: HillLayout, batch: Batch) -> HillTally {
+  year_count = layout.level_count - layout.block_count
   var crops = List<Crop>(), swings = List<Swing>()
   var years = Matrix.new(year_count), year_sums = List.filled(year_count, zeros)
   var all_plots = zeros, hill_count = zeros, squares = zeros
-  for site in hill_plan.hills {
-    harvests = hill_plan.harvests[site.first..site.end]
+  for site in hill_layout.hills {
+    harvests = hill_layout.harvests[site.first..site.end]
     var plots = zeros, sum = zeros, part = zeros
     for harvest in harvests {
       add_to(edit plots, batch.samples[harvest.plot].weight)
@@ -87,7 +87,7 @@ pub simd fn HillTally.new(plan: Layout, hill_plan: HillLayout, batch: Batch) -> 
     add_to(edit all_plots, plots)
     add_to(edit hill_count, at_most_one(plots))
     for i, harvest in harvests {
-      (sample, year) = (batch.samples[harvest.plot], harvest.year - plan.block_count)
+      (sample, year) = (batch.samples[harvest.plot], harvest.year - layout.block_count)
       value = times(sample.weight, minus(sample.value, mean))
       swings.push(Swing { share: times(sample.weight, part), value })
       squares = plus_product(squares, value, value)
@@ -95,7 +95,7 @@ pub simd fn HillTally.new(plan: Layout, hill_plan: HillLayout, batch: Batch) -> 
       edit row = years.row(year)
       add_to(edit row[year], sample.weight)
       for j in 0..=i {
-        edit cell = row[harvests[j].year - plan.block_count]
+        edit cell = row[harvests[j].year - layout.block_count]
         cell = minus_product(cell, sample.weight, swings[site.first + j].share)
       }
     }

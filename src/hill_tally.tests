@@ -11,8 +11,8 @@ test "each trait has the plain version's number of spare harvests" (
 ) {
   made = on_hills(shape.make(seed, blocks, count))
   field_book = parse(as_csv(made))
-  plan = Layout(field_book)
-  tally = HillTally(plan, HillLayout(field_book, plan), Batch(field_book, 0))
+  layout = Layout(field_book)
+  tally = HillTally(layout, HillLayout(field_book, layout), Batch(field_book, 0))
   for k in 0..width {
     expect tally.spare_harvests[k] == F64(spare_harvests(measured(field_book, made, k)))
   }

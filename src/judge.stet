@@ -4,7 +4,7 @@ part of solver
 // What the latest inverse says, moved by as much as the sketch has moved since, from which to judge
 // each member. A reliability may be off by about its `error`, because of that and of rounding.
 pub type Judge {
-  pub readonly plan: read Design,
+  pub readonly design: read Design,
   pub readonly pools: read Pools,
   solver: read Solver,
   cell_doubts: List<Lanes>,
@@ -12,18 +12,18 @@ pub type Judge {
   pub readonly error: Lanes,
 }
 
-pub simd fn Judge.new(plan: Design, pools: Pools, solver: Solver) -> Judge {
+pub simd fn Judge.new(design: Design, pools: Pools, solver: Solver) -> Judge {
   (now, then) = (solver.sketch, solver.inverted_sketch)
-  moves = List.filled_by(plan.level_count, level => minus(now.levels[level], then.levels[level]))
+  moves = List.filled_by(design.level_count, level => minus(now.levels[level], then.levels[level]))
   average_move = minus(now.average, then.average)
 
   // The error is in what the sketch leaves out. For a seedling that's much as it is for one plot.
   var cell_doubts = copy solver.cell_doubts, worst = zeros
-  for year in plan.block_count..plan.level_count {
+  for year in design.block_count..design.level_count {
     year_rest = minus(minus(cell_doubts[year], then.levels[year]), then.average)
-    for cell in plan.first_cells[year]..plan.first_cells[year + 1] {
-      block = plan.cell_columns[cell]
-      if block >= plan.block_count { break }
+    for cell in design.first_cells[year]..design.first_cells[year + 1] {
+      block = design.cell_columns[cell]
+      if block >= design.block_count { break }
       rest = plus(plus(year_rest, cell_doubts[cell]), minus(cell_doubts[block], then.levels[block]))
       worst = larger_size(worst, times(rest, at_most_one(pools.field[cell])))
     }
@@ -38,11 +38,11 @@ pub simd fn Judge.new(plan: Design, pools: Pools, solver: Solver) -> Judge {
 
   // A seedling's plots are all in its block, so the move of the average can go there.
   for level, move in moves { add_to(edit cell_doubts[level], move) }
-  for block in 0..plan.block_count { add_to(edit cell_doubts[block], average_move) }
+  for block in 0..design.block_count { add_to(edit cell_doubts[block], average_move) }
 
   var veteran_doubts = copy solver.veteran_doubts
   for veteran, edit doubt in veteran_doubts {
-    (levels, plots_at) = pools.visits(plan, veteran)
+    (levels, plots_at) = pools.visits(design, veteran)
     all = times(pools.veteran_plots[veteran], pools.veteran_plots[veteran])
     var sketched = times(all, then.average), move = times(all, average_move)
     for i, level in levels {
@@ -63,8 +63,8 @@ pub simd fn Judge.new(plan: Design, pools: Pools, solver: Solver) -> Judge {
   // its levels leave out, which with a single year is next to none.
   average_doubt = over(ones, solver.information)
   rounded = fused(times(worst, solver.ratio), most_kept, average_doubt)
-  error = fused(times(worst, drift), rounded, solver.weakness(plan, pools).rounding)
-  Judge { plan, pools, solver, cell_doubts, veteran_doubts, error }
+  error = fused(times(worst, drift), rounded, solver.weakness(design, pools).rounding)
+  Judge { design, pools, solver, cell_doubts, veteran_doubts, error }
 }
 
 inline fn larger_size(size: Lanes, other: Lanes) -> Lanes {
@@ -80,16 +80,16 @@ pub data Verdict { plots: Lanes, merit: Lanes, reliability: Lanes }
 
 // Compares a member's plots with the field around them.
 pub inline fn Judge.verdict(self, member: Size) -> Verdict {
-  claim if @pools.has_counted(@plan) { @pools.is_count(result.plots, @plan, member) }
+  claim if @pools.has_counted(@design) { @pools.is_count(result.plots, @design, member) }
 
-  (plan, effects) = (@plan, @solver.effects)
+  (design, effects) = (@design, @solver.effects)
   var plots = zeros, behind = zeros, doubt = zeros
-  if member < plan.veteran_count() {
+  if member < design.veteran_count() {
     (plots, doubt) = (@pools.veteran_plots[member], @veteran_doubts[member])
-    behind = along(plan, @pools, member, effects)
+    behind = along(design, @pools, member, effects)
   } else {
-    number = member - plan.veteran_count()
-    (seedling, harvests) = (plan.seedlings[number], @pools.harvests(plan, number))
+    number = member - design.veteran_count()
+    (seedling, harvests) = (design.seedlings[number], @pools.harvests(design, number))
     plots = harvests.plots
     behind = minus(times(plots, effects[seedling.block]), harvests.sum)
     doubt = times(times(plots, plots), @cell_doubts[seedling.block])

@@ -365,8 +365,8 @@ pub fn values_of(field_book: Trial, column: Size) -> List<F64?> {
 
 // Each trait's quick fit, or none if that gives up on it.
 pub fn quick_fits(field_book: Trial, detail: Detail) -> List<Fit?> {
-  plan = Design(Layout(field_book)) else panic("it's a small trial")
-  var fitter = QuickFitter(plan, detail), fits = List<Fit?>()
+  design = Design(Layout(field_book)) else panic("it's a small trial")
+  var fitter = QuickFitter(design, detail), fits = List<Fit?>()
   for group in 0..field_book.group_count() {
     fits.append(fitter.fit(field_book.measurements, group))
   }

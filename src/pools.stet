@@ -32,14 +32,14 @@ pub type Pools {
   pub readonly sums: List<Lanes>,  // by member
 }
 
-pub fn Pools.new(plan: Design) -> Pools {
+pub fn Pools.new(design: Design) -> Pools {
   Pools {
-    field: List.filled(plan.cell_columns.size, zeros),
-    pools: List.filled(plan.cell_columns.size, [zeros; seedling_years]),
-    veteran_plots: List.filled(plan.veteran_count(), zeros),
-    visit_plots: List.filled(plan.visit_levels.size, narrow(zeros)),
-    measured: List.filled(plan.slot_count(), 0),
-    sums: List.filled(plan.member_of.size, zeros),
+    field: List.filled(design.cell_columns.size, zeros),
+    pools: List.filled(design.cell_columns.size, [zeros; seedling_years]),
+    veteran_plots: List.filled(design.veteran_count(), zeros),
+    visit_plots: List.filled(design.visit_levels.size, narrow(zeros)),
+    measured: List.filled(design.slot_count(), 0),
+    sums: List.filled(design.member_of.size, zeros),
   }
 }
 
@@ -51,20 +51,20 @@ spec fn measured_slots(slots: [LaneSet], k: Int) -> Int {
   measured_slots(slots[..slots.size - 1], k) + Int(0 <= k < width and has_lane(last, k))
 }
 
-pub spec fn Pools.plots_of(self, plan: Design, member: Int, k: Int) -> Int {
+pub spec fn Pools.plots_of(self, design: Design, member: Int, k: Int) -> Int {
   claim 0 <= result <= @measured.size
 
-  (first, end) = plan.slot_range(member)
+  (first, end) = design.slot_range(member)
   if 0 <= first <= end <= @measured.size { measured_slots(@measured[first..end], k) } else { 0 }
 }
 
-pub spec fn Pools.is_count(self, count: Lanes, plan: Design, member: Int) -> Bool {
-  every k in 0..width { count[k] == F64(@plots_of(plan, member, k)) }
+pub spec fn Pools.is_count(self, count: Lanes, design: Design, member: Int) -> Bool {
+  every k in 0..width { count[k] == F64(@plots_of(design, member, k)) }
 }
 
-pub spec fn Pools.has_counted(self, plan: Design) -> Bool {
-  every veteran in 0..plan.veteran_count() {
-    @veteran_plots.get(veteran) is some(count) and @is_count(count, plan, veteran)
+pub spec fn Pools.has_counted(self, design: Design) -> Bool {
+  every veteran in 0..design.veteran_count() {
+    @veteran_plots.get(veteran) is some(count) and @is_count(count, design, veteran)
   }
 }
 
@@ -85,15 +85,15 @@ inline fn count_slot(count: Lanes, slots: [LaneSet], at: Size) -> Lanes {
   plus(count, weight)
 }
 
-pub fn Pools.fill(edit self, plan: Design, measurements: Measurements, group: Size) {
-  claim @has_counted(plan)
+pub fn Pools.fill(edit self, design: Design, measurements: Measurements, group: Size) {
+  claim @has_counted(design)
 
-  @add_plots(plan, measurements, group)
-  @count_veterans(plan)
-  @pool_seedlings(plan)
+  @add_plots(design, measurements, group)
+  @count_veterans(design)
+  @pool_seedlings(design)
 }
 
-simd fn Pools.add_plots(edit self, plan: Design, measurements: Measurements, group: Size) {
+simd fn Pools.add_plots(edit self, design: Design, measurements: Measurements, group: Size) {
   @field.fill(zeros)
   @measured.fill(0)
   @sums.fill(zeros)
@@ -102,7 +102,7 @@ simd fn Pools.add_plots(edit self, plan: Design, measurements: Measurements, gro
   @pools.fill([zeros; seedling_years])
   var origin = zeros, plots = zeros, squares = zeros
   measurements.each_sample(group, (plot, measured, sample) => {
-    spot = plan.spots[plot]
+    spot = design.spots[plot]
     for k in 0..width {
       origin[k] = if plots[k] == 0.0 { sample.value[k] } else { origin[k] }
     }
@@ -117,13 +117,13 @@ simd fn Pools.add_plots(edit self, plan: Design, measurements: Measurements, gro
   })
 
   (@origin, @plots) = (origin, plots)
-  @field[plan.level_count] = squares
-  first_sum = plan.first_cells[plan.level_count]
-  for year in plan.block_count..plan.level_count {
-    for cell in plan.first_cells[year]..plan.first_cells[year + 1] {
-      if plan.cell_columns[cell] >= plan.block_count { break }
+  @field[design.level_count] = squares
+  first_sum = design.first_cells[design.level_count]
+  for year in design.block_count..design.level_count {
+    for cell in design.first_cells[year]..design.first_cells[year + 1] {
+      if design.cell_columns[cell] >= design.block_count { break }
       (count, sum) = (copy @field[cell], replace(edit @pools[cell][0], zeros))
-      for level in [year, plan.cell_columns[cell]] {
+      for level in [year, design.cell_columns[cell]] {
         add_to(edit @field[level], count)
         add_to(edit @field[first_sum + level], sum)
       }
@@ -131,16 +131,16 @@ simd fn Pools.add_plots(edit self, plan: Design, measurements: Measurements, gro
   }
 }
 
-simd fn Pools.count_veterans(edit self, plan: Design) {
-  claim @has_counted(plan)
+simd fn Pools.count_veterans(edit self, design: Design) {
+  claim @has_counted(design)
 
   @visit_plots.fill(narrow(zeros))
   var varieties = zeros
-  for veteran in 0..plan.veteran_count() {
-    (first, end) = plan.slots_of(veteran)
+  for veteran in 0..design.veteran_count() {
+    (first, end) = design.slots_of(veteran)
     measured = @measured[first..end]
     var plots = zeros
-    for at, slot in plan.slots[first..end] {
+    for at, slot in design.slots[first..end] {
       // `plots` is the plain count of the slots so far.
       invariant every k in 0..width { plots[k] == F64(measured_slots(measured[..at], k)) }
 
@@ -158,24 +158,24 @@ simd fn Pools.count_veterans(edit self, plan: Design) {
 }
 
 // A veteran's levels, and its plots in each.
-pub inline fn Pools.visits(self, plan: Design, veteran: Size) -> ([u16], [Singles]) {
-  (first, end) = plan.visits_of(veteran)
-  (plan.visit_levels[first..end], @visit_plots[first..end])
+pub inline fn Pools.visits(self, design: Design, veteran: Size) -> ([u16], [Singles]) {
+  (first, end) = design.visits_of(veteran)
+  (design.visit_levels[first..end], @visit_plots[first..end])
 }
 
 // A seedling's entries: its plots in each year and in all, and the sum of its measurements.
 pub data Harvests { years: [Lanes; seedling_years], plots: Lanes, sum: Lanes }
 
-pub inline fn Pools.harvests(self, plan: Design, seedling: Size) -> Harvests {
-  claim @is_count(result.plots, plan, plan.veteran_count() + seedling)
+pub inline fn Pools.harvests(self, design: Design, seedling: Size) -> Harvests {
+  claim @is_count(result.plots, design, design.veteran_count() + seedling)
 
-  first = plan.slots.size + seedling_years * seedling
+  first = design.slots.size + seedling_years * seedling
   measured = @measured[first..first + seedling_years]
   years = [weights_of(measured[0]), weights_of(measured[1]), weights_of(measured[2])]
   Harvests {
     years,
     plots: count_slot(count_slot(years[0], measured, 1), measured, 2),
-    sum: @sums[plan.veteran_count() + seedling],
+    sum: @sums[design.veteran_count() + seedling],
   }
 }
 
@@ -183,13 +183,13 @@ inline fn add_pooled(edit pooled: Pooled, parts: Pooled, factor: Lanes) {
   for n in 0..seedling_years { pooled[n] = fused(pooled[n], parts[n], factor) }
 }
 
-simd fn Pools.pool_seedlings(edit self, plan: Design) {
+simd fn Pools.pool_seedlings(edit self, design: Design) {
   claim @measured == old @measured and identical(@veteran_plots, old @veteran_plots)
 
   var sizes = [zeros; seedling_years], squares = [zeros; seedling_years]
-  first_sum = plan.first_cells[plan.level_count]
-  for number, seedling in plan.seedlings {
-    Harvests { years, plots, sum } = @harvests(plan, number)
+  first_sum = design.first_cells[design.level_count]
+  for number, seedling in design.seedlings {
+    Harvests { years, plots, sum } = @harvests(design, number)
     var belongs = [zeros; seedling_years], sums = [zeros; seedling_years]
     for n in 0..seedling_years {
       for k in 0..width {
@@ -213,10 +213,10 @@ simd fn Pools.pool_seedlings(edit self, plan: Design) {
   }
 
   // So far each block and year's cell has a count of plots, from which the diagonal follows too.
-  for year in plan.block_count..plan.level_count {
-    for cell in plan.first_cells[year]..plan.first_cells[year + 1] {
-      block = plan.cell_columns[cell]
-      if block >= plan.block_count { break }
+  for year in design.block_count..design.level_count {
+    for cell in design.first_cells[year]..design.first_cells[year + 1] {
+      block = design.cell_columns[cell]
+      if block >= design.block_count { break }
       for n in 0..seedling_years {
         count = @pools[cell][n]
         entry = times(count, [F64(n + 1); width])
@@ -227,7 +227,7 @@ simd fn Pools.pool_seedlings(edit self, plan: Design) {
     }
   }
 
-  (@pools[plan.level_count], @pool_sizes) = (squares, sizes)
+  (@pools[design.level_count], @pool_sizes) = (squares, sizes)
   for size in sizes { add_to(edit @varieties, size) }
 }
 
@@ -237,14 +237,14 @@ simd fn Pools.pool_seedlings(edit self, plan: Design) {
 // Suppose that some effects add up to zero on every plot. One plot's three can be made zero, by
 // moving a constant between varieties, blocks and years. Then wherever two of a plot's effects are
 // zero, so is the third. If that spreads to every level, there's no other redundancy.
-pub fn Pools.linked_lanes(self, plan: Design) -> LaneSet {
-  present = List.filled_by(plan.level_count, level => lane_set(k => @field[level][k] > 0.0))
-  var levels = List.filled(plan.level_count, u8(0)), members = List.filled(@sums.size, u8(0))
+pub fn Pools.linked_lanes(self, design: Design) -> LaneSet {
+  present = List.filled_by(design.level_count, level => lane_set(k => @field[level][k] > 0.0))
+  var levels = List.filled(design.level_count, u8(0)), members = List.filled(@sums.size, u8(0))
   var seeded: LaneSet = 0
   loop {
     var has_spread = false, unchecked = 0
     for member, edit own in members {
-      plan.each_slot(member, (slot, block, year) => {
+      design.each_slot(member, (slot, block, year) => {
         (in_block, in_year) = (levels[block], levels[year])
         zero = @measured[slot] & ((own & (in_block | in_year)) | (in_block & in_year) | ~seeded)
         has_spread |= zero & ~(own & in_block & in_year) != 0
@@ -255,7 +255,7 @@ pub fn Pools.linked_lanes(self, plan: Design) -> LaneSet {
       })
 
       // A check variety often links everything by itself.
-      if unchecked < plan.level_count { continue }
+      if unchecked < design.level_count { continue }
       if levels == present { return u8.max_value() }
       unchecked = 0
     }
@@ -270,11 +270,11 @@ pub fn Pools.linked_lanes(self, plan: Design) -> LaneSet {
 
 // Returns the lanes in which checks, which grow everywhere, have a twentieth or more of the
 // plots of each block and year. No part of such a trial is only weakly linked to the rest.
-pub fn Pools.tied_lanes(self, plan: Design) -> LaneSet {
-  var checked = List.filled(plan.level_count, zeros)
-  for veteran in 0..plan.veteran_count() {
-    (levels, plots_at) = @visits(plan, veteran)
-    if levels.size < plan.level_count { continue }
+pub fn Pools.tied_lanes(self, design: Design) -> LaneSet {
+  var checked = List.filled(design.level_count, zeros)
+  for veteran in 0..design.veteran_count() {
+    (levels, plots_at) = @visits(design, veteran)
+    if levels.size < design.level_count { continue }
     for i, level in levels { add_to(edit checked[level], widen(plots_at[i])) }
   }
 

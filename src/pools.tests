@@ -6,13 +6,13 @@ import ./tally { Batch }
 import ./trial { Trial }
 
 fn pools_of(field_book: Trial) -> (Design, Pools) {
-  plan = Design(Layout(field_book)) else panic("it's a small trial")
-  var pools = Pools(plan)
+  design = Design(Layout(field_book)) else panic("it's a small trial")
+  var pools = Pools(design)
 
   // What another group left behind mustn't matter.
-  pools.fill(plan, field_book.measurements, field_book.group_count() - 1)
-  pools.fill(plan, field_book.measurements, 0)
-  (plan, pools)
+  pools.fill(design, field_book.measurements, field_book.group_count() - 1)
+  pools.fill(design, field_book.measurements, 0)
+  (design, pools)
 }
 
 // Adds a * a' to a square of the levels.
@@ -22,13 +22,13 @@ fn add_square(edit square: [F64], entries: [F64]) {
   }
 }
 
-fn expect_square(plan: Design, square: [F64], cell_at: fn(Size) -> F64) {
-  side = plan.level_count + 1
+fn expect_square(design: Design, square: [F64], cell_at: fn(Size) -> F64) {
+  side = design.level_count + 1
   for row in 0..side {
     var found = List.filled(row + 1, 0.0)
     found[row] = cell_at(row)
-    for cell in plan.first_cells[row]..plan.first_cells[row + 1] {
-      found[plan.cell_columns[cell]] = cell_at(cell)
+    for cell in design.first_cells[row]..design.first_cells[row + 1] {
+      found[design.cell_columns[cell]] = cell_at(cell)
     }
 
     for column, value in found { expect value.is_near(square[row * side + column], 1e-6) }
@@ -47,26 +47,26 @@ test "the field and the pools are the sums that they stand for" (
       if each(true, false) { scatter(seed, plots, 12, 9) } else { breed(seed, 2, 1 + plots / 8, 9) }
     )
   )
-  (plan, pools) = pools_of(field_book)
-  (k, side) = (Int(lane) % width, plan.level_count + 1)
+  (design, pools) = pools_of(field_book)
+  (k, side) = (Int(lane) % width, design.level_count + 1)
   values = values_of(field_book, k)
   var field = List.filled(side * side, 0.0), pooled = List.filled(seedling_years, field)
   var varieties = 0.0
-  for member in 0..plan.member_of.size {
+  for member in 0..design.member_of.size {
     var entries = List.filled(side, 0.0), count = 0
     for at, plot in field_book.plots {
-      if plan.member_of[plot.variety] != member { continue }
+      if design.member_of[plot.variety] != member { continue }
       var own = List.filled(side, 0.0)
       own[side - 1] = (values[at] else continue) - pools.origin[k]
-      (own[plot.block], own[plan.block_count + plot.year]) = (1.0, 1.0)
+      (own[plot.block], own[design.block_count + plot.year]) = (1.0, 1.0)
       add_square(edit field, own)
       for level, entry in own { entries[level] += entry }
       count += 1
     }
 
     if count > 0 { varieties += 1.0 }
-    if member < plan.veteran_count() {
-      (levels, plots_at) = pools.visits(plan, member)
+    if member < design.veteran_count() {
+      (levels, plots_at) = pools.visits(design, member)
       expect pools.veteran_plots[member][k] == F64(count)
       expect pools.sums[member][k].is_near(entries[side - 1], 1e-9)
       for i, level in levels { expect F64(plots_at[i][k]) == entries[level] }
@@ -76,8 +76,10 @@ test "the field and the pools are the sums that they stand for" (
   }
 
   expect pools.varieties[k] == varieties
-  expect_square(plan, field, cell => pools.field[cell][k])
-  for n, square in pooled { expect_square(plan, square, cell => pools.pools[cell][n][k]) }
+  expect_square(design, field, cell => pools.field[cell][k])
+  for n, square in pooled {
+    expect_square(design, square, cell => pools.pools[cell][n][k])
+  }
 }
 
 test "a lane is only called linked if elimination finds no other redundancy" (
@@ -85,18 +87,19 @@ test "a lane is only called linked if elimination finds no other redundancy" (
   plots: Plots,
 ) {
   field_book = parse(as_csv(scatter(seed, plots, 12, 8)))
-  (plan, pools) = pools_of(field_book)
+  (design, pools) = pools_of(field_book)
   (layout, batch) = (Layout(field_book), Batch(field_book, 0))
-  floors = List.filled(plan.level_count, [1e-9; width])
+  floors = List.filled(design.level_count, [1e-9; width])
   field = solve_field(layout, batch.counts(layout), batch.sums(layout), [1e30; width], floors)
   for k in 0..width {
-    if not has_lane(pools.linked_lanes(plan), k) or pools.plots[k] == 0.0 { continue }
-    expect field.inverse.rank(k) == pools.field[..plan.level_count].count(each => each[k] > 0.0) - 2
+    if not has_lane(pools.linked_lanes(design), k) or pools.plots[k] == 0.0 { continue }
+    expect field.inverse.rank(k)
+      == pools.field[..design.level_count].count(each => each[k] > 0.0) - 2
   }
 }
 
 test "a check that grows everywhere links its lane" {
-  (plan, pools) =
+  (design, pools) =
     pools_of(parse("variety,block,year,a,b\nc,n,1,1,1\nc,s,1,1,\nc,s,2,1,1\nx,n,2,1,"))
-  expect pools.linked_lanes(plan) & 3 == 1
+  expect pools.linked_lanes(design) & 3 == 1
 }

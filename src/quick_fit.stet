@@ -105,7 +105,7 @@ type Trait {
 
 // Fits one group of traits after another, in the same memory.
 pub type QuickFitter {
-  plan: read Design,
+  design: read Design,
   detail: Detail,
   precision: Precision,
   pools: Pools,
@@ -113,13 +113,13 @@ pub type QuickFitter {
   traits: List<Trait?> = [],  // by lane, and none for one that it has given up on
 }
 
-pub fn QuickFitter.new(plan: Design, detail: Detail) -> QuickFitter {
+pub fn QuickFitter.new(design: Design, detail: Detail) -> QuickFitter {
   QuickFitter {
-    plan,
+    design,
     detail,
     precision: precision_of(detail),
-    pools: Pools(plan),
-    solver: Solver(plan),
+    pools: Pools(design),
+    solver: Solver(design),
   }
 }
 
@@ -137,11 +137,11 @@ pub fn QuickFitter.fit(edit self, measurements: Measurements, group: Size) -> Li
   // Each variety's number of plots is the plain count of its measured slots.
   claim every k, each in result {
     if @detail is :merits and each is some(fit) and fit.outcome is :settled(found) {
-      are_plots_of(found.merits.plots, @pools, @plan, @plan.member_of, k)
+      are_plots_of(found.merits.plots, @pools, @design, @design.member_of, k)
     }
   }
 
-  @pools.fill(@plan, measurements, group)
+  @pools.fill(@design, measurements, group)
   @analyze()
   @search(@open_lanes(), :rough)
   @close_in(@open_lanes())
@@ -216,20 +216,20 @@ fn QuickFitter.set_ratio(edit self, ratio_of: fn(Size, Trait) -> F64) {
     if lane is some(each) { ratio[k] = ratio_of(k, each) }
   }
 
-  @solver.set_ratio(@plan, @pools, ratio)
+  @solver.set_ratio(@design, @pools, ratio)
 }
 
 fn QuickFitter.analyze(edit self) {
-  var usable = @pools.linked_lanes(@plan) & lane_set(k => @pools.plots[k] > 0.0)
+  var usable = @pools.linked_lanes(@design) & lane_set(k => @pools.plots[k] > 0.0)
   var squares = [zeros; 2]
   @solver.restart()
   for at, ratio in [0.0, unbounded_ratio] {
-    @solver.set_ratio(@plan, @pools, [ratio; width])
-    usable &= ~@solver.solve(@plan, @pools, usable, early_tolerance)
+    @solver.set_ratio(@design, @pools, [ratio; width])
+    usable &= ~@solver.solve(@design, @pools, usable, early_tolerance)
     squares[at] = @solver.residual_squares
   }
 
-  tied = @pools.tied_lanes(@plan)
+  tied = @pools.tied_lanes(@design)
   @traits = List.filled_by(width, k => {
     if has_lane(usable, k) {
       @new_trait(k, squares[0][k], squares[1][k], has_lane(tied, k))
@@ -246,12 +246,12 @@ fn QuickFitter.new_trait(
   full_squares: F64,
   is_tied: Bool,
 ) -> Trait? {
-  total = @pools.field[@plan.level_count][k]
+  total = @pools.field[@design.level_count][k]
   if not (1e-200 < total < 1e200 and full_squares > min_noise_share * total) { return none }
 
   // No measurement is larger than this.
   largest = @pools.origin[k].abs() + total.sqrt()
-  levels = @pools.field[..@plan.level_count].count(plots => plots[k] > 0.0)
+  levels = @pools.field[..@design.level_count].count(plots => plots[k] > 0.0)
   varieties = whole(@pools.varieties[k])
   analysis = Analysis {
     plots: whole(@pools.plots[k]),
@@ -272,8 +272,8 @@ fn QuickFitter.new_trait(
 fn QuickFitter.invert(edit self, lanes: LaneSet) {
   @each_trait(lanes, (_, edit each) => { each.inverted_at = each.ratio })
   @set_ratio((_, each) => each.inverted_at)
-  doubt = @solver.invert(@plan, @pools)
-  (correction, weakness) = (over(doubt, @solver.rough_doubt), @solver.weakness(@plan, @pools))
+  doubt = @solver.invert(@design, @pools)
+  (correction, weakness) = (over(doubt, @solver.rough_doubt), @solver.weakness(@design, @pools))
   @each_trait(lanes, (k, edit each) => {
     each.correction = correction[k]
     each.unsketched = weakness.unsketched[k] + (correction[k] - 1.0).abs()
@@ -288,8 +288,8 @@ fn QuickFitter.invert(edit self, lanes: LaneSet) {
 // Solves the `lanes` at their ratios, and returns a round for each that it doesn't give up on.
 fn QuickFitter.play_round(edit self, lanes: LaneSet, limit: F64) -> List<Round?> {
   @set_ratio((_, each) => each.ratio)
-  @give_up(@solver.solve(@plan, @pools, lanes & @open_lanes(), limit))
-  seen = @solver.seen(@plan, @pools)
+  @give_up(@solver.solve(@design, @pools, lanes & @open_lanes(), limit))
+  seen = @solver.seen(@design, @pools)
   List.filled_by(width, k => {
     each = try @traits[k]
     if not has_lane(lanes, k) { return none }
@@ -482,7 +482,7 @@ fn QuickFitter.is_sure_about_zero(self, k: Size, each: Trait) -> Bool {
 // in.
 fn QuickFitter.rivaled_lanes(edit self) -> LaneSet {
   @set_ratio((_, each) => each.ratio)
-  (kinds, seen) = (@solver.kinds(@pools), @solver.seen(@plan, @pools))
+  (kinds, seen) = (@solver.kinds(@pools), @solver.seen(@design, @pools))
   var surveys = List<Survey?>.filled_by(width, k => {
     each = try @traits[k]
     Survey(each.outline(), @probe(k, each, kinds[k], seen), survey_error)
@@ -493,8 +493,8 @@ fn QuickFitter.rivaled_lanes(edit self) -> LaneSet {
     open = ~rivaled & lane_set(k => surveys[k]?.wanted() is not none)
     if open == 0 or number == max_probes { return rivaled | open }
     @set_ratio((k, each) => surveys[k]?.wanted() else each.ratio)
-    rivaled |= @solver.solve(@plan, @pools, open, closing_tolerance)
-    seen_there = @solver.seen(@plan, @pools)
+    rivaled |= @solver.solve(@design, @pools, open, closing_tolerance)
+    seen_there = @solver.seen(@design, @pools)
     for k in 0..width {
       if has_lane(open, k) and @traits[k] is some(each) and edit surveys[k] is some(survey) {
         survey.add(@probe(k, each, kinds[k], seen_there))
@@ -527,19 +527,21 @@ fn QuickFitter.probe(self, k: Size, each: Trait, kinds: [Kind], seen: Lanes) -> 
 
 // A ratio that's good enough may still need a nearer inverse, for the sake of one reliability.
 fn QuickFitter.sure_merits(edit self, may_invert: Bool = true) -> List<Merits> {
-  proved require @pools.has_counted(@plan)
-  claim identical(@pools, old @pools) and identical(@plan, old @plan) and result.size == width
-  claim every k, own in result { are_plots_of(own.plots, @pools, @plan, @plan.member_of, k) }
+  proved require @pools.has_counted(@design)
+  claim identical(@pools, old @pools) and identical(@design, old @design) and result.size == width
+  claim every k, own in result {
+    are_plots_of(own.plots, @pools, @design, @design.member_of, k)
+  }
 
   @set_ratio((_, each) => each.ratio)
-  judge = Judge(@plan, @pools, @solver)
+  judge = Judge(@design, @pools, @solver)
   unsure = @open_lanes() & ~lane_set(k => judge.error[k] <= max_error)
   if unsure != 0 and may_invert {
     @close_in(unsure)
     return @sure_merits(may_invert: false)
   }
 
-  merits = merits_of(judge, @plan.member_of)
+  merits = merits_of(judge, @design.member_of)
   @give_up(unsure)
   merits
 }
@@ -548,9 +550,10 @@ fn QuickFitter.sure_merits(edit self, may_invert: Bool = true) -> List<Merits> {
 const run = 120
 
 // Whether these are lane k's numbers of plots, for these members.
-spec fn are_plots_of(plots: [u32], pools: Pools, plan: Design, members: [u32], k: Int) -> Bool {
-  plots.size == members.size
-    and every at, member in members { plots[at] == min(pools.plots_of(plan, member, k), max_plots) }
+spec fn are_plots_of(plots: [u32], pools: Pools, design: Design, members: [u32], k: Int) -> Bool {
+  plots.size == members.size and every at, member in members {
+    plots[at] == min(pools.plots_of(design, member, k), max_plots)
+  }
 }
 
 // Some varieties' merits, by lane.
@@ -562,13 +565,13 @@ type Run {
 
 spec fn Run.has(self, judge: Judge, i: Int, member: Int) -> Bool {
   0 <= i < run and every k in 0..width {
-    @plots[k][i] == min(judge.pools.plots_of(judge.plan, member, k), max_plots)
+    @plots[k][i] == min(judge.pools.plots_of(judge.design, member, k), max_plots)
       and (@plots[k][i] > 0 or (@effects[k][i].is_nan() and @reliabilities[k][i].is_nan()))
   }
 }
 
 inline fn Run.set(edit self, i: Size, judge: Judge, member: Size) {
-  proved require judge.pools.has_counted(judge.plan)
+  proved require judge.pools.has_counted(judge.design)
   claim @has(judge, i, member)
   claim every other in 0..i {
     every k in 0..width {
@@ -590,7 +593,7 @@ inline fn Run.set(edit self, i: Size, judge: Judge, member: Size) {
 
   // These two make the proof quicker.
   prove every k in 0..width {
-    counts[k] == min(judge.pools.plots_of(judge.plan, member, k), max_plots)
+    counts[k] == min(judge.pools.plots_of(judge.design, member, k), max_plots)
   }
 
   prove every k in 0..width {
@@ -604,9 +607,11 @@ inline fn Run.set(edit self, i: Size, judge: Judge, member: Size) {
 }
 
 simd fn merits_of(judge: Judge, members: [u32]) -> List<Merits> {
-  proved require judge.pools.has_counted(judge.plan)
+  proved require judge.pools.has_counted(judge.design)
   claim result.size == width
-  claim every k, own in result { are_plots_of(own.plots, judge.pools, judge.plan, members, k) }
+  claim every k, own in result {
+    are_plots_of(own.plots, judge.pools, judge.design, members, k)
+  }
 
   var merits = List.filled_by(width, _ => Merits.with_room(members.size)), done = 0
   var next = Run {
@@ -628,7 +633,7 @@ simd fn merits_of(judge: Judge, members: [u32]) -> List<Merits> {
         are_plots_of(
           own.plots,
           judge.pools,
-          judge.plan,
+          judge.design,
           members[..if each < k { done + count } else { done }],
           each,
         )
@@ -648,9 +653,9 @@ simd fn merits_of(judge: Judge, members: [u32]) -> List<Merits> {
 }
 
 fn QuickFitter.estimates(self, k: Size, each: Trait, take merits: Merits) -> Estimates {
-  plots = @pools.field[..@plan.level_count].map(count => count[k])
-  effects = @solver.effects[..@plan.level_count].map(effect => effect[k])
-  split = @plan.block_count
+  plots = @pools.field[..@design.level_count].map(count => count[k])
+  effects = @solver.effects[..@design.level_count].map(effect => effect[k])
+  split = @design.block_count
   (block_average, blocks) = field_effects(plots[..split], effects[..split], 1.0, true)
   (year_average, years) = field_effects(plots[split..], effects[split..], 1.0, true)
   noise = @noise_variance(k, each)

@@ -53,18 +53,18 @@ pub type Solver {
   veteran_doubts: List<Lanes>,
 }
 
-pub fn Solver.new(plan: Design) -> Solver {
+pub fn Solver.new(design: Design) -> Solver {
   Solver {
-    effects: List.filled(plan.level_count + 1, zeros),
-    system: List.filled(plan.cell_columns.size, zeros),
-    spread: List.filled(plan.cell_columns.size, zeros),
-    veteran_lucks: List.filled(plan.veteran_count(), zeros),
-    diagonal: List.filled(plan.level_count + 1, zeros),
-    sketch: Sketch { levels: List.filled(plan.level_count, zeros), average: zeros },
-    inverted_sketch: Sketch { levels: List.filled(plan.level_count, zeros), average: zeros },
-    inverse: Inverse(plan.level_count),
-    cell_doubts: List.filled(plan.cell_columns.size, zeros),
-    veteran_doubts: List.filled(plan.veteran_count(), zeros),
+    effects: List.filled(design.level_count + 1, zeros),
+    system: List.filled(design.cell_columns.size, zeros),
+    spread: List.filled(design.cell_columns.size, zeros),
+    veteran_lucks: List.filled(design.veteran_count(), zeros),
+    diagonal: List.filled(design.level_count + 1, zeros),
+    sketch: Sketch { levels: List.filled(design.level_count, zeros), average: zeros },
+    inverted_sketch: Sketch { levels: List.filled(design.level_count, zeros), average: zeros },
+    inverse: Inverse(design.level_count),
+    cell_doubts: List.filled(design.cell_columns.size, zeros),
+    veteran_doubts: List.filled(design.veteran_count(), zeros),
   }
 }
 
@@ -75,7 +75,7 @@ pub fn Solver.restart(edit self) {
   @effects[@effects.size - 1] = [-1.0; width]
 }
 
-pub simd fn Solver.set_ratio(edit self, plan: Design, pools: Pools, ratio: Lanes) {
+pub simd fn Solver.set_ratio(edit self, design: Design, pools: Pools, ratio: Lanes) {
   if ratio == @ratio { return }
 
   // The sums over varieties of plots * luck, and of its square.
@@ -102,7 +102,7 @@ pub simd fn Solver.set_ratio(edit self, plan: Design, pools: Pools, ratio: Lanes
     @veteran_lucks[veteran] = fraction
     information = fused(information, plots, fraction)
     squares = fused(squares, weight, times(plots, plots))
-    (levels, plots_at) = pools.visits(plan, veteran)
+    (levels, plots_at) = pools.visits(design, veteran)
     for i, level in levels {
       square = times(widen(plots_at[i]), widen(plots_at[i]))
       @diagonal[level] = fused(@diagonal[level], share, square)
@@ -110,7 +110,7 @@ pub simd fn Solver.set_ratio(edit self, plan: Design, pools: Pools, ratio: Lanes
     }
   }
 
-  for level in 0..plan.level_count {
+  for level in 0..design.level_count {
     (pivot, count) = (copy @diagonal[level], pools.field[level])
     for k in 0..width {
       @diagonal[level][k] = if pivot[k] > pivot_noise * count[k] { pivot[k] } else { 0.0 }
@@ -119,7 +119,7 @@ pub simd fn Solver.set_ratio(edit self, plan: Design, pools: Pools, ratio: Lanes
 
   // The doubt about the average is known, so it replaces what the blocks and the years make of it.
   @sketch.average = over(ones, information)
-  for (first, end) in [(0, plan.block_count), (plan.block_count, plan.level_count)] {
+  for (first, end) in [(0, design.block_count), (design.block_count, design.level_count)] {
     var total = zeros
     for level in first..end {
       @sketch.levels[level] = reciprocal(@diagonal[level])
@@ -159,19 +159,19 @@ inline fn dot(a: [Lanes], b: [Lanes]) -> Lanes {
 }
 
 // The sum of each of a veteran's entries times the vector's item at that level.
-inline fn along(plan: Design, pools: Pools, veteran: Size, vector: [Lanes]) -> Lanes {
-  (levels, plots_at) = pools.visits(plan, veteran)
-  var sum = times(pools.sums[veteran], vector[plan.level_count])
+inline fn along(design: Design, pools: Pools, veteran: Size, vector: [Lanes]) -> Lanes {
+  (levels, plots_at) = pools.visits(design, veteran)
+  var sum = times(pools.sums[veteran], vector[design.level_count])
   for i, level in levels { sum = fused(sum, widen(plots_at[i]), vector[level]) }
   sum
 }
 
-inline fn multiply_cells(plan: Design, cells: [Lanes], vector: [Lanes], edit product: [Lanes]) {
+inline fn multiply_cells(design: Design, cells: [Lanes], vector: [Lanes], edit product: [Lanes]) {
   for row, own in vector {
-    (first, end) = (plan.first_cells[row], plan.first_cells[row + 1])
+    (first, end) = (design.first_cells[row], design.first_cells[row + 1])
     left = cells[first..end]
     var sum = times(cells[row], own)
-    for i, column in plan.cell_columns[first..end] {
+    for i, column in design.cell_columns[first..end] {
       sum = fused(sum, left[i], vector[column])
       product[column] = fused(product[column], left[i], own)
     }
@@ -180,14 +180,20 @@ inline fn multiply_cells(plan: Design, cells: [Lanes], vector: [Lanes], edit pro
   }
 }
 
-simd fn Solver.multiply(self, plan: Design, pools: Pools, vector: [Lanes], edit product: [Lanes]) {
-  multiply_cells(plan, @system, vector, edit product)
+simd fn Solver.multiply(
+  self,
+  design: Design,
+  pools: Pools,
+  vector: [Lanes],
+  edit product: [Lanes],
+) {
+  multiply_cells(design, @system, vector, edit product)
   if @ratio == zeros { return }
   negated = minus(zeros, @ratio)
-  var last = product[plan.level_count]
+  var last = product[design.level_count]
   for veteran, fraction in @veteran_lucks {
-    (levels, plots_at) = pools.visits(plan, veteran)
-    factor = times(times(negated, fraction), along(plan, pools, veteran, vector))
+    (levels, plots_at) = pools.visits(design, veteran)
+    factor = times(times(negated, fraction), along(design, pools, veteran, vector))
     for i, level in levels {
       product[level] = fused(product[level], factor, widen(plots_at[i]))
     }
@@ -195,29 +201,29 @@ simd fn Solver.multiply(self, plan: Design, pools: Pools, vector: [Lanes], edit 
     last = fused(last, factor, pools.sums[veteran])
   }
 
-  product[plan.level_count] = last
+  product[design.level_count] = last
 }
 
 // Improves the effects of the `wanted` lanes, until doing more would take less than `tolerance` of
 // their residual squares. Returns the lanes that didn't get there.
 pub simd fn Solver.solve(
   edit self,
-  plan: Design,
+  design: Design,
   pools: Pools,
   wanted: LaneSet,
   tolerance: F64,
 ) -> LaneSet {
-  levels = plan.level_count
+  levels = design.level_count
   var missed = List.filled(levels + 1, zeros), product = copy missed
   var step = List.filled(levels, zeros), direction = copy missed
-  @multiply(plan, pools, @effects, edit missed)
+  @multiply(design, pools, @effects, edit missed)
   var squares = dot(@effects, missed), last_gap = ones, open = wanted
   for _ in 0..max_steps {
     // The sketch stands in for the inverse, and says which way to go.
     var total = zeros
-    for each in missed[..plan.block_count] { add_to(edit total, each) }
+    for each in missed[..design.block_count] { add_to(edit total, each) }
     for level, edit each in step { each = times(missed[level], @sketch.levels[level]) }
-    for edit each in step[..plan.block_count] { each = fused(each, total, @sketch.average) }
+    for edit each in step[..design.block_count] { each = fused(each, total, @sketch.average) }
     gap = dot(step, missed)
     open &= ~lane_set(k => gap[k].abs() <= tolerance * squares[k])
     if open == 0 { break }
@@ -228,7 +234,7 @@ pub simd fn Solver.solve(
       direction[i] = choose(open, fused(each, turn, direction[i]), zeros)
     }
 
-    @multiply(plan, pools, direction, edit product)
+    @multiply(design, pools, direction, edit product)
     length = choose(open, minus(zeros, over(gap, dot(direction, product))), zeros)
     for i in 0..levels {
       @effects[i] = fused(@effects[i], length, direction[i])
@@ -244,12 +250,12 @@ pub simd fn Solver.solve(
 }
 
 // How far apart the varieties are: the sum of the squares of their pulls.
-pub simd fn Solver.seen(self, plan: Design, pools: Pools) -> Lanes {
+pub simd fn Solver.seen(self, design: Design, pools: Pools) -> Lanes {
   var product = List.filled(@effects.size, zeros)
-  multiply_cells(plan, @spread, @effects, edit product)
+  multiply_cells(design, @spread, @effects, edit product)
   var seen = dot(@effects, product)
   for veteran, fraction in @veteran_lucks {
-    pull = times(fraction, along(plan, pools, veteran, @effects))
+    pull = times(fraction, along(design, pools, veteran, @effects))
     seen = fused(seen, pull, pull)
   }
 
@@ -257,62 +263,63 @@ pub simd fn Solver.seen(self, plan: Design, pools: Pools) -> Lanes {
 }
 
 // A veteran that's in this many levels is handled as a whole vector, and not a cell at a time.
-inline fn is_wide(plan: Design, visits: Size) -> Bool { 3 * visits > plan.level_count }
+inline fn is_wide(design: Design, visits: Size) -> Bool { 3 * visits > design.level_count }
 
-inline fn spread_out(plan: Design, plots_at: [Singles], levels: [u16]) -> List<Lanes> {
-  var vector = List.filled(plan.level_count, zeros)
+inline fn spread_out(design: Design, plots_at: [Singles], levels: [u16]) -> List<Lanes> {
+  var vector = List.filled(design.level_count, zeros)
   for i, level in levels { vector[level] = widen(plots_at[i]) }
   vector
 }
 
 // Inverts the system at the current ratio, and returns the doubt that `rough_doubt` stands for.
-pub fn Solver.invert(edit self, plan: Design, pools: Pools) -> Lanes {
-  @write_out(plan, pools)
+pub fn Solver.invert(edit self, design: Design, pools: Pools) -> Lanes {
+  @write_out(design, pools)
   @inverse.invert()
   (@inverted_at, @inverted_sketch) = (@ratio, @sketch)
-  @average_error = @check_average(plan, pools)
-  @weigh_doubts(plan, pools)
+  @average_error = @check_average(design, pools)
+  @weigh_doubts(design, pools)
 }
 
 // Returns the share by which the inverse misses the doubt about the average, which is known. Each
 // veteran is added to its cells in single precision, and with thousands that are alike, their
 // roundings all go the same way.
-simd fn Solver.check_average(self, plan: Design, pools: Pools) -> Lanes {
-  var blocks = List.filled(plan.level_count + 1, zeros), pushed = copy blocks, back = copy blocks
-  blocks[..plan.block_count].fill(ones)
-  @multiply(plan, pools, blocks, edit pushed)
+simd fn Solver.check_average(self, design: Design, pools: Pools) -> Lanes {
+  var blocks = List.filled(design.level_count + 1, zeros), pushed = copy blocks, back = copy blocks
+  blocks[..design.block_count].fill(ones)
+  @multiply(design, pools, blocks, edit pushed)
   @inverse.times(pushed, edit back)
   larger_size(zeros, minus(over(dot(back, pushed), @information), ones))
 }
 
-simd fn Solver.write_out(edit self, plan: Design, pools: Pools) {
+simd fn Solver.write_out(edit self, design: Design, pools: Pools) {
   // Adding to every block and taking from every year changes nothing. Asking that the years add up
   // to zero, by weight, leaves one answer and changes no variety's.
-  var diagonal = copy @diagonal[..plan.level_count], weights = List.filled(plan.level_count, zeros)
+  var diagonal = copy @diagonal[..design.level_count]
+  var weights = List.filled(design.level_count, zeros)
   var total = [F64.smallest_normal(); width]
-  for year in plan.block_count..plan.level_count { add_to(edit total, diagonal[year]) }
-  for year in plan.block_count..plan.level_count {
+  for year in design.block_count..design.level_count { add_to(edit total, diagonal[year]) }
+  for year in design.block_count..design.level_count {
     weights[year] = over(diagonal[year], total)
     diagonal[year] = fused(diagonal[year], weights[year], diagonal[year])
   }
 
   @inverse.reset(diagonal)
-  for row in 0..plan.level_count {
+  for row in 0..design.level_count {
     start = row_offset(row)
-    for cell in plan.first_cells[row]..plan.first_cells[row + 1] {
-      @inverse.add(start + column_offset(plan.cell_columns[cell]), @system[cell])
+    for cell in design.first_cells[row]..design.first_cells[row + 1] {
+      @inverse.add(start + column_offset(design.cell_columns[cell]), @system[cell])
     }
 
-    for column in plan.block_count..row {
+    for column in design.block_count..row {
       @inverse.add(start + column_offset(column), times(weights[row], @diagonal[column]))
     }
   }
 
   for veteran, fraction in @veteran_lucks {
-    (levels, plots_at) = pools.visits(plan, veteran)
+    (levels, plots_at) = pools.visits(design, veteran)
     share = minus(zeros, times(@ratio, fraction))
-    if is_wide(plan, levels.size) {
-      vector = spread_out(plan, plots_at, levels)
+    if is_wide(design, levels.size) {
+      vector = spread_out(design, plots_at, levels)
       @inverse.add_product(vector.map(each => times(share, each)), vector)
       continue
     }
@@ -326,24 +333,24 @@ simd fn Solver.write_out(edit self, plan: Design, pools: Pools) {
   }
 }
 
-simd fn Solver.weigh_doubts(edit self, plan: Design, pools: Pools) -> Lanes {
+simd fn Solver.weigh_doubts(edit self, design: Design, pools: Pools) -> Lanes {
   // A cell off the diagonal counts twice, for its mirror image. The measurement's count for
   // nothing.
-  for row in 0..plan.level_count {
+  for row in 0..design.level_count {
     @cell_doubts[row] = @inverse.on_diagonal(row)
     start = row_offset(row)
-    for cell in plan.first_cells[row]..plan.first_cells[row + 1] {
-      value = @inverse.get(start + column_offset(plan.cell_columns[cell]))
+    for cell in design.first_cells[row]..design.first_cells[row + 1] {
+      value = @inverse.get(start + column_offset(design.cell_columns[cell]))
       @cell_doubts[cell] = plus(value, value)
     }
   }
 
   var total = dot(@cell_doubts, @spread)
   for veteran, fraction in @veteran_lucks {
-    (levels, plots_at) = pools.visits(plan, veteran)
+    (levels, plots_at) = pools.visits(design, veteran)
     var doubt = zeros
-    if is_wide(plan, levels.size) {
-      vector = spread_out(plan, plots_at, levels)
+    if is_wide(design, levels.size) {
+      vector = spread_out(design, plots_at, levels)
       var product = List.filled(vector.size, zeros)
       @inverse.times(vector, edit product)
       doubt = dot(vector, product)
@@ -411,14 +418,14 @@ pub data Weakness { unsketched: Lanes, rounding: Lanes }
 // Single precision's rounding, as it adds up in an inverse.
 const rounding = 1e-7
 
-pub simd fn Solver.weakness(self, plan: Design, pools: Pools) -> Weakness {
+pub simd fn Solver.weakness(self, design: Design, pools: Pools) -> Weakness {
   var levels = zeros
-  for each in @diagonal[..plan.level_count] { add_to(edit levels, at_most_one(each)) }
-  inflated = dot(@diagonal[..plan.level_count], @cell_doubts)
+  for each in @diagonal[..design.level_count] { add_to(edit levels, at_most_one(each)) }
+  inflated = dot(@diagonal[..design.level_count], @cell_doubts)
   extra = larger_size(ones, minus(inflated, levels))
 
   // More digits are lost where the varieties have taken away most of a level's plots.
-  lost = over(dot(pools.field[..plan.level_count], @cell_doubts), inflated)
+  lost = over(dot(pools.field[..design.level_count], @cell_doubts), inflated)
   Weakness {
     unsketched: over(extra, levels),
     rounding: fused(@average_error, [rounding; width], times(extra, lost)),

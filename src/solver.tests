@@ -15,15 +15,15 @@ test "a round finds what the equations do when they're inverted in full" {
     List.filled(layout.variety_count, equations.Evidence { pull: zeros, information: zeros })
   weigh_varieties(layout, counts, sums, ratio, field, edit expected)
 
-  plan = Design(layout) else panic("it's a small trial")
-  var pools = Pools(plan), solver = Solver(plan)
-  pools.fill(plan, field_book.measurements, 0)
+  design = Design(layout) else panic("it's a small trial")
+  var pools = Pools(design), solver = Solver(design)
+  pools.fill(design, field_book.measurements, 0)
   solver.restart()
-  solver.set_ratio(plan, pools, ratio)
-  doubt = solver.invert(plan, pools)
-  expect solver.solve(plan, pools, 255, 1e-22) == 0
+  solver.set_ratio(design, pools, ratio)
+  doubt = solver.invert(design, pools)
+  expect solver.solve(design, pools, 255, 1e-22) == 0
 
-  (judge, kinds) = (Judge(plan, pools, solver), solver.kinds(pools))
+  (judge, kinds) = (Judge(design, pools, solver), solver.kinds(pools))
   for k in 0..width {
     scale = batch.scale[k]
     predicted = expected.sum(each => each.information[k])
@@ -32,7 +32,7 @@ test "a round finds what the equations do when they're inverted in full" {
       1.0,
       1e-8,
     )
-    expect (solver.seen(plan, pools)[k] / seen).is_near(1.0, 1e-8)
+    expect (solver.seen(design, pools)[k] / seen).is_near(1.0, 1e-8)
     expect ((solver.information[k] - doubt[k]) / predicted).is_near(1.0, 1e-7)
 
     expect (solver.rough_doubt[k] / doubt[k]).is_near(1.0, 0.25)
@@ -50,7 +50,7 @@ test "a round finds what the equations do when they're inverted in full" {
       expect kind.weight.is_near(weight, 1e-5)
     }
 
-    for variety, member in plan.member_of {
+    for variety, member in design.member_of {
       found = judge.verdict(member)
       expect found.plots[k] == counts.varieties[variety][k]
       expect (found.merit[k] / scale).is_near(ratio[k] * expected[variety].pull[k], 1e-8 * ratio[k])

@@ -109,25 +109,25 @@ pub spec fn Counts.are_exact(self, places: [Place], samples: [Sample]) -> Bool {
     })
 }
 
-pub simd fn Batch.counts(self, plan: Layout) -> Counts {
-  claim result.are_exact(plan.places, @samples)
-  claim result.varieties.size == plan.variety_count and result.levels.size == plan.level_count
+pub simd fn Batch.counts(self, layout: Layout) -> Counts {
+  claim result.are_exact(layout.places, @samples)
+  claim result.varieties.size == layout.variety_count and result.levels.size == layout.level_count
 
-  var total = zeros, varieties = List.filled(plan.variety_count, zeros)
-  var visits = List.filled(plan.visit_levels.size, zeros), levels = Matrix.new(plan.level_count)
-  for at, place in plan.places {
+  var total = zeros, varieties = List.filled(layout.variety_count, zeros)
+  var visits = List.filled(layout.visit_levels.size, zeros), levels = Matrix.new(layout.level_count)
+  for at, place in layout.places {
     // Each count is the plain one, of the places so far.
-    invariant is_count(total, plan.places[..at], @samples, :all)
+    invariant is_count(total, layout.places[..at], @samples, :all)
     invariant every variety, count in varieties {
-      is_count(count, plan.places[..at], @samples, :variety(variety))
+      is_count(count, layout.places[..at], @samples, :variety(variety))
     }
 
     invariant every level in 0..levels.size {
-      is_count(levels.cell(level, level), plan.places[..at], @samples, :level(level))
+      is_count(levels.cell(level, level), layout.places[..at], @samples, :level(level))
     }
 
     weight = @samples[at].weight
-    proof one_more_plot(total, plan.places, @samples, at, :all)
+    proof one_more_plot(total, layout.places, @samples, at, :all)
 
     total = plus(total, weight)
     add_to(edit varieties[place.variety], weight)
@@ -143,10 +143,10 @@ pub simd fn Batch.counts(self, plan: Layout) -> Counts {
 
 pub data Sums { squares: Lanes, varieties: List<Lanes>, levels: List<Lanes> }
 
-pub simd fn Batch.sums(self, plan: Layout) -> Sums {
-  var squares = zeros, varieties = List.filled(plan.variety_count, zeros)
-  var levels = List.filled(plan.level_count, zeros)
-  for at, place in plan.places {
+pub simd fn Batch.sums(self, layout: Layout) -> Sums {
+  var squares = zeros, varieties = List.filled(layout.variety_count, zeros)
+  var levels = List.filled(layout.level_count, zeros)
+  for at, place in layout.places {
     value = @samples[at].value
     squares = plus_product(squares, value, value)
     add_to(edit varieties[place.variety], value)
@@ -158,8 +158,8 @@ pub simd fn Batch.sums(self, plan: Layout) -> Sums {
 }
 
 // Takes each plot's block and year effects off its measurement.
-pub simd fn Batch.subtract(edit self, plan: Layout, effects: [Lanes]) {
-  for at, place in plan.places {
+pub simd fn Batch.subtract(edit self, layout: Layout, effects: [Lanes]) {
+  for at, place in layout.places {
     edit sample = @samples[at]
     field = plus(effects[place.block], effects[place.year])
     sample.value = where_measured(sample, minus(sample.value, field))

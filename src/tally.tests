@@ -11,9 +11,9 @@ const text = """
 fn lane(rows: [Lanes], k: Size) -> List<F64> { rows.map(row => row[k]) }
 
 test "a variety visits each of its blocks and years once" {
-  plan = Layout(parse(text))
-  expect plan.first_visits == [0, 4, 6]
-  expect plan.visit_levels == [0, 1, 2, 3, 1, 2]
+  layout = Layout(parse(text))
+  expect layout.first_visits == [0, 4, 6]
+  expect layout.visit_levels == [0, 1, 2, 3, 1, 2]
 }
 
 test "each lane counts only the plots on which its trait was measured" {
@@ -28,13 +28,13 @@ test "each lane counts only the plots on which its trait was measured" {
 
 test "taking off the field's effects leaves a missing measurement out of the sums" {
   field_book = parse(text)
-  plan = Layout(field_book)
+  layout = Layout(field_book)
   var batch = Batch(field_book, 0)
   expect batch.scale[0] == 8.0
-  expect lane(batch.sums(plan).varieties, 0) == [1.5, -0.25]
+  expect lane(batch.sums(layout).varieties, 0) == [1.5, -0.25]
 
-  batch.subtract(plan, List.filled(4, [0.25; width]))
-  sums = batch.sums(plan)
+  batch.subtract(layout, List.filled(4, [0.25; width]))
+  sums = batch.sums(layout)
   expect lane(sums.varieties, 0) == [0.5, -0.75]
   expect lane(sums.levels, 0) == [0.5, -0.75, -0.25, 0.0]
   expect sums.squares[0] == 0.8125
