@@ -27,16 +27,16 @@ pub data Veteran { first_slot: u32, first_visit: u32 }
 pub data Slot { block: u16, year: u16, block_visit: u32, year_visit: u32 }
 
 // A plot's slot, its member, and the cell of its block and year.
-pub data Spot { slot: u32, member: u32, cell: u32 }
+pub data Address { slot: u32, member: u32, cell: u32 }
 
 // The members are the veterans, from most plots to fewest, and then the seedlings. Each member's
 // plots have consecutive slots.
 pub type Design {
   pub readonly block_count: Size,
-  pub readonly level_count: Size,     // not counting the measurement's
-  pub readonly member_of: List<u32>,  // by variety
-  pub readonly spots: List<Spot>,     // by plot
-  veterans: List<Veteran>,            // and one more that marks where the lists end
+  pub readonly level_count: Size,         // not counting the measurement's
+  pub readonly member_of: List<u32>,      // by variety
+  pub readonly addresses: List<Address>,  // by plot
+  veterans: List<Veteran>,                // and one more that marks where the lists end
   pub readonly slots: List<Slot>,
   pub readonly visit_levels: List<u16>,
   pub readonly seedlings: List<Seedling>,
@@ -116,12 +116,12 @@ pub fn Design.new(layout: Layout) -> Design? {
 
   var slots = List.filled(veteran_slots, Slot { block: 0, year: 0, block_visit: 0, year_visit: 0 })
   var next_slots = veterans.map(veteran => veteran.first_slot)
-  spots = layout.places.map(place => {
+  addresses = layout.places.map(place => {
     (member, first_visit) = (member_of[place.variety], layout.first_visits[place.variety])
     cell = cells.at(place.year, place.block)
     if member >= veteran_order.size {
       first_slot = veteran_slots + seedling_years * (Int(member) - veteran_order.size)
-      return Spot { slot: u32(first_slot + place.year_visit - first_visit - 1), member, cell }
+      return Address { slot: u32(first_slot + place.year_visit - first_visit - 1), member, cell }
     }
 
     slot = next_slots[member]
@@ -134,14 +134,14 @@ pub fn Design.new(layout: Layout) -> Design? {
       year_visit: u32(place.year_visit + shift),
     }
 
-    Spot { slot, member, cell }
+    Address { slot, member, cell }
   })
 
   Design {
     block_count: layout.block_count,
     level_count: layout.level_count,
     member_of,
-    spots,
+    addresses,
     veterans,
     slots,
     visit_levels,

@@ -54,10 +54,15 @@ fn Cell.inside(self) -> [u8; 32] {
 }
 
 // The names of one kind of row. `cells` has those whose pieces are unfit, by row.
-type Names { kind: Str, pieces: List<[u8; 32]>, least_styles: List<u8>, cells: Map<Size, Cell> }
+type NamePieces {
+  kind: Str,
+  pieces: List<[u8; 32]>,
+  least_styles: List<u8>,
+  cells: Map<Size, Cell>,
+}
 
-fn Names.new(kind: Str, names: [Text]) -> Names {
-  var found = Names { kind, pieces: [], least_styles: [], cells: Map() }
+fn NamePieces.new(kind: Str, names: [Text]) -> NamePieces {
+  var found = NamePieces { kind, pieces: [], least_styles: [], cells: Map() }
   for row, cell in take parallel.map(names, name => Cell(name)) {
     found.pieces.push(cell.inside())
     found.least_styles.push(u8(cell.bare is none))
@@ -67,20 +72,20 @@ fn Names.new(kind: Str, names: [Text]) -> Names {
   found
 }
 
-// What's the same for every trait.
-pub type Sheet { varieties: Names, blocks: Names, years: Names }
+// Writes each trait's rows. It holds their names, which are the same for every trait.
+pub type RowWriter { varieties: NamePieces, blocks: NamePieces, years: NamePieces }
 
-pub fn Sheet.new(field_book: Trial) -> Sheet {
-  Sheet {
-    varieties: Names("variety", field_book.varieties),
-    blocks: Names("block", field_book.blocks),
-    years: Names("year", field_book.years),
+pub fn RowWriter.new(field_book: Trial) -> RowWriter {
+  RowWriter {
+    varieties: NamePieces("variety", field_book.varieties),
+    blocks: NamePieces("block", field_book.blocks),
+    years: NamePieces("year", field_book.years),
   }
 }
 
-pub fn Sheet.add_trait(self, name: Str, found: Estimates, hills: HillCounts?, edit page: Page) {
+pub fn RowWriter.add_trait(self, name: Str, found: Estimates, hills: HillCounts?, edit page: Page) {
   cell = Cell(name)
-  Rows(cell, found, @varieties, found.merits.columns(), hills?.varieties).add_to(edit page)
+  Section(cell, found, @varieties, found.merits.columns(), hills?.varieties).add_to(edit page)
   for (names, levels, of_levels) in [
     (@blocks, found.blocks[..], hills?.blocks),
     (@years, found.years[..], hills?.years),
@@ -88,31 +93,31 @@ pub fn Sheet.add_trait(self, name: Str, found: Estimates, hills: HillCounts?, ed
     plots = levels.map(level => u32(level.plots))
     effects = levels.map(level => level.effect else F64.nan())
     reliabilities = List.filled(levels.size, F64.nan())
-    Rows(cell, found, names, (plots, effects, reliabilities), of_levels).add_to(edit page)
+    Section(cell, found, names, (plots, effects, reliabilities), of_levels).add_to(edit page)
   }
 }
 
 // One trait's rows of one kind. An effect or a reliability that's NaN is left blank.
-type Rows {
+type Section {
   starts: [Text; 2],  // in each style, up to the inside of the name
   least_style: u8,
   average: F64,
   notation: Notation,
-  names: read Names,
+  names: read NamePieces,
   plots: [u32],
   hills: [Size]?,
   effects: [F64],
   reliabilities: [F64],
 }
 
-fn Rows.new(
+fn Section.new(
   trait_cell: Cell,
   found: Estimates,
-  names: Names,
+  names: NamePieces,
   columns: ([u32], [F64], [F64]),
   hills: [Size]?,
-) -> Rows {
-  Rows {
+) -> Section {
+  Section {
     starts: ["{trait_cell.bare else ""},{names.kind},", "{trait_cell.quoted},\"{names.kind}\",\""],
     least_style: u8(trait_cell.bare is none),
     average: found.average,
@@ -126,7 +131,7 @@ fn Rows.new(
 }
 
 // Rows with hills are all written one at a time, which takes far less than fitting them does.
-fn Rows.add_to(self, edit page: Page) {
+fn Section.add_to(self, edit page: Page) {
   var row = 0
   if @notation is :places(places) and @starts[1].size < 64 and @hills is none {
     (pattern, starts) = (Pattern(places), [piece<64>(@starts[0]), piece<64>(@starts[1])])
@@ -146,7 +151,7 @@ fn Rows.add_to(self, edit page: Page) {
 }
 
 // Writes any row, more slowly.
-fn Rows.add_row(self, row: Size, edit page: Page) {
+fn Section.add_row(self, row: Size, edit page: Page) {
   (effect, reliability) = (@effects[row], @reliabilities[row])
   difference = if effect.is_nan() { "" } else { @notation.show(effect) }
   expected = if effect.is_nan() { "" } else { @notation.show(@average + effect) }
@@ -224,7 +229,7 @@ const row_room = 64 + 32 + 16 + 16 + 4 + 16 + 16
 
 // Writes eight rows at a time at `out[size..]`, while there's room for them and they're all usual.
 // Returns the next row, and the new size.
-simd fn Rows.write_eights(
+simd fn Section.write_eights(
   self,
   first_row: Size,
   starts: [[u8; 64]; 2],

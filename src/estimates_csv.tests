@@ -39,7 +39,7 @@ fn expect_plain_rows(name: Str, names: [Text], seed: Int, average: F64, spread: 
   var page = Page()
   page.add("left over from another group")
   page.clear()
-  Sheet(field_book).add_trait(name, found, none, edit page)
+  RowWriter(field_book).add_trait(name, found, none, edit page)
   expect page.text().utf8() == render(estimate_rows(field_book, name, found, none, :csv), [], :csv)
 
   hills = HillCounts {
@@ -51,7 +51,7 @@ fn expect_plain_rows(name: Str, names: [Text], seed: Int, average: F64, spread: 
 
   page.clear()
   on_hills = trial_of(names, has_hills: true)
-  Sheet(on_hills).add_trait(name, found, hills, edit page)
+  RowWriter(on_hills).add_trait(name, found, hills, edit page)
   expect page.text().utf8() == render(estimate_rows(on_hills, name, found, hills, :csv), [], :csv)
 }
 
@@ -128,7 +128,7 @@ test "every number of plots is written, from none to beyond the table" {
   }
 
   var page = Page()
-  Sheet(field_book).add_trait("oil", found, none, edit page)
+  RowWriter(field_book).add_trait("oil", found, none, edit page)
   rows = csv.rows(page.text().utf8_lossy(), ',')
   expect rows.map(row => row[3]) == List.filled_by(1100, plots => "{plots}")
   expect rows[0] == ["oil", "variety", "v0", "0", "", "", ""]

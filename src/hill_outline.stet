@@ -11,7 +11,7 @@ import ./ratios { Gauge, Ratios }
 import ./analysis { whole }
 
 // The varieties whose hills have the same numbers of plots.
-data Family { varieties: F64, hills: List<Kind> }
+data Profile { varieties: F64, hills: List<Kind> }
 
 pub type HillOutline {
   pub readonly freedom: F64,
@@ -19,7 +19,7 @@ pub type HillOutline {
   pub readonly hill_count: F64,
   pub readonly gauge: Gauge,
   hills: List<Kind>,
-  families: List<Family>,
+  profiles: List<Profile>,
 }
 
 pub fn HillOutline.new(
@@ -29,7 +29,7 @@ pub fn HillOutline.new(
   k: Size,
 ) -> HillOutline {
   // `all` and `own` count hills by their numbers of plots.
-  var all = List<F64>(), own = List<Int>(), families = Map<List<Int>, Int>()
+  var all = List<F64>(), own = List<Int>(), profiles = Map<List<Int>, Int>()
   for variety in 0..ground.layout.variety_count {
     own.clear()
     for crop in tally.crops[
@@ -43,7 +43,7 @@ pub fn HillOutline.new(
       all[plots] += 1.0
     }
 
-    families.increment(own)
+    profiles.increment(own)
   }
 
   HillOutline {
@@ -52,10 +52,10 @@ pub fn HillOutline.new(
     hill_count: all.sum(),
     gauge: Gauge {
       most_harvests: F64(all.size - 1),
-      most_hills: F64(families.map((hills, _) => hills.sum()).max() else 0),
+      most_hills: F64(profiles.map((hills, _) => hills.sum()).max() else 0),
     },
     hills: kinds_of(all),
-    families: families.map((hills, varieties) => Family {
+    profiles: profiles.map((hills, varieties) => Profile {
       varieties: F64(varieties),
       hills: kinds_of(hills.map(count => F64(count))),
     }),
@@ -64,9 +64,9 @@ pub fn HillOutline.new(
 
 // The penalty if the blocks and years were known.
 pub fn HillOutline.known_penalty(self, at: Ratios) -> F64 {
-  penalty_change(@hills, 0.0, at.spot) + @families.sum(family => {
-    weight = family.hills.sum(kind => kind.weight * kind.plots / (1.0 + kind.plots * at.spot))
-    family.varieties * (1.0 + weight * at.merit).ln()
+  penalty_change(@hills, 0.0, at.spot) + @profiles.sum(profile => {
+    weight = profile.hills.sum(kind => kind.weight * kind.plots / (1.0 + kind.plots * at.spot))
+    profile.varieties * (1.0 + weight * at.merit).ln()
   })
 }
 

@@ -2,7 +2,7 @@
 import cli
 import io
 import system
-import ./estimates_csv { Sheet }
+import ./estimates_csv { RowWriter }
 import ./estimates_table
 import ./fitting { fit_traits, map_groups }
 import ./goals { Goal }
@@ -140,7 +140,7 @@ fn estimates(file: cli.File, selection: Selection, options: Options) {
   source = open_trial(file)
   kept = selection.positions(source.header) catch e { fail first_failure(file, source, e) }
   field_book = read_trial(file, source, kept)
-  csv_sheet = if options.csv { Sheet(field_book) } else { none }
+  csv_writer = if options.csv { RowWriter(field_book) } else { none }
   with Outbox = Tray() {
     _ = map_groups(
       field_book,
@@ -148,7 +148,7 @@ fn estimates(file: cli.File, selection: Selection, options: Options) {
       :merits,
       (take each) => outbox.send(
         each.group,
-        (edit printout) => describe(field_book, each.group, each.fits, csv_sheet, edit printout),
+        (edit printout) => describe(field_book, each.group, each.fits, csv_writer, edit printout),
         (printout, follows_text) => {
           for warning in printout.warnings { warn(warning) }
           text = printout.page.text()
@@ -165,17 +165,17 @@ fn describe(
   field_book: Trial,
   group: Size,
   fits: [Fit],
-  csv_sheet: Sheet?,
+  csv_writer: RowWriter?,
   edit printout: Printout,
 ) {
   edit page = printout.page
-  if csv_sheet is not none and group == 0 { page.add(estimates_table.csv_header(field_book)) }
+  if csv_writer is not none and group == 0 { page.add(estimates_table.csv_header(field_book)) }
   for k, name in field_book.traits_in(group) {
     hills = hills_of_trait(field_book, group * width + k)
     match fits[k].outcome {
       :unsettled(obstacle) => printout.warnings.push(report.left_out(name, obstacle.explanation))
-      :settled(found) => if csv_sheet is some(rows) {
-        rows.add_trait(name, found, hills, edit page)
+      :settled(found) => if csv_writer is some(writer) {
+        writer.add_trait(name, found, hills, edit page)
       } else {
         if not page.text().is_empty() { page.add("\n") }
         page.add(estimates_table.aligned(field_book, name, found, hills))

@@ -102,7 +102,7 @@ simd fn Pools.add_plots(edit self, design: Design, measurements: Measurements, g
   @pools.fill([zeros; seedling_years])
   var origin = zeros, plots = zeros, squares = zeros
   measurements.each_sample(group, (plot, measured, sample) => {
-    spot = design.spots[plot]
+    address = design.addresses[plot]
     for k in 0..width {
       origin[k] = if plots[k] == 0.0 { sample.value[k] } else { origin[k] }
     }
@@ -110,10 +110,10 @@ simd fn Pools.add_plots(edit self, design: Design, measurements: Measurements, g
     value = times(sample.weight, minus(sample.value, origin))
     plots = plus(plots, sample.weight)
     squares = fused(squares, value, value)
-    @measured[spot.slot] = measured
-    add_to(edit @sums[spot.member], value)
-    add_to(edit @field[spot.cell], sample.weight)
-    add_to(edit @pools[spot.cell][0], value)
+    @measured[address.slot] = measured
+    add_to(edit @sums[address.member], value)
+    add_to(edit @field[address.cell], sample.weight)
+    add_to(edit @pools[address.cell][0], value)
   })
 
   (@origin, @plots) = (origin, plots)

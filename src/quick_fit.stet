@@ -13,7 +13,7 @@ import ./measurements { Measurements }
 import ./pools { Pools }
 import ./results { Detail, Estimates, Fit, Merits }
 import ./search { Search, max_ratio }
-import ./solver { Judge, Solver }
+import ./solver { Appraiser, Solver }
 import ./survey { Survey }
 
 // A search that takes more rounds than this isn't left to the rough doubt. To close in takes a few
@@ -534,20 +534,20 @@ fn QuickFitter.sure_merits(edit self, may_invert: Bool = true) -> List<Merits> {
   }
 
   @set_ratio((_, each) => each.ratio)
-  judge = Judge(@design, @pools, @solver)
-  unsure = @open_lanes() & ~lane_set(k => judge.error[k] <= max_error)
+  appraiser = Appraiser(@design, @pools, @solver)
+  unsure = @open_lanes() & ~lane_set(k => appraiser.error[k] <= max_error)
   if unsure != 0 and may_invert {
     @close_in(unsure)
     return @sure_merits(may_invert: false)
   }
 
-  merits = merits_of(judge, @design.member_of)
+  merits = merits_of(appraiser, @design.member_of)
   @give_up(unsure)
   merits
 }
 
 // How many varieties at a time are turned from a lane for each trait into a list for each.
-const run = 120
+const chunk_size = 120
 
 // Whether these are lane k's numbers of plots, for these members.
 spec fn are_plots_of(plots: [u32], pools: Pools, design: Design, members: [u32], k: Int) -> Bool {
@@ -557,22 +557,22 @@ spec fn are_plots_of(plots: [u32], pools: Pools, design: Design, members: [u32],
 }
 
 // Some varieties' merits, by lane.
-type Run {
-  plots: [[u32; run]; width],
-  effects: [[F64; run]; width],
-  reliabilities: [[F64; run]; width],
+type MeritChunk {
+  plots: [[u32; chunk_size]; width],
+  effects: [[F64; chunk_size]; width],
+  reliabilities: [[F64; chunk_size]; width],
 }
 
-spec fn Run.has(self, judge: Judge, i: Int, member: Int) -> Bool {
-  0 <= i < run and every k in 0..width {
-    @plots[k][i] == min(judge.pools.plots_of(judge.design, member, k), max_plots)
+spec fn MeritChunk.has(self, appraiser: Appraiser, i: Int, member: Int) -> Bool {
+  0 <= i < chunk_size and every k in 0..width {
+    @plots[k][i] == min(appraiser.pools.plots_of(appraiser.design, member, k), max_plots)
       and (@plots[k][i] > 0 or (@effects[k][i].is_nan() and @reliabilities[k][i].is_nan()))
   }
 }
 
-inline fn Run.set(edit self, i: Size, judge: Judge, member: Size) {
-  proved require judge.pools.has_counted(judge.design)
-  claim @has(judge, i, member)
+inline fn MeritChunk.set(edit self, i: Size, appraiser: Appraiser, member: Size) {
+  proved require appraiser.pools.has_counted(appraiser.design)
+  claim @has(appraiser, i, member)
   claim every other in 0..i {
     every k in 0..width {
       @plots[k][other] == (old @plots)[k][other]
@@ -581,19 +581,19 @@ inline fn Run.set(edit self, i: Size, judge: Judge, member: Size) {
     }
   }
 
-  verdict = judge.verdict(member)
+  appraisal = appraiser.appraise(member)
   var counts = [0; width], blank = zeros
-  for k in 0..width { counts[k] = verdict.plots[k].to_int_clamped(0, max_plots) }
+  for k in 0..width { counts[k] = appraisal.plots[k].to_int_clamped(0, max_plots) }
 
   for k in 0..width {
-    blank[k] = if verdict.plots[k] > 0.0 { 0.0 } else { F64.nan() }
+    blank[k] = if appraisal.plots[k] > 0.0 { 0.0 } else { F64.nan() }
   }
 
-  (effect, reliability) = (plus(verdict.merit, blank), plus(verdict.reliability, blank))
+  (effect, reliability) = (plus(appraisal.merit, blank), plus(appraisal.reliability, blank))
 
   // These two make the proof quicker.
   prove every k in 0..width {
-    counts[k] == min(judge.pools.plots_of(judge.design, member, k), max_plots)
+    counts[k] == min(appraiser.pools.plots_of(appraiser.design, member, k), max_plots)
   }
 
   prove every k in 0..width {
@@ -606,34 +606,34 @@ inline fn Run.set(edit self, i: Size, judge: Judge, member: Size) {
   }
 }
 
-simd fn merits_of(judge: Judge, members: [u32]) -> List<Merits> {
-  proved require judge.pools.has_counted(judge.design)
+simd fn merits_of(appraiser: Appraiser, members: [u32]) -> List<Merits> {
+  proved require appraiser.pools.has_counted(appraiser.design)
   claim result.size == width
   claim every k, own in result {
-    are_plots_of(own.plots, judge.pools, judge.design, members, k)
+    are_plots_of(own.plots, appraiser.pools, appraiser.design, members, k)
   }
 
   var merits = List.filled_by(width, _ => Merits.with_room(members.size)), done = 0
-  var next = Run {
-    plots: [[0; run]; width],
-    effects: [[0.0; run]; width],
-    reliabilities: [[0.0; run]; width],
+  var next = MeritChunk {
+    plots: [[0; chunk_size]; width],
+    effects: [[0.0; chunk_size]; width],
+    reliabilities: [[0.0; chunk_size]; width],
   }
 
   while done < members.size {
-    count = min(members.size - done, run)
+    count = min(members.size - done, chunk_size)
     for i in 0..count {
-      invariant every j in 0..i { next.has(judge, j, members[done + j]) }
+      invariant every j in 0..i { next.has(appraiser, j, members[done + j]) }
 
-      next.set(i, judge, members[done + i])
+      next.set(i, appraiser, members[done + i])
     }
 
     for k in 0..width {
       invariant every each, own in merits {
         are_plots_of(
           own.plots,
-          judge.pools,
-          judge.design,
+          appraiser.pools,
+          appraiser.design,
           members[..if each < k { done + count } else { done }],
           each,
         )

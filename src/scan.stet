@@ -9,14 +9,14 @@ import ./row_rules { Labels, Rows, label_flaw, label_in, read_row }
 import ./sheet
 
 // Neighboring cells that are kept as neighboring columns.
-type Run { cell: Size, column: Size, count: Size }
+type CellRun { cell: Size, column: Size, count: Size }
 
-spec fn end_of(runs: [Run], count: Int) -> Int {
+spec fn end_of(runs: [CellRun], count: Int) -> Int {
   if runs.get(count - 1) is some(run) { run.column + run.count } else { 0 }
 }
 
 // Whether the runs list just these cells, in order.
-spec fn are_runs_of(runs: [Run], cells: [Size]) -> Bool {
+spec fn are_runs_of(runs: [CellRun], cells: [Size]) -> Bool {
   end_of(runs, runs.size) == cells.size and every number, run in runs {
     run.column == end_of(runs, number)
       and run.column + run.count <= cells.size
@@ -26,17 +26,17 @@ spec fn are_runs_of(runs: [Run], cells: [Size]) -> Bool {
   }
 }
 
-fn runs_of(cells: [Size]) -> List<Run> {
+fn runs_of(cells: [Size]) -> List<CellRun> {
   claim are_runs_of(result, cells)
 
-  var runs = List<Run>()
+  var runs = List<CellRun>()
   for column, cell in cells {
     invariant are_runs_of(runs, cells[..column])
 
     if edit runs.last() is some(run) and run.cell + run.count == cell {
       run.count += 1
     } else {
-      runs.push(Run { cell, column, count: 1 })
+      runs.push(CellRun { cell, column, count: 1 })
     }
   }
 
@@ -46,7 +46,7 @@ fn runs_of(cells: [Size]) -> List<Run> {
 pub type Scanner {
   header: read Header,
   kept: [Size],
-  runs: List<Run>,
+  runs: List<CellRun>,
   label_cells: List<Size>,  // in increasing order
   // Cell i of the current line is between the commas at ends[i] and ends[i + 1].
   ends: List<u32>,

@@ -3,7 +3,7 @@
 //
 // A vector has an item for each level, and a last for the measurement. The block and year effects
 // have -1 there. The system times them is then zero at each level, once they're right.
-part judge
+part appraiser
 
 import ./analysis { whole }
 import ./ceiling { Kind, kinds_of }

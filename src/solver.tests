@@ -23,7 +23,7 @@ test "a round finds what the equations do when they're inverted in full" {
   doubt = solver.invert(design, pools)
   expect solver.solve(design, pools, 255, 1e-22) == 0
 
-  (judge, kinds) = (Judge(design, pools, solver), solver.kinds(pools))
+  (appraiser, kinds) = (Appraiser(design, pools, solver), solver.kinds(pools))
   for k in 0..width {
     scale = batch.scale[k]
     predicted = expected.sum(each => each.information[k])
@@ -51,7 +51,7 @@ test "a round finds what the equations do when they're inverted in full" {
     }
 
     for variety, member in design.member_of {
-      found = judge.verdict(member)
+      found = appraiser.appraise(member)
       expect found.plots[k] == counts.varieties[variety][k]
       expect (found.merit[k] / scale).is_near(ratio[k] * expected[variety].pull[k], 1e-8 * ratio[k])
       expect found.reliability[k].is_near(

@@ -1,9 +1,10 @@
 // Each variety's merit and reliability, once the solver has settled.
 part of solver
 
-// What the latest inverse says, moved by as much as the sketch has moved since, from which to judge
-// each member. A reliability may be off by about its `error`, because of that and of rounding.
-pub type Judge {
+// What the latest inverse says, moved by as much as the sketch has moved since, from which to
+// appraise each member. A reliability may be off by about its `error`, because of that and of
+// rounding.
+pub type Appraiser {
   pub readonly design: read Design,
   pub readonly pools: read Pools,
   solver: read Solver,
@@ -12,7 +13,7 @@ pub type Judge {
   pub readonly error: Lanes,
 }
 
-pub simd fn Judge.new(design: Design, pools: Pools, solver: Solver) -> Judge {
+pub simd fn Appraiser.new(design: Design, pools: Pools, solver: Solver) -> Appraiser {
   (now, then) = (solver.sketch, solver.inverted_sketch)
   moves = List.filled_by(design.level_count, level => minus(now.levels[level], then.levels[level]))
   average_move = minus(now.average, then.average)
@@ -64,7 +65,7 @@ pub simd fn Judge.new(design: Design, pools: Pools, solver: Solver) -> Judge {
   average_doubt = over(ones, solver.information)
   rounded = fused(times(worst, solver.ratio), most_kept, average_doubt)
   error = fused(times(worst, drift), rounded, solver.weakness(design, pools).rounding)
-  Judge { design, pools, solver, cell_doubts, veteran_doubts, error }
+  Appraiser { design, pools, solver, cell_doubts, veteran_doubts, error }
 }
 
 inline fn larger_size(size: Lanes, other: Lanes) -> Lanes {
@@ -76,10 +77,10 @@ inline fn larger_size(size: Lanes, other: Lanes) -> Lanes {
   larger
 }
 
-pub data Verdict { plots: Lanes, merit: Lanes, reliability: Lanes }
+pub data Appraisal { plots: Lanes, merit: Lanes, reliability: Lanes }
 
 // Compares a member's plots with the field around them.
-pub inline fn Judge.verdict(self, member: Size) -> Verdict {
+pub inline fn Appraiser.appraise(self, member: Size) -> Appraisal {
   claim if @pools.has_counted(@design) { @pools.is_count(result.plots, @design, member) }
 
   (design, effects) = (@design, @solver.effects)
@@ -107,7 +108,7 @@ pub inline fn Judge.verdict(self, member: Size) -> Verdict {
 
   fraction = luck(plots, @solver.ratio)
   share = times(@solver.ratio, fraction)
-  Verdict {
+  Appraisal {
     plots,
     merit: minus(zeros, times(share, behind)),
     reliability: times(share, minus(plots, times(fraction, doubt))),
