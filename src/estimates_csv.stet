@@ -7,24 +7,10 @@ import parallel
 import ./digits { Pattern, Texts }
 import ./hills { HillCounts }
 import ./lanes { lane_set, plus, width, zeros }
+import ./page { Page }
 import ./results { Estimates, FieldEffect, as_percent }
 import ./tables { Notation, render }
 import ./trial { Trial }
-
-// Bytes on their way out. The list is never cleared, and only its first `size` bytes count.
-pub type Page { bytes: List<u8> = [], size: Size = 0 }
-
-pub fn Page.new() -> Page { Page {} }
-
-pub fn Page.text(self) -> [u8] { @bytes[..@size] }
-
-pub fn Page.clear(edit self) { @size = 0 }
-
-pub fn Page.add(edit self, text: [u8]) {
-  @bytes.grow_to(@size + text.size, 0)
-  @bytes[@size..@size + text.size].copy_from(text)
-  @size += text.size
-}
 
 // A name as a cell, in each style. It has no bare one if it puts its whole row in quotes.
 data Cell { bare: Text?, quoted: Text }
@@ -136,9 +122,8 @@ fn Section.add_to(self, edit page: Page) {
   if @notation is :places(places) and @starts[1].size < 64 and @hills is none {
     (pattern, starts) = (Pattern(places), [piece<64>(@starts[0]), piece<64>(@starts[1])])
     while row + width <= @plots.size {
-      page.bytes.grow_to(page.size + 16 * width * row_room, 0)
-      (end, size) = @write_eights(row, starts, pattern, edit page.bytes, page.size)
-      page.size = size
+      (end, written) = @write_eights(row, starts, pattern, edit page.room(16 * width * row_room))
+      page.keep(written)
       if end == row {
         for at in row..row + width { @add_row(at, edit page) }
       }
@@ -227,15 +212,14 @@ const endings = List.filled_by(102, n => {
 // The most that's stored for a row.
 const row_room = 64 + 32 + 16 + 16 + 4 + 16 + 16
 
-// Writes eight rows at a time at `out[size..]`, while there's room for them and they're all usual.
-// Returns the next row, and the new size.
+// Writes eight rows at a time to `out`, while there's room for them and they're all usual.
+// Returns the next row, and the number of bytes written.
 simd fn Section.write_eights(
   self,
   first_row: Size,
   starts: [[u8; 64]; 2],
   pattern: Pattern,
   edit out: [u8],
-  size: Size,
 ) -> (Size, Size) {
   // The rows come in order, and each has its own name and number of plots.
   claim before put_front(_, _, name, plots, _) {
@@ -255,7 +239,7 @@ simd fn Section.write_eights(
         and (percent == 101 or not reliability.is_nan()))
   }
 
-  var row = first_row, done = size
+  var row = first_row, done = 0
   while row + width <= @plots.size and done + width * row_room <= out.size {
     invariant row == first_row + put_front.calls.size
 

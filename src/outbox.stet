@@ -2,7 +2,7 @@
 // on to another, and whichever core finds that the next one is ready prints it.
 import cores
 import tasks
-import ./estimates_csv { Page }
+import ./page { Page }
 
 // What there is to say about one group of traits.
 pub data Printout { warnings: List<Text> = [], page: Page = Page() }
