@@ -4,7 +4,9 @@
 // The variances of merit and of spot, each over that of noise. It also serves for steps and slopes.
 pub data Ratios { merit: F64, spot: F64 }
 
-// The most that they add up to.
+// The most that they add up to. Noise's share is 1 / (1 + merit + spot), so this makes its least
+// exactly 0.0001. `max_ratio` is the same limit for the fits without hills, as a round number.
+// Making the two equal would change the last digits of a trait with no noise.
 pub const max_total = 9999.0
 
 pub fn Ratios.plus(self, step: Ratios, times: F64 = 1.0) -> Ratios {

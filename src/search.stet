@@ -6,7 +6,8 @@
 // likelihood peaks where the excess rises through zero. In a balanced trial the excess is a
 // straight line in the ratio, and otherwise nearly so, which suits the secant method.
 
-// A trait with no noise at all stops here, at a repeatability of 0.9999.
+// A trait with no noise at all stops here, at a repeatability of 10,000 / 10,001. That's 0.9999 to
+// seven places, which is well within the millionth that a fit is allowed. See `max_total` too.
 pub const max_ratio = 1e4
 
 // A search that falls below this tries zero next.
