@@ -28,15 +28,21 @@ fn headings(columns: [EstimatesColumn]) -> List<Text> { columns.map(column => Te
 data Entry { kind: Str, name: Str, plots: Size, hills: Size?, effect: F64?, reliability: F64? }
 
 // Returns none for a cell that's left blank.
-fn EstimatesColumn.cell(self, trait_name: Str, found: Estimates, entry: Entry) -> Text? {
+fn EstimatesColumn.cell(
+  self,
+  entry: Entry,
+  trait_name: Str,
+  average: F64,
+  notation: Notation,
+) -> Text? {
   match self {
     :trait => trait_name
     :kind => entry.kind
     :name => entry.name
     :plots => "{entry.plots}"
     :hills => "{try entry.hills}"
-    :effect => Notation(found.plot_spread).show(try entry.effect)
-    :expected => Notation(found.plot_spread).show(found.average + try entry.effect)
+    :effect => notation.show(try entry.effect)
+    :expected => notation.show(average + try entry.effect)
     :reliability => "{as_percent(try entry.reliability)}%"
   }
 }
@@ -67,11 +73,13 @@ pub fn estimate_rows(
       and shows_variety(row, columns_of(field_book), own_name, plots)
   }
 
-  entries = variety_entries(field_book.varieties, found, hills?.varieties)
-    + field_entries("block", field_book.blocks, found.blocks, hills?.blocks)
-    + field_entries("year", field_book.years, found.years, hills?.years)
-  columns = columns_of(field_book)
-  entries.map(entry => columns.map(column => column.cell(name, found, entry) else format.blank()))
+  var entries = variety_entries(field_book.varieties, found, hills?.varieties)
+  entries.append(field_entries("block", field_book.blocks, found.blocks, hills?.blocks))
+  entries.append(field_entries("year", field_book.years, found.years, hills?.years))
+  (columns, notation) = (columns_of(field_book), Notation(found.plot_spread))
+  entries.map(entry => {
+    columns.map(column => column.cell(entry, name, found.average, notation) else format.blank())
+  })
 }
 
 spec fn shows_variety(row: [Text], columns: [EstimatesColumn], name: Str, plots: Int) -> Bool {

@@ -137,7 +137,8 @@ pub fn Register.admit(edit self, row: Labels) -> Plot {
   }
 
   if not row.hill.is_empty() {
-    @hill_labels.get_or_insert(plot.block, Names {}).add("hill", row.hill, row.line)
+    edit labels = @hill_labels.get_or_insert(plot.block, Names {})
+    if not labels.all.has(row.hill) { labels.add_new("hill", row.hill, row.line) }
     refuse_repeat(edit @hill_lines, "hill", row.hill, plot, row.line)
   }
 
@@ -160,8 +161,7 @@ pub type Names {
   // Each name is the only one with its loose form.
   claim every name in @all { @spellings.get(loose_form(name)) == name }
 
-fn Names.add(edit self, kind: Str, name: Str, line: Int) {
-  if @all.has(name) { return }
+fn Names.add_new(edit self, kind: Str, name: Str, line: Int) {
   form = loose_form(name)
   if @spellings.get(form) is some(first) {
     fail Mistake { line, message: "{kind} {name} is written {first} on an earlier line" }
@@ -176,7 +176,7 @@ fn Names.number_of(edit self, kind: Str, name: Str, line: Int) -> Size {
   claim if succeeds { result < @all.size }
 
   if @all.position(name) is some(number) { return number }
-  @add(kind, name, line)
+  @add_new(kind, name, line)
   @all.size - 1
 }
 
