@@ -19,6 +19,11 @@ table EstimatesColumn | align: Align | needs_hills: Bool {
 }
 
 fn columns_of(field_book: Trial) -> List<EstimatesColumn> {
+  // No column is left out, but for hills that the trial doesn't have.
+  claim every column: EstimatesColumn {
+    result.has(column) == (column != :hills or field_book.has_hills())
+  }
+
   EstimatesColumn.all.filter(column => field_book.has_hills() or not column.needs_hills)
 }
 
@@ -83,17 +88,14 @@ pub fn estimate_rows(
 }
 
 spec fn shows_variety(row: [Text], columns: [EstimatesColumn], name: Str, plots: Int) -> Bool {
-  row.size == columns.size
-    and columns.has(:name)
-    and columns.has(:plots)
-    and every at, column in columns {
-      match column {
-        :name => row[at] == name
-        :plots => row[at] == signed_decimal(plots)
-        :effect | :expected | :reliability => plots > 0 or is_blank_cell(row[at])
-        :trait | :kind | :hills => true
-      }
+  row.size == columns.size and every at, column in columns {
+    match column {
+      :name => row[at] == name
+      :plots => row[at] == signed_decimal(plots)
+      :effect | :expected | :reliability => plots > 0 or is_blank_cell(row[at])
+      :trait | :kind | :hills => true
     }
+  }
 }
 
 fn variety_entries(names: [Text], found: Estimates, hills: [Size]?) -> List<Entry> {

@@ -24,13 +24,17 @@ table StandingColumn | align: Align | needs_hills: Bool {
 type RankingColumn = standing(StandingColumn) | expected(Size) | trait_plots(Size)
 
 fn columns_of(field_book: Trial, criterion_count: Size) -> List<RankingColumn> {
-  // No column is left out, but for hills that the trial doesn't have.
+  // Each column is there once, but for hills that the trial doesn't have.
   claim result.first() == :standing(:rank)
+  claim result.size
+    == StandingColumn.all.size - Int(not field_book.has_hills()) + 2 * criterion_count
   claim every column: StandingColumn {
     result.has(:standing(column)) == (column != :hills or field_book.has_hills())
   }
 
-  claim every number in 0..criterion_count { result.has(:trait_plots(number)) }
+  claim every number in 0..criterion_count {
+    result.has(:expected(number)) and result.has(:trait_plots(number))
+  }
 
   var columns = List<RankingColumn>()
   for column in StandingColumn.all {
