@@ -18,6 +18,7 @@ pub const small_trial = """
 
   """
 
+pub const readme: Str = embed "../README.md"
 pub const example_trial: Str = embed "../examples/trial.csv"
 
 // Alpha has no spots, linalool was measured in one year, and thiols on one hill of each variety.

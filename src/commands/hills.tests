@@ -4,8 +4,8 @@ import server/scenarios { CommandResult, run_command, write_file }
 import ../fitting { fit_traits }
 import ../made_up { MadeUpPlot, as_csv, on_hills, parse, scatter, with_spots }
 import ../main {
-  Reader, column_of, example_hills, few_thiols_hills, goals_for, printed, shortlist_of, traits_of,
-  with_tool, write_records,
+  Reader, column_of, example_hills, few_thiols_hills, goals_for, printed, readme, shortlist_of,
+  traits_of, with_tool, write_records,
 }
 
 test "with hills, traits shows how much of each trait is a hill's own soil" with scenarios {
@@ -263,8 +263,6 @@ fn with_flood(records: Str, block: Str, year: Str) -> Text {
 
   rows.map(row => row.join(",")).join("\n")
 }
-
-const readme: [u8] = embed "../../README.md"
 
 test "the advice for a flood keeps each plant one hill" with scenarios {
   records = with_flood(example_hills, "river", "2025")
